@@ -1,0 +1,37 @@
+# Notes
+
+## Open questions for the owner
+The brief is silent on these. Each says what the app does today.
+
+- **Should a warning give visitors the new date?** It doesn't, since that would let a clerk publish a date. It tells them to ask at the counter, where the staff can see it.
+- **Can mail make a connection on the day that it arrives?** Yes, and it can leave on the day that it's posted. Time for a handover belongs in a leg's days, or in a sorting leg.
+- **Does a closed day stop transport?** No, it only shuts the counter. If the van doesn't call either, a clerk cancels that departure.
+- **What if a delayed departure would be overtaken by the next?** Mail is taken to go by whichever gets it there sooner.
+
+## Rules that must always hold
+Who may see and do what:
+
+| Person | May see | May do |
+|-|-|-|
+| A visitor, who has no account | The latest published poster, and its warnings | Nothing else |
+| A trainee | Also the schedules, the proposed correction, the history and earlier posters | Change their own password |
+| A clerk | Also the list of people | Change closed days, legs, disruptions and destinations. Invite and disable trainees |
+| The postmaster | The same | Also set the holiday, publish the poster and give out roles |
+
+The dates:
+1. Each deadline is the latest open day from which mail arrives in time under the recorded schedules.
+2. Nobody misses the holiday by posting before the deadline.
+3. Every destination is on the poster once, beside the others that share its date.
+4. No destination's route has a leg that doesn't exist.
+
+The poster:
+
+5. Only the postmaster publishes, and only what they were shown.
+6. A poster's dates are right for the schedules at the moment that it's published.
+7. A published poster is never rewritten or removed, by a clerk or by anyone. A correction is a new edition.
+8. Visitors see a warning beside every published date that has become too late, and no date is called too late that isn't.
+9. Whenever a change moves a date, the postmaster sees it in the proposed correction.
+10. Every change to the schedules goes in the history under its maker's name, and stays there.
+
+## Other rules
+- Nobody joins by themselves. Staff are invited.
