@@ -1,0 +1,4 @@
+// Everything that the clerks record.
+import ./calendar { Calendar }
+
+pub data Schedules { calendar: Calendar }

@@ -1,0 +1,15 @@
+// How dates are written. The poster is in English, so these don't follow the reader's language.
+import time { Date }
+import ./calendar { Weekday, weekday_of }
+
+pub fn weekday(date: Date) -> Weekday { weekday_of(date.day_number()) }
+
+pub fn month(date: Date) -> Text { time.month_names[date.month - 1] }
+
+pub fn short_date(date: Date) -> Text {
+  "{weekday(date).short}, {month(date).first_bytes(3)} {date.day}"
+}
+
+pub fn date_with_year(date: Date) -> Text { "{short_date(date)}, {date.year}" }
+
+expect date_with_year(Date { year: 2027, month: 12, day: 24 }) == "Fri, Dec 24, 2027"
