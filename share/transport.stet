@@ -1,0 +1,61 @@
+// A leg is one stage of the mail's journey. Many destinations may share it.
+import ./calendar { Day, Label, Weekdays, weekday_of }
+
+pub table Mode | title: Str {
+  road         | "Road"
+  rail         | "Rail"
+  sea          | "Sea"
+  air          | "Air"
+  sorting      | "Sorting or customs"
+  delivery     | "Delivery"
+}
+
+pub type TransitDays = Int where 0 <= it <= 365, "Enter a number of days from 0 to 365."
+pub type DelayDays = Int where 1 <= it <= 365, "Enter a number of days from 1 to 365."
+
+// How a leg runs when nothing is wrong. One that takes 0 days arrives on the day that it departs.
+pub data Service { name: Label, mode: Mode, departs: Weekdays, days: TransitDays }
+
+pub type Effect = canceled | delayed(DelayDays)
+
+// A disruption affects the departures from its first day through its last.
+pub data Disruption { first_day: Day, last_day: Day, effect: Effect, reason: Label }
+  where first_day <= last_day, "The last day can't be before the first."
+
+pub data Leg { key id: Text, service: Service, disruptions: List<Disruption> }
+
+fn Disruption.covers(self, day: Int) -> Bool {
+  @first_day.day_number() <= day <= @last_day.day_number()
+}
+
+fn Disruption.delay_on(self, day: Int) -> TransitDays {
+  if @effect is :delayed(days) and @covers(day) { days } else { 0 }
+}
+
+pub fn Leg.is_scheduled_on(self, day: Int) -> Bool { @service.departs.has(weekday_of(day)) }
+
+pub fn Leg.departs_on(self, day: Int) -> Bool {
+  spec is_canceled = any it in @disruptions {
+    it.effect is :canceled and it.first_day.day_number() <= day <= it.last_day.day_number()
+  }
+
+  claim result == (@service.departs.has(weekday_of(day)) and not is_canceled)
+
+  @is_scheduled_on(day) and not @disruptions.any(it => it.effect is :canceled and it.covers(day))
+}
+
+// Delays that overlap add up, which errs toward an early deadline.
+pub fn Leg.delay_on(self, day: Int) -> Int { @disruptions.sum(it => Int(it.delay_on(day))) }
+
+// Claims use this in place of `arrival`, since its sum can't overflow.
+pub spec fn arrival_of(leg: Leg, departure: Int) -> Int {
+  claim result >= departure
+
+  departure + leg.service.days + leg.disruptions.sum(it => Int(it.delay_on(departure)))
+}
+
+pub fn Leg.arrival(self, departure: Int) -> Int {
+  claim result == arrival_of(self, departure)
+
+  departure + @service.days + @delay_on(departure)
+}
