@@ -12,4 +12,8 @@ pub fn short_date(date: Date) -> Text {
 
 pub fn date_with_year(date: Date) -> Text { "{short_date(date)}, {date.year}" }
 
+pub fn transit(days: Int) -> Text {
+  if days == 0 { "Same day" } else { days.with_noun("day", "days") }
+}
+
 expect date_with_year(Date { year: 2027, month: 12, day: 24 }) == "Fri, Dec 24, 2027"

@@ -9,6 +9,9 @@
 }
 
 main { overflow-wrap: anywhere }
+.with-icon { display: inline-flex; gap: .375rem; align-items: center }
+.with-icon svg { flex: none; color: var(--airmail) }
+.pair { display: grid; grid-template-columns: repeat(auto-fit, minmax(9rem, 1fr)); gap: 1rem; align-items: start }
 .short-form { max-width: 32rem }
 .inline-form { display: flex; flex-wrap: wrap; gap: .75rem; align-items: end }
 

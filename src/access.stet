@@ -4,7 +4,7 @@ import calls
 import server/backend { Tx, User }
 import ../share/schedules { Schedules }
 import ./roles { Role }
-import ./state { State }
+import ./state { SavedLeg, State }
 
 pub fn is_clerk(rank: Int) -> Bool { rank >= Role.clerk.rank() }
 pub fn is_postmaster(rank: Int) -> Bool { rank >= Role.postmaster.rank() }
@@ -17,3 +17,8 @@ pub fn check_clerk(tx: Tx) {
 
 // All of the staff may read the schedules. A visitor has no User to ask with.
 pub fn schedules(db: State, _user: User) -> Schedules { db.schedules() }
+
+pub fn leg_to_change(db: State, tx: Tx, id: Str) -> SavedLeg {
+  check_clerk(tx)
+  db.legs.get(id) else fail calls.not_found("That leg has been removed.")
+}

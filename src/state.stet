@@ -1,21 +1,38 @@
 // What the server saves, and the rules that it follows. Rows are held in memory, and each change is
 // synced to a log on disk before the reply is sent.
+import unicode
 import server/members
 import server/saved_state
 import server/store
 import ../share/calendar { Calendar, ClosedDay, Day, Label, Weekdays, monday_to_saturday }
 import ../share/schedules { Schedules }
+import ../share/transport { Disruption, Leg, Service }
 import ./roles { Role }
 
 // A form shows the message that follows each `where`.
 pub type UserName = Text
   where not it.is_blank() and it.char_count() <= 100, "Enter a name of up to 100 characters."
 
+pub data SavedLeg { service: Service, disruptions: List<Disruption> = [] }
+
+pub fn SavedLeg.with_id(self, id: Str) -> Leg {
+  Leg { id, service: @service, disruptions: @disruptions }
+}
+
+pub data LegIndexes { name: store.Index<Text> }
+
+pub LegIndexes is store.Indexes<Text, SavedLeg> {
+  fn add_keys(edit self, _id: Text, leg: SavedLeg) {
+    @name.add_unique(unicode.name_key(leg.service.name))
+  }
+}
+
 pub type State {
   // By user id. Show these to others, and not email addresses.
   pub names: store.Table<Text, UserName> = store.Table(),
   pub open_weekdays: Weekdays = monday_to_saturday,
   pub closed_days: store.Table<Day, Label> = store.Table(),  // each with its reason
+  pub legs: store.Table<Text, SavedLeg, store.InMemory, LegIndexes> = store.Table(),
 }
 
 pub fn State.schedules(self) -> Schedules {
@@ -25,6 +42,7 @@ pub fn State.schedules(self) -> Schedules {
       closed_days: @closed_days.all()
         .map(row => ClosedDay { date: row.key(), reason: row.value() }),
     },
+    legs: @legs.all().map(row => row.value().with_id(row.key())),
   }
 }
 
@@ -52,7 +70,7 @@ pub State is saved_state.Stored {
   // nothing is saved.
   fn rules(before: State, after: State, edit tx: saved_state.Tx) {
     // A new table won't compile until it's listed here. Give it a rule, or write `name: _`.
-    State { names, open_weekdays, closed_days } = after
+    State { names, open_weekdays, closed_days, legs } = after
 
     only_own_name = names.all_changes(before.names, (member_id, _, _) => member_id == tx.user_id)
     tx.guard_rule(
@@ -62,6 +80,7 @@ pub State is saved_state.Stored {
 
     same_schedules = open_weekdays == before.open_weekdays
       and closed_days.all_changes(before.closed_days, (_, _, _) => false)
+      and legs.all_changes(before.legs, (_, _, _) => false)
     kept_clerks = tx.keeps_rule(
       "only a clerk or the postmaster can change the schedules",
       same_schedules or tx.role >= Role.clerk.rank(),

@@ -17,12 +17,17 @@ test "a trainee can't set someone else's name" {
   expect broken_rule(:clerk, db => db.names.put("bo", "Bo")) == ""
 }
 
-type Part = open_weekdays | closed_days
+fn saved_leg(name: Str) -> SavedLeg {
+  SavedLeg { service: Service { name, mode: :road, departs: [:monday], days: 1 } }
+}
+
+type Part = open_weekdays | closed_days | legs
 
 fn change_schedules(edit db: State, part: Part) {
   match part {
     :open_weekdays => db.open_weekdays = [:monday]
     :closed_days => db.closed_days.put(december(1), "Snow")
+    :legs => db.legs.put("ferry", saved_leg("Ferry"))
   }
 }
 

@@ -5,10 +5,12 @@ import site
 import ./layout { Plain }
 import ./account_screen
 import ./closed_days_screen
+import ./leg_screen
 import ./people_screen
 import ./poster_screen
 import ./reset_screens
 import ./sign_in { SignInForm }
+import ./transport_screen
 
 // The page's settings, which an ordinary app leaves as they are.
 const config = site.Config {}

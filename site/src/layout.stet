@@ -49,6 +49,7 @@ pub view Shell(children: view()) in Layout {
 view StaffLinks() {
   <nav>
     <SectionLink section=""><Icon name={icons.newspaper}/>"Poster"</SectionLink>
+    <SectionLink section="transport"><Icon name={icons.truck}/>"Transport"</SectionLink>
     <SectionLink section="closed-days"><Icon name={icons.calendar_x}/>"Closed days"</SectionLink>
   </nav>
 }
@@ -75,3 +76,7 @@ view AccountMenu(me: Me) {
 // An input and its label. If what's typed is refused, Stet puts the reason after the label, inside
 // the div.
 pub view Field(label: Str, ...input) {<div><label>{label} <input .../></label></div>}
+
+pub view Missing(thing: Str) {
+  <div class="empty"><h1>"There's no such {thing}"</h1><p>"Someone may have removed it."</p></div>
+}
