@@ -15,6 +15,10 @@ pub fn check_clerk(tx: Tx) {
   }
 }
 
+pub fn check_postmaster(tx: Tx) {
+  if not is_postmaster(tx.role) { fail calls.forbidden("Only the postmaster can do that.") }
+}
+
 // All of the staff may read the schedules. A visitor has no User to ask with.
 pub fn schedules(db: State, _user: User) -> Schedules { db.schedules() }
 

@@ -48,8 +48,12 @@ fn set_up_users(name: Str) -> Customer {
   Customer {
     people: [user],
     staff: [copy admin, copy a_clerk],  // They may see every user's data.
-    staff_only: ["/_calls/people/*", "/_calls/closed_days/*", "/_calls/legs/*"],
-    refused: [(signed_out, "/_calls/account/my_role"), (a_clerk, only_for_postmasters)],
+    staff_only: ["/_calls/people/*", "/_calls/closed_days/*", "/_calls/legs/*", "/_calls/season/*"],
+    refused: [
+      (signed_out, "/_calls/account/my_role"),
+      (copy a_clerk, "/_calls/season/*"),
+      (a_clerk, only_for_postmasters),
+    ],
     leavers: [(leaver, admin.new_call(Server.people.set_disabled(leaver_id, true)))],
   }
 }

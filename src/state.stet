@@ -5,7 +5,7 @@ import server/members
 import server/saved_state
 import server/store
 import ../share/calendar { Calendar, ClosedDay, Day, Label, Weekdays, monday_to_saturday }
-import ../share/schedules { Schedules }
+import ../share/schedules { Schedules, Season }
 import ../share/transport { Disruption, Leg, Service }
 import ./roles { Role }
 
@@ -30,6 +30,7 @@ pub LegIndexes is store.Indexes<Text, SavedLeg> {
 pub type State {
   // By user id. Show these to others, and not email addresses.
   pub names: store.Table<Text, UserName> = store.Table(),
+  pub season: Season? = none,
   pub open_weekdays: Weekdays = monday_to_saturday,
   pub closed_days: store.Table<Day, Label> = store.Table(),  // each with its reason
   pub legs: store.Table<Text, SavedLeg, store.InMemory, LegIndexes> = store.Table(),
@@ -37,6 +38,7 @@ pub type State {
 
 pub fn State.schedules(self) -> Schedules {
   Schedules {
+    season: @season,
     calendar: Calendar {
       open_weekdays: @open_weekdays,
       closed_days: @closed_days.all()
@@ -70,7 +72,7 @@ pub State is saved_state.Stored {
   // nothing is saved.
   fn rules(before: State, after: State, edit tx: saved_state.Tx) {
     // A new table won't compile until it's listed here. Give it a rule, or write `name: _`.
-    State { names, open_weekdays, closed_days, legs } = after
+    State { names, season, open_weekdays, closed_days, legs } = after
 
     only_own_name = names.all_changes(before.names, (member_id, _, _) => member_id == tx.user_id)
     tx.guard_rule(
@@ -86,5 +88,12 @@ pub State is saved_state.Stored {
       same_schedules or tx.role >= Role.clerk.rank(),
     )
     proved require kept_clerks
+
+    is_postmaster = tx.role >= Role.postmaster.rank()
+    kept_season = tx.keeps_rule(
+      "only the postmaster can set the holiday",
+      season == before.season or is_postmaster,
+    )
+    proved require kept_season
   }
 }

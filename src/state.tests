@@ -1,6 +1,7 @@
 // These tests break each rule in `State.rules` on purpose. The mutations never do, so nothing else
 // would notice if a rule were weakened or removed.
 import ../share/calendar { december }
+import ./season { christmas }
 
 // Returns the rule that Ann would break by making this edit, or "" if it's allowed.
 fn broken_rule(role: Role, make_edit: fn(edit State)) -> Text {
@@ -36,4 +37,9 @@ test "a trainee can't change the schedules" {
     expect broken_rule(:clerk, db => change_schedules(edit db, part)) == ""
     expect broken_rule(:trainee, db => change_schedules(edit db, part)).contains("only a clerk")
   }
+}
+
+test "only the postmaster can set the holiday" {
+  expect broken_rule(:postmaster, db => { db.season = christmas() }) == ""
+  expect broken_rule(:clerk, db => { db.season = christmas() }).contains("set the holiday")
 }

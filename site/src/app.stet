@@ -8,6 +8,7 @@ import ./closed_days_screen
 import ./leg_screen
 import ./people_screen
 import ./poster_screen
+import ./publish_screen
 import ./reset_screens
 import ./sign_in { SignInForm }
 import ./transport_screen

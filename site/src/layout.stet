@@ -51,6 +51,7 @@ view StaffLinks() {
     <SectionLink section=""><Icon name={icons.newspaper}/>"Poster"</SectionLink>
     <SectionLink section="transport"><Icon name={icons.truck}/>"Transport"</SectionLink>
     <SectionLink section="closed-days"><Icon name={icons.calendar_x}/>"Closed days"</SectionLink>
+    <SectionLink section="publish"><Icon name={icons.stamp}/>"Publish"</SectionLink>
   </nav>
 }
 

@@ -1,0 +1,19 @@
+// The poster's heading, and the day that its dates are worked back from.
+import editing { Draft }
+import ../../share/schedules { Season }
+import ../../src/season
+import ./layout { Field }
+
+pub view SeasonForm(saved: Season?) {
+  var draft = Draft.of(saved)
+
+  <section>
+    <h2>"The holiday"</h2>
+    <form class="inline-form" edits={edit @draft} key={1} on.submit={await Server.season.set(form)}>
+      <Field label="Post office" value={edit @draft.office} size="28" required/>
+      <Field label="Holiday" value={edit @draft.holiday} placeholder="Christmas" required/>
+      <Field label="Mail arrives by" type="date" value={edit @draft.arrive_by} required/>
+      <button>"Save the holiday"</button>
+    </form>
+  </section>
+}

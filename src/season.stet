@@ -1,0 +1,23 @@
+// Setting the holiday that the dates are worked back from.
+import calls { Edit }
+import time
+import server/backend { Tx }
+import ../share/schedules { Season }
+import ./access
+import ./state { State }
+
+// allow(mass-assignment): the postmaster sets every field of a season.
+export mutation set(edit db: State, edit tx: Tx, change: Edit<Season?>) -> Season? {
+  access.check_postmaster(tx)
+  season = change.over(db.season) else fail calls.invalid("Fill in the holiday first.")
+  check_is_ahead(season, tx.now)
+  db.season = season
+  db.season
+}
+
+// The server doesn't know the office's time zone, so a day has passed once it's over everywhere.
+pub fn check_is_ahead(season: Season, now: Moment) {
+  if season.arrive_by < time.date(now - 12h) {
+    fail calls.invalid("The day that mail has to arrive by has passed. Set a later one.")
+  }
+}

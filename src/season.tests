@@ -1,0 +1,45 @@
+import test_tabs
+import server/scenarios { TestClient }
+import ../share/calendar { Day, december }
+import ./main { play }
+import ./office
+import ./people { clerk, postmaster }
+
+pub fn christmas(arrive_by: Day = december(24)) -> Season {
+  Season { office: "Harbor Street Post Office", holiday: "Christmas", arrive_by }
+}
+
+pub fn set_season(client: TestClient, season: Season) {
+  _ = client.send(
+    Server.season.set(Edit.of(client.send(Server.office.overview()).schedules.season, some(season)))
+  )
+}
+
+test "the postmaster sets the holiday, but not to a day that has passed" with scenarios, test_tabs {
+  play(() => {
+    pat = postmaster()
+    tab = pat.open_tab("/publish")
+    tab.type("Post office", "Harbor Street Post Office")
+    tab.type("Holiday", "Christmas")
+    tab.type("Mail arrives by", "2026-12-24")
+    tab.click("Save the holiday")
+    expect tab.is_visible("The day that mail has to arrive by has passed. Set a later one.")
+    tab.type("Mail arrives by", "2027-12-24")
+    tab.click("Save the holiday")
+    expect pat.send(Server.office.overview()).schedules.season == christmas()
+  })
+}
+
+test "a clerk can't set the holiday" with scenarios, test_tabs {
+  play(() => {
+    ann = clerk("ann")
+    expect not ann.open_tab("/publish").is_visible("Save the holiday")
+    expect set_season(ann, christmas()) fails e and e.message == "Only the postmaster can do that."
+  })
+}
+
+test "a day hasn't passed while it's still that day somewhere" {
+  next_midnight = december(25).start_of_day()
+  check_is_ahead(christmas(), next_midnight + 11h)
+  expect check_is_ahead(christmas(), next_midnight + 12h) fails _
+}
