@@ -1,6 +1,8 @@
 // Everything that the deadlines are worked out from.
 import json { Json }
+import time { Date }
 import ./calendar { Calendar, Day, Label }
+import ./deadlines
 import ./transport { Leg }
 
 pub data Season { office: Label, holiday: Label, arrive_by: Day }
@@ -8,7 +10,45 @@ pub data Season { office: Label, holiday: Label, arrive_by: Day }
 // All of a season is on the poster, and the postmaster sets all of it.
 pub Season is Json
 
+// The ids of the legs, in the order that the mail takes them.
+pub type Route = List<Text> where 1 <= it.size <= 20, "A route needs 1 to 20 legs."
+
+pub data Plan { name: Label, route: Route }
+pub data Destination { key id: Text, plan: Plan }
+
 // There's no season until the postmaster has set one.
-pub data Schedules { season: Season?, calendar: Calendar, legs: List<Leg> }
+pub data Schedules {
+  season: Season?,
+  calendar: Calendar,
+  legs: List<Leg>,
+  destinations: List<Destination>,
+}
 
 pub fn Schedules.leg(self, id: Str) -> Leg? { @legs.first_where(leg => leg.id == id) }
+
+// A form can still hold a leg that someone else has removed.
+pub fn Schedules.leg_name(self, id: Str) -> Text { @leg(id)?.service.name else "A removed leg" }
+
+pub fn Schedules.route_text(self, route: [Text]) -> Text {
+  route.map(id => @leg_name(id)).join(" → ")
+}
+
+pub fn Schedules.destination(self, id: Str) -> Destination? {
+  @destinations.first_where(destination => destination.id == id)
+}
+
+// Gives none if a leg is missing, since skipping it would make a deadline too late.
+pub fn Schedules.legs_of(self, route: [Text]) -> List<Leg>? {
+  claim (result is none) == route.any(id => @leg(id) is none)
+  claim if result is some(legs) {
+    legs.size == route.size and every i in 0..route.size { @leg(route[i]) == legs[i] }
+  }
+
+  var found = List<Leg>()
+  for id in route { found.push(try @leg(id)) }
+  found
+}
+
+pub fn Schedules.deadline(self, route: [Text], arrive_by: Day) -> Date? {
+  deadlines.last_posting_date(@calendar, try @legs_of(route), arrive_by)
+}

@@ -12,6 +12,10 @@ pub fn short_date(date: Date) -> Text {
 
 pub fn date_with_year(date: Date) -> Text { "{short_date(date)}, {date.year}" }
 
+pub fn deadline(date: Date?) -> Text {
+  if date is some(day) { short_date(day) } else { "No date" }
+}
+
 pub fn transit(days: Int) -> Text {
   if days == 0 { "Same day" } else { days.with_noun("day", "days") }
 }

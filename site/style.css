@@ -12,6 +12,9 @@ main { overflow-wrap: anywhere }
 .with-icon { display: inline-flex; gap: .375rem; align-items: center }
 .with-icon svg { flex: none; color: var(--airmail) }
 .pair { display: grid; grid-template-columns: repeat(auto-fit, minmax(9rem, 1fr)); gap: 1rem; align-items: start }
+.two-lines { display: grid; gap: .125rem; white-space: normal }
+.route-leg { display: flex; flex: 1; gap: .5rem; align-items: center; justify-content: space-between }
+.preview { padding: .625rem .875rem; border-radius: var(--radius); background: var(--muted) }
 .short-form { max-width: 32rem }
 .inline-form { display: flex; flex-wrap: wrap; gap: .75rem; align-items: end }
 

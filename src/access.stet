@@ -4,7 +4,7 @@ import calls
 import server/backend { Tx, User }
 import ../share/schedules { Schedules }
 import ./roles { Role }
-import ./state { SavedLeg, State }
+import ./state { SavedDestination, SavedLeg, State }
 
 pub fn is_clerk(rank: Int) -> Bool { rank >= Role.clerk.rank() }
 pub fn is_postmaster(rank: Int) -> Bool { rank >= Role.postmaster.rank() }
@@ -25,4 +25,9 @@ pub fn schedules(db: State, _user: User) -> Schedules { db.schedules() }
 pub fn leg_to_change(db: State, tx: Tx, id: Str) -> SavedLeg {
   check_clerk(tx)
   db.legs.get(id) else fail calls.not_found("That leg has been removed.")
+}
+
+pub fn destination_to_change(db: State, tx: Tx, id: Str) -> SavedDestination {
+  check_clerk(tx)
+  db.destinations.get(id) else fail calls.not_found("That destination has been removed.")
 }

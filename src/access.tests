@@ -48,7 +48,10 @@ fn set_up_users(name: Str) -> Customer {
   Customer {
     people: [user],
     staff: [copy admin, copy a_clerk],  // They may see every user's data.
-    staff_only: ["/_calls/people/*", "/_calls/closed_days/*", "/_calls/legs/*", "/_calls/season/*"],
+    staff_only: [
+      "/_calls/people/*", "/_calls/closed_days/*", "/_calls/legs/*", "/_calls/destinations/*",
+      "/_calls/season/*",
+    ],
     refused: [
       (signed_out, "/_calls/account/my_role"),
       (copy a_clerk, "/_calls/season/*"),

@@ -26,6 +26,13 @@ export mutation remove(edit db: State, edit tx: Tx, seen: Seen<Leg>) {
   id = seen.value.id
   leg = access.leg_to_change(db, tx, id)
   seen.check_unchanged(leg.with_id(id))
+  routes = db.routes_with(id)
+  if routes > 0 {
+    fail calls.invalid(
+      "This leg is on {routes.with_noun("route", "routes")}. Take it off before you remove it."
+    )
+  }
+
   db.legs.remove(id)
 }
 

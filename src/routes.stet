@@ -4,6 +4,7 @@ import server/http
 import ./account
 import ./account_mail
 import ./closed_days
+import ./destinations
 import ./legs
 import ./office
 import ./people
@@ -22,6 +23,7 @@ pub fn config() -> http.Config {
 pub fn add(edit router: backend.Router) {
   account.add_routes(edit router)
   closed_days.add_routes(edit router)
+  destinations.add_routes(edit router)
   legs.add_routes(edit router)
   office.add_routes(edit router)
   people.add_routes(edit router)

@@ -5,7 +5,7 @@ import server/members
 import server/saved_state
 import server/store
 import ../share/calendar { Calendar, ClosedDay, Day, Label, Weekdays, monday_to_saturday }
-import ../share/schedules { Schedules, Season }
+import ../share/schedules { Destination, Plan, Schedules, Season }
 import ../share/transport { Disruption, Leg, Service }
 import ./roles { Role }
 
@@ -27,6 +27,16 @@ pub LegIndexes is store.Indexes<Text, SavedLeg> {
   }
 }
 
+pub data SavedDestination { plan: Plan }
+
+pub data DestinationIndexes { name: store.Index<Text> }
+
+pub DestinationIndexes is store.Indexes<Text, SavedDestination> {
+  fn add_keys(edit self, _id: Text, saved: SavedDestination) {
+    @name.add_unique(unicode.name_key(saved.plan.name))
+  }
+}
+
 pub type State {
   // By user id. Show these to others, and not email addresses.
   pub names: store.Table<Text, UserName> = store.Table(),
@@ -34,6 +44,8 @@ pub type State {
   pub open_weekdays: Weekdays = monday_to_saturday,
   pub closed_days: store.Table<Day, Label> = store.Table(),  // each with its reason
   pub legs: store.Table<Text, SavedLeg, store.InMemory, LegIndexes> = store.Table(),
+  pub destinations: store.Table<Text, SavedDestination, store.InMemory, DestinationIndexes> =
+    store.Table(),
 }
 
 pub fn State.schedules(self) -> Schedules {
@@ -44,8 +56,17 @@ pub fn State.schedules(self) -> Schedules {
       closed_days: @closed_days.all()
         .map(row => ClosedDay { date: row.key(), reason: row.value() }),
     },
-    legs: @legs.all().map(row => row.value().with_id(row.key())),
+    legs: @legs.all_by(it => it.name).map(row => row.value().with_id(row.key())),
+    destinations: @destinations
+      .all_by(it => it.name)
+      .map(row => Destination { id: row.key(), plan: row.value().plan }),
   }
+}
+
+pub fn State.has_legs(self, route: [Text]) -> Bool { route.all(id => @legs.has(id)) }
+
+pub fn State.routes_with(self, leg_id: Str) -> Int {
+  @destinations.all().values().count(saved => saved.plan.route.has(leg_id))
 }
 
 pub State is store.Tables
@@ -72,7 +93,7 @@ pub State is saved_state.Stored {
   // nothing is saved.
   fn rules(before: State, after: State, edit tx: saved_state.Tx) {
     // A new table won't compile until it's listed here. Give it a rule, or write `name: _`.
-    State { names, season, open_weekdays, closed_days, legs } = after
+    State { names, season, open_weekdays, closed_days, legs, destinations } = after
 
     only_own_name = names.all_changes(before.names, (member_id, _, _) => member_id == tx.user_id)
     tx.guard_rule(
@@ -83,6 +104,7 @@ pub State is saved_state.Stored {
     same_schedules = open_weekdays == before.open_weekdays
       and closed_days.all_changes(before.closed_days, (_, _, _) => false)
       and legs.all_changes(before.legs, (_, _, _) => false)
+      and destinations.all_changes(before.destinations, (_, _, _) => false)
     kept_clerks = tx.keeps_rule(
       "only a clerk or the postmaster can change the schedules",
       same_schedules or tx.role >= Role.clerk.rank(),
@@ -95,5 +117,23 @@ pub State is saved_state.Stored {
       season == before.season or is_postmaster,
     )
     proved require kept_season
+  }
+
+  // A reference takes two rules, since it can be broken by saving a route or by removing a leg.
+  fn invariants(before: State, after: State, edit checks: saved_state.Checks) {
+    legs_exist = after.destinations.all_new_values(
+      before.destinations,
+      saved => saved.plan.route,
+      route => after.has_legs(route),
+    )
+    kept_routes = checks.keeps_rule("a route's legs exist", legs_exist)
+    proved require kept_routes
+
+    used_legs_stay = after.legs.all_changes(
+      before.legs,
+      (id, _, leg) => leg is not none or after.routes_with(id) == 0,
+    )
+    kept_legs = checks.keeps_rule("a leg that's on a route isn't removed", used_legs_stay)
+    proved require kept_legs
   }
 }

@@ -5,7 +5,9 @@ import ./season { christmas }
 
 // Returns the rule that Ann would break by making this edit, or "" if it's allowed.
 fn broken_rule(role: Role, make_edit: fn(edit State)) -> Text {
-  before = State {}
+  var before = State {}
+  before.legs.insert("van", saved_leg("Van"))
+  before.destinations.insert("holm", holm_by("van"))
   var after = copy before, tx = saved_state.fake_tx("ann", Moment.epoch(), role.rank())
   make_edit(edit after)
   saved_state.run_rules(before, after, edit tx)
@@ -22,13 +24,18 @@ fn saved_leg(name: Str) -> SavedLeg {
   SavedLeg { service: Service { name, mode: :road, departs: [:monday], days: 1 } }
 }
 
-type Part = open_weekdays | closed_days | legs
+fn holm_by(leg_id: Str) -> SavedDestination {
+  SavedDestination { plan: Plan { name: "Holm", route: [leg_id] } }
+}
+
+type Part = open_weekdays | closed_days | legs | destinations
 
 fn change_schedules(edit db: State, part: Part) {
   match part {
     :open_weekdays => db.open_weekdays = [:monday]
     :closed_days => db.closed_days.put(december(1), "Snow")
     :legs => db.legs.put("ferry", saved_leg("Ferry"))
+    :destinations => db.destinations.remove("holm")
   }
 }
 
@@ -42,4 +49,10 @@ test "a trainee can't change the schedules" {
 test "only the postmaster can set the holiday" {
   expect broken_rule(:postmaster, db => { db.season = christmas() }) == ""
   expect broken_rule(:clerk, db => { db.season = christmas() }).contains("set the holiday")
+}
+
+test "no route has a leg that doesn't exist" {
+  expect broken_rule(:clerk, db => db.destinations.put("holm", holm_by("sled")))
+    .contains("legs exist")
+  expect broken_rule(:clerk, db => db.legs.remove("van")).contains("isn't removed")
 }

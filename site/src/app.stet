@@ -5,6 +5,8 @@ import site
 import ./layout { Plain }
 import ./account_screen
 import ./closed_days_screen
+import ./destination_screen
+import ./destinations_screen
 import ./leg_screen
 import ./people_screen
 import ./poster_screen

@@ -39,7 +39,7 @@ pub view Shell(children: view()) in Layout {
         <StaffLinks/>
         <AccountMenu me={me}/>
       } else {
-        <a class="button ghost end screen-only" href="/closed-days">"Staff sign-in"</a>
+        <a class="button ghost end screen-only" href="/destinations">"Staff sign-in"</a>
       }
     </header>
     <main class="flow">children()</main>
@@ -49,6 +49,7 @@ pub view Shell(children: view()) in Layout {
 view StaffLinks() {
   <nav>
     <SectionLink section=""><Icon name={icons.newspaper}/>"Poster"</SectionLink>
+    <SectionLink section="destinations"><Icon name={icons.map_pin}/>"Destinations"</SectionLink>
     <SectionLink section="transport"><Icon name={icons.truck}/>"Transport"</SectionLink>
     <SectionLink section="closed-days"><Icon name={icons.calendar_x}/>"Closed days"</SectionLink>
     <SectionLink section="publish"><Icon name={icons.stamp}/>"Publish"</SectionLink>

@@ -1,0 +1,66 @@
+// One destination, and the form that changes its route.
+import calls
+import editing { Draft }
+import router
+import widgets/dialog
+import widgets/toasts
+import ../../share/schedules { Destination, Schedules }
+import ../../src/destinations
+import ../../src/office
+import ./layout { Missing, Shell }
+import ./plan_fields { PlanFields }
+
+view DestinationScreen(id: Text) at "/destinations/{id}" in Shell {
+  live overview = await Server.office.overview()
+  live schedules = @overview.schedules
+
+  if @schedules.destination(id) is some(destination) {
+    <title>{destination.plan.name}</title>
+    <header>
+      <h1>{destination.plan.name}</h1>
+      if @overview.may_edit { <RemoveButton destination={destination}/> }
+    </header>
+    if @overview.may_edit {
+      <RouteForm destination={destination} schedules={@schedules}/>
+    }
+  } else {
+    <Missing thing="destination"/>
+  }
+}
+
+view RemoveButton(destination: Destination) {
+  live decision = calls.deciding_on(destination)
+
+  <button
+    class="ghost"
+    on.click={
+      question: Text = "Remove {destination.plan.name}?"
+      if await dialog.confirm(question, accept: "Remove", is_destructive: true) {
+        await Server.destinations.remove(@decision.seen)
+        router.push("/destinations")
+      }
+    }
+  >
+    "Remove this destination"
+  </button>
+}
+
+view RouteForm(destination: Destination, schedules: Schedules) {
+  var draft = Draft.of(destination.plan)
+
+  <section>
+    <h2>"Name and route"</h2>
+    <form
+      class="short-form"
+      edits={edit @draft}
+      key={destination.id}
+      on.submit={
+        await Server.destinations.update(destination.id, form)
+        toasts.show("The route has been saved.", kind: :success)
+      }
+    >
+      <PlanFields plan={edit @draft} schedules={schedules}/>
+      <footer><button class="primary">"Save the route"</button></footer>
+    </form>
+  </section>
+}

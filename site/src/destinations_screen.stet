@@ -1,0 +1,106 @@
+// The table of destinations, with the deadlines that the schedules give now.
+import editing { Draft }
+import fields
+import icons { Icon }
+import time { Date }
+import extra/data_table
+import widgets/dialog
+import ../../share/schedules { Destination, Plan, Schedules }
+import ../../share/words
+import ../../src/destinations
+import ../../src/office { Overview }
+import ./layout { Shell }
+import ./plan_fields { PlanFields }
+
+data DestinationRow { id: Text, name: Text, route: Text, deadline: Date? }
+
+DestinationRow is fields.Fields
+
+fn row_for(destination: Destination, overview: Overview) -> DestinationRow {
+  schedules = overview.schedules
+  Plan { name, route } = destination.plan
+  DestinationRow {
+    id: destination.id,
+    name,
+    route: schedules.route_text(route),
+    deadline: if schedules.season is some(season) {
+      schedules.deadline(route, season.arrive_by)
+    } else {
+      none
+    },
+  }
+}
+
+view DestinationsScreen() at "/destinations" in Shell {
+  live overview = await Server.office.overview()
+  live rows = @overview.schedules.destinations.map(it => row_for(it, @overview))
+  live columns = [
+    data_table.column("name", "Destination", also_shows: ["route"]),
+    data_table.column("deadline", "Last posting date", searchable: false),
+  ]
+  live table =
+    data_table.table(@rows, row => row.id, @columns, default_sort: "deadline", is_paged: false)
+  var is_adding = false
+
+  <title>"Destinations"</title>
+  <header>
+    <hgroup>
+      <h1>"Destinations"</h1>
+      if @overview.schedules.season is some(season) {
+        <p>"Worked back from {words.date_with_year(season.arrive_by)}, by today's schedules."</p>
+      } else {
+        <p>
+          "There are no dates until the postmaster " <a href="/publish">"sets the holiday"</a> "."
+        </p>
+      }
+    </hgroup>
+    if @overview.may_edit {
+      <button class="primary" on.click={@is_adding = true}>
+        <Icon name={icons.plus}/>"Add a destination"
+      </button>
+    }
+  </header>
+  <data_table.Search table={@table} label="Find a destination or a leg"/>
+  <data_table.Table
+    table={@table}
+    label="Destinations"
+    empty="There are no destinations yet. Add legs under Transport, and then chain them here."
+  >
+    view cell(row, field) { <DestinationCell row={row} field={field}/> }
+  </data_table.Table>
+  if @is_adding {
+    <NewDestinationDialog schedules={@overview.schedules} on.close={@is_adding = false}/>
+  }
+}
+
+view DestinationCell(row: DestinationRow, field: Str) {
+  match field {
+    "name" => <div class="two-lines">
+      <a class="row-link" href="/destinations/{row.id}">{row.name}</a>
+      <small class="route muted">{row.route}</small>
+    </div>
+    else => <strong>{words.deadline(row.deadline)}</strong>
+  }
+}
+
+view NewDestinationDialog(schedules: Schedules, on.close) {
+  var draft = Draft<Plan>.blank()
+
+  <dialog.Dialog aria-label="New destination" on.close={on.close()}>
+    <form
+      edits={edit @draft}
+      key={1}
+      on.submit={
+        _ = await Server.destinations.add(form)
+        on.close()
+      }
+    >
+      <h2>"New destination"</h2>
+      <PlanFields plan={edit @draft} schedules={schedules}/>
+      <footer>
+        <button type="button" on.click={on.close()}>"Cancel"</button>
+        <button class="primary">"Add"</button>
+      </footer>
+    </form>
+  </dialog.Dialog>
+}

@@ -1,0 +1,44 @@
+// Adding, changing and removing destinations.
+import calls { Edit, Seen }
+import unicode
+import server/backend { Tx }
+import ../share/schedules { Destination, Plan }
+import ./access
+import ./state { SavedDestination, State }
+
+export mutation add(edit db: State, edit tx: Tx, plan: Plan) -> Text {
+  access.check_clerk(tx)
+  id = tx.new_id()
+  check_plan(db, id, plan)
+  db.destinations.insert(id, SavedDestination { plan })
+  id
+}
+
+export mutation update(edit db: State, edit tx: Tx, id: Text, change: Edit<Plan>) -> Plan {
+  plan = change.over(access.destination_to_change(db, tx, id).plan)
+  check_plan(db, id, plan)
+  db.destinations.put(id, SavedDestination { plan })
+  plan
+}
+
+export mutation remove(edit db: State, edit tx: Tx, seen: Seen<Destination>) {
+  id = seen.value.id
+  saved = access.destination_to_change(db, tx, id)
+  seen.check_unchanged(Destination { id, plan: saved.plan })
+  db.destinations.remove(id)
+}
+
+fn check_plan(db: State, id: Str, plan: Plan) {
+  namesake = db.destinations.find(it => it.name, unicode.name_key(plan.name))
+  if namesake is some((other_id, _)) and other_id != id {
+    fail calls.invalid("Another destination already has that name.")
+  }
+
+  if not db.has_legs(plan.route) {
+    fail calls.invalid("One of those legs has been removed. Take it off the route.")
+  }
+
+  if Set.of(plan.route).size < plan.route.size {
+    fail calls.invalid("A route can only use each leg once.")
+  }
+}

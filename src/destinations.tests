@@ -1,0 +1,91 @@
+import test_tabs { css }
+import server/scenarios { TestClient }
+import ../share/calendar { december, monday_to_saturday }
+import ./closed_days
+import ./legs { add_leg, leg_of }
+import ./main { play }
+import ./people { clerk, postmaster }
+import ./season { christmas, set_season }
+
+pub fn add_destination(client: TestClient, name: Str, route: List<Text>) -> Text {
+  client.send(Server.destinations.add(Plan { name, route }))
+}
+
+// Pat is the postmaster and Ann is a clerk. The other fields are ids.
+pub data TestOffice { pat: TestClient, ann: TestClient, van: Text, ferry: Text, skerry: Text }
+
+// For Friday, December 24, the deadlines are Thursday the 23rd for the mainland, and Monday the
+// 20th for both islands, whose last ferry is on Tuesday.
+pub fn small_office() -> TestOffice {
+  (pat, ann) = (postmaster(), clerk("ann"))
+  set_season(pat, christmas())
+  van = add_leg(ann, "Van", monday_to_saturday, 1)
+  ferry = add_leg(ann, "Ferry", [:tuesday, :friday], 1)
+  skerry = add_destination(ann, "Skerry", [van, ferry])
+  _ = add_destination(ann, "Mainland", [van])
+  _ = add_destination(ann, "Holm", [van, ferry])
+  TestOffice { pat, ann, van, ferry, skerry }
+}
+
+test "each destination is listed with its route and its deadline" with scenarios, test_tabs {
+  play(() => {
+    TestOffice { ann, .. } = small_office()
+    ann.send(Server.closed_days.add(december(20), "Training"))
+    tab = ann.open_tab("/destinations")
+    expect tab.texts(css(".row-link")) == ["Holm", "Skerry", "Mainland"]
+    expect tab.texts(css("td .route")) == ["Van → Ferry", "Van → Ferry", "Van"]
+    expect tab.texts(css("td strong")) == ["Sat, Dec 18", "Sat, Dec 18", "Thu, Dec 23"]
+  })
+}
+
+test "a clerk builds a route for a new destination" with scenarios, test_tabs {
+  play(() => {
+    tab = small_office().ann.open_tab("/destinations")
+    tab.click("Add a destination")
+    tab.type("Name", "Upland")
+    tab.click("Add")
+    expect tab.is_visible("A route needs 1 to 20 legs.")
+    for name in ["fer", "van"] {
+      tab.type("Add a leg to the route", name)
+      tab.press("enter")
+    }
+
+    tab.click("Add")
+    expect tab.texts(css("td .route"))[2] == "Ferry → Van"
+    expect tab.texts(css("td strong"))[2] == "Tue, Dec 21"
+  })
+}
+
+test "a clerk reorders a route, shortens it, and removes the destination"
+    with scenarios, test_tabs {
+  play(() => {
+    TestOffice { ann, skerry, .. } = small_office()
+    tab = ann.open_tab("/destinations/{skerry}")
+    tab.focus("Move Van")
+    for key in ["space", "arrowdown", "space"] { tab.press(key) }
+    expect tab.texts(css(".preview strong")) == ["Tue, Dec 21"]
+    tab.click("Take off Ferry")
+    tab.click("Save the route")
+    tab.click("Destinations")
+    expect tab.texts(css("td strong")) == ["Mon, Dec 20", "Thu, Dec 23", "Thu, Dec 23"]
+
+    tab.click("Skerry")
+    tab.click("Remove this destination")
+    tab.click("Remove")
+    expect tab.texts(css(".row-link")) == ["Holm", "Mainland"]
+  })
+}
+
+test "a route can't lose a leg, or be given one that's gone" with scenarios {
+  play(() => {
+    TestOffice { ann, ferry, van, .. } = small_office()
+    expect ann.send(Server.legs.remove(Seen.of(leg_of(ann, ferry)))) fails e
+      and e.message == "This leg is on 2 routes. Take it off before you remove it."
+
+    sled = add_leg(ann, "Sled", [:monday], 1)
+    ann.send(Server.legs.remove(Seen.of(leg_of(ann, sled))))
+    expect add_destination(ann, "Pole", [sled]) fails e and e.message.contains("has been removed")
+    expect add_destination(ann, "Pole", [van, van]) fails e and e.message.contains("each leg once")
+    expect add_destination(ann, "HOLM", [van]) fails e and e.message.contains("has that name")
+  })
+}
