@@ -37,6 +37,10 @@ pub fn Schedules.destination(self, id: Str) -> Destination? {
   @destinations.first_where(destination => destination.id == id)
 }
 
+pub fn Schedules.served_by(self, leg_id: Str) -> List<Destination> {
+  @destinations.filter(destination => destination.plan.route.has(leg_id))
+}
+
 // Gives none if a leg is missing, since skipping it would make a deadline too late.
 pub fn Schedules.legs_of(self, route: [Text]) -> List<Leg>? {
   claim (result is none) == route.any(id => @leg(id) is none)
@@ -51,4 +55,19 @@ pub fn Schedules.legs_of(self, route: [Text]) -> List<Leg>? {
 
 pub fn Schedules.deadline(self, route: [Text], arrive_by: Day) -> Date? {
   deadlines.last_posting_date(@calendar, try @legs_of(route), arrive_by)
+}
+
+// A destination with its deadline. It has none if no day would get mail there in time.
+pub data Line { key id: Text, name: Text, date: Date? }
+
+pub fn Schedules.lines(self, arrive_by: Day) -> List<Line> {
+  @destinations.map(it => Line {
+    id: it.id,
+    name: it.plan.name,
+    date: @deadline(it.plan.route, arrive_by),
+  })
+}
+
+pub fn Schedules.with_leg(self, changed: Leg) -> Schedules {
+  Schedules { ..self, legs: @legs.map(leg => if leg.id == changed.id { changed } else { leg }) }
 }

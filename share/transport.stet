@@ -24,6 +24,10 @@ pub data Disruption { first_day: Day, last_day: Day, effect: Effect, reason: Lab
 
 pub data Leg { key id: Text, service: Service, disruptions: List<Disruption> }
 
+pub fn Disruption.has_same_effect(self, other: Disruption) -> Bool {
+  @first_day == other.first_day and @last_day == other.last_day and @effect == other.effect
+}
+
 fn Disruption.covers(self, day: Int) -> Bool {
   @first_day.day_number() <= day <= @last_day.day_number()
 }

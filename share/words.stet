@@ -1,6 +1,8 @@
-// How dates are written. The poster is in English, so these don't follow the reader's language.
+// How dates and schedules are written. The poster is in English, so these don't follow the reader's
+// language.
 import time { Date }
 import ./calendar { Weekday, weekday_of }
+import ./transport { Disruption }
 
 pub fn weekday(date: Date) -> Weekday { weekday_of(date.day_number()) }
 
@@ -18,6 +20,25 @@ pub fn deadline(date: Date?) -> Text {
 
 pub fn transit(days: Int) -> Text {
   if days == 0 { "Same day" } else { days.with_noun("day", "days") }
+}
+
+pub fn shift(from: Date, to: Date) -> Text {
+  days = time.days_between(from, to)
+  "{days.abs().with_noun("day", "days")} {if days < 0 { "earlier" } else { "later" }}"
+}
+
+pub fn disruption(recorded: Disruption) -> Text {
+  when = period(recorded.first_day, recorded.last_day)
+  match recorded.effect {
+    :canceled => "Canceled {when}"
+    :delayed(days) => "Delayed {days.with_noun("day", "days")} {when}"
+  }
+}
+
+fn period(first: Date, last: Date) -> Text {
+  if first == last { return "on {date_with_year(last)}" }
+  start = if first.year == last.year { short_date(first) } else { date_with_year(first) }
+  "from {start} through {date_with_year(last)}"
 }
 
 expect date_with_year(Date { year: 2027, month: 12, day: 24 }) == "Fri, Dec 24, 2027"

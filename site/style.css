@@ -18,6 +18,12 @@ main { overflow-wrap: anywhere }
 .short-form { max-width: 32rem }
 .inline-form { display: flex; flex-wrap: wrap; gap: .75rem; align-items: end }
 
+.moves { display: grid; gap: .25rem; margin: .375rem 0 0; padding: 0; list-style: none; font-size: .875rem }
+.moves li { display: flex; flex-wrap: wrap; gap: 0 1rem; justify-content: space-between }
+.date-change { display: inline-flex; flex-wrap: wrap; gap: .125rem .5rem; align-items: center }
+.date-change del { color: var(--muted-foreground); background: none }
+.date-change ins { font-weight: 600; text-decoration: none; background: none }
+
 @media print {
   .screen-only { display: none }
 }

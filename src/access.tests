@@ -1,7 +1,10 @@
+import calls { Seen }
 import server/access_test { Customer }
-import server/scenarios { anonymous }
+import server/scenarios { TestClient, anonymous }
 import server/two_worlds
 import ./account { joined, signed_in }
+import ./destinations { add_destination }
+import ./legs { add_leg, leg_of, set_days }
 import ./main { play }
 import ./people { invited }
 
@@ -45,12 +48,13 @@ fn set_up_users(name: Str) -> Customer {
   expect signed_out.post("/_calls/sign_out", "").status() == 204
   ((a_clerk, _), (leaver, leaver_id)) =
     (invited("clerk-{name}", :clerk), invited("left-{name}", :clerk))
+  keep_schedules(a_clerk, name)
   Customer {
     people: [user],
     staff: [copy admin, copy a_clerk],  // They may see every user's data.
     staff_only: [
-      "/_calls/people/*", "/_calls/closed_days/*", "/_calls/legs/*", "/_calls/destinations/*",
-      "/_calls/season/*",
+      "/_calls/people/*", "/_calls/closed_days/*", "/_calls/legs/*", "/_calls/disruptions/*",
+      "/_calls/destinations/*", "/_calls/season/*",
     ],
     refused: [
       (signed_out, "/_calls/account/my_role"),
@@ -59,4 +63,15 @@ fn set_up_users(name: Str) -> Customer {
     ],
     leavers: [(leaver, admin.new_call(Server.people.set_disabled(leaver_id, true)))],
   }
+}
+
+// Shows the test the calls that it can't make up, since their arguments have to agree.
+fn keep_schedules(a_clerk: TestClient, name: Str) {
+  van = add_leg(a_clerk, "Van {name}", [:monday], 1)
+  ferry = add_leg(a_clerk, "Ferry {name}", [:monday, :friday], 1)
+  set_days(a_clerk, ferry, 2)
+  _ = add_destination(a_clerk, "Isle {name}", [van, ferry])
+  _ = add_leg(a_clerk, "Unused {name}", [:monday], 1)
+  sled = add_leg(a_clerk, "Sled {name}", [:monday], 1)
+  a_clerk.send(Server.legs.remove(Seen.of(leg_of(a_clerk, sled))))
 }

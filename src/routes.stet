@@ -5,6 +5,7 @@ import ./account
 import ./account_mail
 import ./closed_days
 import ./destinations
+import ./disruptions
 import ./legs
 import ./office
 import ./people
@@ -24,6 +25,7 @@ pub fn add(edit router: backend.Router) {
   account.add_routes(edit router)
   closed_days.add_routes(edit router)
   destinations.add_routes(edit router)
+  disruptions.add_routes(edit router)
   legs.add_routes(edit router)
   office.add_routes(edit router)
   people.add_routes(edit router)

@@ -1,25 +1,32 @@
-// One leg, and the form that changes its schedule.
+// One leg, with its disruptions, its schedule and the destinations that rely on it.
 import calls
 import editing { Draft }
 import router
 import widgets/dialog
+import widgets/toasts
+import ../../share/schedules { Destination, Schedules }
 import ../../share/transport { Leg }
 import ../../share/words
 import ../../src/legs
 import ../../src/office
+import ./disruption_list { DisruptionList }
 import ./layout { Missing, Shell }
 import ./leg_parts { ModeIcon, ServiceFields }
+import ./move_list { MovePreview }
 import ./weekdays { Week }
 
 view LegScreen(id: Text) at "/transport/{id}" in Shell {
   live overview = await Server.office.overview()
+  live schedules = @overview.schedules
 
-  if @overview.schedules.leg(id) is some(leg) {
+  if @schedules.leg(id) is some(leg) {
     <title>{leg.service.name}</title>
     <LegHeader leg={leg} may_edit={@overview.may_edit}/>
     <div class="columns">
-      if @overview.may_edit { <ScheduleForm leg={leg}/> }
+      <DisruptionList leg={leg} schedules={@schedules} may_edit={@overview.may_edit}/>
+      if @overview.may_edit { <ScheduleForm leg={leg} schedules={@schedules}/> }
     </div>
+    <Served destinations={@schedules.served_by(id)}/>
   } else {
     <Missing thing="leg"/>
   }
@@ -57,14 +64,36 @@ view LegHeader(leg: Leg, may_edit: Bool) {
   </header>
 }
 
-view ScheduleForm(leg: Leg) {
+view ScheduleForm(leg: Leg, schedules: Schedules) {
   var draft = Draft.of(leg.service)
 
   <section>
     <h2>"Usual schedule"</h2>
-    <form edits={edit @draft} key={leg.id} on.submit={await Server.legs.update(leg.id, form)}>
+    <form
+      edits={edit @draft}
+      key={leg.id}
+      on.submit={
+        await Server.legs.update(leg.id, form)
+        toasts.show("The schedule has been saved.", kind: :success)
+      }
+    >
       <ServiceFields service={edit @draft}/>
-      <footer><button class="primary">"Save the schedule"</button></footer>
+      if @draft.value() is some(service) and service != leg.service {
+        <MovePreview schedules={schedules} leg={Leg { ..leg, service }}/>
+      }
+      <footer><button>"Save the schedule"</button></footer>
     </form>
+  </section>
+}
+
+view Served(destinations: List<Destination>) {
+  <section>
+    <h2>"Carries mail for"</h2>
+    <p class="row served">
+      if destinations.is_empty() { <span class="muted">"No route uses this leg yet."</span> }
+      for destination in destinations {
+        <a class="button small" href="/destinations/{destination.id}">{destination.plan.name}</a>
+      }
+    </p>
   </section>
 }

@@ -5,6 +5,7 @@ import icons { Icon }
 import extra/data_table
 import widgets/dialog
 import ../../share/calendar { Weekday }
+import ../../share/schedules { Schedules }
 import ../../share/transport { Leg, Mode, Service }
 import ../../share/words
 import ../../src/legs
@@ -13,23 +14,41 @@ import ./layout { Shell }
 import ./leg_parts { ModeIcon, ServiceFields }
 import ./weekdays { Week }
 
-data LegRow { id: Text, name: Text, mode: Mode, departs: List<Weekday>, days: Int }
+data LegRow {
+  id: Text,
+  name: Text,
+  mode: Mode,
+  departs: List<Weekday>,
+  days: Int,
+  routes: Int,
+  disruptions: Int,
+}
 
 LegRow is fields.Fields
 
-fn row_for(leg: Leg) -> LegRow {
+fn row_for(leg: Leg, schedules: Schedules) -> LegRow {
   Service { name, mode, departs, days } = leg.service
-  LegRow { id: leg.id, name, mode, departs, days }
+  LegRow {
+    id: leg.id,
+    name,
+    mode,
+    departs,
+    days,
+    routes: schedules.served_by(leg.id).size,
+    disruptions: leg.disruptions.size,
+  }
 }
 
 view TransportScreen() at "/transport" in Shell {
   live overview = await Server.office.overview()
-  live rows = @overview.schedules.legs.map(leg => row_for(leg))
+  live rows = @overview.schedules.legs.map(leg => row_for(leg, @overview.schedules))
   live columns = [
     data_table.column("name", "Leg"),
     data_table.column("mode", "Kind"),
     data_table.column("departs", "Departs", sortable: false),
     data_table.column("days", "Takes"),
+    data_table.column("routes", "Used by"),
+    data_table.column("disruptions", "Disruptions"),
   ]
   live table =
     data_table.table(@rows, row => row.id, @columns, default_sort: "name", is_paged: false)
@@ -62,7 +81,13 @@ view LegCell(row: LegRow, field: Str) {
     "name" => <a class="row-link" href="/transport/{row.id}">{row.name}</a>
     "mode" => <span class="with-icon"><ModeIcon mode={row.mode}/>{row.mode.title}</span>
     "departs" => <Week days={row.departs}/>
-    else => "{words.transit(row.days)}"
+    "days" => "{words.transit(row.days)}"
+    "routes" => "{row.routes.with_noun("route", "routes")}"
+    else => if row.disruptions > 0 {
+      <span class="badge warning">"{row.disruptions} recorded"</span>
+    } else {
+      <span class="muted">"None"</span>
+    }
   }
 }
 

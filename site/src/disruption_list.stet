@@ -1,0 +1,90 @@
+// A leg's disruptions, and the form that records one.
+import editing { Draft }
+import widgets/dialog
+import ../../share/schedules { Schedules }
+import ../../share/transport { Disruption, Leg }
+import ../../share/words
+import ../../src/disruptions
+import ./layout { Field }
+import ./move_list { MovePreview }
+
+pub view DisruptionList(leg: Leg, schedules: Schedules, may_edit: Bool) {
+  var is_adding = false
+
+  <section>
+    <header>
+      <h2>"Disruptions"</h2>
+      if may_edit {
+        <button class="primary" on.click={@is_adding = true}>"Record a disruption"</button>
+      }
+    </header>
+    if leg.disruptions.is_empty() { <p class="empty">"This leg is running as usual."</p> }
+    <ul class="list">
+      for disruption in leg.disruptions key words.disruption(disruption) {
+        <li>
+          <div><span>{words.disruption(disruption)}</span><small>{disruption.reason}</small></div>
+          if may_edit {
+            <button
+              class="ghost"
+              aria-label="Lift: {words.disruption(disruption)}"
+              on.click={await Server.disruptions.remove(leg.id, disruption)}
+            >
+              "Lift"
+            </button>
+          }
+        </li>
+      }
+    </ul>
+    if @is_adding {
+      <NewDisruptionDialog leg={leg} schedules={schedules} on.close={@is_adding = false}/>
+    }
+  </section>
+}
+
+view NewDisruptionDialog(leg: Leg, schedules: Schedules, on.close) {
+  var draft = Draft<Disruption>.blank().preset((edit new) => new.effect.set(:canceled))
+
+  <dialog.Dialog aria-label="New disruption" on.close={on.close()}>
+    <form
+      edits={edit @draft}
+      key={leg.id}
+      on.submit={
+        await Server.disruptions.add(leg.id, form)
+        on.close()
+      }
+    >
+      <h2>"Disruption to {leg.service.name}"</h2>
+      <DisruptionFields disruption={edit @draft}/>
+      if @draft.value() is some(disruption) {
+        <MovePreview
+          schedules={schedules}
+          leg={Leg { ..leg, disruptions: leg.disruptions + [disruption] }}
+        />
+      }
+      <footer>
+        <button type="button" on.click={on.close()}>"Cancel"</button>
+        <button class="primary">"Record"</button>
+      </footer>
+    </form>
+  </dialog.Dialog>
+}
+
+view DisruptionFields(edit disruption: Draft<Disruption>) {
+  <Field label="Reason" value={edit @disruption.reason} placeholder="Only staff see this" required/>
+  <div class="pair">
+    <label>
+      "Departures are"
+      <select value={edit @disruption.effect}>
+        <option value="canceled">"Canceled"</option>
+        <option value="delayed">"Delayed"</option>
+      </select>
+    </label>
+    if @disruption.effect.delayed.is_on() {
+      <Field label="Extra days" type="number" value={edit @disruption.effect.delayed} required/>
+    }
+  </div>
+  <div class="pair">
+    <Field label="First day" type="date" value={edit @disruption.first_day} required/>
+    <Field label="Last day" type="date" value={edit @disruption.last_day} required/>
+  </div>
+}

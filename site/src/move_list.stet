@@ -1,0 +1,41 @@
+// Shows dates that have moved, or that would.
+import time { Date }
+import ../../share/moves { Move }
+import ../../share/schedules { Schedules }
+import ../../share/transport { Leg }
+import ../../share/words
+
+// Says what would happen if this leg were saved.
+pub view MovePreview(schedules: Schedules, leg: Leg) {
+  live moved = moves.between(schedules, schedules.with_leg(leg))
+
+  <div class="preview" role="status">
+    if @moved.is_empty() {
+      <p>"This moves no dates."</p>
+    } else {
+      <p><strong>"This moves {@moved.size.with_noun("date", "dates")}."</strong></p>
+      <MoveList moved={@moved}/>
+    }
+  </div>
+}
+
+pub view MoveList(moved: List<Move>) {
+  <ul class="moves">
+    for move in moved {
+      <li><span class="name">{move.name}</span> <DateChange from={move.from} to={move.to}/></li>
+    }
+  </ul>
+}
+
+pub view DateChange(from: Date?, to: Date?) {
+  <span class="date-change">
+    <del>{words.deadline(from)}</del>
+    "→"
+    <ins>{words.deadline(to)}</ins>
+    if from is some(old_date) and to is some(new_date) {
+      <span class="badge" class.danger={new_date < old_date} class.success={new_date > old_date}>
+        {words.shift(old_date, new_date)}
+      </span>
+    }
+  </span>
+}

@@ -1,0 +1,27 @@
+// Recording that some of a leg's departures are canceled or delayed.
+import calls
+import server/backend { Tx }
+import ../share/transport { Disruption }
+import ./access
+import ./state { State }
+
+export mutation add(edit db: State, edit tx: Tx, leg_id: Text, disruption: Disruption) {
+  var leg = access.leg_to_change(db, tx, leg_id)
+
+  // Two clerks may well read the same bulletin, and a delay would then count twice.
+  if leg.disruptions.any(other => other.has_same_effect(disruption)) {
+    fail calls.invalid("That disruption has already been recorded.")
+  }
+
+  leg.disruptions.push(disruption)
+  leg.disruptions.sort_by(it => it.first_day)
+  db.legs.put(leg_id, leg)
+}
+
+// A disruption is never edited, so the one that's sent back is just what the clerk saw.
+export mutation remove(edit db: State, edit tx: Tx, leg_id: Text, disruption: Disruption) {
+  var leg = access.leg_to_change(db, tx, leg_id)
+  if not leg.disruptions.has(disruption) { return }
+  leg.disruptions.retain(other => other != disruption)
+  db.legs.put(leg_id, leg)
+}

@@ -1,0 +1,80 @@
+import tasks
+import test_tabs { css }
+import server/scenarios
+import ../share/deadlines { disrupted }
+import ./destinations { TestOffice, small_office }
+import ./legs { leg_of }
+import ./main { play }
+import ./people { trainee }
+
+test "a clerk sees which dates a disruption would move, records it, and lifts it"
+    with scenarios, test_tabs {
+  play(() => {
+    TestOffice { ann, ferry, .. } = small_office()
+    tab = ann.open_tab("/transport/{ferry}")
+    expect tab.texts(css(".served a")) == ["Holm", "Skerry"]
+    tab.click("Record a disruption")
+    tab.type("First day", "2027-12-21")
+    tab.type("Last day", "2027-12-20")
+    tab.type("Reason", "Gales")
+    tab.click("Record")
+    expect tab.is_visible("The last day can't be before the first.")
+
+    tab.type("Last day", "2027-12-21")
+    expect tab.texts(css(".moves .name")) == ["Holm", "Skerry"]
+    expect tab.texts(css(".moves del")) == ["Mon, Dec 20", "Mon, Dec 20"]
+    expect tab.texts(css(".moves ins")) == ["Thu, Dec 16", "Thu, Dec 16"]
+    expect tab.texts(css(".moves .badge")) == ["4 days earlier", "4 days earlier"]
+    tab.click("Record")
+    expect leg_of(ann, ferry).disruptions == [disrupted(21, 21, :canceled)]
+
+    tab.click("Lift: Canceled on Tue, Dec 21, 2027")
+    expect leg_of(ann, ferry).disruptions.is_empty()
+  })
+}
+
+test "a clerk records a delay, which a trainee sees and can't lift" with scenarios, test_tabs {
+  play(() => {
+    TestOffice { ann, ferry, .. } = small_office()
+    tab = ann.open_tab("/transport/{ferry}")
+    tab.click("Record a disruption")
+    tab.type("Departures are", "Delayed")
+    tab.type("Extra days", "2")
+    tab.type("First day", "2027-12-10")
+    tab.type("Last day", "2027-12-21")
+    tab.type("Reason", "Gales")
+    expect tab.is_visible("This moves no dates.")
+    tab.click("Record")
+
+    tim = trainee("tim")
+    counter = tim.open_tab("/transport/{ferry}")
+    expect counter.is_visible("Delayed 2 days from Fri, Dec 10 through Tue, Dec 21, 2027")
+    expect counter.count(css("main button")) == 0
+    counter.click("Transport")
+    expect counter.texts(css("td:nth-child(5)")) == ["2 routes", "3 routes"]
+    expect counter.texts(css("td:nth-child(6)")) == ["1 recorded", "None"]
+    expect tim.send(Server.disruptions.remove(ferry, disrupted(10, 21, :delayed(2)))) fails e
+      and e.kind is :forbidden
+  })
+}
+
+test "a change to a leg's schedule shows the dates that it would move" with scenarios, test_tabs {
+  play(() => {
+    TestOffice { ann, ferry, .. } = small_office()
+    tab = ann.open_tab("/transport/{ferry}")
+    tab.click("Thursday")
+    expect tab.texts(css(".moves ins")) == ["Wed, Dec 22", "Wed, Dec 22"]
+    expect tab.texts(css(".moves .badge")) == ["2 days later", "2 days later"]
+  })
+}
+
+test "a delay that two people record at once counts once" with scenarios {
+  play(() => {
+    TestOffice { ann, pat, ferry, .. } = small_office()
+    staff = [ann, pat]
+    recording = Server.disruptions.add(ferry, disrupted(10, 21, :delayed(2)))
+    replies = tasks.map_index(2, i => staff[i].post_call(recording))
+    expect replies.count(reply => reply.contains("already been recorded")) == 1
+    expect leg_of(staff[0], ferry).disruptions.size == 1
+  })
+}
