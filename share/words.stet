@@ -14,6 +14,19 @@ pub fn short_date(date: Date) -> Text {
 
 pub fn date_with_year(date: Date) -> Text { "{short_date(date)}, {date.year}" }
 
+pub fn long_date(date: Date) -> Text {
+  "{weekday(date).title}, {month(date)} {date.day}, {date.year}"
+}
+
+pub fn countdown(today: Date, date: Date) -> Text {
+  match time.days_between(today, date) {
+    0 => "Today"
+    1 => "Tomorrow"
+    days if days < 0 => "Passed"
+    days => "In {days} days"
+  }
+}
+
 pub fn deadline(date: Date?) -> Text {
   if date is some(day) { short_date(day) } else { "No date" }
 }

@@ -15,6 +15,8 @@ main { overflow-wrap: anywhere }
 .two-lines { display: grid; gap: .125rem; white-space: normal }
 .route-leg { display: flex; flex: 1; gap: .5rem; align-items: center; justify-content: space-between }
 .preview { padding: .625rem .875rem; border-radius: var(--radius); background: var(--muted) }
+.poster-tools { display: flex; gap: .5rem; width: 100%; max-width: 52rem; margin-inline: auto }
+.poster-tools input { flex: 1; min-width: 0; max-width: none }
 .short-form { max-width: 32rem }
 .inline-form { display: flex; flex-wrap: wrap; gap: .75rem; align-items: end }
 

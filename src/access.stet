@@ -4,7 +4,7 @@ import calls
 import server/backend { Tx, User }
 import ../share/schedules { Schedules }
 import ./roles { Role }
-import ./state { SavedDestination, SavedLeg, State }
+import ./state { Edition, SavedDestination, SavedLeg, State }
 
 pub fn is_clerk(rank: Int) -> Bool { rank >= Role.clerk.rank() }
 pub fn is_postmaster(rank: Int) -> Bool { rank >= Role.postmaster.rank() }
@@ -21,6 +21,9 @@ pub fn check_postmaster(tx: Tx) {
 
 // All of the staff may read the schedules. A visitor has no User to ask with.
 pub fn schedules(db: State, _user: User) -> Schedules { db.schedules() }
+
+// Anyone may read this.
+pub fn public_edition(db: State) -> Edition? { db.latest_edition() }
 
 pub fn leg_to_change(db: State, tx: Tx, id: Str) -> SavedLeg {
   check_clerk(tx)

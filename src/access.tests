@@ -15,6 +15,7 @@ test "each route keeps users apart" with scenarios {
   access_test.run(play, set_up_users, [
     :shared("/_calls/account/join"),
     :shared("/_calls/reset/*"),
+    :shared("/_calls/editions/current"),
     :shared("/_calls/office/overview"),
   ])
 }
@@ -53,12 +54,13 @@ fn set_up_users(name: Str) -> Customer {
     people: [user],
     staff: [copy admin, copy a_clerk],  // They may see every user's data.
     staff_only: [
-      "/_calls/people/*", "/_calls/closed_days/*", "/_calls/legs/*", "/_calls/disruptions/*",
-      "/_calls/destinations/*", "/_calls/season/*",
+      "/_calls/people/*", "/_calls/closed_days/*", "/_calls/legs/*", "/_calls/editions/publish",
+      "/_calls/disruptions/*", "/_calls/destinations/*", "/_calls/season/*",
     ],
     refused: [
       (signed_out, "/_calls/account/my_role"),
       (copy a_clerk, "/_calls/season/*"),
+      (copy a_clerk, "/_calls/editions/publish"),
       (a_clerk, only_for_postmasters),
     ],
     leavers: [(leaver, admin.new_call(Server.people.set_disabled(leaver_id, true)))],

@@ -6,6 +6,7 @@ import ./account_mail
 import ./closed_days
 import ./destinations
 import ./disruptions
+import ./editions
 import ./legs
 import ./office
 import ./people
@@ -26,6 +27,7 @@ pub fn add(edit router: backend.Router) {
   closed_days.add_routes(edit router)
   destinations.add_routes(edit router)
   disruptions.add_routes(edit router)
+  editions.add_routes(edit router)
   legs.add_routes(edit router)
   office.add_routes(edit router)
   people.add_routes(edit router)

@@ -5,6 +5,7 @@ import server/members
 import server/saved_state
 import server/store
 import ../share/calendar { Calendar, ClosedDay, Day, Label, Weekdays, monday_to_saturday }
+import ../share/poster { Notice, Poster }
 import ../share/schedules { Destination, Plan, Schedules, Season }
 import ../share/transport { Disruption, Leg, Service }
 import ./roles { Role }
@@ -37,6 +38,9 @@ pub DestinationIndexes is store.Indexes<Text, SavedDestination> {
   }
 }
 
+// A published poster. It has its own copy of every name and date, so no later change reaches it.
+pub data Edition { number: Int, poster: Poster, notice: Notice, published_at: Moment }
+
 pub type State {
   // By user id. Show these to others, and not email addresses.
   pub names: store.Table<Text, UserName> = store.Table(),
@@ -46,7 +50,10 @@ pub type State {
   pub legs: store.Table<Text, SavedLeg, store.InMemory, LegIndexes> = store.Table(),
   pub destinations: store.Table<Text, SavedDestination, store.InMemory, DestinationIndexes> =
     store.Table(),
+  pub editions: store.Table<Int, Edition> = store.Table(),  // numbered from 1
 }
+
+pub fn State.latest_edition(self) -> Edition? { @editions.get(@editions.size()) }
 
 pub fn State.schedules(self) -> Schedules {
   Schedules {
@@ -93,7 +100,7 @@ pub State is saved_state.Stored {
   // nothing is saved.
   fn rules(before: State, after: State, edit tx: saved_state.Tx) {
     // A new table won't compile until it's listed here. Give it a rule, or write `name: _`.
-    State { names, season, open_weekdays, closed_days, legs, destinations } = after
+    State { names, season, open_weekdays, closed_days, legs, destinations, editions } = after
 
     only_own_name = names.all_changes(before.names, (member_id, _, _) => member_id == tx.user_id)
     tx.guard_rule(
@@ -117,6 +124,24 @@ pub State is saved_state.Stored {
       season == before.season or is_postmaster,
     )
     proved require kept_season
+
+    by_postmaster = editions.all_changes(before.editions, (_, _, _) => is_postmaster)
+    kept_publisher = tx.keeps_rule("only the postmaster can publish", by_postmaster)
+    proved require kept_publisher
+
+    editions_stay = editions.all_old_rows(before.editions, _ => false)
+    kept_editions = tx.keeps_rule("a published poster is never rewritten", editions_stay)
+    proved require kept_editions
+
+    follows_schedules = editions.all_changes(before.editions, (number, _, edition) => {
+      number == before.editions.size() + 1 and edition?.poster == poster.draft(before.schedules())
+    })
+
+    kept_dates = tx.keeps_rule(
+      "a new edition comes next, and has the dates that the schedules give",
+      follows_schedules,
+    )
+    proved require kept_dates
   }
 
   // A reference takes two rules, since it can be broken by saving a route or by removing a leg.

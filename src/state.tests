@@ -8,6 +8,8 @@ fn broken_rule(role: Role, make_edit: fn(edit State)) -> Text {
   var before = State {}
   before.legs.insert("van", saved_leg("Van"))
   before.destinations.insert("holm", holm_by("van"))
+  before.season = christmas()
+  before.editions.insert(1, edition_of(before, 1))
   var after = copy before, tx = saved_state.fake_tx("ann", Moment.epoch(), role.rank())
   make_edit(edit after)
   saved_state.run_rules(before, after, edit tx)
@@ -18,6 +20,11 @@ test "a trainee can't set someone else's name" {
   expect broken_rule(:trainee, db => db.names.put("ann", "Ann")) == ""
   expect broken_rule(:trainee, db => db.names.put("bo", "Bo")).contains("someone else's name")
   expect broken_rule(:clerk, db => db.names.put("bo", "Bo")) == ""
+}
+
+fn edition_of(db: State, number: Int) -> Edition {
+  draft = poster.draft(db.schedules()) else panic("there's a season")
+  Edition { number, poster: draft, notice: "", published_at: Moment.epoch() }
 }
 
 fn saved_leg(name: Str) -> SavedLeg {
@@ -47,12 +54,39 @@ test "a trainee can't change the schedules" {
 }
 
 test "only the postmaster can set the holiday" {
-  expect broken_rule(:postmaster, db => { db.season = christmas() }) == ""
-  expect broken_rule(:clerk, db => { db.season = christmas() }).contains("set the holiday")
+  expect broken_rule(:postmaster, db => { db.season = christmas(december(23)) }) == ""
+  expect broken_rule(:clerk, db => { db.season = christmas(december(23)) })
+    .contains("set the holiday")
 }
 
 test "no route has a leg that doesn't exist" {
   expect broken_rule(:clerk, db => db.destinations.put("holm", holm_by("sled")))
     .contains("legs exist")
   expect broken_rule(:clerk, db => db.legs.remove("van")).contains("isn't removed")
+}
+
+fn publish_as(edit db: State, number: Int, tamper: fn(edit Edition)) {
+  var edition = edition_of(db, number)
+  tamper(edit edition)
+  db.editions.put(number, edition)
+}
+
+test "only the postmaster can publish" {
+  expect broken_rule(:postmaster, db => publish_as(edit db, 2, _ => {})) == ""
+  expect broken_rule(:clerk, db => publish_as(edit db, 2, _ => {})).contains("can publish")
+}
+
+test "not even the postmaster can rewrite or remove a published poster" {
+  rewritten = broken_rule(:postmaster, db => publish_as(edit db, 1, it => { it.notice = "New" }))
+  expect rewritten.contains("never rewritten")
+  expect broken_rule(:postmaster, db => db.editions.remove(1)).contains("never rewritten")
+}
+
+test "a new edition comes next, and has the dates that the schedules give" {
+  expect broken_rule(:postmaster, db => publish_as(edit db, 3, _ => {})).contains("comes next")
+  misdated = broken_rule(:postmaster, db => publish_as(edit db, 2, it => {
+    it.poster.lines[0].date = december(23)
+  }))
+
+  expect misdated.contains("the schedules give")
 }

@@ -1,9 +1,62 @@
-// The public's screen.
+// The public's screen, which has the latest poster.
+import icons { Icon }
+import locale
+import text_search
+import ../../share/display { Display, Group }
+import ../../src/editions
 import ./layout { Shell }
+import ./poster_sheet { EditionLine, PosterSheet }
 
 view PosterScreen() at "/" in Shell {
-  <div class="empty">
-    <h1>"Last posting dates"</h1>
-    <p>"The dates haven't been published yet. Please ask at the counter."</p>
+  live current = await Server.editions.current()
+
+  if @current is some(shown) {
+    <CurrentPoster shown={shown}/>
+  } else {
+    <div class="empty">
+      <Icon name={icons.mailbox}/>
+      <h1>"Last posting dates"</h1>
+      <p>"The dates haven't been published yet. Please ask at the counter."</p>
+    </div>
+  }
+}
+
+view CurrentPoster(shown: Display) {
+  var search = ""
+  var today = locale.local_date(Clock.now())
+  live groups = matching(shown.groups, @search)
+
+  // A screen in the lobby stays on overnight.
+  task follow_the_date {
+    loop {
+      await sleep(1m)
+      @today = locale.local_date(Clock.now())
+    }
+  }
+
+  <title>"Last posting dates for {shown.season.holiday}"</title>
+  <div class="poster-tools screen-only">
+    <input
+      type="search"
+      aria-label="Find a destination"
+      placeholder="Where are you sending it?"
+      value={edit @search}
+    />
+    <button on.click={Window.print()} disabled={not @search.is_empty()}>
+      <Icon name={icons.printer}/>"Print"
+    </button>
   </div>
+  <PosterSheet season={shown.season} notice={shown.notice} groups={@groups} today={@today}>
+    if @groups.is_empty() {
+      <p class="empty">"Nothing matches “{@search}”. Please ask at the counter."</p>
+    }
+    <EditionLine number={shown.number} published_at={shown.published_at}/>
+  </PosterSheet>
+}
+
+fn matching(groups: [Group], search: Str) -> List<Group> {
+  groups.filter_map(group => {
+    entries = group.entries.filter(entry => text_search.contains(entry.line.name, search))
+    if entries.is_empty() { none } else { Group { date: group.date, entries } }
+  })
 }

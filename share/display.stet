@@ -1,0 +1,41 @@
+// A published poster, laid out for visitors.
+import time { Date }
+import ./schedules { Line, Season }
+
+pub data Entry { line: Line }
+pub data Group { date: Date?, entries: List<Entry> }
+
+pub data Display {
+  number: Int,
+  published_at: Moment,
+  season: Season,
+  notice: Text,
+  groups: List<Group>,
+}
+
+// Gives a group for each date, earliest first. The destinations that have no date come last.
+pub fn group_by_date(entries: [Entry]) -> List<Group> {
+  claim every entry in entries {
+    any group in result { group.date == entry.line.date }
+  }
+
+  claim every group in result {
+    group.entries == entries.filter(entry => entry.line.date == group.date)
+  }
+
+  claim every i in 0..result.size {
+    every j in 0..i { result[j].date != result[i].date }
+  }
+
+  dates_in_order(entries)
+    .map(date => Group { date, entries: entries.filter(entry => entry.line.date == date) })
+}
+
+fn dates_in_order(entries: [Entry]) -> List<Date?> {
+  var dates = List<Date?>()
+  for entry in entries {
+    if not dates.has(entry.line.date) { dates.push(entry.line.date) }
+  }
+
+  dates.sorted_by(date => if date is some(day) { Int(day.day_number()) } else { Int.max_value() })
+}

@@ -1,0 +1,28 @@
+// What a poster says.
+import ./schedules { Line, Schedules, Season }
+
+pub data Poster { season: Season, lines: List<Line> }
+
+// The postmaster's own words to visitors, which may be blank.
+pub type Notice = Text where it.char_count() <= 300, "Keep the notice to 300 characters."
+
+// What the postmaster agrees to publish. The number says which edition it would be, so a proposal
+// is out of date once someone else has published.
+pub data Proposal { number: Int, poster: Poster }
+
+// The poster that the schedules give now.
+pub fn draft(schedules: Schedules) -> Poster? {
+  claim (result is none) == (schedules.season is none)
+  claim if result is some(poster) {
+    poster.season == schedules.season
+      and poster.lines.size == schedules.destinations.size
+      and every i, it in schedules.destinations {
+        poster.lines[i].id == it.id
+          and poster.lines[i].name == it.plan.name
+          and poster.lines[i].date == schedules.deadline(it.plan.route, poster.season.arrive_by)
+      }
+  }
+
+  season = try schedules.season
+  Poster { season, lines: schedules.lines(season.arrive_by) }
+}

@@ -1,0 +1,38 @@
+/* The border is an airmail envelope's. */
+.poster {
+  width: 100%;
+  max-width: 52rem;
+  margin-inline: auto;
+  padding: clamp(1rem, 4vw, 2.75rem);
+  border: 10px solid;
+  border-image: repeating-linear-gradient(-45deg, #b3202c 0 18px, var(--card) 18px 30px, var(--airmail) 30px 48px, var(--card) 48px 60px) 10;
+  background: var(--card);
+  print-color-adjust: exact;
+}
+
+header { display: grid; gap: .625rem; margin-bottom: 1.5rem; text-align: center }
+.office { font-size: .8125rem; font-weight: 700; letter-spacing: .16em; text-transform: uppercase; color: var(--airmail) }
+h1 { font-size: clamp(2rem, 6vw, 3.5rem); line-height: 1.05; color: var(--primary-text) }
+h1 em { display: block; margin-top: .25rem; font-size: .6em; font-weight: 400; color: var(--foreground) }
+.notice { margin-bottom: 1.25rem; padding: .75rem 1rem; text-align: center; white-space: pre-line; background: var(--muted) }
+footer { padding-top: 1rem; border-top: 1px solid var(--border); font-size: .8125rem; text-align: center; color: var(--muted-foreground) }
+
+ol, ul { margin: 0; padding: 0; list-style: none }
+li { margin: 0 }
+.group { display: grid; grid-template-columns: 12.5rem 1fr auto; gap: .5rem 1rem; align-items: center; padding-block: .875rem; border-top: 1px solid var(--border); break-inside: avoid }
+.group ul { display: grid; gap: .375rem }
+h3 { font-size: 1.625rem; line-height: 1.15 }
+h3 small { display: block; font: 700 .75rem/1.5 var(--font-sans); letter-spacing: .12em; text-transform: uppercase; color: var(--primary-text) }
+.name { margin-inline-end: .5rem; font-size: 1.125rem }
+.countdown { font-size: .8125rem; color: var(--muted-foreground) }
+.past :is(h3, small, .name) { color: var(--muted-foreground) }
+
+@media screen and (max-width: 40rem) {
+  .group { grid-template-columns: 1fr auto }
+  .group ul { grid-area: 2 / 1 / 3 / 3 }
+}
+
+@media print {
+  .poster { padding: 1.5rem }
+  .group { padding-block: .5rem }
+}
