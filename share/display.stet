@@ -1,8 +1,9 @@
 // A published poster, laid out for visitors.
 import time { Date }
 import ./schedules { Line, Season }
+import ./warnings { Warning }
 
-pub data Entry { line: Line }
+pub data Entry { line: Line, warning: Warning? = none }
 pub data Group { date: Date?, entries: List<Entry> }
 
 pub data Display {

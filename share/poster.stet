@@ -3,6 +3,8 @@ import ./schedules { Line, Schedules, Season }
 
 pub data Poster { season: Season, lines: List<Line> }
 
+pub fn Poster.line(self, id: Str) -> Line? { @lines.first_where(line => line.id == id) }
+
 // The postmaster's own words to visitors, which may be blank.
 pub type Notice = Text where it.char_count() <= 300, "Keep the notice to 300 characters."
 

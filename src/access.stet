@@ -2,7 +2,9 @@
 // themselves.
 import calls
 import server/backend { Tx, User }
+import ../share/display { Entry }
 import ../share/schedules { Schedules }
+import ../share/warnings
 import ./roles { Role }
 import ./state { Edition, SavedDestination, SavedLeg, State }
 
@@ -24,6 +26,13 @@ pub fn schedules(db: State, _user: User) -> Schedules { db.schedules() }
 
 // Anyone may read this.
 pub fn public_edition(db: State) -> Edition? { db.latest_edition() }
+
+// These warnings are all that a visitor learns of the schedules.
+pub fn public_entries(db: State, edition: Edition) -> List<Entry> {
+  current = db.schedules()
+  arrive_by = edition.poster.season.arrive_by
+  edition.poster.lines.map(line => Entry { line, warning: warnings.for_line(current, line, arrive_by) })
+}
 
 pub fn leg_to_change(db: State, tx: Tx, id: Str) -> SavedLeg {
   check_clerk(tx)

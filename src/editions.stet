@@ -10,7 +10,7 @@ import ./state { Edition, State }
 // Gives none until the first poster has been published.
 export query current(db: State) -> Display? by anyone {
   edition = try access.public_edition(db)
-  display_of(edition, edition.poster.lines.map(line => Entry { line }))
+  display_of(edition, access.public_entries(db, edition))
 }
 
 fn display_of(edition: Edition, entries: [Entry]) -> Display {

@@ -1,7 +1,13 @@
+import calls { Edit }
 import test_tabs { BrowserTab, css }
 import time { Date }
 import server/scenarios { TestClient, anonymous, wait }
-import ./destinations { TestOffice, small_office }
+import ../share/calendar { december }
+import ../share/deadlines { disrupted }
+import ../share/schedules { Destination, Plan }
+import ./closed_days
+import ./destinations { TestOffice, add_destination, small_office }
+import ./disruptions
 import ./legs { set_days }
 import ./main { play }
 import ./office
@@ -84,5 +90,92 @@ test "a poster isn't published if it's empty, or says nothing new" with scenario
     publish_draft(pat)
     expect publish_draft(pat) fails e and e.message.contains("already says")
     publish_draft(pat, "We're open late on Thursday.")
+  })
+}
+
+// ## Warnings
+
+pub fn published_office() -> TestOffice {
+  small = small_office()
+  publish_draft(small.pat)
+  small
+}
+
+// Each line of the poster as a visitor is sent it, as in "Holm 20 too_late".
+pub fn public_lines() -> List<Text> {
+  shown = anonymous().send(Server.editions.current()) else panic("nothing is published")
+  shown.groups.flat_map(group => group.entries).map(entry => {
+    Text("{entry.line.name} {entry.line.date?.day else 0} {entry.warning?.name else ""}".trim())
+  })
+}
+
+test "a disruption puts warnings on the lobby's poster, and leaves its dates alone"
+    with scenarios, test_tabs {
+  play(() => {
+    TestOffice { ann, ferry, .. } = published_office()
+    lobby = visitor_tab()
+    ann.send(Server.disruptions.add(ferry, disrupted(21, 21, :canceled)))
+    wait(5s)
+    expect lobby.texts(css(".poster h3")) == ["Monday December 20", "Thursday December 23"]
+    expect lobby.texts(css(".warned .name")) == ["Holm", "Skerry"]
+    lobby.type("Find a destination", "sker")
+    expect lobby.texts(css(".name")) == ["Skerry"] and lobby.is_visible("Now too late")
+
+    ann.send(Server.disruptions.remove(ferry, disrupted(21, 21, :canceled)))
+    wait(5s)
+    expect not lobby.is_visible("Now too late")
+  })
+}
+
+test "staff see each deadline beside the poster's date and its warning" with scenarios, test_tabs {
+  play(() => {
+    TestOffice { ann, .. } = published_office()
+    ann.send(Server.closed_days.add(december(23), "Flood"))
+    tab = ann.open_tab("/destinations")
+    expect tab.texts(css("td strong")) == ["Mon, Dec 20", "Mon, Dec 20", "Wed, Dec 22"]
+    expect tab.texts(css("td .published")) == ["Mon, Dec 20", "Mon, Dec 20", "Thu, Dec 23"]
+    expect tab.texts(css("td .badge")) == ["Now too late"]
+  })
+}
+
+test "a date that has become early has no warning, unless the counter is then shut" with scenarios {
+  play(() => {
+    TestOffice { ann, van, .. } = published_office()
+    set_days(ann, van, 0)
+    ann.send(Server.closed_days.add(december(23), "Flood"))
+    expect public_lines() == ["Holm 20", "Skerry 20", "Mainland 23 closed"]
+  })
+}
+
+test "a date is too late if no day will do any more" with scenarios {
+  play(() => {
+    TestOffice { pat, ann, ferry, .. } = published_office()
+    set_days(ann, ferry, 365)
+    expect public_lines() == ["Holm 20 too_late", "Skerry 20 too_late", "Mainland 23"]
+    publish_draft(pat)
+    expect public_lines() == ["Mainland 23", "Holm 0", "Skerry 0"]
+  })
+}
+
+test "adding, renaming or removing a destination doesn't rewrite the poster" with scenarios {
+  play(() => {
+    TestOffice { ann, van, ferry, skerry, .. } = published_office()
+    renamed = Plan { name: "Outer Skerry", route: [van, ferry] }
+    _ = add_destination(ann, "Upland", [van])
+    _ = ann.send(
+      Server.destinations.update(skerry, Edit.of(Plan { ..renamed, name: "Skerry" }, renamed))
+    )
+    expect public_lines() == ["Holm 20", "Skerry 20", "Mainland 23"]
+    ann.send(Server.destinations.remove(Seen.of(Destination { id: skerry, plan: renamed })))
+    expect public_lines() == ["Holm 20", "Skerry 20 withdrawn", "Mainland 23"]
+  })
+}
+
+test "warnings go by the day that the poster promised, and not by the next holiday" with scenarios {
+  play(() => {
+    TestOffice { pat, ann, ferry, .. } = published_office()
+    set_season(pat, christmas(december(each(10, 31))))
+    set_days(ann, ferry, 4)
+    expect public_lines() == ["Holm 20 too_late", "Skerry 20 too_late", "Mainland 23"]
   })
 }

@@ -35,7 +35,8 @@ view RemoveButton(destination: Destination) {
     class="ghost"
     on.click={
       question: Text = "Remove {destination.plan.name}?"
-      if await dialog.confirm(question, accept: "Remove", is_destructive: true) {
+      detail = "If it's on the poster, it stays there with a warning until the next edition."
+      if await dialog.confirm(question, detail: detail, accept: "Remove", is_destructive: true) {
         await Server.destinations.remove(@decision.seen)
         router.push("/destinations")
       }

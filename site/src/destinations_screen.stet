@@ -6,25 +6,33 @@ import time { Date }
 import extra/data_table
 import widgets/dialog
 import ../../share/schedules { Destination, Plan, Schedules }
+import ../../share/warnings { Warning }
 import ../../share/words
 import ../../src/destinations
 import ../../src/office { Overview }
 import ./layout { Shell }
 import ./plan_fields { PlanFields }
 
-data DestinationRow { id: Text, name: Text, route: Text, deadline: Date? }
+data DestinationRow { id: Text, name: Text, route: Text, deadline: Date?, published: Date?, warning: Warning? }
 
 DestinationRow is fields.Fields
 
 fn row_for(destination: Destination, overview: Overview) -> DestinationRow {
   schedules = overview.schedules
   Plan { name, route } = destination.plan
+  line = overview.published?.poster.line(destination.id)
   DestinationRow {
     id: destination.id,
     name,
     route: schedules.route_text(route),
     deadline: if schedules.season is some(season) {
       schedules.deadline(route, season.arrive_by)
+    } else {
+      none
+    },
+    published: line?.date,
+    warning: if overview.published is some(latest) and line is some(printed) {
+      warnings.for_line(schedules, printed, latest.poster.season.arrive_by)
     } else {
       none
     },
@@ -37,6 +45,7 @@ view DestinationsScreen() at "/destinations" in Shell {
   live columns = [
     data_table.column("name", "Destination", also_shows: ["route"]),
     data_table.column("deadline", "Last posting date", searchable: false),
+    data_table.column("published", "On the poster", searchable: false),
   ]
   live table =
     data_table.table(@rows, row => row.id, @columns, default_sort: "deadline", is_paged: false)
@@ -79,7 +88,11 @@ view DestinationCell(row: DestinationRow, field: Str) {
       <a class="row-link" href="/destinations/{row.id}">{row.name}</a>
       <small class="route muted">{row.route}</small>
     </div>
-    else => <strong>{words.deadline(row.deadline)}</strong>
+    "deadline" => <strong>{words.deadline(row.deadline)}</strong>
+    else => <span class="date-change">
+      <span class="published">{words.deadline(row.published)}</span>
+      if row.warning is some(warning) { <span class="badge danger">{warning.title}</span> }
+    </span>
   }
 }
 

@@ -24,6 +24,9 @@ li { margin: 0 }
 h3 { font-size: 1.625rem; line-height: 1.15 }
 h3 small { display: block; font: 700 .75rem/1.5 var(--font-sans); letter-spacing: .12em; text-transform: uppercase; color: var(--primary-text) }
 .name { margin-inline-end: .5rem; font-size: 1.125rem }
+.warned { padding: .375rem .75rem; border-inline-start: 4px solid var(--primary-text); background: light-dark(#fff3cf, #3b2f10) }
+.warned small { display: block; color: var(--foreground) }
+.caution { display: inline-flex; gap: .25rem; align-items: center; font-size: .875rem; vertical-align: -.1em; color: var(--primary-text) }
 .countdown { font-size: .8125rem; color: var(--muted-foreground) }
 .past :is(h3, small, .name) { color: var(--muted-foreground) }
 

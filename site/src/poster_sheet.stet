@@ -1,4 +1,5 @@
 // Draws a poster, for the screen and for paper.
+import icons { Icon }
 import locale
 import time { Date }
 import ../../share/display { Entry, Group }
@@ -52,7 +53,13 @@ view DateGroup(group: Group, year: Int, today: Date?) {
 }
 
 view DestinationEntry(entry: Entry) {
-  <li><span class="name">{entry.line.name}</span></li>
+  <li class.warned={entry.warning is not none}>
+    <span class="name">{entry.line.name}</span>
+    if entry.warning is some(warning) {
+      <strong class="caution"><Icon name={icons.triangle_alert}/>{warning.title}</strong>
+      <small>{warning.advice}</small>
+    }
+  </li>
 }
 
 pub view EditionLine(number: Int, published_at: Moment) {

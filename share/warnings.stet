@@ -1,0 +1,41 @@
+// Whether a published date can still be trusted.
+import ./calendar { Day }
+import ./deadlines { arrives_in_time }
+import ./schedules { Line, Schedules }
+
+// The words are fixed, so nothing that a clerk types reaches the poster unpublished.
+pub table Warning | title: Str | advice: Str {
+  too_late | "Now too late" | "Don't wait for this date. Ask at the counter as soon as you can."
+  closed | "Closed that day" | "Please post before this date."
+  withdrawn | "Withdrawn" | "We can no longer vouch for this date. Please ask at the counter."
+}
+
+// Whether someone can post on this day, and have their mail arrive in time.
+spec fn is_good_day(schedules: Schedules, destination_id: Str, day: Int, due: Int) -> Bool {
+  schedules.destination(destination_id) is some(destination)
+    and schedules.legs_of(destination.plan.route) is some(route)
+    and schedules.calendar.is_open(day)
+    and arrives_in_time(route, day, due)
+}
+
+// `arrive_by` is the day that the poster promised, whatever the holiday has been set to since.
+pub fn for_line(schedules: Schedules, line: Line, arrive_by: Day) -> Warning? {
+  spec due = arrive_by.day_number()
+
+  // Nobody who trusts a date that has no warning is let down.
+  claim if result is none and line.date is some(date) and date.day_number() >= due - 365 {
+    is_good_day(schedules, line.id, date.day_number(), due)
+  }
+
+  // A date is called too late just if neither it nor any later day will do.
+  claim if result != :withdrawn and line.date is some(date) and date.day_number() >= due - 365 {
+    (result == :too_late) == every day in date.day_number()..=due { not is_good_day(schedules, line.id, day, due) }
+  }
+  claim (result == :withdrawn) == (line.date is not none and schedules.destination(line.id) is none)
+
+  published = try line.date
+  destination = schedules.destination(line.id) else return :withdrawn
+  deadline = schedules.deadline(destination.plan.route, arrive_by) else return :too_late
+  if deadline.day_number() < published.day_number() { return :too_late }
+  if schedules.calendar.is_open(published.day_number()) { none } else { :closed }
+}
