@@ -44,6 +44,7 @@ pub fn last_posting_date(calendar: Calendar, route: [Leg], arrive_by: Day) -> Da
 // The last day on which mail can be at the start of the route, and still arrive in time.
 pub fn ready_by(route: [Leg], earliest: Int, due: Int) -> Int? {
   require earliest <= due
+  claim terminates
   claim if result is some(last) { earliest <= last <= due }
   claim every day: Int {
     if day >= earliest {
@@ -52,6 +53,8 @@ pub fn ready_by(route: [Leg], earliest: Int, due: Int) -> Int? {
   }
 
   leg = route.first() else return due
+
+  // allow(deep-input): a Route has at most 20 legs.
   last_departure(leg, earliest, try ready_by(route[1..], earliest, due))
 }
 

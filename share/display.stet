@@ -33,6 +33,11 @@ pub fn group_by_date(entries: [Entry]) -> List<Group> {
 }
 
 fn dates_in_order(entries: [Entry]) -> List<Date?> {
+  claim every entry in entries { result.has(entry.line.date) }
+  claim every i in 0..result.size {
+    every j in 0..i { result[j] != result[i] }
+  }
+
   var dates = List<Date?>()
   for entry in entries {
     if not dates.has(entry.line.date) { dates.push(entry.line.date) }

@@ -4,10 +4,10 @@ import ./deadlines { arrives_in_time }
 import ./schedules { Line, Schedules }
 
 // The words are fixed, so nothing that a clerk types reaches the poster unpublished.
-pub table Warning | title: Str | advice: Str {
-  too_late | "Now too late" | "Don't wait for this date. Ask at the counter as soon as you can."
-  closed | "Closed that day" | "Please post before this date."
-  withdrawn | "Withdrawn" | "We can no longer vouch for this date. Please ask at the counter."
+pub table Warning | title: Str        | advice: Str {
+  too_late        | "Now too late"    | "Don't wait for this date. Ask at the counter as soon as you can."
+  closed          | "Closed that day" | "Please post before this date."
+  withdrawn       | "Withdrawn"       | "We can no longer vouch for this date. Please ask at the counter."
 }
 
 // Whether someone can post on this day, and have their mail arrive in time.
@@ -29,8 +29,10 @@ pub fn for_line(schedules: Schedules, line: Line, arrive_by: Day) -> Warning? {
 
   // A date is called too late just if neither it nor any later day will do.
   claim if result != :withdrawn and line.date is some(date) and date.day_number() >= due - 365 {
-    (result == :too_late) == every day in date.day_number()..=due { not is_good_day(schedules, line.id, day, due) }
+    (result == :too_late)
+      == every day in date.day_number()..=due { not is_good_day(schedules, line.id, day, due) }
   }
+
   claim (result == :withdrawn) == (line.date is not none and schedules.destination(line.id) is none)
 
   published = try line.date

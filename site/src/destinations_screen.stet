@@ -13,7 +13,14 @@ import ../../src/office { Overview }
 import ./layout { Shell }
 import ./plan_fields { PlanFields }
 
-data DestinationRow { id: Text, name: Text, route: Text, deadline: Date?, published: Date?, warning: Warning? }
+data DestinationRow {
+  id: Text,
+  name: Text,
+  route: Text,
+  deadline: Date?,
+  published: Date?,
+  warning: Warning?,
+}
 
 DestinationRow is fields.Fields
 

@@ -58,7 +58,7 @@ view NewDisruptionDialog(leg: Leg, schedules: Schedules, on.close) {
       if @draft.value() is some(disruption) {
         <MovePreview
           schedules={schedules}
-          leg={Leg { ..leg, disruptions: leg.disruptions + [disruption] }}
+          leg={Leg { ..leg, disruptions: copy leg.disruptions + [disruption] }}
         />
       }
       <footer>
