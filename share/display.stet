@@ -1,9 +1,11 @@
 // A published poster, laid out for visitors.
 import time { Date }
+import ./moves { Move }
 import ./schedules { Line, Season }
 import ./warnings { Warning }
 
-pub data Entry { line: Line, warning: Warning? = none }
+// `change` is there if an earlier edition had a different date.
+pub data Entry { line: Line, change: Move? = none, warning: Warning? = none }
 pub data Group { date: Date?, entries: List<Entry> }
 
 pub data Display {

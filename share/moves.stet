@@ -5,8 +5,22 @@ import ./schedules { Line, Schedules }
 pub data Move { key id: Text, name: Text, from: Date?, to: Date? }
 
 pub fn between(before: Schedules, after: Schedules) -> List<Move> {
-  old_lines = current_lines(before)
-  current_lines(after).filter_map(line => {
+  between_lines(current_lines(before), current_lines(after))
+}
+
+pub fn between_lines(old_lines: [Line], new_lines: [Line]) -> List<Move> {
+  // No date that has moved is left out, and none is listed that hasn't.
+  claim every line in new_lines {
+    if old_lines.first_where(other => other.id == line.id) is some(was) and was.date != line.date {
+      any move in result {
+        move.id == line.id and move.from == was.date and move.to == line.date
+      }
+    }
+  }
+
+  claim every move in result { move.from != move.to }
+
+  new_lines.filter_map(line => {
     old_line = try old_lines.first_where(other => other.id == line.id)
     if old_line.date == line.date { return none }
     Move { id: line.id, name: line.name, from: old_line.date, to: line.date }

@@ -2,6 +2,7 @@
 // language.
 import time { Date }
 import ./calendar { Weekday, weekday_of }
+import ./schedules { Season }
 import ./transport { Disruption }
 
 pub fn weekday(date: Date) -> Weekday { weekday_of(date.day_number()) }
@@ -38,6 +39,10 @@ pub fn transit(days: Int) -> Text {
 pub fn shift(from: Date, to: Date) -> Text {
   days = time.days_between(from, to)
   "{days.abs().with_noun("day", "days")} {if days < 0 { "earlier" } else { "later" }}"
+}
+
+pub fn season(heading: Season) -> Text {
+  "{heading.holiday} at {heading.office}, to arrive by {date_with_year(heading.arrive_by)}"
 }
 
 pub fn disruption(recorded: Disruption) -> Text {

@@ -31,10 +31,8 @@ pub fn public_edition(db: State) -> Edition? { db.latest_edition() }
 pub fn public_entries(db: State, edition: Edition) -> List<Entry> {
   current = db.schedules()
   arrive_by = edition.poster.season.arrive_by
-  edition.poster.lines.map(line => Entry {
-    line,
-    warning: warnings.for_line(current, line, arrive_by),
-  })
+  edition.entries()
+    .map(entry => Entry { ..entry, warning: warnings.for_line(current, entry.line, arrive_by) })
 }
 
 pub fn leg_to_change(db: State, tx: Tx, id: Str) -> SavedLeg {

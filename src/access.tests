@@ -16,7 +16,7 @@ test "each route keeps users apart" with scenarios {
     :shared("/_calls/account/join"),
     :shared("/_calls/reset/*"),
     :shared("/_calls/editions/current"),
-    :shared("/_calls/office/overview"),
+    :shared("/_calls/office/*"),
   ])
 }
 

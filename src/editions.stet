@@ -1,6 +1,7 @@
 // Publishing the poster, and showing it.
 import calls { Seen }
 import server/backend { Tx }
+import ../share/corrections
 import ../share/display { Display, Entry }
 import ../share/poster { Notice, Proposal }
 import ./access
@@ -39,9 +40,14 @@ export mutation publish(edit db: State, edit tx: Tx, seen: Seen<Proposal>, notic
     fail calls.invalid("A poster needs at least one destination.")
   }
 
-  if db.latest_edition() is some(latest) and latest.poster == draft and latest.notice == notice {
-    fail calls.invalid("The poster already says all of that.")
+  var edition = Edition { number, poster: draft, notice, published_at: tx.now }
+  if db.latest_edition() is some(latest) {
+    if latest.poster == draft and latest.notice == notice {
+      fail calls.invalid("The poster already says all of that.")
+    }
+
+    edition.marks = corrections.marks(latest.poster, latest.marks, draft)
   }
 
-  db.editions.insert(number, Edition { number, poster: draft, notice, published_at: tx.now })
+  db.editions.insert(number, edition)
 }

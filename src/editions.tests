@@ -179,3 +179,30 @@ test "warnings go by the day that the poster promised, and not by the next holid
     expect public_lines() == ["Holm 20 too_late", "Skerry 20 too_late", "Mainland 23"]
   })
 }
+
+// ## Corrections
+
+test "the postmaster is shown a correction, and publishing it marks the changed dates"
+    with scenarios, test_tabs {
+  play(() => {
+    TestOffice { pat, ann, van, ferry, .. } = published_office()
+    desk = pat.open_tab("/publish")
+    expect desk.is_visible("The poster matches the schedules.") and desk.count(css(".waiting")) == 0
+
+    ann.send(Server.disruptions.add(ferry, disrupted(21, 21, :canceled)))
+    _ = add_destination(ann, "Upland", [van])
+    wait(5s)
+    expect desk.texts(css(".waiting")) == ["3"]
+    expect desk.texts(css(".correction strong")) == ["Holm", "Skerry", "Upland"]
+    expect desk.texts(css(".correction ins")) == ["Thu, Dec 16", "Thu, Dec 16"]
+    expect desk.texts(css(".correction .badge")) == ["4 days earlier", "4 days earlier", "Added"]
+
+    // The proposal changed while it was on the screen, so the first press only says so.
+    desk.click("Publish the poster")
+    expect public_lines() == ["Holm 20 too_late", "Skerry 20 too_late", "Mainland 23"]
+    desk.click("Publish the poster")
+    expect public_lines() == ["Holm 16", "Skerry 16", "Mainland 23", "Upland 23"]
+    expect visitor_tab().texts(css(".changed"))
+      == ["Changed from Mon, Dec 20", "Changed from Mon, Dec 20"]
+  })
+}

@@ -1,5 +1,6 @@
 // What the staff's screens are drawn from.
 import server/backend { User }
+import ../share/corrections
 import ../share/poster { Poster, Proposal }
 import ../share/schedules { Schedules }
 import ./access
@@ -26,4 +27,11 @@ export query overview(user: User, db: State) -> Overview {
     may_edit: access.is_clerk(user.role),
     may_publish: access.is_postmaster(user.role),
   }
+}
+
+// How many things the proposed correction would change.
+export query unpublished_count(user: User, db: State) -> Int {
+  latest = access.public_edition(db) else return 0
+  draft = poster.draft(access.schedules(db, user)) else return 0
+  corrections.between(latest.poster, draft).count()
 }

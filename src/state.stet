@@ -5,6 +5,8 @@ import server/members
 import server/saved_state
 import server/store
 import ../share/calendar { Calendar, ClosedDay, Day, Label, Weekdays, monday_to_saturday }
+import ../share/display { Entry }
+import ../share/moves { Move }
 import ../share/poster { Notice, Poster }
 import ../share/schedules { Destination, Plan, Schedules, Season }
 import ../share/transport { Disruption, Leg, Service }
@@ -39,7 +41,17 @@ pub DestinationIndexes is store.Indexes<Text, SavedDestination> {
 }
 
 // A published poster. It has its own copy of every name and date, so no later change reaches it.
-pub data Edition { number: Int, poster: Poster, notice: Notice, published_at: Moment }
+pub data Edition {
+  number: Int,
+  poster: Poster,
+  notice: Notice,
+  marks: List<Move> = [],
+  published_at: Moment,
+}
+
+pub fn Edition.entries(self) -> List<Entry> {
+  @poster.lines.map(line => Entry { line, change: @marks.first_where(mark => mark.id == line.id) })
+}
 
 pub type State {
   // By user id. Show these to others, and not email addresses.

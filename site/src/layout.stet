@@ -6,6 +6,7 @@ import widgets/dialog
 import widgets/menus
 import widgets/toasts
 import ../../src/account { Me }
+import ../../src/office
 import ./sign_in { SignInAgain }
 
 // Goes around every screen.
@@ -47,12 +48,21 @@ pub view Shell(children: view()) in Layout {
 }
 
 view StaffLinks() {
+  live waiting = Server.office.unpublished_count()
+
   <nav>
     <SectionLink section=""><Icon name={icons.newspaper}/>"Poster"</SectionLink>
     <SectionLink section="destinations"><Icon name={icons.map_pin}/>"Destinations"</SectionLink>
     <SectionLink section="transport"><Icon name={icons.truck}/>"Transport"</SectionLink>
     <SectionLink section="closed-days"><Icon name={icons.calendar_x}/>"Closed days"</SectionLink>
-    <SectionLink section="publish"><Icon name={icons.stamp}/>"Publish"</SectionLink>
+    <SectionLink section="publish">
+      <Icon name={icons.stamp}/>"Publish"
+      if @waiting is some(count) and count > 0 {
+        <span class="badge danger waiting" title="Changes that aren't on the poster yet">
+          {count}
+        </span>
+      }
+    </SectionLink>
   </nav>
 }
 

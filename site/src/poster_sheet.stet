@@ -58,6 +58,10 @@ view DestinationEntry(entry: Entry) {
     if entry.warning is some(warning) {
       <strong class="caution"><Icon name={icons.triangle_alert}/>{warning.title}</strong>
       <small>{warning.advice}</small>
+    } else if entry.change is some(change) {
+      <span class="changed">
+        if change.from is some(was) { "Changed from {words.short_date(was)}" } else { "New date" }
+      </span>
     }
   </li>
 }

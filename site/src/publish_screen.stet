@@ -6,6 +6,7 @@ import ../../share/display { Entry }
 import ../../share/poster { Poster, Proposal }
 import ../../src/editions
 import ../../src/office { Published }
+import ./correction_list { CorrectionList }
 import ./layout { Shell }
 import ./poster_sheet { PosterSheet }
 import ./season_form { SeasonForm }
@@ -19,6 +20,9 @@ view PublishScreen() at "/publish" in Shell {
     <p>"The poster's dates change only when the postmaster publishes a new edition."</p>
   </hgroup>
   if @overview.proposal is some(proposal) and not proposal.poster.lines.is_empty() {
+    if @overview.published is some(published) {
+      <CorrectionList published={published.poster} draft={proposal.poster}/>
+    }
     if @overview.may_publish {
       <PublishForm proposal={proposal} published={@overview.published}/>
     }

@@ -1,0 +1,48 @@
+// How the next poster differs from the published one.
+import time
+import ./moves { Move }
+import ./poster { Poster }
+import ./schedules { Line }
+
+pub data Rename { key id: Text, from: Text, to: Text }
+
+pub data Correction {
+  moved: List<Move>,
+  added: List<Line>,
+  removed: List<Line>,
+  renamed: List<Rename>,
+  has_new_heading: Bool,
+}
+
+pub fn between(published: Poster, draft: Poster) -> Correction {
+  Correction {
+    moved: moves.between_lines(published.lines, draft.lines),
+    added: draft.lines.filter(line => published.line(line.id) is none),
+    removed: published.lines.filter(line => draft.line(line.id) is none),
+    renamed: draft.lines.filter_map(line => {
+      old_name = try published.line(line.id)?.name
+      if old_name == line.name {
+        none
+      } else {
+        Rename { id: line.id, from: old_name, to: line.name }
+      }
+    }),
+    has_new_heading: published.season != draft.season,
+  }
+}
+
+pub fn Correction.count(self) -> Int {
+  @moved.size + @added.size + @removed.size + @renamed.size + Int(@has_new_heading)
+}
+
+// Posters whose due dates are further apart than this are for different holidays.
+const days_in_a_season = 60
+
+// The dates that a new edition marks as changed. A mark lasts through later editions, for the
+// visitor who last looked a week ago, but a new holiday's poster starts clean.
+pub fn marks(published: Poster, old_marks: [Move], draft: Poster) -> List<Move> {
+  gap = time.days_between(published.season.arrive_by, draft.season.arrive_by)
+  if gap.abs() > days_in_a_season { return [] }
+  known = moves.between_lines(published.lines, draft.lines) + old_marks
+  draft.lines.filter_map(line => known.first_where(move => move.id == line.id))
+}

@@ -1,0 +1,36 @@
+import time { Date }
+import ./calendar { Day, december }
+import ./schedules { Season }
+
+fn line(id: Str, day: Int, name: Str = "Somewhere") -> Line {
+  Line { id, name, date: december(day) }
+}
+
+fn poster_of(lines: List<Line>, arrive_by: Day = december(24)) -> Poster {
+  Poster { season: Season { office: "Here", holiday: "Christmas", arrive_by }, lines }
+}
+
+test "a correction has each kind of difference, and nothing that's the same" {
+  published = poster_of([line("same", 1), line("moved", 2), line("removed", 3), line("renamed", 4)])
+  draft = poster_of(
+    [line("renamed", 4, "New"), line("added", 5), line("moved", 6), line("same", 1)],
+    december(23),
+  )
+  correction = between(published, draft)
+  expect correction.moved
+    == [Move { id: "moved", name: "Somewhere", from: december(2), to: december(6) }]
+  expect correction.added == [line("added", 5)] and correction.removed == [line("removed", 3)]
+  expect correction.renamed == [Rename { id: "renamed", from: "Somewhere", to: "New" }]
+  expect correction.count() == 5 and between(draft, draft).count() == 0
+}
+
+test "a mark lasts until its date moves again, or the holiday is over" {
+  first = poster_of([line("a", 20), line("b", 20), line("c", 20)])
+  second = poster_of([line("a", 16), line("b", 17), line("c", 20)])
+  third = poster_of([line("a", 16), line("b", 10), line("c", 20)])
+  second_marks = marks(first, [], second)
+  expect marks(second, second_marks, third).map(mark => mark.from?.day else 0) == [20, 17]
+
+  next_year = poster_of(third.lines, Date { year: 2028, month: 12, day: 24 })
+  expect marks(second, second_marks, next_year).is_empty()
+}

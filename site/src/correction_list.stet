@@ -1,0 +1,53 @@
+// What publishing would change on the poster.
+import ../../share/corrections
+import ../../share/moves { Move }
+import ../../share/poster { Poster }
+import ../../share/words
+import ./move_list { DateChange }
+
+pub view CorrectionList(published: Poster, draft: Poster) {
+  live correction = corrections.between(published, draft)
+
+  if @correction.count() == 0 {
+    <p class="alert success">"The poster matches the schedules."</p>
+  } else {
+    <section>
+      <h2>"Proposed correction"</h2>
+      <ul class="list correction">
+        if @correction.has_new_heading {
+          <li>
+            <div>
+              <strong>{words.season(draft.season)}</strong>
+              <small>"Was {words.season(published.season)}"</small>
+            </div>
+            <span class="badge">"New heading"</span>
+          </li>
+        }
+        for move in @correction.moved { <MovedRow move={move}/> }
+        for line in @correction.added {
+          <li>
+            <div><strong>{line.name}</strong></div>
+            {words.deadline(line.date)}
+            <span class="badge">"Added"</span>
+          </li>
+        }
+        for line in @correction.removed {
+          <li><div><strong>{line.name}</strong></div><span class="badge">"Removed"</span></li>
+        }
+        for rename in @correction.renamed {
+          <li>
+            <div><strong>{rename.to}</strong><small>"Was {rename.from}"</small></div>
+            <span class="badge">"Renamed"</span>
+          </li>
+        }
+      </ul>
+    </section>
+  }
+}
+
+view MovedRow(move: Move) {
+  <li>
+    <div><strong>{move.name}</strong></div>
+    <DateChange from={move.from} to={move.to}/>
+  </li>
+}
