@@ -54,12 +54,14 @@ fn set_up_users(name: Str) -> Customer {
     people: [user],
     staff: [copy admin, copy a_clerk],  // They may see every user's data.
     staff_only: [
-      "/_calls/people/*", "/_calls/closed_days/*", "/_calls/legs/*", "/_calls/editions/publish",
-      "/_calls/disruptions/*", "/_calls/destinations/*", "/_calls/season/*",
+      "/_calls/people/*", "/_calls/closed_days/*", "/_calls/legs/*", "/_calls/sample/*",
+      "/_calls/editions/publish", "/_calls/disruptions/*", "/_calls/destinations/*",
+      "/_calls/season/*",
     ],
     refused: [
       (signed_out, "/_calls/account/my_role"),
       (copy a_clerk, "/_calls/season/*"),
+      (copy a_clerk, "/_calls/sample/*"),
       (copy a_clerk, "/_calls/editions/publish"),
       (a_clerk, only_for_postmasters),
     ],

@@ -10,6 +10,7 @@ import ../../share/warnings { Warning }
 import ../../share/words
 import ../../src/destinations
 import ../../src/office { Overview }
+import ./first_steps { FirstSteps }
 import ./layout { Shell }
 import ./plan_fields { PlanFields }
 
@@ -76,14 +77,14 @@ view DestinationsScreen() at "/destinations" in Shell {
       </button>
     }
   </header>
-  <data_table.Search table={@table} label="Find a destination or a leg"/>
-  <data_table.Table
-    table={@table}
-    label="Destinations"
-    empty="There are no destinations yet. Add legs under Transport, and then chain them here."
-  >
-    view cell(row, field) { <DestinationCell row={row} field={field}/> }
-  </data_table.Table>
+  if @rows.is_empty() {
+    <FirstSteps overview={@overview}/>
+  } else {
+    <data_table.Search table={@table} label="Find a destination or a leg"/>
+    <data_table.Table table={@table} label="Destinations">
+      view cell(row, field) { <DestinationCell row={row} field={field}/> }
+    </data_table.Table>
+  }
   if @is_adding {
     <NewDestinationDialog schedules={@overview.schedules} on.close={@is_adding = false}/>
   }
