@@ -6,7 +6,7 @@ pub table Mode | title: Str {
   rail         | "Rail"
   sea          | "Sea"
   air          | "Air"
-  sorting      | "Sorting or customs"
+  sorting      | "Sorting"
   delivery     | "Delivery"
 }
 

@@ -9,7 +9,7 @@
 }
 
 main { overflow-wrap: anywhere }
-.with-icon { display: inline-flex; gap: .375rem; align-items: center }
+.with-icon { display: inline-flex; gap: .375rem; align-items: center; vertical-align: middle }
 .with-icon svg { flex: none; color: var(--airmail) }
 .pair { display: grid; grid-template-columns: repeat(auto-fit, minmax(9rem, 1fr)); gap: 1rem; align-items: start }
 .two-lines { display: grid; gap: .125rem; white-space: normal }
@@ -19,6 +19,8 @@ main { overflow-wrap: anywhere }
 .poster-tools input { flex: 1; min-width: 0; max-width: none }
 .short-form { max-width: 32rem }
 .inline-form { display: flex; flex-wrap: wrap; gap: .75rem; align-items: end }
+.inline-form > button { align-self: end }
+.badge.waiting { color: var(--primary-foreground); background: var(--primary) }
 
 .moves { display: grid; gap: .25rem; margin: .375rem 0 0; padding: 0; list-style: none; font-size: .875rem }
 .moves li { display: flex; flex-wrap: wrap; gap: 0 1rem; justify-content: space-between }

@@ -118,6 +118,7 @@ test "a disruption puts warnings on the lobby's poster, and leaves its dates alo
     wait(5s)
     expect lobby.texts(css(".poster h3")) == ["Monday December 20", "Thursday December 23"]
     expect lobby.texts(css(".warned .name")) == ["Holm", "Skerry"]
+    expect lobby.texts(css(".countdown")) == ["In 297 days"]
     lobby.type("Find a destination", "sker")
     expect lobby.texts(css(".name")) == ["Skerry"] and lobby.is_visible("Now too late")
 

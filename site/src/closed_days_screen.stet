@@ -1,6 +1,7 @@
 // The counter's usual week, and the dates on which it's closed besides.
 import calls
 import editing { Draft }
+import widgets/toasts
 import ../../share/calendar { ClosedDay, Weekdays }
 import ../../share/words
 import ../../src/closed_days
@@ -19,26 +20,28 @@ view ClosedDaysScreen() at "/closed-days" in Shell {
       <p>"No deadline falls on a day when the counter is shut. Transport still runs."</p>
     </hgroup>
   </header>
-  <section>
-    <h2>"The usual week"</h2>
-    if @overview.may_edit {
-      <WeekForm days={@calendar.open_weekdays}/>
-    } else {
-      <p class="row">"Open on" <Week days={@calendar.open_weekdays}/></p>
-    }
-  </section>
-  <section>
-    <h2>"Holidays and other closures"</h2>
-    if @calendar.closed_days.is_empty() {
-      <p class="empty">"No closures have been recorded."</p>
-    }
-    <ul class="list">
-      for closed in @calendar.closed_days {
-        <ClosedDayRow closed={closed} may_edit={@overview.may_edit}/>
+  <div class="columns">
+    <section>
+      <h2>"The usual week"</h2>
+      if @overview.may_edit {
+        <WeekForm days={@calendar.open_weekdays}/>
+      } else {
+        <p class="row">"Open on" <Week days={@calendar.open_weekdays}/></p>
       }
-    </ul>
-    if @overview.may_edit { <ClosedDayForm/> }
-  </section>
+    </section>
+    <section class="wide">
+      <h2>"Holidays and other closures"</h2>
+      if @calendar.closed_days.is_empty() {
+        <p class="empty">"No closures have been recorded."</p>
+      }
+      <ul class="list">
+        for closed in @calendar.closed_days {
+          <ClosedDayRow closed={closed} may_edit={@overview.may_edit}/>
+        }
+      </ul>
+      if @overview.may_edit { <ClosedDayForm/> }
+    </section>
+  </div>
 }
 
 view WeekForm(days: Weekdays) {
@@ -48,7 +51,10 @@ view WeekForm(days: Weekdays) {
     class="inline-form"
     edits={edit @draft}
     key={1}
-    on.submit={await Server.closed_days.set_open_weekdays(form)}
+    on.submit={
+      await Server.closed_days.set_open_weekdays(form)
+      toasts.show("The week has been saved.", kind: :success)
+    }
   >
     <WeekdayPicker legend="Open on" days={edit @draft}/>
     <button>"Save the week"</button>

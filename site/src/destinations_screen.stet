@@ -52,8 +52,8 @@ view DestinationsScreen() at "/destinations" in Shell {
   live rows = @overview.schedules.destinations.map(it => row_for(it, @overview))
   live columns = [
     data_table.column("name", "Destination", also_shows: ["route"]),
-    data_table.column("deadline", "Last posting date", searchable: false),
-    data_table.column("published", "On the poster", searchable: false),
+    data_table.column("deadline", "Last posting date", width: 176, searchable: false),
+    data_table.column("published", "On the poster", width: 224, searchable: false),
   ]
   live table =
     data_table.table(@rows, row => row.id, @columns, default_sort: "deadline", is_paged: false)
@@ -80,7 +80,7 @@ view DestinationsScreen() at "/destinations" in Shell {
   if @rows.is_empty() {
     <FirstSteps overview={@overview}/>
   } else {
-    <data_table.Search table={@table} label="Find a destination or a leg"/>
+    <data_table.Search table={@table} label="Search"/>
     <data_table.Table table={@table} label="Destinations">
       view cell(row, field) { <DestinationCell row={row} field={field}/> }
     </data_table.Table>

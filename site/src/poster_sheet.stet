@@ -32,6 +32,7 @@ pub view PosterSheet(
 
 view DateGroup(group: Group, year: Int, today: Date?) {
   live is_past = group.date is some(date) and today is some(now) and date < now
+  live holds_for_some = group.entries.any(entry => entry.warning is none)
 
   <li class="group" class.past={@is_past}>
     if group.date is some(date) {
@@ -46,7 +47,8 @@ view DateGroup(group: Group, year: Int, today: Date?) {
     <ul>
       for entry in group.entries key entry.line.id { <DestinationEntry entry={entry}/> }
     </ul>
-    if group.date is some(date) and today is some(now) {
+    // Counting down to a date that holds for nobody would invite people to wait.
+    if @holds_for_some and group.date is some(date) and today is some(now) {
       <p class="countdown screen-only">{words.countdown(now, date)}</p>
     }
   </li>

@@ -44,11 +44,11 @@ view TransportScreen() at "/transport" in Shell {
   live rows = @overview.schedules.legs.map(leg => row_for(leg, @overview.schedules))
   live columns = [
     data_table.column("name", "Leg"),
-    data_table.column("mode", "Kind"),
-    data_table.column("departs", "Departs", sortable: false),
-    data_table.column("days", "Takes"),
-    data_table.column("routes", "Used by"),
-    data_table.column("disruptions", "Disruptions"),
+    data_table.column("mode", "Kind", width: 120),
+    data_table.column("departs", "Departs", sortable: false, width: 192),
+    data_table.column("days", "Takes", width: 104),
+    data_table.column("routes", "Used by", width: 112),
+    data_table.column("disruptions", "Disruptions", width: 128),
   ]
   live table =
     data_table.table(@rows, row => row.id, @columns, default_sort: "name", is_paged: false)

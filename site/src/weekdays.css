@@ -1,5 +1,6 @@
-.weekday-picker { display: flex; flex-wrap: wrap; gap: .375rem; padding: 0; border: 0 }
-.weekday-picker label { display: flex; gap: .375rem; align-items: center; padding: .375rem .5rem; border: 1px solid var(--border); border-radius: var(--radius) }
+.weekday-picker { display: grid; grid-template-columns: repeat(7, minmax(0, 3.5rem)); gap: .25rem; padding: 0; border: 0 }
+.weekday-picker > :global(:not(label)) { grid-column: 1 / -1 }
+.weekday-picker label { display: flex; flex-direction: column; gap: .25rem; align-items: center; width: 100%; padding: .375rem 0; border: 1px solid var(--border); border-radius: var(--radius) }
 .weekday-picker label:has(:checked) { background: var(--muted) }
 
 .week { display: inline-flex; gap: 2px }
