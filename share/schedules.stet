@@ -33,6 +33,8 @@ pub fn Schedules.route_text(self, route: [Text]) -> Text {
   route.map(id => @leg_name(id)).join(" → ")
 }
 
+pub fn Schedules.plan_text(self, plan: Plan) -> Text { "{plan.name} ({@route_text(plan.route)})" }
+
 pub fn Schedules.destination(self, id: Str) -> Destination? {
   @destinations.first_where(destination => destination.id == id)
 }

@@ -3,7 +3,7 @@
 import time { Date }
 import ./calendar { Weekday, weekday_of }
 import ./schedules { Season }
-import ./transport { Disruption }
+import ./transport { Disruption, Service }
 
 pub fn weekday(date: Date) -> Weekday { weekday_of(date.day_number()) }
 
@@ -39,6 +39,14 @@ pub fn transit(days: Int) -> Text {
 pub fn shift(from: Date, to: Date) -> Text {
   days = time.days_between(from, to)
   "{days.abs().with_noun("day", "days")} {if days < 0 { "earlier" } else { "later" }}"
+}
+
+pub fn weekdays(days: [Weekday]) -> Text {
+  Weekday.all.filter(day => days.has(day)).map(day => Text(day.short)).join("/")
+}
+
+pub fn service(usual: Service) -> Text {
+  "{usual.name} ({usual.mode.name}, {weekdays(usual.departs)}, {transit(usual.days).lower_ascii()})"
 }
 
 pub fn season(heading: Season) -> Text {

@@ -2,11 +2,12 @@
 // themselves.
 import calls
 import server/backend { Tx, User }
+import server/private_rows { Private }
 import ../share/display { Entry }
 import ../share/schedules { Schedules }
 import ../share/warnings
 import ./roles { Role }
-import ./state { Edition, SavedDestination, SavedLeg, State }
+import ./state { Change, Edition, SavedDestination, SavedLeg, State }
 
 pub fn is_clerk(rank: Int) -> Bool { rank >= Role.clerk.rank() }
 pub fn is_postmaster(rank: Int) -> Bool { rank >= Role.postmaster.rank() }
@@ -23,6 +24,11 @@ pub fn check_postmaster(tx: Tx) {
 
 // All of the staff may read the schedules. A visitor has no User to ask with.
 pub fn schedules(db: State, _user: User) -> Schedules { db.schedules() }
+
+// All of the staff may read the history, and this is the only way into it.
+pub fn change(_user: User, stored: Private<Change>) -> Change {
+  stored.read(private_rows.read_as(stored.owner)) else panic("a row opens for its own owner")
+}
 
 // Anyone may read this.
 pub fn public_edition(db: State) -> Edition? { db.latest_edition() }

@@ -4,6 +4,7 @@ import server/backend { Tx }
 import ../share/calendar { ClosedDay, Day, Label, Weekdays }
 import ../share/words
 import ./access
+import ./history
 import ./state { State }
 
 export mutation add(edit db: State, edit tx: Tx, date: Day, reason: Label) {
@@ -12,7 +13,9 @@ export mutation add(edit db: State, edit tx: Tx, date: Day, reason: Label) {
     fail calls.invalid("{words.short_date(date)} is already a closed day.", field: "date")
   }
 
+  before = db.schedules()
   db.closed_days.insert(date, reason)
+  history.record(edit db, tx, before, "Closed {words.date_with_year(date)} ({reason})")
 }
 
 export mutation remove(edit db: State, edit tx: Tx, seen: Seen<ClosedDay>) {
@@ -20,11 +23,17 @@ export mutation remove(edit db: State, edit tx: Tx, seen: Seen<ClosedDay>) {
   date = seen.value.date
   reason = db.closed_days.get(date) else return
   seen.check_unchanged(ClosedDay { date, reason })
+  before = db.schedules()
   db.closed_days.remove(date)
+  history.record(edit db, tx, before, "Reopened {words.date_with_year(date)}")
 }
 
 export mutation set_open_weekdays(edit db: State, edit tx: Tx, change: Edit<Weekdays>) -> Weekdays {
   access.check_clerk(tx)
-  db.open_weekdays = change.over(db.open_weekdays)
-  db.open_weekdays
+  days = change.over(db.open_weekdays)
+  if days == db.open_weekdays { return days }
+  before = db.schedules()
+  db.open_weekdays = days
+  history.record(edit db, tx, before, "Set the usual week to {words.weekdays(days)}")
+  days
 }

@@ -4,20 +4,32 @@ import unicode
 import server/backend { Tx }
 import ../share/schedules { Destination, Plan }
 import ./access
+import ./history
 import ./state { SavedDestination, State }
 
 export mutation add(edit db: State, edit tx: Tx, plan: Plan) -> Text {
   access.check_clerk(tx)
   id = tx.new_id()
   check_plan(db, id, plan)
+  before = db.schedules()
   db.destinations.insert(id, SavedDestination { plan })
+  history.record(edit db, tx, before, "Added {before.plan_text(plan)}")
   id
 }
 
 export mutation update(edit db: State, edit tx: Tx, id: Text, change: Edit<Plan>) -> Plan {
-  plan = change.over(access.destination_to_change(db, tx, id).plan)
+  saved = access.destination_to_change(db, tx, id)
+  plan = change.over(saved.plan)
+  if plan == saved.plan { return plan }
   check_plan(db, id, plan)
+  before = db.schedules()
   db.destinations.put(id, SavedDestination { plan })
+  history.record(
+    edit db,
+    tx,
+    before,
+    "Changed {before.plan_text(saved.plan)} to {before.plan_text(plan)}",
+  )
   plan
 }
 
@@ -25,7 +37,9 @@ export mutation remove(edit db: State, edit tx: Tx, seen: Seen<Destination>) {
   id = seen.value.id
   saved = access.destination_to_change(db, tx, id)
   seen.check_unchanged(Destination { id, plan: saved.plan })
+  before = db.schedules()
   db.destinations.remove(id)
+  history.record(edit db, tx, before, "Removed {before.plan_text(saved.plan)}")
 }
 
 fn check_plan(db: State, id: Str, plan: Plan) {

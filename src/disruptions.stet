@@ -2,8 +2,10 @@
 import calls
 import server/backend { Tx }
 import ../share/transport { Disruption }
+import ../share/words
 import ./access
-import ./state { State }
+import ./history
+import ./state { SavedLeg, State }
 
 export mutation add(edit db: State, edit tx: Tx, leg_id: Text, disruption: Disruption) {
   var leg = access.leg_to_change(db, tx, leg_id)
@@ -15,7 +17,9 @@ export mutation add(edit db: State, edit tx: Tx, leg_id: Text, disruption: Disru
 
   leg.disruptions.push(disruption)
   leg.disruptions.sort_by(it => it.first_day)
+  before = db.schedules()
   db.legs.put(leg_id, leg)
+  history.record(edit db, tx, before, summary(leg, disruption))
 }
 
 // A disruption is never edited, so the one that's sent back is just what the clerk saw.
@@ -23,5 +27,11 @@ export mutation remove(edit db: State, edit tx: Tx, leg_id: Text, disruption: Di
   var leg = access.leg_to_change(db, tx, leg_id)
   if not leg.disruptions.has(disruption) { return }
   leg.disruptions.retain(other => other != disruption)
+  before = db.schedules()
   db.legs.put(leg_id, leg)
+  history.record(edit db, tx, before, "Lifted a disruption to {summary(leg, disruption)}")
+}
+
+fn summary(leg: SavedLeg, disruption: Disruption) -> Text {
+  "{leg.service.name}: {words.disruption(disruption)} ({disruption.reason})"
 }

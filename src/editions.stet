@@ -40,7 +40,14 @@ export mutation publish(edit db: State, edit tx: Tx, seen: Seen<Proposal>, notic
     fail calls.invalid("A poster needs at least one destination.")
   }
 
-  var edition = Edition { number, poster: draft, notice, published_at: tx.now }
+  var edition = Edition {
+    number,
+    poster: draft,
+    notice,
+    published_at: tx.now,
+    last_change: db.history.size(),
+  }
+
   if db.latest_edition() is some(latest) {
     if latest.poster == draft and latest.notice == notice {
       fail calls.invalid("The poster already says all of that.")

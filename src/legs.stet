@@ -3,23 +3,35 @@ import calls { Edit, Seen }
 import unicode
 import server/backend { Tx }
 import ../share/transport { Leg, Service }
+import ../share/words
 import ./access
+import ./history
 import ./state { SavedLeg, State }
 
 export mutation add(edit db: State, edit tx: Tx, service: Service) -> Text {
   access.check_clerk(tx)
   id = tx.new_id()
   check_name_is_free(db, id, service.name)
+  before = db.schedules()
   db.legs.insert(id, SavedLeg { service })
+  history.record(edit db, tx, before, "Added {words.service(service)}")
   id
 }
 
 export mutation update(edit db: State, edit tx: Tx, id: Text, change: Edit<Service>) -> Service {
-  var leg = access.leg_to_change(db, tx, id)
-  leg.service = change.over(leg.service)
-  check_name_is_free(db, id, leg.service.name)
-  db.legs.put(id, leg)
-  leg.service
+  leg = access.leg_to_change(db, tx, id)
+  service = change.over(leg.service)
+  if service == leg.service { return service }
+  check_name_is_free(db, id, service.name)
+  before = db.schedules()
+  db.legs.put(id, SavedLeg { ..leg, service })
+  history.record(
+    edit db,
+    tx,
+    before,
+    "Changed {words.service(leg.service)} to {words.service(service)}",
+  )
+  service
 }
 
 export mutation remove(edit db: State, edit tx: Tx, seen: Seen<Leg>) {
@@ -33,7 +45,9 @@ export mutation remove(edit db: State, edit tx: Tx, seen: Seen<Leg>) {
     )
   }
 
+  before = db.schedules()
   db.legs.remove(id)
+  history.record(edit db, tx, before, "Removed {words.service(leg.service)}")
 }
 
 fn check_name_is_free(db: State, id: Str, name: Str) {

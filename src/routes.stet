@@ -7,6 +7,7 @@ import ./closed_days
 import ./destinations
 import ./disruptions
 import ./editions
+import ./history
 import ./legs
 import ./office
 import ./people
@@ -29,6 +30,7 @@ pub fn add(edit router: backend.Router) {
   destinations.add_routes(edit router)
   disruptions.add_routes(edit router)
   editions.add_routes(edit router)
+  history.add_routes(edit router)
   legs.add_routes(edit router)
   office.add_routes(edit router)
   people.add_routes(edit router)

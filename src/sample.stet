@@ -6,6 +6,7 @@ import ../share/calendar { Day, Weekdays, monday_to_saturday }
 import ../share/schedules { Plan, Season }
 import ../share/transport { Mode, Service }
 import ./access
+import ./history
 import ./state { SavedDestination, SavedLeg, State }
 
 const monday_to_friday: Weekdays = [:monday, :tuesday, :wednesday, :thursday, :friday]
@@ -40,6 +41,7 @@ export mutation load(edit db: State, edit tx: Tx) {
     fail calls.invalid("The sample can only be loaded before any leg has been added.")
   }
 
+  before = db.schedules()
   if db.season is none {
     db.season = Season {
       office: "Harbor Street Post Office",
@@ -58,6 +60,8 @@ export mutation load(edit db: State, edit tx: Tx) {
     if not db.has_legs(plan.route) { panic("every sample leg has just been added") }
     db.destinations.insert(place.name, SavedDestination { plan })
   }
+
+  history.record(edit db, tx, before, "Loaded the sample office")
 }
 
 fn next_christmas_eve(today: Date) -> Day {

@@ -2,6 +2,7 @@
 // synced to a log on disk before the reply is sent.
 import unicode
 import server/members
+import server/private_rows { Private }
 import server/saved_state
 import server/store
 import ../share/calendar { Calendar, ClosedDay, Day, Label, Weekdays, monday_to_saturday }
@@ -47,11 +48,14 @@ pub data Edition {
   notice: Notice,
   marks: List<Move> = [],
   published_at: Moment,
+  last_change: Int,  // how far the history had got
 }
 
 pub fn Edition.entries(self) -> List<Entry> {
   @poster.lines.map(line => Entry { line, change: @marks.first_where(mark => mark.id == line.id) })
 }
+
+pub data Change { at: Moment, summary: Text, moved: List<Move> }
 
 pub type State {
   // By user id. Show these to others, and not email addresses.
@@ -63,6 +67,14 @@ pub type State {
   pub destinations: store.Table<Text, SavedDestination, store.InMemory, DestinationIndexes> =
     store.Table(),
   pub editions: store.Table<Int, Edition> = store.Table(),  // numbered from 1
+
+  // These are numbered from 1 too, and each row's owner is its author. They have the reasons for
+  // closures and disruptions, which aren't for the public.
+  pub history: store.Table<Int, Private<Change>> = store.Table(),
+}
+
+pub fn State.add_change(edit self, author_id: Str, take change: Change) {
+  @history.insert(@history.size() + 1, Private(author_id, change))
 }
 
 pub fn State.latest_edition(self) -> Edition? { @editions.get(@editions.size()) }
@@ -112,7 +124,8 @@ pub State is saved_state.Stored {
   // nothing is saved.
   fn rules(before: State, after: State, edit tx: saved_state.Tx) {
     // A new table won't compile until it's listed here. Give it a rule, or write `name: _`.
-    State { names, season, open_weekdays, closed_days, legs, destinations, editions } = after
+    State { names, season, open_weekdays, closed_days, legs, destinations, editions, history } =
+      after
 
     only_own_name = names.all_changes(before.names, (member_id, _, _) => member_id == tx.user_id)
     tx.guard_rule(
@@ -154,6 +167,17 @@ pub State is saved_state.Stored {
       follows_schedules,
     )
     proved require kept_dates
+
+    is_recorded =
+      (same_schedules and season == before.season) or history.size() > before.history.size()
+    kept_record = tx.keeps_rule("every change to the schedules goes in the history", is_recorded)
+    proved require kept_record
+
+    history_is_honest = history.all_old_rows(before.history, _ => false)
+      and history.all_new_values(before.history, row => row.owner, id => id == tx.user_id)
+    kept_history =
+      tx.keeps_rule("the history is only added to, in one's own name", history_is_honest)
+    proved require kept_history
   }
 
   // A reference takes two rules, since it can be broken by saving a route or by removing a leg.

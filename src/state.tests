@@ -4,13 +4,15 @@ import ../share/calendar { december }
 import ./season { christmas }
 
 // Returns the rule that Ann would break by making this edit, or "" if it's allowed.
-fn broken_rule(role: Role, make_edit: fn(edit State)) -> Text {
+fn broken_rule(role: Role, recorded_as: Str? = "ann", make_edit: fn(edit State)) -> Text {
   var before = State {}
   before.legs.insert("van", saved_leg("Van"))
   before.destinations.insert("holm", holm_by("van"))
   before.season = christmas()
   before.editions.insert(1, edition_of(before, 1))
+  before.add_change("ann", some_change("Set up"))
   var after = copy before, tx = saved_state.fake_tx("ann", Moment.epoch(), role.rank())
+  if recorded_as is some(author) { after.add_change(author, some_change("Anything")) }
   make_edit(edit after)
   saved_state.run_rules(before, after, edit tx)
   if tx.broken_rule is some(rule) { "{rule.text()}" } else { "" }
@@ -22,9 +24,11 @@ test "a trainee can't set someone else's name" {
   expect broken_rule(:clerk, db => db.names.put("bo", "Bo")) == ""
 }
 
+fn some_change(summary: Str) -> Change { Change { at: Moment.epoch(), summary, moved: [] } }
+
 fn edition_of(db: State, number: Int) -> Edition {
   draft = poster.draft(db.schedules()) else panic("there's a season")
-  Edition { number, poster: draft, notice: "", published_at: Moment.epoch() }
+  Edition { number, poster: draft, notice: "", published_at: Moment.epoch(), last_change: 0 }
 }
 
 fn saved_leg(name: Str) -> SavedLeg {
@@ -89,4 +93,16 @@ test "a new edition comes next, and has the dates that the schedules give" {
   }))
 
   expect misdated.contains("the schedules give")
+}
+
+test "every change to the schedules goes in the history under its maker's name, and stays" {
+  for part in Part.all {
+    expect broken_rule(:clerk, recorded_as: none, db => change_schedules(edit db, part))
+      .contains("goes in the history")
+  }
+
+  expect broken_rule(:clerk, recorded_as: "bo", _ => {}).contains("own name")
+  expect broken_rule(:postmaster, db => db.history.remove(1)).contains("only added to")
+  expect broken_rule(:postmaster, db => db.history.put(1, Private("ann", some_change("Nothing"))))
+    .contains("only added to")
 }

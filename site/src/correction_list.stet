@@ -3,9 +3,10 @@ import ../../share/corrections
 import ../../share/moves { Move }
 import ../../share/poster { Poster }
 import ../../share/words
+import ../../src/history { ShownChange }
 import ./move_list { DateChange }
 
-pub view CorrectionList(published: Poster, draft: Poster) {
+pub view CorrectionList(published: Poster, draft: Poster, causes: List<ShownChange>) {
   live correction = corrections.between(published, draft)
 
   if @correction.count() == 0 {
@@ -23,7 +24,7 @@ pub view CorrectionList(published: Poster, draft: Poster) {
             <span class="badge">"New heading"</span>
           </li>
         }
-        for move in @correction.moved { <MovedRow move={move}/> }
+        for move in @correction.moved { <MovedRow move={move} causes={causes}/> }
         for line in @correction.added {
           <li>
             <div><strong>{line.name}</strong></div>
@@ -45,9 +46,14 @@ pub view CorrectionList(published: Poster, draft: Poster) {
   }
 }
 
-view MovedRow(move: Move) {
+view MovedRow(move: Move, causes: List<ShownChange>) {
   <li>
-    <div><strong>{move.name}</strong></div>
+    <div>
+      <strong>{move.name}</strong>
+      for cause in causes if cause.moved.any(other => other.id == move.id) {
+        <small>"{cause.summary} · {cause.author}"</small>
+      }
+    </div>
     <DateChange from={move.from} to={move.to}/>
   </li>
 }

@@ -63,6 +63,7 @@ view StaffLinks() {
         </span>
       }
     </SectionLink>
+    <SectionLink section="history"><Icon name={icons.history}/>"History"</SectionLink>
   </nav>
 }
 

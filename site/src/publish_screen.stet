@@ -5,6 +5,7 @@ import widgets/toasts
 import ../../share/display { Entry }
 import ../../share/poster { Poster, Proposal }
 import ../../src/editions
+import ../../src/history
 import ../../src/office { Published }
 import ./correction_list { CorrectionList }
 import ./layout { Shell }
@@ -13,6 +14,7 @@ import ./season_form { SeasonForm }
 
 view PublishScreen() at "/publish" in Shell {
   live overview = await Server.office.overview()
+  live causes = await Server.history.causes()
 
   <title>"Publish"</title>
   <hgroup>
@@ -21,7 +23,7 @@ view PublishScreen() at "/publish" in Shell {
   </hgroup>
   if @overview.proposal is some(proposal) and not proposal.poster.lines.is_empty() {
     if @overview.published is some(published) {
-      <CorrectionList published={published.poster} draft={proposal.poster}/>
+      <CorrectionList published={published.poster} draft={proposal.poster} causes={@causes}/>
     }
     if @overview.may_publish {
       <PublishForm proposal={proposal} published={@overview.published}/>

@@ -1,0 +1,39 @@
+// Every change to the schedules, newest first.
+import locale
+import ../../src/history { ShownChange }
+import ./layout { Shell }
+import ./move_list { MoveList }
+
+view HistoryScreen(through: Int? = none) at "/history" in Shell {
+  live page = await Server.history.page(through)
+
+  <title>"History"</title>
+  <hgroup><h1>"History"</h1><p>"Who changed what, and which dates it moved."</p></hgroup>
+  <div class="columns">
+    <section class="wide">
+      <h2>"Changes"</h2>
+      if @page.changes.is_empty() { <p class="empty">"Nothing has been changed yet."</p> }
+      <ul class="list changes">
+        for change in @page.changes { <ChangeRow change={change}/> }
+      </ul>
+      <nav class="row">
+        if through is not none { <a href="/history">"Newest changes"</a> }
+        if @page.older is some(older) {
+          <a class="end" href="/history?through={older}">"Older changes"</a>
+        }
+      </nav>
+    </section>
+  </div>
+}
+
+view ChangeRow(change: ShownChange) {
+  <li>
+    <div>
+      <strong>{change.summary}</strong>
+      <small><span class="author">{change.author}</span> " · {locale.date_time(change.at)}"</small>
+      if not change.moved.is_empty() {
+        <div class="preview"><MoveList moved={change.moved}/></div>
+      }
+    </div>
+  </li>
+}

@@ -1,0 +1,51 @@
+import test_tabs { css }
+import server/scenarios
+import ../share/calendar { december }
+import ../share/deadlines { disrupted }
+import ./closed_days
+import ./destinations { TestOffice }
+import ./disruptions
+import ./editions { publish_draft, published_office }
+import ./legs { set_days }
+import ./main { play }
+import ./people { clerk, trainee }
+
+test "the history says who changed what, and which dates it moved" with scenarios, test_tabs {
+  play(() => {
+    TestOffice { ann, ferry, .. } = published_office()
+    set_days(ann, ferry, 4)
+    set_days(ann, ferry, 4)  // This changes nothing, so it isn't listed.
+    tab = trainee("tim").open_tab("/history")
+    expect tab.texts(css(".changes strong"))[..2] == [
+      "Changed Ferry (road, Tue/Fri, 1 day) to Ferry (road, Tue/Fri, 4 days)",
+      "Added Holm (Van → Ferry)",
+    ]
+    expect tab.texts(css(".changes .author"))[0] == "ann"
+    expect tab.texts(css(".moves .name")) == ["Holm", "Skerry"]
+    expect tab.texts(css(".moves ins")) == ["Thu, Dec 16", "Thu, Dec 16"]
+  })
+}
+
+test "a correction gives each date's causes since the last edition" with scenarios, test_tabs {
+  play(() => {
+    TestOffice { pat, ann, ferry, .. } = published_office()
+    ann.send(Server.closed_days.add(december(23), "Flood"))
+    publish_draft(pat)
+    ann.send(Server.closed_days.add(december(22), "Repairs"))
+    ann.send(Server.disruptions.add(ferry, disrupted(21, 21, :canceled)))
+    gales = "Ferry: Canceled on Tue, Dec 21, 2027 (Gales) · ann"
+    expect pat.open_tab("/publish").texts(css(".correction small"))
+      == [gales, "Closed Wed, Dec 22, 2027 (Repairs) · ann", gales]  // Holm, Mainland, Skerry
+  })
+}
+
+test "the second page starts where the first one ends" with scenarios, test_tabs {
+  play(() => {
+    ann = clerk("ann")
+    for day in 1..=31 { ann.send(Server.closed_days.add(december(day), "Works")) }
+    tab = ann.open_tab("/history")
+    expect tab.texts(css(".changes strong")).last() == "Closed Thu, Dec 2, 2027 (Works)"
+    tab.click("Older changes")
+    expect tab.texts(css(".changes strong")) == ["Closed Wed, Dec 1, 2027 (Works)"]
+  })
+}
