@@ -25,6 +25,8 @@ pub fn check_postmaster(tx: Tx) {
 // All of the staff may read the schedules. A visitor has no User to ask with.
 pub fn schedules(db: State, _user: User) -> Schedules { db.schedules() }
 
+pub fn editions(db: State, _user: User) -> List<Edition> { db.editions.all().values() }
+
 // All of the staff may read the history, and this is the only way into it.
 pub fn change(_user: User, stored: Private<Change>) -> Change {
   stored.read(private_rows.read_as(stored.owner)) else panic("a row opens for its own owner")

@@ -1,10 +1,11 @@
 // Publishing the poster, and showing it.
 import calls { Seen }
-import server/backend { Tx }
+import server/backend { Tx, User }
 import ../share/corrections
 import ../share/display { Display, Entry }
 import ../share/poster { Notice, Proposal }
 import ./access
+import ./account
 import ./season
 import ./state { Edition, State }
 
@@ -12,6 +13,24 @@ import ./state { Edition, State }
 export query current(db: State) -> Display? by anyone {
   edition = try access.public_edition(db)
   display_of(edition, access.public_entries(db, edition))
+}
+
+pub data EditionSummary { key number: Int, holiday: Text, published_at: Moment, publisher: Text }
+
+// Gives the newest first.
+export query list(user: User, db: State) -> List<EditionSummary> {
+  access.editions(db, user).reversed().map(edition => EditionSummary {
+    number: edition.number,
+    holiday: edition.poster.season.holiday,
+    published_at: edition.published_at,
+    publisher: account.name_of(db, edition.publisher_id),
+  })
+}
+
+export query archived(user: User, db: State, number: Int) -> Display {
+  edition = access.editions(db, user).first_where(it => it.number == number)
+    else fail calls.not_found("There's no such edition.")
+  display_of(edition, edition.entries())
 }
 
 fn display_of(edition: Edition, entries: [Entry]) -> Display {
@@ -45,6 +64,7 @@ export mutation publish(edit db: State, edit tx: Tx, seen: Seen<Proposal>, notic
     poster: draft,
     notice,
     published_at: tx.now,
+    publisher_id: tx.user_id,
     last_change: db.history.size(),
   }
 

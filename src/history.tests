@@ -1,5 +1,5 @@
 import test_tabs { css }
-import server/scenarios
+import server/scenarios { anonymous }
 import ../share/calendar { december }
 import ../share/deadlines { disrupted }
 import ./closed_days
@@ -47,5 +47,18 @@ test "the second page starts where the first one ends" with scenarios, test_tabs
     expect tab.texts(css(".changes strong")).last() == "Closed Thu, Dec 2, 2027 (Works)"
     tab.click("Older changes")
     expect tab.texts(css(".changes strong")) == ["Closed Wed, Dec 1, 2027 (Works)"]
+  })
+}
+
+test "staff can read an earlier edition as it was, and visitors can't" with scenarios, test_tabs {
+  play(() => {
+    TestOffice { pat, ann, ferry, .. } = published_office()
+    set_days(ann, ferry, 4)
+    publish_draft(pat)
+    tab = ann.open_tab("/history")
+    expect tab.texts(css(".editions a")) == ["Edition 2: Christmas", "Edition 1: Christmas"]
+    tab.click("Edition 1: Christmas")
+    expect tab.texts(css(".poster h3")) == ["Monday December 20", "Thursday December 23"]
+    expect anonymous().send(Server.editions.archived(1)) fails e and e.kind is :signed_out
   })
 }

@@ -48,6 +48,7 @@ pub data Edition {
   notice: Notice,
   marks: List<Move> = [],
   published_at: Moment,
+  publisher_id: Text,
   last_change: Int,  // how far the history had got
 }
 

@@ -28,7 +28,14 @@ fn some_change(summary: Str) -> Change { Change { at: Moment.epoch(), summary, m
 
 fn edition_of(db: State, number: Int) -> Edition {
   draft = poster.draft(db.schedules()) else panic("there's a season")
-  Edition { number, poster: draft, notice: "", published_at: Moment.epoch(), last_change: 0 }
+  Edition {
+    number,
+    poster: draft,
+    notice: "",
+    published_at: Moment.epoch(),
+    publisher_id: "ann",
+    last_change: 0,
+  }
 }
 
 fn saved_leg(name: Str) -> SavedLeg {

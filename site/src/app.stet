@@ -7,6 +7,7 @@ import ./account_screen
 import ./closed_days_screen
 import ./destination_screen
 import ./destinations_screen
+import ./edition_screen
 import ./history_screen
 import ./leg_screen
 import ./people_screen

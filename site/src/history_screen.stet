@@ -1,11 +1,13 @@
-// Every change to the schedules, newest first.
+// Every change to the schedules and every edition, newest first.
 import locale
+import ../../src/editions { EditionSummary }
 import ../../src/history { ShownChange }
 import ./layout { Shell }
 import ./move_list { MoveList }
 
 view HistoryScreen(through: Int? = none) at "/history" in Shell {
   live page = await Server.history.page(through)
+  live published = await Server.editions.list()
 
   <title>"History"</title>
   <hgroup><h1>"History"</h1><p>"Who changed what, and which dates it moved."</p></hgroup>
@@ -23,6 +25,7 @@ view HistoryScreen(through: Int? = none) at "/history" in Shell {
         }
       </nav>
     </section>
+    <EditionList published={@published}/>
   </div>
 }
 
@@ -36,4 +39,23 @@ view ChangeRow(change: ShownChange) {
       }
     </div>
   </li>
+}
+
+view EditionList(published: List<EditionSummary>) {
+  <section>
+    <h2>"Editions"</h2>
+    if published.is_empty() { <p class="empty">"Nothing has been published yet."</p> }
+    <ul class="list editions">
+      for edition in published {
+        <li>
+          <div>
+            <a href="/history/editions/{edition.number}">
+              "Edition {edition.number}: {edition.holiday}"
+            </a>
+            <small>"{edition.publisher} · {locale.date_time(edition.published_at)}"</small>
+          </div>
+        </li>
+      }
+    </ul>
+  </section>
 }
