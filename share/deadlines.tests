@@ -55,11 +55,11 @@ test "a deadline may be a year ahead, and no more" {
 
 // ## Against a plain model
 
-type Small = Int where 0 <= it <= 6
-type DayOfMonth = Int where 1 <= it <= 31
-data DrawnLeg { departs: Weekdays, days: Small, disruptions: List<(DayOfMonth, Small, Small)> }
+pub type Small = Int where 0 <= it <= 6
+pub type DayOfMonth = Int where 1 <= it <= 31
+pub data DrawnLeg { departs: Weekdays, days: Small, disruptions: List<(DayOfMonth, Small, Small)> }
 
-fn DrawnLeg.leg(self) -> Leg {
+pub fn DrawnLeg.leg(self) -> Leg {
   disruptions = @disruptions.map(((first, length, delay)) => {
     disrupted(
       first,

@@ -1,7 +1,9 @@
 import test_tabs { css }
 import server/scenarios { TestClient }
 import ../share/calendar { december, monday_to_saturday }
+import ../share/deadlines { disrupted }
 import ./closed_days
+import ./disruptions
 import ./legs { add_leg, leg_of }
 import ./main { play }
 import ./people { clerk, postmaster }
@@ -87,5 +89,30 @@ test "a route can't lose a leg, or be given one that's gone" with scenarios {
     expect add_destination(ann, "Pole", [sled]) fails e and e.message.contains("has been removed")
     expect add_destination(ann, "Pole", [van, van]) fails e and e.message.contains("each leg once")
     expect add_destination(ann, "HOLM", [van]) fails e and e.message.contains("has that name")
+  })
+}
+
+test "the journey is drawn for the deadline, or for any other day" with scenarios, test_tabs {
+  play(() => {
+    TestOffice { ann, ferry, skerry, .. } = small_office()
+    ann.send(Server.disruptions.add(ferry, disrupted(21, 21, :canceled)))
+    ann.send(Server.disruptions.add(ferry, disrupted(17, 17, :delayed(1))))
+    ann.send(Server.closed_days.add(december(16), "Training"))
+    tab = ann.open_tab("/destinations/{skerry}")
+    expect tab.texts(css(".stats dd")) == ["Wed, Dec 15", "Fri, Dec 24"]
+    expect tab.texts(css(".verdict")) == ["It arrives on Sun, Dec 19, in time."]
+    expect tab.texts(css(".label small"))
+      == ["Wed, Dec 15", "Wed, Dec 15 → Thu, Dec 16", "Fri, Dec 17 → Sun, Dec 19"]
+    expect tab.attribute(css(".journey .posted"), "data-tip") == "Wed, Dec 15: Posted"
+    expect tab.attribute(css(".journey .held"), "data-tip") == "Thu, Dec 16: Waiting"
+    expect tab.attribute(css(".journey .delayed"), "data-tip") == "Sun, Dec 19: Delay"
+    expect tab.attribute(css(".journey .canceled"), "data-tip") == "Tue, Dec 21: Canceled"
+    expect tab.count(css(".journey .traveling")) == 4 and tab.count(css(".journey .closed")) == 2
+    expect tab.texts(css(".scale .due b")) == ["24"]
+
+    tab.type("Try another day", "2027-12-17")
+    expect tab.texts(css(".verdict")) == ["It arrives on Sat, Dec 25, 1 day late."]
+    tab.type("Try another day", "2027-12-16")
+    expect tab.texts(css(".verdict")) == ["The counter is closed that day."]
   })
 }

@@ -1,4 +1,4 @@
-// One destination, and the form that changes its route.
+// One destination, with its mail's journey and the form that changes its route.
 import calls
 import editing { Draft }
 import router
@@ -7,6 +7,7 @@ import widgets/toasts
 import ../../share/schedules { Destination, Schedules }
 import ../../src/destinations
 import ../../src/office
+import ./journey { Journey }
 import ./layout { Missing, Shell }
 import ./plan_fields { PlanFields }
 
@@ -20,6 +21,12 @@ view DestinationScreen(id: Text) at "/destinations/{id}" in Shell {
       <h1>{destination.plan.name}</h1>
       if @overview.may_edit { <RemoveButton destination={destination}/> }
     </header>
+    if @schedules.season is some(season)
+        and @schedules.legs_of(destination.plan.route) is some(route) {
+      <Journey calendar={@schedules.calendar} route={route} arrive_by={season.arrive_by}/>
+    } else {
+      <p class="muted">{@schedules.route_text(destination.plan.route)}</p>
+    }
     if @overview.may_edit {
       <RouteForm destination={destination} schedules={@schedules}/>
     }
