@@ -207,3 +207,16 @@ test "the postmaster is shown a correction, and publishing it marks the changed 
       == ["Changed from Mon, Dec 20", "Changed from Mon, Dec 20"]
   })
 }
+
+test "the postmaster is told of a date that has passed, and of a place that's cut off"
+    with scenarios, test_tabs {
+  play(() => {
+    TestOffice { pat, ann, van, ferry, .. } = published_office()
+    set_days(ann, van, 300)
+    set_days(ann, ferry, 100)
+    expect pat.open_tab("/publish").texts(css(".alert")) == [
+      "The last posting date has already passed for Mainland.",
+      "No day gets mail to Holm and Skerry in time.",
+    ]
+  })
+}

@@ -1,11 +1,11 @@
 // The public's screen, which has the latest poster.
 import icons { Icon }
-import locale
 import text_search
 import ../../share/display { Display, Group }
 import ../../src/editions
 import ./layout { Shell }
 import ./poster_sheet { EditionLine, PosterSheet }
+import ./today
 
 view PosterScreen() at "/" in Shell {
   live current = await Server.editions.current()
@@ -23,16 +23,7 @@ view PosterScreen() at "/" in Shell {
 
 view CurrentPoster(shown: Display) {
   var search = ""
-  var today = locale.local_date(Clock.now())
   live groups = matching(shown.groups, @search)
-
-  // A screen in the lobby stays on overnight.
-  task follow_the_date {
-    loop {
-      await sleep(1m)
-      @today = locale.local_date(Clock.now())
-    }
-  }
 
   <title>"Last posting dates for {shown.season.holiday}"</title>
   <div class="poster-tools screen-only">
@@ -46,7 +37,7 @@ view CurrentPoster(shown: Display) {
       <Icon name={icons.printer}/>"Print"
     </button>
   </div>
-  <PosterSheet season={shown.season} notice={shown.notice} groups={@groups} today={@today}>
+  <PosterSheet season={shown.season} notice={shown.notice} groups={@groups} today={today.date}>
     if @groups.is_empty() {
       <p class="empty">"Nothing matches “{@search}”. Please ask at the counter."</p>
     }

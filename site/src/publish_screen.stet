@@ -1,9 +1,11 @@
 // Where the postmaster reviews the next poster, and publishes it.
 import calls
+import locale
 import router
 import widgets/toasts
 import ../../share/display { Entry }
 import ../../share/poster { Poster, Proposal }
+import ../../share/schedules { Line }
 import ../../src/editions
 import ../../src/history
 import ../../src/office { Published }
@@ -11,6 +13,7 @@ import ./correction_list { CorrectionList }
 import ./layout { Shell }
 import ./poster_sheet { PosterSheet }
 import ./season_form { SeasonForm }
+import ./today
 
 view PublishScreen() at "/publish" in Shell {
   live overview = await Server.office.overview()
@@ -25,21 +28,43 @@ view PublishScreen() at "/publish" in Shell {
     if @overview.published is some(published) {
       <CorrectionList published={published.poster} draft={proposal.poster} causes={@causes}/>
     }
-    if @overview.may_publish {
-      <PublishForm proposal={proposal} published={@overview.published}/>
-    }
+    <Cautions lines={proposal.poster.lines}/>
   } else {
-    <p class="empty">"A poster needs a holiday and at least one destination."</p>
+    <p class="alert">"A poster needs a holiday and at least one destination."</p>
   }
-  if @overview.may_publish { <SeasonForm saved={@overview.schedules.season}/> }
+  if @overview.may_publish {
+    <div class="columns">
+      if @overview.proposal is some(proposal) {
+        <section>
+          <h2>"Edition {proposal.number}"</h2>
+          <PublishForm proposal={proposal} published={@overview.published}/>
+        </section>
+      }
+      <SeasonForm saved={@overview.schedules.season}/>
+    </div>
+  }
   if @overview.proposal is some(proposal) { <Preview poster={proposal.poster}/> }
+}
+
+// These can be published, since they're true, but the postmaster should know.
+view Cautions(lines: List<Line>) {
+  live passed = lines.filter(line => today.is_after(line.date)).map(line => line.name)
+  live cut_off = lines.filter(line => line.date is none).map(line => line.name)
+
+  if not @passed.is_empty() {
+    <p class="alert warning">
+      "The last posting date has already passed for {locale.list(@passed)}."
+    </p>
+  }
+  if not @cut_off.is_empty() {
+    <p class="alert warning">"No day gets mail to {locale.list(@cut_off)} in time."</p>
+  }
 }
 
 view PublishForm(proposal: Proposal, published: Published?) {
   live decision = calls.deciding_on(proposal)
 
   <form
-    class="card"
     on.submit={
       await Server.editions.publish(@decision.seen, form)
       toasts.show("Published. Remember to replace any printed copies.", kind: :success)

@@ -11,7 +11,6 @@ pub view SeasonForm(saved: Season?) {
   <section>
     <h2>"The holiday"</h2>
     <form
-      class="inline-form"
       edits={edit @draft}
       key={1}
       on.submit={
@@ -19,10 +18,12 @@ pub view SeasonForm(saved: Season?) {
         toasts.show("The holiday has been saved.", kind: :success)
       }
     >
-      <Field label="Post office" value={edit @draft.office} size="28" required/>
-      <Field label="Holiday" value={edit @draft.holiday} placeholder="Christmas" required/>
-      <Field label="Mail arrives by" type="date" value={edit @draft.arrive_by} required/>
-      <button>"Save the holiday"</button>
+      <Field label="Post office" value={edit @draft.office} required/>
+      <div class="pair">
+        <Field label="Holiday" value={edit @draft.holiday} placeholder="Christmas" required/>
+        <Field label="Mail arrives by" type="date" value={edit @draft.arrive_by} required/>
+      </div>
+      <footer><button>"Save the holiday"</button></footer>
     </form>
   </section>
 }
