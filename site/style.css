@@ -17,16 +17,23 @@ main { overflow-wrap: anywhere }
 .preview { padding: .625rem .875rem; border-radius: var(--radius); background: var(--muted) }
 .poster-tools { display: flex; gap: .5rem; width: 100%; max-width: 52rem; margin-inline: auto }
 .poster-tools input { flex: 1; min-width: 0; max-width: none }
+.alert { max-width: none }
+.changes .preview { margin-top: .5rem }
 .short-form { max-width: 32rem }
 .inline-form { display: flex; flex-wrap: wrap; gap: .75rem; align-items: end }
 .inline-form > button { align-self: end }
 .badge.waiting { color: var(--primary-foreground); background: var(--primary) }
 
 .moves { display: grid; gap: .25rem; margin: .375rem 0 0; padding: 0; list-style: none; font-size: .875rem }
+.moves:first-child { margin-top: 0 }
 .moves li { display: flex; flex-wrap: wrap; gap: 0 1rem; justify-content: space-between }
 .date-change { display: inline-flex; flex-wrap: wrap; gap: .125rem .5rem; align-items: center }
 .date-change del { color: var(--muted-foreground); background: none }
 .date-change ins { font-weight: 600; text-decoration: none; background: none }
+
+.list small { white-space: normal }
+.correction > li { flex-wrap: wrap; row-gap: .25rem }
+.correction > li > div { flex: 1 1 14rem }
 
 @media print {
   .screen-only { display: none }

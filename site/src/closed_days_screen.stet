@@ -29,7 +29,7 @@ view ClosedDaysScreen() at "/closed-days" in Shell {
         <p class="row">"Open on" <Week days={@calendar.open_weekdays}/></p>
       }
     </section>
-    <section class="wide">
+    <section>
       <h2>"Holidays and other closures"</h2>
       if @calendar.closed_days.is_empty() {
         <p class="empty">"No closures have been recorded."</p>
@@ -69,7 +69,7 @@ view ClosedDayRow(closed: ClosedDay, may_edit: Bool) {
     <div><strong>{@date}</strong><small>{closed.reason}</small></div>
     if may_edit {
       <button
-        class="ghost"
+        class="small"
         aria-label="Reopen {@date}"
         on.click={await Server.closed_days.remove(@decision.seen)}
       >

@@ -1,6 +1,7 @@
 // One destination, with its mail's journey and the form that changes its route.
 import calls
 import editing { Draft }
+import icons { Icon }
 import router
 import widgets/dialog
 import widgets/toasts
@@ -49,7 +50,7 @@ view RemoveButton(destination: Destination) {
       }
     }
   >
-    "Remove this destination"
+    <Icon name={icons.trash}/>"Remove this destination"
   </button>
 }
 

@@ -98,7 +98,9 @@ view DestinationCell(row: DestinationRow, field: Str) {
     </div>
     "deadline" => <strong>{words.deadline(row.deadline)}</strong>
     else => <span class="date-change">
-      <span class="published">{words.deadline(row.published)}</span>
+      <span class="published">
+        if row.published is some(date) { {words.short_date(date)} } else { "No date published" }
+      </span>
       if row.warning is some(warning) { <span class="badge danger">{warning.title}</span> }
     </span>
   }

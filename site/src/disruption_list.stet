@@ -25,7 +25,7 @@ pub view DisruptionList(leg: Leg, schedules: Schedules, may_edit: Bool) {
           <div><span>{words.disruption(disruption)}</span><small>{disruption.reason}</small></div>
           if may_edit {
             <button
-              class="ghost"
+              class="small"
               aria-label="Lift: {words.disruption(disruption)}"
               on.click={await Server.disruptions.remove(leg.id, disruption)}
             >

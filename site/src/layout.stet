@@ -36,13 +36,13 @@ pub view Shell(children: view()) in Layout {
   task live { await Server.follow_changes() }
 
   <div class="shell" class.side={@me is not none}>
-    <header>
+    <header class="screen-only">
       <a class="brand" href="/"><Icon name={icons.mailbox}/>"Last Posting Dates"</a>
       if @me is some(me) {
         <StaffLinks/>
         <AccountMenu me={me}/>
       } else {
-        <a class="button ghost end screen-only" href="/destinations">"Staff sign-in"</a>
+        <a class="button ghost end" href="/destinations">"Staff sign-in"</a>
       }
     </header>
     <main class="flow">children()</main>
@@ -78,7 +78,7 @@ view SectionLink(section: Str, children: view()) {
 }
 
 view AccountMenu(me: Me) {
-  <menus.Menu class="ghost screen-only" aria-label="Account">
+  <menus.Menu class="ghost" aria-label="Account">
     view label() {
       <Avatar name={me.name}/> <span class="wide-only">{me.name}</span>
     }

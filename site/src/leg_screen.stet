@@ -1,6 +1,7 @@
 // One leg, with its disruptions, its schedule and the destinations that rely on it.
 import calls
 import editing { Draft }
+import icons { Icon }
 import router
 import widgets/dialog
 import widgets/toasts
@@ -58,7 +59,7 @@ view LegHeader(leg: Leg, may_edit: Bool) {
           }
         }
       >
-        "Remove this leg"
+        <Icon name={icons.trash}/>"Remove this leg"
       </button>
     }
   </header>
