@@ -1,12 +1,21 @@
-import calls { Seen }
+import calls { Edit, Seen }
 import server/access_test { Customer }
-import server/scenarios { TestClient, anonymous }
+import server/scenarios { Reply, TestClient, anonymous }
 import server/two_worlds
+import ../share/calendar { ClosedDay, december, monday_to_saturday }
+import ../share/deadlines { disrupted }
+import ../share/schedules { Destination, Plan }
+import ../share/transport { Disruption, Leg, Service }
 import ./account { joined, signed_in }
-import ./destinations { add_destination }
+import ./closed_days
+import ./destinations { TestOffice, add_destination }
+import ./disruptions
+import ./editions { published_office }
 import ./legs { add_leg, leg_of, set_days }
 import ./main { play }
-import ./people { invited }
+import ./office
+import ./people { invited, trainee }
+import ./history
 
 // This fails if a user can see or change what's another's, or use what's only for staff. It finds
 // each export by itself, so only what's meant to be shared is listed here.
@@ -16,14 +25,15 @@ test "each route keeps users apart" with scenarios {
     :shared("/_calls/account/join"),
     :shared("/_calls/reset/*"),
     :shared("/_calls/editions/current"),
+    :shared("/_calls/editions/list"),
+    :shared("/_calls/editions/archived"),
     :shared("/_calls/history/*"),
     :shared("/_calls/office/*"),
   ])
 }
 
 // The test above lets a `:shared` route send anything. This one plays a scene twice, changing only
-// a secret, and fails if any route then sends an outsider something different. Copy it for each
-// thing that your app hides, such as a private title or a bid.
+// a secret, and fails if any route then sends an outsider something different.
 test "only staff can tell what a member's email address is" with scenarios {
   set_time_limit(5m)
   two_worlds.run(play, worlds => {
@@ -35,6 +45,66 @@ test "only staff can tell what a member's email address is" with scenarios {
       () => admin.post_call(Server.people.invite("Ann", "amy@example.com", :trainee)),
     )
   })
+}
+
+test "a visitor learns nothing of a disruption but that a date is too late" with scenarios {
+  set_time_limit(5m)
+  two_worlds.run(play, worlds => {
+    TestOffice { ann, ferry, .. } = published_office()
+    strike = Disruption { ..disrupted(1, 21, :delayed(20)), reason: "Strike" }
+    _ = worlds.secretly_either(
+      owner: ann,
+      outsiders: [anonymous()],
+      () => ann.post_call(Server.disruptions.add(ferry, disrupted(21, 21, :canceled))),
+      () => ann.post_call(Server.disruptions.add(ferry, strike)),
+    )
+  })
+}
+
+test "a visitor can't read the back office" with scenarios {
+  play(() => {
+    expect anonymous().send(Server.office.overview()) fails e and e.kind is :signed_out
+    expect anonymous().send(Server.office.unpublished_count()) fails e and e.kind is :signed_out
+    expect anonymous().send(Server.history.page(none)) fails e and e.kind is :signed_out
+    expect anonymous().send(Server.history.causes()) fails e and e.kind is :signed_out
+    expect anonymous().send(Server.editions.list()) fails e and e.kind is :signed_out
+  })
+}
+
+test "a trainee or a stranger who calls the server directly changes nothing" with scenarios {
+  play(() => {
+    TestOffice { ann, ferry, skerry, .. } = published_office()
+    tim = trainee("tim")
+    before = ann.send(Server.office.overview())
+    destination = before.schedules.destination(skerry) else never
+    expect try_each_change(tim, leg_of(ann, ferry), destination).all(reply => reply.status() == 403)
+    expect try_each_change(anonymous(), leg_of(ann, ferry), destination)
+      .all(reply => reply.status() == 401)
+    expect ann.send(Server.office.overview()) == before
+  })
+}
+
+fn try_each_change(caller: TestClient, leg: Leg, destination: Destination) -> List<Reply> {
+  service = Service { ..leg.service, name: "Other" }
+  plan = Plan { ..destination.plan, name: "Other" }
+  [
+    caller.post_call(Server.closed_days.add(december(1), "Party")),
+    caller.post_call(Server.closed_days.remove(Seen.of(ClosedDay {
+      date: december(1),
+      reason: "Party",
+    }))),
+    caller.post_call(
+      Server.closed_days.set_open_weekdays(Edit.of(monday_to_saturday, service.departs))
+    ),
+    caller.post_call(Server.legs.add(service)),
+    caller.post_call(Server.legs.update(leg.id, Edit.of(leg.service, service))),
+    caller.post_call(Server.legs.remove(Seen.of(leg))),
+    caller.post_call(Server.disruptions.add(leg.id, disrupted(1, 2, :canceled))),
+    caller.post_call(Server.disruptions.remove(leg.id, disrupted(1, 2, :canceled))),
+    caller.post_call(Server.destinations.add(plan)),
+    caller.post_call(Server.destinations.update(destination.id, Edit.of(destination.plan, plan))),
+    caller.post_call(Server.destinations.remove(Seen.of(destination))),
+  ]
 }
 
 // List what a lower role may use after `except`, so that a route that's added later is refused too.

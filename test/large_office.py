@@ -1,0 +1,95 @@
+#!/usr/bin/env python3
+"""Gives the built server a destination for every country, each with the longest route allowed.
+
+It publishes, disrupts the leg that they all share, and compares each date and warning with what
+it gets by following a letter forward.
+"""
+import datetime
+import json
+import os
+import subprocess
+import tempfile
+import time
+import urllib.request
+import uuid
+
+URL = os.environ["URL"].rstrip("/")
+WEEKDAYS = ["monday", "tuesday", "wednesday", "thursday", "friday", "saturday", "sunday"]
+DUE = datetime.date(2150, 12, 24)
+DAY = datetime.timedelta(days=1)
+browser = urllib.request.build_opener(urllib.request.HTTPCookieProcessor())
+
+
+def call(export, **arguments):
+    headers = {"content-type": "application/json", "origin": URL, "idempotency-key": str(uuid.uuid4())}
+    request = urllib.request.Request(f"{URL}/_calls/{export}", json.dumps(arguments).encode(), headers)
+    return json.loads(browser.open(request, timeout=30).read() or "null")
+
+
+def wait_for_server():
+    for _ in range(300):
+        try:
+            return browser.open(f"{URL}/healthz", timeout=5)
+        except OSError:
+            time.sleep(0.1)
+    raise SystemExit("The server didn't start.")
+
+
+def arrival(services, day):
+    for service in services:
+        while WEEKDAYS[day.weekday()] not in service["departs"]:
+            day += DAY
+        day += service["days"] * DAY
+    return day
+
+
+def deadline(services):
+    day = DUE
+    while day.weekday() == 6 or arrival(services, day) > DUE:
+        day -= DAY
+    return day
+
+
+def fill_office():
+    season = {"office": "Central", "holiday": "Christmas", "arrive_by": str(DUE)}
+    call("season/set", change={"was": None, "now": season})
+    services, routes = {}, {}
+    for n in range(101):
+        departs = [WEEKDAYS[n % 7], WEEKDAYS[(n + 3) % 7]]
+        service = {"name": f"Leg {n}", "mode": "road", "departs": departs, "days": n % 4}
+        services[call("legs/add", service=service)] = service
+    shared, *others = services
+    for n in range(250):
+        route = [shared] + [others[(n + 3 * step) % 100] for step in range(19)]
+        routes[call("destinations/add", plan={"name": f"Country {n}", "route": route})] = route
+    return shared, services, routes
+
+
+def check():
+    call("account/sign_in", email="pat@example.com", password="a-long-password")
+    shared, services, routes = fill_office()
+    call("editions/publish", seen=call("office/overview")["proposal"], notice="")
+    slower = {**services, shared: {**services[shared], "days": 2}}
+    call("legs/update", id=shared, change={"was": services[shared], "now": slower[shared]})
+
+    started = time.monotonic()
+    entries = [entry for group in call("editions/current")["groups"] for entry in group["entries"]]
+    print(f"The poster took {1000 * (time.monotonic() - started):.0f} ms.")
+    assert len(entries) == len(routes)
+    assert 0 < sum(entry.get("warning") == "too_late" for entry in entries) < len(routes)
+    for entry in entries:
+        route = routes[entry["line"]["id"]]
+        published = deadline([services[leg] for leg in route])
+        is_late = arrival([slower[leg] for leg in route], published) > DUE
+        assert entry["line"]["date"] == str(published), entry
+        assert entry.get("warning") == ("too_late" if is_late else None), entry
+
+
+with tempfile.TemporaryDirectory() as data:
+    settings = {"DATA": data, "ADMIN_EMAIL": "pat@example.com", "ADMIN_PASSWORD": "a-long-password"}
+    with subprocess.Popen([os.environ["PROGRAM"]], env={**os.environ, **settings}) as server:
+        try:
+            wait_for_server()
+            check()
+        finally:
+            server.terminate()
