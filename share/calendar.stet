@@ -30,6 +30,9 @@ pub data ClosedDay { key date: Day, reason: Label }
 pub data Calendar { open_weekdays: Weekdays, closed_days: List<ClosedDay> }
 
 pub fn Calendar.is_open(self, day: Int) -> Bool {
+  spec is_closure = any closed in @closed_days { closed.date.day_number() == day }
+  claim result == (@open_weekdays.has(weekday_of(day)) and not is_closure)
+
   @open_weekdays.has(weekday_of(day))
     and not @closed_days.any(closed => closed.date.day_number() == day)
 }

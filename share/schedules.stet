@@ -56,6 +56,12 @@ pub fn Schedules.legs_of(self, route: [Text]) -> List<Leg>? {
 }
 
 pub fn Schedules.deadline(self, route: [Text], arrive_by: Day) -> Date? {
+  claim if @legs_of(route) is some(legs) {
+    result == deadlines.last_posting_date(@calendar, legs, arrive_by)
+  } else {
+    result is none
+  }
+
   deadlines.last_posting_date(@calendar, try @legs_of(route), arrive_by)
 }
 

@@ -33,6 +33,9 @@ fn Disruption.covers(self, day: Int) -> Bool {
 }
 
 fn Disruption.delay_on(self, day: Int) -> TransitDays {
+  spec applies = @first_day.day_number() <= day <= @last_day.day_number()
+  claim if applies and @effect is :delayed(days) { result == days } else { result == 0 }
+
   if @effect is :delayed(days) and @covers(day) { days } else { 0 }
 }
 
