@@ -35,3 +35,13 @@ The poster:
 
 ## Other rules
 - Nobody joins by themselves. Staff are invited.
+- A leg's days are calendar days. Mail that arrives on the due date is in time.
+- A disruption cancels or delays the departures from its first day through its last. Delays that overlap add up. The same effect on the same dates can't be recorded twice.
+- A deadline is at most 365 days before the due date. A destination that has none goes last on the poster, under "Ask at the counter".
+- A published date also gets a warning if its destination has been removed, or if it's still in time but the counter is now closed that day.
+- Warnings go by the due date on the published poster, even if the holiday has since been changed.
+- A "Changed from" mark lasts through later editions, until that date moves again. Marks start afresh when the due date moves by more than 60 days.
+- A holiday can't be set or published once its due date has passed in every time zone. A deadline that has passed can be published, and the postmaster is told of it. Countdowns go by the date on the reader's device.
+- An edition needs a destination, and has to differ from the last, if only in its notice.
+- No two legs, and no two destinations, have the same name. A route has 1 to 20 legs, each used once.
+- The postmaster can load the sample only while there are no legs.
