@@ -114,5 +114,9 @@ test "the journey is drawn for the deadline, or for any other day" with scenario
     expect tab.texts(css(".verdict")) == ["It arrives on Sat, Dec 25, 1 day late."]
     tab.type("Try another day", "2027-12-16")
     expect tab.texts(css(".verdict")) == ["The counter is closed that day."]
+
+    tab.click("Destinations")
+    tab.click("Mainland")
+    expect tab.texts(css(".verdict")) == ["It arrives on Fri, Dec 24, in time."]
   })
 }

@@ -50,11 +50,13 @@ test "the poster counts down to each date, and past it" with scenarios, test_tab
     publish_draft(pat)
     lobby = visitor_tab()
     expect lobby.texts(css(".countdown")) == ["Today", "In 2 days"]
+      and lobby.count(css(".past")) == 0
     lobby.hide()
     wait(16h)
     lobby.show()
     wait(1m)
     expect lobby.texts(css(".countdown")) == ["Passed", "Tomorrow"]
+    expect lobby.texts(css(".past .name")) == ["Holm", "Skerry"]
 
     lobby.close()
     wait(96h)
@@ -218,5 +220,27 @@ test "the postmaster is told of a date that has passed, and of a place that's cu
       "The last posting date has already passed for Mainland.",
       "No day gets mail to Holm and Skerry in time.",
     ]
+  })
+}
+
+test "a later correction lists what else has changed, and keeps the earlier marks"
+    with scenarios, test_tabs {
+  play(() => {
+    TestOffice { pat, ann, ferry, .. } = published_office()
+    set_days(ann, ferry, 4)
+    publish_draft(pat)
+    [holm, mainland, _] = ann.send(Server.office.overview()).schedules.destinations else never
+    ann.send(Server.destinations.remove(Seen.of(holm)))
+    renaming = Edit.of(mainland.plan, Plan { ..mainland.plan, name: "Inland" })
+    _ = ann.send(Server.destinations.update(mainland.id, renaming))
+
+    desk = pat.open_tab("/publish")
+    desk.type("Holiday", "Yule")
+    desk.click("Save the holiday")
+    expect desk.texts(css(".correction strong"))[1..] == ["Holm", "Inland"]
+    expect desk.texts(css(".correction .badge")) == ["New heading", "Removed", "Renamed"]
+    desk.click("Publish the poster")
+    expect public_lines() == ["Skerry 16", "Inland 23"]
+    expect desk.texts(css(".changed")) == ["Changed from Mon, Dec 20"]
   })
 }
