@@ -22,9 +22,9 @@ spec fn is_good_day(schedules: Schedules, destination_id: Str, day: Int, due: In
 pub fn for_line(schedules: Schedules, line: Line, arrive_by: Day) -> Warning? {
   spec due = arrive_by.day_number()
 
-  // Nobody who trusts a date that has no warning is let down.
-  claim if result is none and line.date is some(date) and date.day_number() >= due - 365 {
-    is_good_day(schedules, line.id, date.day_number(), due)
+  // Nobody who trusts a date that has no warning is let down, and nobody is warned off a good one.
+  claim if line.date is some(date) and date.day_number() >= due - 365 {
+    (result is none) == is_good_day(schedules, line.id, date.day_number(), due)
   }
 
   // A date is called too late just if neither it nor any later day will do.
@@ -33,7 +33,16 @@ pub fn for_line(schedules: Schedules, line: Line, arrive_by: Day) -> Warning? {
       == every day in date.day_number()..=due { not is_good_day(schedules, line.id, day, due) }
   }
 
+  // "Closed that day" is true, and so is its advice: any earlier day that's open will do.
+  claim if result == :closed and line.date is some(date) {
+    not schedules.calendar.is_open(date.day_number())
+      and every day in due - 365..date.day_number() {
+        if schedules.calendar.is_open(day) { is_good_day(schedules, line.id, day, due) }
+      }
+  }
+
   claim (result == :withdrawn) == (line.date is not none and schedules.destination(line.id) is none)
+  claim if line.date is none { result is none }
 
   published = try line.date
   destination = schedules.destination(line.id) else return :withdrawn

@@ -6,11 +6,17 @@ import ./closed_days
 import ./disruptions
 import ./legs { add_leg, leg_of }
 import ./main { play }
+import ./office
 import ./people { clerk, postmaster }
 import ./season { christmas, set_season }
 
 pub fn add_destination(client: TestClient, name: Str, route: List<Text>) -> Text {
   client.send(Server.destinations.add(Plan { name, route }))
+}
+
+pub fn destination_of(client: TestClient, id: Str) -> Destination {
+  client.send(Server.office.overview()).schedules.destination(id)
+    else panic("there's no such destination")
 }
 
 // Pat is the postmaster and Ann is a clerk. The other fields are ids.

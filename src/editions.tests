@@ -6,7 +6,7 @@ import ../share/calendar { december }
 import ../share/deadlines { disrupted }
 import ../share/schedules { Destination, Plan }
 import ./closed_days
-import ./destinations { TestOffice, add_destination, small_office }
+import ./destinations { TestOffice, add_destination, destination_of, small_office }
 import ./disruptions
 import ./legs { set_days }
 import ./main { play }
@@ -147,6 +147,37 @@ test "a date that has become early has no warning, unless the counter is then sh
     set_days(ann, van, 0)
     ann.send(Server.closed_days.add(december(23), "Flood"))
     expect public_lines() == ["Holm 20", "Skerry 20", "Mainland 23 closed"]
+  })
+}
+
+test "the lobby's poster says which date is closed, and which is withdrawn"
+    with scenarios, test_tabs {
+  play(() => {
+    TestOffice { ann, van, skerry, .. } = published_office()
+    lobby = visitor_tab()
+    set_days(ann, van, 0)
+    ann.send(Server.closed_days.add(december(23), "Flood"))
+    ann.send(Server.destinations.remove(Seen.of(destination_of(ann, skerry))))
+    wait(5s)
+    expect lobby.texts(css(".poster h3")) == ["Monday December 20", "Thursday December 23"]
+    expect lobby.texts(css(".warned .name")) == ["Skerry", "Mainland"]
+    expect lobby.texts(css(".caution")) == ["Withdrawn", "Closed that day"]
+    expect lobby.texts(css(".warned small")) == [
+      "We can no longer vouch for this date. Please ask at the counter.",
+      "Please post before this date.",
+    ]
+    expect lobby.texts(css(".countdown")) == ["In 294 days"]  // Holm's date still holds.
+  })
+}
+
+test "a line with no date has no warning, whatever becomes of its destination" with scenarios {
+  play(() => {
+    TestOffice { pat, ann, ferry, skerry, .. } = small_office()
+    set_days(ann, ferry, 365)
+    publish_draft(pat)
+    set_days(ann, ferry, 1)
+    ann.send(Server.destinations.remove(Seen.of(destination_of(ann, skerry))))
+    expect public_lines() == ["Mainland 23", "Holm 0", "Skerry 0"]
   })
 }
 
