@@ -15,6 +15,18 @@ pub data Correction {
 }
 
 pub fn between(published: Poster, draft: Poster) -> Correction {
+  claim result.moved == moves.between_lines(published.lines, draft.lines)
+  claim result.added == draft.lines.filter(line => published.lines.all(was => was.id != line.id))
+  claim result.removed == published.lines.filter(was => draft.lines.all(line => line.id != was.id))
+  claim every rename: Rename {
+    result.renamed.has(rename)
+      == (rename.from != rename.to
+        and published.line(rename.id)?.name == rename.from
+        and any line in draft.lines { line.id == rename.id and line.name == rename.to })
+  }
+
+  claim result.has_new_heading == (published.season != draft.season)
+
   Correction {
     moved: moves.between_lines(published.lines, draft.lines),
     added: draft.lines.filter(line => published.line(line.id) is none),
@@ -32,7 +44,22 @@ pub fn between(published: Poster, draft: Poster) -> Correction {
 }
 
 pub fn Correction.count(self) -> Int {
+  spec rows = @moved.size + @added.size + @removed.size + @renamed.size
+  claim result == if @has_new_heading { rows + 1 } else { rows }
+
   @moved.size + @added.size + @removed.size + @renamed.size + Int(@has_new_heading)
+}
+
+// The page says that the poster matches the schedules when the count is 0. So the postmaster is
+// never told that of a poster that's out of date, or asked to correct one that's right.
+pub proof fn count_is_zero_just_if_nothing_differs(published: Poster, draft: Poster) {
+  spec is_zero = between(published, draft).count() == 0
+  spec is_the_same = published.season == draft.season
+    and draft.lines.all(line => published.lines.has(line))
+    and published.lines.all(was => draft.lines.any(line => line.id == was.id))
+
+  claim if is_zero { is_the_same }
+  claim if is_the_same and published.lists_each_once() { is_zero }
 }
 
 // Posters whose due dates are further apart than this are for different holidays.

@@ -9,7 +9,7 @@ pub fn between(before: Schedules, after: Schedules) -> List<Move> {
 }
 
 pub fn between_lines(old_lines: [Line], new_lines: [Line]) -> List<Move> {
-  // No date that has moved is left out, and none is listed that hasn't.
+  // No date that has moved is left out.
   claim every line in new_lines {
     if old_lines.first_where(other => other.id == line.id) is some(was) and was.date != line.date {
       any move in result {
@@ -18,7 +18,17 @@ pub fn between_lines(old_lines: [Line], new_lines: [Line]) -> List<Move> {
     }
   }
 
-  claim every move in result { move.from != move.to }
+  // None is listed that hasn't moved, and no line is listed twice.
+  claim every move in result {
+    move.from != move.to
+      and new_lines.has(Line { id: move.id, name: move.name, date: move.to })
+      and old_lines.first_where(other => other.id == move.id) is some(was)
+      and was.date == move.from
+  }
+
+  claim every id: Text {
+    result.count(move => move.id == id) <= new_lines.count(line => line.id == id)
+  }
 
   new_lines.filter_map(line => {
     old_line = try old_lines.first_where(other => other.id == line.id)

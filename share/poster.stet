@@ -5,6 +5,12 @@ pub data Poster { season: Season, lines: List<Line> }
 
 pub fn Poster.line(self, id: Str) -> Line? { @lines.first_where(line => line.id == id) }
 
+pub spec fn Poster.lists_each_once(self) -> Bool {
+  every i in 0..@lines.size {
+    every j in 0..i { @lines[j].id != @lines[i].id }
+  }
+}
+
 // The postmaster's own words to visitors, which may be blank.
 pub type Notice = Text where it.char_count() <= 300, "Keep the notice to 300 characters."
 
