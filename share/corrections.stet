@@ -68,8 +68,31 @@ const days_in_a_season = 60
 // The dates that a new edition marks as changed. A mark lasts through later editions, for the
 // visitor who last looked a week ago, but a new holiday's poster starts clean.
 pub fn marks(published: Poster, old_marks: [Move], draft: Poster) -> List<Move> {
+  spec shift = draft.season.arrive_by.day_number() - published.season.arrive_by.day_number()
+  spec is_same_holiday = -60 <= shift <= 60
+  claim if not is_same_holiday { result.is_empty() }
+  claim if is_same_holiday and draft.lists_each_once() {
+    every line in draft.lines {
+      result.first_where(mark => mark.id == line.id)
+        == if published.line(line.id) is some(was) and was.date != line.date {
+          some(Move { id: line.id, name: line.name, from: was.date, to: line.date })
+        } else {
+          old_marks.first_where(mark => mark.id == line.id)
+        }
+    }
+  }
+
+  // However many editions a mark lasts, it never says that a date changed from itself.
+  claim if marks_fit(old_marks, published) and draft.lists_each_once() { marks_fit(result, draft) }
+
   gap = time.days_between(published.season.arrive_by, draft.season.arrive_by)
   if gap.abs() > days_in_a_season { return [] }
   known = moves.between_lines(published.lines, draft.lines) + old_marks
   draft.lines.filter_map(line => known.first_where(move => move.id == line.id))
+}
+
+pub spec fn marks_fit(marked: [Move], poster: Poster) -> Bool {
+  every mark in marked {
+    poster.line(mark.id) is some(line) and mark.to == line.date and mark.from != line.date
+  }
 }

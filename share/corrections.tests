@@ -34,3 +34,18 @@ test "a mark lasts until its date moves again, or the holiday is over" {
   next_year = poster_of(third.lines, Date { year: 2028, month: 12, day: 24 })
   expect marks(second, second_marks, next_year).is_empty()
 }
+
+test "marks last if the due date moves by 60 days, either way, and not if it moves by 61" {
+  published = poster_of([line("a", 16), line("b", 20)])
+  old_marks = marks(poster_of([line("a", 20), line("b", 20)]), [], published)
+  for (shift, marked) in [(-61, ""), (-60, "ab"), (60, "ab"), (61, "")] {
+    draft = poster_of([line("a", 16), line("b", 10)], december(24).plus_days(shift) else never)
+    expect marks(published, old_marks, draft).map(mark => mark.id).join("") == marked
+  }
+}
+
+test "a date that moves back is marked as changed from the date in between" {
+  (first, second) = (poster_of([line("a", 20)]), poster_of([line("a", 16)]))
+  expect marks(second, marks(first, [], second), first)
+    == [Move { id: "a", name: "Somewhere", from: december(16), to: december(20) }]
+}

@@ -275,3 +275,58 @@ test "a later correction lists what else has changed, and keeps the earlier mark
     expect desk.texts(css(".changed")) == ["Changed from Mon, Dec 20"]
   })
 }
+
+test "a date that moves back before it's published leaves nothing to correct or mark"
+    with scenarios, test_tabs {
+  play(() => {
+    TestOffice { pat, ann, ferry, .. } = published_office()
+    set_days(ann, ferry, 4)
+    desk = pat.open_tab("/publish")
+    expect desk.texts(css(".waiting")) == ["2"]
+    set_days(ann, ferry, 1)
+    wait(5s)
+    expect desk.is_visible("The poster matches the schedules.") and desk.count(css(".waiting")) == 0
+    expect public_lines() == ["Holm 20", "Skerry 20", "Mainland 23"]
+    expect publish_draft(pat) fails e and e.message.contains("already says")
+    publish_draft(pat, "The ferry is running again.")
+    expect visitor_tab().texts(css(".group li")) == ["Holm", "Skerry", "Mainland"]
+  })
+}
+
+test "a date that moves back after it's published is corrected again" with scenarios, test_tabs {
+  play(() => {
+    TestOffice { pat, ann, ferry, .. } = published_office()
+    set_days(ann, ferry, 4)
+    publish_draft(pat)
+    set_days(ann, ferry, 1)
+    expect public_lines() == ["Holm 16", "Skerry 16", "Mainland 23"]
+    desk = pat.open_tab("/publish")
+    expect desk.texts(css(".correction .badge")) == ["4 days later", "4 days later"]
+    desk.click("Publish the poster")
+    expect public_lines() == ["Holm 20", "Skerry 20", "Mainland 23"]
+    expect visitor_tab().texts(css(".changed"))
+      == ["Changed from Thu, Dec 16", "Changed from Thu, Dec 16"]
+  })
+}
+
+test "a place that was cut off gets a new date, whose mark gives way to a warning"
+    with scenarios, test_tabs {
+  play(() => {
+    TestOffice { pat, ann, ferry, .. } = small_office()
+    set_days(ann, ferry, 365)
+    publish_draft(pat)
+    lobby = visitor_tab()
+    expect lobby.texts(css(".poster h3")) == ["Thursday December 23", "No date Ask at the counter"]
+
+    set_days(ann, ferry, 1)
+    publish_draft(pat)
+    wait(5s)
+    expect lobby.texts(css(".poster h3")) == ["Monday December 20", "Thursday December 23"]
+    expect lobby.texts(css(".group:first-child .changed")) == ["New date", "New date"]
+
+    set_days(ann, ferry, 4)
+    wait(5s)
+    expect lobby.texts(css(".caution")) == ["Now too late", "Now too late"]
+    expect lobby.count(css(".changed")) == 0
+  })
+}
