@@ -80,19 +80,66 @@ pub fn State.add_change(edit self, author_id: Str, take change: Change) {
 
 pub fn State.latest_edition(self) -> Edition? { @editions.get(@editions.size()) }
 
+// Publishing, the warnings and the rule that checks an edition all read this, so none of them would
+// notice a row that it dropped.
 pub fn State.schedules(self) -> Schedules {
+  claim result.season == @season and result.calendar.open_weekdays == @open_weekdays
+  claim @has_just_closed_days(result.calendar.closed_days)
+  claim @has_just_legs(result.legs)
+  claim @has_just_destinations(result.destinations)
+
   Schedules {
     season: @season,
-    calendar: Calendar {
-      open_weekdays: @open_weekdays,
-      closed_days: @closed_days.all()
-        .map(row => ClosedDay { date: row.key(), reason: row.value() }),
-    },
-    legs: @legs.all_by(it => it.name).map(row => row.value().with_id(row.key())),
-    destinations: @destinations
-      .all_by(it => it.name)
-      .map(row => Destination { id: row.key(), plan: row.value().plan }),
+    calendar: Calendar { open_weekdays: @open_weekdays, closed_days: @closed_days_by_date() },
+    legs: @legs_by_name(),
+    destinations: @destinations_by_name(),
   }
+}
+
+pub spec fn State.has_just_closed_days(self, listed: [ClosedDay]) -> Bool {
+  are_saved = every closed in listed { @closed_days.row(closed.date) == closed.reason }
+  are_saved and every date: Day {
+    @closed_days.row(date) is none or listed.any(it => it.date == date)
+  }
+}
+
+fn State.closed_days_by_date(self) -> List<ClosedDay> {
+  claim @has_just_closed_days(result)
+
+  @closed_days.all().map(row => ClosedDay { date: row.key(), reason: row.value() })
+}
+
+pub spec fn State.has_just_legs(self, listed: [Leg]) -> Bool {
+  are_saved = every leg in listed {
+    @legs.row(leg.id) == SavedLeg { service: leg.service, disruptions: leg.disruptions }
+  }
+
+  are_saved and every id: Text { @legs.row(id) is none or listed.any(it => it.id == id) }
+}
+
+fn State.legs_by_name(self) -> List<Leg> {
+  claim @has_just_legs(result)
+
+  @legs.all_by(it => it.name).to_list().map(((id, saved)) => saved.with_id(id))
+}
+
+pub spec fn State.has_just_destinations(self, listed: [Destination]) -> Bool {
+  are_saved = every it in listed { @destinations.row(it.id)?.plan == it.plan }
+  are_distinct = every i in 0..listed.size {
+    every j in 0..i { listed[j].id != listed[i].id }
+  }
+
+  are_saved and are_distinct and every id: Text {
+    @destinations.row(id) is none or listed.any(it => it.id == id)
+  }
+}
+
+// This sorts them itself, since a proof can't tell that a walk of the index gives each one once.
+fn State.destinations_by_name(self) -> List<Destination> {
+  claim @has_just_destinations(result)
+
+  by_id = @destinations.all().to_list().map(((id, saved)) => Destination { id, plan: saved.plan })
+  by_id.sorted_by(it => unicode.name_key(it.plan.name))
 }
 
 pub fn State.has_legs(self, route: [Text]) -> Bool { route.all(id => @legs.has(id)) }

@@ -46,6 +46,15 @@ fn holm_by(leg_id: Str) -> SavedDestination {
   SavedDestination { plan: Plan { name: "Holm", route: [leg_id] } }
 }
 
+test "the schedules list destinations by name, whatever their ids and capitals" {
+  var db = State {}
+  for id, name in ["Skerry", "mainland", "Holm"] {
+    db.destinations.insert("{id}", SavedDestination { plan: Plan { name, route: ["van"] } })
+  }
+
+  expect db.schedules().destinations.map(it => it.plan.name) == ["Holm", "mainland", "Skerry"]
+}
+
 type Part = open_weekdays | closed_days | legs | destinations
 
 fn change_schedules(edit db: State, part: Part) {
