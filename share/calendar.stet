@@ -25,6 +25,19 @@ pub const monday_to_saturday: Weekdays = [
 // Sums on dates use day numbers, which count from Thursday, January 1, 1970.
 pub fn weekday_of(day: Int) -> Weekday { Weekday.all[(day.floor_mod(7) + 3) % 7] }
 
+// The deadlines and their claims both call `weekday_of`, so they'd agree even if it were a day out.
+pub proof fn weekdays_are_the_calendars(date: Date) {
+  claim date.weekday() == match weekday_of(date.day_number()) {
+    :monday => 1
+    :tuesday => 2
+    :wednesday => 3
+    :thursday => 4
+    :friday => 5
+    :saturday => 6
+    :sunday => 7
+  }
+}
+
 pub data ClosedDay { key date: Day, reason: Label }
 
 pub data Calendar { open_weekdays: Weekdays, closed_days: List<ClosedDay> }

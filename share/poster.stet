@@ -3,7 +3,12 @@ import ./schedules { Line, Schedules, Season }
 
 pub data Poster { season: Season, lines: List<Line> }
 
-pub fn Poster.line(self, id: Str) -> Line? { @lines.first_where(line => line.id == id) }
+pub fn Poster.line(self, id: Str) -> Line? {
+  claim (result is none) == @lines.all(line => line.id != id)
+  claim if result is some(line) { line.id == id and @lines.has(line) }
+
+  @lines.first_where(line => line.id == id)
+}
 
 pub spec fn Poster.lists_each_once(self) -> Bool {
   every i in 0..@lines.size {

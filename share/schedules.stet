@@ -24,7 +24,12 @@ pub data Schedules {
   destinations: List<Destination>,
 }
 
-pub fn Schedules.leg(self, id: Str) -> Leg? { @legs.first_where(leg => leg.id == id) }
+pub fn Schedules.leg(self, id: Str) -> Leg? {
+  claim (result is none) == @legs.all(leg => leg.id != id)
+  claim if result is some(leg) { leg.id == id and @legs.has(leg) }
+
+  @legs.first_where(leg => leg.id == id)
+}
 
 // A form can still hold a leg that someone else has removed.
 pub fn Schedules.leg_name(self, id: Str) -> Text { @leg(id)?.service.name else "A removed leg" }
@@ -36,6 +41,9 @@ pub fn Schedules.route_text(self, route: [Text]) -> Text {
 pub fn Schedules.plan_text(self, plan: Plan) -> Text { "{plan.name} ({@route_text(plan.route)})" }
 
 pub fn Schedules.destination(self, id: Str) -> Destination? {
+  claim (result is none) == @destinations.all(destination => destination.id != id)
+  claim if result is some(destination) { destination.id == id and @destinations.has(destination) }
+
   @destinations.first_where(destination => destination.id == id)
 }
 
