@@ -11,7 +11,7 @@ pub table Warning | title: Str        | advice: Str {
 }
 
 // Whether someone can post on this day, and have their mail arrive in time.
-spec fn is_good_day(schedules: Schedules, destination_id: Str, day: Int, due: Int) -> Bool {
+pub spec fn is_good_day(schedules: Schedules, destination_id: Str, day: Int, due: Int) -> Bool {
   schedules.destination(destination_id) is some(destination)
     and schedules.legs_of(destination.plan.route) is some(route)
     and schedules.calendar.is_open(day)

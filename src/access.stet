@@ -37,6 +37,11 @@ pub fn public_edition(db: State) -> Edition? { db.latest_edition() }
 
 // These warnings are all that a visitor learns of the schedules.
 pub fn public_entries(db: State, edition: Edition) -> List<Entry> {
+  claim edition.has_just_entries(result)
+  claim every entry in result {
+    entry.warning == warnings.for_line(db.schedules(), entry.line, edition.poster.season.arrive_by)
+  }
+
   current = db.schedules()
   arrive_by = edition.poster.season.arrive_by
   edition.entries()

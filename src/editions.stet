@@ -1,9 +1,12 @@
 // Publishing the poster, and showing it.
 import calls { Seen }
+import time { Date }
 import server/backend { Tx, User }
 import ../share/corrections
 import ../share/display { Display, Entry }
 import ../share/poster { Notice, Proposal }
+import ../share/schedules { Schedules }
+import ../share/warnings
 import ./access
 import ./account
 import ./season
@@ -11,8 +14,59 @@ import ./state { Edition, State }
 
 // Gives none until the first poster has been published.
 export query current(db: State) -> Display? by anyone {
+  spec latest = db.editions.row(db.editions.size())
+  claim succeeds and (result is none) == (latest is none)
+
+  // The poster is as it was published, whatever has happened to the schedules since.
+  claim if succeeds and result is some(shown) and latest is some(published) {
+    is_faithful(shown, published)
+  }
+
+  // Each line has its own warning, by the saved schedules and the due date that's on the poster.
+  claim if succeeds and result is some(shown) {
+    every group in shown.groups {
+      every entry in group.entries {
+        entry.warning == warnings.for_line(db.schedules(), entry.line, shown.season.arrive_by)
+      }
+    }
+  }
+
+  claim if succeeds and result is some(shown) { lets_nobody_down(shown, db.schedules()) }
+
   edition = try access.public_edition(db)
   display_of(edition, access.public_entries(db, edition))
+}
+
+// Whether the display has the edition's heading, and just its lines, each under its own date.
+spec fn is_faithful(shown: Display, edition: Edition) -> Bool {
+  lines = edition.poster.lines
+  has_heading = shown.number == edition.number
+    and shown.published_at == edition.published_at
+    and shown.season == edition.poster.season
+    and shown.notice == edition.notice
+  has_every_date = every line in lines { shown.groups.any(group => group.date == line.date) }
+  has_lines = every group in shown.groups {
+    not group.entries.is_empty()
+      and group.entries.map(entry => entry.line) == lines.filter(line => line.date == group.date)
+      and every entry in group.entries {
+        entry.change == edition.marks.first_where(mark => mark.id == entry.line.id)
+      }
+  }
+
+  has_heading and has_every_date and display.is_in_date_order(shown.groups) and has_lines
+}
+
+// Whether someone who finds their destination with no warning can post on the date that's above it,
+// and have their mail arrive by the day that the heading promises.
+spec fn lets_nobody_down(shown: Display, schedules: Schedules) -> Bool {
+  due = shown.season.arrive_by.day_number()
+  every group in shown.groups {
+    every entry in group.entries {
+      if entry.warning is none and group.date is some(date) and date.day_number() >= due - 365 {
+        warnings.is_good_day(schedules, entry.line.id, date.day_number(), due)
+      }
+    }
+  }
 }
 
 pub data EditionSummary { key number: Int, holiday: Text, published_at: Moment, publisher: Text }
@@ -28,12 +82,30 @@ export query list(user: User, db: State) -> List<EditionSummary> {
 }
 
 export query archived(user: User, db: State, number: Int) -> Display {
+  claim if succeeds {
+    result.number == number
+      and db.editions.entries().any(((_, saved)) => is_faithful(result, saved))
+  }
+
   edition = access.editions(db, user).first_where(it => it.number == number)
     else fail calls.not_found("There's no such edition.")
   display_of(edition, edition.entries())
 }
 
 fn display_of(edition: Edition, entries: [Entry]) -> Display {
+  proved require edition.has_just_entries(entries)
+  claim is_faithful(result, edition)
+  claim every group in result.groups {
+    every entry in group.entries { entries.has(entry) }
+  }
+
+  prove every date: Date? {
+    entries.filter(entry => entry.line.date == date).map(entry => entry.line)
+      == edition.poster.lines.filter(line => line.date == date)
+  } by {
+    filtering_keeps_lines(entries, date)
+  }
+
   Display {
     number: edition.number,
     published_at: edition.published_at,
@@ -41,6 +113,11 @@ fn display_of(edition: Edition, entries: [Entry]) -> Display {
     notice: edition.notice,
     groups: display.group_by_date(entries),
   }
+}
+
+proof fn filtering_keeps_lines(entries: [Entry], date: Date?) {
+  claim entries.filter(entry => entry.line.date == date).map(entry => entry.line)
+    == entries.map(entry => entry.line).filter(line => line.date == date)
 }
 
 // `seen` is only compared. What's published is worked out here, from the saved schedules.

@@ -52,7 +52,16 @@ pub data Edition {
   last_change: Int,  // how far the history had got
 }
 
+// Whether these are the published lines, in order, each with its own mark.
+pub spec fn Edition.has_just_entries(self, listed: [Entry]) -> Bool {
+  listed.map(entry => entry.line) == @poster.lines and every entry in listed {
+    entry.change == @marks.first_where(mark => mark.id == entry.line.id)
+  }
+}
+
 pub fn Edition.entries(self) -> List<Entry> {
+  claim @has_just_entries(result) and result.all(entry => entry.warning is none)
+
   @poster.lines.map(line => Entry { line, change: @marks.first_where(mark => mark.id == line.id) })
 }
 
