@@ -3,6 +3,7 @@ import server/backend { User }
 import ../share/corrections
 import ../share/poster { Poster, Proposal }
 import ../share/schedules { Schedules }
+import ../share/warnings
 import ./access
 import ./state { State }
 
@@ -17,6 +18,12 @@ pub data Overview {
 }
 
 export query overview(user: User, db: State) -> Overview {
+  spec on_display = db.editions.row(db.editions.size())
+  claim succeeds
+    and result.schedules == db.schedules()
+    and result.published?.poster == on_display?.poster
+    and result.proposal?.poster == poster.draft(db.schedules())
+
   schedules = access.schedules(db, user)
   latest = access.public_edition(db)
   number = (latest?.number else 0) + 1
@@ -31,6 +38,24 @@ export query overview(user: User, db: State) -> Overview {
 
 // How many things the proposed correction would change.
 export query unpublished_count(user: User, db: State) -> Int {
+  spec published = db.editions.row(db.editions.size())?.poster
+  claim succeeds
+    and result
+      == if published is some(old_poster) and poster.draft(db.schedules()) is some(new_poster) {
+        corrections.between(old_poster, new_poster).count()
+      } else {
+        0
+      }
+
+  // No warning is left up for visitors while the postmaster is told that nothing needs correcting.
+  claim if succeeds and result == 0 and db.season is not none and published is some(shown) {
+    every id: Text {
+      if shown.line(id) is some(line) {
+        warnings.for_line(db.schedules(), line, shown.season.arrive_by) is none
+      }
+    }
+  }
+
   latest = access.public_edition(db) else return 0
   draft = poster.draft(access.schedules(db, user)) else return 0
   corrections.between(latest.poster, draft).count()
