@@ -9,6 +9,7 @@ import ../share/schedules { Schedules }
 import ../share/warnings
 import ./access
 import ./account
+import ./roles { Role }
 import ./season
 import ./state { Edition, State }
 
@@ -123,6 +124,37 @@ proof fn filtering_keeps_lines(entries: [Entry], date: Date?) {
 // `seen` is only compared. What's published is worked out here, from the saved schedules.
 // allow(mass-assignment): nothing in `seen` is saved.
 export mutation publish(edit db: State, edit tx: Tx, seen: Seen<Proposal>, notice: Notice) {
+  spec agreed = seen.value
+  spec previous = old db.editions.row(db.editions.size())
+  spec is_up_to_date = agreed.number == old db.editions.size() + 1
+    and agreed.poster == poster.draft(old db.schedules())
+  spec is_new = previous?.poster != agreed.poster or previous?.notice != notice
+  claim succeeds
+    == (tx.role >= Role.postmaster.rank()
+      and is_up_to_date
+      and is_new
+      and not agreed.poster.lines.is_empty()
+      and agreed.poster.season.arrive_by >= time.date(tx.now - 12h))
+
+  // What the postmaster was shown becomes the latest edition, which is the one that visitors get.
+  claim if succeeds {
+    db.editions.row(db.editions.size()) is some(saved)
+      and saved.poster == agreed.poster
+      and saved.notice == notice
+      and if previous is some(replaced) {
+        saved.marks == corrections.marks(replaced.poster, replaced.marks, agreed.poster)
+      } else {
+        saved.marks.is_empty()
+      }
+  }
+
+  // Every saved destination is on it once, under its own name, and nothing else is.
+  claim if succeeds {
+    agreed.poster.lists_each_once() and every id: Text {
+      agreed.poster.line(id)?.name == db.destinations.row(id)?.plan.name
+    }
+  }
+
   access.check_postmaster(tx)
   draft = poster.draft(db.schedules()) else fail calls.invalid("Set the holiday first.")
   number = db.editions.size() + 1
