@@ -151,9 +151,18 @@ fn State.destinations_by_name(self) -> List<Destination> {
   by_id.sorted_by(it => unicode.name_key(it.plan.name))
 }
 
-pub fn State.has_legs(self, route: [Text]) -> Bool { route.all(id => @legs.has(id)) }
+// The mutations and the invariants that check them both call this and `routes_with`.
+pub fn State.has_legs(self, route: [Text]) -> Bool {
+  claim result == every id in route { @legs.row(id) is not none }
+
+  route.all(id => @legs.has(id))
+}
 
 pub fn State.routes_with(self, leg_id: Str) -> Int {
+  claim (result == 0) == every id: Text {
+    if @destinations.row(id) is some(saved) { not saved.plan.route.has(leg_id) }
+  }
+
   @destinations.all().values().count(saved => saved.plan.route.has(leg_id))
 }
 
@@ -225,8 +234,22 @@ pub State is saved_state.Stored {
     )
     proved require kept_dates
 
-    is_recorded =
-      (same_schedules and season == before.season) or history.size() > before.history.size()
+    same_dates = same_schedules and season == before.season
+    kept_fresh = tx.keeps_rule(
+      "a change that publishes leaves the schedules alone",
+      editions.all_changes(before.editions, (_, _, _) => same_dates),
+    )
+    proved require kept_fresh
+
+    is_labeled = editions.all_changes(before.editions, (number, _, edition) => {
+      edition?.number == number and edition?.publisher_id == tx.user_id
+    })
+
+    kept_label =
+      tx.keeps_rule("an edition has its own number, and says who published it", is_labeled)
+    proved require kept_label
+
+    is_recorded = same_dates or history.size() > before.history.size()
     kept_record = tx.keeps_rule("every change to the schedules goes in the history", is_recorded)
     proved require kept_record
 
@@ -235,6 +258,13 @@ pub State is saved_state.Stored {
     kept_history =
       tx.keeps_rule("the history is only added to, in one's own name", history_is_honest)
     proved require kept_history
+
+    is_numbered = history.all_changes(before.history, (number, _, _) => {
+      before.history.size() < number <= history.size()
+    })
+
+    kept_numbers = tx.keeps_rule("the history is numbered with no gaps", is_numbered)
+    proved require kept_numbers
   }
 
   // A reference takes two rules, since it can be broken by saving a route or by removing a leg.

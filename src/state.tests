@@ -111,6 +111,40 @@ test "a new edition comes next, and has the dates that the schedules give" {
   expect misdated.contains("the schedules give")
 }
 
+test "a change can't publish a poster and also put it out of date" {
+  for part in Part.all {
+    outdated = broken_rule(:postmaster, db => {
+      publish_as(edit db, 2, _ => {})
+      change_schedules(edit db, part)
+    })
+
+    expect outdated.contains("leaves the schedules alone")
+  }
+
+  redated = broken_rule(:postmaster, db => {
+    publish_as(edit db, 2, _ => {})
+    db.season = christmas(december(10))
+  })
+
+  expect redated.contains("leaves the schedules alone")
+}
+
+test "an edition can't have another's number, or name someone else as its publisher" {
+  renumbered = broken_rule(:postmaster, db => publish_as(edit db, 2, it => { it.number = 1 }))
+  expect renumbered.contains("its own number")
+  forged = broken_rule(:postmaster, db => publish_as(edit db, 2, it => { it.publisher_id = "bo" }))
+  expect forged.contains("who published it")
+}
+
+test "a change can't be recorded where the history's pages wouldn't show it" {
+  hidden = broken_rule(:clerk, recorded_as: none, db => {
+    change_schedules(edit db, :closed_days)
+    db.history.put(each(0, 3), Private("ann", some_change("Hidden")))
+  })
+
+  expect hidden.contains("no gaps")
+}
+
 test "every change to the schedules goes in the history under its maker's name, and stays" {
   for part in Part.all {
     expect broken_rule(:clerk, recorded_as: none, db => change_schedules(edit db, part))
