@@ -4,11 +4,11 @@ import server/scenarios { Reply, TestClient, anonymous }
 import server/two_worlds
 import ../share/calendar { ClosedDay, december, monday_to_saturday }
 import ../share/deadlines { disrupted }
-import ../share/schedules { Destination, Plan }
+import ../share/schedules { Destination, Plan, Season }
 import ../share/transport { Disruption, Leg, Service }
 import ./account { joined, signed_in }
 import ./closed_days
-import ./destinations { TestOffice, add_destination }
+import ./destinations { TestOffice, add_destination, destination_of }
 import ./disruptions
 import ./editions { published_office }
 import ./legs { add_leg, leg_of, set_days }
@@ -16,6 +16,7 @@ import ./main { play }
 import ./office
 import ./people { invited, trainee }
 import ./history
+import ./season { christmas, set_season }
 
 // This fails if a user can see or change what's another's, or use what's only for staff. It finds
 // each export by itself, so only what's meant to be shared is listed here.
@@ -58,6 +59,22 @@ test "a visitor learns nothing of a disruption but that a date is too late" with
       () => ann.post_call(Server.disruptions.add(ferry, disrupted(21, 21, :canceled))),
       () => ann.post_call(Server.disruptions.add(ferry, strike)),
     )
+  })
+}
+
+test "a visitor can't tell that anything has changed, if every published date still holds"
+    with scenarios {
+  set_time_limit(5m)
+  two_worlds.run(play, worlds => {
+    TestOffice { pat, ann, van, skerry, .. } = published_office()
+    plan = destination_of(ann, skerry).plan
+    _ = worlds.secretly(owner: ann, outsiders: [anonymous()], () => {
+      set_season(pat, Season { ..christmas(december(31)), holiday: "New Year" })
+      set_days(ann, van, 0)
+      _ = add_destination(ann, "Pole", [add_leg(ann, "Sled", [:monday], 1)])
+      _ = ann.send(Server.destinations.update(skerry, Edit.of(plan, Plan { ..plan, name: "Reef" })))
+      ann.post_call(Server.closed_days.add(december(1), "Funeral"))
+    })
   })
 }
 

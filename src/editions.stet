@@ -70,6 +70,20 @@ spec fn lets_nobody_down(shown: Display, schedules: Schedules) -> Bool {
   }
 }
 
+// Two offices with the same latest edition and the same warnings send visitors the same reply, and
+// neither refuses, however their schedules, reasons, history and staff differ.
+pub proof fn visitors_learn_only_the_warnings(one: State, other: State) {
+  require one.latest_edition() == other.latest_edition()
+  require if one.latest_edition()?.poster is some(published) {
+    every line in published.lines {
+      warnings.for_line(one.schedules(), line, published.season.arrive_by)
+        == warnings.for_line(other.schedules(), line, published.season.arrive_by)
+    }
+  }
+
+  claim current(one) == current(other)
+}
+
 pub data EditionSummary { key number: Int, holiday: Text, published_at: Moment, publisher: Text }
 
 // Gives the newest first.
