@@ -8,6 +8,9 @@ import ./history
 import ./state { State }
 
 export mutation add(edit db: State, edit tx: Tx, date: Day, reason: Label) {
+  claim if succeeds { db.closed_days.row(date) == reason }
+  claim db.closed_days.differs_only_at(old db.closed_days, date)
+
   access.check_clerk(tx)
   if db.closed_days.has(date) {
     fail calls.invalid("{words.short_date(date)} is already a closed day.", field: "date")
@@ -19,6 +22,9 @@ export mutation add(edit db: State, edit tx: Tx, date: Day, reason: Label) {
 }
 
 export mutation remove(edit db: State, edit tx: Tx, seen: Seen<ClosedDay>) {
+  claim if succeeds { db.closed_days.row(seen.value.date) is none }
+  claim db.closed_days.differs_only_at(old db.closed_days, seen.value.date)
+
   access.check_clerk(tx)
   date = seen.value.date
   reason = db.closed_days.get(date) else return
@@ -29,6 +35,8 @@ export mutation remove(edit db: State, edit tx: Tx, seen: Seen<ClosedDay>) {
 }
 
 export mutation set_open_weekdays(edit db: State, edit tx: Tx, change: Edit<Weekdays>) -> Weekdays {
+  claim if succeeds { db.open_weekdays == change.over(old db.open_weekdays) }
+
   access.check_clerk(tx)
   days = change.over(db.open_weekdays)
   if days == db.open_weekdays { return days }

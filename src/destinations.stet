@@ -8,6 +8,11 @@ import ./history
 import ./state { SavedDestination, State }
 
 export mutation add(edit db: State, edit tx: Tx, plan: Plan) -> Text {
+  claim if succeeds {
+    db.destinations.row(result)?.plan == plan
+      and db.destinations.differs_only_at(old db.destinations, result)
+  }
+
   access.check_clerk(tx)
   id = tx.new_id()
   check_plan(db, id, plan)
@@ -18,6 +23,13 @@ export mutation add(edit db: State, edit tx: Tx, plan: Plan) -> Text {
 }
 
 export mutation update(edit db: State, edit tx: Tx, id: Text, change: Edit<Plan>) -> Plan {
+  claim if succeeds {
+    old db.destinations.row(id) is some(was)
+      and db.destinations.row(id)?.plan == change.over(was.plan)
+  }
+
+  claim db.destinations.differs_only_at(old db.destinations, id)
+
   saved = access.destination_to_change(db, tx, id)
   plan = change.over(saved.plan)
   if plan == saved.plan { return plan }
@@ -34,6 +46,9 @@ export mutation update(edit db: State, edit tx: Tx, id: Text, change: Edit<Plan>
 }
 
 export mutation remove(edit db: State, edit tx: Tx, seen: Seen<Destination>) {
+  claim if succeeds { db.destinations.row(seen.value.id) is none }
+  claim db.destinations.differs_only_at(old db.destinations, seen.value.id)
+
   id = seen.value.id
   saved = access.destination_to_change(db, tx, id)
   seen.check_unchanged(Destination { id, plan: saved.plan })

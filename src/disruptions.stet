@@ -8,6 +8,15 @@ import ./history
 import ./state { SavedLeg, State }
 
 export mutation add(edit db: State, edit tx: Tx, leg_id: Text, disruption: Disruption) {
+  claim if succeeds {
+    old db.legs.row(leg_id) is some(was)
+      and db.legs.row(leg_id) is some(saved)
+      and saved.service == was.service
+      and is_permutation(saved.disruptions, was.disruptions + [disruption])
+  }
+
+  claim db.legs.differs_only_at(old db.legs, leg_id)
+
   var leg = access.leg_to_change(db, tx, leg_id)
 
   // Two clerks may well read the same bulletin, and a delay would then count twice.
@@ -24,6 +33,15 @@ export mutation add(edit db: State, edit tx: Tx, leg_id: Text, disruption: Disru
 
 // A disruption is never edited, so the one that's sent back is just what the clerk saw.
 export mutation remove(edit db: State, edit tx: Tx, leg_id: Text, disruption: Disruption) {
+  claim if succeeds {
+    old db.legs.row(leg_id) is some(was)
+      and db.legs.row(leg_id) is some(saved)
+      and saved.service == was.service
+      and saved.disruptions == was.disruptions.filter(other => other != disruption)
+  }
+
+  claim db.legs.differs_only_at(old db.legs, leg_id)
+
   var leg = access.leg_to_change(db, tx, leg_id)
   if not leg.disruptions.has(disruption) { return }
   leg.disruptions.retain(other => other != disruption)

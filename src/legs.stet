@@ -9,6 +9,11 @@ import ./history
 import ./state { SavedLeg, State }
 
 export mutation add(edit db: State, edit tx: Tx, service: Service) -> Text {
+  claim if succeeds {
+    db.legs.row(result) == SavedLeg { service, disruptions: [] }
+      and db.legs.differs_only_at(old db.legs, result)
+  }
+
   access.check_clerk(tx)
   id = tx.new_id()
   check_name_is_free(db, id, service.name)
@@ -19,6 +24,15 @@ export mutation add(edit db: State, edit tx: Tx, service: Service) -> Text {
 }
 
 export mutation update(edit db: State, edit tx: Tx, id: Text, change: Edit<Service>) -> Service {
+  // The leg keeps its disruptions, or a canceled departure would seem to be running again.
+  claim if succeeds {
+    old db.legs.row(id) is some(was)
+      and db.legs.row(id)
+        == SavedLeg { service: change.over(was.service), disruptions: was.disruptions }
+  }
+
+  claim db.legs.differs_only_at(old db.legs, id)
+
   leg = access.leg_to_change(db, tx, id)
   service = change.over(leg.service)
   if service == leg.service { return service }
@@ -35,6 +49,9 @@ export mutation update(edit db: State, edit tx: Tx, id: Text, change: Edit<Servi
 }
 
 export mutation remove(edit db: State, edit tx: Tx, seen: Seen<Leg>) {
+  claim if succeeds { db.legs.row(seen.value.id) is none }
+  claim db.legs.differs_only_at(old db.legs, seen.value.id)
+
   id = seen.value.id
   leg = access.leg_to_change(db, tx, id)
   seen.check_unchanged(leg.with_id(id))

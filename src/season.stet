@@ -10,6 +10,10 @@ import ./state { State }
 
 // allow(mass-assignment): the postmaster sets every field of a season.
 export mutation set(edit db: State, edit tx: Tx, change: Edit<Season?>) -> Season? {
+  claim if succeeds {
+    db.season is not none and db.season == change.over(old db.season)
+  }
+
   access.check_postmaster(tx)
   season = change.over(db.season) else fail calls.invalid("Fill in the holiday first.")
   if db.season == season { return season }
