@@ -72,7 +72,7 @@ pub fn DrawnLeg.leg(self) -> Leg {
 }
 
 // Follows a letter forward by calendar dates. It shares no sums with the code that it checks.
-fn model_arrives(route: [Leg], posted: Date, due: Date) -> Bool {
+pub fn model_arrives(route: [Leg], posted: Date, due: Date) -> Bool {
   var ready = posted
   for stage in route {
     ready =

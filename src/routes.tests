@@ -1,0 +1,185 @@
+// Takes generated steps on both the server and a plain model of the office, and compares what
+// visitors and staff are sent after each one.
+import calls { Edit, Seen }
+import time { Date }
+import server/scenarios { kill, start }
+import ../share/calendar { ClosedDay, Weekday, Weekdays, december, monday_to_saturday }
+import ../share/deadlines { Small, disrupted, leg, model_arrives }
+import ../share/schedules { Plan }
+import ../share/transport { Effect, Leg }
+import ./destinations { TestOffice, add_destination, destination_of }
+import ./editions { proposal, public_lines, publish_draft, published_office }
+import ./legs { set_days }
+import ./main { play }
+import ./season { christmas, set_season }
+
+// These days are near enough to the due date for a change on one of them to matter.
+type BusyDay = Int where 16 <= it <= 24
+type WhichLeg = van | ferry
+
+type Step =
+  | close_or_reopen(BusyDay)
+  | set_week(Weekdays)
+  | set_transit(WhichLeg, Small)
+  | disrupt_or_lift(WhichLeg, BusyDay, is_delay: Bool)
+  | reverse_skerrys_route
+  | remove_or_add_skerry
+  | set_due(BusyDay)
+  | publish
+  | crash
+
+type Steps = List<Step> where 8 <= it.size <= 20
+
+data Place { id: Text, name: Text, route: List<WhichLeg> }
+data Printed { id: Text, name: Text, date: Date }
+
+data Model {
+  due: Int = 24,
+  week: Weekdays = monday_to_saturday,
+  closed: List<Int> = [],
+  legs: List<Leg>,
+  places: List<Place>,  // by name, so Skerry is last
+  printed: List<Printed> = [],
+  printed_due: Int = 24,
+}
+
+fn Model.is_open(self, date: Date) -> Bool {
+  @week.has(Weekday.all[date.weekday() - 1]) and not @closed.any(day => december(day) == date)
+}
+
+// Only December is ever disrupted, so some day since October always works.
+fn Model.last_good_day(self, place: Place, due: Int) -> Date {
+  route = place.route.map(which => @legs[Int(which)])
+  days = Date { year: 2027, month: 10, day: 1 }.through(december(due))
+  days.last_where(date => @is_open(date) and model_arrives(route, date, december(due)))
+    else panic("no day will do")
+}
+
+fn Model.draft(self) -> List<Printed> {
+  @places.map(it => Printed { id: it.id, name: it.name, date: @last_good_day(it, @due) })
+}
+
+fn Model.warning(self, line: Printed) -> Text {
+  place = @places.first_where(it => it.id == line.id) else return " withdrawn"
+  if @last_good_day(place, @printed_due) < line.date { return " too_late" }
+  if @is_open(line.date) { "" } else { " closed" }
+}
+
+fn Model.differences(self) -> Int {
+  new_or_moved = @draft().count(line => not @printed.has(line))
+  removed = @printed.count(line => not @places.any(it => it.id == line.id))
+  new_or_moved + removed + Int(@due != @printed_due)
+}
+
+fn take_step(staff: TestOffice, edit model: Model, step: Step) {
+  TestOffice { pat, ann, .. } = staff
+  match step {
+    :close_or_reopen(day) => if model.closed.has(day) {
+      ann.send(Server.closed_days.remove(Seen.of(ClosedDay {
+        date: december(day),
+        reason: "Snow",
+      })))
+
+      model.closed.retain(other => other != day)
+    } else {
+      ann.send(Server.closed_days.add(december(day), "Snow"))
+      model.closed.push(day)
+    }
+    :set_week(days) => {
+      _ = ann.send(Server.closed_days.set_open_weekdays(Edit.of(model.week, days)))
+      model.week = days
+    }
+    :set_transit(which, days) => {
+      set_days(ann, model.legs[Int(which)].id, days)
+      model.legs[Int(which)].service.days = days
+    }
+    :disrupt_or_lift(which, day, is_delay) => {
+      edit chosen = model.legs[Int(which)]
+      disruption = disrupted(day, day + 1, if is_delay { Effect.delayed(3) } else { :canceled })
+      if chosen.disruptions.has(disruption) {
+        ann.send(Server.disruptions.remove(chosen.id, disruption))
+        chosen.disruptions.retain(other => other != disruption)
+      } else {
+        ann.send(Server.disruptions.add(chosen.id, disruption))
+        chosen.disruptions.push(disruption)
+      }
+    }
+    :reverse_skerrys_route => if model.places.size == 3 {
+      edit skerry = model.places[2]
+      plan = destination_of(ann, skerry.id).plan
+      reversing = Edit.of(plan, Plan { ..plan, route: plan.route.reversed() })
+      _ = ann.send(Server.destinations.update(skerry.id, reversing))
+      skerry.route.reverse()
+    }
+    :remove_or_add_skerry => if model.places.size == 3 {
+      ann.send(Server.destinations.remove(Seen.of(destination_of(ann, model.places[2].id))))
+      model.places.truncate(2)
+    } else {
+      id = add_destination(ann, "Skerry", [staff.van, staff.ferry])
+      model.places.push(Place { id, name: "Skerry", route: [:van, :ferry] })
+    }
+    :set_due(day) => {
+      set_season(pat, christmas(december(day)))
+      model.due = day
+    }
+    :publish => if model.differences() == 0 {
+      expect publish_draft(pat) fails e and e.message.contains("already says")
+    } else {
+      publish_draft(pat)
+      model.printed = model.draft()
+      model.printed_due = model.due
+    }
+    :crash => {
+      kill()
+      start([])
+    }
+  }
+}
+
+fn model_of(staff: TestOffice) -> Model {
+  [holm, mainland, skerry] = proposal(staff.pat).poster.lines else panic("there are three places")
+  var model = Model {
+    legs: [
+      Leg { ..leg(monday_to_saturday, 1), id: staff.van },
+      Leg { ..leg([:tuesday, :friday], 1), id: staff.ferry },
+    ],
+    places: [
+      Place { id: holm.id, name: "Holm", route: [:van, :ferry] },
+      Place { id: mainland.id, name: "Mainland", route: [:van] },
+      Place { id: skerry.id, name: "Skerry", route: [:van, :ferry] },
+    ],
+  }
+
+  model.printed = model.draft()
+  model
+}
+
+test "the poster, the proposal and the history agree with a plain model" (steps: Steps)
+    with scenarios {
+  set_time_limit(5m)
+  play(() => {
+    staff = published_office()
+    var model = model_of(staff), changes = 6  // the holiday, two legs and three places
+    for step in steps {
+      before = copy model
+      take_step(staff, edit model, step)
+      lines = model.printed.sorted_by(line => line.date)
+      expect public_lines() == lines.map(it => "{it.name} {it.date.day}{model.warning(it)}")
+      expect proposal(staff.pat).poster.lines.map(it => it.date)
+        == model.draft().map(it => some(it.date))
+      expect staff.pat.send(Server.office.unpublished_count()) == model.differences()
+
+      newest = staff.pat.send(Server.history.page(none)).changes[0]
+      if step is not :publish and model != before {
+        changes += 1
+        expect newest.author == if step is :set_due(_) { "Postmaster" } else { "ann" }
+        expect newest.moved.map(it => (it.id, it.from, it.to)) == model.draft().filter_map(line => {
+          was = try before.draft().first_where(it => it.id == line.id and it.date != line.date)
+          (line.id, some(was.date), some(line.date))
+        })
+      }
+
+      expect newest.number == changes
+    }
+  })
+}
