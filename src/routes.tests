@@ -19,7 +19,7 @@ type WhichLeg = van | ferry
 
 type Step =
   | close_or_reopen(BusyDay)
-  | set_week(Weekdays)
+  | open_on_all_but(Weekday)
   | set_transit(WhichLeg, Small)
   | disrupt_or_lift(WhichLeg, BusyDay, is_delay: Bool)
   | reverse_skerrys_route
@@ -85,7 +85,8 @@ fn take_step(staff: TestOffice, edit model: Model, step: Step) {
       ann.send(Server.closed_days.add(december(day), "Snow"))
       model.closed.push(day)
     }
-    :set_week(days) => {
+    :open_on_all_but(day_off) => {
+      days: Weekdays = Weekday.all.filter(day => day != day_off)
       _ = ann.send(Server.closed_days.set_open_weekdays(Edit.of(model.week, days)))
       model.week = days
     }
@@ -157,6 +158,25 @@ fn model_of(staff: TestOffice) -> Model {
 test "the poster, the proposal and the history agree with a plain model" (steps: Steps)
     with scenarios {
   set_time_limit(5m)
+  compare_with_model(steps)
+}
+
+// Generated steps seldom undo an earlier one while it's still moving a date.
+test "they also agree when each kind of change is made, and then undone" with scenarios {
+  compare_with_model([
+    :close_or_reopen(20), :close_or_reopen(20),
+    :open_on_all_but(:monday), :open_on_all_but(:sunday),
+    :disrupt_or_lift(:ferry, 21, false), :disrupt_or_lift(:ferry, 21, false),
+    :disrupt_or_lift(:van, 23, true), :disrupt_or_lift(:van, 23, true),
+    :reverse_skerrys_route, :reverse_skerrys_route,
+    :set_due(18), :set_due(24),
+    :set_transit(:van, 0), :close_or_reopen(23), :set_transit(:van, 1),
+    :remove_or_add_skerry, :remove_or_add_skerry,
+    :crash, :publish, :publish,
+  ])
+}
+
+fn compare_with_model(steps: [Step]) {
   play(() => {
     staff = published_office()
     var model = model_of(staff), changes = 6  // the holiday, two legs and three places
