@@ -2,6 +2,7 @@ import test_tabs { css }
 import server/scenarios { TestClient }
 import ../share/calendar { december, monday_to_saturday }
 import ../share/deadlines { disrupted }
+import ../share/schedules { Route }
 import ./closed_days
 import ./disruptions
 import ./legs { add_leg, leg_of }
@@ -96,6 +97,44 @@ test "a route can't lose a leg, or be given one that's gone" with scenarios {
     expect add_destination(ann, "Pole", [van, van]) fails e and e.message.contains("each leg once")
     expect add_destination(ann, "HOLM", [van]) fails e and e.message.contains("has that name")
   })
+}
+
+test "an edit is held to the same rules as a new destination" with scenarios {
+  play(() => {
+    TestOffice { ann, van, skerry, .. } = small_office()
+    saved = destination_of(ann, skerry).plan
+    refusals = [
+      (Plan { ..saved, route: [van, "gone"] }, "has been removed"),
+      (Plan { ..saved, route: [van, van] }, "each leg once"),
+      (Plan { ..saved, name: "HOLM" }, "has that name"),
+    ]
+
+    for (plan, reason) in refusals {
+      expect ann.send(Server.destinations.update(skerry, Edit.of(saved, plan))) fails e
+        and e.message.contains(reason)
+    }
+  })
+}
+
+test "nobody overwrites or removes a destination that has changed since they saw it"
+    with scenarios {
+  play(() => {
+    TestOffice { pat, ann, van, skerry, .. } = small_office()
+    seen = destination_of(pat, skerry)
+    rerouted = Plan { ..seen.plan, route: [van] }
+    _ = ann.send(Server.destinations.update(skerry, Edit.of(seen.plan, rerouted)))
+    renaming = Edit.of(seen.plan, Plan { ..seen.plan, name: "Reef" })
+    expect pat.send(Server.destinations.update(skerry, renaming)) fails e
+      and e.code == "changed_elsewhere"
+    expect pat.send(Server.destinations.remove(Seen.of(seen))) fails e
+      and e.code == "changed_elsewhere"
+    expect destination_of(pat, skerry).plan == rerouted
+  })
+}
+
+test "a route has 1 to 20 legs" {
+  sizes = [0, 1, 20, 21]
+  expect sizes.filter(size => Route.of(List.filled_by(size, n => "{n}")) is not none) == [1, 20]
 }
 
 test "the journey is drawn for the deadline, or for any other day" with scenarios, test_tabs {

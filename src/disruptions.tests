@@ -78,3 +78,23 @@ test "a delay that two people record at once counts once" with scenarios {
     expect leg_of(staff[0], ferry).disruptions.size == 1
   })
 }
+
+test "a disruption is a repeat if it has the same dates and effect, whatever its reason"
+    with scenarios {
+  play(() => {
+    TestOffice { ann, ferry, .. } = small_office()
+    distinct = [
+      disrupted(10, 21, :delayed(2)),
+      disrupted(11, 21, :delayed(2)),
+      disrupted(10, 22, :delayed(2)),
+      disrupted(10, 21, :delayed(3)),
+      disrupted(10, 21, :canceled),
+    ]
+
+    for disruption in distinct { ann.send(Server.disruptions.add(ferry, disruption)) }
+    reworded = Disruption { ..distinct[0], reason: "High winds" }
+    expect ann.send(Server.disruptions.add(ferry, reworded)) fails e
+      and e.message.contains("already been recorded")
+    expect leg_of(ann, ferry).disruptions.size == 5
+  })
+}

@@ -51,6 +51,11 @@ test "two legs can't have the same name, however it's typed" with scenarios {
     _ = add_leg(ann, "Île ferry", [:monday], 1)
     expect add_leg(ann, " île FERRY", [:monday], 1) fails e
       and e.message == "Another leg already has that name."
+
+    van = leg_of(ann, add_leg(ann, "Van", [:monday], 1))
+    renaming = Edit.of(van.service, Service { ..van.service, name: "ÎLE FERRY" })
+    expect ann.send(Server.legs.update(van.id, renaming)) fails e
+      and e.message == "Another leg already has that name."
   })
 }
 
