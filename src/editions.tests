@@ -64,6 +64,16 @@ test "the poster counts down to each date, and past it" with scenarios, test_tab
   })
 }
 
+test "a date has its year if that isn't the due date's" with scenarios, test_tabs {
+  play(() => {
+    TestOffice { pat, .. } = small_office()
+    set_season(pat, christmas(Date { year: 2028, month: 1, day: 4 }))  // a Tuesday
+    publish_draft(pat)
+    expect visitor_tab().texts(css(".poster h3"))
+      == ["Thursday December 30, 2027", "Monday January 3"]
+  })
+}
+
 test "only the postmaster can publish" with scenarios, test_tabs {
   play(() => {
     TestOffice { ann, .. } = small_office()
@@ -214,6 +224,15 @@ test "warnings go by the day that the poster promised, and not by the next holid
   })
 }
 
+test "the staff's warnings go by that day too" with scenarios, test_tabs {
+  play(() => {
+    TestOffice { pat, ann, ferry, .. } = published_office()
+    set_season(pat, christmas(december(31)))
+    set_days(ann, ferry, 4)
+    expect ann.open_tab("/destinations").texts(css("td .badge")) == ["Now too late", "Now too late"]
+  })
+}
+
 // ## Corrections
 
 test "the postmaster is shown a correction, and publishing it marks the changed dates"
@@ -247,10 +266,14 @@ test "the postmaster is told of a date that has passed, and of a place that's cu
     TestOffice { pat, ann, van, ferry, .. } = published_office()
     set_days(ann, van, 300)
     set_days(ann, ferry, 100)
-    expect pat.open_tab("/publish").texts(css(".alert")) == [
+    desk = pat.open_tab("/publish")
+    expect desk.texts(css(".alert")) == [
       "The last posting date has already passed for Mainland.",
       "No day gets mail to Holm and Skerry in time.",
     ]
+    expect desk.texts(css(".correction ins")) == ["No date", "Sat, Feb 27", "No date"]
+    desk.click("Publish the poster")
+    expect public_lines() == ["Mainland 27", "Holm 0", "Skerry 0"]
   })
 }
 
