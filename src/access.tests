@@ -8,14 +8,15 @@ import ../share/schedules { Destination, Plan, Season }
 import ../share/transport { Disruption, Leg, Service }
 import ./account { joined, signed_in }
 import ./closed_days
-import ./destinations { TestOffice, add_destination, destination_of }
+import ./destinations { TestOffice, add_destination, destination_of, small_office }
 import ./disruptions
-import ./editions { published_office }
+import ./editions { proposal, published_office }
 import ./legs { add_leg, leg_of, set_days }
 import ./main { play }
 import ./office
 import ./people { invited, trainee }
 import ./history
+import ./sample
 import ./season { christmas, set_season }
 
 // This fails if a user can see or change what's another's, or use what's only for staff. It finds
@@ -38,6 +39,7 @@ test "each route keeps users apart" with scenarios {
 test "only staff can tell what a member's email address is" with scenarios {
   set_time_limit(5m)
   two_worlds.run(play, worlds => {
+    TestOffice { ferry, skerry, .. } = small_office()
     (admin, (bo, _)) = (signed_in("admin"), invited("bo"))
     _ = worlds.secretly_either(
       owner: admin,
@@ -45,6 +47,16 @@ test "only staff can tell what a member's email address is" with scenarios {
       () => admin.post_call(Server.people.invite("Ann", "ann@example.com", :trainee)),
       () => admin.post_call(Server.people.invite("Ann", "amy@example.com", :trainee)),
     )
+
+    // The test can't make up these calls by itself.
+    plan = destination_of(bo, skerry).plan
+    renaming = Edit.of(plan, Plan { ..plan, name: "ann@example.com" })
+    for outsider in [bo, anonymous()] {
+      _ = outsider.post_call(Server.destinations.update(skerry, renaming))
+      _ = outsider.post_call(Server.editions.publish(Seen.of(proposal(bo)), "ann@example.com"))
+      _ = outsider.post_call(Server.legs.remove(Seen.of(leg_of(bo, ferry))))
+      _ = outsider.post_call(Server.sample.load())
+    }
   })
 }
 

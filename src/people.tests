@@ -43,6 +43,18 @@ test "the postmaster invites a clerk, demotes them, and disables them" with scen
   })
 }
 
+test "a clerk invites a trainee, and disables them" with scenarios {
+  play(() => {
+    (ann, since) = (clerk("ann"), checkpoint())
+    ann.send(Server.people.invite("tim", "tim@example.com", :trainee))
+    anonymous().send(Server.reset.set_password(mailed_code("tim", since), "a-password"))
+    tim = signed_in("tim")
+    expect tim.send(Server.account.my_role()) == :trainee
+    ann.send(Server.people.set_disabled(id_of(ann, "tim"), true))
+    expect tim.send(Server.account.my_role()) fails e and e.kind is :signed_out
+  })
+}
+
 test "a clerk can't give a role, or change their equals or the postmaster" with scenarios {
   play(() => {
     ((ann, _), _) = (invited("ann", :clerk), invited("bo", :clerk))
