@@ -11,24 +11,45 @@ That needs Node 22.15 or later. Open http://127.0.0.1:8081, choose **Staff sign-
 NOTES.md has the rules and the open questions. Start reading the code at share/deadlines.stet and src/state.stet. share/ has the sums that both sides use, src/ is the server, and site/ is the page.
 
 ## What's proved
-`stet prove --thorough` proves these, for calls that return:
-- A deadline is an open day from which mail arrives in time, and no later day up to the due date is. Posting earlier is in time too. There's no deadline only if no day will do. All of this looks back 365 days from the due date.
-- For a published date, the function that picks its warning gives none only if the counter is open that day and the mail still arrives in time. For a destination that still exists, it says "too late" just if neither that day nor any later one will do.
-- Grouping puts each destination under its own date, and gives each date one group.
-- Comparing two posters' dates finds every one that has moved.
-- Only a postmaster publishes or sets the holiday. A new edition has the dates that the saved schedules give, and is never rewritten or removed.
-- Only a clerk or a postmaster changes the schedules. Each change adds to the history in its maker's name, and nothing there is altered.
+`stet prove --thorough` proves these.
+
+**The dates**
+- A deadline is an open day from which mail arrives in time, and no later day up to the due date is. Posting earlier is in time too. There's no deadline only if no day will do. The weekdays are the calendar's.
+- Deadlines and warnings are worked out from every saved closed day, leg, disruption and destination, and from no others.
+- An accepted change to the schedules or the holiday saves what was entered, and leaves the other rows of its kind alone. Editing a leg keeps its disruptions. That a valid change is accepted is only tested, and so is what the sample loads.
+
+**What visitors are sent**
+- They get the latest edition's heading, notice, names, dates and marks just as they were published. Each line is under its own date, and each date has one group, earliest first, with the undated last.
+- A date has no warning just if its destination still exists, the counter is open that day and the mail still arrives by the poster's due date. It's "Withdrawn" just if the destination has gone. Otherwise it's "Now too late" just if neither that day nor any later one will do. "Closed that day" is only put on a closed day, when any earlier open day will do. A line with no date has no warning.
+- The poster's reply depends on nothing but that edition and those warnings, and the query never refuses. That no other route tells visitors more is only tested.
+
+**What the postmaster is sent, and publishes**
+- The proposal has the dates that the saved schedules give. A correction lists just the dates that have moved, each once, and just the destinations that were added, removed or renamed, and says whether the heading has changed. Its count is 0 only if none of those differs. So while a holiday is set, the count is never 0 when visitors have a warning.
+- Publishing is accepted just if a postmaster sends the current proposal, which has a destination, differs from the last edition, and has a due date that hasn't passed. What they sent becomes the latest edition, and has every destination once.
+- That edition marks each date that has moved, and keeps the other dates' marks, unless the due date has moved by more than 60 days. Then it has none.
+
+**Every mutation, including any that's added later.** These are also checked as each change is saved, and nothing uses `skip_proof`.
+- Only a postmaster publishes or sets the holiday. A new edition has the next number, its publisher's id, and the dates that the schedules give as it's saved. It's never rewritten or removed.
+- Only a clerk or a postmaster changes the schedules. Each change adds to the end of the history in its maker's name, and nothing there is altered.
 - No route is saved with a missing leg, and no leg is removed while a route has it.
 
-The last three hold for every mutation, and are also checked as each change is saved.
+**Where the proofs stop.** They cover calls that return, and days up to 365 before the due date, which is as early as a deadline can be. They take Stet's store and other libraries at their word. They begin at a query's or mutation's arguments and end at its result, so sign-in, the network and the page are outside them. The rules for mutations say nothing of rows that another release saved.
+
+## What's checked as it runs
+- A trainee can't set someone else's name.
+- No two legs, and no two destinations, have the same name.
+- Dates, names, numbers of days and the length of a route are within their limits.
+- A server that starts on another release's rows first checks that their routes' legs exist.
 
 ## What's only tested
 `stet test --thorough --scripts` covers the rest, and needs Python 3 and Chromium:
-- Which weekday a date is, and fetching the right legs and destinations for the proved functions. Deadlines are also compared with two models that follow a letter forward, one of them against the built server with 250 destinations.
-- That the postmaster publishes only what they saw, and what happens in races, lost replies and crashes.
-- That warnings reach the right lines of the poster, and that visitors learn nothing else of the schedules.
-- The order of the groups, the "Changed from" marks, the rest of a correction, and what the history says.
-- Everything on the page, including the journey chart.
+- That valid changes are accepted, and the reasons for refusing others, such as a repeated disruption, a leg used twice or an edit that's out of date.
+- What the history says, a correction's causes, and finding an earlier edition.
+- What happens in races, lost replies and crashes.
+- Accounts, who may read the back office, and that visitors learn nothing from any other route.
+- Everything on the page, including the words of each warning and mark, and the journey chart.
+
+The tests also compare deadlines with two models that follow a letter forward, one of them against the built server with 250 destinations. src/routes.tests takes generated steps on the server and on a plain model of the office, and compares the poster, the proposal and the history after each.
 
 ## Parts of the page
 It uses Stet's look, data table, sortable list, combobox, dialogs, menus, toasts, tooltips and icons. It leaves out diff_view, which compares text where a correction compares dates, and MultiSelect, since a route's legs have to be put in order. The poster and the journey chart are drawings with a fixed order, so they aren't data tables.
