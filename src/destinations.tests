@@ -99,6 +99,15 @@ test "a route can't lose a leg, or be given one that's gone" with scenarios {
   })
 }
 
+test "a second space doesn't put a destination on the poster twice" with scenarios {
+  play(() => {
+    TestOffice { ann, van, ferry, .. } = small_office()
+    _ = add_destination(ann, "Great Holm", [van, ferry])
+    expect add_destination(ann, "Great  Holm", [van]) fails e
+      and e.message.contains("has that name")
+  })
+}
+
 test "an edit is held to the same rules as a new destination" with scenarios {
   play(() => {
     TestOffice { ann, van, skerry, .. } = small_office()
