@@ -3,6 +3,7 @@ import server/scenarios { TestClient }
 import ../share/calendar { december, monday_to_saturday }
 import ../share/deadlines { disrupted }
 import ../share/schedules { Route }
+import ../share/transport { Service }
 import ./closed_days
 import ./disruptions
 import ./legs { add_leg, leg_of }
@@ -105,6 +106,55 @@ test "a second space doesn't put a destination on the poster twice" with scenari
     _ = add_destination(ann, "Great Holm", [van, ferry])
     expect add_destination(ann, "Great  Holm", [van]) fails e
       and e.message.contains("has that name")
+  })
+}
+
+table Gap    | text: Str {
+  space      | " "
+  spaces     | "   "
+  tab        | "\t"
+  line_break | "\r\n"
+  no_break   | "\u{a0}"
+  narrow     | "\u{202f}"
+}
+
+table Unseen      | text: Str {
+  nothing         | ""
+  soft_hyphen     | "\u{ad}"
+  zero_width      | "\u{200b}"
+  direction_mark  | "\u{200e}"
+  byte_order_mark | "\u{feff}"
+}
+
+table Spelling    | text: Str {
+  usual           | "Île"
+  capitals        | "ÎLE"
+  separate_accent | "I\u{302}le"
+}
+
+test "nothing is given a name that reads like another's" (
+  first_word: Spelling,
+  gaps: (Gap, Gap),
+  unseen: (Unseen, Unseen),
+) with scenarios {
+  twin: Text = "{first_word.text}{gaps.0.text}Ver{unseen.0.text}te{gaps.1.text}{unseen.1.text}"
+  play(() => {
+    TestOffice { ann, van, skerry, .. } = small_office()
+    (plan, service) = (destination_of(ann, skerry).plan, leg_of(ann, van).service)
+
+    // A reader can tell these apart.
+    for name in ["Île Verte", "Ile Verte", "Île Ver te", "Île-Verte"] {
+      _ = add_destination(ann, name, [add_leg(ann, name, [:monday], 1)])
+    }
+
+    replies = [
+      ann.post_call(Server.destinations.add(Plan { ..plan, name: twin })),
+      ann.post_call(Server.destinations.update(skerry, Edit.of(plan, Plan { ..plan, name: twin }))),
+      ann.post_call(Server.legs.add(Service { ..service, name: twin })),
+      ann.post_call(Server.legs.update(van, Edit.of(service, Service { ..service, name: twin }))),
+    ]
+
+    expect replies.all(reply => reply.status() == 400 and reply.contains("already has that name"))
   })
 }
 
