@@ -37,7 +37,7 @@ NOTES.md has the rules and the open questions. Start reading the code at share/d
 
 ## What's checked as it runs
 - A trainee can't set someone else's name.
-- No two legs, and no two destinations, have the same name.
+- No leg or destination is given a name that reads like another's.
 - Dates, names, numbers of days and the length of a route are within their limits.
 - A server that starts on another release's rows first checks that their routes' legs exist.
 

@@ -1,7 +1,7 @@
 // Adding, changing and removing destinations.
 import calls { Edit, Seen }
-import unicode
 import server/backend { Tx }
+import ../share/labels
 import ../share/schedules { Destination, Plan }
 import ./access
 import ./history
@@ -58,8 +58,8 @@ export mutation remove(edit db: State, edit tx: Tx, seen: Seen<Destination>) {
 }
 
 fn check_plan(db: State, id: Str, plan: Plan) {
-  namesake = db.destinations.find(it => it.name, unicode.name_key(plan.name))
-  if namesake is some((other_id, _)) and other_id != id {
+  namesakes = db.destinations.all_with_key(it => it.name, labels.key_of(plan.name)).keys()
+  if namesakes.any(other_id => other_id != id) {
     fail calls.invalid("Another destination already has that name.")
   }
 

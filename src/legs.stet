@@ -1,7 +1,7 @@
 // Adding, changing and removing legs.
 import calls { Edit, Seen }
-import unicode
 import server/backend { Tx }
+import ../share/labels
 import ../share/transport { Leg, Service }
 import ../share/words
 import ./access
@@ -68,7 +68,8 @@ export mutation remove(edit db: State, edit tx: Tx, seen: Seen<Leg>) {
 }
 
 fn check_name_is_free(db: State, id: Str, name: Str) {
-  if db.legs.find(it => it.name, unicode.name_key(name)) is some((other_id, _)) and other_id != id {
+  namesakes = db.legs.all_with_key(it => it.name, labels.key_of(name)).keys()
+  if namesakes.any(other_id => other_id != id) {
     fail calls.invalid("Another leg already has that name.")
   }
 }

@@ -1,12 +1,12 @@
 // What the server saves, and the rules that it follows. Rows are held in memory, and each change is
 // synced to a log on disk before the reply is sent.
-import unicode
 import server/members
 import server/private_rows { Private }
 import server/saved_state
 import server/store
 import ../share/calendar { Calendar, ClosedDay, Day, Label, Weekdays, monday_to_saturday }
 import ../share/display { Entry }
+import ../share/labels
 import ../share/moves { Move }
 import ../share/poster { Notice, Poster }
 import ../share/schedules { Destination, Plan, Schedules, Season }
@@ -26,9 +26,7 @@ pub fn SavedLeg.with_id(self, id: Str) -> Leg {
 pub data LegIndexes { name: store.Index<Text> }
 
 pub LegIndexes is store.Indexes<Text, SavedLeg> {
-  fn add_keys(edit self, _id: Text, leg: SavedLeg) {
-    @name.add_unique(unicode.name_key(leg.service.name))
-  }
+  fn add_keys(edit self, _id: Text, leg: SavedLeg) { @name.add(labels.key_of(leg.service.name)) }
 }
 
 pub data SavedDestination { plan: Plan }
@@ -37,7 +35,7 @@ pub data DestinationIndexes { name: store.Index<Text> }
 
 pub DestinationIndexes is store.Indexes<Text, SavedDestination> {
   fn add_keys(edit self, _id: Text, saved: SavedDestination) {
-    @name.add_unique(unicode.name_key(saved.plan.name))
+    @name.add(labels.key_of(saved.plan.name))
   }
 }
 
@@ -148,7 +146,7 @@ fn State.destinations_by_name(self) -> List<Destination> {
   claim @has_just_destinations(result)
 
   by_id = @destinations.all().to_list().map(((id, saved)) => Destination { id, plan: saved.plan })
-  by_id.sorted_by(it => unicode.name_key(it.plan.name))
+  by_id.sorted_by(it => labels.key_of(it.plan.name))
 }
 
 // The mutations and the invariants that check them both call this and `routes_with`.
@@ -197,6 +195,22 @@ pub State is saved_state.Stored {
     tx.guard_rule(
       "a trainee can't set someone else's name",
       only_own_name or tx.role >= Role.clerk.rank(),
+    )
+
+    // Unique indexes would keep the server from starting on rows that already have such names.
+    legs_differ = legs.all_new_values(
+      before.legs,
+      leg => leg.service.name,
+      name => legs.count_by(it => it.name, labels.key_of(name)) == 1,
+    )
+    destinations_differ = destinations.all_new_values(
+      before.destinations,
+      saved => saved.plan.name,
+      name => destinations.count_by(it => it.name, labels.key_of(name)) == 1,
+    )
+    tx.guard_rule(
+      "no leg or destination is given a name that reads like another's",
+      legs_differ and destinations_differ,
     )
 
     same_schedules = open_weekdays == before.open_weekdays

@@ -85,6 +85,13 @@ test "no route has a leg that doesn't exist" {
   expect broken_rule(:clerk, db => db.legs.remove("van")).contains("isn't removed")
 }
 
+test "no leg or destination is given a name that reads like another's" {
+  expect broken_rule(:clerk, db => db.legs.put("twin", saved_leg("V\u{ad}an")))
+    .contains("reads like")
+  expect broken_rule(:clerk, db => db.destinations.put("twin", holm_by("van")))
+    .contains("reads like")
+}
+
 fn publish_as(edit db: State, number: Int, tamper: fn(edit Edition)) {
   var edition = edition_of(db, number)
   tamper(edit edition)
