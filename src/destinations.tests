@@ -21,6 +21,11 @@ pub fn destination_of(client: TestClient, id: Str) -> Destination {
     else panic("there's no such destination")
 }
 
+pub fn rename(client: TestClient, id: Str, name: Str) {
+  plan = destination_of(client, id).plan
+  _ = client.send(Server.destinations.update(id, Edit.of(plan, Plan { ..plan, name })))
+}
+
 // Pat is the postmaster and Ann is a clerk. The other fields are ids.
 pub data TestOffice { pat: TestClient, ann: TestClient, van: Text, ferry: Text, skerry: Text }
 

@@ -6,9 +6,9 @@ import ../share/calendar { december }
 import ../share/deadlines { disrupted }
 import ../share/schedules { Destination, Plan }
 import ./closed_days
-import ./destinations { TestOffice, add_destination, destination_of, small_office }
+import ./destinations { TestOffice, add_destination, destination_of, rename, small_office }
 import ./disruptions
-import ./legs { set_days }
+import ./legs { add_leg, set_days }
 import ./main { play }
 import ./office
 import ./people { postmaster }
@@ -212,6 +212,20 @@ test "adding, renaming or removing a destination doesn't rewrite the poster" wit
     expect public_lines() == ["Holm 20", "Skerry 20", "Mainland 23"]
     ann.send(Server.destinations.remove(Seen.of(Destination { id: skerry, plan: renamed })))
     expect public_lines() == ["Holm 20", "Skerry 20 withdrawn", "Mainland 23"]
+  })
+}
+
+test "a date gets a warning when its name is given to a slower route" with scenarios, test_tabs {
+  play(() => {
+    TestOffice { ann, van, skerry, .. } = published_office()
+    rename(ann, skerry, "Skerry Harbor")
+    _ = add_destination(ann, "Skerry", [van, add_leg(ann, "Rowboat", [:wednesday], 3)])
+    expect public_lines() == ["Holm 20", "Skerry 20 too_late", "Mainland 23"]
+
+    tab = ann.open_tab("/destinations")
+    expect tab.texts(css(".row-link")) == ["Skerry", "Holm", "Skerry Harbor", "Mainland"]
+    expect tab.texts(css("td .date-change"))
+      == ["Mon, Dec 20Now too late", "Mon, Dec 20", "No date published", "Thu, Dec 23"]
   })
 }
 
