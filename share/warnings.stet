@@ -1,6 +1,7 @@
 // Whether a published date can still be trusted.
 import ./calendar { Day }
 import ./deadlines { arrives_in_time }
+import ./labels
 import ./schedules { Line, Schedules }
 
 // The words are fixed, so nothing that a clerk types reaches the poster unpublished.
@@ -18,6 +19,17 @@ pub spec fn is_good_day(schedules: Schedules, destination_id: Str, day: Int, due
     and arrives_in_time(route, day, due)
 }
 
+// A visitor goes by the name on the poster, and knows nothing of ids. This is whether the schedules
+// have a place of that name, and someone who posts to it on this day is let down.
+pub spec fn is_bad_day_for(schedules: Schedules, name: Str, day: Int, due: Int) -> Bool {
+  is_known = any it in schedules.destinations { labels.are_alike(it.plan.name, name) }
+  is_known and every it in schedules.destinations {
+    if labels.are_alike(it.plan.name, name) and schedules.legs_of(it.plan.route) is some(route) {
+      not (schedules.calendar.is_open(day) and arrives_in_time(route, day, due))
+    }
+  }
+}
+
 // `arrive_by` is the day that the poster promised, whatever the holiday has been set to since.
 pub fn for_line(schedules: Schedules, line: Line, arrive_by: Day) -> Warning? {
   spec due = arrive_by.day_number()
@@ -25,6 +37,10 @@ pub fn for_line(schedules: Schedules, line: Line, arrive_by: Day) -> Warning? {
   // Nobody who trusts a date that has no warning is let down, and nobody is warned off a good one.
   claim if line.date is some(date) and date.day_number() >= due - 365 {
     (result is none) == is_good_day(schedules, line.id, date.day_number(), due)
+  }
+
+  claim if result is none and line.date is some(date) and date.day_number() >= due - 365 {
+    not is_bad_day_for(schedules, line.name, date.day_number(), due)
   }
 
   // A date is called too late just if neither it nor any later day will do.
