@@ -8,3 +8,11 @@ pub fn key_of(name: Str) -> Text {
 }
 
 pub fn are_alike(one: Str, other: Str) -> Bool { one == other or key_of(one) == key_of(other) }
+
+// Picks what a poster's line has become, or what it was. A visitor only sees names, so whatever has
+// the name comes first, and the id only follows a renaming. It also tells namesakes apart.
+pub fn counterpart<T: Copy>(items: [T], has_name: fn(T) -> Bool, has_id: fn(T) -> Bool) -> T? {
+  items.first_where(it => has_id(it) and has_name(it))
+    else items.first_where(has_name)
+    else items.first_where(has_id)
+}

@@ -1,11 +1,17 @@
 // Which dates a change to the schedules moves.
 import time { Date }
+import ./labels
 import ./schedules { Line, Schedules }
 
 pub data Move { key id: Text, name: Text, from: Date?, to: Date? }
 
 pub fn between(before: Schedules, after: Schedules) -> List<Move> {
   between_lines(current_lines(before), current_lines(after))
+}
+
+// The line that a visitor would take for this destination's, on an earlier poster.
+pub fn earlier_line(old_lines: [Line], id: Str, name: Str) -> Line? {
+  labels.counterpart(old_lines, it => labels.are_alike(it.name, name), it => it.id == id)
 }
 
 pub fn between_lines(old_lines: [Line], new_lines: [Line]) -> List<Move> {

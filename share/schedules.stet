@@ -3,6 +3,7 @@ import json { Json }
 import time { Date }
 import ./calendar { Calendar, Day, Label }
 import ./deadlines
+import ./labels
 import ./transport { Leg }
 
 pub data Season { office: Label, holiday: Label, arrive_by: Day }
@@ -75,6 +76,26 @@ pub fn Schedules.deadline(self, route: [Text], arrive_by: Day) -> Date? {
 
 // A destination with its deadline. It has none if no day would get mail there in time.
 pub data Line { key id: Text, name: Text, date: Date? }
+
+// The destination that a published line stands for now.
+pub fn Schedules.destination_for(self, line: Line) -> Destination? {
+  spec is_named = @destinations.any(it => labels.are_alike(it.plan.name, line.name))
+  claim if is_named {
+    result is some(found)
+      and @destinations.has(found)
+      and labels.are_alike(found.plan.name, line.name)
+  } else {
+    result == @destination(line.id)
+  }
+
+  claim if @destination(line.id)?.plan.name == line.name { result == @destination(line.id) }
+
+  labels.counterpart(
+    @destinations,
+    it => labels.are_alike(it.plan.name, line.name),
+    it => it.id == line.id,
+  )
+}
 
 pub fn Schedules.lines(self, arrive_by: Day) -> List<Line> {
   @destinations.map(it => Line {

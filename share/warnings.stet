@@ -12,8 +12,8 @@ pub table Warning | title: Str        | advice: Str {
 }
 
 // Whether someone can post on this day, and have their mail arrive in time.
-pub spec fn is_good_day(schedules: Schedules, destination_id: Str, day: Int, due: Int) -> Bool {
-  schedules.destination(destination_id) is some(destination)
+pub spec fn is_good_day(schedules: Schedules, line: Line, day: Int, due: Int) -> Bool {
+  schedules.destination_for(line) is some(destination)
     and schedules.legs_of(destination.plan.route) is some(route)
     and schedules.calendar.is_open(day)
     and arrives_in_time(route, day, due)
@@ -36,7 +36,7 @@ pub fn for_line(schedules: Schedules, line: Line, arrive_by: Day) -> Warning? {
 
   // Nobody who trusts a date that has no warning is let down, and nobody is warned off a good one.
   claim if line.date is some(date) and date.day_number() >= due - 365 {
-    (result is none) == is_good_day(schedules, line.id, date.day_number(), due)
+    (result is none) == is_good_day(schedules, line, date.day_number(), due)
   }
 
   claim if result is none and line.date is some(date) and date.day_number() >= due - 365 {
@@ -46,22 +46,23 @@ pub fn for_line(schedules: Schedules, line: Line, arrive_by: Day) -> Warning? {
   // A date is called too late just if neither it nor any later day will do.
   claim if result != :withdrawn and line.date is some(date) and date.day_number() >= due - 365 {
     (result == :too_late)
-      == every day in date.day_number()..=due { not is_good_day(schedules, line.id, day, due) }
+      == every day in date.day_number()..=due { not is_good_day(schedules, line, day, due) }
   }
 
   // "Closed that day" is true, and so is its advice: any earlier day that's open will do.
   claim if result == :closed and line.date is some(date) {
     not schedules.calendar.is_open(date.day_number())
       and every day in due - 365..date.day_number() {
-        if schedules.calendar.is_open(day) { is_good_day(schedules, line.id, day, due) }
+        if schedules.calendar.is_open(day) { is_good_day(schedules, line, day, due) }
       }
   }
 
-  claim (result == :withdrawn) == (line.date is not none and schedules.destination(line.id) is none)
+  claim (result == :withdrawn)
+    == (line.date is not none and schedules.destination_for(line) is none)
   claim if line.date is none { result is none }
 
   published = try line.date
-  destination = schedules.destination(line.id) else return :withdrawn
+  destination = schedules.destination_for(line) else return :withdrawn
   deadline = schedules.deadline(destination.plan.route, arrive_by) else return :too_late
   if deadline.day_number() < published.day_number() { return :too_late }
   if schedules.calendar.is_open(published.day_number()) { none } else { :closed }

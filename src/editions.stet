@@ -64,7 +64,7 @@ spec fn lets_nobody_down(shown: Display, schedules: Schedules) -> Bool {
   every group in shown.groups {
     every entry in group.entries {
       if entry.warning is none and group.date is some(date) and date.day_number() >= due - 365 {
-        warnings.is_good_day(schedules, entry.line.id, date.day_number(), due)
+        warnings.is_good_day(schedules, entry.line, date.day_number(), due)
           and not warnings.is_bad_day_for(schedules, entry.line.name, date.day_number(), due)
       }
     }

@@ -225,7 +225,7 @@ test "a date gets a warning when its name is given to a slower route" with scena
     tab = ann.open_tab("/destinations")
     expect tab.texts(css(".row-link")) == ["Skerry", "Holm", "Skerry Harbor", "Mainland"]
     expect tab.texts(css("td .date-change"))
-      == ["Mon, Dec 20Now too late", "Mon, Dec 20", "No date published", "Thu, Dec 23"]
+      == ["Mon, Dec 20 Now too late", "Mon, Dec 20", "No date published", "Thu, Dec 23"]
   })
 }
 

@@ -58,5 +58,12 @@ export query unpublished_count(user: User, db: State) -> Int {
 
   latest = access.public_edition(db) else return 0
   draft = poster.draft(access.schedules(db, user)) else return 0
-  corrections.between(latest.poster, draft).count()
+  count = corrections.between(latest.poster, draft).count()
+  prove every id: Text {
+    if count == 0 and latest.poster.line(id) is some(line) {
+      db.schedules().destination(id)?.plan.name == line.name
+    }
+  }
+
+  count
 }

@@ -60,7 +60,7 @@ fn Model.draft(self) -> List<Printed> {
 }
 
 fn Model.warning(self, line: Printed) -> Text {
-  place = @places.first_where(it => it.id == line.id) else return " withdrawn"
+  place = @places.first_where(it => it.name == line.name) else return " withdrawn"
   if @last_good_day(place, @printed_due) < line.date { return " too_late" }
   if @is_open(line.date) { "" } else { " closed" }
 }

@@ -5,7 +5,8 @@ import icons { Icon }
 import time { Date }
 import extra/data_table
 import widgets/dialog
-import ../../share/schedules { Destination, Plan, Schedules }
+import ../../share/moves
+import ../../share/schedules { Destination, Line, Plan, Schedules }
 import ../../share/warnings { Warning }
 import ../../share/words
 import ../../src/destinations
@@ -25,10 +26,17 @@ data DestinationRow {
 
 DestinationRow is fields.Fields
 
+// Gives none if the destination's old name, and so its line, now belongs to another.
+fn published_line(destination: Destination, overview: Overview) -> Line? {
+  latest = try overview.published
+  line = try moves.earlier_line(latest.poster.lines, destination.id, destination.plan.name)
+  if overview.schedules.destination_for(line) == destination { line } else { none }
+}
+
 fn row_for(destination: Destination, overview: Overview) -> DestinationRow {
   schedules = overview.schedules
   Plan { name, route } = destination.plan
-  line = overview.published?.poster.line(destination.id)
+  line = published_line(destination, overview)
   DestinationRow {
     id: destination.id,
     name,
