@@ -367,3 +367,18 @@ test "a place that was cut off gets a new date, whose mark gives way to a warnin
     expect lobby.count(css(".changed")) == 0
   })
 }
+
+test "a destination that's entered again with another date is marked as changed"
+    with scenarios, test_tabs {
+  play(() => {
+    TestOffice { pat, ann, van, skerry, .. } = published_office()
+    ann.send(Server.destinations.remove(Seen.of(destination_of(ann, skerry))))
+    _ = add_destination(ann, "Skerry", [van, add_leg(ann, "Rowboat", [:wednesday], 3)])
+    desk = pat.open_tab("/publish")
+    shown = desk.texts(css(".correction .badge"))
+    desk.click("Publish the poster")
+    expect public_lines() == ["Skerry 14", "Holm 20", "Mainland 23"]
+    expect visitor_tab().texts(css(".changed")) == ["Changed from Mon, Dec 20"]
+    expect shown == ["6 days earlier", "Added", "Removed"]
+  })
+}
