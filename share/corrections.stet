@@ -82,6 +82,13 @@ pub fn marks(published: Poster, old_marks: [Move], draft: Poster) -> List<Move> 
     }
   }
 
+  // A visitor who finds a name under another date than before finds a mark beside it.
+  claim if is_same_holiday {
+    every line in draft.lines {
+      if moves.reads_as_moved(published.lines, line) { result.any(mark => mark.id == line.id) }
+    }
+  }
+
   // However many editions a mark lasts, it never says that a date changed from itself.
   claim if marks_fit(old_marks, published) and draft.lists_each_once() { marks_fit(result, draft) }
 

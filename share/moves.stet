@@ -14,6 +14,14 @@ pub fn earlier_line(old_lines: [Line], id: Str, name: Str) -> Line? {
   labels.counterpart(old_lines, it => labels.are_alike(it.name, name), it => it.id == id)
 }
 
+// Whether the old lines have this line's name, and not beside its date.
+pub spec fn reads_as_moved(old_lines: [Line], line: Line) -> Bool {
+  is_known = any was in old_lines { labels.are_alike(was.name, line.name) }
+  is_known and every was in old_lines {
+    if labels.are_alike(was.name, line.name) { was.date != line.date }
+  }
+}
+
 pub fn between_lines(old_lines: [Line], new_lines: [Line]) -> List<Move> {
   // No date that has moved is left out.
   claim every line in new_lines {
@@ -22,6 +30,11 @@ pub fn between_lines(old_lines: [Line], new_lines: [Line]) -> List<Move> {
         move.id == line.id and move.from == was.date and move.to == line.date
       }
     }
+  }
+
+  // Nor is one that has moved for a reader, who goes by the name.
+  claim every line in new_lines {
+    if reads_as_moved(old_lines, line) { result.any(move => move.id == line.id) }
   }
 
   // None is listed that hasn't moved, and no line is listed twice.
