@@ -38,7 +38,7 @@ The poster:
 - A leg's days are calendar days. Mail that arrives on the due date is in time.
 - A disruption cancels or delays the departures from its first day through its last. Delays that overlap add up. The same effect on the same dates can't be recorded twice.
 - A deadline is at most 365 days before the due date. A destination that has none goes last on the poster, under "Ask at the counter".
-- A published line stands for the destination that has its name now. If none has, it follows its own destination through a renaming.
+- A published line stands for the destination that has its name now. If none has, it follows its own destination through a renaming. Warnings, moved dates and marks all go by that.
 - A published date also gets a warning if its destination has been removed, or if it's still in time but the counter is now closed that day. That one says "Closed that day" if a later day would do, and otherwise "Now too late". A line with no date never gets a warning.
 - Warnings go by the due date on the published poster, even if the holiday has since been changed.
 - A "Changed from" mark lasts through later editions, until that date moves again. Marks start afresh when the due date moves by more than 60 days.

@@ -60,6 +60,16 @@ pub proof fn count_is_zero_just_if_nothing_differs(published: Poster, draft: Pos
 
   claim if is_zero { is_the_same }
   claim if is_the_same and published.lists_each_once() { is_zero }
+
+  if is_the_same and published.lists_each_once() {
+    prove every line in draft.lines { published.line(line.id) == line }
+    prove every line in draft.lines {
+      moves.earlier_line(published.lines, line.id, line.name) == line
+    }
+
+    prove between(published, draft).moved.first() is none
+    prove between(published, draft).renamed.first() is none
+  }
 }
 
 // Posters whose due dates are further apart than this are for different holidays.
@@ -74,10 +84,13 @@ pub fn marks(published: Poster, old_marks: [Move], draft: Poster) -> List<Move> 
   claim if is_same_holiday and draft.lists_each_once() {
     every line in draft.lines {
       result.first_where(mark => mark.id == line.id)
-        == if published.line(line.id) is some(was) and was.date != line.date {
-          some(Move { id: line.id, name: line.name, from: was.date, to: line.date })
-        } else {
-          old_marks.first_where(mark => mark.id == line.id)
+        == match moves.earlier_line(published.lines, line.id, line.name) {
+          none => none
+          some(was) if was.date != line.date =>
+            some(Move { id: line.id, name: line.name, from: was.date, to: line.date })
+          some(was) => old_marks
+            .first_where(mark => mark.id == was.id)
+            .map(mark => Move { ..mark, id: line.id })
         }
     }
   }
@@ -90,12 +103,23 @@ pub fn marks(published: Poster, old_marks: [Move], draft: Poster) -> List<Move> 
   }
 
   // However many editions a mark lasts, it never says that a date changed from itself.
-  claim if marks_fit(old_marks, published) and draft.lists_each_once() { marks_fit(result, draft) }
+  claim if marks_fit(old_marks, published)
+      and published.lists_each_once()
+      and draft.lists_each_once() {
+    marks_fit(result, draft)
+  }
 
   gap = time.days_between(published.season.arrive_by, draft.season.arrive_by)
   if gap.abs() > days_in_a_season { return [] }
-  known = moves.between_lines(published.lines, draft.lines) + old_marks
-  draft.lines.filter_map(line => known.first_where(move => move.id == line.id))
+  draft.lines.filter_map(line => {
+    was = try moves.earlier_line(published.lines, line.id, line.name)
+    if was.date != line.date {
+      return Move { id: line.id, name: line.name, from: was.date, to: line.date }
+    }
+
+    old_mark = try old_marks.first_where(mark => mark.id == was.id)
+    Move { ..old_mark, id: line.id }
+  })
 }
 
 pub spec fn marks_fit(marked: [Move], poster: Poster) -> Bool {

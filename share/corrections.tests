@@ -2,8 +2,8 @@ import time { Date }
 import ./calendar { Day, december }
 import ./schedules { Season }
 
-fn line(id: Str, day: Int, name: Str = "Somewhere") -> Line {
-  Line { id, name, date: december(day) }
+fn line(id: Str, day: Int, name: Str? = none) -> Line {
+  Line { id, name: name else id, date: december(day) }
 }
 
 fn poster_of(lines: List<Line>, arrive_by: Day = december(24)) -> Poster {
@@ -18,9 +18,9 @@ test "a correction has each kind of difference, and nothing that's the same" {
   )
   correction = between(published, draft)
   expect correction.moved
-    == [Move { id: "moved", name: "Somewhere", from: december(2), to: december(6) }]
+    == [Move { id: "moved", name: "moved", from: december(2), to: december(6) }]
   expect correction.added == [line("added", 5)] and correction.removed == [line("removed", 3)]
-  expect correction.renamed == [Rename { id: "renamed", from: "Somewhere", to: "New" }]
+  expect correction.renamed == [Rename { id: "renamed", from: "renamed", to: "New" }]
   expect correction.count() == 5 and between(draft, draft).count() == 0
 }
 
@@ -47,5 +47,16 @@ test "marks last if the due date moves by 60 days, either way, and not if it mov
 test "a date that moves back is marked as changed from the date in between" {
   (first, second) = (poster_of([line("a", 20)]), poster_of([line("a", 16)]))
   expect marks(second, marks(first, [], second), first)
-    == [Move { id: "a", name: "Somewhere", from: december(16), to: december(20) }]
+    == [Move { id: "a", name: "a", from: december(16), to: december(20) }]
+}
+
+test "a mark stays with its name, or else follows a renaming" {
+  first = poster_of([line("a", 20, "Holm"), line("b", 23, "Mainland")])
+  second = poster_of([line("a", 16, "Holm"), line("b", 23, "Mainland")])
+  old_marks = marks(first, [], second)
+  swapped = poster_of([line("b", 16, "Holm"), line("a", 23, "Mainland")])
+  expect marks(second, old_marks, swapped).map(mark => (mark.id, mark.from?.day else 0))
+    == [("b", 20)]
+  renamed = poster_of([line("a", 16, "Great Holm"), line("b", 23, "Mainland")])
+  expect marks(second, old_marks, renamed) == old_marks
 }

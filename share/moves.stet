@@ -11,6 +11,15 @@ pub fn between(before: Schedules, after: Schedules) -> List<Move> {
 
 // The line that a visitor would take for this destination's, on an earlier poster.
 pub fn earlier_line(old_lines: [Line], id: Str, name: Str) -> Line? {
+  spec own = old_lines.first_where(it => it.id == id)
+  claim if old_lines.any(it => labels.are_alike(it.name, name)) {
+    result is some(found) and old_lines.has(found) and labels.are_alike(found.name, name)
+  } else {
+    result == own
+  }
+
+  claim if own?.name == name { result == own }
+
   labels.counterpart(old_lines, it => labels.are_alike(it.name, name), it => it.id == id)
 }
 
@@ -25,7 +34,7 @@ pub spec fn reads_as_moved(old_lines: [Line], line: Line) -> Bool {
 pub fn between_lines(old_lines: [Line], new_lines: [Line]) -> List<Move> {
   // No date that has moved is left out.
   claim every line in new_lines {
-    if old_lines.first_where(other => other.id == line.id) is some(was) and was.date != line.date {
+    if earlier_line(old_lines, line.id, line.name) is some(was) and was.date != line.date {
       any move in result {
         move.id == line.id and move.from == was.date and move.to == line.date
       }
@@ -41,7 +50,7 @@ pub fn between_lines(old_lines: [Line], new_lines: [Line]) -> List<Move> {
   claim every move in result {
     move.from != move.to
       and new_lines.has(Line { id: move.id, name: move.name, date: move.to })
-      and old_lines.first_where(other => other.id == move.id) is some(was)
+      and earlier_line(old_lines, move.id, move.name) is some(was)
       and was.date == move.from
   }
 
@@ -50,7 +59,7 @@ pub fn between_lines(old_lines: [Line], new_lines: [Line]) -> List<Move> {
   }
 
   new_lines.filter_map(line => {
-    old_line = try old_lines.first_where(other => other.id == line.id)
+    old_line = try earlier_line(old_lines, line.id, line.name)
     if old_line.date == line.date { return none }
     Move { id: line.id, name: line.name, from: old_line.date, to: line.date }
   })

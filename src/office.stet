@@ -59,10 +59,14 @@ export query unpublished_count(user: User, db: State) -> Int {
   latest = access.public_edition(db) else return 0
   draft = poster.draft(access.schedules(db, user)) else return 0
   count = corrections.between(latest.poster, draft).count()
+  proof corrections.count_is_zero_just_if_nothing_differs(latest.poster, draft)
   prove every id: Text {
-    if count == 0 and latest.poster.line(id) is some(line) {
-      db.schedules().destination(id)?.plan.name == line.name
-    }
+    if count == 0 and latest.poster.line(id) is some(line) { draft.lines.has(line) }
+  }
+
+  prove every line in draft.lines {
+    db.schedules().destination_for(line) is some(found)
+      and line.date == db.schedules().deadline(found.plan.route, draft.season.arrive_by)
   }
 
   count

@@ -66,9 +66,11 @@ fn Model.warning(self, line: Printed) -> Text {
 }
 
 fn Model.differences(self) -> Int {
-  new_or_moved = @draft().count(line => not @printed.has(line))
+  moved =
+    @draft().count(line => @printed.any(was => was.name == line.name and was.date != line.date))
+  added = @places.count(it => not @printed.any(line => line.id == it.id))
   removed = @printed.count(line => not @places.any(it => it.id == line.id))
-  new_or_moved + removed + Int(@due != @printed_due)
+  moved + added + removed + Int(@due != @printed_due)
 }
 
 fn take_step(staff: TestOffice, edit model: Model, step: Step) {
