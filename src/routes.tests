@@ -2,12 +2,12 @@
 // visitors and staff are sent after each one.
 import calls { Edit, Seen }
 import time { Date }
-import server/scenarios { kill, start }
+import server/scenarios { anonymous, kill, start }
 import ../share/calendar { ClosedDay, Weekday, Weekdays, december, monday_to_saturday }
 import ../share/deadlines { Small, disrupted, leg, model_arrives }
 import ../share/schedules { Plan }
 import ../share/transport { Effect, Leg }
-import ./destinations { TestOffice, add_destination, destination_of }
+import ./destinations { TestOffice, add_destination, destination_of, rename }
 import ./editions { proposal, public_lines, publish_draft, published_office }
 import ./legs { set_days }
 import ./main { play }
@@ -16,6 +16,7 @@ import ./season { christmas, set_season }
 // These days are near enough to the due date for a change on one of them to matter.
 type BusyDay = Int where 16 <= it <= 24
 type WhichLeg = van | ferry
+type WhichPlace = Int where 0 <= it <= 2
 
 type Step =
   | close_or_reopen(BusyDay)
@@ -24,6 +25,7 @@ type Step =
   | disrupt_or_lift(WhichLeg, BusyDay, is_delay: Bool)
   | reverse_skerrys_route
   | remove_or_add_skerry
+  | give_spare_name(WhichPlace)
   | set_due(BusyDay)
   | publish
   | crash
@@ -38,9 +40,11 @@ data Model {
   week: Weekdays = monday_to_saturday,
   closed: List<Int> = [],
   legs: List<Leg>,
-  places: List<Place>,  // by name, so Skerry is last
+  places: List<Place>,  // The one that began as Skerry is last.
+  spare_names: List<Text> = ["Reef"],
   printed: List<Printed> = [],
   printed_due: Int = 24,
+  changed_from: Map<Text, Date> = Map(),  // by printed name
 }
 
 fn Model.is_open(self, date: Date) -> Bool {
@@ -56,21 +60,45 @@ fn Model.last_good_day(self, place: Place, due: Int) -> Date {
 }
 
 fn Model.draft(self) -> List<Printed> {
-  @places.map(it => Printed { id: it.id, name: it.name, date: @last_good_day(it, @due) })
+  @places
+    .sorted_by(it => it.name)
+    .map(it => Printed { id: it.id, name: it.name, date: @last_good_day(it, @due) })
 }
 
 fn Model.warning(self, line: Printed) -> Text {
-  place = @places.first_where(it => it.name == line.name) else return " withdrawn"
+  place = @places.first_where(it => it.name == line.name)
+    else @places.first_where(it => it.id == line.id)
+    else return " withdrawn"
   if @last_good_day(place, @printed_due) < line.date { return " too_late" }
   if @is_open(line.date) { "" } else { " closed" }
 }
 
+fn Model.as_printed(self, line: Printed) -> Printed? {
+  @printed.first_where(it => it.name == line.name) else @printed.first_where(it => it.id == line.id)
+}
+
+fn Model.publish(edit self) {
+  var marks = Map<Text, Date>()
+  for line in @draft() {
+    was = @as_printed(line) else continue
+    if was.date != line.date {
+      marks[line.name] = was.date
+    } else if @changed_from.get(was.name) is some(date) {
+      marks[line.name] = date
+    }
+  }
+
+  @changed_from = marks
+  @printed = @draft()
+  @printed_due = @due
+}
+
 fn Model.differences(self) -> Int {
-  moved =
-    @draft().count(line => @printed.any(was => was.name == line.name and was.date != line.date))
-  added = @places.count(it => not @printed.any(line => line.id == it.id))
+  moved = @draft().count(line => @as_printed(line) is some(was) and was.date != line.date)
+  new_or_renamed =
+    @places.count(it => not @printed.any(line => (line.id, line.name) == (it.id, it.name)))
   removed = @printed.count(line => not @places.any(it => it.id == line.id))
-  moved + added + removed + Int(@due != @printed_due)
+  moved + new_or_renamed + removed + Int(@due != @printed_due)
 }
 
 fn take_step(staff: TestOffice, edit model: Model, step: Step) {
@@ -116,10 +144,17 @@ fn take_step(staff: TestOffice, edit model: Model, step: Step) {
     }
     :remove_or_add_skerry => if model.places.size == 3 {
       ann.send(Server.destinations.remove(Seen.of(destination_of(ann, model.places[2].id))))
-      model.places.truncate(2)
+      model.spare_names.push(model.places.remove(2).name)
     } else {
-      id = add_destination(ann, "Skerry", [staff.van, staff.ferry])
-      model.places.push(Place { id, name: "Skerry", route: [:van, :ferry] })
+      name = model.spare_names.pop() else never
+      id = add_destination(ann, name, [staff.van, staff.ferry])
+      model.places.push(Place { id, name, route: [:van, :ferry] })
+    }
+    :give_spare_name(which) => if which < model.places.size {
+      edit place = model.places[which]
+      name = model.spare_names.pop() else never
+      rename(ann, place.id, name)
+      model.spare_names.push(replace(edit place.name, name))
     }
     :set_due(day) => {
       set_season(pat, christmas(december(day)))
@@ -129,8 +164,7 @@ fn take_step(staff: TestOffice, edit model: Model, step: Step) {
       expect publish_draft(pat) fails e and e.message.contains("already says")
     } else {
       publish_draft(pat)
-      model.printed = model.draft()
-      model.printed_due = model.due
+      model.publish()
     }
     :crash => {
       kill()
@@ -178,6 +212,16 @@ test "they also agree when each kind of change is made, and then undone" with sc
   ])
 }
 
+test "they also agree when two places swap names, and swap back" with scenarios {
+  swap: List<Step> = [:give_spare_name(0), :give_spare_name(1), :give_spare_name(0), :publish]
+  compare_with_model(swap + [:give_spare_name(1), :publish] + swap)
+}
+
+fn public_marks() -> List<Date?> {
+  shown = anonymous().send(Server.editions.current()) else panic("nothing is published")
+  shown.groups.flat_map(group => group.entries).map(entry => entry.change?.from)
+}
+
 fn compare_with_model(steps: [Step]) {
   play(() => {
     staff = published_office()
@@ -187,6 +231,7 @@ fn compare_with_model(steps: [Step]) {
       take_step(staff, edit model, step)
       lines = model.printed.sorted_by(line => line.date)
       expect public_lines() == lines.map(it => "{it.name} {it.date.day}{model.warning(it)}")
+      expect public_marks() == lines.map(it => model.changed_from.get(it.name))
       expect proposal(staff.pat).poster.lines.map(it => it.date)
         == model.draft().map(it => some(it.date))
       expect staff.pat.send(Server.office.unpublished_count()) == model.differences()
