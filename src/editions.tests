@@ -2,9 +2,10 @@ import calls { Edit }
 import test_tabs { BrowserTab, css }
 import time { Date }
 import server/scenarios { TestClient, anonymous, wait }
-import ../share/calendar { december }
+import ../share/calendar { Day, december }
 import ../share/deadlines { disrupted }
 import ../share/schedules { Destination, Plan }
+import ../share/transport { Disruption }
 import ./closed_days
 import ./destinations { TestOffice, add_destination, destination_of, rename, small_office }
 import ./disruptions
@@ -380,5 +381,24 @@ test "a destination that's entered again with another date is marked as changed"
     expect public_lines() == ["Skerry 14", "Holm 20", "Mainland 23"]
     expect visitor_tab().texts(css(".changed")) == ["Changed from Mon, Dec 20"]
     expect shown == ["6 days earlier", "Added", "Removed"]
+  })
+}
+
+// ## Dates in another year
+
+fn suspend_from(client: TestClient, leg_id: Str, first_day: Day) {
+  client.send(Server.disruptions.add(leg_id, Disruption {
+    ..disrupted(31, 31, :canceled),
+    first_day,
+  }))
+}
+
+test "a deadline that has moved into last year doesn't look like this year's"
+    with scenarios, test_tabs {
+  play(() => {
+    TestOffice { ann, ferry, .. } = published_office()
+    suspend_from(ann, ferry, Date { year: 2027, month: 1, day: 1 })
+    expect ann.open_tab("/destinations").texts(css("td strong"))
+      == ["Mon, Dec 28, 2026", "Mon, Dec 28, 2026", "Thu, Dec 23"]
   })
 }
