@@ -44,6 +44,7 @@ The poster:
 - A "Changed from" mark lasts through later editions, until that date moves again. Marks start afresh when the due date moves by more than 60 days.
 - Marks compare editions, so a date that moves and moves back between two of them gets no new mark. A destination that had no date is marked "New date". A warning is shown in place of a mark.
 - A holiday can't be set or published once its due date has passed in every time zone. A deadline that has passed can be published, and the postmaster is told of it. Countdowns go by the date on the reader's device.
+- A date is shown with no year only if it's in the due date's year. The history always gives the year.
 - An edition needs a destination, and has to differ from the last, if only in its notice.
 - No leg or destination is given a name that reads like another's. Case, invisible characters and the kind or number of spaces don't count. If saved rows already have such names, editing either means renaming it.
 - A route has 1 to 20 legs, each used once.

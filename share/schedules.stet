@@ -25,6 +25,8 @@ pub data Schedules {
   destinations: List<Destination>,
 }
 
+pub fn Schedules.due_year(self) -> Int? { @season?.arrive_by.year }
+
 pub fn Schedules.leg(self, id: Str) -> Leg? {
   claim (result is none) == @legs.all(leg => leg.id != id)
   claim if result is some(leg) { leg.id == id and @legs.has(leg) }

@@ -9,11 +9,16 @@ pub fn weekday(date: Date) -> Weekday { weekday_of(date.day_number()) }
 
 pub fn month(date: Date) -> Text { time.month_names[date.month - 1] }
 
-pub fn short_date(date: Date) -> Text {
+fn short_date(date: Date) -> Text {
   "{weekday(date).short}, {month(date).first_bytes(3)} {date.day}"
 }
 
 pub fn date_with_year(date: Date) -> Text { "{short_date(date)}, {date.year}" }
+
+// Leaves out the year only if it's the one that a reader would assume, which is the due date's.
+pub fn date_in(date: Date, year: Int?) -> Text {
+  if year == Int(date.year) { short_date(date) } else { date_with_year(date) }
+}
 
 pub fn long_date(date: Date) -> Text {
   "{weekday(date).title}, {month(date)} {date.day}, {date.year}"
@@ -28,8 +33,8 @@ pub fn countdown(today: Date, date: Date) -> Text {
   }
 }
 
-pub fn deadline(date: Date?) -> Text {
-  if date is some(day) { short_date(day) } else { "No date" }
+pub fn deadline(date: Date?, year: Int?) -> Text {
+  if date is some(day) { date_in(day, year) } else { "No date" }
 }
 
 pub fn transit(days: Int) -> Text {
@@ -63,8 +68,7 @@ pub fn disruption(recorded: Disruption) -> Text {
 
 fn period(first: Date, last: Date) -> Text {
   if first == last { return "on {date_with_year(last)}" }
-  start = if first.year == last.year { short_date(first) } else { date_with_year(first) }
-  "from {start} through {date_with_year(last)}"
+  "from {date_in(first, last.year)} through {date_with_year(last)}"
 }
 
 expect date_with_year(Date { year: 2027, month: 12, day: 24 }) == "Fri, Dec 24, 2027"

@@ -13,7 +13,7 @@ export mutation add(edit db: State, edit tx: Tx, date: Day, reason: Label) {
 
   access.check_clerk(tx)
   if db.closed_days.has(date) {
-    fail calls.invalid("{words.short_date(date)} is already a closed day.", field: "date")
+    fail calls.invalid("{words.date_with_year(date)} is already a closed day.", field: "date")
   }
 
   before = db.schedules()

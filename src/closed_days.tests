@@ -14,7 +14,7 @@ test "a clerk closes days, which are listed in order, and reopens one" with scen
       tab.click("Close this day")
     }
 
-    expect tab.is_visible("Fri, Dec 24 is already a closed day.")
+    expect tab.is_visible("Fri, Dec 24, 2027 is already a closed day.")
     expect tab.texts(css(".list strong")) == ["Thu, Nov 25, 2027", "Fri, Dec 24, 2027"]
     tab.click("Reopen Thu, Nov 25, 2027")
     expect tab.texts(css(".list strong")) == ["Fri, Dec 24, 2027"]

@@ -208,7 +208,7 @@ test "the journey is drawn for the deadline, or for any other day" with scenario
     ann.send(Server.disruptions.add(ferry, disrupted(17, 17, :delayed(1))))
     ann.send(Server.closed_days.add(december(16), "Training"))
     tab = ann.open_tab("/destinations/{skerry}")
-    expect tab.texts(css(".stats dd")) == ["Wed, Dec 15", "Fri, Dec 24"]
+    expect tab.texts(css(".stats dd")) == ["Wed, Dec 15", "Fri, Dec 24, 2027"]
     expect tab.texts(css(".verdict")) == ["It arrives on Sun, Dec 19, in time."]
     expect tab.texts(css(".label small"))
       == ["Wed, Dec 15", "Wed, Dec 15 → Thu, Dec 16", "Fri, Dec 17 → Sun, Dec 19"]

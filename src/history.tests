@@ -22,7 +22,7 @@ test "the history says who changed what, and which dates it moved" with scenario
     ]
     expect tab.texts(css(".changes .author"))[0] == "ann"
     expect tab.texts(css(".moves .name")) == ["Holm", "Skerry"]
-    expect tab.texts(css(".moves ins")) == ["Thu, Dec 16", "Thu, Dec 16"]
+    expect tab.texts(css(".moves ins")) == ["Thu, Dec 16, 2027", "Thu, Dec 16, 2027"]
   })
 }
 

@@ -8,6 +8,7 @@ import ./move_list { DateChange }
 
 pub view CorrectionList(published: Poster, draft: Poster, causes: List<ShownChange>) {
   live correction = corrections.between(published, draft)
+  live year = draft.season.arrive_by.year
 
   if @correction.count() == 0 {
     <p class="alert success">"The poster matches the schedules."</p>
@@ -24,11 +25,11 @@ pub view CorrectionList(published: Poster, draft: Poster, causes: List<ShownChan
             <span class="badge">"New heading"</span>
           </li>
         }
-        for move in @correction.moved { <MovedRow move={move} causes={causes}/> }
+        for move in @correction.moved { <MovedRow move={move} causes={causes} year={@year}/> }
         for line in @correction.added {
           <li>
             <div><strong>{line.name}</strong></div>
-            {words.deadline(line.date)}
+            {words.deadline(line.date, @year)}
             <span class="badge">"Added"</span>
           </li>
         }
@@ -46,7 +47,7 @@ pub view CorrectionList(published: Poster, draft: Poster, causes: List<ShownChan
   }
 }
 
-view MovedRow(move: Move, causes: List<ShownChange>) {
+view MovedRow(move: Move, causes: List<ShownChange>, year: Int) {
   <li>
     <div>
       <strong>{move.name}</strong>
@@ -54,6 +55,6 @@ view MovedRow(move: Move, causes: List<ShownChange>) {
         <small>"{cause.summary} · {cause.author}"</small>
       }
     </div>
-    <DateChange from={move.from} to={move.to}/>
+    <DateChange from={move.from} to={move.to} year={year}/>
   </li>
 }

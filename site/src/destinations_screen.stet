@@ -90,7 +90,9 @@ view DestinationsScreen() at "/destinations" in Shell {
   } else {
     <data_table.Search table={@table} label="Search"/>
     <data_table.Table table={@table} label="Destinations">
-      view cell(row, field) { <DestinationCell row={row} field={field}/> }
+      view cell(row, field) {
+        <DestinationCell row={row} field={field} year={@overview.schedules.due_year()}/>
+      }
     </data_table.Table>
   }
   if @is_adding {
@@ -98,16 +100,16 @@ view DestinationsScreen() at "/destinations" in Shell {
   }
 }
 
-view DestinationCell(row: DestinationRow, field: Str) {
+view DestinationCell(row: DestinationRow, field: Str, year: Int?) {
   match field {
     "name" => <div class="two-lines">
       <a class="row-link" href="/destinations/{row.id}">{row.name}</a>
       <small class="route muted">{row.route}</small>
     </div>
-    "deadline" => <strong>{words.deadline(row.deadline)}</strong>
+    "deadline" => <strong>{words.deadline(row.deadline, year)}</strong>
     else => <span class="date-change">
       <span class="published">
-        if row.published is some(date) { {words.short_date(date)} } else { "No date published" }
+        if row.published is some(date) { {words.date_in(date, year)} } else { "No date published" }
       </span>
       if row.warning is some(warning) { <span class="badge danger">{warning.title}</span> }
     </span>

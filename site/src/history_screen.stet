@@ -35,7 +35,8 @@ view ChangeRow(change: ShownChange) {
       <strong>{change.summary}</strong>
       <small><span class="author">{change.author}</span> " · {locale.date_time(change.at)}"</small>
       if not change.moved.is_empty() {
-        <div class="preview"><MoveList moved={change.moved}/></div>
+        // The history covers many holidays, so no year goes without saying.
+        <div class="preview"><MoveList moved={change.moved} year={none}/></div>
       }
     </div>
   </li>

@@ -15,8 +15,8 @@ pub view Journey(calendar: Calendar, route: List<Leg>, arrive_by: Day) {
   live arrival = @hops.get(route.size - 1).map(hop => Date.from_day_number(hop.arrives))
 
   <dl class="stats">
-    <div><dt>"Last posting date"</dt><dd>{words.deadline(@deadline)}</dd></div>
-    <div><dt>"To arrive by"</dt><dd>{words.short_date(arrive_by)}</dd></div>
+    <div><dt>"Last posting date"</dt><dd>{words.deadline(@deadline, arrive_by.year)}</dd></div>
+    <div><dt>"To arrive by"</dt><dd>{words.date_with_year(arrive_by)}</dd></div>
   </dl>
   <section>
     <header>
@@ -45,7 +45,7 @@ view Verdict(is_open: Bool, arrival: Date?, arrive_by: Day) {
       "The counter is closed that day."
     } else if arrival is some(date) {
       late = time.days_between(arrive_by, date).with_noun("day", "days")
-      "It arrives on {words.short_date(date)}, "
+      "It arrives on {words.date_in(date, arrive_by.year)}, "
       if @is_in_time { "in time." } else { "{late} late." }
     } else {
       "It wouldn't arrive within a year. Look at this route's disruptions."

@@ -39,7 +39,9 @@ fn days_to_draw(hops: [Hop], posted: Int, due: Int) -> List<Int> {
   List.filled_by(last - posted + 3, i => posted - 1 + i)
 }
 
-fn date_text(day: Int) -> Text { words.short_date(Date.from_day_number(day)) }
+fn date_text(day: Int, due: Int) -> Text {
+  words.date_in(Date.from_day_number(day), Date.from_day_number(due).year)
+}
 
 pub view JourneyChart(calendar: Calendar, hops: List<Hop>, posted: Int, due: Int) {
   live days = days_to_draw(hops, posted, due)
@@ -57,7 +59,7 @@ pub view JourneyChart(calendar: Calendar, hops: List<Hop>, posted: Int, due: Int
     <div class="stage">
       <div class="label">
         <span class="with-icon"><Icon name={icons.mailbox}/>"Counter"</span>
-        <small>{date_text(posted)}</small>
+        <small>{date_text(posted, due)}</small>
       </div>
       for day in @days {
         <Square mark={counter_mark(calendar, posted, day)} day={day} due={due}/>
@@ -74,7 +76,7 @@ view HopRow(hop: Hop, days: List<Int>, due: Int) {
       <a class="with-icon" href="/transport/{hop.leg.id}">
         <ModeIcon mode={hop.leg.service.mode}/>{hop.leg.service.name}
       </a>
-      <small>"{date_text(hop.departs)} → {date_text(hop.arrives)}"</small>
+      <small>"{date_text(hop.departs, due)} → {date_text(hop.arrives, due)}"</small>
     </div>
     for day in days {
       <Square mark={hop_mark(hop, day)} day={day} due={due}/>
@@ -86,7 +88,7 @@ view Square(mark: Mark, day: Int, due: Int) {
   <span
     class="day {mark.name}"
     class.due={day == due}
-    data-tip={if mark != :blank { "{date_text(day)}: {mark.title}" }}
+    data-tip={if mark != :blank { "{date_text(day, due)}: {mark.title}" }}
   ></span>
 }
 

@@ -14,24 +14,30 @@ pub view MovePreview(schedules: Schedules, leg: Leg) {
       <p>"This moves no dates."</p>
     } else {
       <p><strong>"This moves {@moved.size.with_noun("date", "dates")}."</strong></p>
-      <MoveList moved={@moved}/>
+      <MoveList moved={@moved} year={schedules.due_year()}/>
     }
   </div>
 }
 
-pub view MoveList(moved: List<Move>) {
+pub view MoveList(moved: List<Move>, year: Int?) {
   <ul class="moves">
     for move in moved {
-      <li><span class="name">{move.name}</span> <DateChange from={move.from} to={move.to}/></li>
+      <li>
+        <span class="name">{move.name}</span> <DateChange
+          from={move.from}
+          to={move.to}
+          year={year}
+        />
+      </li>
     }
   </ul>
 }
 
-pub view DateChange(from: Date?, to: Date?) {
+pub view DateChange(from: Date?, to: Date?, year: Int?) {
   <span class="date-change">
-    <del>{words.deadline(from)}</del>
+    <del>{words.deadline(from, year)}</del>
     "→"
-    <ins>{words.deadline(to)}</ins>
+    <ins>{words.deadline(to, year)}</ins>
     if from is some(old_date) and to is some(new_date) {
       <span class="badge" class.danger={new_date < old_date} class.success={new_date > old_date}>
         {words.shift(old_date, new_date)}

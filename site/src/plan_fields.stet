@@ -47,7 +47,9 @@ pub view PlanFields(edit plan: Draft<Plan>, schedules: Schedules) {
   if schedules.season is some(season) and not @route.is_empty() {
     <p role="status" class="preview">
       "Last posting date: "
-      <strong>{words.deadline(schedules.deadline(@route, season.arrive_by))}</strong>
+      <strong>
+        {words.deadline(schedules.deadline(@route, season.arrive_by), season.arrive_by.year)}
+      </strong>
     </p>
   }
 }

@@ -45,7 +45,7 @@ view DateGroup(group: Group, year: Int, today: Date?) {
       <h3><small>"No date "</small>"Ask at the counter"</h3>
     }
     <ul>
-      for entry in group.entries key entry.line.id { <DestinationEntry entry={entry}/> }
+      for entry in group.entries key entry.line.id { <DestinationEntry entry={entry} year={year}/> }
     </ul>
     // Counting down to a date that holds for nobody would invite people to wait.
     if @holds_for_some and group.date is some(date) and today is some(now) {
@@ -54,7 +54,7 @@ view DateGroup(group: Group, year: Int, today: Date?) {
   </li>
 }
 
-view DestinationEntry(entry: Entry) {
+view DestinationEntry(entry: Entry, year: Int) {
   <li class.warned={entry.warning is not none}>
     <span class="name">{entry.line.name}</span>
     if entry.warning is some(warning) {
@@ -62,7 +62,11 @@ view DestinationEntry(entry: Entry) {
       <small>{warning.advice}</small>
     } else if entry.change is some(change) {
       <span class="changed">
-        if change.from is some(was) { "Changed from {words.short_date(was)}" } else { "New date" }
+        if change.from is some(was) {
+          "Changed from {words.date_in(was, year)}"
+        } else {
+          "New date"
+        }
       </span>
     }
   </li>
