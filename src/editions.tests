@@ -75,6 +75,18 @@ test "a date has its year if that isn't the due date's" with scenarios, test_tab
   })
 }
 
+test "a poster that's printed during a search doesn't pass for the whole one"
+    with scenarios, test_tabs {
+  play(() => {
+    _ = published_office()
+    lobby = visitor_tab()
+    lobby.type("Find a destination", "main")
+    lobby.set_printing(true)
+    expect lobby.texts(css(".name")) == ["Mainland"]
+    expect lobby.is_visible("This shows 1 of the poster's 3 destinations.")
+  })
+}
+
 test "only the postmaster can publish" with scenarios, test_tabs {
   play(() => {
     TestOffice { ann, .. } = small_office()
