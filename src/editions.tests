@@ -87,6 +87,19 @@ test "a poster that's printed during a search doesn't pass for the whole one"
   })
 }
 
+test "on a screen or on paper, a poster has every destination or says that it hasn't"
+    with scenarios, test_tabs {
+  play(() => {
+    _ = published_office()
+    lobby = visitor_tab()
+    lobby.type("Find a destination", each("", " ", "l", "SKERRY", "Peru"))
+    lobby.set_printing(each(false, true))
+    shown = lobby.count(css(".poster .name"))
+    says_so = lobby.is_visible("This shows {shown} of the poster's 3 destinations.")
+    expect says_so == (shown < 3)
+  })
+}
+
 test "only the postmaster can publish" with scenarios, test_tabs {
   play(() => {
     TestOffice { ann, .. } = small_office()
