@@ -24,6 +24,8 @@ view PosterScreen() at "/" in Shell {
 view CurrentPoster(shown: Display) {
   var search = ""
   live groups = matching(shown.groups, @search)
+  live found = @groups.sum(group => group.entries.size)
+  live total = shown.groups.sum(group => group.entries.size)
 
   <title>"Last posting dates for {shown.season.holiday}"</title>
   <div class="poster-tools screen-only">
@@ -40,6 +42,10 @@ view CurrentPoster(shown: Display) {
   <PosterSheet season={shown.season} notice={shown.notice} groups={@groups} today={today.date}>
     if @groups.is_empty() {
       <p class="empty">"Nothing matches “{@search}”. Please ask at the counter."</p>
+    }
+    // The browser can print during a search, and paper has no search box.
+    if @found < @total {
+      <p><strong>"This shows {@found} of the poster's {@total.with_noun("destination", "destinations")}."</strong></p>
     }
     <EditionLine number={shown.number} published_at={shown.published_at}/>
   </PosterSheet>
