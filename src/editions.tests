@@ -75,6 +75,15 @@ test "a date has its year if that isn't the due date's" with scenarios, test_tab
   })
 }
 
+test "a visitor finds a destination though their phone adds a space" with scenarios, test_tabs {
+  play(() => {
+    _ = published_office()
+    lobby = visitor_tab()
+    lobby.type("Find a destination", "Skerry ")
+    expect lobby.texts(css(".name")) == ["Skerry"]
+  })
+}
+
 test "a poster that's printed during a search doesn't pass for the whole one"
     with scenarios, test_tabs {
   play(() => {
