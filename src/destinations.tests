@@ -114,7 +114,7 @@ test "a second space doesn't put a destination on the poster twice" with scenari
   })
 }
 
-table Gap    | text: Str {
+pub table Gap    | text: Str {
   space      | " "
   spaces     | "   "
   tab        | "\t"

@@ -7,7 +7,7 @@ import ../share/deadlines { disrupted }
 import ../share/schedules { Destination, Plan }
 import ../share/transport { Disruption }
 import ./closed_days
-import ./destinations { TestOffice, add_destination, destination_of, rename, small_office }
+import ./destinations { Gap, TestOffice, add_destination, destination_of, rename, small_office }
 import ./disruptions
 import ./legs { add_leg, set_days }
 import ./main { play }
@@ -81,6 +81,25 @@ test "a visitor finds a destination though their phone adds a space" with scenar
     lobby = visitor_tab()
     lobby.type("Find a destination", "Skerry ")
     expect lobby.texts(css(".name")) == ["Skerry"]
+  })
+}
+
+test "a name is found however it, or the search, is spaced" (saved: Gap, typed: Gap)
+    with scenarios, test_tabs {
+  name: Text = "Great{saved.text}Holm"
+  search: Text = " great {typed.text}holm{typed.text}"
+  play(() => {
+    TestOffice { pat, ann, skerry, .. } = small_office()
+    _ = add_destination(ann, name, [add_leg(ann, name, [:monday], 1)])
+    publish_draft(pat)
+    lobby = visitor_tab()
+    lobby.type("Find a destination", search)
+    expect lobby.texts(css(".name")).map(text => text.starts_with("Great")) == [true]
+
+    desk = ann.open_tab("/destinations/{skerry}")
+    desk.type("Add a leg to the route", search)
+    desk.press("enter")
+    expect desk.count(css(".route-leg")) == 3
   })
 }
 
