@@ -1,9 +1,9 @@
 // The fields for a destination's name and its chain of legs.
 import editing { Draft }
 import icons { Icon }
-import text_search
 import extra/sortable { Sortable }
 import widgets/combobox { Combobox }
+import ../../share/labels
 import ../../share/schedules { Plan, Schedules }
 import ../../share/transport { Leg }
 import ../../share/words
@@ -73,7 +73,7 @@ view RouteLeg(leg: Leg?, name: Str, on.remove) {
 
 view LegPicker(legs: List<Leg>, on.pick: Text) {
   var typed = ""
-  live matches = legs.filter(leg => text_search.contains(leg.service.name, @typed))
+  live matches = legs.filter(leg => labels.is_found_by(leg.service.name, @typed))
 
   <Combobox
     aria-label="Add a leg to the route"

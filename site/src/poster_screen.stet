@@ -1,7 +1,7 @@
 // The public's screen, which has the latest poster.
 import icons { Icon }
-import text_search
 import ../../share/display { Display, Group }
+import ../../share/labels
 import ../../src/editions
 import ./layout { Shell }
 import ./poster_sheet { EditionLine, PosterSheet }
@@ -53,7 +53,7 @@ view CurrentPoster(shown: Display) {
 
 fn matching(groups: [Group], search: Str) -> List<Group> {
   groups.filter_map(group => {
-    entries = group.entries.filter(entry => text_search.contains(entry.line.name, search))
+    entries = group.entries.filter(entry => labels.is_found_by(entry.line.name, search))
     if entries.is_empty() { none } else { Group { date: group.date, entries } }
   })
 }
