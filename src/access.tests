@@ -2,10 +2,10 @@ import calls { Edit, Seen }
 import server/access_test { Customer }
 import server/scenarios { Reply, TestClient, anonymous }
 import server/two_worlds
-import ../share/calendar { ClosedDay, december, monday_to_saturday }
+import ../share/calendar { ClosedDay, Weekday, december, monday_to_saturday }
 import ../share/deadlines { disrupted }
 import ../share/schedules { Destination, Plan, Season }
-import ../share/transport { Disruption, Leg, Service }
+import ../share/transport { Disruption, Leg, Mode, Service }
 import ./account { joined, signed_in }
 import ./closed_days
 import ./destinations { TestOffice, add_destination, destination_of, small_office }
@@ -175,7 +175,15 @@ fn keep_schedules(a_clerk: TestClient, name: Str) {
   ferry = add_leg(a_clerk, "Ferry {name}", [:monday, :friday], 1)
   set_days(a_clerk, ferry, 2)
   _ = add_destination(a_clerk, "Isle {name}", [van, ferry])
-  _ = add_leg(a_clerk, "Unused {name}", [:monday], 1)
+
+  // The test removes the first leg that it's shown, so that one is on no route.
+  airship = add_leg(a_clerk, "Airship {name}", [:monday], 1)
+  for at, day in Weekday.all {
+    service = leg_of(a_clerk, airship).service
+    changed = Service { ..service, mode: Mode.all[at % Mode.all.size], departs: [day] }
+    _ = a_clerk.send(Server.legs.update(airship, Edit.of(service, changed)))
+  }
+
   sled = add_leg(a_clerk, "Sled {name}", [:monday], 1)
   a_clerk.send(Server.legs.remove(Seen.of(leg_of(a_clerk, sled))))
 }
