@@ -3,10 +3,14 @@
 ## Open questions for the owner
 The brief is silent on these. Each says what the app does today.
 
+- **What if a delayed departure would be overtaken by the next?** Mail is taken to go by whichever gets it there sooner. If the ferries of December 1 to 20 are 30 days late and the 21st's isn't, the date stays, with no warning. A letter that's put on the 14th's ferry then misses Christmas. Taking mail to go by the first departure would move such a date to before the delay.
+- **Should a renamed destination's old line get a warning?** It doesn't while its date holds, since a renaming is taken to mean the same place. So if a clerk turns Holm into Japan, and nothing else is called Holm, the poster's Holm is judged by Japan's route. Showing "Withdrawn" instead would also do so for every corrected spelling.
+- **Should disabling someone end the invitations that they sent?** It doesn't. A postmaster who had invited a second address of their own can use it to come back within the week, unless it's deleted under People.
+- **May a clerk enable a trainee whom the postmaster disabled?** Yes. The alternative is to leave enabling to the postmaster.
+- **Is a holiday within 60 days of the last a new one?** No, whatever its name. So a poster for January 25 marks each date as changed from Christmas's. Going by the name too would drop the marks when its spelling is corrected.
 - **Should a warning give visitors the new date?** It doesn't, since that would let a clerk publish a date. It tells them to ask at the counter, where the staff can see it.
 - **Can mail make a connection on the day that it arrives?** Yes, and it can leave on the day that it's posted. Time for a handover belongs in a leg's days, or in a sorting leg.
 - **Does a closed day stop transport?** No, it only shuts the counter. If the van doesn't call either, a clerk cancels that departure.
-- **What if a delayed departure would be overtaken by the next?** Mail is taken to go by whichever gets it there sooner.
 
 ## Rules that must always hold
 Who may see and do what:
@@ -15,12 +19,12 @@ Who may see and do what:
 |-|-|-|
 | A visitor, who has no account | The latest published poster, and its warnings | Nothing else |
 | A trainee | Also the schedules, the proposed correction, the history and earlier posters | Change their own password |
-| A clerk | Also the list of people | Change closed days, legs, disruptions and destinations. Invite and disable trainees |
+| A clerk | Also the list of people | Change closed days, legs, disruptions and destinations. Invite, disable and enable trainees |
 | The postmaster | The same | Also set the holiday, publish the poster and give out roles |
 
 The dates:
 1. Each deadline is the latest open day from which mail arrives in time under the recorded schedules.
-2. Nobody misses the holiday by posting before the deadline.
+2. Nobody misses the holiday by posting before the deadline, if mail goes by the departure that arrives soonest.
 3. Every destination is on the poster once, beside the others that share its date.
 4. No destination's route has a leg that doesn't exist.
 
@@ -45,6 +49,7 @@ The poster:
 - Marks compare editions, so a date that moves and moves back between two of them gets no new mark. A destination that had no date is marked "New date". A warning is shown in place of a mark.
 - A holiday can't be set or published once its due date has passed in every time zone. A deadline that has passed can be published, and the postmaster is told of it. Countdowns go by the date on the reader's device.
 - A date is shown with no year only if it's in the due date's year. The history always gives the year.
+- A search finds the names that have each of its words. The poster says when one has left destinations out, on paper too.
 - An edition needs a destination, and has to differ from the last, if only in its notice.
 - No leg or destination is given a name that reads like another's. Case, invisible characters and the kind or number of spaces don't count. If saved rows already have such names, editing either means renaming it.
 - A route has 1 to 20 legs, each used once.

@@ -14,19 +14,21 @@ NOTES.md has the rules and the open questions. Start reading the code at share/d
 `stet prove --thorough` proves these.
 
 **The dates**
-- A deadline is an open day from which mail arrives in time, and no later day up to the due date is. Posting earlier is in time too. There's no deadline only if no day will do. The weekdays are the calendar's.
+- A deadline is an open day from which mail arrives in time, and no later day up to the due date is. Posting earlier is in time too, if mail waits for a later departure whenever that would overtake a delayed one. There's no deadline only if no day will do. The weekdays are the calendar's.
 - Deadlines and warnings are worked out from every saved closed day, leg, disruption and destination, and from no others.
 - An accepted change to the schedules or the holiday saves what was entered, and leaves the other rows of its kind alone. Editing a leg keeps its disruptions. That a valid change is accepted is only tested, and so is what the sample loads.
 
 **What visitors are sent**
 - They get the latest edition's heading, notice, names, dates and marks just as they were published. Each line is under its own date, and each date has one group, earliest first, with the undated last.
-- A date has no warning just if its destination still exists, the counter is open that day and the mail still arrives by the poster's due date. It's "Withdrawn" just if the destination has gone. Otherwise it's "Now too late" just if neither that day nor any later one will do. "Closed that day" is only put on a closed day, when any earlier open day will do. A line with no date has no warning.
+- A line's destination is one that has its name now, or failing that, the one that it was published for. Which names read alike is only tested.
+- A date has no warning just if its destination exists, the counter is open that day and the mail still arrives by the poster's due date. It's "Withdrawn" just if the destination has gone. Otherwise it's "Now too late" just if neither that day nor any later one will do. "Closed that day" is only put on a closed day, when any earlier open day will do. A line with no date has no warning.
 - The poster's reply depends on nothing but that edition and those warnings, and the query never refuses. That no other route tells visitors more is only tested.
 
 **What the postmaster is sent, and publishes**
 - The proposal has the dates that the saved schedules give. A correction lists just the dates that have moved, each once, and just the destinations that were added, removed or renamed, and says whether the heading has changed. Its count is 0 only if none of those differs. So while a holiday is set, the count is never 0 when visitors have a warning.
 - Publishing is accepted just if a postmaster sends the current proposal, which has a destination, differs from the last edition, and has a due date that hasn't passed. What they sent becomes the latest edition, and has every destination once.
-- That edition marks each date that has moved, and keeps the other dates' marks, unless the due date has moved by more than 60 days. Then it has none.
+- Two posters' lines are paired by name in the same way, so a name that's found under another date counts as moved.
+- A new edition marks each date that has moved, and keeps the other dates' marks, unless the due date has moved by more than 60 days. Then it has none.
 
 **Every mutation, including any that's added later.** These are also checked as each change is saved, and nothing uses `skip_proof`.
 - Only a postmaster publishes or sets the holiday. A new edition has the next number, its publisher's id, and the dates that the schedules give as it's saved. It's never rewritten or removed.
@@ -47,9 +49,9 @@ NOTES.md has the rules and the open questions. Start reading the code at share/d
 - What the history says, a correction's causes, and finding an earlier edition.
 - What happens in races, lost replies and crashes.
 - Accounts, who may read the back office, and that visitors learn nothing from any other route.
-- Everything on the page, including the words of each warning and mark, and the journey chart.
+- Everything on the page, including the words of each warning and mark, which dates are given a year, the search and the journey chart.
 
-The tests also compare deadlines with two models that follow a letter forward, one of them against the built server with 250 destinations. src/routes.tests takes generated steps on the server and on a plain model of the office, and compares the poster, the proposal and the history after each.
+The tests also compare deadlines with two models that follow a letter forward, one of them against the built server with 250 destinations. src/routes.tests takes generated steps on the server and on a plain model of the office, and compares the poster, its marks, the proposal and the history after each.
 
 ## Parts of the page
 It uses Stet's look, data table, sortable list, combobox, dialogs, menus, toasts, tooltips and icons. It leaves out diff_view, which compares text where a correction compares dates, and MultiSelect, since a route's legs have to be put in order. The poster and the journey chart are drawings with a fixed order, so they aren't data tables.

@@ -114,13 +114,13 @@ test "a second space doesn't put a destination on the poster twice" with scenari
   })
 }
 
-pub table Gap    | text: Str {
-  space      | " "
-  spaces     | "   "
-  tab        | "\t"
-  line_break | "\r\n"
-  no_break   | "\u{a0}"
-  narrow     | "\u{202f}"
+pub table Gap | text: Str {
+  space       | " "
+  spaces      | "   "
+  tab         | "\t"
+  line_break  | "\r\n"
+  no_break    | "\u{a0}"
+  narrow      | "\u{202f}"
 }
 
 table Unseen      | text: Str {

@@ -45,7 +45,11 @@ view CurrentPoster(shown: Display) {
     }
     // The browser can print during a search, and paper has no search box.
     if @found < @total {
-      <p><strong>"This shows {@found} of the poster's {@total.with_noun("destination", "destinations")}."</strong></p>
+      <p>
+        <strong>
+          "This shows {@found} of the poster's {@total.with_noun("destination", "destinations")}."
+        </strong>
+      </p>
     }
     <EditionLine number={shown.number} published_at={shown.published_at}/>
   </PosterSheet>
