@@ -456,12 +456,10 @@ test "a deadline that has moved into last year doesn't look like this year's"
   })
 }
 
-type DayOfJanuary = Int where 1 <= it <= 10
-type DaysOut = Int where 1 <= it <= 365
-
-test "no screen leaves out a year that isn't the due date's" (day: DayOfJanuary, days_out: DaysOut)
-    with scenarios, test_tabs {
+test "no screen leaves out a year that isn't the due date's" with scenarios, test_tabs {
   set_time_limit(5m)
+  day = each(1, 10)  // Every deadline is in the old year, or only some are.
+  days_out = each(1, 340, 365)
   play(() => {
     TestOffice { pat, ann, van, ferry, skerry } = published_office()
     set_season(pat, christmas(Date { year: 2028, month: 1, day }))
