@@ -8,10 +8,20 @@ import ./roles { Role }
 
 // Returns someone whom the admin has invited, and their account's id.
 pub fn invited(name: Str, role: Role = :trainee) -> (TestClient, Text) {
-  (admin, since) = (signed_in("admin"), checkpoint())
-  admin.send(Server.people.invite(name, "{name}@example.com", role))
-  anonymous().send(Server.reset.set_password(mailed_code(name, since), "a-password"))
+  admin = signed_in("admin")
+  accept(send_invitation(admin, name, role))
   (signed_in(name), id_of(admin, name))
+}
+
+// Returns the code in the link.
+fn send_invitation(sender: TestClient, name: Str, role: Role) -> Text {
+  since = checkpoint()
+  sender.send(Server.people.invite(name, "{name}@example.com", role))
+  mailed_code(name, since)
+}
+
+fn accept(code: Str) {
+  anonymous().send(Server.reset.set_password(code, "a-password"))
 }
 
 pub fn trainee(name: Str) -> TestClient { invited(name, :trainee).0 }
@@ -72,5 +82,52 @@ test "a postmaster can disable another, even the first, but not themselves" with
     ann.send(Server.people.set_disabled(id_of(ann, "admin"), true))
     expect first.send(Server.people.list()) fails e and e.kind is :signed_out
     expect ann.send(Server.people.set_disabled(ann_id, true)) fails e and e.kind is :forbidden
+  })
+}
+
+// ## Invitations end with their sender's role
+
+// Everyone under People, as in "ann clerk".
+fn listed(staff: TestClient) -> List<Text> {
+  staff.send(Server.people.list()).map(person => "{person.name} {person.role.name}")
+}
+
+test "a postmaster who is disabled or demoted can't come back by an invitation" with scenarios {
+  is_demoted = each(false, true)
+  play(() => {
+    (pat, (ann, ann_id)) = (postmaster(), invited("ann", :postmaster))
+    link = send_invitation(ann, "bo", :postmaster)
+    accept(send_invitation(ann, "cy", :clerk))
+    if is_demoted {
+      pat.send(Server.people.set_role(ann_id, :clerk))
+    } else {
+      pat.send(Server.people.set_disabled(ann_id, true))
+    }
+
+    expect accept(link) fails e and e.kind is :invalid
+    expect listed(pat)[2..] == ["cy clerk"]
+    if is_demoted {
+      pat.send(Server.people.set_role(ann_id, :postmaster))
+    } else {
+      pat.send(Server.people.set_disabled(ann_id, false))
+    }
+
+    expect accept(link) fails e and e.kind is :invalid
+    accept(send_invitation(pat, "bo", :postmaster))
+    expect signed_in("bo").send(Server.account.my_role()) == :postmaster
+    expect signed_in("cy").send(Server.account.my_role()) == :clerk
+  })
+}
+
+test "an invitation that someone else has sent again outlasts its first sender" with scenarios {
+  play(() => {
+    (pat, (ann, ann_id)) = (postmaster(), invited("ann", :clerk))
+    tims_link = send_invitation(ann, "tim", :trainee)
+    _ = send_invitation(ann, "una", :trainee)
+    unas_link = send_invitation(pat, "una", :trainee)
+    pat.send(Server.people.set_disabled(ann_id, true))
+    expect accept(tims_link) fails e and e.kind is :invalid
+    accept(unas_link)
+    expect listed(pat) == ["Postmaster postmaster", "ann clerk", "una trainee"]
   })
 }
