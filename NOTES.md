@@ -5,7 +5,6 @@ The brief is silent on these. Each says what the app does today.
 
 - **What if a delayed departure would be overtaken by the next?** Mail is taken to go by whichever gets it there sooner. If the ferries of December 1 to 20 are 30 days late and the 21st's isn't, the date stays, with no warning. A letter that's put on the 14th's ferry then misses Christmas. Taking mail to go by the first departure would move such a date to before the delay.
 - **Should a renamed destination's old line get a warning?** It doesn't while its date holds, since a renaming is taken to mean the same place. So if a clerk turns Holm into Japan, and nothing else is called Holm, the poster's Holm is judged by Japan's route. Showing "Withdrawn" instead would also do so for every corrected spelling.
-- **Should disabling someone end the invitations that they sent?** It doesn't. A postmaster who had invited a second address of their own can use it to come back within the week, unless it's deleted under People.
 - **May a clerk enable a trainee whom the postmaster disabled?** Yes. The alternative is to leave enabling to the postmaster.
 - **Is a holiday within 60 days of the last a new one?** No, whatever its name. So a poster for January 25 marks each date as changed from Christmas's. Going by the name too would drop the marks when its spelling is corrected.
 - **Should a warning give visitors the new date?** It doesn't, since that would let a clerk publish a date. It tells them to ask at the counter, where the staff can see it.
@@ -37,8 +36,14 @@ The poster:
 9. Whenever a change moves a date, the postmaster sees it in the proposed correction.
 10. Every change to the schedules goes in the history under its maker's name, and stays there.
 
+The staff:
+
+11. Nobody joins by an invitation whose sender has since been disabled or demoted.
+
 ## Other rules
 - Nobody joins by themselves. Staff are invited.
+- An invitation belongs to whoever last sent it or changed its role. Disabling them, or lowering their role, ends it unless it's been accepted: the link stops working, the invitee leaves People, and the address can be invited again. Enabling or promoting them brings none back.
+- An invitation from before senders were recorded belongs to nobody, and just runs out, unless someone sends it again or changes its role.
 - A leg's days are calendar days. Mail that arrives on the due date is in time.
 - A disruption cancels or delays the departures from its first day through its last. Delays that overlap add up. The same effect on the same dates can't be recorded twice.
 - A deadline is at most 365 days before the due date. A destination that has none goes last on the poster, under "Ask at the counter".

@@ -6,7 +6,7 @@ When a change moves a date, the poster keeps it, with a warning if it's now too 
 
     ADMIN_EMAIL=you@example.com ADMIN_PASSWORD=a-long-password stet run --watch
 
-That needs Node 22.15 or later. Open http://127.0.0.1:8081, choose **Staff sign-in**, and you're the postmaster. Follow the first steps there, or choose **Load a sample office**. Invite clerks and trainees from **People**, in the menu under your name. `stet run` prints their invitations. Postmasters can demote or disable each other.
+That needs Node 22.15 or later. Open http://127.0.0.1:8081, choose **Staff sign-in**, and you're the postmaster. Follow the first steps there, or choose **Load a sample office**. Invite clerks and trainees from **People**, in the menu under your name. `stet run` prints their invitations. Postmasters can demote or disable each other. Demoting or disabling someone ends their invitations that haven't been accepted.
 
 NOTES.md has the rules and the open questions. Start reading the code at share/deadlines.stet and src/state.stet. share/ has the sums that both sides use, src/ is the server, and site/ is the page.
 
@@ -38,7 +38,7 @@ NOTES.md has the rules and the open questions. Start reading the code at share/d
 **Where the proofs stop.** They cover calls that return, and days up to 365 before the due date, which is as early as a deadline can be. They take Stet's store and other libraries at their word. They begin at a query's or mutation's arguments and end at its result, so sign-in, the network and the page are outside them. The rules for mutations say nothing of rows that another release saved.
 
 ## What's checked as it runs
-- A trainee can't set someone else's name.
+- A trainee can't set someone else's name, and nobody puts an invitation in someone else's.
 - No leg or destination is given a name that reads like another's.
 - Dates, names, numbers of days and the length of a route are within their limits.
 - A server that starts on another release's rows first checks that their routes' legs exist.
@@ -48,6 +48,7 @@ NOTES.md has the rules and the open questions. Start reading the code at share/d
 - That valid changes are accepted, and the reasons for refusing others, such as a repeated disruption, a leg used twice or an edit that's out of date.
 - What the history says, a correction's causes, and finding an earlier edition.
 - What happens in races, lost replies and crashes.
+- That disabling or demoting someone ends their invitations. src/people.tests compares generated steps with a plain model.
 - Accounts, who may read the back office, and that visitors learn nothing from any other route.
 - Everything on the page, including the words of each warning and mark, which dates are given a year, the search and the journey chart.
 

@@ -68,6 +68,10 @@ pub data Change { at: Moment, summary: Text, moved: List<Move> }
 pub type State {
   // By user id. Show these to others, and not email addresses.
   pub names: store.Table<Text, UserName> = store.Table(),
+
+  // By an invitee's id, the id of whoever last sent their invitation or changed its role. A row can
+  // outlast the invitation's acceptance, and invitations from before this table have none.
+  pub inviters: store.Table<Text, Text> = store.Table(),
   pub season: Season? = none,
   pub open_weekdays: Weekdays = monday_to_saturday,
   pub closed_days: store.Table<Day, Label> = store.Table(),  // each with its reason
@@ -188,14 +192,29 @@ pub State is saved_state.Stored {
   // nothing is saved.
   fn rules(before: State, after: State, edit tx: saved_state.Tx) {
     // A new table won't compile until it's listed here. Give it a rule, or write `name: _`.
-    State { names, season, open_weekdays, closed_days, legs, destinations, editions, history } =
-      after
+    State {
+      names,
+      inviters,
+      season,
+      open_weekdays,
+      closed_days,
+      legs,
+      destinations,
+      editions,
+      history,
+    } = after
 
     only_own_name = names.all_changes(before.names, (member_id, _, _) => member_id == tx.user_id)
     tx.guard_rule(
       "a trainee can't set someone else's name",
       only_own_name or tx.role >= Role.clerk.rank(),
     )
+
+    only_own_invitations = inviters.all_changes(before.inviters, (_, _, inviter_id) => {
+      inviter_id is none or inviter_id == tx.user_id
+    })
+
+    tx.guard_rule("nobody puts an invitation in someone else's name", only_own_invitations)
 
     // Unique indexes would keep the server from starting on rows that already have such names.
     legs_differ = legs.all_new_values(

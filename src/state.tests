@@ -24,6 +24,11 @@ test "a trainee can't set someone else's name" {
   expect broken_rule(:clerk, db => db.names.put("bo", "Bo")) == ""
 }
 
+test "nobody puts an invitation in someone else's name" {
+  expect broken_rule(:postmaster, db => db.inviters.put("cy", "ann")) == ""
+  expect broken_rule(:postmaster, db => db.inviters.put("cy", "bo")).contains("an invitation")
+}
+
 fn some_change(summary: Str) -> Change { Change { at: Moment.epoch(), summary, moved: [] } }
 
 fn edition_of(db: State, number: Int) -> Edition {
