@@ -1,11 +1,13 @@
 import tasks
-import test_tabs { css }
+import test_tabs { BrowserTab, css }
 import server/scenarios
 import ../share/deadlines { disrupted }
 import ./destinations { TestOffice, small_office }
+import ./editions { public_lines }
 import ./legs { leg_of }
 import ./main { play }
 import ./people { trainee }
+import ./sample { published_sample }
 
 test "a clerk sees which dates a disruption would move, records it, and lifts it"
     with scenarios, test_tabs {
@@ -96,5 +98,30 @@ test "a disruption is a repeat if it has the same dates and effect, whatever its
     expect ann.send(Server.disruptions.add(ferry, reworded)) fails e
       and e.message.contains("already been recorded")
     expect leg_of(ann, ferry).disruptions.size == 5
+  })
+}
+
+// ## Holding mail back
+
+// Each line under "Hold mail back", as its leg, its departures and its destinations.
+fn held(tab: BrowserTab, within: Str = "main > section") -> List<(Text, Text, Text)> {
+  legs = tab.texts(css("{within} .holds strong"))
+  departures = tab.texts(css("{within} .holds .departures"))
+  destinations = tab.texts(css("{within} .holds small"))
+  List.filled_by(legs.size, i => (copy legs[i], copy departures[i], copy destinations[i]))
+}
+
+const islands = "For Great Holm and Outer Skerries"
+
+test "staff are told to hold mail back from a delayed ferry, though no date moves"
+    with scenarios, test_tabs {
+  play(() => {
+    pat = published_sample()
+    before = public_lines()
+    pat.send(Server.disruptions.add("ferry", disrupted(17, 17, :delayed(7))))
+    desk = pat.open_tab("/publish")
+    expect public_lines() == before and desk.is_visible("The poster matches the schedules.")
+    expect desk.is_visible("Hold mail back")
+    expect held(desk) == [("Island ferry", "Fri, Dec 17", islands)]
   })
 }
