@@ -82,7 +82,7 @@ pub fn model_arrives(route: [Leg], posted: Date, due: Date) -> Bool {
   ready <= due
 }
 
-fn model_arrival(stage: Leg, date: Date) -> Date? {
+pub fn model_arrival(stage: Leg, date: Date) -> Date? {
   if not stage.service.departs.has(Weekday.all[date.weekday() - 1]) { return none }
   var days: Int = stage.service.days
   for disruption in stage.disruptions.filter(it => it.first_day <= date <= it.last_day) {

@@ -1,11 +1,15 @@
 import tasks
 import test_tabs { BrowserTab, css }
+import time { Date }
 import server/scenarios
-import ../share/deadlines { disrupted }
+import ../share/calendar { december }
+import ../share/deadlines { DayOfMonth, Small, disrupted, model_arrival, model_arrives }
+import ../share/transport { Leg }
 import ./destinations { TestOffice, small_office }
 import ./editions { public_lines }
 import ./legs { leg_of }
 import ./main { play }
+import ./office
 import ./people { trainee }
 import ./sample { published_sample }
 
@@ -124,4 +128,62 @@ test "staff are told to hold mail back from a delayed ferry, though no date move
     expect desk.is_visible("Hold mail back")
     expect held(desk) == [("Island ferry", "Fri, Dec 17", islands)]
   })
+}
+
+data Trouble { is_ferry: Bool, first_day: DayOfMonth, more_days: Small, half_delay: Small }
+type Troubles = List<Trouble> where 1 <= it.size <= 5
+
+test "staff who do as the screen says get all timely mail there, and hold none back for nothing" (
+  troubles: Troubles,
+) with scenarios, test_tabs {
+  set_time_limit(5m)
+  play(() => {
+    TestOffice { ann, van, ferry, .. } = small_office()
+    for Trouble { is_ferry, first_day, more_days, half_delay } in troubles {
+      disruption = disrupted(
+        first_day,
+        min(31, Int(first_day) + more_days),
+        if half_delay == 0 { :canceled } else { :delayed(2 * Int(half_delay)) },
+      )
+
+      // A repeat is refused, and what was saved is read back below.
+      _ = ann.post_call(Server.disruptions.add(if is_ferry { ferry } else { van }, disruption))
+    }
+
+    shown = held(ann.open_tab("/publish"))
+    overview = ann.send(Server.office.overview())
+    for line in (overview.proposal else never).poster.lines {
+      destination = overview.schedules.destination(line.id) else never
+      route = overview.schedules.legs_of(destination.plan.route) else never
+      for posted in Date { year: 2027, month: 11, day: 25 }.through(line.date else never) {
+        follow_orders(shown, line.name, route, posted)
+      }
+    }
+  })
+}
+
+// Puts a letter on each leg's first departure that isn't shown as held back for its destination.
+fn follow_orders(shown: [(Text, Text, Text)], name: Str, route: [Leg], posted: Date) {
+  var ready = posted
+  for at, leg in route {
+    var arrival: Date? = none
+    for date in ready.through(december(24)) {
+      arrives = model_arrival(leg, date) else continue
+      is_held = shown.any(((leg_name, departures, destinations)) => {
+        leg_name == leg.service.name
+          and departures.split_text(" · ").list().has(words.date_in(date, 2027))
+          and destinations.contains(name)
+      })
+
+      expect is_held != model_arrives(route[at + 1..], arrives, december(24))
+      if not is_held {
+        arrival = arrives
+        break
+      }
+    }
+
+    ready = arrival else panic("every departure is held back")
+  }
+
+  expect ready <= december(24)
 }
