@@ -3,7 +3,6 @@
 ## Open questions for the owner
 The brief is silent on these. Each says what the app does today.
 
-- **What if a delayed departure would be overtaken by the next?** Mail is taken to go by whichever gets it there sooner. If the ferries of December 1 to 20 are 30 days late and the 21st's isn't, the date stays, with no warning. A letter that's put on the 14th's ferry then misses Christmas. Taking mail to go by the first departure would move such a date to before the delay.
 - **Should a renamed destination's old line get a warning?** It doesn't while its date holds, since a renaming is taken to mean the same place. So if a clerk turns Holm into Japan, and nothing else is called Holm, the poster's Holm is judged by Japan's route. Showing "Withdrawn" instead would also do so for every corrected spelling.
 - **May a clerk enable a trainee whom the postmaster disabled?** Yes. The alternative is to leave enabling to the postmaster.
 - **Is a holiday within 60 days of the last a new one?** No, whatever its name. So a poster for January 25 marks each date as changed from Christmas's. Going by the name too would drop the marks when its spelling is corrected.
@@ -17,13 +16,13 @@ Who may see and do what:
 | Person | May see | May do |
 |-|-|-|
 | A visitor, who has no account | The latest published poster, and its warnings | Nothing else |
-| A trainee | Also the schedules, the proposed correction, the history and earlier posters | Change their own password |
+| A trainee | Also the schedules, the mail to hold back, the proposed correction, the history and earlier posters | Change their own password |
 | A clerk | Also the list of people | Change closed days, legs, disruptions and destinations. Invite, disable and enable trainees |
 | The postmaster | The same | Also set the holiday, publish the poster and give out roles |
 
 The dates:
 1. Each deadline is the latest open day from which mail arrives in time under the recorded schedules.
-2. Nobody misses the holiday by posting before the deadline, if mail goes by the departure that arrives soonest.
+2. Mail posted by its deadline arrives in time if, on each leg, it takes the first departure that isn't held back for it. No departure that would get it there in time is held back.
 3. Every destination is on the poster once, beside the others that share its date.
 4. No destination's route has a leg that doesn't exist.
 
@@ -47,6 +46,8 @@ The staff:
 - A leg's days are calendar days. Mail that arrives on the due date is in time.
 - A disruption cancels or delays the departures from its first day through its last. Delays that overlap add up. The same effect on the same dates can't be recorded twice.
 - A deadline is at most 365 days before the due date. A destination that has none goes last on the poster, under "Ask at the counter".
+- A departure is held back for a destination if it runs, mail on it can't arrive by the due date, and mail on a later departure of the same leg can. That goes by the holiday that's set now, and by departures up to 365 days before its due date. It changes no deadline, warning or count of unpublished changes.
+- "Hold mail back" lists those departures on Publish, and a leg's own on its screen, unless there are none. A leg's departures that have the same destinations share a line, and lines go by their first departure.
 - A published line stands for the destination that has its name now. If none has, it follows its own destination through a renaming. Warnings, moved dates and marks all go by that.
 - A published date also gets a warning if its destination has been removed, or if it's still in time but the counter is now closed that day. That one says "Closed that day" if a later day would do, and otherwise "Now too late". A line with no date never gets a warning.
 - Warnings go by the due date on the published poster, even if the holiday has since been changed.

@@ -78,11 +78,12 @@ test "a visitor can't tell that anything has changed, if every published date st
     with scenarios {
   set_time_limit(5m)
   two_worlds.run(play, worlds => {
-    TestOffice { pat, ann, van, skerry, .. } = published_office()
+    TestOffice { pat, ann, van, ferry, skerry } = published_office()
     plan = destination_of(ann, skerry).plan
     _ = worlds.secretly(owner: ann, outsiders: [anonymous()], () => {
       set_season(pat, Season { ..christmas(december(31)), holiday: "New Year" })
       set_days(ann, van, 0)
+      ann.send(Server.disruptions.add(ferry, disrupted(17, 17, :delayed(20))))  // It's held back.
       _ = add_destination(ann, "Pole", [add_leg(ann, "Sled", [:monday], 1)])
       _ = ann.send(Server.destinations.update(skerry, Edit.of(plan, Plan { ..plan, name: "Reef" })))
       ann.post_call(Server.closed_days.add(december(1), "Funeral"))

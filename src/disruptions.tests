@@ -1,17 +1,18 @@
 import tasks
 import test_tabs { BrowserTab, css }
 import time { Date }
-import server/scenarios
+import server/scenarios { wait }
 import ../share/calendar { december }
 import ../share/deadlines { DayOfMonth, Small, disrupted, model_arrival, model_arrives }
 import ../share/transport { Leg }
 import ./destinations { TestOffice, small_office }
-import ./editions { public_lines }
+import ./editions { proposal, public_lines, publish_draft, visitor_tab }
 import ./legs { leg_of }
 import ./main { play }
 import ./office
 import ./people { trainee }
 import ./sample { published_sample }
+import ./season { christmas, set_season }
 
 test "a clerk sees which dates a disruption would move, records it, and lifts it"
     with scenarios, test_tabs {
@@ -127,6 +128,79 @@ test "staff are told to hold mail back from a delayed ferry, though no date move
     expect public_lines() == before and desk.is_visible("The poster matches the schedules.")
     expect desk.is_visible("Hold mail back")
     expect held(desk) == [("Island ferry", "Fri, Dec 17", islands)]
+  })
+}
+
+fn too_late() -> List<Text> { public_lines().filter(line => line.ends_with("too_late")) }
+
+test "nothing is held back once there's no later ferry to wait for" with scenarios, test_tabs {
+  play(() => {
+    pat = published_sample()
+    pat.send(Server.disruptions.add("ferry", disrupted(17, 17, :delayed(7))))
+    pat.send(Server.disruptions.add("ferry", disrupted(21, 21, :canceled)))
+    desk = pat.open_tab("/publish")
+    expect not desk.is_visible("Hold mail back")
+    expect too_late() == ["Great Holm 21 too_late", "Outer Skerries 21 too_late"]
+    expect desk.texts(css(".correction ins")) == ["Tue, Dec 14", "Tue, Dec 14"]
+  })
+}
+
+test "a departure is held back just for the destinations that a later one would serve"
+    with scenarios, test_tabs {
+  play(() => {
+    pat = published_sample()
+    pat.send(Server.disruptions.add("train", disrupted(13, 13, :delayed(3))))
+    desk = pat.open_tab("/publish")
+    expect held(desk) == [("Night mail train", "Mon, Dec 13", "For France and Germany")]
+    expect public_lines().has("France 14") and public_lines().has("Germany 14")
+    expect too_late() == ["Australia 13 too_late", "Japan 13 too_late"]
+    expect desk.texts(css(".correction strong")) == ["Australia", "Japan"]
+    expect desk.texts(css(".correction ins")) == ["Fri, Dec 10", "Fri, Dec 10"]
+  })
+}
+
+test "weeks of delayed ferries are held back until the disruption is lifted"
+    with scenarios, test_tabs {
+  play(() => {
+    pat = published_sample()
+    before = public_lines()
+    pat.send(Server.disruptions.add("ferry", disrupted(1, 20, :delayed(30))))
+    tab = pat.open_tab("/transport/ferry")
+    ferries = "Fri, Dec 3 · Tue, Dec 7 · Fri, Dec 10 · Tue, Dec 14 · Fri, Dec 17"
+    expect held(tab) == [("Island ferry", ferries, islands)]
+    expect public_lines() == before and before.has("Great Holm 21")
+    tab.click("Lift: Delayed 30 days from Wed, Dec 1 through Mon, Dec 20, 2027")
+    expect not tab.is_visible("Hold mail back")
+  })
+}
+
+test "Publish has every leg's holds, earliest first, and a leg's screen has its own"
+    with scenarios, test_tabs {
+  play(() => {
+    pat = published_sample()
+    pat.send(Server.disruptions.add("ferry", disrupted(17, 17, :delayed(7))))
+    pat.send(Server.disruptions.add("train", disrupted(13, 13, :delayed(3))))
+    pat.send(Server.disruptions.add("train", disrupted(20, 20, :delayed(3))))
+    tab = pat.open_tab("/publish")
+    expect held(tab) == [
+      ("Night mail train", "Mon, Dec 13", "For France and Germany"),
+      ("Island ferry", "Fri, Dec 17", islands),
+      ("Night mail train", "Mon, Dec 20", "For Rest of the mainland"),
+    ]
+    tab.visit("/transport/train")
+    expect held(tab).map(line => line.1) == ["Mon, Dec 13", "Mon, Dec 20"]
+    tab.visit("/transport/van")
+    expect not tab.is_visible("Hold mail back")
+  })
+}
+
+test "holds go by the holiday that's set now, and have their year if it isn't the due date's"
+    with scenarios, test_tabs {
+  play(() => {
+    pat = published_sample()
+    pat.send(Server.disruptions.add("ferry", disrupted(14, 17, :delayed(20))))
+    set_season(pat, christmas(Date { year: 2028, month: 1, day: 5 }))
+    expect held(pat.open_tab("/publish")) == [("Island ferry", "Fri, Dec 17, 2027", islands)]
   })
 }
 

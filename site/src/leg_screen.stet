@@ -5,12 +5,14 @@ import icons { Icon }
 import router
 import widgets/dialog
 import widgets/toasts
+import ../../share/holds
 import ../../share/schedules { Destination, Schedules }
 import ../../share/transport { Leg }
 import ../../share/words
 import ../../src/legs
 import ../../src/office
 import ./disruption_list { DisruptionList }
+import ./hold_list { HoldSection }
 import ./layout { Missing, Shell }
 import ./leg_parts { ModeIcon, ServiceFields }
 import ./move_list { MovePreview }
@@ -23,6 +25,7 @@ view LegScreen(id: Text) at "/transport/{id}" in Shell {
   if @schedules.leg(id) is some(leg) {
     <title>{leg.service.name}</title>
     <LegHeader leg={leg} may_edit={@overview.may_edit}/>
+    <HoldSection held={holds.on_leg(@schedules, id)} schedules={@schedules}/>
     <div class="columns">
       <DisruptionList leg={leg} schedules={@schedules} may_edit={@overview.may_edit}/>
       if @overview.may_edit { <ScheduleForm leg={leg} schedules={@schedules}/> }

@@ -4,12 +4,14 @@ import locale
 import router
 import widgets/toasts
 import ../../share/display { Entry }
+import ../../share/holds
 import ../../share/poster { Poster, Proposal }
 import ../../share/schedules { Line }
 import ../../src/editions
 import ../../src/history
 import ../../src/office { Published }
 import ./correction_list { CorrectionList }
+import ./hold_list { HoldSection }
 import ./layout { Shell }
 import ./poster_sheet { PosterSheet }
 import ./season_form { SeasonForm }
@@ -32,6 +34,7 @@ view PublishScreen() at "/publish" in Shell {
   } else {
     <p class="alert">"A poster needs a holiday and at least one destination."</p>
   }
+  <HoldSection held={holds.all(@overview.schedules)} schedules={@overview.schedules}/>
   if @overview.may_publish {
     <div class="columns">
       if @overview.proposal is some(proposal) {

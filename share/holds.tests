@@ -1,0 +1,83 @@
+import time { Date }
+import ./calendar { Day, december, monday_to_saturday }
+import ./deadlines { DayOfMonth, DrawnLeg, closed_on, disrupted, leg, model_arrival, model_arrives }
+import ./schedules { Plan, Season }
+import ./transport { Disruption }
+
+// The legs' ids are their positions, and each route is named after its legs, as "02" is.
+fn office(legs: [Leg], routes: [Str], arrive_by: Day = december(24)) -> Schedules {
+  Schedules {
+    season: Season { office: "Here", holiday: "Christmas", arrive_by },
+    calendar: closed_on([]),
+    legs: List.filled_by(legs.size, at => Leg { ..legs[at], id: "{at}" }),
+    destinations: routes.map(name => Destination {
+      id: name,
+      plan: Plan { name, route: name.bytes.map(digit => "{Char(digit)}") },
+    }),
+  }
+}
+
+fn dates(holds: [Hold]) -> List<Text> { holds.map(hold => "{Date.from_day_number(hold.day)}") }
+
+test "a departure is held back only if it runs, is too late, and a later one isn't" {
+  for (disruptions, expected) in [
+    ([disrupted(14, 14, :delayed(9)), disrupted(1, 1, :canceled)], 0),  // It arrives on the 24th.
+    ([disrupted(14, 14, :delayed(10)), disrupted(1, 1, :canceled)], 1),
+    ([disrupted(14, 14, :delayed(10)), disrupted(14, 14, :canceled)], 0),
+    ([disrupted(14, 14, :delayed(10)), disrupted(21, 21, :canceled)], 0),
+  ] {
+    expect all(office([leg([:tuesday], 1, disruptions.map(it => it))], ["0"])).size == expected
+  }
+}
+
+test "departures count from 365 days before the due date, and there are none with no holiday" {
+  first_day = Date { year: 2026, month: 12, day: 1 }
+  last_day = Date { year: 2026, month: 12, day: 25 }
+  stuck = Disruption { first_day, last_day, effect: :delayed(365), reason: "Ice" }
+  schedules = office([leg(monday_to_saturday, 1, [stuck])], ["0"])
+  expect dates(all(schedules)) == ["2026-12-24", "2026-12-25"]
+  expect all(Schedules { ..schedules, season: none }).is_empty()
+}
+
+// ## Against a plain model
+
+const shared_routes: [Str] = ["0", "01", "012", "21", "102"]
+
+// Tries each departure for each destination. Only December is disrupted, so this begins before it.
+fn model_holds(schedules: Schedules, due: Date) -> List<(Date, Text, Text)> {
+  var held = List<(Date, Text, Text)>()
+  for date in Date { year: 2027, month: 11, day: 24 }.through(due) {
+    for stage in schedules.legs {
+      for destination in schedules.destinations {
+        at = destination.plan.route.find(stage.id) else continue
+        onward = destination.plan.route[at + 1..].map(id => schedules.leg(id) else never)
+        if model_arrival(stage, date) is not none
+            and not gets_there_from(stage, date, onward, due)
+            and date.through(due).any(later => gets_there_from(stage, later, onward, due)) {
+          held.push((date, stage.id, destination.id))
+        }
+      }
+    }
+  }
+
+  held
+}
+
+fn gets_there_from(stage: Leg, date: Date, onward: [Leg], due: Date) -> Bool {
+  model_arrival(stage, date) is some(arrival) and model_arrives(onward, arrival, due)
+}
+
+fn spelled_out(holds: [Hold]) -> List<(Date, Text, Text)> {
+  holds.flat_map(hold => {
+    hold.destination_ids.map(id => (Date.from_day_number(hold.day), hold.leg_id, id))
+  })
+}
+
+test "the holds agree with trying each departure for each destination" (
+  drawn: (DrawnLeg, DrawnLeg, DrawnLeg),
+  due_day: DayOfMonth,
+) {
+  schedules =
+    office([drawn.0.leg(), drawn.1.leg(), drawn.2.leg()], shared_routes, december(due_day))
+  expect spelled_out(all(schedules)) == model_holds(schedules, december(due_day))
+}

@@ -1,0 +1,43 @@
+// Tells the staff which departures to keep mail off.
+import locale
+import time { Date }
+import ../../share/holds { Hold }
+import ../../share/schedules { Schedules }
+import ../../share/words
+
+// A leg's departures that have the same destinations share a row, which goes where the first would.
+data Row { leg_id: Text, destination_ids: List<Text>, days: List<Int> }
+
+fn rows_for(held: [Hold]) -> List<Row> {
+  var days = Map<(Text, List<Text>), List<Int>>()
+  for hold in held { days.get_or_insert((hold.leg_id, hold.destination_ids), []).push(hold.day) }
+  days.map(((leg_id, destination_ids), shared) => Row { leg_id, destination_ids, days: shared })
+}
+
+pub view HoldSection(held: List<Hold>, schedules: Schedules) {
+  if not held.is_empty() {
+    <section>
+      <hgroup>
+        <h2>"Hold mail back"</h2>
+        <p>"Mail on these departures would miss the holiday. Keep it for a later one."</p>
+      </hgroup>
+      <HoldList held={held} schedules={schedules}/>
+    </section>
+  }
+}
+
+view HoldList(held: List<Hold>, schedules: Schedules) {
+  <ul class="list holds">
+    for at, row in rows_for(held) key at {
+      dates = row.days.map(day => words.date_in(Date.from_day_number(day), schedules.due_year()))
+      places = schedules.destinations.filter(it => row.destination_ids.has(it.id))
+      <li>
+        <div>
+          <strong>{schedules.leg_name(row.leg_id)}</strong>
+          <span class="departures">{dates.join(" · ")}</span>
+          <small>"For {locale.list(places.map(it => it.plan.name))}"</small>
+        </div>
+      </li>
+    }
+  </ul>
+}
