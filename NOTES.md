@@ -47,7 +47,7 @@ The staff:
 - A disruption cancels or delays the departures from its first day through its last. Delays that overlap add up. The same effect on the same dates can't be recorded twice.
 - A deadline is at most 365 days before the due date. A destination that has none goes last on the poster, under "Ask at the counter".
 - A departure is held back for a destination if it runs, mail on it can't arrive by the due date, and mail on a later departure of the same leg can. That goes by the holiday that's set now, and by departures up to 365 days before its due date. It changes no deadline, warning or count of unpublished changes.
-- "Hold mail back" lists those departures on Publish, and a leg's own on its screen, unless there are none. A leg's departures that have the same destinations share a line, and lines go by their first departure.
+- "Hold mail back" lists those departures on Publish, and a leg's own on its screen, unless there are none. The preview of a disruption or a schedule lists what saving it would add, on any leg. A leg's departures that have the same destinations share a line, and lines go by their first departure.
 - A published line stands for the destination that has its name now. If none has, it follows its own destination through a renaming. Warnings, moved dates and marks all go by that.
 - A published date also gets a warning if its destination has been removed, or if it's still in time but the counter is now closed that day. That one says "Closed that day" if a later day would do, and otherwise "Now too late". A line with no date never gets a warning.
 - Warnings go by the due date on the published poster, even if the holiday has since been changed.

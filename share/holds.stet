@@ -12,6 +12,23 @@ pub fn all(schedules: Schedules) -> List<Hold> {
   schedules.legs.flat_map(leg => on_leg(schedules, leg.id)).sorted_by(hold => hold.day)
 }
 
+// What a change to the schedules would hold back that isn't held back yet, earliest first.
+pub fn added(before: Schedules, after: Schedules) -> List<Hold> {
+  after.legs
+    .flat_map(leg => without(on_leg(after, leg.id), on_leg(before, leg.id)))
+    .sorted_by(hold => hold.day)
+}
+
+// Both lists are for the same leg.
+fn without(holds: [Hold], known: [Hold]) -> List<Hold> {
+  holds.filter_map(hold => {
+    same_day = known.first_where(it => it.day == hold.day) else return hold
+    known_ids = Set.of(same_day.destination_ids)
+    destination_ids = hold.destination_ids.filter(id => not known_ids.has(id))
+    if destination_ids.is_empty() { none } else { Hold { ..hold, destination_ids } }
+  })
+}
+
 // Gives the earliest first.
 pub fn on_leg(schedules: Schedules, leg_id: Str) -> List<Hold> {
   season = schedules.season else return []

@@ -81,3 +81,15 @@ test "the holds agree with trying each departure for each destination" (
     office([drawn.0.leg(), drawn.1.leg(), drawn.2.leg()], shared_routes, december(due_day))
   expect spelled_out(all(schedules)) == model_holds(schedules, december(due_day))
 }
+
+test "a change to a leg adds just the holds that the model has after it, and not before" (
+  drawn: (DrawnLeg, DrawnLeg, DrawnLeg),
+  changed: DrawnLeg,
+) {
+  before = office([drawn.0.leg(), drawn.1.leg(), drawn.2.leg()], shared_routes)
+  after = before.with_leg(Leg { ..changed.leg(), id: "1" })
+  known = model_holds(before, december(24))
+  expect spelled_out(added(before, after))
+    == model_holds(after, december(24)).filter(it => not known.has(it))
+  expect added(before, after).all(hold => not hold.destination_ids.is_empty())
+}

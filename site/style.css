@@ -31,6 +31,8 @@ main { overflow-wrap: anywhere }
 .date-change del { color: var(--muted-foreground); background: none }
 .date-change ins { font-weight: 600; text-decoration: none; background: none }
 
+.preview h3 { margin: .75rem 0 0; font: 600 1em var(--font-sans) }
+.departures span { white-space: nowrap }
 .list small { white-space: normal }
 .correction > li { flex-wrap: wrap; row-gap: .25rem }
 .correction > li > div { flex: 1 1 14rem }

@@ -1,12 +1,12 @@
 import tasks
 import test_tabs { BrowserTab, css }
 import time { Date }
-import server/scenarios { wait }
+import server/scenarios
 import ../share/calendar { december }
 import ../share/deadlines { DayOfMonth, Small, disrupted, model_arrival, model_arrives }
 import ../share/transport { Leg }
 import ./destinations { TestOffice, small_office }
-import ./editions { proposal, public_lines, publish_draft, visitor_tab }
+import ./editions { public_lines, visitor_tab }
 import ./legs { leg_of }
 import ./main { play }
 import ./office
@@ -201,6 +201,63 @@ test "holds go by the holiday that's set now, and have their year if it isn't th
     pat.send(Server.disruptions.add("ferry", disrupted(14, 17, :delayed(20))))
     set_season(pat, christmas(Date { year: 2028, month: 1, day: 5 }))
     expect held(pat.open_tab("/publish")) == [("Island ferry", "Fri, Dec 17, 2027", islands)]
+  })
+}
+
+// Fills in the form for a delay to one day's departure, and doesn't send it.
+fn draft_delay(tab: BrowserTab, day: Int, extra_days: Int) {
+  tab.click("Record a disruption")
+  tab.type("Reason", "Gales")
+  tab.type("Departures are", "Delayed")
+  tab.type("Extra days", "{extra_days}")
+  tab.type("First day", "{december(day)}")
+  tab.type("Last day", "{december(day)}")
+}
+
+test "a delay's preview says what to hold back, and then all of the staff see it, but no visitor"
+    with scenarios, test_tabs {
+  play(() => {
+    (pat, tim) = (published_sample(), trainee("tim"))
+    poster = visitor_tab().screen()
+    tab = pat.open_tab("/transport/ferry")
+    draft_delay(tab, 17, 5)
+    expect tab.is_visible("This moves no dates.") and not tab.is_visible("Hold mail back")
+
+    tab.type("Extra days", "6")
+    expected: List<(Text, Text, Text)> = [("Island ferry", "Fri, Dec 17", islands)]
+    expect tab.is_visible("Hold mail back") and held(tab, within: ".preview") == expected
+    tab.click("Record")
+    expect held(tab) == expected and held(tim.open_tab("/transport/ferry")) == expected
+    for desk in [pat.open_tab("/publish"), tim.open_tab("/publish")] {
+      expect held(desk) == expected and desk.count(css(".waiting")) == 0
+      expect desk.is_visible("The poster matches the schedules.")
+    }
+
+    expect visitor_tab().screen() == poster
+  })
+}
+
+test "a preview leaves out the destinations that a departure is already held back for"
+    with scenarios, test_tabs {
+  play(() => {
+    pat = published_sample()
+    pat.send(Server.disruptions.add("train", disrupted(13, 13, :delayed(3))))
+    tab = pat.open_tab("/transport/train")
+    draft_delay(tab, 13, 10)
+    expect held(tab, within: ".preview")
+      == [("Night mail train", "Mon, Dec 13", "For Rest of the mainland")]
+  })
+}
+
+test "a schedule's preview has the holds that it would add, on any leg" with scenarios, test_tabs {
+  play(() => {
+    TestOffice { ann, van, ferry, .. } = small_office()
+    ann.send(Server.disruptions.add(van, disrupted(15, 15, :delayed(3))))
+    tab = ann.open_tab("/transport/{ferry}")
+
+    // Tuesday's ferry would be too late, and that van misses the Friday's before it.
+    tab.type("Days it takes", "4")
+    expect held(tab, within: ".preview") == [("Van", "Wed, Dec 15", "For Holm and Skerry")]
   })
 }
 

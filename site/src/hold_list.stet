@@ -19,22 +19,26 @@ pub view HoldSection(held: List<Hold>, schedules: Schedules) {
     <section>
       <hgroup>
         <h2>"Hold mail back"</h2>
-        <p>"Mail on these departures would miss the holiday. Keep it for a later one."</p>
+        <p>"Mail for these places would miss the holiday on these departures. Keep it for a later one."</p>
       </hgroup>
       <HoldList held={held} schedules={schedules}/>
     </section>
   }
 }
 
-view HoldList(held: List<Hold>, schedules: Schedules) {
+pub view HoldList(held: List<Hold>, schedules: Schedules) {
   <ul class="list holds">
     for at, row in rows_for(held) key at {
-      dates = row.days.map(day => words.date_in(Date.from_day_number(day), schedules.due_year()))
       places = schedules.destinations.filter(it => row.destination_ids.has(it.id))
       <li>
         <div>
           <strong>{schedules.leg_name(row.leg_id)}</strong>
-          <span class="departures">{dates.join(" · ")}</span>
+          <div class="departures">
+            for day in row.days {
+              if day != row.days[0] { " · " }
+              <span>{words.date_in(Date.from_day_number(day), schedules.due_year())}</span>
+            }
+          </div>
           <small>"For {locale.list(places.map(it => it.plan.name))}"</small>
         </div>
       </li>

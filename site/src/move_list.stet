@@ -1,13 +1,17 @@
 // Shows dates that have moved, or that would.
 import time { Date }
+import ../../share/holds
 import ../../share/moves { Move }
 import ../../share/schedules { Schedules }
 import ../../share/transport { Leg }
 import ../../share/words
+import ./hold_list { HoldList }
 
 // Says what would happen if this leg were saved.
 pub view MovePreview(schedules: Schedules, leg: Leg) {
-  live moved = moves.between(schedules, schedules.with_leg(leg))
+  live after = schedules.with_leg(leg)
+  live moved = moves.between(schedules, @after)
+  live held = holds.added(schedules, @after)
 
   <div class="preview" role="status">
     if @moved.is_empty() {
@@ -15,6 +19,10 @@ pub view MovePreview(schedules: Schedules, leg: Leg) {
     } else {
       <p><strong>"This moves {@moved.size.with_noun("date", "dates")}."</strong></p>
       <MoveList moved={@moved} year={schedules.due_year()}/>
+    }
+    if not @held.is_empty() {
+      <h3>"Hold mail back"</h3>
+      <HoldList held={@held} schedules={@after}/>
     }
   </div>
 }
