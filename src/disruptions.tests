@@ -318,3 +318,13 @@ fn follow_orders(shown: [(Text, Text, Text)], name: Str, route: [Leg], posted: D
 
   expect ready <= december(24)
 }
+
+test "a delay that has been recorded isn't counted again in a preview" with scenarios, test_tabs {
+  play(() => {
+    pat = published_sample()
+    pat.send(Server.disruptions.add("ferry", disrupted(17, 17, :delayed(3))))
+    tab = pat.open_tab("/transport/ferry")
+    draft_delay(tab, 17, 3)
+    expect tab.texts(css(".preview")) == ["This moves no dates."]
+  })
+}
