@@ -328,3 +328,25 @@ test "a delay that has been recorded isn't counted again in a preview" with scen
     expect tab.texts(css(".preview")) == ["This moves no dates."]
   })
 }
+
+test "a preview has just the dates and the holds that pressing Record then brings"
+    with scenarios, test_tabs {
+  set_time_limit(2m)
+  (recorded_day, day, extra_days) = (each(17, 21), each(17, 21), each(1, 3, 6))
+  recorded_days = if recorded_day == 17 { 3 } else { 1 }  // It's harmless, unless it's doubled.
+  play(() => {
+    pat = published_sample()
+    pat.send(
+      Server.disruptions.add(
+        "ferry",
+        disrupted(recorded_day, recorded_day, :delayed(recorded_days)),
+      )
+    )
+    tab = pat.open_tab("/transport/ferry")
+    draft_delay(tab, day, extra_days)
+    promised = (tab.texts(css(".moves ins")), held(tab, within: ".preview"))
+    tab.click("Record")
+    desk = pat.open_tab("/publish")
+    expect (desk.texts(css(".correction ins")), held(desk)) == promised
+  })
+}
