@@ -44,7 +44,7 @@ The staff:
 - An invitation belongs to whoever last sent it or changed its role. Disabling them, or lowering their role, ends it unless it's been accepted: the link stops working, the invitee leaves People, and the address can be invited again. Enabling or promoting them brings none back.
 - An invitation from before senders were recorded belongs to nobody, and just runs out, unless someone sends it again or changes its role.
 - A leg's days are calendar days. Mail that arrives on the due date is in time.
-- A disruption cancels or delays the departures from its first day through its last. Delays that overlap add up. The same effect on the same dates can't be recorded twice.
+- A disruption cancels or delays the departures from its first day through its last. Delays that overlap add up. The same effect on the same dates can't be recorded twice, so a repeat's preview shows no change.
 - A deadline is at most 365 days before the due date. A destination that has none goes last on the poster, under "Ask at the counter".
 - A departure is held back for a destination if it runs, mail on it can't arrive by the due date, and mail on a later departure of the same leg can. That goes by the holiday that's set now, and by departures up to 365 days before its due date. It changes no deadline, warning or count of unpublished changes.
 - "Hold mail back" lists those departures on Publish, and a leg's own on its screen, unless there are none. The preview of a disruption or a schedule lists what saving it would add, on any leg. A leg's departures that have the same destinations share a line, and lines go by their first departure.

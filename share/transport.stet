@@ -28,6 +28,12 @@ pub fn Disruption.has_same_effect(self, other: Disruption) -> Bool {
   @first_day == other.first_day and @last_day == other.last_day and @effect == other.effect
 }
 
+// The leg as it would be if this were recorded. A repeat is refused, so it changes nothing.
+pub fn Leg.with_disruption(self, disruption: Disruption) -> Leg {
+  if @disruptions.any(other => other.has_same_effect(disruption)) { return self }
+  Leg { ..self, disruptions: copy @disruptions + [disruption] }
+}
+
 fn Disruption.covers(self, day: Int) -> Bool {
   @first_day.day_number() <= day <= @last_day.day_number()
 }

@@ -56,10 +56,7 @@ view NewDisruptionDialog(leg: Leg, schedules: Schedules, on.close) {
       <h2>"Disruption to {leg.service.name}"</h2>
       <DisruptionFields disruption={edit @draft}/>
       if @draft.value() is some(disruption) {
-        <MovePreview
-          schedules={schedules}
-          leg={Leg { ..leg, disruptions: copy leg.disruptions + [disruption] }}
-        />
+        <MovePreview schedules={schedules} leg={leg.with_disruption(disruption)}/>
       }
       <footer>
         <button type="button" on.click={on.close()}>"Cancel"</button>
