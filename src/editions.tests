@@ -4,7 +4,7 @@ import time { Date }
 import server/scenarios { TestClient, anonymous, wait }
 import ../share/calendar { Day, Weekday, december }
 import ../share/deadlines { disrupted }
-import ../share/schedules { Destination, Plan }
+import ../share/schedules { Destination, Plan, Season }
 import ../share/transport { Disruption }
 import ./closed_days
 import ./destinations { Gap, TestOffice, add_destination, destination_of, rename, small_office }
@@ -13,6 +13,7 @@ import ./legs { add_leg, set_days }
 import ./main { play }
 import ./office
 import ./people { postmaster }
+import ./sample { published_sample }
 import ./season { christmas, set_season }
 
 pub fn proposal(client: TestClient) -> Proposal {
@@ -434,6 +435,49 @@ test "a destination that's entered again with another date is marked as changed"
     expect public_lines() == ["Skerry 14", "Holm 20", "Mainland 23"]
     expect visitor_tab().texts(css(".changed")) == ["Changed from Mon, Dec 20"]
     expect shown == ["6 days earlier", "Added", "Removed"]
+  })
+}
+
+// Each line that has a mark, as in "Holm 16 from 20".
+fn marked(shown: Display?) -> List<Text> {
+  (shown else panic("nothing is published")).groups.flat_map(it => it.entries).filter_map(entry => {
+    change = try entry.change
+    Text("{entry.line.name} {entry.line.date?.day else 0} from {change.from?.day else 0}")
+  })
+}
+
+fn public_marks() -> List<Text> { marked(anonymous().send(Server.editions.current())) }
+
+test "a new holiday's poster has no marks, and the earlier editions keep theirs"
+    with scenarios, test_tabs {
+  play(() => {
+    pat = published_sample()
+    pat.send(Server.disruptions.add("ferry", disrupted(21, 21, :canceled)))
+    publish_draft(pat)
+    islands: List<Text> = ["Great Holm 17 from 21", "Outer Skerries 17 from 21"]
+    expect public_marks() == islands
+
+    set_season(pat, Season { ..christmas(), holiday: "Christmas Day" })
+    publish_draft(pat)
+    expect public_marks() == islands
+
+    arrive_by = Date { year: 2028, month: 1, day: 25 }
+    set_season(pat, Season { ..christmas(), holiday: "Lunar New Year", arrive_by })
+    publish_draft(pat)
+    expect visitor_tab().texts(css(".changed")).is_empty()
+    for number in [2, 3] {
+      expect marked(pat.send(Server.editions.archived(number))) == islands
+    }
+  })
+}
+
+test "a holiday's name in capitals is the same holiday, so its moved dates are marked"
+    with scenarios {
+  play(() => {
+    pat = published_sample()
+    set_season(pat, Season { ..christmas(december(23)), holiday: "CHRISTMAS" })
+    publish_draft(pat)
+    expect public_marks() == ["Rest of the mainland 21 from 22", "Town and county 22 from 23"]
   })
 }
 
