@@ -1,5 +1,6 @@
 // How the next poster differs from the published one.
 import time
+import ./labels
 import ./moves { Move }
 import ./poster { Poster }
 import ./schedules { Line }
@@ -79,7 +80,8 @@ const days_in_a_season = 60
 // visitor who last looked a week ago, but a new holiday's poster starts clean.
 pub fn marks(published: Poster, old_marks: [Move], draft: Poster) -> List<Move> {
   spec shift = draft.season.arrive_by.day_number() - published.season.arrive_by.day_number()
-  spec is_same_holiday = -60 <= shift <= 60
+  spec has_same_name = labels.are_alike(published.season.holiday, draft.season.holiday)
+  spec is_same_holiday = shift == 0 or (has_same_name and -60 <= shift <= 60)
   claim if not is_same_holiday { result.is_empty() }
   claim if is_same_holiday and draft.lists_each_once() {
     every line in draft.lines {

@@ -5,7 +5,7 @@ import time { Date }
 import server/scenarios { anonymous, kill, start }
 import ../share/calendar { ClosedDay, Weekday, Weekdays, december, monday_to_saturday }
 import ../share/deadlines { Small, disrupted, leg, model_arrives }
-import ../share/schedules { Plan }
+import ../share/schedules { Plan, Season }
 import ../share/transport { Effect, Leg }
 import ./destinations { TestOffice, add_destination, destination_of, rename }
 import ./editions { proposal, public_lines, publish_draft, published_office }
@@ -18,6 +18,12 @@ type BusyDay = Int where 16 <= it <= 24
 type WhichLeg = van | ferry
 type WhichPlace = Int where 0 <= it <= 2
 
+table Holiday | title: Str         | is_yule: Bool {
+  christmas   | "Christmas"        | false
+  respelled   | " CHRIST\u{ad}MAS" | false
+  yule        | "Yule"             | true
+}
+
 type Step =
   | close_or_reopen(BusyDay)
   | open_on_all_but(Weekday)
@@ -27,6 +33,7 @@ type Step =
   | remove_or_add_skerry
   | give_spare_name(WhichPlace)
   | set_due(BusyDay)
+  | name_holiday(Holiday)
   | publish
   | crash
 
@@ -37,6 +44,7 @@ data Printed { id: Text, name: Text, date: Date }
 
 data Model {
   due: Int = 24,
+  holiday: Holiday = :christmas,
   week: Weekdays = monday_to_saturday,
   closed: List<Int> = [],
   legs: List<Leg>,
@@ -44,6 +52,7 @@ data Model {
   spare_names: List<Text> = ["Reef"],
   printed: List<Printed> = [],
   printed_due: Int = 24,
+  printed_holiday: Holiday = :christmas,
   changed_from: Map<Text, Date> = Map(),  // by printed name
 }
 
@@ -88,9 +97,11 @@ fn Model.publish(edit self) {
     }
   }
 
-  @changed_from = marks
+  is_new_holiday = @due != @printed_due and @holiday.is_yule != @printed_holiday.is_yule
+  @changed_from = if is_new_holiday { Map() } else { marks }
   @printed = @draft()
   @printed_due = @due
+  @printed_holiday = @holiday
 }
 
 fn Model.differences(self) -> Int {
@@ -98,7 +109,7 @@ fn Model.differences(self) -> Int {
   new_or_renamed =
     @places.count(it => not @printed.any(line => (line.id, line.name) == (it.id, it.name)))
   removed = @printed.count(line => not @places.any(it => it.id == line.id))
-  moved + new_or_renamed + removed + Int(@due != @printed_due)
+  moved + new_or_renamed + removed + Int(@due != @printed_due or @holiday != @printed_holiday)
 }
 
 fn take_step(staff: TestOffice, edit model: Model, step: Step) {
@@ -157,8 +168,12 @@ fn take_step(staff: TestOffice, edit model: Model, step: Step) {
       model.spare_names.push(replace(edit place.name, name))
     }
     :set_due(day) => {
-      set_season(pat, christmas(december(day)))
+      set_season(pat, Season { ..christmas(december(day)), holiday: model.holiday.title })
       model.due = day
+    }
+    :name_holiday(holiday) => {
+      set_season(pat, Season { ..christmas(december(model.due)), holiday: holiday.title })
+      model.holiday = holiday
     }
     :publish => if model.differences() == 0 {
       expect publish_draft(pat) fails e and e.message.contains("already says")
@@ -217,6 +232,15 @@ test "they also agree when two places swap names, and swap back" with scenarios 
   compare_with_model(swap + [:give_spare_name(1), :publish] + swap)
 }
 
+test "they also agree when the holiday's name and due date change, together or in turn"
+    with scenarios {
+  compare_with_model([
+    :set_due(18), :publish, :name_holiday(:yule), :publish,
+    :set_due(22), :name_holiday(:christmas), :publish,
+    :set_due(24), :name_holiday(:respelled), :publish,
+  ])
+}
+
 fn public_marks() -> List<Date?> {
   shown = anonymous().send(Server.editions.current()) else panic("nothing is published")
   shown.groups.flat_map(group => group.entries).map(entry => entry.change?.from)
@@ -239,7 +263,8 @@ fn compare_with_model(steps: [Step]) {
       newest = staff.pat.send(Server.history.page(none)).changes[0]
       if step is not :publish and model != before {
         changes += 1
-        expect newest.author == if step is :set_due(_) { "Postmaster" } else { "ann" }
+        expect newest.author
+          == if step is :set_due(_) | :name_holiday(_) { "Postmaster" } else { "ann" }
         expect newest.moved.map(it => (it.id, it.from, it.to)) == model.draft().filter_map(line => {
           was = try before.draft().first_where(it => it.id == line.id and it.date != line.date)
           (line.id, some(was.date), some(line.date))
