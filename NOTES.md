@@ -5,7 +5,6 @@ The brief is silent on these. Each says what the app does today.
 
 - **Should a renamed destination's old line get a warning?** It doesn't while its date holds, since a renaming is taken to mean the same place. So if a clerk turns Holm into Japan, and nothing else is called Holm, the poster's Holm is judged by Japan's route. Showing "Withdrawn" instead would also do so for every corrected spelling.
 - **May a clerk enable a trainee whom the postmaster disabled?** Yes. The alternative is to leave enabling to the postmaster.
-- **Is a holiday within 60 days of the last a new one?** No, whatever its name. So a poster for January 25 marks each date as changed from Christmas's. Going by the name too would drop the marks when its spelling is corrected.
 - **Should a warning give visitors the new date?** It doesn't, since that would let a clerk publish a date. It tells them to ask at the counter, where the staff can see it.
 - **Can mail make a connection on the day that it arrives?** Yes, and it can leave on the day that it's posted. Time for a handover belongs in a leg's days, or in a sorting leg.
 - **Does a closed day stop transport?** No, it only shuts the counter. If the van doesn't call either, a clerk cancels that departure.
@@ -51,7 +50,7 @@ The staff:
 - A published line stands for the destination that has its name now. If none has, it follows its own destination through a renaming. Warnings, moved dates and marks all go by that.
 - A published date also gets a warning if its destination has been removed, or if it's still in time but the counter is now closed that day. That one says "Closed that day" if a later day would do, and otherwise "Now too late". A line with no date never gets a warning.
 - Warnings go by the due date on the published poster, even if the holiday has since been changed.
-- A "Changed from" mark lasts through later editions, until that date moves again. Marks start afresh when the due date moves by more than 60 days.
+- A "Changed from" mark lasts through later editions, until that date moves again. Marks start afresh when both the holiday's name and its due date differ from the last edition's, or when the due date moves by more than 60 days. Holidays' names are compared as destinations' are.
 - Marks compare editions, so a date that moves and moves back between two of them gets no new mark. A destination that had no date is marked "New date". A warning is shown in place of a mark.
 - A holiday can't be set or published once its due date has passed in every time zone. A deadline that has passed can be published, and the postmaster is told of it. Countdowns go by the date on the reader's device.
 - A date is shown with no year only if it's in the due date's year. The history always gives the year.

@@ -4,6 +4,8 @@ A post office's holiday deadline poster. Clerks record closed days, legs of tran
 
 When a change moves a date, the poster keeps it, with a warning if it's now too late. The postmaster gets a proposed correction that names each cause, and the next edition marks the dates that changed.
 
+A new holiday needs both its name and its due date changed in one edition. Its poster then starts with no marks, as it also does if the due date moves by more than 60 days.
+
     ADMIN_EMAIL=you@example.com ADMIN_PASSWORD=a-long-password stet run --watch
 
 That needs Node 22.15 or later. Open http://127.0.0.1:8081, choose **Staff sign-in**, and you're the postmaster. Follow the first steps there, or choose **Load a sample office**. Invite clerks and trainees from **People**, in the menu under your name. `stet run` prints their invitations. Postmasters can demote or disable each other. Demoting or disabling someone ends their invitations that haven't been accepted.
@@ -28,7 +30,7 @@ NOTES.md has the rules and the open questions. Start reading the code at share/d
 - The proposal has the dates that the saved schedules give. A correction lists just the dates that have moved, each once, and just the destinations that were added, removed or renamed, and says whether the heading has changed. Its count is 0 only if none of those differs. So while a holiday is set, the count is never 0 when visitors have a warning.
 - Publishing is accepted just if a postmaster sends the current proposal, which has a destination, differs from the last edition, and has a due date that hasn't passed. What they sent becomes the latest edition, and has every destination once.
 - Two posters' lines are paired by name in the same way, so a name that's found under another date counts as moved.
-- A new edition marks each date that has moved, and keeps the other dates' marks, unless the due date has moved by more than 60 days. Then it has none.
+- A new edition marks each date that has moved, and keeps the other dates' marks, unless both the holiday's name and its due date differ from the last edition's, or the due date has moved by more than 60 days. Then it has none.
 
 **Every mutation, including any that's added later.** These are also checked as each change is saved, and nothing uses `skip_proof`.
 - Only a postmaster publishes or sets the holiday. A new edition has the next number, its publisher's id, and the dates that the schedules give as it's saved. It's never rewritten or removed.

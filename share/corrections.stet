@@ -3,7 +3,7 @@ import time
 import ./labels
 import ./moves { Move }
 import ./poster { Poster }
-import ./schedules { Line }
+import ./schedules { Line, Season }
 
 pub data Rename { key id: Text, from: Text, to: Text }
 
@@ -76,6 +76,13 @@ pub proof fn count_is_zero_just_if_nothing_differs(published: Poster, draft: Pos
 // Posters whose due dates are further apart than this are for different holidays.
 const days_in_a_season = 60
 
+// A new name alone may be a corrected spelling, and a new due date alone is a correction.
+fn is_new_holiday(published: Season, draft: Season) -> Bool {
+  gap = time.days_between(published.arrive_by, draft.arrive_by)
+  gap.abs() > days_in_a_season
+    or (gap != 0 and not labels.are_alike(published.holiday, draft.holiday))
+}
+
 // The dates that a new edition marks as changed. A mark lasts through later editions, for the
 // visitor who last looked a week ago, but a new holiday's poster starts clean.
 pub fn marks(published: Poster, old_marks: [Move], draft: Poster) -> List<Move> {
@@ -111,8 +118,7 @@ pub fn marks(published: Poster, old_marks: [Move], draft: Poster) -> List<Move> 
     marks_fit(result, draft)
   }
 
-  gap = time.days_between(published.season.arrive_by, draft.season.arrive_by)
-  if gap.abs() > days_in_a_season { return [] }
+  if is_new_holiday(published.season, draft.season) { return [] }
   draft.lines.filter_map(line => {
     was = try moves.earlier_line(published.lines, line.id, line.name)
     if was.date != line.date {
