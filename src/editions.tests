@@ -160,6 +160,13 @@ test "a poster isn't published if it's empty, or says nothing new" with scenario
   })
 }
 
+test "a notice of one space says nothing new" with scenarios {
+  play(() => {
+    expect publish_draft(published_sample(), " ") fails e
+      and e.message == "The poster already says all of that."
+  })
+}
+
 // ## Warnings
 
 pub fn published_office() -> TestOffice {
