@@ -167,6 +167,39 @@ test "a notice of one space says nothing new" with scenarios {
   })
 }
 
+table Wording | text: Str {
+  nothing     | ""
+  one_line    | "Open late"
+  two_lines   | "Open\nlate"
+  capitals    | "OPEN LATE"
+}
+
+table Margin  | text: Str {
+  nothing     | ""
+  space       | " "
+  line_break  | "\n"
+  mixed       | " \t\r\n"
+  no_break    | "\u{a0}"
+  ideographic | "\u{3000}"
+  zero_width  | "\u{200b}"
+}
+
+test "a notice makes a new edition just if it differs apart from its ends" (
+  first: (Margin, Wording, Margin),
+  second: (Margin, Wording, Margin),
+) with scenarios {
+  play(() => {
+    TestOffice { pat, .. } = small_office()
+    publish_draft(pat, "{first.0.text}{first.1.text}{first.2.text}")
+    notice: Text = "{second.0.text}{second.1.text}{second.2.text}"
+    if first.1 == second.1 {
+      expect publish_draft(pat, notice) fails e and e.message.contains("already says")
+    } else {
+      publish_draft(pat, notice)
+    }
+  })
+}
+
 // ## Warnings
 
 pub fn published_office() -> TestOffice {
