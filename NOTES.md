@@ -55,7 +55,7 @@ The staff:
 - A holiday can't be set or published once its due date has passed in every time zone. A deadline that has passed can be published, and the postmaster is told of it. Countdowns go by the date on the reader's device.
 - A date is shown with no year only if it's in the due date's year. The history always gives the year.
 - A search finds the names that have each of its words. The poster says when one has left destinations out, on paper too.
-- An edition needs a destination, and has to differ from the last, if only in its notice.
+- An edition needs a destination, and has to differ from the last, if only in its notice. Spaces and line breaks at a notice's ends don't count as a difference, though it's saved as it was typed.
 - No leg or destination is given a name that reads like another's. Case, invisible characters and the kind or number of spaces don't count. If saved rows already have such names, editing either means renaming it.
 - A route has 1 to 20 legs, each used once.
 - The postmaster can load the sample only while there are no legs.

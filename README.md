@@ -28,7 +28,7 @@ NOTES.md has the rules and the open questions. Start reading the code at share/d
 
 **What the postmaster is sent, and publishes**
 - The proposal has the dates that the saved schedules give. A correction lists just the dates that have moved, each once, and just the destinations that were added, removed or renamed, and says whether the heading has changed. Its count is 0 only if none of those differs. So while a holiday is set, the count is never 0 when visitors have a warning.
-- Publishing is accepted just if a postmaster sends the current proposal, which has a destination, differs from the last edition, and has a due date that hasn't passed. What they sent becomes the latest edition, and has every destination once.
+- Publishing is accepted just if a postmaster sends the current proposal, which has a destination, differs from the last edition, and has a due date that hasn't passed. What they sent becomes the latest edition, and has every destination once. That two notices are compared without the spaces at their ends is only tested.
 - Two posters' lines are paired by name in the same way, so a name that's found under another date counts as moved.
 - A new edition marks each date that has moved, and keeps the other dates' marks, unless both the holiday's name and its due date differ from the last edition's, or the due date has moved by more than 60 days. Then it has none.
 

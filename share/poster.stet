@@ -1,4 +1,5 @@
 // What a poster says.
+import unicode
 import ./schedules { Line, Schedules, Season }
 
 pub data Poster { season: Season, lines: List<Line> }
@@ -18,6 +19,10 @@ pub spec fn Poster.lists_each_once(self) -> Bool {
 
 // The postmaster's own words to visitors, which may be blank.
 pub type Notice = Text where it.char_count() <= 300, "Keep the notice to 300 characters."
+
+// A notice without the spaces and line breaks at its ends. The poster doesn't draw a blank notice,
+// so this drops whatever `is_blank` counts, which includes a space that has no width.
+pub fn wording(notice: Str) -> Text { unicode.trim_where(notice, c => "{c}".is_blank()) }
 
 // What the postmaster agrees to publish. The number says which edition it would be, so a proposal
 // is out of date once someone else has published.

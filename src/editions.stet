@@ -143,7 +143,8 @@ export mutation publish(edit db: State, edit tx: Tx, seen: Seen<Proposal>, notic
   spec previous = old db.editions.row(db.editions.size())
   spec is_up_to_date = agreed.number == old db.editions.size() + 1
     and agreed.poster == poster.draft(old db.schedules())
-  spec is_new = previous?.poster != agreed.poster or previous?.notice != notice
+  spec is_new = previous?.poster != agreed.poster
+    or previous.map(it => poster.wording(it.notice)) != poster.wording(notice)
   claim succeeds
     == (tx.role >= Role.postmaster.rank()
       and is_up_to_date
@@ -193,7 +194,7 @@ export mutation publish(edit db: State, edit tx: Tx, seen: Seen<Proposal>, notic
   }
 
   if db.latest_edition() is some(latest) {
-    if latest.poster == draft and latest.notice == notice {
+    if latest.poster == draft and poster.wording(latest.notice) == poster.wording(notice) {
       fail calls.invalid("The poster already says all of that.")
     }
 
