@@ -1,13 +1,7 @@
 # Notes
 
 ## Open questions for the owner
-The brief is silent on these. Each says what the app does today.
-
-- **Should a renamed destination's old line get a warning?** It doesn't while its date holds, since a renaming is taken to mean the same place. So if a clerk turns Holm into Japan, and nothing else is called Holm, the poster's Holm is judged by Japan's route. Showing "Withdrawn" instead would also do so for every corrected spelling.
-- **May a clerk enable a trainee whom the postmaster disabled?** Yes. The alternative is to leave enabling to the postmaster.
-- **Should a warning give visitors the new date?** It doesn't, since that would let a clerk publish a date. It tells them to ask at the counter, where the staff can see it.
-- **Can mail make a connection on the day that it arrives?** Yes, and it can leave on the day that it's posted. Time for a handover belongs in a leg's days, or in a sorting leg.
-- **Does a closed day stop transport?** No, it only shuts the counter. If the van doesn't call either, a clerk cancels that departure.
+- **Does changing the role of an older invitation give it an owner?** The ticket says that those sent before senders were recorded run out as before, and also that an invitation belongs to whoever changed its role. Today it goes to whoever changed its role, since a postmaster could otherwise promote one and come back by it.
 
 ## Rules that must always hold
 Who may see and do what:
@@ -40,15 +34,20 @@ The staff:
 
 ## Other rules
 - Nobody joins by themselves. Staff are invited.
+- A clerk may enable any trainee, even one whom the postmaster disabled, since a clerk could invite them anyway.
 - An invitation belongs to whoever last sent it or changed its role. Disabling them, or lowering their role, ends it unless it's been accepted: the link stops working, the invitee leaves People, and the address can be invited again. Enabling or promoting them brings none back.
 - An invitation from before senders were recorded belongs to nobody, and just runs out, unless someone sends it again or changes its role.
 - A leg's days are calendar days. Mail that arrives on the due date is in time.
+- Mail can connect on the day that it arrives, and can leave on the day that it's posted. Time for a handover belongs in a leg's days, or in a sorting leg.
+- A closed day only shuts the counter. If the van doesn't call either, a clerk cancels that departure.
 - A disruption cancels or delays the departures from its first day through its last. Delays that overlap add up. The same effect on the same dates can't be recorded twice, so a repeat's preview shows no change.
 - A deadline is at most 365 days before the due date. A destination that has none goes last on the poster, under "Ask at the counter".
 - A departure is held back for a destination if it runs, mail on it can't arrive by the due date, and mail on a later departure of the same leg can. That goes by the holiday that's set now, and by departures up to 365 days before its due date. It changes no deadline, warning or count of unpublished changes.
 - "Hold mail back" lists those departures on Publish, and a leg's own on its screen, unless there are none. The preview of a disruption or a schedule lists what saving it would add, on any leg. A leg's departures that have the same destinations share a line, and lines go by their first departure.
 - A published line stands for the destination that has its name now. If none has, it follows its own destination through a renaming. Warnings, moved dates and marks all go by that.
+- A renaming means the same place, and gets no warning.
 - A published date also gets a warning if its destination has been removed, or if it's still in time but the counter is now closed that day. That one says "Closed that day" if a later day would do, and otherwise "Now too late". A line with no date never gets a warning.
+- A warning gives visitors no new date, since that would let a clerk publish one.
 - Warnings go by the due date on the published poster, even if the holiday has since been changed.
 - A "Changed from" mark lasts through later editions, until that date moves again. Marks start afresh when both the holiday's name and its due date differ from the last edition's, or when the due date moves by more than 60 days. Holidays' names are compared as destinations' are.
 - Marks compare editions, so a date that moves and moves back between two of them gets no new mark. A destination that had no date is marked "New date". A warning is shown in place of a mark.

@@ -2,6 +2,8 @@
 
 A post office's holiday deadline poster. Clerks record closed days, legs of transport and disruptions, and chain the legs into each destination's route. The app works backward to each deadline and draws the journey. The postmaster publishes the poster, which anyone can read, search and print.
 
+Renaming a destination means that it's the same place, so its line on the poster gets no warning for that. Another place needs a new destination.
+
 When a change moves a date, the poster keeps it, with a warning if it's now too late. The postmaster gets a proposed correction that names each cause, and the next edition marks the dates that changed.
 
 A new holiday needs both its name and its due date changed in one edition. Its poster then starts with no marks, as it also does if the due date moves by more than 60 days.

@@ -66,6 +66,15 @@ test "a clerk invites a trainee, and disables them" with scenarios {
   })
 }
 
+test "a clerk enables a trainee whom the postmaster disabled" with scenarios {
+  play(() => {
+    (ann, (_, tim_id)) = (clerk("ann"), invited("tim"))
+    postmaster().send(Server.people.set_disabled(tim_id, true))
+    ann.send(Server.people.set_disabled(tim_id, false))
+    expect signed_in("tim").send(Server.account.my_role()) == :trainee
+  })
+}
+
 test "a clerk can't give a role, or change their equals or the postmaster" with scenarios {
   play(() => {
     ((ann, _), _) = (invited("ann", :clerk), invited("bo", :clerk))
