@@ -6,6 +6,8 @@ Renaming a destination means that it's the same place, so its line on the poster
 
 When a change moves a date, the poster keeps it, with a warning if it's now too late. The postmaster gets a proposed correction that names each cause, and the next edition marks the dates that changed.
 
+A delay may move no date, because a later departure overtakes the delayed one. Staff then find it under **Hold mail back**, on Publish, on the leg's screen and in the change's preview.
+
 A new holiday needs both its name and its due date changed in one edition. Its poster then starts with no marks, as it also does if the due date moves by more than 60 days.
 
     ADMIN_EMAIL=you@example.com ADMIN_PASSWORD=a-long-password stet run --watch
@@ -18,7 +20,9 @@ NOTES.md has the rules and the open questions. Start reading the code at share/d
 `stet prove --thorough` proves these.
 
 **The dates**
-- A deadline is an open day from which mail arrives in time, and no later day up to the due date is. Posting earlier is in time too, if mail waits for a later departure whenever that would overtake a delayed one. There's no deadline only if no day will do. The weekdays are the calendar's.
+- A deadline is an open day from which mail arrives in time, and no later day up to the due date is. There's no deadline only if no day will do. The weekdays are the calendar's.
+- Mail posted on or before its deadline arrives in time if, on each leg, it takes the first departure that isn't held back for it.
+- The holds that are worked out for Publish and for a leg's screen are just the departures that run, that would get a destination's mail there too late for the holiday that's set, and that have a later one which wouldn't. So none is held back that would be in time. Their order, and which of them a preview calls new, are only tested.
 - Deadlines and warnings are worked out from every saved closed day, leg, disruption and destination, and from no others.
 - An accepted change to the schedules or the holiday saves what was entered, and leaves the other rows of its kind alone. Editing a leg keeps its disruptions. That a valid change is accepted is only tested, and so is what the sample loads.
 
@@ -54,9 +58,9 @@ NOTES.md has the rules and the open questions. Start reading the code at share/d
 - What happens in races, lost replies and crashes.
 - That disabling or demoting someone ends their invitations. src/people.tests compares generated steps with a plain model.
 - Accounts, who may read the back office, and that visitors learn nothing from any other route.
-- Everything on the page, including the words of each warning and mark, which dates are given a year, the search and the journey chart.
+- Everything on the page, including the words of each warning and mark, how holds are put on lines, which dates are given a year, the search and the journey chart.
 
-The tests also compare deadlines with two models that follow a letter forward, one of them against the built server with 250 destinations. src/routes.tests takes generated steps on the server and on a plain model of the office, and compares the poster, its marks, the proposal and the history after each.
+The tests also compare deadlines with two models that follow a letter forward, one of them against the built server with 250 destinations. Holds are compared with a model that tries each departure, and letters are followed by what Publish says to hold back. src/routes.tests takes generated steps on the server and on a plain model of the office, and compares the poster, its marks, the proposal and the history after each.
 
 ## Parts of the page
 It uses Stet's look, data table, sortable list, combobox, dialogs, menus, toasts, tooltips and icons. It leaves out diff_view, which compares text where a correction compares dates, and MultiSelect, since a route's legs have to be put in order. The poster and the journey chart are drawings with a fixed order, so they aren't data tables.

@@ -1,15 +1,61 @@
 // The departures that staff have to keep mail off, because it would miss the holiday on them and
 // wouldn't on a later one. The days here are day numbers.
-import ./deadlines { arrives_in_time, horizon, ready_by }
+import ./calendar { Calendar, Day }
+import ./deadlines { arrives_in_time, horizon, last_posting_date, ready_by }
 import ./schedules { Destination, Schedules }
 import ./transport { Leg, arrival_of }
 
 // One departure, and the destinations that it's held back for.
 pub data Hold { leg_id: Text, day: Int, destination_ids: List<Text> }
 
+// Whether the first leg departs on this day, and mail on that departure arrives in time.
+spec fn gets_there(route: [Leg], day: Int, due: Int) -> Bool {
+  leg = route.first() else return false
+  leg.departs_on(day)
+    and arrival_of(leg, day) <= due
+    and arrives_in_time(route[1..], arrival_of(leg, day), due)
+}
+
+// What "held back" means, for a departure of the first leg.
+spec fn is_held_back(route: [Leg], day: Int, due: Int) -> Bool {
+  leg = route.first() else return false
+  day >= due - 365
+    and leg.departs_on(day)
+    and not gets_there(route, day, due)
+    and any later in day + 1..=due { gets_there(route, later, due) }
+}
+
+spec fn is_held_for(schedules: Schedules, destination: Destination, leg_id: Str, day: Int) -> Bool {
+  schedules.season is some(season)
+    and destination.plan.route.find(leg_id) is some(at)
+    and schedules.legs_of(destination.plan.route) is some(route)
+    and is_held_back(route[at..], day, season.arrive_by.day_number())
+}
+
+spec fn is_held(schedules: Schedules, leg_id: Str, day: Int, destination_id: Str) -> Bool {
+  any it in schedules.destinations {
+    it.id == destination_id and is_held_for(schedules, it, leg_id, day)
+  }
+}
+
+spec fn lists(holds: [Hold], leg_id: Str, day: Int, destination_id: Str) -> Bool {
+  any hold in holds {
+    hold.leg_id == leg_id and hold.day == day and hold.destination_ids.has(destination_id)
+  }
+}
+
 // Gives every leg's holds, earliest first.
 pub fn all(schedules: Schedules) -> List<Hold> {
-  schedules.legs.flat_map(leg => on_leg(schedules, leg.id)).sorted_by(hold => hold.day)
+  claim every leg_id: Text, day: Int, id: Text {
+    lists(result, leg_id, day, id) == is_held(schedules, leg_id, day, id)
+  }
+
+  holds = schedules.legs.flat_map(leg => on_leg(schedules, leg.id))
+  prove every leg_id: Text, day: Int, id: Text {
+    lists(holds, leg_id, day, id) == lists(on_leg(schedules, leg_id), leg_id, day, id)
+  }
+
+  holds.sorted_by(hold => hold.day)
 }
 
 // What a change to the schedules would hold back that isn't held back yet, earliest first.
@@ -31,6 +77,12 @@ fn without(holds: [Hold], known: [Hold]) -> List<Hold> {
 
 // Gives the earliest first.
 pub fn on_leg(schedules: Schedules, leg_id: Str) -> List<Hold> {
+  claim every hold in result { hold.leg_id == leg_id }
+  claim if schedules.leg(leg_id) is none { result.is_empty() }
+  claim every day: Int, id: Text {
+    lists(result, leg_id, day, id) == is_held(schedules, leg_id, day, id)
+  }
+
   season = schedules.season else return []
   leg = schedules.leg(leg_id) else return []
 
@@ -38,14 +90,24 @@ pub fn on_leg(schedules: Schedules, leg_id: Str) -> List<Hold> {
   if leg.disruptions.is_empty() { return [] }
 
   due: Int = season.arrive_by.day_number()
-  cutoffs = schedules.destinations.filter_map(it => cutoff_for(schedules, it, leg_id, due))
+  cutoffs = schedules.destinations.filter_map(it => cutoff_for(schedules, it, leg_id))
   var holds = List<Hold>()
   for day in due - horizon..=due {
+    invariant every hold in holds { hold.leg_id == leg_id and hold.day < day }
+    invariant every earlier: Int, id: Text {
+      lists(holds, leg_id, earlier, id)
+        == (earlier < day and is_held(schedules, leg_id, earlier, id))
+    }
+
     if not leg.departs_on(day) { continue }
     arrival = leg.arrival(day)
     destination_ids = cutoffs
       .filter(it => day < it.last_departure and arrival > it.last_arrival)
       .map(it => it.destination_id)
+    prove every id: Text {
+      destination_ids.has(id) == is_held(schedules, leg_id, day, id)
+    }
+
     if not destination_ids.is_empty() { holds.push(Hold { leg_id, day, destination_ids }) }
   }
 
@@ -56,12 +118,70 @@ pub fn on_leg(schedules: Schedules, leg_id: Str) -> List<Hold> {
 data Cutoff { destination_id: Text, last_departure: Int, last_arrival: Int }
 
 // Gives none if the destination doesn't use the leg, or if no departure of it would do.
-fn cutoff_for(schedules: Schedules, destination: Destination, leg_id: Str, due: Int) -> Cutoff? {
+fn cutoff_for(schedules: Schedules, destination: Destination, leg_id: Str) -> Cutoff? {
+  claim if result is some(cutoff) { cutoff.destination_id == destination.id }
+  claim every day: Int {
+    is_held_for(schedules, destination, leg_id, day)
+      == (result is some(cutoff)
+        and schedules.leg(leg_id) is some(leg)
+        and schedules.season is some(season)
+        and season.arrive_by.day_number() - 365 <= day < cutoff.last_departure
+        and leg.departs_on(day)
+        and arrival_of(leg, day) > cutoff.last_arrival)
+  }
+
+  claim if result is some(cutoff) and schedules.leg(leg_id) is some(leg) {
+    schedules.season is some(season)
+      and cutoff.last_departure <= season.arrive_by.day_number()
+      and arrival_of(leg, cutoff.last_departure) <= cutoff.last_arrival
+  }
+
+  due: Int = try schedules.season?.arrive_by.day_number()
   at = try destination.plan.route.find(leg_id)
   route = try schedules.legs_of(destination.plan.route)
   Cutoff {
     destination_id: destination.id,
     last_departure: try ready_by(route[at..], due - horizon, due),
     last_arrival: try ready_by(route[at + 1..], due - horizon, due),
+  }
+}
+
+// Whether mail that's ready on this day arrives in time, if on each leg it takes the first
+// departure that isn't held back.
+spec fn arrives_when_held(route: [Leg], day: Int, due: Int) -> Bool {
+  decreases (route.size, max(0, due - day + 1))
+
+  leg = route.first() else return day <= due
+  if day > due { return false }
+  if leg.departs_on(day) and not is_held_back(route, day, due) {
+    arrival_of(leg, day) <= due and arrives_when_held(route[1..], arrival_of(leg, day), due)
+  } else {
+    day < due and arrives_when_held(route, day + 1, due)
+  }
+}
+
+// Nobody who posts by the deadline misses the holiday, so long as staff hold back what they're
+// told.
+pub proof fn timely_mail_arrives(calendar: Calendar, route: [Leg], arrive_by: Day, posted: Int) {
+  spec due = arrive_by.day_number()
+
+  require last_posting_date(calendar, route, arrive_by) is some(deadline)
+    and due - 365 <= posted <= deadline.day_number()
+
+  claim arrives_when_held(route, posted, due)
+
+  holding_back_is_enough(route, posted, due)
+}
+
+proof fn holding_back_is_enough(route: [Leg], day: Int, due: Int) {
+  require day >= due - 365 and arrives_in_time(route, day, due)
+  decreases (route.size, max(0, due - day + 1))
+  claim arrives_when_held(route, day, due)
+
+  leg = route.first() else return
+  if leg.departs_on(day) and not is_held_back(route, day, due) {
+    holding_back_is_enough(route[1..], arrival_of(leg, day), due)
+  } else {
+    holding_back_is_enough(route, day + 1, due)
   }
 }

@@ -10,7 +10,10 @@ data Row { leg_id: Text, destination_ids: List<Text>, days: List<Int> }
 
 fn rows_for(held: [Hold]) -> List<Row> {
   var days = Map<(Text, List<Text>), List<Int>>()
-  for hold in held { days.get_or_insert((hold.leg_id, hold.destination_ids), []).push(hold.day) }
+  for hold in held {
+    days.get_or_insert((hold.leg_id, copy hold.destination_ids), []).push(hold.day)
+  }
+
   days.map(((leg_id, destination_ids), shared) => Row { leg_id, destination_ids, days: shared })
 }
 
@@ -19,7 +22,9 @@ pub view HoldSection(held: List<Hold>, schedules: Schedules) {
     <section>
       <hgroup>
         <h2>"Hold mail back"</h2>
-        <p>"Mail for these places would miss the holiday on these departures. Keep it for a later one."</p>
+        <p>
+          "Mail for these places would miss the holiday on these departures. Keep it for a later one."
+        </p>
       </hgroup>
       <HoldList held={held} schedules={schedules}/>
     </section>
