@@ -1,23 +1,23 @@
 # Notes
 
 ## Open questions for the owner
-- **Does changing the role of an older invitation give it an owner?** The ticket says that those sent before senders were recorded run out as before, and also that an invitation belongs to whoever changed its role. Today it goes to whoever changed its role, since a postmaster could otherwise promote one and come back by it.
+There are none.
 
 ## Rules that must always hold
 Who may see and do what:
 
 | Person | May see | May do |
 |-|-|-|
-| A visitor, who has no account | The latest published poster, and its warnings | Nothing else |
+| A visitor, who has no account | The latest published poster, with its warnings and pointers | Nothing else |
 | A trainee | Also the schedules, the mail to hold back, the proposed correction, the history and earlier posters | Change their own password |
-| A clerk | Also the list of people | Change closed days, legs, disruptions and destinations. Invite, disable and enable trainees |
+| A clerk | Also the list of people | Change closed days, legs, disruptions, destinations and their classes. Invite, disable and enable trainees |
 | The postmaster | The same | Also set the holiday, publish the poster and give out roles |
 
-The dates:
-1. Each deadline is the latest open day from which mail arrives in time under the recorded schedules.
+The dates, where a *line* is one class of mail to one destination:
+1. Each line's deadline is the latest open day from which mail arrives in time under the recorded schedules, by that line's own route. Changing one class's route never moves another's date.
 2. Mail posted by its deadline arrives in time if, on each leg, it takes the first departure that isn't held back for it. No departure that would get it there in time is held back.
-3. Every destination is on the poster once, beside the others that share its date.
-4. No destination's route has a leg that doesn't exist.
+3. Every line is on the poster once, beside the others that share its date.
+4. Every destination has at least one class, and no route has a leg that doesn't exist.
 
 The poster:
 
@@ -27,34 +27,43 @@ The poster:
 8. Visitors see a warning beside every published date that has become too late, and no date is called too late that isn't.
 9. Whenever a change moves a date, the postmaster sees it in the proposed correction.
 10. Every change to the schedules goes in the history under its maker's name, and stays there.
+11. A pointer gives only a published date for the same place, which hasn't passed and from which that class still arrives in time. A line that isn't usable has one whenever its destination has a usable line.
 
 The staff:
 
-11. Nobody joins by an invitation whose sender has since been disabled or demoted.
+12. Nobody joins by an invitation whose sender has since been disabled or demoted.
 
 ## Other rules
 - Nobody joins by themselves. Staff are invited.
 - A clerk may enable any trainee, even one whom the postmaster disabled, since a clerk could invite them anyway.
 - An invitation belongs to whoever last sent it or changed its role. Disabling them, or lowering their role, ends it unless it's been accepted: the link stops working, the invitee leaves People, and the address can be invited again. Enabling or promoting them brings none back.
-- An invitation from before senders were recorded belongs to nobody, and just runs out, unless someone sends it again or changes its role.
+- An invitation from before senders were recorded belongs to nobody, and just runs out, unless someone sends it again or changes its role. It's then theirs.
+- From cheapest to dearest, the classes are Economy, Standard and Express. Whatever was saved before there were classes is Standard, and so is the sample.
+- A route can start as a copy of any saved one. The copy doesn't follow later changes to it.
 - A leg's days are calendar days. Mail that arrives on the due date is in time.
 - Mail can connect on the day that it arrives, and can leave on the day that it's posted. Time for a handover belongs in a leg's days, or in a sorting leg.
 - A closed day only shuts the counter. If the van doesn't call either, a clerk cancels that departure.
 - A disruption cancels or delays the departures from its first day through its last. Delays that overlap add up. The same effect on the same dates can't be recorded twice, so a repeat's preview shows no change.
-- A deadline is at most 365 days before the due date. A destination that has none goes last on the poster, under "Ask at the counter".
-- A departure is held back for a destination if it runs, mail on it can't arrive by the due date, and mail on a later departure of the same leg can. That goes by the holiday that's set now, and by departures up to 365 days before its due date. It changes no deadline, warning or count of unpublished changes.
-- "Hold mail back" lists those departures on Publish, and a leg's own on its screen, unless there are none. The preview of a disruption or a schedule lists what saving it would add, on any leg. A leg's departures that have the same destinations share a line, and lines go by their first departure.
-- A published line stands for the destination that has its name now. If none has, it follows its own destination through a renaming. Warnings, moved dates and marks all go by that.
-- A renaming means the same place, and gets no warning.
-- A published date also gets a warning if its destination has been removed, or if it's still in time but the counter is now closed that day. That one says "Closed that day" if a later day would do, and otherwise "Now too late". A line with no date never gets a warning.
-- A warning gives visitors no new date, since that would let a clerk publish one.
+- A deadline is at most 365 days before the due date. A line that has none goes last on the poster, under "Ask at the counter".
+- A departure is held back for a line if it runs, mail on it can't arrive by the due date, and mail on a later departure of the same leg can. That goes by the holiday that's set now, and by departures up to 365 days before its due date. It changes no deadline, warning or count of unpublished changes.
+- "Hold mail back" lists those departures on Publish, and a leg's own on its screen, unless there are none. The preview of a disruption or a schedule lists what saving it would add, on any leg. A leg's departures that are held for the same lines share a row, and rows go by their first departure.
+- A published line stands for the destination that has its name now. If none has, it follows its own destination through a renaming. It then stands for its own class there, and no other. Warnings, moved dates and marks all go by that.
+- A renaming means the same place, and gets no warning. It counts as one unpublished change, however many classes it touches, and so does each line that's added or removed.
+- The staff's screens name a line's class unless its destination has only Standard. A removed line also has its class named if the published poster has another for that destination. The history keeps the names that a change's lines had once it was made.
+- If a class is dropped and added again with another date, the correction has that as a move, and the adding as a cause.
+- The poster's lines go by name, and then cheapest first. Each names its class, unless the whole edition is Standard.
+- A line is usable if it has a date, has no warning, and that date hasn't passed on the reader's device. Today hasn't passed. Any other line points to the cheapest usable line of its destination in that edition, if there is one. A pointer goes beside a warning or a mark, stays during a search, and is printed. Only the visitors' poster has them.
+- Publish says that a destination is out of order if a class has an earlier date than a cheaper one, or has none when a cheaper one has. It gives just those classes, dearest first. That changes no date or count, and doesn't stop publishing.
+- A published date also gets a warning if its destination has been removed or no longer has its class, or if it's still in time but the counter is now closed that day. That one says "Closed that day" if a later day would do, and otherwise "Now too late". A line with no date never gets a warning.
+- A warning gives visitors no new date, since that would let a clerk publish one. A pointer only repeats a date that's already published.
 - Warnings go by the due date on the published poster, even if the holiday has since been changed.
 - A "Changed from" mark lasts through later editions, until that date moves again. Marks start afresh when both the holiday's name and its due date differ from the last edition's, or when the due date moves by more than 60 days. Holidays' names are compared as destinations' are.
-- Marks compare editions, so a date that moves and moves back between two of them gets no new mark. A destination that had no date is marked "New date". A warning is shown in place of a mark.
+- Marks compare editions, so a date that moves and moves back between two of them gets no new mark. A line that had no date is marked "New date". A warning is shown in place of a mark.
 - A holiday can't be set or published once its due date has passed in every time zone. A deadline that has passed can be published, and the postmaster is told of it. Countdowns go by the date on the reader's device.
 - A date is shown with no year only if it's in the due date's year. The history always gives the year.
-- A search finds the names that have each of its words. The poster says when one has left destinations out, on paper too.
+- A search finds the names that have each of its words. The poster says when one has left any out, on paper too. Where the poster names classes, a search matches those as well, and what's shown is counted in lines.
 - An edition needs a destination, and has to differ from the last, if only in its notice. Spaces and line breaks at a notice's ends don't count as a difference, though it's saved as it was typed.
 - No leg or destination is given a name that reads like another's. Case, invisible characters and the kind or number of spaces don't count. If saved rows already have such names, editing either means renaming it.
 - A route has 1 to 20 legs, each used once.
+- The journey chart shows a departure that the mail doesn't take as on time, delayed or canceled.
 - The postmaster can load the sample only while there are no legs.
