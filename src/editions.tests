@@ -76,6 +76,21 @@ test "a date has its year if that isn't the due date's" with scenarios, test_tab
   })
 }
 
+test "a date is level with the first of its names, however many there are"
+    with scenarios, test_tabs {
+  play(() => {
+    TestOffice { pat, ann, van, ferry, .. } = small_office()
+    for n in 0..40 { _ = add_destination(ann, "Isle {n}", [van, ferry]) }
+    publish_draft(pat)
+    lobby = visitor_tab()
+    lobby.set_printing(each(false, true))
+    date = lobby.bounding_box(css(".group:first-child h3"))
+    names = lobby.bounding_boxes(css(".group:first-child li"))
+    expect names.size == 42 and names[41].y > date.y + date.height
+    expect date.y == names[0].y
+  })
+}
+
 test "a visitor finds a destination though their phone adds a space" with scenarios, test_tabs {
   play(() => {
     _ = published_office()

@@ -20,7 +20,7 @@ footer { padding-top: 1rem; border-top: 1px solid var(--border); font-size: .812
 
 ol, ul { margin: 0; padding: 0; list-style: none }
 li { margin: 0 }
-.group { display: grid; grid-template-columns: 12.5rem 1fr 5rem; gap: .5rem 1rem; align-items: center; padding-block: .875rem; border-top: 1px solid var(--border); break-inside: avoid }
+.group { display: grid; grid-template-columns: 12.5rem 1fr 5rem; gap: .5rem 1rem; align-items: start; padding-block: .875rem; border-top: 1px solid var(--border); break-inside: avoid }
 .group ul { display: grid; grid-template-columns: repeat(auto-fit, minmax(9rem, 1fr)); gap: .375rem .75rem }
 .warned, .group li:has(.changed) { grid-column: 1 / -1 }
 h3 { margin: 0; font: 700 1.75rem/1.15 var(--font-heading) }
