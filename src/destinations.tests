@@ -229,3 +229,17 @@ test "the journey is drawn for the deadline, or for any other day" with scenario
     expect tab.texts(css(".verdict")) == ["It arrives on Fri, Dec 24, in time."]
   })
 }
+
+test "a delayed departure that the mail doesn't take is drawn as delayed"
+    with scenarios, test_tabs {
+  play(() => {
+    TestOffice { ann, van, skerry, .. } = small_office()
+    ann.send(Server.disruptions.add(van, disrupted(22, 23, :delayed(2))))
+    ann.send(Server.disruptions.add(van, disrupted(23, 23, :canceled)))
+    tab = ann.open_tab("/destinations/{skerry}")
+    expect tab.attribute(css(".journey .late"), "data-tip") == "Wed, Dec 22: Delayed departure"
+    expect tab.attribute(css(".journey .canceled"), "data-tip") == "Thu, Dec 23: Canceled"
+    expect tab.count(css(".journey .departure")) == 3  // Friday's van and ferry, and Saturday's van
+    expect tab.count(css(".legend .late")) == 1
+  })
+}
