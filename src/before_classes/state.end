@@ -1,0 +1,2 @@
+
+361882518 10171 11 2 5615
