@@ -17,31 +17,46 @@ pub data Correction {
 
 pub fn between(published: Poster, draft: Poster) -> Correction {
   claim result.moved == moves.between_lines(published.lines, draft.lines)
-  claim result.added == draft.lines.filter(line => published.lines.all(was => was.id != line.id))
-  claim result.removed == published.lines.filter(was => draft.lines.all(line => line.id != was.id))
-  claim every rename: Rename {
-    result.renamed.has(rename)
-      == (rename.from != rename.to
-        and published.line(rename.id)?.name == rename.from
-        and any line in draft.lines { line.id == rename.id and line.name == rename.to })
-  }
-
+  claim result.added == draft.lines.filter(line => published.line(line.id, line.class) is none)
+  claim result.removed == published.lines.filter(was => draft.line(was.id, was.class) is none)
+  claim result.renamed == renamings(published, draft)
   claim result.has_new_heading == (published.season != draft.season)
 
   Correction {
     moved: moves.between_lines(published.lines, draft.lines),
-    added: draft.lines.filter(line => published.line(line.id) is none),
-    removed: published.lines.filter(line => draft.line(line.id) is none),
-    renamed: draft.lines.filter_map(line => {
-      old_name = try published.line(line.id)?.name
-      if old_name == line.name {
-        none
-      } else {
-        Rename { id: line.id, from: old_name, to: line.name }
-      }
-    }),
+    added: draft.lines.filter(line => published.line(line.id, line.class) is none),
+    removed: published.lines.filter(line => draft.line(line.id, line.class) is none),
+    renamed: renamings(published, draft),
     has_new_heading: published.season != draft.season,
   }
+}
+
+// Lists a renaming once, however many classes it touches.
+fn renamings(published: Poster, draft: Poster) -> List<Rename> {
+  claim every rename in result {
+    rename.from != rename.to
+      and published.lines.any(was => was.id == rename.id and was.name == rename.from)
+      and draft.lines.any(line => line.id == rename.id and line.name == rename.to)
+  }
+
+  claim every line in draft.lines {
+    if published.lines.any(was => was.id == line.id and was.name != line.name) {
+      result.any(rename => rename.id == line.id)
+    }
+  }
+
+  claim every i in 0..result.size {
+    every j in 0..i { result[j].id != result[i].id }
+  }
+
+  var renamed = List<Rename>()
+  for line in draft.lines {
+    was = published.lines.first_where(it => it.id == line.id and it.name != line.name) else continue
+    if renamed.any(it => it.id == line.id) { continue }
+    renamed.push(Rename { id: line.id, from: was.name, to: line.name })
+  }
+
+  renamed
 }
 
 pub fn Correction.count(self) -> Int {
@@ -57,15 +72,15 @@ pub proof fn count_is_zero_just_if_nothing_differs(published: Poster, draft: Pos
   spec is_zero = between(published, draft).count() == 0
   spec is_the_same = published.season == draft.season
     and draft.lines.all(line => published.lines.has(line))
-    and published.lines.all(was => draft.lines.any(line => line.id == was.id))
+    and published.lines.all(was => draft.line(was.id, was.class) is not none)
 
   claim if is_zero { is_the_same }
   claim if is_the_same and published.lists_each_once() { is_zero }
 
   if is_the_same and published.lists_each_once() {
-    prove every line in draft.lines { published.line(line.id) == line }
+    prove every line in draft.lines { published.line(line.id, line.class) == line }
     prove every line in draft.lines {
-      moves.earlier_line(published.lines, line.id, line.name) == line
+      moves.earlier_line(published.lines, line.id, line.name, line.class) == line
     }
 
     prove between(published, draft).moved.first() is none
@@ -92,14 +107,12 @@ pub fn marks(published: Poster, old_marks: [Move], draft: Poster) -> List<Move> 
   claim if not is_same_holiday { result.is_empty() }
   claim if is_same_holiday and draft.lists_each_once() {
     every line in draft.lines {
-      result.first_where(mark => mark.id == line.id)
-        == match moves.earlier_line(published.lines, line.id, line.name) {
+      result.first_where(mark => mark.is_of(line))
+        == match moves.earlier_line(published.lines, line.id, line.name, line.class) {
           none => none
-          some(was) if was.date != line.date =>
-            some(Move { id: line.id, name: line.name, from: was.date, to: line.date })
-          some(was) => old_marks
-            .first_where(mark => mark.id == was.id)
-            .map(mark => Move { ..mark, id: line.id })
+          some(was) if was.date != line.date => some(moves.of(line, was.date, draft.lines))
+          some(was) =>
+            old_marks.first_where(mark => mark.is_of(was)).map(mark => Move { ..mark, id: line.id })
         }
     }
   }
@@ -107,7 +120,7 @@ pub fn marks(published: Poster, old_marks: [Move], draft: Poster) -> List<Move> 
   // A visitor who finds a name under another date than before finds a mark beside it.
   claim if is_same_holiday {
     every line in draft.lines {
-      if moves.reads_as_moved(published.lines, line) { result.any(mark => mark.id == line.id) }
+      if moves.reads_as_moved(published.lines, line) { result.any(mark => mark.is_of(line)) }
     }
   }
 
@@ -120,18 +133,18 @@ pub fn marks(published: Poster, old_marks: [Move], draft: Poster) -> List<Move> 
 
   if is_new_holiday(published.season, draft.season) { return [] }
   draft.lines.filter_map(line => {
-    was = try moves.earlier_line(published.lines, line.id, line.name)
-    if was.date != line.date {
-      return Move { id: line.id, name: line.name, from: was.date, to: line.date }
-    }
+    was = try moves.earlier_line(published.lines, line.id, line.name, line.class)
+    if was.date != line.date { return moves.of(line, was.date, draft.lines) }
 
-    old_mark = try old_marks.first_where(mark => mark.id == was.id)
+    old_mark = try old_marks.first_where(mark => mark.is_of(was))
     Move { ..old_mark, id: line.id }
   })
 }
 
 pub spec fn marks_fit(marked: [Move], poster: Poster) -> Bool {
   every mark in marked {
-    poster.line(mark.id) is some(line) and mark.to == line.date and mark.from != line.date
+    poster.line(mark.id, mark.class) is some(line)
+      and mark.to == line.date
+      and mark.from != line.date
   }
 }

@@ -1,9 +1,10 @@
 import time { Date }
 import ./calendar { Day, december }
+import ./classes { Class }
 import ./schedules { Season }
 
-fn line(id: Str, day: Int, name: Str? = none) -> Line {
-  Line { id, name: name else id, date: december(day) }
+fn line(id: Str, day: Int, name: Str? = none, class: Class = :standard) -> Line {
+  Line { id, name: name else id, class, date: december(day) }
 }
 
 fn poster_of(lines: List<Line>, arrive_by: Day = december(24)) -> Poster {
@@ -59,4 +60,40 @@ test "a mark stays with its name, or else follows a renaming" {
     == [("b", 20)]
   renamed = poster_of([line("a", 16, "Great Holm"), line("b", 23, "Mainland")])
   expect marks(second, old_marks, renamed) == old_marks
+}
+
+// ## Classes
+
+test "dates of different classes are never compared" {
+  published = poster_of([line("a", 8, class: :economy), line("a", 14)])
+  draft = poster_of([line("a", 10), line("a", 22, class: :express)])
+  correction = between(published, draft)
+  moved = Move { id: "a", name: "a Standard", from: december(14), to: december(10) }
+  expect correction.moved == [copy moved] and marks(published, [], draft) == [moved]
+  expect correction.added == draft.lines[1..] and correction.removed == published.lines[..1]
+  expect correction.count() == 3
+}
+
+test "a renaming counts once, however many classes it touches" {
+  published = poster_of(Class.all.map(class => line("a", 14, class: class)))
+  renamed = poster_of(Class.all.map(class => line("a", 14, "New", class)))
+  expect between(published, renamed).count() == 1
+
+  // It's still a renaming if no class lasts through it.
+  replaced = between(poster_of([line("a", 14)]), poster_of([line("a", 22, "New", :express)]))
+  expect replaced.renamed.size == 1 and replaced.count() == 3
+}
+
+test "a name that lacked a class has no earlier date in it, whatever its id had" {
+  published = poster_of([line("a", 14, "France"), line("b", 20, "Holm", :express)])
+  draft = poster_of([line("b", 22, "France", :express)])
+  expect between(published, draft).moved.is_empty() and marks(published, [], draft).is_empty()
+}
+
+test "each class keeps its own mark" {
+  first = poster_of([line("a", 14), line("a", 22, class: :express)])
+  second = poster_of([line("a", 14), line("a", 21, class: :express)])
+  third = poster_of([line("a", 8, class: :economy)] + second.lines)
+  expect marks(second, marks(first, [], second), third).map(it => (it.class, it.from?.day else 0))
+    == [(:express, 22)]
 }

@@ -1,19 +1,25 @@
 // What a poster says.
 import unicode
+import ./classes { Class }
 import ./schedules { Line, Schedules, Season }
 
 pub data Poster { season: Season, lines: List<Line> }
 
-pub fn Poster.line(self, id: Str) -> Line? {
-  claim (result is none) == @lines.all(line => line.id != id)
-  claim if result is some(line) { line.id == id and @lines.has(line) }
+pub fn Poster.line(self, id: Str, class: Class) -> Line? {
+  claim (result is none) == @lines.all(line => line.id != id or line.class != class)
+  claim if result is some(line) { line.id == id and line.class == class and @lines.has(line) }
 
-  @lines.first_where(line => line.id == id)
+  @lines.first_where(line => line.id == id and line.class == class)
 }
 
+// Whether each destination has one name, and no class twice.
 pub spec fn Poster.lists_each_once(self) -> Bool {
   every i in 0..@lines.size {
-    every j in 0..i { @lines[j].id != @lines[i].id }
+    every j in 0..i {
+      if @lines[j].id == @lines[i].id {
+        @lines[j].name == @lines[i].name and @lines[j].class != @lines[i].class
+      }
+    }
   }
 }
 

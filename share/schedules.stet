@@ -2,6 +2,7 @@
 import json { Json }
 import time { Date }
 import ./calendar { Calendar, Day, Label }
+import ./classes { Class }
 import ./deadlines
 import ./labels
 import ./transport { Leg }
@@ -76,8 +77,14 @@ pub fn Schedules.deadline(self, route: [Text], arrive_by: Day) -> Date? {
   deadlines.last_posting_date(@calendar, try @legs_of(route), arrive_by)
 }
 
-// A destination with its deadline. It has none if no day would get mail there in time.
-pub data Line { key id: Text, name: Text, date: Date? }
+// One class of mail to a destination, with its deadline. It has none if no day would get mail there
+// in time. The id and the name are the destination's.
+pub data Line { id: Text, name: Text, class: Class = :standard, date: Date? }
+
+// What staff call this line, given every line of its destination.
+pub fn Line.title_among(self, lines: [Line]) -> Text {
+  classes.title(@name, @class, lines.all(it => it.id != @id or it.class == :standard))
+}
 
 // The destination that a published line stands for now.
 pub fn Schedules.destination_for(self, line: Line) -> Destination? {
@@ -103,6 +110,7 @@ pub fn Schedules.lines(self, arrive_by: Day) -> List<Line> {
   @destinations.map(it => Line {
     id: it.id,
     name: it.plan.name,
+    class: :standard,
     date: @deadline(it.plan.route, arrive_by),
   })
 }

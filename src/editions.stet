@@ -50,7 +50,7 @@ spec fn is_faithful(shown: Display, edition: Edition) -> Bool {
     not group.entries.is_empty()
       and group.entries.map(entry => entry.line) == lines.filter(line => line.date == group.date)
       and every entry in group.entries {
-        entry.change == edition.marks.first_where(mark => mark.id == entry.line.id)
+        entry.change == edition.marks.first_where(mark => mark.is_of(entry.line))
       }
   }
 
@@ -167,7 +167,7 @@ export mutation publish(edit db: State, edit tx: Tx, seen: Seen<Proposal>, notic
   // Every saved destination is on it once, under its own name, and nothing else is.
   claim if succeeds {
     agreed.poster.lists_each_once() and every id: Text {
-      agreed.poster.line(id)?.name == db.destinations.row(id)?.plan.name
+      agreed.poster.line(id, :standard)?.name == db.destinations.row(id)?.plan.name
     }
   }
 

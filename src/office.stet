@@ -1,5 +1,6 @@
 // What the staff's screens are drawn from.
 import server/backend { User }
+import ../share/classes { Class }
 import ../share/corrections
 import ../share/poster { Poster, Proposal }
 import ../share/schedules { Schedules }
@@ -49,8 +50,8 @@ export query unpublished_count(user: User, db: State) -> Int {
 
   // No warning is left up for visitors while the postmaster is told that nothing needs correcting.
   claim if succeeds and result == 0 and db.season is not none and published is some(shown) {
-    every id: Text {
-      if shown.line(id) is some(line) {
+    every id: Text, class: Class {
+      if shown.line(id, class) is some(line) {
         warnings.for_line(db.schedules(), line, shown.season.arrive_by) is none
       }
     }
@@ -60,8 +61,8 @@ export query unpublished_count(user: User, db: State) -> Int {
   draft = poster.draft(access.schedules(db, user)) else return 0
   count = corrections.between(latest.poster, draft).count()
   proof corrections.count_is_zero_just_if_nothing_differs(latest.poster, draft)
-  prove every id: Text {
-    if count == 0 and latest.poster.line(id) is some(line) { draft.lines.has(line) }
+  prove every id: Text, class: Class {
+    if count == 0 and latest.poster.line(id, class) is some(line) { draft.lines.has(line) }
   }
 
   prove every line in draft.lines {

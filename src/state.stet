@@ -53,14 +53,14 @@ pub data Edition {
 // Whether these are the published lines, in order, each with its own mark.
 pub spec fn Edition.has_just_entries(self, listed: [Entry]) -> Bool {
   listed.map(entry => entry.line) == @poster.lines and every entry in listed {
-    entry.change == @marks.first_where(mark => mark.id == entry.line.id)
+    entry.change == @marks.first_where(mark => mark.is_of(entry.line))
   }
 }
 
 pub fn Edition.entries(self) -> List<Entry> {
   claim @has_just_entries(result) and result.all(entry => entry.warning is none)
 
-  @poster.lines.map(line => Entry { line, change: @marks.first_where(mark => mark.id == line.id) })
+  @poster.lines.map(line => Entry { line, change: @marks.first_where(mark => mark.is_of(line)) })
 }
 
 pub data Change { at: Moment, summary: Text, moved: List<Move> }

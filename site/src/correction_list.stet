@@ -8,6 +8,7 @@ import ./move_list { DateChange }
 
 pub view CorrectionList(published: Poster, draft: Poster, causes: List<ShownChange>) {
   live correction = corrections.between(published, draft)
+  live both = copy published.lines + draft.lines
   live year = draft.season.arrive_by.year
 
   if @correction.count() == 0 {
@@ -25,16 +26,21 @@ pub view CorrectionList(published: Poster, draft: Poster, causes: List<ShownChan
             <span class="badge">"New heading"</span>
           </li>
         }
-        for move in @correction.moved { <MovedRow move={move} causes={causes} year={@year}/> }
-        for line in @correction.added {
+        for move in @correction.moved key (move.id, move.class) {
+          <MovedRow move={move} causes={causes} year={@year}/>
+        }
+        for line in @correction.added key (line.id, line.class) {
           <li>
-            <div><strong>{line.name}</strong></div>
+            <div><strong>{line.title_among(draft.lines)}</strong></div>
             {words.deadline(line.date, @year)}
             <span class="badge">"Added"</span>
           </li>
         }
-        for line in @correction.removed {
-          <li><div><strong>{line.name}</strong></div><span class="badge">"Removed"</span></li>
+        for line in @correction.removed key (line.id, line.class) {
+          <li>
+            <div><strong>{line.title_among(@both)}</strong></div>
+            <span class="badge">"Removed"</span>
+          </li>
         }
         for rename in @correction.renamed {
           <li>
@@ -51,7 +57,8 @@ view MovedRow(move: Move, causes: List<ShownChange>, year: Int) {
   <li>
     <div>
       <strong>{move.name}</strong>
-      for cause in causes if cause.moved.any(other => other.id == move.id) {
+      for cause in causes
+          if cause.moved.any(other => other.id == move.id and other.class == move.class) {
         <small>"{cause.summary} · {cause.author}"</small>
       }
     </div>

@@ -29,7 +29,8 @@ DestinationRow is fields.Fields
 // Gives none if the destination's old name, and so its line, now belongs to another.
 fn published_line(destination: Destination, overview: Overview) -> Line? {
   latest = try overview.published
-  line = try moves.earlier_line(latest.poster.lines, destination.id, destination.plan.name)
+  line =
+    try moves.earlier_line(latest.poster.lines, destination.id, destination.plan.name, :standard)
   if overview.schedules.destination_for(line) == destination { line } else { none }
 }
 

@@ -28,7 +28,10 @@ fn hop_mark(hop: Hop, day: Int) -> Mark {
     return if day > hop.departs + hop.leg.service.days { :delayed } else { :traveling }
   }
 
-  if hop.leg.departs_on(day) { return if hop.leg.delay_on(day) > 0 { :late } else { :departure } }
+  if hop.leg.departs_on(day) {
+    return if hop.leg.delay_on(day) > 0 { :late } else { :departure }
+  }
+
   if hop.leg.is_scheduled_on(day) { return :canceled }
   if hop.ready <= day < hop.departs { :held } else { :blank }
 }

@@ -29,7 +29,7 @@ pub view MovePreview(schedules: Schedules, leg: Leg) {
 
 pub view MoveList(moved: List<Move>, year: Int?) {
   <ul class="moves">
-    for move in moved {
+    for move in moved key (move.id, move.class) {
       <li>
         <span class="name">{move.name}</span> <DateChange
           from={move.from}

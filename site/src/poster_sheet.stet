@@ -45,7 +45,9 @@ view DateGroup(group: Group, year: Int, today: Date?) {
       <h3><small>"No date "</small>"Ask at the counter"</h3>
     }
     <ul>
-      for entry in group.entries key entry.line.id { <DestinationEntry entry={entry} year={year}/> }
+      for entry in group.entries key (entry.line.id, entry.line.class) {
+        <DestinationEntry entry={entry} year={year}/>
+      }
     </ul>
     // Counting down to a date that holds for nobody would invite people to wait.
     if @holds_for_some and group.date is some(date) and today is some(now) {
