@@ -2,11 +2,11 @@
 // wouldn't on a later one. The days here are day numbers.
 import ./calendar { Calendar, Day }
 import ./deadlines { arrives_in_time, horizon, last_posting_date, ready_by }
-import ./schedules { Destination, Schedules }
+import ./schedules { LineId, Offer, Schedules }
 import ./transport { Leg, arrival_of }
 
-// One departure, and the destinations that it's held back for.
-pub data Hold { leg_id: Text, day: Int, destination_ids: List<Text> }
+// One departure, and the lines that it's held back for.
+pub data Hold { leg_id: Text, day: Int, lines: List<LineId> }
 
 // Whether the first leg departs on this day, and mail on that departure arrives in time.
 spec fn gets_there(route: [Leg], day: Int, due: Int) -> Bool {
@@ -25,34 +25,36 @@ spec fn is_held_back(route: [Leg], day: Int, due: Int) -> Bool {
     and any later in day + 1..=due { gets_there(route, later, due) }
 }
 
-spec fn is_held_for(schedules: Schedules, destination: Destination, leg_id: Str, day: Int) -> Bool {
+spec fn is_held_for(schedules: Schedules, leg_ids: [Text], leg_id: Str, day: Int) -> Bool {
   schedules.season is some(season)
-    and destination.plan.route.find(leg_id) is some(at)
-    and schedules.legs_of(destination.plan.route) is some(route)
+    and leg_ids.find(leg_id) is some(at)
+    and schedules.legs_of(leg_ids) is some(route)
     and is_held_back(route[at..], day, season.arrive_by.day_number())
 }
 
-spec fn is_held(schedules: Schedules, leg_id: Str, day: Int, destination_id: Str) -> Bool {
+spec fn is_held(schedules: Schedules, leg_id: Str, day: Int, line: LineId) -> Bool {
   any it in schedules.destinations {
-    it.id == destination_id and is_held_for(schedules, it, leg_id, day)
+    it.id == line.id
+      and it.plan.route(line.class) is some(route)
+      and is_held_for(schedules, route, leg_id, day)
   }
 }
 
-spec fn lists(holds: [Hold], leg_id: Str, day: Int, destination_id: Str) -> Bool {
+spec fn lists(holds: [Hold], leg_id: Str, day: Int, line: LineId) -> Bool {
   any hold in holds {
-    hold.leg_id == leg_id and hold.day == day and hold.destination_ids.has(destination_id)
+    hold.leg_id == leg_id and hold.day == day and hold.lines.has(line)
   }
 }
 
 // Gives every leg's holds, earliest first.
 pub fn all(schedules: Schedules) -> List<Hold> {
-  claim every leg_id: Text, day: Int, id: Text {
-    lists(result, leg_id, day, id) == is_held(schedules, leg_id, day, id)
+  claim every leg_id: Text, day: Int, line: LineId {
+    lists(result, leg_id, day, line) == is_held(schedules, leg_id, day, line)
   }
 
   holds = schedules.legs.flat_map(leg => on_leg(schedules, leg.id))
-  prove every leg_id: Text, day: Int, id: Text {
-    lists(holds, leg_id, day, id) == lists(on_leg(schedules, leg_id), leg_id, day, id)
+  prove every leg_id: Text, day: Int, line: LineId {
+    lists(holds, leg_id, day, line) == lists(on_leg(schedules, leg_id), leg_id, day, line)
   }
 
   holds.sorted_by(hold => hold.day)
@@ -69,9 +71,9 @@ pub fn added(before: Schedules, after: Schedules) -> List<Hold> {
 fn without(holds: [Hold], known: [Hold]) -> List<Hold> {
   holds.filter_map(hold => {
     same_day = known.first_where(it => it.day == hold.day) else return hold
-    known_ids = Set.of(same_day.destination_ids)
-    destination_ids = hold.destination_ids.filter(id => not known_ids.has(id))
-    if destination_ids.is_empty() { none } else { Hold { ..hold, destination_ids } }
+    known_lines = Set.of(same_day.lines)
+    lines = hold.lines.filter(line => not known_lines.has(line))
+    if lines.is_empty() { none } else { Hold { ..hold, lines } }
   })
 }
 
@@ -79,8 +81,8 @@ fn without(holds: [Hold], known: [Hold]) -> List<Hold> {
 pub fn on_leg(schedules: Schedules, leg_id: Str) -> List<Hold> {
   claim every hold in result { hold.leg_id == leg_id }
   claim if schedules.leg(leg_id) is none { result.is_empty() }
-  claim every day: Int, id: Text {
-    lists(result, leg_id, day, id) == is_held(schedules, leg_id, day, id)
+  claim every day: Int, line: LineId {
+    lists(result, leg_id, day, line) == is_held(schedules, leg_id, day, line)
   }
 
   season = schedules.season else return []
@@ -90,38 +92,35 @@ pub fn on_leg(schedules: Schedules, leg_id: Str) -> List<Hold> {
   if leg.disruptions.is_empty() { return [] }
 
   due: Int = season.arrive_by.day_number()
-  cutoffs = schedules.destinations.filter_map(it => cutoff_for(schedules, it, leg_id))
+  cutoffs = schedules.offers().filter_map(it => cutoff_for(schedules, it, leg_id))
   var holds = List<Hold>()
   for day in due - horizon..=due {
     invariant every hold in holds { hold.leg_id == leg_id and hold.day < day }
-    invariant every earlier: Int, id: Text {
-      lists(holds, leg_id, earlier, id)
-        == (earlier < day and is_held(schedules, leg_id, earlier, id))
+    invariant every earlier: Int, line: LineId {
+      lists(holds, leg_id, earlier, line)
+        == (earlier < day and is_held(schedules, leg_id, earlier, line))
     }
 
     if not leg.departs_on(day) { continue }
     arrival = leg.arrival(day)
-    destination_ids = cutoffs
-      .filter(it => day < it.last_departure and arrival > it.last_arrival)
-      .map(it => it.destination_id)
-    prove every id: Text {
-      destination_ids.has(id) == is_held(schedules, leg_id, day, id)
-    }
+    lines =
+      cutoffs.filter(it => day < it.last_departure and arrival > it.last_arrival).map(it => it.line)
+    prove every line: LineId { lines.has(line) == is_held(schedules, leg_id, day, line) }
 
-    if not destination_ids.is_empty() { holds.push(Hold { leg_id, day, destination_ids }) }
+    if not lines.is_empty() { holds.push(Hold { leg_id, day, lines }) }
   }
 
   holds
 }
 
-// The last days on which a destination's mail can leave on a leg, and can reach that leg's end.
-data Cutoff { destination_id: Text, last_departure: Int, last_arrival: Int }
+// The last days on which a line's mail can leave on a leg, and can reach that leg's end.
+data Cutoff { line: LineId, last_departure: Int, last_arrival: Int }
 
-// Gives none if the destination doesn't use the leg, or if no departure of it would do.
-fn cutoff_for(schedules: Schedules, destination: Destination, leg_id: Str) -> Cutoff? {
-  claim if result is some(cutoff) { cutoff.destination_id == destination.id }
+// Gives none if the line doesn't use the leg, or if no departure of it would do.
+fn cutoff_for(schedules: Schedules, offer: Offer, leg_id: Str) -> Cutoff? {
+  claim if result is some(cutoff) { cutoff.line == offer.line }
   claim every day: Int {
-    is_held_for(schedules, destination, leg_id, day)
+    is_held_for(schedules, offer.route, leg_id, day)
       == (result is some(cutoff)
         and schedules.leg(leg_id) is some(leg)
         and schedules.season is some(season)
@@ -137,10 +136,10 @@ fn cutoff_for(schedules: Schedules, destination: Destination, leg_id: Str) -> Cu
   }
 
   due: Int = try schedules.season?.arrive_by.day_number()
-  at = try destination.plan.route.find(leg_id)
-  route = try schedules.legs_of(destination.plan.route)
+  at = try offer.route.find(leg_id)
+  route = try schedules.legs_of(offer.route)
   Cutoff {
-    destination_id: destination.id,
+    line: offer.line,
     last_departure: try ready_by(route[at..], due - horizon, due),
     last_arrival: try ready_by(route[at + 1..], due - horizon, due),
   }

@@ -1,20 +1,25 @@
 import time { Date }
 import ./calendar { Day, december, monday_to_saturday }
+import ./classes { Class }
 import ./deadlines { DayOfMonth, DrawnLeg, closed_on, disrupted, leg, model_arrival, model_arrives }
-import ./schedules { Plan, Season }
+import ./schedules { Destination, Plan, Route, Season }
 import ./transport { Disruption }
 
-// The legs' ids are their positions, and each route is named after its legs, as "02" is.
+// The legs' ids are their positions. A destination is named after its Standard route's legs, as
+// "02" is, or after all three of its routes, as "1//02" is for Economy and Express.
 fn office(legs: [Leg], routes: [Str], arrive_by: Day = december(24)) -> Schedules {
   Schedules {
     season: Season { office: "Here", holiday: "Christmas", arrive_by },
     calendar: closed_on([]),
     legs: List.filled_by(legs.size, at => Leg { ..legs[at], id: "{at}" }),
-    destinations: routes.map(name => Destination {
-      id: name,
-      plan: Plan { name, route: name.bytes.map(digit => "{Char(digit)}") },
-    }),
+    destinations: routes.map(name => Destination { id: name, plan: plan_named(name) }),
   }
+}
+
+fn plan_named(name: Str) -> Plan {
+  routes = name.split('/').list().map(part => Route.of(part.bytes.map(digit => "{Char(digit)}")))
+  if routes.size == 1 { return Plan { name, standard: routes[0] } }
+  Plan { name, economy: routes[0], standard: routes[1], express: routes[2] }
 }
 
 fn dates(holds: [Hold]) -> List<Text> { holds.map(hold => "{Date.from_day_number(hold.day)}") }
@@ -41,20 +46,28 @@ test "departures count from 365 days before the due date, and there are none wit
 
 // ## Against a plain model
 
-const shared_routes: [Str] = ["0", "01", "012", "21", "102"]
+const shared_routes: [Str] = ["0", "01", "012", "21", "102", "210/20/2", "12//10"]
 
-// Tries each departure for each destination. Only December is disrupted, so this begins before it.
-fn model_holds(schedules: Schedules, due: Date) -> List<(Date, Text, Text)> {
-  var held = List<(Date, Text, Text)>()
+// Tries each departure for each line. Only December is disrupted, so this begins before it.
+fn model_holds(schedules: Schedules, due: Date) -> List<(Date, Text, LineId)> {
+  var held = List<(Date, Text, LineId)>()
   for date in Date { year: 2027, month: 11, day: 24 }.through(due) {
     for stage in schedules.legs {
       for destination in schedules.destinations {
-        at = destination.plan.route.find(stage.id) else continue
-        onward = destination.plan.route[at + 1..].map(id => schedules.leg(id) else never)
-        if model_arrival(stage, date) is not none
-            and not gets_there_from(stage, date, onward, due)
-            and date.through(due).any(later => gets_there_from(stage, later, onward, due)) {
-          held.push((date, stage.id, destination.id))
+        Plan { economy, standard, express, .. } = destination.plan
+        for (class, offered) in [
+          (Class.economy, economy),
+          (Class.standard, standard),
+          (Class.express, express),
+        ] {
+          route = offered else continue
+          at = route.find(stage.id) else continue
+          onward = route[at + 1..].map(id => schedules.leg(id) else never)
+          if model_arrival(stage, date) is not none
+              and not gets_there_from(stage, date, onward, due)
+              and date.through(due).any(later => gets_there_from(stage, later, onward, due)) {
+            held.push((date, stage.id, LineId { id: destination.id, class }))
+          }
         }
       }
     }
@@ -67,9 +80,9 @@ fn gets_there_from(stage: Leg, date: Date, onward: [Leg], due: Date) -> Bool {
   model_arrival(stage, date) is some(arrival) and model_arrives(onward, arrival, due)
 }
 
-fn spelled_out(holds: [Hold]) -> List<(Date, Text, Text)> {
+fn spelled_out(holds: [Hold]) -> List<(Date, Text, LineId)> {
   holds.flat_map(hold => {
-    hold.destination_ids.map(id => (Date.from_day_number(hold.day), hold.leg_id, id))
+    hold.lines.map(line => (Date.from_day_number(hold.day), hold.leg_id, line))
   })
 }
 
@@ -91,5 +104,5 @@ test "a change to a leg adds just the holds that the model has after it, and not
   known = model_holds(before, december(24))
   expect spelled_out(added(before, after))
     == model_holds(after, december(24)).filter(it => not known.has(it))
-  expect added(before, after).all(hold => not hold.destination_ids.is_empty())
+  expect added(before, after).all(hold => not hold.lines.is_empty())
 }

@@ -38,13 +38,14 @@ pub data Proposal { number: Int, poster: Poster }
 pub fn draft(schedules: Schedules) -> Poster? {
   claim (result is none) == (schedules.season is none)
   claim if result is some(poster) {
-    poster.season == schedules.season
-      and poster.lines.size == schedules.destinations.size
-      and every i, it in schedules.destinations {
-        poster.lines[i].id == it.id
-          and poster.lines[i].name == it.plan.name
-          and poster.lines[i].date == schedules.deadline(it.plan.route, poster.season.arrive_by)
+    poster.season == schedules.season and every line: Line {
+      poster.lines.has(line) == any it in schedules.destinations {
+        line.id == it.id
+          and line.name == it.plan.name
+          and it.plan.route(line.class) is some(route)
+          and line.date == schedules.deadline(route, poster.season.arrive_by)
       }
+    }
   }
 
   season = try schedules.season

@@ -15,8 +15,51 @@ pub Season is Json
 // The ids of the legs, in the order that the mail takes them.
 pub type Route = List<Text> where 1 <= it.size <= 20, "A route needs 1 to 20 legs."
 
-pub data Plan { name: Label, route: Route }
+// A destination offers the classes that it has a route for.
+pub data Plan {
+  name: Label,
+  economy: Route? = none,
+  standard: Route? = none,
+  express: Route? = none,
+}
+  where economy is not none or standard is not none or express is not none,
+    "A destination needs at least one class."
+
+pub fn Plan.route(self, class: Class) -> Route? {
+  claim if class == :economy { result == @economy }
+  claim if class == :standard { result == @standard }
+  claim if class == :express { result == @express }
+
+  match class {
+    :economy => @economy
+    :standard => @standard
+    :express => @express
+  }
+}
+
+pub fn Plan.routes(self) -> List<Route> { Class.all.filter_map(class => @route(class)) }
+
+pub fn Plan.has_only_standard(self) -> Bool { @economy is none and @express is none }
+
+pub fn Plan.title(self, class: Class) -> Text { classes.title(@name, class, @has_only_standard()) }
+
 pub data Destination { key id: Text, plan: Plan }
+
+// The id is the destination's.
+pub data LineId { id: Text, class: Class }
+
+// One class that a destination offers. Each is a line on the poster.
+pub data Offer { key line: LineId, name: Text, title: Text, route: List<Text> }
+
+// Gives the cheapest first.
+pub fn Destination.offers(self) -> List<Offer> {
+  Class.all.filter_map(class => Offer {
+    line: LineId { id: @id, class },
+    name: @plan.name,
+    title: @plan.title(class),
+    route: try @plan.route(class),
+  })
+}
 
 // There's no season until the postmaster has set one.
 pub data Schedules {
@@ -42,7 +85,14 @@ pub fn Schedules.route_text(self, route: [Text]) -> Text {
   route.map(id => @leg_name(id)).join(" → ")
 }
 
-pub fn Schedules.plan_text(self, plan: Plan) -> Text { "{plan.name} ({@route_text(plan.route)})" }
+// Gives none if the plan doesn't offer that class.
+pub fn Schedules.line_text(self, plan: Plan, class: Class) -> Text? {
+  Text("{plan.title(class)} ({@route_text(try plan.route(class))})")
+}
+
+pub fn Schedules.plan_text(self, plan: Plan) -> Text {
+  Class.all.filter_map(class => @line_text(plan, class)).join(", ")
+}
 
 pub fn Schedules.destination(self, id: Str) -> Destination? {
   claim (result is none) == @destinations.all(destination => destination.id != id)
@@ -51,8 +101,10 @@ pub fn Schedules.destination(self, id: Str) -> Destination? {
   @destinations.first_where(destination => destination.id == id)
 }
 
-pub fn Schedules.served_by(self, leg_id: Str) -> List<Destination> {
-  @destinations.filter(destination => destination.plan.route.has(leg_id))
+pub fn Schedules.offers(self) -> List<Offer> { @destinations.flat_map(it => it.offers()) }
+
+pub fn Schedules.served_by(self, leg_id: Str) -> List<Offer> {
+  @offers().filter(offer => offer.route.has(leg_id))
 }
 
 // Gives none if a leg is missing, since skipping it would make a deadline too late.
@@ -106,12 +158,23 @@ pub fn Schedules.destination_for(self, line: Line) -> Destination? {
   )
 }
 
+// The route that a published line stands for now. It never borrows another class's.
+pub fn Schedules.route_for(self, line: Line) -> Route? {
+  claim if @destination_for(line) is some(found) {
+    result == found.plan.route(line.class)
+  } else {
+    result is none
+  }
+
+  (try @destination_for(line)).plan.route(line.class)
+}
+
 pub fn Schedules.lines(self, arrive_by: Day) -> List<Line> {
-  @destinations.map(it => Line {
-    id: it.id,
-    name: it.plan.name,
-    class: :standard,
-    date: @deadline(it.plan.route, arrive_by),
+  @offers().map(it => Line {
+    id: it.line.id,
+    name: it.name,
+    class: it.line.class,
+    date: @deadline(it.route, arrive_by),
   })
 }
 

@@ -1,5 +1,6 @@
 // Whether a published date can still be trusted.
 import ./calendar { Day }
+import ./classes { Class }
 import ./deadlines { arrives_in_time }
 import ./labels
 import ./schedules { Line, Schedules }
@@ -14,17 +15,26 @@ pub table Warning | title: Str        | advice: Str {
 // Whether someone can post on this day, and have their mail arrive in time.
 pub spec fn is_good_day(schedules: Schedules, line: Line, day: Int, due: Int) -> Bool {
   schedules.destination_for(line) is some(destination)
-    and schedules.legs_of(destination.plan.route) is some(route)
+    and destination.plan.route(line.class) is some(leg_ids)
+    and schedules.legs_of(leg_ids) is some(route)
     and schedules.calendar.is_open(day)
     and arrives_in_time(route, day, due)
 }
 
 // A visitor goes by the name on the poster, and knows nothing of ids. This is whether the schedules
-// have a place of that name, and someone who posts to it on this day is let down.
-pub spec fn is_bad_day_for(schedules: Schedules, name: Str, day: Int, due: Int) -> Bool {
+// have a place of that name, and someone who posts to it by this class on this day is let down.
+pub spec fn is_bad_day_for(
+  schedules: Schedules,
+  name: Str,
+  class: Class,
+  day: Int,
+  due: Int,
+) -> Bool {
   is_known = any it in schedules.destinations { labels.are_alike(it.plan.name, name) }
   is_known and every it in schedules.destinations {
-    if labels.are_alike(it.plan.name, name) and schedules.legs_of(it.plan.route) is some(route) {
+    if labels.are_alike(it.plan.name, name)
+        and it.plan.route(class) is some(leg_ids)
+        and schedules.legs_of(leg_ids) is some(route) {
       not (schedules.calendar.is_open(day) and arrives_in_time(route, day, due))
     }
   }
@@ -40,7 +50,7 @@ pub fn for_line(schedules: Schedules, line: Line, arrive_by: Day) -> Warning? {
   }
 
   claim if result is none and line.date is some(date) and date.day_number() >= due - 365 {
-    not is_bad_day_for(schedules, line.name, date.day_number(), due)
+    not is_bad_day_for(schedules, line.name, line.class, date.day_number(), due)
   }
 
   // A date is called too late just if neither it nor any later day will do.
@@ -57,13 +67,12 @@ pub fn for_line(schedules: Schedules, line: Line, arrive_by: Day) -> Warning? {
       }
   }
 
-  claim (result == :withdrawn)
-    == (line.date is not none and schedules.destination_for(line) is none)
+  claim (result == :withdrawn) == (line.date is not none and schedules.route_for(line) is none)
   claim if line.date is none { result is none }
 
   published = try line.date
-  destination = schedules.destination_for(line) else return :withdrawn
-  deadline = schedules.deadline(destination.plan.route, arrive_by) else return :too_late
+  route = schedules.route_for(line) else return :withdrawn
+  deadline = schedules.deadline(route, arrive_by) else return :too_late
   if deadline.day_number() < published.day_number() { return :too_late }
   if schedules.calendar.is_open(published.day_number()) { none } else { :closed }
 }

@@ -3,12 +3,13 @@ import server/access_test { Customer }
 import server/scenarios { Reply, TestClient, anonymous }
 import server/two_worlds
 import ../share/calendar { ClosedDay, Weekday, december, monday_to_saturday }
+import ../share/classes { Class }
 import ../share/deadlines { disrupted }
 import ../share/schedules { Destination, Plan, Season }
 import ../share/transport { Disruption, Leg, Mode, Service }
 import ./account { joined, signed_in }
 import ./closed_days
-import ./destinations { TestOffice, add_destination, destination_of, small_office }
+import ./destinations { TestOffice, add_destination, destination_of, set_route, small_office }
 import ./disruptions
 import ./editions { proposal, published_office }
 import ./legs { add_leg, leg_of, set_days }
@@ -53,6 +54,7 @@ test "only staff can tell what a member's email address is" with scenarios {
     renaming = Edit.of(plan, Plan { ..plan, name: "ann@example.com" })
     for outsider in [bo, anonymous()] {
       _ = outsider.post_call(Server.destinations.update(skerry, renaming))
+      _ = outsider.post_call(Server.destinations.remove(Seen.of(destination_of(bo, skerry))))
       _ = outsider.post_call(Server.editions.publish(Seen.of(proposal(bo)), "ann@example.com"))
       _ = outsider.post_call(Server.legs.remove(Seen.of(leg_of(bo, ferry))))
       _ = outsider.post_call(Server.sample.load())
@@ -79,11 +81,12 @@ test "a visitor can't tell that anything has changed, if every published date st
   set_time_limit(5m)
   two_worlds.run(play, worlds => {
     TestOffice { pat, ann, van, ferry, skerry } = published_office()
-    plan = destination_of(ann, skerry).plan
     _ = worlds.secretly(owner: ann, outsiders: [anonymous()], () => {
       set_season(pat, Season { ..christmas(december(31)), holiday: "New Year" })
       set_days(ann, van, 0)
       ann.send(Server.disruptions.add(ferry, disrupted(17, 17, :delayed(20))))  // It's held back.
+      set_route(ann, skerry, :express, [van])
+      plan = destination_of(ann, skerry).plan
       _ = add_destination(ann, "Pole", [add_leg(ann, "Sled", [:monday], 1)])
       _ = ann.send(Server.destinations.update(skerry, Edit.of(plan, Plan { ..plan, name: "Reef" })))
       ann.post_call(Server.closed_days.add(december(1), "Funeral"))
@@ -175,7 +178,8 @@ fn keep_schedules(a_clerk: TestClient, name: Str) {
   van = add_leg(a_clerk, "Van {name}", [:monday], 1)
   ferry = add_leg(a_clerk, "Ferry {name}", [:monday, :friday], 1)
   set_days(a_clerk, ferry, 2)
-  _ = add_destination(a_clerk, "Isle {name}", [van, ferry])
+  isle = add_destination(a_clerk, "Isle {name}", [van, ferry])
+  for class in Class.all { set_route(a_clerk, isle, class, [ferry]) }
 
   // The test removes the first leg that it's shown, so that one is on no route.
   airship = add_leg(a_clerk, "Airship {name}", [:monday], 1)

@@ -1,8 +1,9 @@
-// Adding, changing and removing destinations.
+// Adding, changing and removing destinations, and so their classes.
 import calls { Edit, Seen }
 import server/backend { Tx }
+import ../share/classes { Class }
 import ../share/labels
-import ../share/schedules { Destination, Plan }
+import ../share/schedules { Destination, Plan, Schedules }
 import ./access
 import ./history
 import ./state { SavedDestination, State }
@@ -36,13 +37,29 @@ export mutation update(edit db: State, edit tx: Tx, id: Text, change: Edit<Plan>
   check_plan(db, id, plan)
   before = db.schedules()
   db.destinations.put(id, SavedDestination { plan })
-  history.record(
-    edit db,
-    tx,
-    before,
-    "Changed {before.plan_text(saved.plan)} to {before.plan_text(plan)}",
-  )
+  history.record(edit db, tx, before, summary(before, saved.plan, plan))
   plan
+}
+
+// Says what has happened to each line, and leaves out the ones that are as they were.
+fn summary(schedules: Schedules, was: Plan, now: Plan) -> Text {
+  if was.has_only_standard() and now.has_only_standard() {
+    return "Changed {schedules.plan_text(was)} to {schedules.plan_text(now)}"
+  }
+
+  var parts = List<Text>()
+  if was.name != now.name { parts.push("Renamed {was.name} to {now.name}") }
+  for class in Class.all {
+    if was.route(class) == now.route(class) { continue }
+    parts.push(match (schedules.line_text(was, class), schedules.line_text(now, class)) {
+      (some(old_text), some(new_text)) => "Changed {old_text} to {new_text}"
+      (some(old_text), none) => "Dropped {old_text}"
+      (none, some(new_text)) => "Added {new_text}"
+      (none, none) => panic("the routes differ")
+    })
+  }
+
+  parts.join(". ")
 }
 
 export mutation remove(edit db: State, edit tx: Tx, seen: Seen<Destination>) {
@@ -63,11 +80,11 @@ fn check_plan(db: State, id: Str, plan: Plan) {
     fail calls.invalid("Another destination already has that name.")
   }
 
-  if not db.has_legs(plan.route) {
+  if not db.has_legs(plan) {
     fail calls.invalid("One of those legs has been removed. Take it off the route.")
   }
 
-  if Set.of(plan.route).size < plan.route.size {
+  if plan.routes().any(route => Set.of(route).size < route.size) {
     fail calls.invalid("A route can only use each leg once.")
   }
 }

@@ -13,7 +13,7 @@ import ./people { clerk, postmaster }
 import ./season { christmas, set_season }
 
 pub fn add_destination(client: TestClient, name: Str, route: List<Text>) -> Text {
-  client.send(Server.destinations.add(Plan { name, route }))
+  client.send(Server.destinations.add(Plan { name, standard: route }))
 }
 
 pub fn destination_of(client: TestClient, id: Str) -> Destination {
@@ -24,6 +24,16 @@ pub fn destination_of(client: TestClient, id: Str) -> Destination {
 pub fn rename(client: TestClient, id: Str, name: Str) {
   plan = destination_of(client, id).plan
   _ = client.send(Server.destinations.update(id, Edit.of(plan, Plan { ..plan, name })))
+}
+
+// Adds, changes or drops a class.
+pub fn set_route(client: TestClient, id: Str, class: Class, route: Route?) {
+  plan = destination_of(client, id).plan
+  _ = client.send(Server.destinations.update(id, Edit.of(plan, match class {
+    :economy => Plan { ..plan, economy: route }
+    :standard => Plan { ..plan, standard: route }
+    :express => Plan { ..plan, express: route }
+  })))
 }
 
 // Pat is the postmaster and Ann is a clerk. The other fields are ids.
@@ -168,8 +178,8 @@ test "an edit is held to the same rules as a new destination" with scenarios {
     TestOffice { ann, van, skerry, .. } = small_office()
     saved = destination_of(ann, skerry).plan
     refusals = [
-      (Plan { ..saved, route: [van, "gone"] }, "has been removed"),
-      (Plan { ..saved, route: [van, van] }, "each leg once"),
+      (Plan { ..saved, standard: [van, "gone"] }, "has been removed"),
+      (Plan { ..saved, standard: [van, van] }, "each leg once"),
       (Plan { ..saved, name: "HOLM" }, "has that name"),
     ]
 
@@ -185,7 +195,7 @@ test "nobody overwrites or removes a destination that has changed since they saw
   play(() => {
     TestOffice { pat, ann, van, skerry, .. } = small_office()
     seen = destination_of(pat, skerry)
-    rerouted = Plan { ..seen.plan, route: [van] }
+    rerouted = Plan { ..seen.plan, standard: [van] }
     _ = ann.send(Server.destinations.update(skerry, Edit.of(seen.plan, rerouted)))
     renaming = Edit.of(seen.plan, Plan { ..seen.plan, name: "Reef" })
     expect pat.send(Server.destinations.update(skerry, renaming)) fails e

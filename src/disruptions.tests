@@ -285,7 +285,7 @@ test "staff who do as the screen says get all timely mail there, and hold none b
     overview = ann.send(Server.office.overview())
     for line in (overview.proposal else never).poster.lines {
       destination = overview.schedules.destination(line.id) else never
-      route = overview.schedules.legs_of(destination.plan.route) else never
+      route = overview.schedules.legs_of(destination.plan.route(line.class) else never) else never
       for posted in Date { year: 2027, month: 11, day: 25 }.through(line.date else never) {
         follow_orders(shown, line.name, route, posted)
       }

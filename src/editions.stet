@@ -2,6 +2,7 @@
 import calls { Seen }
 import time { Date }
 import server/backend { Tx, User }
+import ../share/classes { Class }
 import ../share/corrections
 import ../share/display { Display, Entry }
 import ../share/poster { Notice, Proposal }
@@ -65,7 +66,13 @@ spec fn lets_nobody_down(shown: Display, schedules: Schedules) -> Bool {
     every entry in group.entries {
       if entry.warning is none and group.date is some(date) and date.day_number() >= due - 365 {
         warnings.is_good_day(schedules, entry.line, date.day_number(), due)
-          and not warnings.is_bad_day_for(schedules, entry.line.name, date.day_number(), due)
+          and not warnings.is_bad_day_for(
+            schedules,
+            entry.line.name,
+            entry.line.class,
+            date.day_number(),
+            due,
+          )
       }
     }
   }
@@ -164,10 +171,14 @@ export mutation publish(edit db: State, edit tx: Tx, seen: Seen<Proposal>, notic
       }
   }
 
-  // Every saved destination is on it once, under its own name, and nothing else is.
+  // Each class of every saved destination is on it once, under its own name, and nothing else is.
   claim if succeeds {
-    agreed.poster.lists_each_once() and every id: Text {
-      agreed.poster.line(id, :standard)?.name == db.destinations.row(id)?.plan.name
+    agreed.poster.lists_each_once() and every id: Text, class: Class {
+      if db.destinations.row(id)?.plan is some(plan) and plan.route(class) is not none {
+        agreed.poster.line(id, class)?.name == plan.name
+      } else {
+        agreed.poster.line(id, class) is none
+      }
     }
   }
 

@@ -4,7 +4,7 @@ import time { Date }
 import server/scenarios { TestClient, anonymous, wait }
 import ../share/calendar { Day, Weekday, december }
 import ../share/deadlines { disrupted }
-import ../share/schedules { Destination, Plan, Season }
+import ../share/schedules { Destination, Line, Plan, Season }
 import ../share/transport { Disruption }
 import ./closed_days
 import ./destinations { Gap, TestOffice, add_destination, destination_of, rename, small_office }
@@ -223,11 +223,14 @@ pub fn published_office() -> TestOffice {
   small
 }
 
-// Each line of the poster as a visitor is sent it, as in "Holm 20 too_late".
+// Each line of the poster as a visitor is sent it, as in "Holm 20 too_late", or "Holm express 22"
+// if it isn't Standard.
 pub fn public_lines() -> List<Text> {
   shown = anonymous().send(Server.editions.current()) else panic("nothing is published")
   shown.groups.flat_map(group => group.entries).map(entry => {
-    Text("{entry.line.name} {entry.line.date?.day else 0} {entry.warning?.name else ""}".trim())
+    Line { name, class, date, .. } = entry.line
+    title: Text = if class == :standard { name } else { "{name} {class.name}" }
+    Text("{title} {date?.day else 0} {entry.warning?.name else ""}".trim())
   })
 }
 
@@ -314,7 +317,7 @@ test "a date is too late if no day will do any more" with scenarios {
 test "adding, renaming or removing a destination doesn't rewrite the poster" with scenarios {
   play(() => {
     TestOffice { ann, van, ferry, skerry, .. } = published_office()
-    renamed = Plan { name: "Outer Skerry", route: [van, ferry] }
+    renamed = Plan { name: "Outer Skerry", standard: [van, ferry] }
     _ = add_destination(ann, "Upland", [van])
     _ = ann.send(
       Server.destinations.update(skerry, Edit.of(Plan { ..renamed, name: "Skerry" }, renamed))

@@ -66,8 +66,8 @@ export query unpublished_count(user: User, db: State) -> Int {
   }
 
   prove every line in draft.lines {
-    db.schedules().destination_for(line) is some(found)
-      and line.date == db.schedules().deadline(found.plan.route, draft.season.arrive_by)
+    db.schedules().route_for(line) is some(route)
+      and line.date == db.schedules().deadline(route, draft.season.arrive_by)
   }
 
   count

@@ -52,7 +52,7 @@ test "a leg can't be both removed and put on a route" with scenarios {
     TestOffice { pat, ann, .. } = small_office()
     sled = add_leg(ann, "Sled", [:monday], 1)
     removing = Server.legs.remove(Seen.of(leg_of(ann, sled)))
-    using = Server.destinations.add(Plan { name: "Pole", route: [sled] })
+    using = Server.destinations.add(Plan { name: "Pole", standard: [sled] })
     replies = simulate(only: [], () => tasks.map_index(2, i => if i == 0 {
       pat.post_call(removing)
     } else {

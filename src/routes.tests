@@ -149,7 +149,7 @@ fn take_step(staff: TestOffice, edit model: Model, step: Step) {
     :reverse_skerrys_route => if model.places.size == 3 {
       edit skerry = model.places[2]
       plan = destination_of(ann, skerry.id).plan
-      reversing = Edit.of(plan, Plan { ..plan, route: plan.route.reversed() })
+      reversing = Edit.of(plan, Plan { ..plan, standard: (plan.standard else never).reversed() })
       _ = ann.send(Server.destinations.update(skerry.id, reversing))
       skerry.route.reverse()
     }

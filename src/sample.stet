@@ -56,8 +56,8 @@ export mutation load(edit db: State, edit tx: Tx) {
   }
 
   for place in SamplePlace.all {
-    plan = Plan { name: place.title, route: place.route.map(leg => Text(leg.name)) }
-    if not db.has_legs(plan.route) { panic("every sample leg has just been added") }
+    plan = Plan { name: place.title, standard: place.route.map(leg => Text(leg.name)) }
+    if not db.has_legs(plan) { panic("every sample leg has just been added") }
     db.destinations.insert(place.name, SavedDestination { plan })
   }
 

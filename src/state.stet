@@ -5,11 +5,12 @@ import server/private_rows { Private }
 import server/saved_state
 import server/store
 import ../share/calendar { Calendar, ClosedDay, Day, Label, Weekdays, monday_to_saturday }
+import ../share/classes { Class }
 import ../share/display { Entry }
 import ../share/labels
 import ../share/moves { Move }
 import ../share/poster { Notice, Poster }
-import ../share/schedules { Destination, Plan, Schedules, Season }
+import ../share/schedules { Destination, Plan, Route, Schedules, Season }
 import ../share/transport { Disruption, Leg, Service }
 import ./roles { Role }
 
@@ -30,6 +31,20 @@ pub LegIndexes is store.Indexes<Text, SavedLeg> {
 }
 
 pub data SavedDestination { plan: Plan }
+
+pub SavedDestination is store.Row {
+  version = 2
+
+  fn upgrade(take old: SavedDestinationV1) -> SavedDestination {
+    SavedDestination { plan: Plan { name: old.plan.name, standard: old.plan.route } }
+  }
+}
+
+// A destination from before there were classes.
+data PlanV1 { name: Label, route: Route }
+data SavedDestinationV1 { plan: PlanV1 }
+
+pub SavedDestinationV1 is store.Row
 
 pub data DestinationIndexes { name: store.Index<Text> }
 
@@ -154,18 +169,27 @@ fn State.destinations_by_name(self) -> List<Destination> {
 }
 
 // The mutations and the invariants that check them both call this and `routes_with`.
-pub fn State.has_legs(self, route: [Text]) -> Bool {
-  claim result == every id in route { @legs.row(id) is not none }
+pub fn State.has_legs(self, plan: Plan) -> Bool {
+  claim result == every class: Class {
+    if plan.route(class) is some(route) {
+      every id in route { @legs.row(id) is not none }
+    }
+  }
 
-  route.all(id => @legs.has(id))
+  plan.routes().all(route => route.all(id => @legs.has(id)))
 }
 
 pub fn State.routes_with(self, leg_id: Str) -> Int {
-  claim (result == 0) == every id: Text {
-    if @destinations.row(id) is some(saved) { not saved.plan.route.has(leg_id) }
+  claim (result == 0) == every id: Text, class: Class {
+    if @destinations.row(id) is some(saved) and saved.plan.route(class) is some(route) {
+      not route.has(leg_id)
+    }
   }
 
-  @destinations.all().values().count(saved => saved.plan.route.has(leg_id))
+  @destinations.all()
+    .values()
+    .flat_map(saved => saved.plan.routes())
+    .count(route => route.has(leg_id))
 }
 
 pub State is store.Tables
@@ -304,8 +328,8 @@ pub State is saved_state.Stored {
   fn invariants(before: State, after: State, edit checks: saved_state.Checks) {
     legs_exist = after.destinations.all_new_values(
       before.destinations,
-      saved => saved.plan.route,
-      route => after.has_legs(route),
+      saved => saved.plan,
+      plan => after.has_legs(plan),
     )
     kept_routes = checks.keeps_rule("a route's legs exist", legs_exist)
     proved require kept_routes

@@ -48,13 +48,13 @@ fn saved_leg(name: Str) -> SavedLeg {
 }
 
 fn holm_by(leg_id: Str) -> SavedDestination {
-  SavedDestination { plan: Plan { name: "Holm", route: [leg_id] } }
+  SavedDestination { plan: Plan { name: "Holm", standard: [leg_id] } }
 }
 
 test "the schedules list destinations by name, whatever their ids and capitals" {
   var db = State {}
   for id, name in ["Skerry", "mainland", "Holm"] {
-    db.destinations.insert("{id}", SavedDestination { plan: Plan { name, route: ["van"] } })
+    db.destinations.insert("{id}", SavedDestination { plan: Plan { name, standard: ["van"] } })
   }
 
   expect db.schedules().destinations.map(it => it.plan.name) == ["Holm", "mainland", "Skerry"]
@@ -88,6 +88,11 @@ test "no route has a leg that doesn't exist" {
   expect broken_rule(:clerk, db => db.destinations.put("holm", holm_by("sled")))
     .contains("legs exist")
   expect broken_rule(:clerk, db => db.legs.remove("van")).contains("isn't removed")
+  plan = holm_by("van").plan
+  for broken in [Plan { ..plan, economy: ["sled"] }, Plan { ..plan, express: ["sled"] }] {
+    expect broken_rule(:clerk, db => db.destinations.put("holm", SavedDestination { plan: broken }))
+      .contains("legs exist")
+  }
 }
 
 test "no leg or destination is given a name that reads like another's" {

@@ -61,7 +61,7 @@ def fill_office():
     shared, *others = services
     for n in range(250):
         route = [shared] + [others[(n + 3 * step) % 100] for step in range(19)]
-        routes[call("destinations/add", plan={"name": f"Country {n}", "route": route})] = route
+        routes[call("destinations/add", plan={"name": f"Country {n}", "standard": route})] = route
     return shared, services, routes
 
 

@@ -22,11 +22,12 @@ view DestinationScreen(id: Text) at "/destinations/{id}" in Shell {
       <h1>{destination.plan.name}</h1>
       if @overview.may_edit { <RemoveButton destination={destination}/> }
     </header>
-    if @schedules.season is some(season)
-        and @schedules.legs_of(destination.plan.route) is some(route) {
-      <Journey calendar={@schedules.calendar} route={route} arrive_by={season.arrive_by}/>
-    } else {
-      <p class="muted">{@schedules.route_text(destination.plan.route)}</p>
+    for offer in destination.offers() {
+      if @schedules.season is some(season) and @schedules.legs_of(offer.route) is some(route) {
+        <Journey calendar={@schedules.calendar} route={route} arrive_by={season.arrive_by}/>
+      } else {
+        <p class="muted">{@schedules.route_text(offer.route)}</p>
+      }
     }
     if @overview.may_edit {
       <RouteForm destination={destination} schedules={@schedules}/>

@@ -1,12 +1,13 @@
-// The table of destinations, with the deadlines that the schedules give now.
+// The table of destinations, with a row for each class and the deadline that it has now.
 import editing { Draft }
 import fields
 import icons { Icon }
 import time { Date }
 import extra/data_table
 import widgets/dialog
+import ../../share/classes { Class }
 import ../../share/moves
-import ../../share/schedules { Destination, Line, Plan, Schedules }
+import ../../share/schedules { Line, Offer, Plan, Schedules }
 import ../../share/warnings { Warning }
 import ../../share/words
 import ../../src/destinations
@@ -15,8 +16,9 @@ import ./first_steps { FirstSteps }
 import ./layout { Shell }
 import ./plan_fields { PlanFields }
 
-data DestinationRow {
+data LineRow {
   id: Text,
+  class: Class,
   name: Text,
   route: Text,
   deadline: Date?,
@@ -24,26 +26,25 @@ data DestinationRow {
   warning: Warning?,
 }
 
-DestinationRow is fields.Fields
+LineRow is fields.Fields
 
 // Gives none if the destination's old name, and so its line, now belongs to another.
-fn published_line(destination: Destination, overview: Overview) -> Line? {
+fn published_line(offer: Offer, overview: Overview) -> Line? {
   latest = try overview.published
-  line =
-    try moves.earlier_line(latest.poster.lines, destination.id, destination.plan.name, :standard)
-  if overview.schedules.destination_for(line) == destination { line } else { none }
+  line = try moves.earlier_line(latest.poster.lines, offer.line.id, offer.name, offer.line.class)
+  if overview.schedules.destination_for(line)?.id == offer.line.id { line } else { none }
 }
 
-fn row_for(destination: Destination, overview: Overview) -> DestinationRow {
+fn row_for(offer: Offer, overview: Overview) -> LineRow {
   schedules = overview.schedules
-  Plan { name, route } = destination.plan
-  line = published_line(destination, overview)
-  DestinationRow {
-    id: destination.id,
-    name,
-    route: schedules.route_text(route),
+  line = published_line(offer, overview)
+  LineRow {
+    id: offer.line.id,
+    class: offer.line.class,
+    name: offer.title,
+    route: schedules.route_text(offer.route),
     deadline: if schedules.season is some(season) {
-      schedules.deadline(route, season.arrive_by)
+      schedules.deadline(offer.route, season.arrive_by)
     } else {
       none
     },
@@ -58,14 +59,19 @@ fn row_for(destination: Destination, overview: Overview) -> DestinationRow {
 
 view DestinationsScreen() at "/destinations" in Shell {
   live overview = await Server.office.overview()
-  live rows = @overview.schedules.destinations.map(it => row_for(it, @overview))
+  live rows = @overview.schedules.offers().map(it => row_for(it, @overview))
   live columns = [
     data_table.column("name", "Destination", also_shows: ["route"]),
     data_table.column("deadline", "Last posting date", width: 176, searchable: false),
     data_table.column("published", "On the poster", width: 224, searchable: false),
   ]
-  live table =
-    data_table.table(@rows, row => row.id, @columns, default_sort: "deadline", is_paged: false)
+  live table = data_table.table(
+    @rows,
+    row => "{row.id} {row.class.name}",
+    @columns,
+    default_sort: "deadline",
+    is_paged: false,
+  )
   var is_adding = false
 
   <title>"Destinations"</title>
@@ -101,7 +107,7 @@ view DestinationsScreen() at "/destinations" in Shell {
   }
 }
 
-view DestinationCell(row: DestinationRow, field: Str, year: Int?) {
+view DestinationCell(row: LineRow, field: Str, year: Int?) {
   match field {
     "name" => <div class="two-lines">
       <a class="row-link" href="/destinations/{row.id}">{row.name}</a>
@@ -118,7 +124,7 @@ view DestinationCell(row: DestinationRow, field: Str, year: Int?) {
 }
 
 view NewDestinationDialog(schedules: Schedules, on.close) {
-  var draft = Draft<Plan>.blank()
+  var draft = Draft<Plan>.blank().preset((edit new) => new.standard.switch(true))
 
   <dialog.Dialog aria-label="New destination" on.close={on.close()}>
     <form

@@ -2,19 +2,20 @@
 import locale
 import time { Date }
 import ../../share/holds { Hold }
-import ../../share/schedules { Schedules }
+import ../../share/schedules { LineId, Schedules }
 import ../../share/words
 
-// A leg's departures that have the same destinations share a row, which goes where the first would.
-data Row { leg_id: Text, destination_ids: List<Text>, days: List<Int> }
+// A leg's departures that are held for the same lines share a row, which goes where the first
+// would.
+data Row { leg_id: Text, lines: List<LineId>, days: List<Int> }
 
 fn rows_for(held: [Hold]) -> List<Row> {
-  var days = Map<(Text, List<Text>), List<Int>>()
+  var days = Map<(Text, List<LineId>), List<Int>>()
   for hold in held {
-    days.get_or_insert((hold.leg_id, copy hold.destination_ids), []).push(hold.day)
+    days.get_or_insert((hold.leg_id, copy hold.lines), []).push(hold.day)
   }
 
-  days.map(((leg_id, destination_ids), shared) => Row { leg_id, destination_ids, days: shared })
+  days.map(((leg_id, lines), shared) => Row { leg_id, lines, days: shared })
 }
 
 pub view HoldSection(held: List<Hold>, schedules: Schedules) {
@@ -32,9 +33,10 @@ pub view HoldSection(held: List<Hold>, schedules: Schedules) {
 }
 
 pub view HoldList(held: List<Hold>, schedules: Schedules) {
+  live titles = Map.of(schedules.offers(), it => (copy it.line, copy it.title))
+
   <ul class="list holds">
     for at, row in rows_for(held) key at {
-      places = schedules.destinations.filter(it => row.destination_ids.has(it.id))
       <li>
         <div>
           <strong>{schedules.leg_name(row.leg_id)}</strong>
@@ -44,7 +46,7 @@ pub view HoldList(held: List<Hold>, schedules: Schedules) {
               <span>{words.date_in(Date.from_day_number(day), schedules.due_year())}</span>
             }
           </div>
-          <small>"For {locale.list(places.map(it => it.plan.name))}"</small>
+          <small>"For {locale.list(row.lines.filter_map(line => @titles.get(line)))}"</small>
         </div>
       </li>
     }

@@ -6,7 +6,7 @@ import router
 import widgets/dialog
 import widgets/toasts
 import ../../share/holds
-import ../../share/schedules { Destination, Schedules }
+import ../../share/schedules { Offer, Schedules }
 import ../../share/transport { Leg }
 import ../../share/words
 import ../../src/legs
@@ -30,7 +30,7 @@ view LegScreen(id: Text) at "/transport/{id}" in Shell {
       <DisruptionList leg={leg} schedules={@schedules} may_edit={@overview.may_edit}/>
       if @overview.may_edit { <ScheduleForm leg={leg} schedules={@schedules}/> }
     </div>
-    <Served destinations={@schedules.served_by(id)}/>
+    <Served offers={@schedules.served_by(id)}/>
   } else {
     <Missing thing="leg"/>
   }
@@ -90,13 +90,13 @@ view ScheduleForm(leg: Leg, schedules: Schedules) {
   </section>
 }
 
-view Served(destinations: List<Destination>) {
+view Served(offers: List<Offer>) {
   <section>
     <h2>"Carries mail for"</h2>
     <p class="row served">
-      if destinations.is_empty() { <span class="muted">"No route uses this leg yet."</span> }
-      for destination in destinations {
-        <a class="button small" href="/destinations/{destination.id}">{destination.plan.name}</a>
+      if offers.is_empty() { <span class="muted">"No route uses this leg yet."</span> }
+      for offer in offers {
+        <a class="button small" href="/destinations/{offer.line.id}">{offer.title}</a>
       }
     </p>
   </section>

@@ -11,7 +11,7 @@ import ./layout { Field }
 import ./leg_parts { ModeIcon }
 
 pub view PlanFields(edit plan: Draft<Plan>, schedules: Schedules) {
-  live route = @plan.route.filter_map(leg_id => leg_id.value())
+  live route = @plan.standard.filter_map(leg_id => leg_id.value())
 
   <Field
     label="Name"
@@ -19,7 +19,7 @@ pub view PlanFields(edit plan: Draft<Plan>, schedules: Schedules) {
     placeholder="As it should read on the poster"
     required
   />
-  <fieldset class="stack" form-part={edit @plan.route}>
+  <fieldset class="stack" form-part={edit @plan.standard}>
     <legend>"Route, from this office onward"</legend>
     <Sortable
       items={@route}
@@ -27,21 +27,21 @@ pub view PlanFields(edit plan: Draft<Plan>, schedules: Schedules) {
       name={leg_id => schedules.leg_name(leg_id)}
       label="Route"
       on.move={
-        moved = @plan.route.remove(value.from.index)
-        @plan.route.insert(value.to.index, moved)
+        moved = @plan.standard.remove(value.from.index)
+        @plan.standard.insert(value.to.index, moved)
       }
     >
       view row(leg_id) {
         <RouteLeg
           leg={schedules.leg(leg_id)}
           name={schedules.leg_name(leg_id)}
-          on.remove={@plan.route.retain(other => other.value() != leg_id)}
+          on.remove={@plan.standard.retain(other => other.value() != leg_id)}
         />
       }
     </Sortable>
     <LegPicker
       legs={schedules.legs.filter(leg => not @route.has(leg.id))}
-      on.pick={@plan.route.push(Draft.of(value))}
+      on.pick={@plan.standard.push(Draft.of(value))}
     />
   </fieldset>
   if schedules.season is some(season) and not @route.is_empty() {

@@ -51,8 +51,8 @@ view PublishScreen() at "/publish" in Shell {
 
 // These can be published, since they're true, but the postmaster should know.
 view Cautions(lines: List<Line>) {
-  live passed = lines.filter(line => today.is_after(line.date)).map(line => line.name)
-  live cut_off = lines.filter(line => line.date is none).map(line => line.name)
+  live passed = lines.filter(line => today.is_after(line.date)).map(line => line.title_among(lines))
+  live cut_off = lines.filter(line => line.date is none).map(line => line.title_among(lines))
 
   if not @passed.is_empty() {
     <p class="alert warning">

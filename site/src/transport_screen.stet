@@ -5,7 +5,7 @@ import icons { Icon }
 import extra/data_table
 import widgets/dialog
 import ../../share/calendar { Weekday }
-import ../../share/schedules { Schedules }
+import ../../share/schedules { Offer }
 import ../../share/transport { Leg, Mode, Service }
 import ../../share/words
 import ../../src/legs
@@ -26,7 +26,7 @@ data LegRow {
 
 LegRow is fields.Fields
 
-fn row_for(leg: Leg, schedules: Schedules) -> LegRow {
+fn row_for(leg: Leg, offers: [Offer]) -> LegRow {
   Service { name, mode, departs, days } = leg.service
   LegRow {
     id: leg.id,
@@ -34,14 +34,15 @@ fn row_for(leg: Leg, schedules: Schedules) -> LegRow {
     mode,
     departs,
     days,
-    routes: schedules.served_by(leg.id).size,
+    routes: offers.count(offer => offer.route.has(leg.id)),
     disruptions: leg.disruptions.size,
   }
 }
 
 view TransportScreen() at "/transport" in Shell {
   live overview = await Server.office.overview()
-  live rows = @overview.schedules.legs.map(leg => row_for(leg, @overview.schedules))
+  live offers = @overview.schedules.offers()
+  live rows = @overview.schedules.legs.map(leg => row_for(leg, @offers))
   live columns = [
     data_table.column("name", "Leg"),
     data_table.column("mode", "Kind", width: 120),

@@ -1,0 +1,201 @@
+// Classes of mail, through the whole app.
+import calls { Edit, Seen }
+import tasks
+import test_tabs { css }
+import server/scenarios { TestClient }
+import ../share/calendar { Weekdays }
+import ../share/classes { Class }
+import ../share/deadlines { disrupted }
+import ../share/schedules { Plan }
+import ./destinations { add_destination, destination_of, rename, set_route }
+import ./disruptions
+import ./editions { proposal, public_lines, publish_draft }
+import ./legs { add_leg, leg_of }
+import ./main { play }
+import ./office
+import ./people { clerk }
+import ./sample { published_sample }
+
+// Pat is the postmaster. The other fields are ids, and the sample's own are words such as "van".
+data ClassOffice { pat: TestClient, courier: Text, truck: Text }
+
+const to_europe: List<Text> = ["van", "train", "europe", "customs", "abroad"]
+
+// The sample is published, and then France gets Economy and Express, and Great Holm gets Express.
+fn drafted_classes() -> ClassOffice {
+  pat = published_sample()
+  weekdays: Weekdays = [:monday, :tuesday, :wednesday, :thursday, :friday]
+  courier = add_leg(pat, "Courier", weekdays, 2)
+  truck = add_leg(pat, "Freight truck", [:wednesday], 5)
+  set_route(pat, "france", :economy, ["van", truck, "customs", "abroad"])
+  for id in ["france", "holm"] { set_route(pat, id, :express, ["van", courier]) }
+  ClassOffice { pat, courier, truck }
+}
+
+fn published_classes() -> ClassOffice {
+  drafted = drafted_classes()
+  publish_draft(drafted.pat)
+  drafted
+}
+
+fn count(staff: TestClient) -> Int { staff.send(Server.office.unpublished_count()) }
+
+fn warned() -> List<Text> {
+  public_lines().filter(line => ["too_late", "closed", "withdrawn"].any(it => line.ends_with(it)))
+}
+
+test "each class is a line of its own, once it's published" with scenarios, test_tabs {
+  play(() => {
+    ClassOffice { pat, .. } = drafted_classes()
+    desk = pat.open_tab("/publish")
+    expect desk.texts(css(".waiting")) == ["3"] and public_lines().size == 9
+    expect desk.texts(css(".correction strong"))
+      == ["France Economy", "France Express", "Great Holm Express"]
+    desk.click("Publish the poster")
+    expect public_lines() == [
+      "Antarctic stations 24", "France economy 8", "Australia 13", "Japan 13", "France 14",
+      "Germany 14", "Great Holm 21", "Outer Skerries 21", "France express 22",
+      "Great Holm express 22", "Rest of the mainland 22", "Town and county 23",
+    ]
+    expect desk.count(css(".changed")) == 0 and count(pat) == 0
+  })
+}
+
+test "a disruption warns of, and moves, just the classes that it affects"
+    with scenarios, test_tabs {
+  play(() => {
+    ClassOffice { pat, courier, .. } = published_classes()
+    pat.send(Server.disruptions.add("europe", disrupted(15, 15, :canceled)))
+    expect warned() == ["France 14 too_late", "Germany 14 too_late"]
+    desk = pat.open_tab("/publish")
+    expect desk.texts(css(".correction strong")) == ["France Standard", "Germany"]
+    expect desk.texts(css(".correction ins")) == ["Fri, Dec 10", "Fri, Dec 10"]
+
+    pat.send(Server.disruptions.add(courier, disrupted(22, 22, :canceled)))
+    expect warned()[2..] == ["France express 22 too_late", "Great Holm express 22 too_late"]
+    desk.reload()
+    expect desk.texts(css(".correction strong"))
+      == ["France Standard", "France Express", "Germany", "Great Holm Express"]
+    expect desk.texts(css(".correction small")).map(it => Text(it.cut(':').0))
+      == ["Europe flight", "Courier", "Europe flight", "Courier"]
+  })
+}
+
+test "a line finds its destination by name, and then its own class there" with scenarios {
+  play(() => {
+    ClassOffice { pat, .. } = published_classes()
+    set_route(pat, "france", :standard, none)
+    expect warned() == ["France 14 withdrawn"] and count(pat) == 1
+    set_route(pat, "france", :standard, to_europe)
+    expect warned().is_empty() and count(pat) == 0
+    rename(pat, "france", "French Republic")
+    expect warned().is_empty() and count(pat) == 1
+    _ = add_destination(pat, "France", to_europe)
+    expect warned() == ["France economy 8 withdrawn", "France express 22 withdrawn"]
+    expect count(pat) == 2
+  })
+}
+
+test "every class's route is held to the rules for routes" with scenarios {
+  play(() => {
+    ClassOffice { pat, truck, .. } = published_classes()
+    expect pat.send(Server.legs.remove(Seen.of(leg_of(pat, truck)))) fails e
+      and e.message == "This leg is on 1 route. Take it off before you remove it."
+    expect pat.send(Server.legs.remove(Seen.of(leg_of(pat, "van")))) fails e
+      and e.message.contains("on 12 routes")
+    for class in Class.all {
+      expect set_route(pat, "japan", class, ["gone"]) fails e and e.message.contains("been removed")
+      expect set_route(pat, "japan", class, ["van", "van"]) fails e
+        and e.message.contains("each leg once")
+    }
+  })
+}
+
+test "the server refuses to drop a destination's last class" with scenarios {
+  play(() => {
+    pat = published_sample()
+    was = `{"name":"Town and county","standard":["van","local"]}`
+    for (now, status) in [
+      (`{"name":"Town and county"}`, 400),
+      (`{"name":"Town and county","express":["van"]}`, 200),
+    ] {
+      body: Text = `{"id":"town","change":{"was":` + was + `,"now":` + now + "}}"
+      reply =
+        pat.with_header("idempotency-key", "try-{status}").post("/_calls/destinations/update", body)
+      expect reply.status() == status and reply.contains("at least one class") == (status == 400)
+    }
+  })
+}
+
+test "two people who each drop a class at once don't leave a destination with none" with scenarios {
+  play(() => {
+    staff = [drafted_classes().pat, clerk("ann")]
+    plan = destination_of(staff[0], "holm").plan
+    wanted = [Plan { ..plan, standard: none }, Plan { ..plan, express: none }]
+    replies = tasks.map_index(2, i => {
+      staff[i].post_call(Server.destinations.update("holm", Edit.of(plan, wanted[i])))
+    })
+
+    expect replies.count(reply => reply.contains("changed_elsewhere")) == 1
+    winner = replies.find_where(reply => reply.status() == 200) else panic("one is saved")
+    expect destination_of(staff[0], "holm").plan == wanted[winner]
+  })
+}
+
+test "a departure is held back for one class alone" with scenarios, test_tabs {
+  play(() => {
+    ClassOffice { pat, .. } = published_classes()
+    pat.send(Server.disruptions.add("van", disrupted(7, 7, :delayed(2))))
+    desk = pat.open_tab("/publish")
+    expect desk.texts(css(".holds .departures")) == ["Tue, Dec 7"]
+    expect desk.texts(css(".holds small")) == ["For France Economy"]
+    expect warned().is_empty() and count(pat) == 0
+  })
+}
+
+test "previews and the history name a class, unless there was only Standard at the time"
+    with scenarios, test_tabs {
+  play(() => {
+    ClassOffice { pat, courier, .. } = published_classes()
+    desk = pat.open_tab("/transport/ferry")
+    expect desk.texts(css(".served a")) == ["Great Holm Standard", "Outer Skerries"]
+    desk.type("Days it takes", "4")
+    expect desk.texts(css(".moves .name")) == ["Great Holm Standard", "Outer Skerries"]
+    desk.click("Save the schedule")
+    set_route(pat, "holm", :express, none)
+    set_route(pat, "skerries", :express, [courier])
+    set_route(pat, "france", :express, ["train", courier])
+    rename(pat, "france", "Gaul")
+
+    desk.visit("/history")
+    expect desk.texts(css(".changes strong"))[..4] == [
+      "Renamed France to Gaul",
+      "Changed France Express (Collection van → Courier) to France Express (Night mail train → Courier)",
+      "Added Outer Skerries Express (Courier)",
+      "Dropped Great Holm Express (Collection van → Courier)",
+    ]
+    expect desk.texts(css(".moves .name"))
+      == ["France Express", "Great Holm Standard", "Outer Skerries"]
+  })
+}
+
+test "a correction says which class has gone" with scenarios, test_tabs {
+  play(() => {
+    ClassOffice { pat, .. } = published_classes()
+    for id in ["holm", "japan"] {
+      pat.send(Server.destinations.remove(Seen.of(destination_of(pat, id))))
+    }
+
+    set_route(pat, "germany", :express, to_europe)
+    set_route(pat, "germany", :standard, none)
+    desk = pat.open_tab("/publish")
+    expect desk.texts(css(".correction strong")) == [
+      "Germany Express",
+      "Germany Standard",
+      "Great Holm Standard",
+      "Great Holm Express",
+      "Japan",
+    ]
+    expect desk.texts(css(".waiting")) == ["5"]
+  })
+}
