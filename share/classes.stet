@@ -13,7 +13,7 @@ pub fn Class.is_cheaper_than(self, other: Class) -> Bool {
   Int(self) < Int(other)
 }
 
-// What staff call one of a destination's lines, as in "France Express".
+// A line's name in full, as in "France Express".
 pub fn title(name: Str, class: Class, has_only_standard: Bool) -> Text {
   if has_only_standard { Text(name) } else { "{name} {class.title}" }
 }

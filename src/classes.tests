@@ -2,14 +2,14 @@
 import calls { Edit, Seen }
 import tasks
 import test_tabs { css }
-import server/scenarios { TestClient }
+import server/scenarios { TestClient, wait }
 import ../share/calendar { Weekdays }
 import ../share/classes { Class }
 import ../share/deadlines { disrupted }
 import ../share/schedules { Plan }
 import ./destinations { add_destination, destination_of, rename, set_route }
 import ./disruptions
-import ./editions { proposal, public_lines, publish_draft }
+import ./editions { proposal, public_lines, publish_draft, visitor_tab }
 import ./legs { add_leg, leg_of }
 import ./main { play }
 import ./office
@@ -197,5 +197,59 @@ test "a correction says which class has gone" with scenarios, test_tabs {
       "Japan",
     ]
     expect desk.texts(css(".waiting")) == ["5"]
+  })
+}
+
+// ## The poster
+
+test "a poster names every line's class, unless the whole edition is Standard"
+    with scenarios, test_tabs {
+  play(() => {
+    ClassOffice { pat, .. } = drafted_classes()
+    lobby = visitor_tab()
+    first_edition = lobby.texts(css(".name"))
+    expect first_edition.size == 9 and lobby.count(css(".mail-class")) == 0
+    expect pat.open_tab("/publish").count(css(".poster .mail-class")) == 12
+
+    publish_draft(pat)
+    wait(5s)
+    expect lobby.count(css(".name")) == 12 and lobby.count(css(".mail-class")) == 12
+    expect lobby.texts(css(".poster h3"))[5] == "Wednesday December 22"
+    expect lobby.texts(css(".group:nth-child(6) .name"))
+      == ["France Express", "Great Holm Express", "Rest of the mainland Standard"]
+    expect pat.open_tab("/history/editions/1").texts(css(".name")) == first_edition
+  })
+}
+
+test "lines that share a date and a name go cheapest first" with scenarios, test_tabs {
+  play(() => {
+    pat = published_sample()
+    for class in [Class.express, Class.economy] { set_route(pat, "france", class, to_europe) }
+    publish_draft(pat)
+    expect visitor_tab().texts(css(".group:nth-child(3) .name"))
+      == ["France Economy", "France Standard", "France Express", "Germany Standard"]
+  })
+}
+
+test "a search matches classes where they're named, and then counts lines"
+    with scenarios, test_tabs {
+  play(() => {
+    ClassOffice { pat, .. } = drafted_classes()
+    lobby = visitor_tab()
+    lobby.type("Find a destination", "standard")
+    expect lobby.is_visible("This shows 0 of the poster's 9 destinations.")
+    expect lobby.is_visible("Nothing matches “standard”. Please ask at the counter.")
+
+    publish_draft(pat)
+    wait(5s)
+    expect lobby.is_visible("This shows 9 of the poster's 12 lines.")
+    expect lobby.count(css(".mail-class")) == 9  // though all that's shown is Standard
+    lobby.type("Find a destination", "france")
+    expect lobby.texts(css(".name")) == ["France Economy", "France Standard", "France Express"]
+    expect lobby.texts(css(".poster h3"))
+      == ["Wednesday December 8", "Tuesday December 14", "Wednesday December 22"]
+    lobby.type("Find a destination", "express france")
+    expect lobby.texts(css(".name")) == ["France Express"]
+    expect lobby.is_visible("This shows 1 of the poster's 12 lines.")
   })
 }

@@ -1,7 +1,6 @@
 // The public's screen, which has the latest poster.
 import icons { Icon }
-import ../../share/display { Display, Group }
-import ../../share/labels
+import ../../share/display { Display }
 import ../../src/editions
 import ./layout { Shell }
 import ./poster_sheet { EditionLine, PosterSheet }
@@ -23,9 +22,6 @@ view PosterScreen() at "/" in Shell {
 
 view CurrentPoster(shown: Display) {
   var search = ""
-  live groups = matching(shown.groups, @search)
-  live found = @groups.sum(group => group.entries.size)
-  live total = shown.groups.sum(group => group.entries.size)
 
   <title>"Last posting dates for {shown.season.holiday}"</title>
   <div class="poster-tools screen-only">
@@ -39,25 +35,7 @@ view CurrentPoster(shown: Display) {
       <Icon name={icons.printer}/>"Print"
     </button>
   </div>
-  <PosterSheet season={shown.season} notice={shown.notice} groups={@groups} today={today.date}>
-    if @groups.is_empty() {
-      <p class="empty">"Nothing matches “{@search}”. Please ask at the counter."</p>
-    }
-    // The browser can print during a search, and paper has no search box.
-    if @found < @total {
-      <p>
-        <strong>
-          "This shows {@found} of the poster's {@total.with_noun("destination", "destinations")}."
-        </strong>
-      </p>
-    }
+  <PosterSheet season={shown.season} notice={shown.notice} groups={shown.groups} search={@search} today={today.date}>
     <EditionLine number={shown.number} published_at={shown.published_at}/>
   </PosterSheet>
-}
-
-fn matching(groups: [Group], search: Str) -> List<Group> {
-  groups.filter_map(group => {
-    entries = group.entries.filter(entry => labels.is_found_by(entry.line.name, search))
-    if entries.is_empty() { none } else { Group { date: group.date, entries } }
-  })
 }

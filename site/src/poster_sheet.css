@@ -22,16 +22,18 @@ ol, ul { margin: 0; padding: 0; list-style: none }
 li { margin: 0 }
 .group { display: grid; grid-template-columns: 12.5rem 1fr 5rem; gap: .5rem 1rem; align-items: start; padding-block: .875rem; border-top: 1px solid var(--border); break-inside: avoid }
 .group ul { display: grid; grid-template-columns: repeat(auto-fit, minmax(9rem, 1fr)); gap: .375rem .75rem }
+.group .with-classes { grid-template-columns: repeat(auto-fit, minmax(13rem, 1fr)) }
 .warned, .group li:has(.changed) { grid-column: 1 / -1 }
 h3 { margin: 0; font: 700 1.75rem/1.15 var(--font-heading) }
 h3 small { display: block; font: 700 .75rem/1.5 var(--font-sans); letter-spacing: .12em; text-transform: uppercase; color: var(--primary-text) }
 .name { margin-inline-end: .5rem; font-size: 1.125rem }
+.mail-class { font-size: .75rem; font-weight: 700; letter-spacing: .06em; text-transform: uppercase; white-space: nowrap; color: var(--airmail) }
 .warned { padding: .375rem .75rem; border-inline-start: 4px solid var(--primary-text); background: light-dark(#fff3cf, #3b2f10) }
 .warned small { display: block; color: var(--foreground) }
 .caution { display: inline-flex; gap: .25rem; align-items: center; font-size: .875rem; vertical-align: -.1em; color: var(--primary-text) }
 .changed { display: inline-block; padding: 0 .5rem; border: 1px solid; border-radius: 1rem; font-size: .75rem; font-weight: 600; color: var(--airmail) }
 .countdown { text-align: end; font-size: .8125rem; color: var(--muted-foreground) }
-.past :is(h3, small, .name) { color: var(--muted-foreground) }
+.past :is(h3, small, .name, .mail-class) { color: var(--muted-foreground) }
 
 @media screen and (max-width: 40rem) {
   .group { grid-template-columns: 1fr auto }

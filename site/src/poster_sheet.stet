@@ -2,18 +2,26 @@
 import icons { Icon }
 import locale
 import time { Date }
+import ../../share/classes
 import ../../share/display { Entry, Group }
+import ../../share/labels
 import ../../share/schedules { Season }
 import ../../share/words
 
-// Given `today`, it counts down to each date. `children` is the small print.
+// `groups` is the whole edition, however little of it the search finds. Given `today`, it counts
+// down to each date. `children` is the small print.
 pub view PosterSheet(
   season: Season,
   notice: Str,
   groups: List<Group>,
+  search: Str = "",
   today: Date? = none,
   children: view(),
 ) {
+  live entries = groups.flat_map(group => group.entries)
+  live names_classes = @entries.any(entry => entry.line.class != :standard)
+  live found = matching(groups, search, @names_classes)
+
   <article class="poster">
     <header>
       <p class="office">{season.office}</p>
@@ -22,15 +30,38 @@ pub view PosterSheet(
     </header>
     if not notice.is_blank() { <p class="notice">{notice}</p> }
     <ol>
-      for group in groups key group.date {
-        <DateGroup group={group} year={season.arrive_by.year} today={today}/>
+      for group in @found key group.date {
+        <DateGroup group={group} year={season.arrive_by.year} today={today} names_classes={@names_classes}/>
       }
     </ol>
-    <footer>children()</footer>
+    <footer>
+      <SearchNote search={search} found={@found.sum(group => group.entries.size)} total={@entries.size} names_classes={@names_classes}/>
+      children()
+    </footer>
   </article>
 }
 
-view DateGroup(group: Group, year: Int, today: Date?) {
+fn matching(groups: [Group], search: Str, names_classes: Bool) -> List<Group> {
+  groups.filter_map(group => {
+    entries = group.entries.filter(entry => {
+      labels.is_found_by(classes.title(entry.line.name, entry.line.class, not names_classes), search)
+    })
+
+    if entries.is_empty() { none } else { Group { date: group.date, entries } }
+  })
+}
+
+// The browser can print during a search, and paper has no search box.
+view SearchNote(search: Str, found: Int, total: Int, names_classes: Bool) {
+  live whole = if names_classes { total.with_noun("line", "lines") } else { total.with_noun("destination", "destinations") }
+
+  if found < total {
+    if found == 0 { <p class="empty">"Nothing matches “{search}”. Please ask at the counter."</p> }
+    <p><strong>"This shows {found} of the poster's {@whole}."</strong></p>
+  }
+}
+
+view DateGroup(group: Group, year: Int, today: Date?, names_classes: Bool) {
   live is_past = group.date is some(date) and today is some(now) and date < now
   live holds_for_some = group.entries.any(entry => entry.warning is none)
 
@@ -44,9 +75,9 @@ view DateGroup(group: Group, year: Int, today: Date?) {
     } else {
       <h3><small>"No date "</small>"Ask at the counter"</h3>
     }
-    <ul>
+    <ul class.with-classes={names_classes}>
       for entry in group.entries key (entry.line.id, entry.line.class) {
-        <DestinationEntry entry={entry} year={year}/>
+        <DestinationEntry entry={entry} year={year} names_class={names_classes}/>
       }
     </ul>
     // Counting down to a date that holds for nobody would invite people to wait.
@@ -56,9 +87,12 @@ view DateGroup(group: Group, year: Int, today: Date?) {
   </li>
 }
 
-view DestinationEntry(entry: Entry, year: Int) {
+view DestinationEntry(entry: Entry, year: Int, names_class: Bool) {
   <li class.warned={entry.warning is not none}>
-    <span class="name">{entry.line.name}</span>
+    <span class="name">
+      {entry.line.name}
+      if names_class { " " <span class="mail-class">{entry.line.class.title}</span> }
+    </span>
     if entry.warning is some(warning) {
       <strong class="caution"><Icon name={icons.triangle_alert}/>{warning.title}</strong>
       <small>{warning.advice}</small>
