@@ -133,6 +133,8 @@ pub fn Schedules.deadline(self, route: [Text], arrive_by: Day) -> Date? {
 // in time. The id and the name are the destination's.
 pub data Line { id: Text, name: Text, class: Class = :standard, date: Date? }
 
+pub fn Line.line_id(self) -> LineId { LineId { id: @id, class: @class } }
+
 // What staff call this line, given every line of its destination.
 pub fn Line.title_among(self, lines: [Line]) -> Text {
   classes.title(@name, @class, lines.all(it => it.id != @id or it.class == :standard))

@@ -1,9 +1,9 @@
 // Classes of mail, through the whole app.
 import calls { Edit, Seen }
 import tasks
-import test_tabs { css }
+import test_tabs { BrowserTab, css, open_blank_tab }
 import server/scenarios { TestClient, wait }
-import ../share/calendar { Weekdays }
+import ../share/calendar { Weekdays, december }
 import ../share/classes { Class }
 import ../share/deadlines { disrupted }
 import ../share/schedules { Plan }
@@ -251,5 +251,106 @@ test "a search matches classes where they're named, and then counts lines"
     lobby.type("Find a destination", "express france")
     expect lobby.texts(css(".name")) == ["France Express"]
     expect lobby.is_visible("This shows 1 of the poster's 12 lines.")
+  })
+}
+
+// ## Pointers
+
+fn wait_for_december(day: Int, hour: Int = 9) {
+  wait(december(day).start_of_day() + 1h * hour - Clock.now())
+}
+
+// Each line that has a pointer, as in "France Economy: Try Standard, by Tue, Dec 14".
+fn pointed(tab: BrowserTab) -> List<Text> {
+  (names, pointers) =
+    (tab.texts(css(".group li:has(.pointer) > .name")), tab.texts(css(".pointer")))
+  List.filled_by(names.size, i => "{names[i]}: {pointers[i]}")
+}
+
+const try_express = "Try Express, by Wed, Dec 22"
+
+test "a poster that's left open points on from each date as it passes" with scenarios, test_tabs {
+  set_time_limit(5m)
+  play(() => {
+    wait_for_december(8)
+    _ = published_classes()
+    wait(20s)
+    lobby = visitor_tab()
+    wait(december(9).start_of_day() - Clock.now() - 2s)
+    expect pointed(lobby).is_empty()
+    wait(4s)
+    expect pointed(lobby) == ["France Economy: Try Standard, by Tue, Dec 14"]
+
+    // The page reconnects as the clock jumps, and a fortnight of that in one wait looks like a
+    // loop.
+    for day in 10..=22 { wait_for_december(day) }
+    expect pointed(lobby) == [
+      "France Economy: {try_express}",
+      "France Standard: {try_express}",
+      "Great Holm Standard: {try_express}",
+    ]
+    lobby.type("Find a destination", "france economy")
+    expect lobby.count(css(".name")) == 1 and pointed(lobby) == ["France Economy: {try_express}"]
+    lobby.type("Find a destination", "")
+    wait_for_december(23)
+    expect pointed(lobby).is_empty()
+  })
+}
+
+test "pointers keep up with warnings, and may lead to a cheaper class" with scenarios, test_tabs {
+  play(() => {
+    wait_for_december(8, hour: 22)
+    ClassOffice { pat, courier, .. } = published_classes()
+    lobby = visitor_tab()
+    pat.send(Server.disruptions.add("europe", disrupted(15, 15, :canceled)))
+    wait(5s)
+    expect pointed(lobby) == ["France Standard: Try Economy, by Wed, Dec 8"]
+    expect lobby.texts(css(".warned:has(.pointer) .caution")) == ["Now too late"]
+
+    wait_for_december(9, hour: 1)
+    expect pointed(lobby) == ["France Economy: {try_express}", "France Standard: {try_express}"]
+    pat.send(Server.disruptions.add(courier, disrupted(22, 22, :canceled)))
+    wait(5s)
+    expect lobby.texts(css(".caution")).size == 4
+    expect pointed(lobby) == ["Great Holm Express: Try Standard, by Tue, Dec 21"]
+  })
+}
+
+test "a pointer waits for its class to be published, and only the visitors' poster has it"
+    with scenarios, test_tabs {
+  play(() => {
+    wait_for_december(11)
+    ClassOffice { pat, courier, .. } = published_classes()
+    pat.send(Server.disruptions.add("europe", disrupted(15, 15, :canceled)))
+    set_route(pat, "germany", :express, ["van", courier])
+    lobby = visitor_tab()
+    lobby.type("Find a destination", "germany")
+    expect lobby.texts(css(".caution")) == ["Now too late"] and pointed(lobby).is_empty()
+
+    desk = pat.open_tab("/publish")
+    expect desk.count(css(".poster .name")) == 13 and pointed(desk).is_empty()
+    desk.click("Publish the poster")
+    wait(5s)
+    lobby.set_printing(each(false, true))
+    expect lobby.texts(css(".poster h3")) == ["Friday December 10", "Wednesday December 22"]
+    expect pointed(lobby) == ["Germany Standard: {try_express}"] and lobby.is_visible(try_express)
+    expect lobby.texts(css(".changed")) == ["Changed from Tue, Dec 14"]
+    expect lobby.count(css(".group li:has(.pointer) > .changed")) == 1
+
+    desk.visit("/history/editions/3")
+    expect desk.count(css(".poster .name")) == 13 and pointed(desk).is_empty()
+  })
+}
+
+test "a date has passed when it has on the reader's device" with scenarios, test_tabs {
+  play(() => {
+    wait_for_december(8, hour: 20)
+    _ = published_classes()
+    lobby = visitor_tab()
+    expect pointed(lobby).is_empty()
+    abroad = open_blank_tab()
+    abroad.set_time_zone("Asia/Tokyo")
+    abroad.visit("/")
+    expect pointed(abroad) == ["France Economy: Try Standard, by Tue, Dec 14"]
   })
 }

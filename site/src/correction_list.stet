@@ -29,14 +29,14 @@ pub view CorrectionList(published: Poster, draft: Poster, causes: List<ShownChan
         for move in @correction.moved key (move.id, move.class) {
           <MovedRow move={move} causes={causes} year={@year}/>
         }
-        for line in @correction.added key (line.id, line.class) {
+        for line in @correction.added key line.line_id() {
           <li>
             <div><strong>{line.title_among(draft.lines)}</strong></div>
             {words.deadline(line.date, @year)}
             <span class="badge">"Added"</span>
           </li>
         }
-        for line in @correction.removed key (line.id, line.class) {
+        for line in @correction.removed key line.line_id() {
           <li>
             <div><strong>{line.title_among(@both)}</strong></div>
             <span class="badge">"Removed"</span>

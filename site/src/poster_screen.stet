@@ -35,7 +35,13 @@ view CurrentPoster(shown: Display) {
       <Icon name={icons.printer}/>"Print"
     </button>
   </div>
-  <PosterSheet season={shown.season} notice={shown.notice} groups={shown.groups} search={@search} today={today.date}>
+  <PosterSheet
+    season={shown.season}
+    notice={shown.notice}
+    groups={shown.groups}
+    search={@search}
+    today={today.date}
+  >
     <EditionLine number={shown.number} published_at={shown.published_at}/>
   </PosterSheet>
 }

@@ -32,6 +32,7 @@ h3 small { display: block; font: 700 .75rem/1.5 var(--font-sans); letter-spacing
 .warned small { display: block; color: var(--foreground) }
 .caution { display: inline-flex; gap: .25rem; align-items: center; font-size: .875rem; vertical-align: -.1em; color: var(--primary-text) }
 .changed { display: inline-block; padding: 0 .5rem; border: 1px solid; border-radius: 1rem; font-size: .75rem; font-weight: 600; color: var(--airmail) }
+.pointer { display: block; font-size: .875rem; color: var(--airmail) }
 .countdown { text-align: end; font-size: .8125rem; color: var(--muted-foreground) }
 .past :is(h3, small, .name, .mail-class) { color: var(--muted-foreground) }
 

@@ -5,11 +5,12 @@ import time { Date }
 import ../../share/classes
 import ../../share/display { Entry, Group }
 import ../../share/labels
-import ../../share/schedules { Season }
+import ../../share/pointers { Pointer }
+import ../../share/schedules { LineId, Season }
 import ../../share/words
 
 // `groups` is the whole edition, however little of it the search finds. Given `today`, it counts
-// down to each date. `children` is the small print.
+// down to each date, and points from those that can't be used. `children` is the small print.
 pub view PosterSheet(
   season: Season,
   notice: Str,
@@ -21,6 +22,7 @@ pub view PosterSheet(
   live entries = groups.flat_map(group => group.entries)
   live names_classes = @entries.any(entry => entry.line.class != :standard)
   live found = matching(groups, search, @names_classes)
+  live pointing = if today is some(now) { pointers.by_line(@entries, now) } else { Map() }
 
   <article class="poster">
     <header>
@@ -31,11 +33,22 @@ pub view PosterSheet(
     if not notice.is_blank() { <p class="notice">{notice}</p> }
     <ol>
       for group in @found key group.date {
-        <DateGroup group={group} year={season.arrive_by.year} today={today} names_classes={@names_classes}/>
+        <DateGroup
+          group={group}
+          year={season.arrive_by.year}
+          today={today}
+          names_classes={@names_classes}
+          pointing={@pointing}
+        />
       }
     </ol>
     <footer>
-      <SearchNote search={search} found={@found.sum(group => group.entries.size)} total={@entries.size} names_classes={@names_classes}/>
+      <SearchNote
+        search={search}
+        found={@found.sum(group => group.entries.size)}
+        total={@entries.size}
+        names_classes={@names_classes}
+      />
       children()
     </footer>
   </article>
@@ -44,7 +57,10 @@ pub view PosterSheet(
 fn matching(groups: [Group], search: Str, names_classes: Bool) -> List<Group> {
   groups.filter_map(group => {
     entries = group.entries.filter(entry => {
-      labels.is_found_by(classes.title(entry.line.name, entry.line.class, not names_classes), search)
+      labels.is_found_by(
+        classes.title(entry.line.name, entry.line.class, not names_classes),
+        search,
+      )
     })
 
     if entries.is_empty() { none } else { Group { date: group.date, entries } }
@@ -53,15 +69,27 @@ fn matching(groups: [Group], search: Str, names_classes: Bool) -> List<Group> {
 
 // The browser can print during a search, and paper has no search box.
 view SearchNote(search: Str, found: Int, total: Int, names_classes: Bool) {
-  live whole = if names_classes { total.with_noun("line", "lines") } else { total.with_noun("destination", "destinations") }
+  live whole = if names_classes {
+    total.with_noun("line", "lines")
+  } else {
+    total.with_noun("destination", "destinations")
+  }
 
   if found < total {
-    if found == 0 { <p class="empty">"Nothing matches “{search}”. Please ask at the counter."</p> }
+    if found == 0 {
+      <p class="empty">"Nothing matches “{search}”. Please ask at the counter."</p>
+    }
     <p><strong>"This shows {found} of the poster's {@whole}."</strong></p>
   }
 }
 
-view DateGroup(group: Group, year: Int, today: Date?, names_classes: Bool) {
+view DateGroup(
+  group: Group,
+  year: Int,
+  today: Date?,
+  names_classes: Bool,
+  pointing: Map<LineId, Pointer>,
+) {
   live is_past = group.date is some(date) and today is some(now) and date < now
   live holds_for_some = group.entries.any(entry => entry.warning is none)
 
@@ -76,8 +104,13 @@ view DateGroup(group: Group, year: Int, today: Date?, names_classes: Bool) {
       <h3><small>"No date "</small>"Ask at the counter"</h3>
     }
     <ul class.with-classes={names_classes}>
-      for entry in group.entries key (entry.line.id, entry.line.class) {
-        <DestinationEntry entry={entry} year={year} names_class={names_classes}/>
+      for entry in group.entries key entry.line.line_id() {
+        <DestinationEntry
+          entry={entry}
+          year={year}
+          names_class={names_classes}
+          pointer={pointing.get(entry.line.line_id())}
+        />
       }
     </ul>
     // Counting down to a date that holds for nobody would invite people to wait.
@@ -87,11 +120,13 @@ view DateGroup(group: Group, year: Int, today: Date?, names_classes: Bool) {
   </li>
 }
 
-view DestinationEntry(entry: Entry, year: Int, names_class: Bool) {
+view DestinationEntry(entry: Entry, year: Int, names_class: Bool, pointer: Pointer?) {
   <li class.warned={entry.warning is not none}>
     <span class="name">
       {entry.line.name}
-      if names_class { " " <span class="mail-class">{entry.line.class.title}</span> }
+      if names_class {
+        " " <span class="mail-class">{entry.line.class.title}</span>
+      }
     </span>
     if entry.warning is some(warning) {
       <strong class="caution"><Icon name={icons.triangle_alert}/>{warning.title}</strong>
@@ -104,6 +139,11 @@ view DestinationEntry(entry: Entry, year: Int, names_class: Bool) {
           "New date"
         }
       </span>
+    }
+    if pointer is some(other) {
+      <strong class="pointer">
+        "Try {other.class.title}, by {words.date_in(other.date, year)}"
+      </strong>
     }
   </li>
 }

@@ -6,10 +6,11 @@ pub var date = locale.local_date(Clock.now())
 
 pub fn is_after(day: Date?) -> Bool { day is some(then) and @date is some(now) and then < now }
 
-// A screen in the lobby stays on overnight.
+// A screen in the lobby stays on overnight, and mustn't go on pointing to yesterday's date.
 task follow_the_clock {
   loop {
-    await sleep(1m)
+    is_nearly_midnight = locale.local_date(Clock.now() + 1m) != @date
+    await sleep(if is_nearly_midnight { 1s } else { 1m })
     @date = locale.local_date(Clock.now())
   }
 }
