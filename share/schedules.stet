@@ -49,7 +49,7 @@ pub data Destination { key id: Text, plan: Plan }
 pub data LineId { id: Text, class: Class }
 
 // One class that a destination offers. Each is a line on the poster.
-pub data Offer { key line: LineId, name: Text, title: Text, route: List<Text> }
+pub data Offer { key line: LineId, name: Text, title: Text, route: Route }
 
 // Gives the cheapest first.
 pub fn Destination.offers(self) -> List<Offer> {

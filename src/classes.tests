@@ -1,7 +1,7 @@
 // Classes of mail, through the whole app.
 import calls { Edit, Seen }
 import tasks
-import test_tabs { BrowserTab, css, open_blank_tab }
+import test_tabs { BrowserTab, css, open_blank_tab, role }
 import server/scenarios { TestClient, wait }
 import ../share/calendar { Weekdays, december }
 import ../share/classes { Class }
@@ -352,5 +352,84 @@ test "a date has passed when it has on the reader's device" with scenarios, test
     abroad.set_time_zone("Asia/Tokyo")
     abroad.visit("/")
     expect pointed(abroad) == ["France Economy: Try Standard, by Tue, Dec 14"]
+  })
+}
+
+// ## The form
+
+fn pick(tab: BrowserTab, field: Str, search: Str) {
+  tab.type(field, search)
+  tab.press("enter")
+}
+
+test "a clerk adds a class by copying a route, changes it, and drops another"
+    with scenarios, test_tabs {
+  play(() => {
+    ClassOffice { pat, courier, .. } = published_classes()
+    france = destination_of(pat, "france")
+    tab = clerk("ann").open_tab("/destinations/germany")
+    tab.click(role(:checkbox, "Express"))
+    tab.click("Save the route")
+    expect tab.is_visible("A route needs 1 to 20 legs.")
+
+    pick(tab, "Start the Express route as a copy", "france express")
+    expect tab.texts(css(".preview strong")) == ["Tue, Dec 14", "Wed, Dec 22"]
+    pick(tab, "Add a leg to the Express route", "local")
+    expect tab.texts(css(".preview strong")) == ["Tue, Dec 14", "Tue, Dec 21"]
+    tab.click("Save the route")
+    both = Plan { name: "Germany", standard: to_europe, express: ["van", courier, "local"] }
+    expect destination_of(pat, "germany").plan == both and destination_of(pat, "france") == france
+
+    tab.click(role(:checkbox, "Standard"))
+    wait(1s)
+    tab.click("Save the route")
+    expect destination_of(pat, "germany").plan == Plan { ..both, standard: none }
+  })
+}
+
+test "the form refuses to drop a destination's only class" with scenarios, test_tabs {
+  play(() => {
+    ClassOffice { pat, .. } = published_classes()
+    tab = pat.open_tab("/destinations/germany")
+    tab.click(role(:checkbox, "Standard"))
+    tab.click("Save the route")
+    expect tab.is_visible("A destination needs at least one class.") and count(pat) == 0
+  })
+}
+
+test "a new destination starts as Standard, and can have any classes" with scenarios, test_tabs {
+  play(() => {
+    ClassOffice { pat, .. } = published_classes()
+    tab = pat.open_tab("/destinations")
+    tab.click("Add a destination")
+    tab.type("Name", "Spain")
+    for name in ["japan", "germany"] { pick(tab, "Start the route as a copy", name) }
+    tab.click(role(:checkbox, "Economy"))
+    pick(tab, "Start the Economy route as a copy", "economy")
+    tab.click("Add")
+    expect proposal(pat).poster.lines
+        .filter(it => it.name == "Spain")
+        .map(it => (it.class, it.date))
+      == [(:economy, december(8)), (:standard, december(14))]
+  })
+}
+
+test "two people who change different classes at once both keep their change"
+    with scenarios, test_tabs {
+  play(() => {
+    ClassOffice { pat, courier, .. } = published_classes()
+    tab = clerk("ann").open_tab("/destinations/holm")
+    tab.click("Take off Local delivery")
+    set_route(pat, "holm", :express, [courier])
+    wait(5s)
+
+    // The first press only says that someone else has changed it.
+    for _ in 0..2 {
+      tab.click("Save the route")
+      wait(1s)
+    }
+
+    expect destination_of(pat, "holm").plan
+      == Plan { name: "Great Holm", standard: ["van", "ferry"], express: [courier] }
   })
 }

@@ -59,7 +59,7 @@ view RouteForm(destination: Destination, schedules: Schedules) {
   var draft = Draft.of(destination.plan)
 
   <section>
-    <h2>"Name and route"</h2>
+    <h2>"Name, classes and routes"</h2>
     <form
       class="short-form"
       edits={edit @draft}

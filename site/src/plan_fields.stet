@@ -1,17 +1,18 @@
-// The fields for a destination's name and its chain of legs.
+// The fields for a destination's name, its classes and each one's chain of legs.
 import editing { Draft }
 import icons { Icon }
 import extra/sortable { Sortable }
 import widgets/combobox { Combobox }
+import ../../share/classes { Class }
 import ../../share/labels
-import ../../share/schedules { Plan, Schedules }
+import ../../share/schedules { Plan, Route, Schedules }
 import ../../share/transport { Leg }
 import ../../share/words
 import ./layout { Field }
 import ./leg_parts { ModeIcon }
 
 pub view PlanFields(edit plan: Draft<Plan>, schedules: Schedules) {
-  live route = @plan.standard.filter_map(leg_id => leg_id.value())
+  live has_only_standard = not @plan.economy.is_on() and not @plan.express.is_on()
 
   <Field
     label="Name"
@@ -19,39 +20,80 @@ pub view PlanFields(edit plan: Draft<Plan>, schedules: Schedules) {
     placeholder="As it should read on the poster"
     required
   />
-  <fieldset class="stack" form-part={edit @plan.standard}>
-    <legend>"Route, from this office onward"</legend>
+  <fieldset>
+    <legend>"Classes"</legend>
+    <div class="row">
+      <label><input type="checkbox" checked={edit @plan.economy}/>{Class.economy.title}</label>
+      <label><input type="checkbox" checked={edit @plan.standard}/>{Class.standard.title}</label>
+      <label><input type="checkbox" checked={edit @plan.express}/>{Class.express.title}</label>
+    </div>
+  </fieldset>
+  if @plan.economy.is_on() {
+    <RouteFields legs={edit @plan.economy} named={Class.economy} schedules={schedules}/>
+  }
+  if @plan.standard.is_on() {
+    <RouteFields
+      legs={edit @plan.standard}
+      named={if @has_only_standard { none } else { Class.standard }}
+      schedules={schedules}
+    />
+  }
+  if @plan.express.is_on() {
+    <RouteFields legs={edit @plan.express} named={Class.express} schedules={schedules}/>
+  }
+}
+
+// `named` is the route's class, unless that goes without saying.
+view RouteFields(edit legs: Draft<Route?>, named: Class?, schedules: Schedules) {
+  live route = @legs.filter_map(leg_id => leg_id.value())
+  live title: Text = if named is some(class) { "{class.title} route" } else { "Route" }
+  live the_route: Text = if named is none { "the route" } else { "the {@title}" }
+
+  <fieldset class="stack" form-part={edit @legs}>
+    <legend>"{@title}, from this office onward"</legend>
     <Sortable
       items={@route}
       id={leg_id => leg_id}
       name={leg_id => schedules.leg_name(leg_id)}
-      label="Route"
+      label={@title}
       on.move={
-        moved = @plan.standard.remove(value.from.index)
-        @plan.standard.insert(value.to.index, moved)
+        moved = @legs.remove(value.from.index)
+        @legs.insert(value.to.index, moved)
       }
     >
       view row(leg_id) {
         <RouteLeg
           leg={schedules.leg(leg_id)}
           name={schedules.leg_name(leg_id)}
-          on.remove={@plan.standard.retain(other => other.value() != leg_id)}
+          on.remove={@legs.retain(other => other.value() != leg_id)}
         />
       }
     </Sortable>
     <LegPicker
+      label="Add a leg to {@the_route}"
       legs={schedules.legs.filter(leg => not @route.has(leg.id))}
-      on.pick={@plan.standard.push(Draft.of(value))}
+      on.pick={@legs.push(Draft.of(value))}
     />
+    if not schedules.destinations.is_empty() {
+      <RoutePicker
+        label="Start {@the_route} as a copy"
+        schedules={schedules}
+        on.pick={@legs.set(value)}
+      />
+    }
+    if schedules.season is some(season) and not @route.is_empty() {
+      <p role="status" class="preview">
+        if named is some(class) {
+          "Last posting date for {class.title}: "
+        } else {
+          "Last posting date: "
+        }
+        <strong>
+          {words.deadline(schedules.deadline(@route, season.arrive_by), season.arrive_by.year)}
+        </strong>
+      </p>
+    }
   </fieldset>
-  if schedules.season is some(season) and not @route.is_empty() {
-    <p role="status" class="preview">
-      "Last posting date: "
-      <strong>
-        {words.deadline(schedules.deadline(@route, season.arrive_by), season.arrive_by.year)}
-      </strong>
-    </p>
-  }
 }
 
 view RouteLeg(leg: Leg?, name: Str, on.remove) {
@@ -71,12 +113,12 @@ view RouteLeg(leg: Leg?, name: Str, on.remove) {
   </div>
 }
 
-view LegPicker(legs: List<Leg>, on.pick: Text) {
+view LegPicker(label: Str, legs: List<Leg>, on.pick: Text) {
   var typed = ""
   live matches = legs.filter(leg => labels.is_found_by(leg.service.name, @typed))
 
   <Combobox
-    aria-label="Add a leg to the route"
+    aria-label={label}
     placeholder="Add a leg…"
     mode={:auto_highlight}
     text={@typed}
@@ -90,6 +132,32 @@ view LegPicker(legs: List<Leg>, on.pick: Text) {
   >
     view row(leg) {
       <span class="with-icon"><ModeIcon mode={leg.service.mode}/>{leg.service.name}</span>
+    }
+  </Combobox>
+}
+
+view RoutePicker(label: Str, schedules: Schedules, on.pick: Route) {
+  var typed = ""
+  live matches =
+    schedules.offers().filter(it => labels.is_found_by("{it.name} {it.line.class.title}", @typed))
+
+  <Combobox
+    aria-label={label}
+    placeholder="Or start from a copy of a saved route…"
+    mode={:auto_highlight}
+    text={@typed}
+    options={@matches}
+    no_options="No saved route matches."
+    on.input={@typed = value}
+    on.pick={
+      @typed = ""
+      on.pick(value.route)
+    }
+  >
+    view row(offer) {
+      <span class="two-lines">
+        {offer.title}<small class="muted">{schedules.route_text(offer.route)}</small>
+      </span>
     }
   </Combobox>
 }
