@@ -19,6 +19,7 @@ main { overflow-wrap: anywhere }
 .poster-tools input { flex: 1; min-width: 0; max-width: none }
 .alert { max-width: none }
 .changes .preview { margin-top: .5rem }
+.journey-panel { display: grid; grid-template-columns: minmax(0, 1fr); gap: 1.5rem }
 .short-form { max-width: 32rem }
 .inline-form { display: flex; flex-wrap: wrap; gap: .75rem; align-items: end }
 .inline-form > button { align-self: end }

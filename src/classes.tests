@@ -433,3 +433,36 @@ test "two people who change different classes at once both keep their change"
       == Plan { name: "Great Holm", standard: ["van", "ferry"], express: [courier] }
   })
 }
+
+// ## Journeys
+
+test "each class has a row of its own, which leads to its own journey" with scenarios, test_tabs {
+  play(() => {
+    ClassOffice { pat, courier, .. } = published_classes()
+    pat.send(Server.disruptions.add("van", disrupted(7, 7, :delayed(2))))
+    pat.send(Server.disruptions.add(courier, disrupted(22, 22, :canceled)))
+    tab = pat.open_tab("/destinations")
+    tab.type("Search", "france")
+    wait(1s)
+    expect tab.texts(css(".row-link")) == ["France Economy", "France Standard", "France Express"]
+    expect tab.texts(css("td strong")) == ["Wed, Dec 8", "Tue, Dec 14", "Tue, Dec 21"]
+    expect tab.texts(css("td .date-change"))
+      == ["Wed, Dec 8", "Tue, Dec 14", "Wed, Dec 22 Now too late"]
+
+    tab.click("France Economy")
+    expect tab.is_visible("If it's posted on Wed, Dec 8, 2027")
+    expect tab.texts(css(".journey a"))
+      == ["Collection van", "Freight truck", "Customs abroad", "Delivery abroad"]
+    expect tab.attribute(css(".journey .late"), "data-tip") == "Tue, Dec 7: Delayed departure"
+
+    tab.click(role(:tab, "Express"))
+    expect tab.texts(css(".stats dd"))[0] == "Tue, Dec 21"
+    expect tab.texts(css(".journey a")) == ["Collection van", "Courier"]
+
+    set_route(pat, "france", :express, none)
+    wait(5s)
+    expect tab.texts(role(:tab)) == ["Economy", "Standard"]
+    expect tab.texts(css(".stats dd"))[0] == "Wed, Dec 8"
+    expect pat.open_tab("/destinations/germany").count(role(:tab)) == 0
+  })
+}

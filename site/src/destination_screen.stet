@@ -1,18 +1,20 @@
-// One destination, with its mail's journey and the form that changes its route.
+// One destination, with each class's journey and the form that changes its routes.
 import calls
 import editing { Draft }
 import icons { Icon }
 import router
 import widgets/dialog
+import widgets/tabs
 import widgets/toasts
-import ../../share/schedules { Destination, Schedules }
+import ../../share/classes { Class }
+import ../../share/schedules { Destination, Plan, Schedules }
 import ../../src/destinations
 import ../../src/office
 import ./journey { Journey }
 import ./layout { Missing, Shell }
 import ./plan_fields { PlanFields }
 
-view DestinationScreen(id: Text) at "/destinations/{id}" in Shell {
+view DestinationScreen(id: Text, edit mail: Class = :standard) at "/destinations/{id}" in Shell {
   live overview = await Server.office.overview()
   live schedules = @overview.schedules
 
@@ -22,18 +24,43 @@ view DestinationScreen(id: Text) at "/destinations/{id}" in Shell {
       <h1>{destination.plan.name}</h1>
       if @overview.may_edit { <RemoveButton destination={destination}/> }
     </header>
-    for offer in destination.offers() {
-      if @schedules.season is some(season) and @schedules.legs_of(offer.route) is some(route) {
-        <Journey calendar={@schedules.calendar} route={route} arrive_by={season.arrive_by}/>
-      } else {
-        <p class="muted">{@schedules.route_text(offer.route)}</p>
-      }
-    }
+    <Journeys plan={destination.plan} schedules={@schedules} chosen={edit @mail}/>
     if @overview.may_edit {
       <RouteForm destination={destination} schedules={@schedules}/>
     }
   } else {
     <Missing thing="destination"/>
+  }
+}
+
+view Journeys(plan: Plan, schedules: Schedules, edit chosen: Class) {
+  live offered = Class.all.filter(class => plan.route(class) is not none)
+  live shown = if @offered.has(@chosen) { @chosen } else { @offered[0] }
+  live route = plan.route(@shown) else panic("that class is offered")
+
+  if plan.has_only_standard() {
+    <RouteJourney leg_ids={@route} schedules={schedules}/>
+  } else {
+    <tabs.Tabs
+      id="classes"
+      aria-label="Classes"
+      items={@offered}
+      selected={@shown}
+      on.select={@chosen = value}
+    >
+      view label(class) { {class.title} }
+    </tabs.Tabs>
+    <tabs.Panel id="classes" class="journey-panel">
+      <RouteJourney leg_ids={@route} schedules={schedules}/>
+    </tabs.Panel>
+  }
+}
+
+view RouteJourney(leg_ids: List<Text>, schedules: Schedules) {
+  if schedules.season is some(season) and schedules.legs_of(leg_ids) is some(route) {
+    <Journey calendar={schedules.calendar} route={route} arrive_by={season.arrive_by}/>
+  } else {
+    <p class="muted">{schedules.route_text(leg_ids)}</p>
   }
 }
 

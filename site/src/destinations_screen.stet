@@ -110,7 +110,7 @@ view DestinationsScreen() at "/destinations" in Shell {
 view DestinationCell(row: LineRow, field: Str, year: Int?) {
   match field {
     "name" => <div class="two-lines">
-      <a class="row-link" href="/destinations/{row.id}">{row.name}</a>
+      <a class="row-link" href="/destinations/{row.id}?mail={row.class.name}">{row.name}</a>
       <small class="route muted">{row.route}</small>
     </div>
     "deadline" => <strong>{words.deadline(row.deadline, year)}</strong>

@@ -96,7 +96,9 @@ view Served(offers: List<Offer>) {
     <p class="row served">
       if offers.is_empty() { <span class="muted">"No route uses this leg yet."</span> }
       for offer in offers {
-        <a class="button small" href="/destinations/{offer.line.id}">{offer.title}</a>
+        <a class="button small" href="/destinations/{offer.line.id}?mail={offer.line.class.name}">
+          {offer.title}
+        </a>
       }
     </p>
   </section>
