@@ -13,7 +13,7 @@ import ./editions { proposal, public_lines, publish_draft, visitor_tab }
 import ./legs { add_leg, leg_of }
 import ./main { play }
 import ./office
-import ./people { clerk }
+import ./people { clerk, trainee }
 import ./sample { published_sample }
 
 // Pat is the postmaster. The other fields are ids, and the sample's own are words such as "van".
@@ -464,5 +464,47 @@ test "each class has a row of its own, which leads to its own journey" with scen
     expect tab.texts(role(:tab)) == ["Economy", "Standard"]
     expect tab.texts(css(".stats dd"))[0] == "Wed, Dec 8"
     expect pat.open_tab("/destinations/germany").count(role(:tab)) == 0
+  })
+}
+
+// ## Classes out of order
+
+test "Publish says which classes are out of order, and still publishes" with scenarios, test_tabs {
+  play(() => {
+    ClassOffice { pat, courier, .. } = published_classes()
+    desk = pat.open_tab("/publish")
+    expect desk.count(css(".out-of-order")) == 0
+
+    pat.send(Server.disruptions.add(courier, disrupted(15, 24, :canceled)))
+    desk.reload()
+    expect desk.texts(css(".correction strong")) == ["France Express", "Great Holm Express"]
+    expect desk.texts(css(".correction ins")) == ["Tue, Dec 14", "Tue, Dec 14"]
+    expect desk.texts(css(".out-of-order")) == [
+      "The classes for Great Holm are out of order (Express: Tue, Dec 14; Standard: Tue, Dec 21).",
+    ]
+
+    pat.send(Server.disruptions.add(courier, disrupted(14, 14, :canceled)))
+    desk.reload()
+    for tab in [copy desk, trainee("tim").open_tab("/publish")] {
+      expect tab.texts(css(".waiting")) == ["2"]
+        and tab.texts(css(".out-of-order")) == [
+          "The classes for France are out of order (Express: Mon, Dec 13; Standard: Tue, Dec 14).",
+          "The classes for Great Holm are out of order (Express: Mon, Dec 13; Standard: Tue, Dec 21).",
+        ]
+    }
+
+    desk.click("Publish the poster")
+    expect public_lines().has("France express 13") and count(pat) == 0
+  })
+}
+
+test "a dearer class that has no date is out of order" with scenarios, test_tabs {
+  play(() => {
+    pat = published_sample()
+    set_route(pat, "japan", :express, [add_leg(pat, "Raft", [:monday], 365)])
+    expect pat.open_tab("/publish").texts(css(".alert")) == [
+      "No day gets mail to Japan Express in time.",
+      "The classes for Japan are out of order (Express: No date; Standard: Mon, Dec 13).",
+    ]
   })
 }

@@ -3,10 +3,12 @@ import calls
 import locale
 import router
 import widgets/toasts
+import ../../share/class_order
 import ../../share/display { Entry }
 import ../../share/holds
 import ../../share/poster { Poster, Proposal }
 import ../../share/schedules { Line }
+import ../../share/words
 import ../../src/editions
 import ../../src/history
 import ../../src/office { Published }
@@ -31,6 +33,7 @@ view PublishScreen() at "/publish" in Shell {
       <CorrectionList published={published.poster} draft={proposal.poster} causes={@causes}/>
     }
     <Cautions lines={proposal.poster.lines}/>
+    <OutOfOrder poster={proposal.poster}/>
   } else {
     <p class="alert">"A poster needs a holiday and at least one destination."</p>
   }
@@ -61,6 +64,20 @@ view Cautions(lines: List<Line>) {
   }
   if not @cut_off.is_empty() {
     <p class="alert warning">"No day gets mail to {locale.list(@cut_off)} in time."</p>
+  }
+}
+
+view OutOfOrder(poster: Poster) {
+  live lines = class_order.out_of_order(poster.lines)
+  live names = Map.of(@lines, line => (copy line.id, copy line.name))
+
+  for id, name in @names {
+    dates = @lines.filter(line => line.id == id).reversed().map(line => {
+      Text("{line.class.title}: {words.deadline(line.date, poster.season.arrive_by.year)}")
+    })
+    <p class="alert warning out-of-order">
+      "The classes for {name} are out of order ({dates.join("; ")})."
+    </p>
   }
 }
 
