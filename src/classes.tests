@@ -179,6 +179,20 @@ test "previews and the history name a class, unless there was only Standard at t
   })
 }
 
+test "a class that comes back with another date has that as its cause" with scenarios, test_tabs {
+  play(() => {
+    ClassOffice { pat, truck, .. } = published_classes()
+    set_route(pat, "france", :express, none)
+    set_route(pat, "france", :express, [truck])
+    pat.send(Server.disruptions.add("europe", disrupted(15, 15, :canceled)))
+    desk = pat.open_tab("/publish")
+    expect desk.texts(css(".correction strong")) == ["France Standard", "France Express", "Germany"]
+    flight = "Europe flight: Canceled on Wed, Dec 15, 2027 (Gales) · Postmaster"
+    expect desk.texts(css(".correction small"))
+      == [flight, "Added France Express (Freight truck) · Postmaster", flight]
+  })
+}
+
 test "a correction says which class has gone" with scenarios, test_tabs {
   play(() => {
     ClassOffice { pat, .. } = published_classes()

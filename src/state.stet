@@ -10,7 +10,7 @@ import ../share/display { Entry }
 import ../share/labels
 import ../share/moves { Move }
 import ../share/poster { Notice, Poster }
-import ../share/schedules { Destination, Plan, Route, Schedules, Season }
+import ../share/schedules { Destination, LineId, Plan, Route, Schedules, Season }
 import ../share/transport { Disruption, Leg, Service }
 import ./roles { Role }
 
@@ -78,7 +78,8 @@ pub fn Edition.entries(self) -> List<Entry> {
   @poster.lines.map(line => Entry { line, change: @marks.first_where(mark => mark.is_of(line)) })
 }
 
-pub data Change { at: Moment, summary: Text, moved: List<Move> }
+// `added` has the classes that it gave to a destination that was already there.
+pub data Change { at: Moment, summary: Text, moved: List<Move>, added: List<LineId> = [] }
 
 pub type State {
   // By user id. Show these to others, and not email addresses.

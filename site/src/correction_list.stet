@@ -57,11 +57,15 @@ view MovedRow(move: Move, causes: List<ShownChange>, year: Int) {
   <li>
     <div>
       <strong>{move.name}</strong>
-      for cause in causes
-          if cause.moved.any(other => other.id == move.id and other.class == move.class) {
+      for cause in causes if is_behind(cause, move) {
         <small>"{cause.summary} · {cause.author}"</small>
       }
     </div>
     <DateChange from={move.from} to={move.to} year={year}/>
   </li>
+}
+
+fn is_behind(cause: ShownChange, move: Move) -> Bool {
+  cause.moved.any(other => other.id == move.id and other.class == move.class)
+    or cause.added.any(line => line.id == move.id and line.class == move.class)
 }
