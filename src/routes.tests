@@ -4,10 +4,11 @@ import calls { Edit, Seen }
 import time { Date }
 import server/scenarios { anonymous, kill, start }
 import ../share/calendar { ClosedDay, Weekday, Weekdays, december, monday_to_saturday }
+import ../share/classes { Class }
 import ../share/deadlines { Small, disrupted, leg, model_arrives }
-import ../share/schedules { Plan, Season }
+import ../share/schedules { Season }
 import ../share/transport { Effect, Leg }
-import ./destinations { TestOffice, add_destination, destination_of, rename }
+import ./destinations { TestOffice, add_destination, destination_of, rename, set_route }
 import ./editions { proposal, public_lines, publish_draft, published_office }
 import ./legs { set_days }
 import ./main { play }
@@ -17,6 +18,12 @@ import ./season { christmas, set_season }
 type BusyDay = Int where 16 <= it <= 24
 type WhichLeg = van | ferry
 type WhichPlace = Int where 0 <= it <= 2
+
+table WhichRoute | legs: List<WhichLeg> {
+  by_van         | [:van]
+  by_ferry       | [:ferry]
+  by_both        | [:van, :ferry]
+}
 
 table Holiday | title: Str         | is_yule: Bool {
   christmas   | "Christmas"        | false
@@ -30,6 +37,8 @@ type Step =
   | set_transit(WhichLeg, Small)
   | disrupt_or_lift(WhichLeg, BusyDay, is_delay: Bool)
   | reverse_skerrys_route
+  | offer(WhichPlace, Class, WhichRoute)
+  | drop(WhichPlace, Class)
   | remove_or_add_skerry
   | give_spare_name(WhichPlace)
   | set_due(BusyDay)
@@ -39,8 +48,16 @@ type Step =
 
 type Steps = List<Step> where 8 <= it.size <= 20
 
-data Place { id: Text, name: Text, route: List<WhichLeg> }
-data Printed { id: Text, name: Text, date: Date }
+data Place { id: Text, name: Text, routes: Map<Class, List<WhichLeg>> }
+data Printed { id: Text, name: Text, class: Class, date: Date }
+
+fn standard_place(id: Str, name: Str, route: WhichRoute) -> Place {
+  Place { id, name, routes: Map.of([route], it => (Class.standard, copy it.legs)) }
+}
+
+fn Printed.text(self) -> Text {
+  if @class == :standard { "{@name} {@date.day}" } else { "{@name} {@class.name} {@date.day}" }
+}
 
 data Model {
   due: Int = 24,
@@ -53,7 +70,7 @@ data Model {
   printed: List<Printed> = [],
   printed_due: Int = 24,
   printed_holiday: Holiday = :christmas,
-  changed_from: Map<Text, Date> = Map(),  // by printed name
+  changed_from: Map<(Text, Class), Date> = Map(),  // by printed name and class
 }
 
 fn Model.is_open(self, date: Date) -> Bool {
@@ -61,8 +78,8 @@ fn Model.is_open(self, date: Date) -> Bool {
 }
 
 // Only December is ever disrupted, so some day since October always works.
-fn Model.last_good_day(self, place: Place, due: Int) -> Date {
-  route = place.route.map(which => @legs[Int(which)])
+fn Model.last_good_day(self, legs: [WhichLeg], due: Int) -> Date {
+  route = legs.map(which => @legs[Int(which)])
   days = Date { year: 2027, month: 10, day: 1 }.through(december(due))
   days.last_where(date => @is_open(date) and model_arrives(route, date, december(due)))
     else panic("no day will do")
@@ -71,29 +88,37 @@ fn Model.last_good_day(self, place: Place, due: Int) -> Date {
 fn Model.draft(self) -> List<Printed> {
   @places
     .sorted_by(it => it.name)
-    .map(it => Printed { id: it.id, name: it.name, date: @last_good_day(it, @due) })
+    .flat_map(it => [Class.economy, Class.standard, Class.express].filter_map(class => Printed {
+      id: it.id,
+      name: it.name,
+      class,
+      date: @last_good_day(try it.routes.get(class), @due),
+    }))
 }
 
 fn Model.warning(self, line: Printed) -> Text {
   place = @places.first_where(it => it.name == line.name)
     else @places.first_where(it => it.id == line.id)
     else return " withdrawn"
-  if @last_good_day(place, @printed_due) < line.date { return " too_late" }
+  route = place.routes.get(line.class) else return " withdrawn"
+  if @last_good_day(route, @printed_due) < line.date { return " too_late" }
   if @is_open(line.date) { "" } else { " closed" }
 }
 
 fn Model.as_printed(self, line: Printed) -> Printed? {
-  @printed.first_where(it => it.name == line.name) else @printed.first_where(it => it.id == line.id)
+  place = try (@printed.first_where(it => it.name == line.name)
+    else @printed.first_where(it => it.id == line.id))
+  @printed.first_where(it => it.id == place.id and it.class == line.class)
 }
 
 fn Model.publish(edit self) {
-  var marks = Map<Text, Date>()
+  var marks = Map<(Text, Class), Date>()
   for line in @draft() {
     was = @as_printed(line) else continue
     if was.date != line.date {
-      marks[line.name] = was.date
-    } else if @changed_from.get(was.name) is some(date) {
-      marks[line.name] = date
+      marks[(line.name, line.class)] = was.date
+    } else if @changed_from.get((was.name, was.class)) is some(date) {
+      marks[(line.name, line.class)] = date
     }
   }
 
@@ -106,10 +131,12 @@ fn Model.publish(edit self) {
 
 fn Model.differences(self) -> Int {
   moved = @draft().count(line => @as_printed(line) is some(was) and was.date != line.date)
-  new_or_renamed =
-    @places.count(it => not @printed.any(line => (line.id, line.name) == (it.id, it.name)))
-  removed = @printed.count(line => not @places.any(it => it.id == line.id))
-  moved + new_or_renamed + removed + Int(@due != @printed_due or @holiday != @printed_holiday)
+  added =
+    @draft().count(it => not @printed.any(line => line.id == it.id and line.class == it.class))
+  renamed = @places.count(it => @printed.any(line => line.id == it.id and line.name != it.name))
+  removed =
+    @printed.count(line => not @places.any(it => it.id == line.id and it.routes.has(line.class)))
+  moved + added + renamed + removed + Int(@due != @printed_due or @holiday != @printed_holiday)
 }
 
 fn take_step(staff: TestOffice, edit model: Model, step: Step) {
@@ -148,10 +175,21 @@ fn take_step(staff: TestOffice, edit model: Model, step: Step) {
     }
     :reverse_skerrys_route => if model.places.size == 3 {
       edit skerry = model.places[2]
-      plan = destination_of(ann, skerry.id).plan
-      reversing = Edit.of(plan, Plan { ..plan, standard: (plan.standard else never).reversed() })
-      _ = ann.send(Server.destinations.update(skerry.id, reversing))
-      skerry.route.reverse()
+      if destination_of(ann, skerry.id).plan.standard is some(route) {
+        set_route(ann, skerry.id, :standard, route.reversed())
+      }
+
+      if edit skerry.routes.get(:standard) is some(legs) { legs.reverse() }
+    }
+    :offer(which, class, route) => if which < model.places.size {
+      set_route(ann, model.places[which].id, class, route.legs.map(it => model.legs[Int(it)].id))
+      model.places[which].routes[class] = route.legs
+    }
+
+    // A Plan with no class can't be built, so classes.tests sends that one as JSON.
+    :drop(which, class) => if which < model.places.size and model.places[which].routes.size > 1 {
+      set_route(ann, model.places[which].id, class, none)
+      _ = model.places[which].routes.swap_remove(class)
     }
     :remove_or_add_skerry => if model.places.size == 3 {
       ann.send(Server.destinations.remove(Seen.of(destination_of(ann, model.places[2].id))))
@@ -159,7 +197,7 @@ fn take_step(staff: TestOffice, edit model: Model, step: Step) {
     } else {
       name = model.spare_names.pop() else never
       id = add_destination(ann, name, [staff.van, staff.ferry])
-      model.places.push(Place { id, name, route: [:van, :ferry] })
+      model.places.push(standard_place(id, name, :by_both))
     }
     :give_spare_name(which) => if which < model.places.size {
       edit place = model.places[which]
@@ -196,9 +234,9 @@ fn model_of(staff: TestOffice) -> Model {
       Leg { ..leg([:tuesday, :friday], 1), id: staff.ferry },
     ],
     places: [
-      Place { id: holm.id, name: "Holm", route: [:van, :ferry] },
-      Place { id: mainland.id, name: "Mainland", route: [:van] },
-      Place { id: skerry.id, name: "Skerry", route: [:van, :ferry] },
+      standard_place(holm.id, "Holm", :by_both),
+      standard_place(mainland.id, "Mainland", :by_van),
+      standard_place(skerry.id, "Skerry", :by_both),
     ],
   }
 
@@ -241,6 +279,18 @@ test "they also agree when the holiday's name and due date change, together or i
   ])
 }
 
+test "they also agree when places with different classes change them, and swap names"
+    with scenarios {
+  compare_with_model([
+    :offer(0, :express, :by_van), :offer(1, :economy, :by_both), :offer(2, :express, :by_ferry),
+    :publish,
+    :offer(0, :express, :by_ferry), :disrupt_or_lift(:ferry, 21, false), :publish,
+    :give_spare_name(0), :give_spare_name(1), :give_spare_name(0), :publish,
+    :drop(2, :standard), :drop(2, :express), :offer(2, :standard, :by_van), :crash, :publish,
+    :remove_or_add_skerry, :remove_or_add_skerry, :offer(2, :express, :by_van), :publish,
+  ])
+}
+
 fn public_marks() -> List<Date?> {
   shown = anonymous().send(Server.editions.current()) else panic("nothing is published")
   shown.groups.flat_map(group => group.entries).map(entry => entry.change?.from)
@@ -254,8 +304,8 @@ fn compare_with_model(steps: [Step]) {
       before = copy model
       take_step(staff, edit model, step)
       lines = model.printed.sorted_by(line => line.date)
-      expect public_lines() == lines.map(it => "{it.name} {it.date.day}{model.warning(it)}")
-      expect public_marks() == lines.map(it => model.changed_from.get(it.name))
+      expect public_lines() == lines.map(it => "{it.text()}{model.warning(it)}")
+      expect public_marks() == lines.map(it => model.changed_from.get((it.name, it.class)))
       expect proposal(staff.pat).poster.lines.map(it => it.date)
         == model.draft().map(it => some(it.date))
       expect staff.pat.send(Server.office.unpublished_count()) == model.differences()
@@ -265,10 +315,13 @@ fn compare_with_model(steps: [Step]) {
         changes += 1
         expect newest.author
           == if step is :set_due(_) | :name_holiday(_) { "Postmaster" } else { "ann" }
-        expect newest.moved.map(it => (it.id, it.from, it.to)) == model.draft().filter_map(line => {
-          was = try before.draft().first_where(it => it.id == line.id and it.date != line.date)
-          (line.id, some(was.date), some(line.date))
-        })
+        expect newest.moved.map(it => (it.id, it.class, it.from, it.to))
+          == model.draft().filter_map(line => {
+            was = try before.draft().first_where(
+              it => it.id == line.id and it.class == line.class and it.date != line.date
+            )
+            (line.id, line.class, some(was.date), some(line.date))
+          })
       }
 
       expect newest.number == changes

@@ -1,5 +1,5 @@
 #!/usr/bin/env python3
-"""Gives the built server a destination for every country, each with the longest route allowed.
+"""Gives the built server a destination for every country, with three of the longest routes allowed.
 
 It publishes, disrupts the leg that they all share, and compares each date and warning with what
 it gets by following a letter forward.
@@ -60,8 +60,12 @@ def fill_office():
         services[call("legs/add", service=service)] = service
     shared, *others = services
     for n in range(250):
-        route = [shared] + [others[(n + 3 * step) % 100] for step in range(19)]
-        routes[call("destinations/add", plan={"name": f"Country {n}", "standard": route})] = route
+        plan = {
+            mail_class: [shared] + [others[(n + stride * step) % 100] for step in range(19)]
+            for mail_class, stride in [("economy", 1), ("standard", 3), ("express", 7)]
+        }
+        added = call("destinations/add", plan={"name": f"Country {n}", **plan})
+        routes.update({(added, mail_class): route for mail_class, route in plan.items()})
     return shared, services, routes
 
 
@@ -78,7 +82,7 @@ def check():
     assert len(entries) == len(routes)
     assert 0 < sum(entry.get("warning") == "too_late" for entry in entries) < len(routes)
     for entry in entries:
-        route = routes[entry["line"]["id"]]
+        route = routes.pop((entry["line"]["id"], entry["line"]["class"]))
         published = deadline([services[leg] for leg in route])
         is_late = arrival([slower[leg] for leg in route], published) > DUE
         assert entry["line"]["date"] == str(published), entry
