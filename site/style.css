@@ -13,6 +13,8 @@ main { overflow-wrap: anywhere }
 .with-icon svg { flex: none; color: var(--airmail) }
 .pair { display: grid; grid-template-columns: repeat(auto-fit, minmax(9rem, 1fr)); gap: 1rem; align-items: start }
 .two-lines { display: grid; gap: .125rem; white-space: normal }
+.class-choices { --gap: 1.5rem }
+.route-fields { --gap: .5rem }
 .route-leg { display: flex; flex: 1; gap: .5rem; align-items: center; justify-content: space-between }
 .preview { padding: .625rem .875rem; border-radius: var(--radius); background: var(--muted) }
 .poster-tools { display: flex; gap: .5rem; width: 100%; max-width: 52rem; margin-inline: auto }

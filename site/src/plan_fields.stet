@@ -22,7 +22,7 @@ pub view PlanFields(edit plan: Draft<Plan>, schedules: Schedules) {
   />
   <fieldset>
     <legend>"Classes"</legend>
-    <div class="row">
+    <div class="row class-choices">
       <label><input type="checkbox" checked={edit @plan.economy}/>{Class.economy.title}</label>
       <label><input type="checkbox" checked={edit @plan.standard}/>{Class.standard.title}</label>
       <label><input type="checkbox" checked={edit @plan.express}/>{Class.express.title}</label>
@@ -49,7 +49,7 @@ view RouteFields(edit legs: Draft<Route?>, named: Class?, schedules: Schedules) 
   live title: Text = if named is some(class) { "{class.title} route" } else { "Route" }
   live the_route: Text = if named is none { "the route" } else { "the {@title}" }
 
-  <fieldset class="stack" form-part={edit @legs}>
+  <fieldset class="stack route-fields" form-part={edit @legs}>
     <legend>"{@title}, from this office onward"</legend>
     <Sortable
       items={@route}

@@ -22,7 +22,7 @@ ol, ul { margin: 0; padding: 0; list-style: none }
 li { margin: 0 }
 .group { display: grid; grid-template-columns: 12.5rem 1fr 5rem; gap: .5rem 1rem; align-items: start; padding-block: .875rem; border-top: 1px solid var(--border); break-inside: avoid }
 .group ul { display: grid; grid-template-columns: repeat(auto-fit, minmax(9rem, 1fr)); gap: .375rem .75rem }
-.group .with-classes { grid-template-columns: repeat(auto-fit, minmax(13rem, 1fr)) }
+.group .with-classes { grid-template-columns: repeat(auto-fit, minmax(12rem, 1fr)) }
 .warned, .group li:has(.changed) { grid-column: 1 / -1 }
 h3 { margin: 0; font: 700 1.75rem/1.15 var(--font-heading) }
 h3 small { display: block; font: 700 .75rem/1.5 var(--font-sans); letter-spacing: .12em; text-transform: uppercase; color: var(--primary-text) }
