@@ -84,6 +84,12 @@ pub proof fn count_is_zero_just_if_nothing_differs(published: Poster, draft: Pos
     }
 
     prove between(published, draft).moved.first() is none
+    prove every line in draft.lines {
+      every was in published.lines {
+        if was.id == line.id { was.name == line.name }
+      }
+    }
+
     prove between(published, draft).renamed.first() is none
   }
 }

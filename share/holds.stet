@@ -92,7 +92,8 @@ pub fn on_leg(schedules: Schedules, leg_id: Str) -> List<Hold> {
   if leg.disruptions.is_empty() { return [] }
 
   due: Int = season.arrive_by.day_number()
-  cutoffs = schedules.offers().filter_map(it => cutoff_for(schedules, it, leg_id))
+  offers = schedules.offers()
+  cutoffs = offers.filter_map(it => cutoff_for(schedules, it, leg_id))
   var holds = List<Hold>()
   for day in due - horizon..=due {
     invariant every hold in holds { hold.leg_id == leg_id and hold.day < day }
@@ -105,6 +106,10 @@ pub fn on_leg(schedules: Schedules, leg_id: Str) -> List<Hold> {
     arrival = leg.arrival(day)
     lines =
       cutoffs.filter(it => day < it.last_departure and arrival > it.last_arrival).map(it => it.line)
+    prove every offer in offers {
+      if is_held_for(schedules, offer.route, leg_id, day) { lines.has(offer.line) }
+    }
+
     prove every line: LineId { lines.has(line) == is_held(schedules, leg_id, day, line) }
 
     if not lines.is_empty() { holds.push(Hold { leg_id, day, lines }) }

@@ -46,6 +46,16 @@ pub fn for_entry(entries: [Entry], entry: Entry, today: Date) -> Pointer? {
 }
 
 pub fn by_line(entries: [Entry], today: Date) -> Map<LineId, Pointer> {
+  claim every line, pointer in result {
+    any entry in entries {
+      entry.line.line_id() == line and for_entry(entries, entry, today) == pointer
+    }
+  }
+
+  claim every entry in entries {
+    if for_entry(entries, entry, today) is not none { result.has(entry.line.line_id()) }
+  }
+
   var found = Map<LineId, Pointer>()
   for entry in entries {
     if for_entry(entries, entry, today) is some(pointer) { found[entry.line.line_id()] = pointer }

@@ -37,9 +37,18 @@ pub data Proposal { number: Int, poster: Poster }
 // The poster that the schedules give now.
 pub fn draft(schedules: Schedules) -> Poster? {
   claim (result is none) == (schedules.season is none)
+  claim if result is some(poster) { poster.season == schedules.season }
+  claim if result is some(poster) and schedules.has_distinct_ids() { poster.lists_each_once() }
+
+  // The lines are in the destinations' order, and then cheapest first.
   claim if result is some(poster) {
-    poster.season == schedules.season and every line: Line {
-      poster.lines.has(line) == any it in schedules.destinations {
+    poster.lines.map(line => line.line_id()) == schedules.offers().map(offer => offer.line)
+  }
+
+  // Each line is a class that its destination offers, and has the date of that class's own route.
+  claim if result is some(poster) {
+    every line in poster.lines {
+      any it in schedules.destinations {
         line.id == it.id
           and line.name == it.plan.name
           and it.plan.route(line.class) is some(route)
@@ -48,6 +57,29 @@ pub fn draft(schedules: Schedules) -> Poster? {
     }
   }
 
+  claim if result is some(poster) {
+    every it in schedules.destinations {
+      every class: Class {
+        if it.plan.route(class) is not none { poster.line(it.id, class) is not none }
+      }
+    }
+  }
+
   season = try schedules.season
   Poster { season, lines: schedules.lines(season.arrive_by) }
+}
+
+// Whatever is done to the other classes and destinations, a line whose route stays keeps its date.
+pub proof fn other_routes_move_no_date(before: Schedules, after: Schedules, id: Str, class: Class) {
+  require after.season == before.season
+    and after.calendar == before.calendar
+    and after.legs == before.legs
+  require before.has_distinct_ids() and after.has_distinct_ids()
+  require before.destination(id) is some(was)
+    and after.destination(id) is some(now)
+    and was.plan.route(class) == now.plan.route(class)
+
+  claim if draft(before) is some(first) and draft(after) is some(second) {
+    first.line(id, class)?.date == second.line(id, class)?.date
+  }
 }

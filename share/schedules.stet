@@ -37,7 +37,25 @@ pub fn Plan.route(self, class: Class) -> Route? {
   }
 }
 
-pub fn Plan.routes(self) -> List<Route> { Class.all.filter_map(class => @route(class)) }
+pub fn Plan.routes(self) -> List<Route> {
+  claim every route in result {
+    any class: Class { @route(class) == route }
+  }
+
+  claim every class: Class {
+    if @route(class) is some(route) { result.has(route) }
+  }
+
+  Class.all.filter_map(class => @route(class))
+}
+
+pub fn Plan.routes_with(self, leg_id: Str) -> Size {
+  claim (result == 0) == every class: Class {
+    if @route(class) is some(route) { not route.has(leg_id) }
+  }
+
+  @routes().count(route => route.has(leg_id))
+}
 
 pub fn Plan.has_only_standard(self) -> Bool { @economy is none and @express is none }
 
@@ -51,8 +69,36 @@ pub data LineId { id: Text, class: Class }
 // One class that a destination offers. Each is a line on the poster.
 pub data Offer { key line: LineId, name: Text, title: Text, route: Route }
 
-// Gives the cheapest first.
+pub spec fn Offer.is_from(self, destination: Destination) -> Bool {
+  @line.id == destination.id
+    and @name == destination.plan.name
+    and destination.plan.route(@line.class) == @route
+}
+
+spec fn has_every_class(offers: [Offer], destination: Destination) -> Bool {
+  every class: Class {
+    if destination.plan.route(class) is not none {
+      any offer in offers { offer.is_from(destination) and offer.line.class == class }
+    }
+  }
+}
+
+// Whether each destination has one name, and its classes go cheapest first with none twice.
+spec fn is_in_class_order(offers: [Offer]) -> Bool {
+  every i in 0..offers.size {
+    every j in 0..i {
+      if offers[j].line.id == offers[i].line.id {
+        offers[j].name == offers[i].name
+          and offers[j].line.class.is_cheaper_than(offers[i].line.class)
+      }
+    }
+  }
+}
+
 pub fn Destination.offers(self) -> List<Offer> {
+  claim every offer in result { offer.is_from(self) }
+  claim has_every_class(result, self) and is_in_class_order(result)
+
   Class.all.filter_map(class => Offer {
     line: LineId { id: @id, class },
     name: @plan.name,
@@ -101,7 +147,36 @@ pub fn Schedules.destination(self, id: Str) -> Destination? {
   @destinations.first_where(destination => destination.id == id)
 }
 
-pub fn Schedules.offers(self) -> List<Offer> { @destinations.flat_map(it => it.offers()) }
+pub spec fn Schedules.has_distinct_ids(self) -> Bool {
+  every i in 0..@destinations.size {
+    every j in 0..i { @destinations[j].id != @destinations[i].id }
+  }
+}
+
+pub fn Schedules.offers(self) -> List<Offer> {
+  claim result == @destinations.flat_map(it => it.offers())
+  claim every offer in result {
+    any it in @destinations { offer.is_from(it) }
+  }
+
+  claim every it in @destinations { has_every_class(result, it) }
+  claim if @has_distinct_ids() { is_in_class_order(result) }
+
+  var offers = List<Offer>()
+  for at, destination in @destinations {
+    invariant offers == @destinations[..at].flat_map(it => it.offers())
+    invariant every offer in offers {
+      any i in 0..at { offer.is_from(@destinations[i]) }
+    }
+
+    invariant every i in 0..at { has_every_class(offers, @destinations[i]) }
+    invariant if @has_distinct_ids() { is_in_class_order(offers) }
+
+    offers.append(destination.offers())
+  }
+
+  offers
+}
 
 pub fn Schedules.served_by(self, leg_id: Str) -> List<Offer> {
   @offers().filter(offer => offer.route.has(leg_id))

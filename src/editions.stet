@@ -5,8 +5,9 @@ import server/backend { Tx, User }
 import ../share/classes { Class }
 import ../share/corrections
 import ../share/display { Display, Entry }
+import ../share/pointers
 import ../share/poster { Notice, Proposal }
-import ../share/schedules { Schedules }
+import ../share/schedules { Line, Schedules }
 import ../share/warnings
 import ./access
 import ./account
@@ -90,6 +91,40 @@ pub proof fn visitors_learn_only_the_warnings(one: State, other: State) {
   }
 
   claim current(one) == current(other)
+}
+
+// A visitor who follows a pointer finds that date on the poster, for the same place. It hasn't
+// passed, the counter is open then, and mail by that class arrives by the day that's promised.
+pub proof fn pointers_let_nobody_down(db: State, entries: [Entry], entry: Entry, today: Date) {
+  require current(db) is some(shown)
+    and db.editions.row(db.editions.size()) is some(edition)
+    and edition.poster.lists_each_once()
+    and entries == shown.groups.flat_map(group => group.entries)
+    and entries.has(entry)
+
+  claim if pointers.for_entry(entries, entry, today) is some(pointer)
+      and db.editions.row(db.editions.size())?.poster is some(published) {
+    line = Line { ..entry.line, class: pointer.class, date: pointer.date }
+    (day, due) = (pointer.date.day_number(), published.season.arrive_by.day_number())
+    published.lines.has(line)
+      and day >= today.day_number()
+      and (day < due - 365 or warnings.is_good_day(db.schedules(), line, day, due))
+  }
+
+  shown = current(db) else return
+  edition = db.editions.row(db.editions.size()) else return
+  prove every group in shown.groups {
+    every it in group.entries { group.entries.map(other => other.line).has(it.line) }
+  }
+
+  prove every it in entries {
+    edition.poster.lines.has(it.line)
+      and it.warning == warnings.for_line(db.schedules(), it.line, edition.poster.season.arrive_by)
+  }
+
+  prove every it in entries {
+    if it.line.id == entry.line.id { it.line.name == entry.line.name }
+  }
 }
 
 pub data EditionSummary { key number: Int, holiday: Text, published_at: Moment, publisher: Text }

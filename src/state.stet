@@ -181,16 +181,14 @@ pub fn State.has_legs(self, plan: Plan) -> Bool {
 }
 
 pub fn State.routes_with(self, leg_id: Str) -> Int {
+  claim result >= 0
   claim (result == 0) == every id: Text, class: Class {
     if @destinations.row(id) is some(saved) and saved.plan.route(class) is some(route) {
       not route.has(leg_id)
     }
   }
 
-  @destinations.all()
-    .values()
-    .flat_map(saved => saved.plan.routes())
-    .count(route => route.has(leg_id))
+  @destinations.all().values().sum(saved => Int(saved.plan.routes_with(leg_id)))
 }
 
 pub State is store.Tables
