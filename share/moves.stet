@@ -41,15 +41,18 @@ pub fn earlier_line(old_lines: [Line], id: Str, name: Str, class: Class) -> Line
 
   claim if own?.name == name { result == own }
 
-  found = try labels.counterpart(
-    old_lines,
-    it => it.class == class and labels.are_alike(it.name, name),
-    it => it.class == class and it.id == id,
-  )
+  by_id = old_lines.first_where(it => it.id == id and it.class == class)
+    else return old_lines.first_where(it => it.class == class and labels.are_alike(it.name, name))
+  if labels.are_alike(by_id.name, name) { return by_id }
 
   // The id only follows a renaming if no destination had the name, in any class.
-  if labels.are_alike(found.name, name) { return found }
-  if old_lines.any(it => labels.are_alike(it.name, name)) { none } else { found }
+  name_key = labels.key_of(name)
+  namesakes = old_lines.filter(it => labels.key_of(it.name) == name_key)
+  prove if namesakes.first() is some(first) {
+    old_lines.has(first) and labels.are_alike(first.name, name)
+  }
+
+  if namesakes.is_empty() { by_id } else { namesakes.first_where(it => it.class == class) }
 }
 
 // Whether the old lines have this line's name and class, and not beside its date.
