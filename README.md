@@ -2,7 +2,9 @@
 
 A post office's holiday deadline poster. Clerks record closed days, legs of transport and disruptions, and chain the legs into each destination's route. The app works backward to each deadline and draws the journey. The postmaster publishes the poster, which anyone can read, search and print.
 
-Renaming a destination means that it's the same place, so its line on the poster gets no warning for that. Another place needs a new destination.
+A destination offers one to three classes of mail: Economy, Standard and Express. Each has its own route, which can start as a copy of any saved one, and each is a *line* of the poster with its own date. Tick or untick them on the destination's screen. If a line's date has passed, has a warning or is missing, visitors are pointed to the cheapest class that will still do. Publish tells the staff if a dearer class has an earlier date than a cheaper one, or has none.
+
+Renaming a destination means that it's the same place, so its lines on the poster get no warning for that. Another place needs a new destination.
 
 When a change moves a date, the poster keeps it, with a warning if it's now too late. The postmaster gets a proposed correction that names each cause, and the next edition marks the dates that changed.
 
@@ -21,21 +23,27 @@ NOTES.md has the rules and the open questions. Start reading the code at share/d
 
 **The dates**
 - A deadline is an open day from which mail arrives in time, and no later day up to the due date is. There's no deadline only if no day will do. The weekdays are the calendar's.
+- Each line's deadline comes from its own class's route. Changing other classes or destinations never moves it.
 - Mail posted on or before its deadline arrives in time if, on each leg, it takes the first departure that isn't held back for it.
-- The holds that are worked out for Publish and for a leg's screen are just the departures that run, that would get a destination's mail there too late for the holiday that's set, and that have a later one which wouldn't. So none is held back that would be in time. Their order, and which of them a preview calls new, are only tested.
+- The holds that are worked out for Publish and for a leg's screen are just the departures that run, that would get a line's mail there too late for the holiday that's set, and that have a later one which wouldn't. So none is held back that would be in time. Their order, and which of them a preview calls new, are only tested.
 - Deadlines and warnings are worked out from every saved closed day, leg, disruption and destination, and from no others.
 - An accepted change to the schedules or the holiday saves what was entered, and leaves the other rows of its kind alone. Editing a leg keeps its disruptions. That a valid change is accepted is only tested, and so is what the sample loads.
 
 **What visitors are sent**
 - They get the latest edition's heading, notice, names, dates and marks just as they were published. Each line is under its own date, and each date has one group, earliest first, with the undated last.
 - A line's destination is one that has its name now, or failing that, the one that it was published for. Which names read alike is only tested.
-- A date has no warning just if its destination exists, the counter is open that day and the mail still arrives by the poster's due date. It's "Withdrawn" just if the destination has gone. Otherwise it's "Now too late" just if neither that day nor any later one will do. "Closed that day" is only put on a closed day, when any earlier open day will do. A line with no date has no warning.
+- A date has no warning just if its destination exists and has its class, the counter is open that day and mail by that class still arrives by the poster's due date. It's "Withdrawn" just if the destination or that class has gone. Otherwise it's "Now too late" just if neither that day nor any later one will do. "Closed that day" is only put on a closed day, when any earlier open day will do. A line with no date has no warning.
 - The poster's reply depends on nothing but that edition and those warnings, and the query never refuses. That no other route tells visitors more is only tested.
 
+**Pointers**
+- Given an edition's lines and today's date, a pointer is worked out for a line just if it isn't usable and its destination has a line that is. It gives the cheapest such line's class and date.
+- So that date is published for the same place, and hasn't passed. The counter is open then, and mail by that class arrives by the poster's due date. That the page uses the whole edition and the device's date, keeps up and draws the pointer is only tested.
+
 **What the postmaster is sent, and publishes**
-- The proposal has the dates that the saved schedules give. A correction lists just the dates that have moved, each once, and just the destinations that were added, removed or renamed, and says whether the heading has changed. Its count is 0 only if none of those differs. So while a holiday is set, the count is never 0 when visitors have a warning.
-- Publishing is accepted just if a postmaster sends the current proposal, which has a destination, differs from the last edition, and has a due date that hasn't passed. What they sent becomes the latest edition, and has every destination once. That two notices are compared without the spaces at their ends is only tested.
-- Two posters' lines are paired by name in the same way, so a name that's found under another date counts as moved.
+- The proposal has the dates that the saved schedules give, with each destination's classes cheapest first. A correction lists just the dates that have moved, each once, just the lines that were added or removed, and each renamed destination once, and says whether the heading has changed. Its count is 0 only if none of those differs. So while a holiday is set, the count is never 0 when visitors have a warning.
+- Publishing is accepted just if a postmaster sends the current proposal, which has a destination, differs from the last edition, and has a due date that hasn't passed. What they sent becomes the latest edition, and has each class of every destination once. That two notices are compared without the spaces at their ends is only tested.
+- Two posters' lines are paired by name in the same way, and only within a class. So a name and class that are found under another date count as moved.
+- The lines that are found to be out of order are just those where a destination's dearer class has an earlier date than a cheaper one, or has none when that has one. How Publish words them is only tested.
 - A new edition marks each date that has moved, and keeps the other dates' marks, unless both the holiday's name and its due date differ from the last edition's, or the due date has moved by more than 60 days. Then it has none.
 
 **Every mutation, including any that's added later.** These are also checked as each change is saved, and nothing uses `skip_proof`.
@@ -48,25 +56,29 @@ NOTES.md has the rules and the open questions. Start reading the code at share/d
 ## What's checked as it runs
 - A trainee can't set someone else's name, and nobody puts an invitation in someone else's.
 - No leg or destination is given a name that reads like another's.
-- Dates, names, numbers of days and the length of a route are within their limits.
+- Dates, names, numbers of days and the length of a route are within their limits, and a destination has at least one class.
 - A server that starts on another release's rows first checks that their routes' legs exist.
 
 ## What's only tested
 `stet test --thorough --scripts` covers the rest, and needs Python 3 and Chromium:
 - That valid changes are accepted, and the reasons for refusing others, such as a repeated disruption, a leg used twice or an edit that's out of date.
 - What the history says, a correction's causes, and finding an earlier edition.
+- When staff and visitors are told a line's class.
+- That data from before there were classes opens as Standard, and reads as it did. src/before_classes has some that the earlier build saved.
 - What happens in races, lost replies and crashes.
 - That disabling or demoting someone ends their invitations. src/people.tests compares generated steps with a plain model.
 - Accounts, who may read the back office, and that visitors learn nothing from any other route.
-- Everything on the page, including the words of each warning and mark, how holds are put on lines, which dates are given a year, the search and the journey chart.
+- Everything on the page, including the words of each warning and mark, how holds are put in rows, which dates are given a year, the search and the journey chart.
 
-The tests also compare deadlines with two models that follow a letter forward, one of them against the built server with 250 destinations. Holds are compared with a model that tries each departure, and letters are followed by what Publish says to hold back. src/routes.tests takes generated steps on the server and on a plain model of the office, and compares the poster, its marks, the proposal and the history after each.
+The tests also compare deadlines with two models that follow a letter forward, one of them against the built server with 250 destinations of three classes each. Holds are compared with a model that tries each departure, and letters are followed by what Publish says to hold back. src/routes.tests takes generated steps on the server and on a plain model of the office, and compares the poster, its marks, the proposal and the history after each.
 
 ## Parts of the page
-It uses Stet's look, data table, sortable list, combobox, dialogs, menus, toasts, tooltips and icons. It leaves out diff_view, which compares text where a correction compares dates, and MultiSelect, since a route's legs have to be put in order. The poster and the journey chart are drawings with a fixed order, so they aren't data tables.
+It uses Stet's look, data table, sortable list, combobox, dialogs, tabs, menus, toasts, tooltips and icons. It leaves out diff_view, which compares text where a correction compares dates, and MultiSelect, since a route's legs have to be put in order. The poster and the journey chart are drawings with a fixed order, so they aren't data tables.
 
 ## Putting it online
 Stet's pages are experimental, and `stet doc KNOWN.pages` lists their known bugs.
+
+When you first deploy a release that has classes, take a backup, since an earlier one refuses the data afterward. Then reload any screen that's left open on the poster before you publish a class. Until it's reloaded, it would show each line without its class.
 
 For a hosting service, run `stet release --verify --target x86_64-linux-gnu` and then `stet deploy docker`, which adds a Dockerfile and out/backup. Ship everything in out/, and give it these settings. `stet doc DEPLOY BACKUPS` has the rest.
 - HOST=0.0.0.0 serves other machines, and PORT is 8080 by default. HOSTS lists the names that people call it by, separated by commas, such as notes.example.com or a router's nas.lan or nas.fritz.box. The server refuses any other, apart from an address or a local name such as localhost.
