@@ -10,7 +10,7 @@ Who may see and do what:
 |-|-|-|
 | A visitor, who has no account | The latest published poster, with its warnings and pointers | Nothing else |
 | A trainee | Also the schedules, the mail to hold back, the proposed correction, the history and earlier posters | Change their own password |
-| A clerk | Also the list of people | Change closed days, legs, disruptions, destinations and their classes. Invite, disable and enable trainees |
+| A clerk | Also the list of people | Change closed days, legs, disruptions, special departures, destinations and their classes. Invite, disable and enable trainees |
 | The postmaster | The same | Also set the holiday, publish the poster and give out roles |
 
 The dates, where a *line* is one class of mail to one destination:
@@ -33,6 +33,11 @@ The staff:
 
 12. Nobody joins by an invitation whose sender has since been disabled or demoted.
 
+Special departures:
+
+13. A leg has one departure a day at most. A special departure runs on its own date alone, in place of any usual one, and takes its own days plus any delay.
+14. Adding one and then removing it leaves every deadline as it was.
+
 ## Other rules
 - Nobody joins by themselves. Staff are invited.
 - A clerk may enable any trainee, even one whom the postmaster disabled, since a clerk could invite them anyway.
@@ -44,9 +49,12 @@ The staff:
 - Mail can connect on the day that it arrives, and can leave on the day that it's posted. Time for a handover belongs in a leg's days, or in a sorting leg.
 - A closed day only shuts the counter. If the van doesn't call either, a clerk cancels that departure.
 - A disruption cancels or delays the departures from its first day through its last. Delays that overlap add up. The same effect on the same dates can't be recorded twice, so a repeat's preview shows no change.
+- A special departure has a date, takes 0 to 365 days, and has a reason that only staff see. Its days start as the leg's usual number. A second one for the same leg and date is refused, so its preview shows no change. To change one, remove it and add another.
+- Disruptions cancel or delay a special departure like any other, whichever was recorded first. So a relief boat can't run on a day that a cancellation covers. It doesn't open the counter on a closed day.
+- A leg's special departures keep their dates and days when its usual schedule changes, and go when it's removed. Its screen lists them all, earliest first, and says which are canceled or delayed. One that's both is just canceled.
 - A deadline is at most 365 days before the due date. A line that has none goes last on the poster, under "Ask at the counter".
-- A departure is held back for a line if it runs, mail on it can't arrive by the due date, and mail on a later departure of the same leg can. That goes by the holiday that's set now, and by departures up to 365 days before its due date. It changes no deadline, warning or count of unpublished changes.
-- "Hold mail back" lists those departures on Publish, and a leg's own on its screen, unless there are none. The preview of a disruption or a schedule lists what saving it would add, on any leg. A leg's departures that are held for the same lines share a row, and rows go by their first departure.
+- A departure is held back for a line if it runs, mail on it can't arrive by the due date, and mail on a later departure of the same leg can. That goes by the holiday that's set now, and by departures up to 365 days before its due date. It needs no disruption, since a special departure can overtake a usual one, or be overtaken. It changes no deadline, warning or count of unpublished changes.
+- "Hold mail back" lists those departures on Publish, and a leg's own on its screen, unless there are none. The preview of a disruption, a special departure or a schedule lists what saving it would add, on any leg. A leg's departures that are held for the same lines share a row, and rows go by their first departure.
 - A published line stands for the destination that has its name now. If none has, it follows its own destination through a renaming. It then stands for its own class there, and no other. Warnings, moved dates and marks all go by that.
 - A renaming means the same place, and gets no warning. It counts as one unpublished change, however many classes it touches, and so does each line that's added or removed.
 - The staff's screens name a line's class unless its destination has only Standard. A removed line also has its class named if the published poster has another for that destination. The history keeps the names that a change's lines had once it was made.
@@ -65,5 +73,5 @@ The staff:
 - An edition needs a destination, and has to differ from the last, if only in its notice. Spaces and line breaks at a notice's ends don't count as a difference, though it's saved as it was typed.
 - No leg or destination is given a name that reads like another's. Case, invisible characters and the kind or number of spaces don't count. If saved rows already have such names, editing either means renaming it.
 - A route has 1 to 20 legs, each used once.
-- The journey chart shows a departure that the mail doesn't take as on time, delayed or canceled.
+- The journey chart shows a departure that the mail doesn't take as on time, delayed or canceled. It draws a special departure like any other, and only calls the days beyond its own a delay.
 - The postmaster can load the sample only while there are no legs.
