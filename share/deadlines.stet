@@ -9,8 +9,8 @@ pub const horizon = 365
 
 // What "in time" means, read forward as the mail travels: mail that's ready on a day can take a
 // departure on that day or later, and is ready for the next leg on the day that it arrives. So it's
-// taken to be held back from a delayed departure that a later one would overtake, and
-// holds.stet finds the ones where that matters.
+// taken to be held back from a departure that a later one would overtake, and holds.stet
+// finds the ones where that matters.
 pub spec fn arrives_in_time(route: [Leg], ready: Int, due: Int) -> Bool {
   leg = route.first() else return ready <= due
   any day in ready..=due {

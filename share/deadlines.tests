@@ -1,5 +1,5 @@
 import ./calendar { ClosedDay, Weekday, Weekdays, december, monday_to_saturday }
-import ./transport { Disruption, Effect, Service }
+import ./transport { Disruption, Effect, Service, Special, Specials }
 
 pub fn leg(departs: Weekdays, days: Int, disruptions: List<Disruption> = []) -> Leg {
   Leg { id: "leg", service: Service { name: "Leg", mode: :road, departs, days }, disruptions }
@@ -7,6 +7,10 @@ pub fn leg(departs: Weekdays, days: Int, disruptions: List<Disruption> = []) -> 
 
 pub fn disrupted(first: Int, last: Int, effect: Effect) -> Disruption {
   Disruption { first_day: december(first), last_day: december(last), effect, reason: "Gales" }
+}
+
+pub fn relief(day: Int, days: Int) -> Special {
+  Special { date: december(day), days, reason: "Relief boat" }
 }
 
 pub fn closed_on(days: [Int]) -> Calendar {
@@ -53,11 +57,38 @@ test "a deadline may be a year ahead, and no more" {
   expect deadline([leg([:wednesday], 365)]) is none
 }
 
+test "a special departure runs on its own date alone, and takes its own days" {
+  ferry = leg([:tuesday], 1)
+  expect deadline([ferry.with_special(relief(22, 2))]) == december(22)
+  expect deadline([ferry.with_special(relief(22, 3))]) == december(21)
+  expect deadline([ferry.with_special(relief(15, 0))]) == december(21)
+  expect deadline([ferry.with_special(relief(24, 0))]) == december(24)
+}
+
+test "a special departure takes the usual one's place, whether it's slower or quicker" {
+  expect deadline([leg([:tuesday], 1).with_special(relief(21, 4))]) == december(14)
+  expect deadline([leg([:tuesday], 4).with_special(relief(21, 3))]) == december(21)
+}
+
+test "a leg's special departures go earliest first, with one a day at most" {
+  ferry = leg([:tuesday], 1).with_special(relief(22, 1)).with_special(relief(2, 1))
+  expect ferry.with_special(relief(9, 5)).specials == [relief(2, 1), relief(9, 5), relief(22, 1)]
+  expect ferry.with_special(relief(22, 0)) == ferry
+  expect Specials.of([relief(22, 1), relief(22, 0)]) is none
+  expect Specials.of([relief(22, 1), relief(2, 1)]) is none
+}
+
 // ## Against a plain model
 
 pub type Small = Int where 0 <= it <= 6
 pub type DayOfMonth = Int where 1 <= it <= 31
-pub data DrawnLeg { departs: Weekdays, days: Small, disruptions: List<(DayOfMonth, Small, Small)> }
+
+pub data DrawnLeg {
+  departs: Weekdays,
+  days: Small,
+  disruptions: List<(DayOfMonth, Small, Small)>,
+  specials: List<(DayOfMonth, Small)>,
+}
 
 pub fn DrawnLeg.leg(self) -> Leg {
   disruptions = @disruptions.map(((first, length, delay)) => {
@@ -68,7 +99,9 @@ pub fn DrawnLeg.leg(self) -> Leg {
     )
   })
 
-  leg(@departs, @days, disruptions)
+  var drawn = leg(@departs, @days, disruptions)
+  for (day, days) in @specials { drawn = drawn.with_special(relief(day, days)) }
+  drawn
 }
 
 // Follows a letter forward by calendar dates. It shares no sums with the code that it checks.
@@ -83,8 +116,13 @@ pub fn model_arrives(route: [Leg], posted: Date, due: Date) -> Bool {
 }
 
 pub fn model_arrival(stage: Leg, date: Date) -> Date? {
-  if not stage.service.departs.has(Weekday.all[date.weekday() - 1]) { return none }
   var days: Int = stage.service.days
+  if stage.specials.last_where(it => it.date == date) is some(special) {
+    days = special.days
+  } else if not stage.service.departs.has(Weekday.all[date.weekday() - 1]) {
+    return none
+  }
+
   for disruption in stage.disruptions.filter(it => it.first_day <= date <= it.last_day) {
     :delayed(more) = disruption.effect else return none
     days += more

@@ -88,8 +88,8 @@ pub fn on_leg(schedules: Schedules, leg_id: Str) -> List<Hold> {
   season = schedules.season else return []
   leg = schedules.leg(leg_id) else return []
 
-  // Most legs have no disruptions, and then no departure overtakes another.
-  if leg.disruptions.is_empty() { return [] }
+  // Most legs just run as usual, and then no departure overtakes another.
+  if leg.disruptions.is_empty() and leg.specials.is_empty() { return [] }
 
   due: Int = season.arrive_by.day_number()
   offers = schedules.offers()

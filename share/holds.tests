@@ -1,7 +1,9 @@
 import time { Date }
 import ./calendar { Day, december, monday_to_saturday }
 import ./classes { Class }
-import ./deadlines { DayOfMonth, DrawnLeg, closed_on, disrupted, leg, model_arrival, model_arrives }
+import ./deadlines {
+  DayOfMonth, DrawnLeg, closed_on, disrupted, leg, model_arrival, model_arrives, relief,
+}
 import ./schedules { Destination, Plan, Route, Season }
 import ./transport { Disruption }
 
@@ -33,6 +35,13 @@ test "a departure is held back only if it runs, is too late, and a later one isn
   ] {
     expect all(office([leg([:tuesday], 1, disruptions.map(it => it))], ["0"])).size == expected
   }
+}
+
+test "a special departure can overtake or be overtaken, with no disruption" {
+  slow_special = leg([:tuesday], 1).with_special(relief(15, 10))
+  expect dates(all(office([slow_special], ["0"]))) == ["2027-12-15"]
+  quick_special = leg([:tuesday], 4).with_special(relief(22, 1))
+  expect dates(all(office([quick_special], ["0"]))) == ["2027-12-21"]
 }
 
 test "departures count from 365 days before the due date, and there are none with no holiday" {

@@ -22,7 +22,26 @@ pub type Effect = canceled | delayed(DelayDays)
 pub data Disruption { first_day: Day, last_day: Day, effect: Effect, reason: Label }
   where first_day <= last_day, "The last day can't be before the first."
 
-pub data Leg { key id: Text, service: Service, disruptions: List<Disruption> }
+// A departure on one date alone. It takes the place of any usual one that day.
+pub data Special { key date: Day, days: TransitDays, reason: Label }
+
+pub type Specials = List<Special>
+  where are_in_date_order(it), "Special departures go earliest first, with one a day at most."
+
+fn are_in_date_order(specials: [Special]) -> Bool {
+  for i in 1..specials.size {
+    if specials[i - 1].date.day_number() >= specials[i].date.day_number() { return false }
+  }
+
+  true
+}
+
+pub data Leg {
+  key id: Text,
+  service: Service,
+  disruptions: List<Disruption>,
+  specials: Specials = [],
+}
 
 pub fn Disruption.has_same_effect(self, other: Disruption) -> Bool {
   @first_day == other.first_day and @last_day == other.last_day and @effect == other.effect
@@ -32,6 +51,23 @@ pub fn Disruption.has_same_effect(self, other: Disruption) -> Bool {
 pub fn Leg.with_disruption(self, disruption: Disruption) -> Leg {
   if @disruptions.any(other => other.has_same_effect(disruption)) { return self }
   Leg { ..self, disruptions: copy @disruptions + [disruption] }
+}
+
+pub fn Leg.special_on(self, day: Int) -> read Special? {
+  @specials.first_where(it => it.date.day_number() == day)
+}
+
+// The leg as it would be if this were added. A second on one date is refused, so it changes nothing.
+pub fn Leg.with_special(self, special: Special) -> Leg {
+  day = special.date.day_number()
+  if @special_on(day) is not none { return self }
+  var specials: List<Special> = @specials
+  specials.insert(@specials.find_where(it => it.date.day_number() > day) else @specials.size, special)
+  Leg { ..self, specials }
+}
+
+pub fn Leg.without_special(self, special: Special) -> Leg {
+  Leg { ..self, specials: @specials.filter(other => other != special) }
 }
 
 fn Disruption.covers(self, day: Int) -> Bool {
@@ -45,14 +81,20 @@ fn Disruption.delay_on(self, day: Int) -> TransitDays {
   if @effect is :delayed(days) and @covers(day) { days } else { 0 }
 }
 
-pub fn Leg.is_scheduled_on(self, day: Int) -> Bool { @service.departs.has(weekday_of(day)) }
+pub fn Leg.is_scheduled_on(self, day: Int) -> Bool {
+  @service.departs.has(weekday_of(day)) or @special_on(day) is not none
+}
+
+// The days that this day's departure takes if it isn't delayed.
+pub fn Leg.days_on(self, day: Int) -> TransitDays { @special_on(day)?.days else @service.days }
 
 pub fn Leg.departs_on(self, day: Int) -> Bool {
   spec is_canceled = any it in @disruptions {
     it.effect is :canceled and it.first_day.day_number() <= day <= it.last_day.day_number()
   }
 
-  claim result == (@service.departs.has(weekday_of(day)) and not is_canceled)
+  spec is_special = any it in @specials { it.date.day_number() == day }
+  claim result == ((@service.departs.has(weekday_of(day)) or is_special) and not is_canceled)
 
   @is_scheduled_on(day) and not @disruptions.any(it => it.effect is :canceled and it.covers(day))
 }
@@ -64,11 +106,11 @@ pub fn Leg.delay_on(self, day: Int) -> Int { @disruptions.sum(it => Int(it.delay
 pub spec fn arrival_of(leg: Leg, departure: Int) -> Int {
   claim result >= departure
 
-  departure + leg.service.days + leg.disruptions.sum(it => Int(it.delay_on(departure)))
+  departure + leg.days_on(departure) + leg.disruptions.sum(it => Int(it.delay_on(departure)))
 }
 
 pub fn Leg.arrival(self, departure: Int) -> Int {
   claim result == arrival_of(self, departure)
 
-  departure + @service.days + @delay_on(departure)
+  departure + @days_on(departure) + @delay_on(departure)
 }
