@@ -3,7 +3,7 @@
 import time { Date }
 import ./calendar { Weekday, weekday_of }
 import ./schedules { Season }
-import ./transport { Disruption, Service }
+import ./transport { Disruption, Service, Special }
 
 pub fn weekday(date: Date) -> Weekday { weekday_of(date.day_number()) }
 
@@ -64,6 +64,10 @@ pub fn disruption(recorded: Disruption) -> Text {
     :canceled => "Canceled {when}"
     :delayed(days) => "Delayed {days.with_noun("day", "days")} {when}"
   }
+}
+
+pub fn special(added: Special) -> Text {
+  "{date_with_year(added.date)}, taking {added.days.with_noun("day", "days")}"
 }
 
 fn period(first: Date, last: Date) -> Text {

@@ -4,7 +4,7 @@ import server/scenarios { Reply, TestClient, anonymous }
 import server/two_worlds
 import ../share/calendar { ClosedDay, Weekday, december, monday_to_saturday }
 import ../share/classes { Class }
-import ../share/deadlines { disrupted }
+import ../share/deadlines { disrupted, relief }
 import ../share/schedules { Destination, Plan, Season }
 import ../share/transport { Disruption, Leg, Mode, Service }
 import ./account { joined, signed_in }
@@ -19,6 +19,7 @@ import ./people { invited, trainee }
 import ./history
 import ./sample
 import ./season { christmas, set_season }
+import ./specials
 
 // This fails if a user can see or change what's another's, or use what's only for staff. It finds
 // each export by itself, so only what's meant to be shared is listed here.
@@ -85,6 +86,7 @@ test "a visitor can't tell that anything has changed, if every published date st
       set_season(pat, Season { ..christmas(december(31)), holiday: "New Year" })
       set_days(ann, van, 0)
       ann.send(Server.disruptions.add(ferry, disrupted(17, 17, :delayed(20))))  // It's held back.
+      ann.send(Server.specials.add(ferry, relief(22, 1)))
       set_route(ann, skerry, :express, [van])
       plan = destination_of(ann, skerry).plan
       _ = add_destination(ann, "Pole", [add_leg(ann, "Sled", [:monday], 1)])
@@ -134,6 +136,8 @@ fn try_each_change(caller: TestClient, leg: Leg, destination: Destination) -> Li
     caller.post_call(Server.legs.remove(Seen.of(leg))),
     caller.post_call(Server.disruptions.add(leg.id, disrupted(1, 2, :canceled))),
     caller.post_call(Server.disruptions.remove(leg.id, disrupted(1, 2, :canceled))),
+    caller.post_call(Server.specials.add(leg.id, relief(22, 1))),
+    caller.post_call(Server.specials.remove(leg.id, Seen.of(relief(22, 1)))),
     caller.post_call(Server.destinations.add(plan)),
     caller.post_call(Server.destinations.update(destination.id, Edit.of(destination.plan, plan))),
     caller.post_call(Server.destinations.remove(Seen.of(destination))),
@@ -160,7 +164,7 @@ fn set_up_users(name: Str) -> Customer {
     staff_only: [
       "/_calls/people/*", "/_calls/closed_days/*", "/_calls/legs/*", "/_calls/sample/*",
       "/_calls/editions/publish", "/_calls/disruptions/*", "/_calls/destinations/*",
-      "/_calls/season/*",
+      "/_calls/season/*", "/_calls/specials/*",
     ],
     refused: [
       (signed_out, "/_calls/account/my_role"),

@@ -12,6 +12,7 @@ export mutation add(edit db: State, edit tx: Tx, leg_id: Text, disruption: Disru
     old db.legs.row(leg_id) is some(was)
       and db.legs.row(leg_id) is some(saved)
       and saved.service == was.service
+      and saved.specials == was.specials
       and is_permutation(saved.disruptions, was.disruptions + [disruption])
   }
 
@@ -37,6 +38,7 @@ export mutation remove(edit db: State, edit tx: Tx, leg_id: Text, disruption: Di
     old db.legs.row(leg_id) is some(was)
       and db.legs.row(leg_id) is some(saved)
       and saved.service == was.service
+      and saved.specials == was.specials
       and saved.disruptions == was.disruptions.filter(other => other != disruption)
   }
 

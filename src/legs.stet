@@ -10,7 +10,7 @@ import ./state { SavedLeg, State }
 
 export mutation add(edit db: State, edit tx: Tx, service: Service) -> Text {
   claim if succeeds {
-    db.legs.row(result) == SavedLeg { service, disruptions: [] }
+    db.legs.row(result) == SavedLeg { service, disruptions: [], specials: [] }
       and db.legs.differs_only_at(old db.legs, result)
   }
 
@@ -25,10 +25,10 @@ export mutation add(edit db: State, edit tx: Tx, service: Service) -> Text {
 
 export mutation update(edit db: State, edit tx: Tx, id: Text, change: Edit<Service>) -> Service {
   // The leg keeps its disruptions, or a canceled departure would seem to be running again.
+  // It keeps its special departures too, each with its own days.
   claim if succeeds {
     old db.legs.row(id) is some(was)
-      and db.legs.row(id)
-        == SavedLeg { service: change.over(was.service), disruptions: was.disruptions }
+      and db.legs.row(id) == SavedLeg { ..was, service: change.over(was.service) }
   }
 
   claim db.legs.differs_only_at(old db.legs, id)

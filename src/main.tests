@@ -1,9 +1,11 @@
 // Scenes run the real main on a simulated network, disk and clock.
 import test_tabs { css }
 import server/scenarios { anonymous, checkpoint }
+import ../share/deadlines { relief }
 import ./account { mailed_code }
 import ./editions { publish_draft, visitor_tab }
 import ./reset
+import ./specials
 import ./people { clerk, postmaster, trainee }  // so that stet eval has them
 
 // Starts the server and runs a scene. Put any settings that the server needs here, as in "LIMIT=5".
@@ -57,5 +59,10 @@ test "data from before there were classes reads as it did" with scenarios, test_
       == ["Island ferry: Canceled on Tue, Dec 21, 2027 (Gales)", "Loaded the sample office"]
     expect desk.texts(css(".moves .name")) == ["Great Holm", "Outer Skerries"]
     expect desk.texts(css(".moves ins")) == ["Fri, Dec 17, 2027", "Fri, Dec 17, 2027"]
+
+    // Its legs were saved with no place for special departures, and can be given one.
+    pat.send(Server.specials.add("ferry", relief(22, 1)))
+    desk.visit("/publish")
+    expect desk.texts(css(".correction ins")) == ["Wed, Dec 22", "Wed, Dec 22"]
   })
 }

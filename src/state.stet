@@ -11,17 +11,17 @@ import ../share/labels
 import ../share/moves { Move }
 import ../share/poster { Notice, Poster }
 import ../share/schedules { Destination, LineId, Plan, Route, Schedules, Season }
-import ../share/transport { Disruption, Leg, Service }
+import ../share/transport { Disruption, Leg, Service, Specials }
 import ./roles { Role }
 
 // A form shows the message that follows each `where`.
 pub type UserName = Text
   where not it.is_blank() and it.char_count() <= 100, "Enter a name of up to 100 characters."
 
-pub data SavedLeg { service: Service, disruptions: List<Disruption> = [] }
+pub data SavedLeg { service: Service, disruptions: List<Disruption> = [], specials: Specials = [] }
 
 pub fn SavedLeg.with_id(self, id: Str) -> Leg {
-  Leg { id, service: @service, disruptions: @disruptions }
+  Leg { id, service: @service, disruptions: @disruptions, specials: @specials }
 }
 
 pub data LegIndexes { name: store.Index<Text> }
@@ -97,7 +97,7 @@ pub type State {
   pub editions: store.Table<Int, Edition> = store.Table(),  // numbered from 1
 
   // These are numbered from 1 too, and each row's owner is its author. They have the reasons for
-  // closures and disruptions, which aren't for the public.
+  // closures, disruptions and special departures, which aren't for the public.
   pub history: store.Table<Int, Private<Change>> = store.Table(),
 }
 
@@ -138,7 +138,8 @@ fn State.closed_days_by_date(self) -> List<ClosedDay> {
 
 pub spec fn State.has_just_legs(self, listed: [Leg]) -> Bool {
   are_saved = every leg in listed {
-    @legs.row(leg.id) == SavedLeg { service: leg.service, disruptions: leg.disruptions }
+    @legs.row(leg.id)
+      == SavedLeg { service: leg.service, disruptions: leg.disruptions, specials: leg.specials }
   }
 
   are_saved and every id: Text { @legs.row(id) is none or listed.any(it => it.id == id) }
