@@ -109,14 +109,14 @@ test "a disruption is a repeat if it has the same dates and effect, whatever its
 // ## Holding mail back
 
 // Each line under "Hold mail back", as its leg, its departures and its destinations.
-fn held(tab: BrowserTab, within: Str = "main > section") -> List<(Text, Text, Text)> {
+pub fn held(tab: BrowserTab, within: Str = "main > section") -> List<(Text, Text, Text)> {
   legs = tab.texts(css("{within} .holds strong"))
   departures = tab.texts(css("{within} .holds .departures"))
   destinations = tab.texts(css("{within} .holds small"))
   List.filled_by(legs.size, i => (copy legs[i], copy departures[i], copy destinations[i]))
 }
 
-const islands = "For Great Holm and Outer Skerries"
+pub const islands = "For Great Holm and Outer Skerries"
 
 test "staff are told to hold mail back from a delayed ferry, though no date moves"
     with scenarios, test_tabs {
@@ -131,7 +131,7 @@ test "staff are told to hold mail back from a delayed ferry, though no date move
   })
 }
 
-fn too_late() -> List<Text> { public_lines().filter(line => line.ends_with("too_late")) }
+pub fn too_late() -> List<Text> { public_lines().filter(line => line.ends_with("too_late")) }
 
 test "nothing is held back once there's no later ferry to wait for" with scenarios, test_tabs {
   play(() => {

@@ -1,10 +1,11 @@
 import tasks
-import server/scenarios { TestClient }
+import test_tabs { BrowserTab, css }
+import server/scenarios { TestClient, wait }
 import ../share/calendar { december }
 import ../share/deadlines { disrupted, relief }
 import ./closed_days
-import ./disruptions
-import ./editions { proposal, public_lines }
+import ./disruptions { held, islands, too_late }
+import ./editions { proposal, public_lines, visitor_tab }
 import ./legs { add_leg, leg_of, set_days }
 import ./main { play }
 import ./office
@@ -18,8 +19,6 @@ fn islands_deadline(staff: TestClient) -> Int {
   expect holm.date == skerries.date and holm.date?.month == 12
   holm.date?.day else never
 }
-
-fn too_late() -> List<Text> { public_lines().filter(line => line.ends_with("too_late")) }
 
 fn changes_made(staff: TestClient) -> Int {
   staff.send(Server.history.page(none)).changes[0].number
@@ -141,5 +140,142 @@ test "a leg's special departures go with it, once whoever removes it has seen th
     ann.send(Server.legs.remove(Seen.of(leg_of(ann, sled.id))))
     expect ann.send(Server.specials.add(sled.id, relief(23, 1))) fails e and e.kind is :not_found
     expect leg_of(ann, add_leg(ann, "Sled", [:monday], 1)).specials.is_empty()
+  })
+}
+
+// ## On the leg's screen
+
+const days_field = "dialog [type=number]"
+
+// Fills in the form, and doesn't send it.
+fn draft_special(tab: BrowserTab, day: Int, days: Int) {
+  tab.click("Add a special departure")
+  tab.type("Reason", "Relief boat")
+  tab.type("Date", "{december(day)}")
+  tab.type(css(days_field), "{days}")
+}
+
+test "a relief boat saves the islands' date after a storm, until it's removed"
+    with scenarios, test_tabs {
+  set_time_limit(2m)
+  play(() => {
+    (pat, ann, bo) = (published_sample(), clerk("ann"), clerk("bo"))
+    (before, poster) = (public_lines(), visitor_tab().screen())
+    pat.send(Server.disruptions.add("ferry", disrupted(21, 21, :canceled)))
+    expect too_late() == ["Great Holm 21 too_late", "Outer Skerries 21 too_late"]
+
+    tab = ann.open_tab("/transport/ferry")
+    draft_special(tab, 22, 1)
+    expect tab.texts(css(".moves .name")) == ["Great Holm", "Outer Skerries"]
+    expect tab.texts(css(".moves del")) == ["Fri, Dec 17", "Fri, Dec 17"]
+    expect tab.texts(css(".moves ins")) == ["Wed, Dec 22", "Wed, Dec 22"]
+    tab.click("Add")
+    expect public_lines() == before and visitor_tab().screen() == poster
+
+    boat = "a special departure of Island ferry: Wed, Dec 22, 2027, taking 1 day (Relief boat)"
+    gales = "Island ferry: Canceled on Tue, Dec 21, 2027 (Gales) · Postmaster"
+    desk = pat.open_tab("/publish")
+    expect desk.texts(css(".correction strong")) == ["Great Holm", "Outer Skerries"]
+    expect desk.texts(css(".correction del")) == ["Tue, Dec 21", "Tue, Dec 21"]
+    expect desk.texts(css(".correction ins")) == ["Wed, Dec 22", "Wed, Dec 22"]
+    expect desk.texts(css(".correction li:first-child small")) == [gales, "Added {boat} · ann"]
+    desk.click("Publish the poster")
+    lobby = visitor_tab()
+    expect lobby.texts(css(".group:has(.changed) h3")) == ["Wednesday December 22"]
+    expect lobby.texts(css(".group li:has(.changed)"))
+      == ["Great HolmChanged from Tue, Dec 21", "Outer SkerriesChanged from Tue, Dec 21"]
+    expect not lobby.screen().contains("Relief boat")
+
+    bo.open_tab("/transport/ferry").click("Remove the special departure on Wed, Dec 22, 2027")
+    expect too_late() == ["Great Holm 22 too_late", "Outer Skerries 22 too_late"]
+    desk.visit("/publish")
+    expect desk.texts(css(".correction ins")) == ["Fri, Dec 17", "Fri, Dec 17"]
+    expect desk.texts(css(".correction small")) == ["Removed {boat} · bo", "Removed {boat} · bo"]
+    desk.visit("/history")
+    expect desk.texts(css(".changes strong"))[..2] == ["Removed {boat}", "Added {boat}"]
+    expect desk.texts(css(".changes .author"))[..2] == ["bo", "ann"]
+  })
+}
+
+test "one that's delayed or canceled says so" with scenarios, test_tabs {
+  play(() => {
+    pat = published_sample()
+    pat.send(Server.specials.add("ferry", relief(22, 1)))
+    tab = pat.open_tab("/transport/ferry")
+    expect islands_deadline(pat) == 22 and tab.count(css(".specials .badge")) == 0
+
+    pat.send(Server.disruptions.add("ferry", disrupted(22, 22, :delayed(1))))
+    tab.reload()
+    expect tab.texts(css(".specials .badge")) == ["Delayed 1 day"]
+    expect islands_deadline(pat) == 21 and pat.send(Server.office.unpublished_count()) == 0
+
+    tab.click("Lift: Delayed 1 day on Wed, Dec 22, 2027")
+    expect tab.count(css(".specials .badge")) == 0
+    pat.send(Server.disruptions.add("ferry", disrupted(20, 23, :canceled)))
+    tab.reload()
+    expect tab.texts(css(".specials .badge")) == ["Canceled"] and islands_deadline(pat) == 17
+
+    pat.send(Server.disruptions.add("ferry", disrupted(22, 22, :delayed(1))))
+    tab.reload()
+    expect tab.texts(css(".specials .badge")) == ["Canceled"]
+  })
+}
+
+test "a trainee sees them, earliest first, and can't add or remove one" with scenarios, test_tabs {
+  play(() => {
+    pat = published_sample()
+    tab = trainee("tim").open_tab("/transport/ferry")
+    expect tab.is_visible("This leg has no special departures.")
+    expect tab.is_visible("This leg is running as usual.")
+    for special in [
+      relief(22, 1),
+      Special { ..relief(2, 0), reason: "Hired plane" },
+      relief(9, 3),
+    ] {
+      pat.send(Server.specials.add("ferry", special))
+    }
+
+    wait(5s)
+    expect tab.texts(css(".specials div span")) == [
+      "Thu, Dec 2, 2027, taking 0 days",
+      "Thu, Dec 9, 2027, taking 3 days",
+      "Wed, Dec 22, 2027, taking 1 day",
+    ]
+    expect tab.texts(css(".specials small")) == ["Hired plane", "Relief boat", "Relief boat"]
+    expect tab.is_visible("Nothing is canceled or delayed.") and tab.count(css("main button")) == 0
+  })
+}
+
+test "the form starts with the leg's usual days, and says why it refuses"
+    with scenarios, test_tabs {
+  play(() => {
+    pat = published_sample()
+    pat.send(Server.specials.add("long_haul", relief(15, 30)))
+    tab = pat.open_tab("/transport/long_haul")
+    tab.click("Add a special departure")
+    expect tab.value(css(days_field)) == "2"
+    tab.type("Reason", "Extra flight")
+    tab.type("Date", "2027-12-15")
+    expect tab.texts(css(".preview")) == ["This moves no dates."]  // It would, if it were saved.
+    tab.click("Add")
+    expect tab.is_visible("This leg already has a special departure on Wed, Dec 15, 2027.")
+
+    tab.type("Date", "2027-12-16")
+    tab.type(css(days_field), each("-1", "366"))
+    tab.click("Add")
+    expect tab.is_visible("Enter a number of days from 0 to 365.") and changes_made(pat) == 2
+  })
+}
+
+test "a slow one's preview says to hold mail back from it, and then the screens do"
+    with scenarios, test_tabs {
+  play(() => {
+    pat = published_sample()
+    tab = pat.open_tab("/transport/ferry")
+    draft_special(tab, 18, 6)
+    expected: List<(Text, Text, Text)> = [("Island ferry", "Sat, Dec 18", islands)]
+    expect tab.is_visible("This moves no dates.") and held(tab, within: ".preview") == expected
+    tab.click("Add")
+    expect held(tab) == expected and held(pat.open_tab("/publish")) == expected
   })
 }

@@ -18,7 +18,15 @@ pub view DisruptionList(leg: Leg, schedules: Schedules, may_edit: Bool) {
         <button class="primary" on.click={@is_adding = true}>"Record a disruption"</button>
       }
     </header>
-    if leg.disruptions.is_empty() { <p class="empty">"This leg is running as usual."</p> }
+    if leg.disruptions.is_empty() {
+      <p class="empty">
+        if leg.specials.is_empty() {
+          "This leg is running as usual."
+        } else {
+          "Nothing is canceled or delayed."
+        }
+      </p>
+    }
     <ul class="list">
       for disruption in leg.disruptions key words.disruption(disruption) {
         <li>

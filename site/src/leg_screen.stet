@@ -1,4 +1,4 @@
-// One leg, with its disruptions, its schedule and the destinations that rely on it.
+// One leg, with its disruptions, special departures and schedule, and the places that rely on it.
 import calls
 import editing { Draft }
 import icons { Icon }
@@ -16,6 +16,7 @@ import ./hold_list { HoldSection }
 import ./layout { Missing, Shell }
 import ./leg_parts { ModeIcon, ServiceFields }
 import ./move_list { MovePreview }
+import ./special_list { SpecialList }
 import ./weekdays { Week }
 
 view LegScreen(id: Text) at "/transport/{id}" in Shell {
@@ -30,6 +31,7 @@ view LegScreen(id: Text) at "/transport/{id}" in Shell {
       <DisruptionList leg={leg} schedules={@schedules} may_edit={@overview.may_edit}/>
       if @overview.may_edit { <ScheduleForm leg={leg} schedules={@schedules}/> }
     </div>
+    <SpecialList leg={leg} schedules={@schedules} may_edit={@overview.may_edit}/>
     <Served offers={@schedules.served_by(id)}/>
   } else {
     <Missing thing="leg"/>

@@ -1,0 +1,83 @@
+// A leg's special departures, and the form that adds one.
+import calls
+import editing { Draft }
+import widgets/dialog
+import ../../share/schedules { Schedules }
+import ../../share/transport { Leg, Special }
+import ../../share/words
+import ../../src/specials
+import ./layout { Field }
+import ./move_list { MovePreview }
+
+pub view SpecialList(leg: Leg, schedules: Schedules, may_edit: Bool) {
+  var is_adding = false
+
+  <section>
+    <header>
+      <h2>"Special departures"</h2>
+      if may_edit { <button on.click={@is_adding = true}>"Add a special departure"</button> }
+    </header>
+    if leg.specials.is_empty() { <p class="empty">"This leg has no special departures."</p> }
+    <ul class="list specials">
+      for special in leg.specials {
+        <SpecialRow leg={leg} special={special} may_edit={may_edit}/>
+      }
+    </ul>
+    if @is_adding {
+      <NewSpecialDialog leg={leg} schedules={schedules} on.close={@is_adding = false}/>
+    }
+  </section>
+}
+
+view SpecialRow(leg: Leg, special: Special, may_edit: Bool) {
+  live decision = calls.deciding_on(special)
+  live day = special.date.day_number()
+  live delay = leg.delay_on(@day)
+
+  <li>
+    <div><span>{words.special(special)}</span><small>{special.reason}</small></div>
+    if not leg.departs_on(@day) {
+      <span class="badge danger">"Canceled"</span>
+    } else if @delay > 0 {
+      <span class="badge warning">"Delayed {@delay.with_noun("day", "days")}"</span>
+    }
+    if may_edit {
+      <button
+        class="small"
+        aria-label="Remove the special departure on {words.date_with_year(special.date)}"
+        on.click={await Server.specials.remove(leg.id, @decision.seen)}
+      >
+        "Remove"
+      </button>
+    }
+  </li>
+}
+
+view NewSpecialDialog(leg: Leg, schedules: Schedules, on.close) {
+  var draft = Draft<Special>.blank().preset((edit new) => new.days.set(leg.service.days))
+
+  <dialog.Dialog aria-label="New special departure" on.close={on.close()}>
+    <form
+      edits={edit @draft}
+      key={leg.id}
+      on.submit={
+        await Server.specials.add(leg.id, form)
+        on.close()
+      }
+    >
+      <h2>"Special departure of {leg.service.name}"</h2>
+      <Field label="Reason" value={edit @draft.reason} placeholder="Only staff see this" required/>
+      <div class="pair">
+        <Field label="Date" type="date" value={edit @draft.date} required/>
+        <Field label="Days it takes" type="number" value={edit @draft.days} required/>
+      </div>
+      if @draft.value() is some(special) {
+        <MovePreview schedules={schedules} leg={leg.with_special(special)}/>
+      }
+      <footer>
+        <button type="button" on.click={on.close()}>"Cancel"</button>
+        <button class="primary">"Add"</button>
+      </footer>
+    </form>
+  </dialog.Dialog>
+}
