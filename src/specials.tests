@@ -279,3 +279,60 @@ test "a slow one's preview says to hold mail back from it, and then the screens 
     expect held(tab) == expected and held(pat.open_tab("/publish")) == expected
   })
 }
+
+// ## On the journey chart
+
+// The days in December that have this mark, in the chart's row for the long-haul flight.
+fn flight_days(tab: BrowserTab, mark: Str) -> List<Int> {
+  squares: Text = ".stage:has([href='/transport/long_haul']) .{mark}"
+  List
+    .filled_by(31, i => i + 1)
+    .filter(day => tab.count(css("{squares}[data-tip*='Dec {day}:']")) > 0)
+}
+
+test "an extra flight moves just the places that it serves, and is drawn on its own date alone"
+    with scenarios, test_tabs {
+  play(() => {
+    pat = published_sample()
+    pat.send(Server.specials.add("long_haul", relief(15, 2)))
+    tab = pat.open_tab("/publish")
+    expect tab.texts(css(".correction strong")) == ["Australia", "Japan"]
+    expect tab.texts(css(".correction del")) == ["Mon, Dec 13", "Mon, Dec 13"]
+    expect tab.texts(css(".correction ins")) == ["Tue, Dec 14", "Tue, Dec 14"]
+
+    tab.visit("/destinations/australia")
+    expect tab.is_visible("If it's posted on Tue, Dec 14, 2027")
+    expect tab.texts(css(".label small"))[3] == "Wed, Dec 15 → Fri, Dec 17"
+    expect tab.texts(css(".verdict")) == ["It arrives on Thu, Dec 23, in time."]
+    expect tab.texts(css(".scale .due b")) == ["24"]
+    expect flight_days(tab, "traveling") == [15, 16, 17]
+    expect flight_days(tab, "departure") == [14, 18, 21, 25] and not flight_days(tab, "day").has(22)
+  })
+}
+
+test "only the days beyond a special departure's own are drawn as a delay"
+    with scenarios, test_tabs {
+  days = each(1, 3)  // The usual flight takes 2.
+  play(() => {
+    pat = published_sample()
+    pat.send(Server.specials.add("long_haul", relief(15, days)))
+    pat.send(Server.disruptions.add("long_haul", disrupted(15, 15, :delayed(1))))
+    tab = pat.open_tab("/destinations/australia")
+    tab.type("Try another day", "2027-12-14")
+    expect flight_days(tab, "traveling") == List.filled_by(days + 1, i => 15 + i)
+    expect flight_days(tab, "delayed") == [16 + days]
+  })
+}
+
+test "one that the mail doesn't take is drawn as on time, delayed or canceled"
+    with scenarios, test_tabs {
+  play(() => {
+    pat = published_sample()
+    for day in [20, 22, 23] { pat.send(Server.specials.add("long_haul", relief(day, 2))) }
+    pat.send(Server.disruptions.add("long_haul", disrupted(22, 22, :delayed(1))))
+    pat.send(Server.disruptions.add("long_haul", disrupted(23, 24, :canceled)))
+    tab = pat.open_tab("/destinations/australia")
+    expect flight_days(tab, "departure") == [18, 20, 21, 25]
+    expect flight_days(tab, "late") == [22] and flight_days(tab, "canceled") == [23]
+  })
+}

@@ -25,7 +25,7 @@ fn counter_mark(calendar: Calendar, posted: Int, day: Int) -> Mark {
 
 fn hop_mark(hop: Hop, day: Int) -> Mark {
   if hop.departs <= day <= hop.arrives {
-    return if day > hop.departs + hop.leg.service.days { :delayed } else { :traveling }
+    return if day > hop.departs + hop.leg.days_on(hop.departs) { :delayed } else { :traveling }
   }
 
   if hop.leg.departs_on(day) {
