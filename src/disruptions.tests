@@ -3,7 +3,7 @@ import test_tabs { BrowserTab, css }
 import time { Date }
 import server/scenarios
 import ../share/calendar { december }
-import ../share/deadlines { DayOfMonth, Small, disrupted, model_arrival, model_arrives }
+import ../share/deadlines { DayOfMonth, Small, disrupted, model_arrival, model_arrives, relief }
 import ../share/transport { Leg }
 import ./destinations { TestOffice, small_office }
 import ./editions { public_lines, visitor_tab }
@@ -13,6 +13,7 @@ import ./office
 import ./people { trainee }
 import ./sample { published_sample }
 import ./season { christmas, set_season }
+import ./specials
 
 test "a clerk sees which dates a disruption would move, records it, and lifts it"
     with scenarios, test_tabs {
@@ -264,8 +265,12 @@ test "a schedule's preview has the holds that it would add, on any leg" with sce
 data Trouble { is_ferry: Bool, first_day: DayOfMonth, more_days: Small, half_delay: Small }
 type Troubles = List<Trouble> where 1 <= it.size <= 5
 
+data Extra { is_ferry: Bool, day: DayOfMonth, half_days: Small }
+type Extras = List<Extra> where it.size <= 4
+
 test "staff who do as the screen says get all timely mail there, and hold none back for nothing" (
   troubles: Troubles,
+  extras: Extras,
 ) with scenarios, test_tabs {
   set_time_limit(5m)
   play(() => {
@@ -279,6 +284,11 @@ test "staff who do as the screen says get all timely mail there, and hold none b
 
       // A repeat is refused, and what was saved is read back below.
       _ = ann.post_call(Server.disruptions.add(if is_ferry { ferry } else { van }, disruption))
+    }
+
+    for Extra { is_ferry, day, half_days } in extras {
+      special = relief(day, 2 * Int(half_days))
+      _ = ann.post_call(Server.specials.add(if is_ferry { ferry } else { van }, special))
     }
 
     shown = held(ann.open_tab("/publish"))

@@ -5,7 +5,7 @@ import time { Date }
 import server/scenarios { anonymous, kill, start }
 import ../share/calendar { ClosedDay, Weekday, Weekdays, december, monday_to_saturday }
 import ../share/classes { Class }
-import ../share/deadlines { Small, disrupted, leg, model_arrives }
+import ../share/deadlines { Small, disrupted, leg, model_arrives, relief }
 import ../share/schedules { Season }
 import ../share/transport { Effect, Leg }
 import ./destinations { TestOffice, add_destination, destination_of, rename, set_route }
@@ -13,6 +13,7 @@ import ./editions { proposal, public_lines, publish_draft, published_office }
 import ./legs { set_days }
 import ./main { play }
 import ./season { christmas, set_season }
+import ./specials
 
 // These days are near enough to the due date for a change on one of them to matter.
 type BusyDay = Int where 16 <= it <= 24
@@ -36,6 +37,7 @@ type Step =
   | open_on_all_but(Weekday)
   | set_transit(WhichLeg, Small)
   | disrupt_or_lift(WhichLeg, BusyDay, is_delay: Bool)
+  | add_or_remove_special(WhichLeg, BusyDay, Small)
   | reverse_skerrys_route
   | offer(WhichPlace, Class, WhichRoute)
   | drop(WhichPlace, Class)
@@ -173,6 +175,16 @@ fn take_step(staff: TestOffice, edit model: Model, step: Step) {
         chosen.disruptions.push(disruption)
       }
     }
+    :add_or_remove_special(which, day, days) => {
+      edit chosen = model.legs[Int(which)]
+      if chosen.specials.first_where(it => it.date == december(day)) is some(special) {
+        ann.send(Server.specials.remove(chosen.id, Seen.of(special)))
+        chosen.specials = chosen.specials.filter(it => it.date != december(day))
+      } else {
+        ann.send(Server.specials.add(chosen.id, relief(day, days)))
+        chosen.specials = (copy chosen.specials + [relief(day, days)]).sorted_by(it => it.date)
+      }
+    }
     :reverse_skerrys_route => if model.places.size == 3 {
       edit skerry = model.places[2]
       if destination_of(ann, skerry.id).plan.standard is some(route) {
@@ -257,6 +269,8 @@ test "they also agree when each kind of change is made, and then undone" with sc
     :open_on_all_but(:monday), :open_on_all_but(:sunday),
     :disrupt_or_lift(:ferry, 21, false), :disrupt_or_lift(:ferry, 21, false),
     :disrupt_or_lift(:van, 23, true), :disrupt_or_lift(:van, 23, true),
+    :add_or_remove_special(:ferry, 23, 1), :add_or_remove_special(:ferry, 23, 1),
+    :add_or_remove_special(:van, 23, 2), :crash, :add_or_remove_special(:van, 23, 2),
     :reverse_skerrys_route, :reverse_skerrys_route,
     :set_due(18), :set_due(24),
     :set_transit(:van, 0), :close_or_reopen(23), :set_transit(:van, 1),

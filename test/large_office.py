@@ -1,8 +1,8 @@
 #!/usr/bin/env python3
 """Gives the built server a destination for every country, with three of the longest routes allowed.
 
-It publishes, disrupts the leg that they all share, and compares each date and warning with what
-it gets by following a letter forward.
+It gives every leg special departures, publishes, slows the leg that they all share, and compares
+each date and warning with what it gets by following a letter forward.
 """
 import datetime
 import json
@@ -17,6 +17,8 @@ URL = os.environ["URL"].rstrip("/")
 WEEKDAYS = ["monday", "tuesday", "wednesday", "thursday", "friday", "saturday", "sunday"]
 DUE = datetime.date(2150, 12, 24)
 DAY = datetime.timedelta(days=1)
+# The days that each takes, by its leg's name and its date.
+SPECIALS = {(f"Leg {n}", DUE - ago * DAY): (n + ago) % 6 for n in range(101) for ago in range(n % 25, 125, 25)}
 browser = urllib.request.build_opener(urllib.request.HTTPCookieProcessor())
 
 
@@ -37,9 +39,14 @@ def wait_for_server():
 
 def arrival(services, day):
     for service in services:
-        while WEEKDAYS[day.weekday()] not in service["departs"]:
+        soonest = datetime.date.max
+        while day < soonest:
+            usual = service["days"] if WEEKDAYS[day.weekday()] in service["departs"] else None
+            days = SPECIALS.get((service["name"], day), usual)
+            if days is not None:
+                soonest = min(soonest, day + days * DAY)
             day += DAY
-        day += service["days"] * DAY
+        day = soonest
     return day
 
 
@@ -58,6 +65,9 @@ def fill_office():
         departs = [WEEKDAYS[n % 7], WEEKDAYS[(n + 3) % 7]]
         service = {"name": f"Leg {n}", "mode": "road", "departs": departs, "days": n % 4}
         services[call("legs/add", service=service)] = service
+    ids = {service["name"]: leg for leg, service in services.items()}
+    for (name, date), days in SPECIALS.items():
+        call("specials/add", leg_id=ids[name], special={"date": str(date), "days": days, "reason": "Relief"})
     shared, *others = services
     for n in range(250):
         plan = {
