@@ -383,20 +383,20 @@ test "a clerk adds a class by copying a route, changes it, and drops another"
     france = destination_of(pat, "france")
     tab = clerk("ann").open_tab("/destinations/germany")
     tab.click(role(:checkbox, "Express"))
-    tab.click("Save the route")
+    tab.click("Save the destination")
     expect tab.is_visible("A route needs 1 to 20 legs.")
 
     pick(tab, "Start the Express route as a copy", "france express")
     expect tab.texts(css(".preview strong")) == ["Tue, Dec 14", "Wed, Dec 22"]
     pick(tab, "Add a leg to the Express route", "local")
     expect tab.texts(css(".preview strong")) == ["Tue, Dec 14", "Tue, Dec 21"]
-    tab.click("Save the route")
+    tab.click("Save the destination")
     both = Plan { name: "Germany", standard: to_europe, express: ["van", courier, "local"] }
     expect destination_of(pat, "germany").plan == both and destination_of(pat, "france") == france
 
     tab.click(role(:checkbox, "Standard"))
     wait(1s)
-    tab.click("Save the route")
+    tab.click("Save the destination")
     expect destination_of(pat, "germany").plan == Plan { ..both, standard: none }
   })
 }
@@ -406,7 +406,7 @@ test "the form refuses to drop a destination's only class" with scenarios, test_
     ClassOffice { pat, .. } = published_classes()
     tab = pat.open_tab("/destinations/germany")
     tab.click(role(:checkbox, "Standard"))
-    tab.click("Save the route")
+    tab.click("Save the destination")
     expect tab.is_visible("A destination needs at least one class.") and count(pat) == 0
   })
 }
@@ -439,7 +439,7 @@ test "two people who change different classes at once both keep their change"
 
     // The first press only says that someone else has changed it.
     for _ in 0..2 {
-      tab.click("Save the route")
+      tab.click("Save the destination")
       wait(1s)
     }
 

@@ -90,7 +90,8 @@ test "a clerk reorders a route, shortens it, and removes the destination"
     for key in ["space", "arrowdown", "space"] { tab.press(key) }
     expect tab.texts(css(".preview strong")) == ["Tue, Dec 21"]
     tab.click("Take off Ferry")
-    tab.click("Save the route")
+    tab.click("Save the destination")
+    expect tab.is_visible("The destination has been saved.")
     tab.click("Destinations")
     expect tab.texts(css("td strong")) == ["Mon, Dec 20", "Thu, Dec 23", "Thu, Dec 23"]
 

@@ -93,11 +93,11 @@ view RouteForm(destination: Destination, schedules: Schedules) {
       key={destination.id}
       on.submit={
         await Server.destinations.update(destination.id, form)
-        toasts.show("The route has been saved.", kind: :success)
+        toasts.show("The destination has been saved.", kind: :success)
       }
     >
       <PlanFields plan={edit @draft} schedules={schedules}/>
-      <footer><button class="primary">"Save the route"</button></footer>
+      <footer><button class="primary">"Save the destination"</button></footer>
     </form>
   </section>
 }
