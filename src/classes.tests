@@ -268,6 +268,25 @@ test "a search matches classes where they're named, and then counts lines"
   })
 }
 
+test "a line that's alone under a warned one keeps its class beside its name"
+    with scenarios, test_tabs {
+  play(() => {
+    ClassOffice { pat, courier, .. } = published_classes()
+    pat.send(Server.disruptions.add(courier, disrupted(22, 22, :canceled)))
+    lobby = visitor_tab()
+    lobby.resize(1280, 800)
+    lobby.set_printing(each(false, true))
+    expect lobby.texts(css(".warned + li:not(.warned)")) == ["Rest of the mainland Standard"]
+    name = lobby.bounding_box(css(".warned + li:not(.warned) .name"))
+    class = lobby.bounding_box(css(".warned + li:not(.warned) .mail-class"))
+    expect class.y < name.y + class.height and class.x > name.x + class.width
+
+    // Short lines still go two across.
+    [australia, japan] = lobby.bounding_boxes(css(".group:nth-child(3) li")) else never
+    expect japan.y == australia.y and japan.width == australia.width
+  })
+}
+
 // ## Pointers
 
 fn wait_for_december(day: Int, hour: Int = 9) {

@@ -22,8 +22,10 @@ ol, ul { margin: 0; padding: 0; list-style: none }
 li { margin: 0 }
 .group { display: grid; grid-template-columns: 12.5rem 1fr 5rem; gap: .5rem 1rem; align-items: start; padding-block: .875rem; border-top: 1px solid var(--border); break-inside: avoid }
 .group ul { display: grid; grid-template-columns: repeat(auto-fit, minmax(9rem, 1fr)); gap: .375rem .75rem }
-.group .with-classes { grid-template-columns: repeat(auto-fit, minmax(12rem, 1fr)) }
-.warned, .group li:has(.changed) { grid-column: 1 / -1 }
+/* A grid would keep a line to its column, even when it has the row to itself. */
+.group .with-classes { display: flex; flex-wrap: wrap }
+.with-classes li { flex: 1 1 12rem }
+.group .warned, .group li:has(.changed) { grid-column: 1 / -1; flex-basis: 100% }
 h3 { margin: 0; font: 700 1.75rem/1.15 var(--font-heading) }
 h3 small { display: block; font: 700 .75rem/1.5 var(--font-sans); letter-spacing: .12em; text-transform: uppercase; color: var(--primary-text) }
 .name { margin-inline-end: .5rem; font-size: 1.125rem }
