@@ -29,6 +29,12 @@ pub type Specials = List<Special>
   where are_in_date_order(it), "Special departures go earliest first, with one a day at most."
 
 fn are_in_date_order(specials: [Special]) -> Bool {
+  claim result == every i in 0..specials.size {
+    every j in 0..i {
+      specials[j].date.day_number() < specials[i].date.day_number()
+    }
+  }
+
   for i in 1..specials.size {
     if specials[i - 1].date.day_number() >= specials[i].date.day_number() { return false }
   }
@@ -57,12 +63,26 @@ pub fn Leg.special_on(self, day: Int) -> read Special? {
   @specials.first_where(it => it.date.day_number() == day)
 }
 
-// The leg as it would be if this were added. A second on one date is refused, so it changes nothing.
+// The leg as it would be if this were added. A second on one date is refused, so it changes
+// nothing.
 pub fn Leg.with_special(self, special: Special) -> Leg {
+  claim result == Leg { ..self, specials: result.specials }
+  claim if @specials.any(it => it.date == special.date) {
+    result == self
+  } else {
+    is_permutation(result.specials, @specials + [special])
+  }
+
+  // Removing it again gives back the same leg, and so the same deadlines.
+  claim if not @specials.has(special) { result.without_special(special) == self }
+
   day = special.date.day_number()
   if @special_on(day) is not none { return self }
   var specials: List<Special> = @specials
-  specials.insert(@specials.find_where(it => it.date.day_number() > day) else @specials.size, special)
+  specials.insert(
+    @specials.find_where(it => it.date.day_number() > day) else @specials.size,
+    special,
+  )
   Leg { ..self, specials }
 }
 
@@ -86,7 +106,15 @@ pub fn Leg.is_scheduled_on(self, day: Int) -> Bool {
 }
 
 // The days that this day's departure takes if it isn't delayed.
-pub fn Leg.days_on(self, day: Int) -> TransitDays { @special_on(day)?.days else @service.days }
+pub fn Leg.days_on(self, day: Int) -> TransitDays {
+  claim every it in @specials {
+    if it.date.day_number() == day { result == it.days }
+  }
+
+  claim if @specials.all(it => it.date.day_number() != day) { result == @service.days }
+
+  @special_on(day)?.days else @service.days
+}
 
 pub fn Leg.departs_on(self, day: Int) -> Bool {
   spec is_canceled = any it in @disruptions {
@@ -113,4 +141,21 @@ pub fn Leg.arrival(self, departure: Int) -> Int {
   claim result == arrival_of(self, departure)
 
   departure + @days_on(departure) + @delay_on(departure)
+}
+
+// A special departure promises nothing on another day, and spoils nothing there either. On its own
+// day it runs unless it's canceled, and takes its own days plus any delay.
+pub proof fn special_runs_on_its_date_alone(leg: Leg, special: Special, day: Int) {
+  spec after = leg.with_special(special)
+  spec is_canceled = any it in leg.disruptions { it.effect is :canceled and it.covers(day) }
+
+  require leg.specials.all(it => it.date != special.date)
+
+  claim if day == special.date.day_number() {
+    after.departs_on(day) != is_canceled
+      and arrival_of(after, day)
+        == day + special.days + leg.disruptions.sum(it => Int(it.delay_on(day)))
+  } else {
+    after.departs_on(day) == leg.departs_on(day) and arrival_of(after, day) == arrival_of(leg, day)
+  }
 }

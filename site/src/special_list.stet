@@ -15,7 +15,9 @@ pub view SpecialList(leg: Leg, schedules: Schedules, may_edit: Bool) {
   <section>
     <header>
       <h2>"Special departures"</h2>
-      if may_edit { <button on.click={@is_adding = true}>"Add a special departure"</button> }
+      if may_edit {
+        <button on.click={@is_adding = true}>"Add a special departure"</button>
+      }
     </header>
     if leg.specials.is_empty() { <p class="empty">"This leg has no special departures."</p> }
     <ul class="list specials">
