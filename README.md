@@ -1,6 +1,6 @@
 # Last Posting Dates
 
-A post office's holiday deadline poster. Clerks record closed days, legs of transport and disruptions, and chain the legs into each destination's route. The app works backward to each deadline and draws the journey. The postmaster publishes the poster, which anyone can read, search and print.
+A post office's holiday deadline poster. Clerks record closed days, legs of transport, disruptions and special departures, and chain the legs into each destination's route. The app works backward to each deadline and draws the journey. The postmaster publishes the poster, which anyone can read, search and print.
 
 A destination offers one to three classes of mail: Economy, Standard and Express. Each has its own route, which can start as a copy of any saved one, and each is a *line* of the poster with its own date. Tick or untick them on the destination's screen. If a line's date has passed, has a warning or is missing, visitors are pointed to the cheapest class that will still do. Publish tells the staff if a dearer class has an earlier date than a cheaper one, or has none.
 
@@ -8,7 +8,9 @@ Renaming a destination means that it's the same place, so its lines on the poste
 
 When a change moves a date, the poster keeps it, with a warning if it's now too late. The postmaster gets a proposed correction that names each cause, and the next edition marks the dates that changed.
 
-A delay may move no date, because a later departure overtakes the delayed one. Staff then find it under **Hold mail back**, on Publish, on the leg's screen and in the change's preview.
+A relief sailing or an extra flight is a **special departure**, which a clerk adds on the leg's screen. It runs on one date, takes its own number of days, and replaces any usual departure that day. Disruptions cancel or delay it too, so a cancellation mustn't cover a relief boat's date.
+
+A delay or a slow special departure may move no date, because a later departure overtakes it. Staff then find it under **Hold mail back**, on Publish, on the leg's screen and in the change's preview.
 
 A new holiday needs both its name and its due date changed in one edition. Its poster then starts with no marks, as it also does if the due date moves by more than 60 days.
 
@@ -26,8 +28,10 @@ NOTES.md has the rules and the open questions. Start reading the code at share/d
 - Each line's deadline comes from its own class's route. Changing other classes or destinations never moves it.
 - Mail posted on or before its deadline arrives in time if, on each leg, it takes the first departure that isn't held back for it.
 - The holds that are worked out for Publish and for a leg's screen are just the departures that run, that would get a line's mail there too late for the holiday that's set, and that have a later one which wouldn't. So none is held back that would be in time. Their order, and which of them a preview calls new, are only tested.
-- Deadlines and warnings are worked out from every saved closed day, leg, disruption and destination, and from no others.
-- An accepted change to the schedules or the holiday saves what was entered, and leaves the other rows of its kind alone. Editing a leg keeps its disruptions. That a valid change is accepted is only tested, and so is what the sample loads.
+- A special departure runs on its date unless that's canceled, and takes its own days plus any delay. It changes no other day's departure or arrival. A second for the same leg and date is never accepted.
+- Adding one and then removing it gives back the same leg, and neither touches another leg, the counter's days, the destinations or the holiday. So every deadline is as it was.
+- Deadlines and warnings are worked out from every saved closed day, leg, disruption, special departure and destination, and from no others.
+- An accepted change to the schedules or the holiday saves what was entered, and leaves the other rows of its kind alone. Editing a leg keeps its disruptions and special departures, and changing either of those keeps the other. That a valid change is accepted is only tested, and so is what the sample loads.
 
 **What visitors are sent**
 - They get the latest edition's heading, notice, names, dates and marks just as they were published. Each line is under its own date, and each date has one group, earliest first, with the undated last.
@@ -57,6 +61,7 @@ NOTES.md has the rules and the open questions. Start reading the code at share/d
 - A trainee can't set someone else's name, and nobody puts an invitation in someone else's.
 - No leg or destination is given a name that reads like another's.
 - Dates, names, numbers of days and the length of a route are within their limits, and a destination has at least one class.
+- A leg's special departures are in date order, with one a day at most.
 - A server that starts on another release's rows first checks that their routes' legs exist.
 
 ## What's only tested
@@ -64,11 +69,11 @@ NOTES.md has the rules and the open questions. Start reading the code at share/d
 - That valid changes are accepted, and the reasons for refusing others, such as a repeated disruption, a leg used twice or an edit that's out of date.
 - What the history says, a correction's causes, and finding an earlier edition.
 - When staff and visitors are told a line's class.
-- That data from before there were classes opens as Standard, and reads as it did. src/before_classes has some that the earlier build saved.
+- That data from before there were classes opens as Standard, and reads as it did, with no special departures. src/before_classes has some that the earlier build saved.
 - What happens in races, lost replies and crashes.
 - That disabling or demoting someone ends their invitations. src/people.tests compares generated steps with a plain model.
 - Accounts, who may read the back office, and that visitors learn nothing from any other route.
-- Everything on the page, including the words of each warning and mark, how holds are put in rows, which dates are given a year, the search and the journey chart.
+- Everything on the page, including the words of each warning and mark, how holds are put in rows, which dates are given a year, which special departures are shown as canceled or delayed, the search and the journey chart.
 
 The tests also compare deadlines with two models that follow a letter forward, one of them against the built server with 250 destinations of three classes each. Holds are compared with a model that tries each departure, and letters are followed by what Publish says to hold back. src/routes.tests takes generated steps on the server and on a plain model of the office, and compares the poster, its marks, the proposal and the history after each.
 
@@ -79,6 +84,8 @@ It uses Stet's look, data table, sortable list, combobox, dialogs, tabs, menus, 
 Stet's pages are experimental, and `stet doc KNOWN.pages` lists their known bugs.
 
 When you first deploy a release that has classes, take a backup, since an earlier one refuses the data afterward. Then reload any screen that's left open on the poster before you publish a class. Until it's reloaded, it would show each line without its class.
+
+Take one before the first release that has special departures too, for the same reason. Have the staff reload their screens afterward, since a page from before would leave special departures out of the dates and holds that it works out.
 
 For a hosting service, run `stet release --verify --target x86_64-linux-gnu` and then `stet deploy docker`, which adds a Dockerfile and out/backup. Ship everything in out/, and give it these settings. `stet doc DEPLOY BACKUPS` has the rest.
 - HOST=0.0.0.0 serves other machines, and PORT is 8080 by default. HOSTS lists the names that people call it by, separated by commas, such as notes.example.com or a router's nas.lan or nas.fritz.box. The server refuses any other, apart from an address or a local name such as localhost.
