@@ -23,32 +23,38 @@ NOTES.md has the rules and the open questions. Start reading the code at share/d
 ## What's proved
 `stet prove --thorough` proves these.
 
+"Arrives in time" always takes it that staff keep mail off the departures under **Hold mail back**. That list is only for the holiday that's set now. If the holiday has been changed and not yet published, it doesn't protect the dates that visitors still see.
+
 **The dates**
-- A deadline is an open day from which mail arrives in time, and no later day up to the due date is. There's no deadline only if no day will do. The weekdays are the calendar's.
+- A deadline is an open day from which mail arrives in time, and no later day up to the due date is. A line is left without a deadline only if no day will do. Each date is given its true day of the week.
 - Each line's deadline comes from its own class's route. Changing other classes or destinations never moves it.
 - Mail posted on or before its deadline arrives in time if, on each leg, it takes the first departure that isn't held back for it.
-- The holds that are worked out for Publish and for a leg's screen are just the departures that run, that would get a line's mail there too late for the holiday that's set, and that have a later one which wouldn't. So none is held back that would be in time. Their order, and which of them a preview calls new, are only tested.
+- A departure that runs is held back for a line just if it would get that mail there too late, and a later departure wouldn't. The order of the holds, and which of them a preview calls new, are only tested.
 - A special departure runs on its date unless that's canceled, and takes its own days plus any delay. It changes no other day's departure or arrival. A second for the same leg and date is never accepted.
-- Adding one and then removing it gives back the same leg, and neither touches another leg, the counter's days, the destinations or the holiday. So every deadline is as it was.
+- Adding a special departure and then removing it gives back the same leg, and neither touches another leg, the counter's days, the destinations or the holiday. So every deadline is as it was.
 - Deadlines and warnings are worked out from every saved closed day, leg, disruption, special departure and destination, and from no others.
 - An accepted change to the schedules or the holiday saves what was entered, and leaves the other rows of its kind alone. Editing a leg keeps its disruptions and special departures, and changing either of those keeps the other. That a valid change is accepted is only tested, and so is what the sample loads.
 
 **What visitors are sent**
 - They get the latest edition's heading, notice, names, dates and marks just as they were published. Each line is under its own date, and each date has one group, earliest first, with the undated last.
-- A line's destination is one that has its name now, or failing that, the one that it was published for. Which names read alike is only tested.
-- A date has no warning just if its destination exists and has its class, the counter is open that day and mail by that class still arrives by the poster's due date. It's "Withdrawn" just if the destination or that class has gone. Otherwise it's "Now too late" just if neither that day nor any later one will do. "Closed that day" is only put on a closed day, when any earlier open day will do. A line with no date has no warning.
+- A published line is checked against the destination that has its name now. If none has, it's checked against the one that it was published for, whatever that's now called.
+- A date has no warning just if its destination exists and has its class, the counter is open that day and mail by that class still arrives by the poster's due date. A line with no date has no warning.
+- A date is "Withdrawn" just if the destination or that class has gone. Otherwise it's "Now too late" just if neither that day nor any later one will do. "Closed that day" is only put on a closed day, when any earlier open day will do.
 - The poster's reply depends on nothing but that edition and those warnings, and the query never refuses. That no other route tells visitors more is only tested.
 
 **Pointers**
-- Given an edition's lines and today's date, a pointer is worked out for a line just if it isn't usable and its destination has a line that is. It gives the cheapest such line's class and date.
+- A line is *usable* if it has a date that hasn't passed, and no warning. A line gets a pointer just if it isn't usable and another class to the same destination is. The pointer gives the cheapest such class, and its date.
 - So that date is published for the same place, and hasn't passed. The counter is open then, and mail by that class arrives by the poster's due date. That the page uses the whole edition and the device's date, keeps up and draws the pointer is only tested.
 
 **What the postmaster is sent, and publishes**
-- The proposal has the dates that the saved schedules give, with each destination's classes cheapest first. A correction lists just the dates that have moved, each once, just the lines that were added or removed, and each renamed destination once, and says whether the heading has changed. Its count is 0 only if none of those differs. So while a holiday is set, the count is never 0 when visitors have a warning.
-- Publishing is accepted just if a postmaster sends the current proposal, which has a destination, differs from the last edition, and has a due date that hasn't passed. What they sent becomes the latest edition, and has each class of every destination once. That two notices are compared without the spaces at their ends is only tested.
-- Two posters' lines are paired by name in the same way, and only within a class. So a name and class that are found under another date count as moved.
-- The lines that are found to be out of order are just those where a destination's dearer class has an earlier date than a cheaper one, or has none when that has one. How Publish words them is only tested.
-- A new edition marks each date that has moved, and keeps the other dates' marks, unless both the holiday's name and its due date differ from the last edition's, or the due date has moved by more than 60 days. Then it has none.
+- The proposal has the dates that the saved schedules give, with each destination's classes cheapest first.
+- A correction lists just what differs from the published poster: each moved date once, the lines that were added or removed, each renamed destination once, and a changed heading. The causes beside a moved date aren't proved, and can be missing or out of date (see REVIEWS.md).
+- A date has moved if the same name and class are found under another date. A destination that's removed and entered again is also listed as both removed and added.
+- The count of unpublished changes is 0 only if the correction is empty. While a holiday is set, it's never 0 when visitors have a warning.
+- Publishing is accepted just if a postmaster sends the current proposal, which has a destination, differs from the last edition, and has a due date that hasn't yet passed in every time zone. What they sent becomes the latest edition, and has each class of every destination once. That two notices are compared without the spaces at their ends is only tested.
+- Two classes to one destination are found to be out of order just if the dearer has an earlier date, or only the cheaper has a date. How Publish words that is only tested.
+- A new edition marks each date that has moved since the last one, and keeps the other dates' marks. A line that wasn't on the last edition gets no mark.
+- An edition has no marks at all if both the holiday's name and its due date have changed, or if the due date has moved by more than 60 days.
 
 **Every mutation, including any that's added later.** These are also checked as each change is saved, and nothing uses `skip_proof`.
 - Only a postmaster publishes or sets the holiday. A new edition has the next number, its publisher's id, and the dates that the schedules give as it's saved. It's never rewritten or removed.
@@ -56,6 +62,8 @@ NOTES.md has the rules and the open questions. Start reading the code at share/d
 - No route is saved with a missing leg, and no leg is removed while a route has it.
 
 **Where the proofs stop.** They cover calls that return, and days up to 365 before the due date, which is as early as a deadline can be. They take Stet's store and other libraries at their word. They begin at a query's or mutation's arguments and end at its result, so sign-in, the network and the page are outside them. The rules for mutations say nothing of rows that another release saved.
+
+Warnings, moved dates and marks all go by whether two names are the same, and that's only tested. Case, spacing and invisible characters are ignored, but accents and punctuation aren't. So "St John's" with a straight apostrophe and with a curly one count as two places.
 
 ## What's checked as it runs
 - A trainee can't set someone else's name, and nobody puts an invitation in someone else's.
