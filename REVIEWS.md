@@ -44,3 +44,46 @@ These follow the rules as they're written, but could hurt someone. I saw each on
 4. **Should a small change of heading wipe the marks?** Cancel the ferry of December 21, change the holiday to "Christmas Day", due December 25, and publish. The islands go from December 21 to 17 with no "Changed from". A destination that's left off one edition and comes back with an earlier date gets no mark either.
 5. **Should the chart skip a departure that staff aren't told to hold?** Add a special ferry on December 7, taking 14 days. Great Holm's chart says that mail posted on December 6 arrives on the 12th, by waiting for the next ferry. There's no hold, so it would take the slow one and arrive on the 22nd.
 6. **Should a clerk be able to undo the postmaster's disabling?** The postmaster demotes a clerk to trainee and disables them. Another clerk enables them, and they sign in and read the history.
+
+## 2027-01-08, a second look (8e2eaaf)
+I found four more bugs. The first two save a route that the clerk didn't mean, and so give a date that's too late for the real one. The code hasn't changed since the review above, so its bugs and questions still stand.
+
+### What I tried
+I looked where that review didn't, on the built server with the page in Chromium.
+- The forms by keyboard and mouse: the leg and copy pickers, dragging legs, 21 legs, unticking and ticking again, sorting the tables, and double clicks on People. Publishing just after someone else's change, and saving while the server was down.
+- Accounts: inviting an address that's taken or odd, old links and sessions after a disabling or a new password, a demotion with a screen open, Back after signing out, and two postmasters demoting each other at once. Invitations through a mail relay that was down across a restart, and then refused one address. All of that held.
+- Data saved by two earlier builds (0589eba and b74b9ab), with their pages left open. Dates, marks, warnings and invitations were kept. Going back to those builds is refused, and so is a second server on the same data.
+- Posters of several printed sheets, printing in dark mode, searches with accents and punctuation, and midnight in three far time zones.
+- A long history with 732 lines, in which each change moves nearly all of them. History takes 10 s to show 30 such changes. Publish takes 3 s with 20 of them unpublished, and 22 s with 200.
+
+I couldn't try a backup, since `stet deploy` needs a tool that this toolchain lacks.
+
+### Bugs, worst first
+Each starts from the sample office, published for Friday, December 24, 2027.
+
+**1. Enter on a misspelled leg saves the half-edited route, and can take a warning off the poster.**
+- Input: cancel the Island ferry of December 21, so that Great Holm is "Now too late". On Great Holm's screen, take off Island ferry, meaning to use Supply ship. Type "suply" in "Add a leg…" and press Enter, which is the key that adds a leg.
+- Right answer: nothing is added or saved, and the warning stays. The box says "No other leg matches", and the clerk hasn't finished the route.
+- What it did: it saved Collection van → Local delivery, with no sea crossing, and said "The destination has been saved." Great Holm's deadline went from December 17 to 23. Its warning left the visitors' open poster at once, so they saw December 21 as good. The change is in the history for good, in the clerk's name.
+- Also: in "New destination", the same slip closes the dialog and adds the place with just the legs entered so far. Enter with no match in "Or start from a copy…" saves too.
+
+**2. A leg that's typed in full but not picked is dropped without a word.**
+- Input: add a destination, "Chile". Type "van" in "Add a leg…" and press Enter. Type "Supply ship", press Tab, and press Add.
+- Right answer: the route gets the ship, or the form says that it hasn't been added. The clerk entered it, and it takes 24 days.
+- What it did: the dialog closed with no message, and Chile was saved with Collection van alone. Its proposed date is December 24. Clicking another field in place of Tab does the same, with "Supply ship" still showing in the box.
+
+**3. On a printed poster, names that run on to another sheet have no date, and the border is drawn through them.**
+- Input: add "Country 1" to "Country 70", each with Australia's route. Publish, and print the poster on Letter paper.
+- Right answer: every name can be read, and its sheet says which date it has.
+- What it did: sheet 3 starts with the last of December 13's names, Japan among them, with no date beside them. The first date on that sheet is December 14, just below, which is too late for them. The border's stripes run through the top row, "Country 63" and "Country 64". With 190 such places, two whole sheets have no date at all.
+
+**4. The history records a change that changed nothing.**
+- Input: on Island ferry's screen, untick Tuesday, tick it again, and press "Save the schedule".
+- Right answer: nothing goes in the history, as when the form is saved untouched.
+- What it did: it added "Changed Island ferry (sea, Tue/Fri, 1 day) to Island ferry (sea, Tue/Fri, 1 day)". Doing that with Monday under Closed days adds "Set the usual week to…", with the same week. No date is affected.
+
+### For the owner to decide
+These break no written rule, but could hurt someone. I saw each one.
+1. **Should Publish stop when "The holiday" has an unsaved edit?** The two forms are side by side. Type a due date that's a day earlier, write a notice about it, and press "Publish the poster". It says "Published", and visitors get the new notice over the old due date and deadlines.
+2. **Should a new holiday's poster start with the last one's notice?** Publish "No ferry on December 21. Post for the islands by December 17.", set the holiday to Easter, and publish. That notice is on the Easter poster. It was in the notice box, but the draft poster below never shows a notice.
+3. **Should the poster stay up when a staff session ends?** If a lobby screen's browser is signed in, and that clerk is disabled, a sign-in form replaces the poster until someone presses "Continue as a visitor". The server's log says that every session also ends after 30 days.
