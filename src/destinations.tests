@@ -1,15 +1,19 @@
-import test_tabs { css }
+import test_tabs { BrowserTab, css }
+import time { Date }
 import server/scenarios { TestClient }
 import ../share/calendar { december, monday_to_saturday }
 import ../share/deadlines { disrupted }
 import ../share/schedules { Route }
 import ../share/transport { Service }
 import ./closed_days
-import ./disruptions
+import ./disruptions { too_late }
+import ./editions { proposal }
+import ./history
 import ./legs { add_leg, leg_of }
 import ./main { play }
 import ./office
 import ./people { clerk, postmaster }
+import ./sample { published_sample }
 import ./season { christmas, set_season }
 
 pub fn add_destination(client: TestClient, name: Str, route: List<Text>) -> Text {
@@ -252,5 +256,62 @@ test "a delayed departure that the mail doesn't take is drawn as delayed"
     expect tab.attribute(css(".journey .canceled"), "data-tip") == "Thu, Dec 23: Canceled"
     expect tab.count(css(".journey .departure")) == 3  // Friday's van and ferry, and Saturday's van
     expect tab.count(css(".legend .late")) == 1
+  })
+}
+
+// ## Unfinished routes
+
+const leg_box = "Add a leg to the route"
+const copy_box = "Start the route as a copy"
+
+// Whether this box has a message of its own, which is drawn beside it.
+fn has_message(tab: BrowserTab, box: Str) -> Bool {
+  tab.attribute(box, "aria-invalid") == "true"
+    and tab.count(css(".route-fields .field-error", showing: "clear this box")) > 0
+}
+
+test "a misspelled leg doesn't save half a route, or take a warning off the poster"
+    with scenarios, test_tabs {
+  play(() => {
+    pat = published_sample()
+    pat.send(Server.disruptions.add("ferry", disrupted(21, 21, :canceled)))
+    (saved, changes) = (destination_of(pat, "holm"), pat.send(Server.history.page(none)))
+    tab = pat.open_tab("/destinations/holm")
+    tab.click("Take off Island ferry")
+    tab.type(leg_box, "suply")
+    tab.press("enter")
+    expect destination_of(pat, "holm") == saved
+    tab.click("Save the destination")
+    expect has_message(tab, leg_box) and tab.value(leg_box) == "suply"
+    expect tab.texts(css(".route-leg")) == ["Collection van", "Local delivery"]
+
+    tab.type(leg_box, "")
+    tab.press("enter")
+    tab.type(copy_box, "zzz")
+    tab.press("enter")
+    expect destination_of(pat, "holm") == saved and pat.send(Server.history.page(none)) == changes
+    expect too_late().has("Great Holm 21 too_late")
+  })
+}
+
+test "a leg that's typed in full but not picked isn't dropped" with scenarios, test_tabs {
+  play(() => {
+    pat = published_sample()
+    tab = pat.open_tab("/destinations")
+    tab.click("Add a destination")
+    tab.type("Name", "Chile")
+    tab.type(leg_box, "van")
+    tab.press("enter")
+    tab.type(leg_box, "Supply ship")
+    tab.press("tab")
+    tab.click("Add")
+    expect not proposal(pat).poster.lines.any(line => line.name == "Chile")
+    expect tab.is_visible("New destination") and has_message(tab, leg_box)
+
+    tab.press_in(leg_box, "arrowdown")
+    tab.click(css("[role=option]", text: "Supply ship"))
+    tab.click("Add")
+    chile = proposal(pat).poster.lines.first_where(line => line.name == "Chile")
+    expect chile?.date == Date.of(2027, 11, 25)
   })
 }
