@@ -1,4 +1,4 @@
-import test_tabs { BrowserTab, css }
+import test_tabs { BrowserTab, css, role }
 import time { Date }
 import server/scenarios { TestClient }
 import ../share/calendar { december, monday_to_saturday }
@@ -270,6 +270,10 @@ fn has_message(tab: BrowserTab, box: Str) -> Bool {
     and tab.count(css(".route-fields .field-error", showing: "clear this box")) > 0
 }
 
+fn saved_classes(client: TestClient, name: Str) -> List<Class> {
+  proposal(client).poster.lines.filter(line => line.name == name).map(line => line.class)
+}
+
 test "a misspelled leg doesn't save half a route, or take a warning off the poster"
     with scenarios, test_tabs {
   play(() => {
@@ -305,7 +309,7 @@ test "a leg that's typed in full but not picked isn't dropped" with scenarios, t
     tab.type(leg_box, "Supply ship")
     tab.press("tab")
     tab.click("Add")
-    expect not proposal(pat).poster.lines.any(line => line.name == "Chile")
+    expect saved_classes(pat, "Chile").is_empty()
     expect tab.is_visible("New destination") and has_message(tab, leg_box)
 
     tab.press_in(leg_box, "arrowdown")
@@ -313,5 +317,50 @@ test "a leg that's typed in full but not picked isn't dropped" with scenarios, t
     tab.click("Add")
     chile = proposal(pat).poster.lines.first_where(line => line.name == "Chile")
     expect chile?.date == Date.of(2027, 11, 25)
+  })
+}
+
+const box_keys: [[Str]] = [["enter"], ["shift+enter"], ["escape", "enter"], ["tab"]]
+
+test "only the button saves a route, and only once no ticked class's box holds text"
+    with scenarios, test_tabs {
+  set_time_limit(5m)
+  (is_new, class) = (each(false, true), each(Class.economy, Class.standard, Class.express))
+  play(() => {
+    TestOffice { ann, skerry, .. } = small_office()
+    tab = ann.open_tab(if is_new { "/destinations" } else { "/destinations/{skerry}" })
+    if is_new { tab.click("Add a destination") }
+    button: Str = if is_new { "Add" } else { "Save the destination" }
+
+    // The form is valid from here on, and has something to save.
+    tab.type("Name", "Reef")
+    for other in [Class.economy, Class.express] { tab.click(role(:checkbox, other.title)) }
+    for it in Class.all {
+      tab.type("Start the {it.title} route as a copy", "mainland")
+      tab.press("enter")
+    }
+
+    boxes: List<Text> = [
+      "Add a leg to the {class.title} route",
+      "Start the {class.title} route as a copy",
+    ]
+    for box in boxes {
+      for text in ["zzz", "r", ""] {  // These match nothing, something and everything.
+        for keys in box_keys {
+          tab.type(box, text)
+          for key in keys { tab.press(key) }
+          expect saved_classes(ann, "Reef").is_empty()
+          if tab.value(box).is_empty() { continue }
+          tab.click(button)
+          expect saved_classes(ann, "Reef").is_empty() and has_message(tab, box)
+        }
+      }
+    }
+
+    // Text that goes with its class doesn't stop the others from being saved.
+    for box in boxes { tab.type(box, "zzz") }
+    tab.click(role(:checkbox, class.title))
+    tab.click(button)
+    expect saved_classes(ann, "Reef") == Class.all.filter(it => it != class)
   })
 }
