@@ -45,6 +45,7 @@ Special departures:
 - An invitation from before senders were recorded belongs to nobody, and just runs out, unless someone sends it again or changes its role. It's then theirs.
 - From cheapest to dearest, the classes are Economy, Standard and Express. Whatever was saved before there were classes is Standard, and so is the sample.
 - A route can start as a copy of any saved one. The copy doesn't follow later changes to it.
+- Enter in "Add a leg…" or the copy box only picks, and never saves. While either has text for a ticked class, saving is refused, with a message beside that box. Spaces alone don't count, and unticking a class clears its boxes.
 - A leg's days are calendar days. Mail that arrives on the due date is in time.
 - Mail can connect on the day that it arrives, and can leave on the day that it's posted. Time for a handover belongs in a leg's days, or in a sorting leg.
 - A closed day only shuts the counter. If the van doesn't call either, a clerk cancels that departure.

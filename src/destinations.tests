@@ -320,7 +320,13 @@ test "a leg that's typed in full but not picked isn't dropped" with scenarios, t
   })
 }
 
-const box_keys: [[Str]] = [["enter"], ["shift+enter"], ["escape", "enter"], ["tab"]]
+// Both boxes have a match for "r", and none for "zzz". Escape closes the list of matches, but
+// without one it would close the dialog.
+const box_entries: [(Str, [Str])] = [
+  ("zzz", ["enter"]), ("zzz", ["shift+enter"]), ("zzz", ["escape", "enter"]), ("zzz", ["tab"]),
+  ("r", ["escape", "enter"]), ("r", ["tab"]), ("r", ["shift+enter"]), ("r", ["enter"]),
+  ("", ["enter", "enter"]), ("", ["shift+enter"]),
+]
 
 test "only the button saves a route, and only once no ticked class's box holds text"
     with scenarios, test_tabs {
@@ -345,15 +351,13 @@ test "only the button saves a route, and only once no ticked class's box holds t
       "Start the {class.title} route as a copy",
     ]
     for box in boxes {
-      for text in ["zzz", "r", ""] {  // These match nothing, something and everything.
-        for keys in box_keys {
-          tab.type(box, text)
-          for key in keys { tab.press(key) }
-          expect saved_classes(ann, "Reef").is_empty()
-          if tab.value(box).is_empty() { continue }
-          tab.click(button)
-          expect saved_classes(ann, "Reef").is_empty() and has_message(tab, box)
-        }
+      for (text, keys) in box_entries {
+        tab.type(box, text)
+        for key in keys { tab.press(key) }
+        expect saved_classes(ann, "Reef").is_empty()
+        if tab.value(box).is_empty() { continue }
+        tab.click(button)
+        expect saved_classes(ann, "Reef").is_empty() and has_message(tab, box)
       }
     }
 

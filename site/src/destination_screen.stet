@@ -12,7 +12,7 @@ import ../../src/destinations
 import ../../src/office
 import ./journey { Journey }
 import ./layout { Missing, Shell }
-import ./plan_fields { PlanFields }
+import ./plan_fields { PlanFields, check_pickers }
 
 view DestinationScreen(id: Text, edit mail: Class = :standard) at "/destinations/{id}" in Shell {
   live overview = await Server.office.overview()
@@ -92,6 +92,8 @@ view RouteForm(destination: Destination, schedules: Schedules) {
       edits={edit @draft}
       key={destination.id}
       on.submit={
+        // allow(unchecked-edit): this saves nothing.
+        check_pickers(form)
         await Server.destinations.update(destination.id, form)
         toasts.show("The destination has been saved.", kind: :success)
       }

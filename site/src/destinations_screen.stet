@@ -14,7 +14,7 @@ import ../../src/destinations
 import ../../src/office { Overview }
 import ./first_steps { FirstSteps }
 import ./layout { Shell }
-import ./plan_fields { PlanFields }
+import ./plan_fields { PlanFields, check_pickers }
 
 data LineRow {
   id: Text,
@@ -131,6 +131,7 @@ view NewDestinationDialog(schedules: Schedules, on.close) {
       edits={edit @draft}
       key={1}
       on.submit={
+        check_pickers(form)
         _ = await Server.destinations.add(form)
         on.close()
       }

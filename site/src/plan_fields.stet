@@ -11,6 +11,12 @@ import ../../share/words
 import ./layout { Field }
 import ./leg_parts { ModeIcon }
 
+pub type Cleared = Text where it.is_blank(), "Pick from the list, or clear this box."
+
+// A picker's text isn't in the draft, so saving would drop it. A form that has PlanFields passes
+// itself to this first, and is stopped if any field named "unpicked" doesn't fit its type.
+pub fn check_pickers(_plan: Plan, unpicked: List<Cleared>) { _ = unpicked }
+
 pub view PlanFields(edit plan: Draft<Plan>, schedules: Schedules) {
   live has_only_standard = not @plan.economy.is_on() and not @plan.express.is_on()
 
@@ -119,11 +125,13 @@ view LegPicker(label: Str, legs: List<Leg>, on.pick: Text) {
 
   <Combobox
     aria-label={label}
+    name="unpicked"
     placeholder="Add a leg…"
     mode={:auto_highlight}
     text={@typed}
     options={@matches}
     no_options="No other leg matches. Add legs under Transport."
+    on.keydown={keep_enter_from_form(event)}
     on.input={@typed = value}
     on.pick={
       on.pick(value.id)
@@ -143,11 +151,13 @@ view RoutePicker(label: Str, schedules: Schedules, on.pick: Route) {
 
   <Combobox
     aria-label={label}
+    name="unpicked"
     placeholder="Or start from a copy of a saved route…"
     mode={:auto_highlight}
     text={@typed}
     options={@matches}
     no_options="No saved route matches."
+    on.keydown={keep_enter_from_form(event)}
     on.input={@typed = value}
     on.pick={
       @typed = ""
@@ -160,4 +170,9 @@ view RoutePicker(label: Str, schedules: Schedules, on.pick: Route) {
       </span>
     }
   </Combobox>
+}
+
+// With nothing to pick, Enter would send the form. `on.keydown.enter` misses it if Shift is held.
+fn keep_enter_from_form(event: KeyEvent) {
+  if event.key == "Enter" { event.prevent_default() }
 }
