@@ -5,36 +5,16 @@ It gives every leg special departures, publishes, slows the leg that they all sh
 each date and warning with what it gets by following a letter forward.
 """
 import datetime
-import json
-import os
-import subprocess
-import tempfile
 import time
-import urllib.request
-import uuid
 
-URL = os.environ["URL"].rstrip("/")
+from support import office
+from support.office import call
+
 WEEKDAYS = ["monday", "tuesday", "wednesday", "thursday", "friday", "saturday", "sunday"]
 DUE = datetime.date(2150, 12, 24)
 DAY = datetime.timedelta(days=1)
 # The days that each takes, by its leg's name and its date.
 SPECIALS = {(f"Leg {n}", DUE - ago * DAY): (n + ago) % 6 for n in range(101) for ago in range(n % 25, 125, 25)}
-browser = urllib.request.build_opener(urllib.request.HTTPCookieProcessor())
-
-
-def call(export, **arguments):
-    headers = {"content-type": "application/json", "origin": URL, "idempotency-key": str(uuid.uuid4())}
-    request = urllib.request.Request(f"{URL}/_calls/{export}", json.dumps(arguments).encode(), headers)
-    return json.loads(browser.open(request, timeout=30).read() or "null")
-
-
-def wait_for_server():
-    for _ in range(300):
-        try:
-            return browser.open(f"{URL}/healthz", timeout=5)
-        except OSError:
-            time.sleep(0.1)
-    raise SystemExit("The server didn't start.")
 
 
 def arrival(services, day):
@@ -80,9 +60,8 @@ def fill_office():
 
 
 def check():
-    call("account/sign_in", email="pat@example.com", password="a-long-password")
     shared, services, routes = fill_office()
-    call("editions/publish", seen=call("office/overview")["proposal"], notice="")
+    office.publish()
     slower = {**services, shared: {**services[shared], "days": 2}}
     call("legs/update", id=shared, change={"was": services[shared], "now": slower[shared]})
 
@@ -99,11 +78,5 @@ def check():
         assert entry.get("warning") == ("too_late" if is_late else None), entry
 
 
-with tempfile.TemporaryDirectory() as data:
-    settings = {"DATA": data, "ADMIN_EMAIL": "pat@example.com", "ADMIN_PASSWORD": "a-long-password"}
-    with subprocess.Popen([os.environ["PROGRAM"]], env={**os.environ, **settings}) as server:
-        try:
-            wait_for_server()
-            check()
-        finally:
-            server.terminate()
+with office.running():
+    check()
