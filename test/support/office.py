@@ -1,5 +1,6 @@
 """Starts the built server on empty data, and calls it as its postmaster."""
 import contextlib
+import http.cookiejar
 import json
 import os
 import subprocess
@@ -9,7 +10,8 @@ import urllib.request
 import uuid
 
 URL = os.environ["URL"].rstrip("/")
-browser = urllib.request.build_opener(urllib.request.HTTPCookieProcessor())
+cookies = http.cookiejar.CookieJar()
+browser = urllib.request.build_opener(urllib.request.HTTPCookieProcessor(cookies))
 
 
 def call(export, **arguments):

@@ -67,8 +67,8 @@ def sheets_of(pdf):
     objects = dict(re.findall(r"(\d+) 0 obj\n(.*?)\nendobj", pdf.decode("latin-1"), re.S))
 
     def stream(owner, key):
-        body = objects[re.search(rf"/{key} (\d+)", owner)[1]]
-        return zlib.decompress(body.partition("stream\n")[2].encode("latin-1")).decode("latin-1")
+        head, _, body = objects[re.search(rf"/{key} (\d+)", owner)[1]].partition("stream\n")
+        return zlib.decompress(body.encode("latin-1")).decode("latin-1") if "/FlateDecode" in head else body
 
     def letters(font):
         mapping, found = stream(objects[font], "ToUnicode").partition("endcodespacerange")[2], {}
@@ -91,7 +91,7 @@ def read_sheet(drawing, fonts):
         scale_x, scale_y, x, y = frames[-1]
         return Box(x + left * scale_x, y + top * scale_y, x + right * scale_x, y + bottom * scale_y)
 
-    for line in drawing.splitlines():
+    for line in filter(None, drawing.splitlines()):
         *values, operator = line.split()
         match operator:
             case "q":
