@@ -70,6 +70,7 @@ Special departures:
 - Marks compare editions, so a date that moves and moves back between two of them gets no new mark. A line that had no date is marked "New date". A warning is shown in place of a mark.
 - A holiday can't be set or published once its due date has passed in every time zone. A deadline that has passed can be published, and the postmaster is told of it. Countdowns go by the date on the reader's device.
 - A date is shown with no year only if it's in the due date's year. The history always gives the year.
+- On paper, a date whose names run on to another sheet is repeated at the top of it. Each sheet has its own border, which crosses no text, and a name stays with its warning, mark and pointer.
 - A search finds the names that have each of its words. The poster says when one has left any out, on paper too. Where the poster names classes, a search matches those as well, and what's shown is counted in lines.
 - An edition needs a destination, and has to differ from the last, if only in its notice. Spaces and line breaks at a notice's ends don't count as a difference, though it's saved as it was typed.
 - No leg or destination is given a name that reads like another's. Case, invisible characters and the kind or number of spaces don't count. If saved rows already have such names, editing either means renaming it.

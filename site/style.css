@@ -42,6 +42,7 @@ main { overflow-wrap: anywhere }
 
 @media print {
   .screen-only { display: none }
+  main { padding-bottom: 0 } /* It could run on to a sheet of its own. */
 }
 
 .sign-in { width: 100%; max-width: 24rem; margin-inline: auto }

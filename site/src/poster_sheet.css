@@ -44,6 +44,14 @@ h3 small { display: block; font: 700 .75rem/1.5 var(--font-sans); letter-spacing
 }
 
 @media print {
-  .poster { padding: 1.5rem }
-  .group { grid-template-columns: 12.5rem 1fr; padding-block: .5rem }
+  /* Each sheet has a whole border of its own, with room inside it. */
+  .poster { padding: 1.5rem; box-decoration-break: clone }
+
+  /* A browser repeats a table's header on each sheet that the table runs on to, so the date is one.
+     The first names are pulled up beside it. */
+  .group { display: table; width: 100%; margin-bottom: .5rem; padding-block: .5rem 0 }
+  .date { display: table-header-group; break-inside: avoid }
+  h3 { width: 12.5rem; min-height: 3.25rem }
+  .group ul { margin: -3.25rem 0 0 13.5rem }
+  .group li { break-inside: avoid }
 }

@@ -94,15 +94,17 @@ view DateGroup(
   live holds_for_some = group.entries.any(entry => entry.warning is none)
 
   <li class="group" class.past={@is_past}>
-    if group.date is some(date) {
-      <h3>
-        <small>"{words.weekday(date).title} "</small>
-        "{words.month(date)} {date.day}"
-        if date.year != year { ", {date.year}" }
-      </h3>
-    } else {
-      <h3><small>"No date "</small>"Ask at the counter"</h3>
-    }
+    <div class="date">
+      if group.date is some(date) {
+        <h3>
+          <small>"{words.weekday(date).title} "</small>
+          "{words.month(date)} {date.day}"
+          if date.year != year { ", {date.year}" }
+        </h3>
+      } else {
+        <h3><small>"No date "</small>"Ask at the counter"</h3>
+      }
+    </div>
     <ul class.with-classes={names_classes}>
       for entry in group.entries key entry.line.line_id() {
         <DestinationEntry
