@@ -608,3 +608,25 @@ fn check_dates_read_as(year: Int, tab: BrowserTab) {
 
   expect dates > 0
 }
+
+// ## The order of names
+
+test "Åland Islands and Éire come before Zambia, and Zone 2 before Zone 10"
+    with scenarios, test_tabs {
+  play(() => {
+    pat = published_sample()
+    for name in [
+      "Zone 10", "zambia", "Österreich", "Zone 2", "Éire", "Oman", "Åland Islands", "Aruba",
+    ] {
+      _ = add_destination(pat, name, ["van", "local"])
+    }
+
+    publish_draft(pat)
+    lobby = visitor_tab()
+    expect lobby.texts(css(".group:last-child h3")) == ["Thursday December 23"]
+    expect lobby.texts(css(".group:last-child .name")) == [
+      "Åland Islands", "Aruba", "Éire", "Oman", "Österreich", "Town and county", "zambia", "Zone 2",
+      "Zone 10",
+    ]
+  })
+}
