@@ -60,6 +60,53 @@ test "the schedules list destinations by name, whatever their ids and capitals" 
   expect db.schedules().destinations.map(it => it.plan.name) == ["Holm", "mainland", "Skerry"]
 }
 
+// `rank` is a word's place in the alphabet, which its other spellings share.
+table Word      | text: Str      | rank: Int {
+  aland         | "Åland"        | 1
+  aland_in_two  | "A\u{30a}LAND" | 1
+  aruba         | " aruba"       | 2
+  eire          | "Éire"         | 3
+  eire_plain    | "eire"         | 3
+  lodz          | "Łódź"         | 4
+  oman          | "O\u{ad}man"   | 5
+  oresund       | "Øresund"      | 6
+  oresund_plain | "ORESUND"      | 6
+  zone          | "Zone"         | 7
+}
+
+table Number | text: Str                | rank: Int {
+  nothing    | ""                       | 0
+  zero       | " 0"                     | 1
+  two        | " 2"                     | 2
+  padded     | "  002"                  | 2
+  two_west   | " 2 west 9"              | 3
+  two_wester | " 2 West 11"             | 4
+  ten        | " 10"                    | 5
+  huge       | " 99999999999999999999"  | 6
+  huger      | " 100000000000000000000" | 7
+}
+
+test "names go by their letters and numbers, and a destination's classes stay together" (
+  drawn: List<(Word, Number)>,
+) {
+  var db = State { season: christmas() }
+  var ranked = List<(Int, Int, Text, Text)>()
+  for at, (word, number) in drawn {
+    (id, name) = (Text("{at}"), Text("{word.text}{number.text}"))
+    db.legs.insert(id, saved_leg(name))
+    db.destinations.insert(id, SavedDestination {
+      plan: Plan { name, economy: [id], express: [id] },
+    })
+
+    ranked.push((word.rank, number.rank, labels.key_of(name), id))
+  }
+
+  ids = ranked.sorted().map(it => it.3)
+  expect edition_of(db, 1).poster.lines.map(line => (line.id, line.class))
+    == ids.flat_map(id => [(copy id, Class.economy), (copy id, Class.express)])
+  expect db.schedules().legs.map(leg => leg.id) == ids
+}
+
 type Part = open_weekdays | closed_days | legs | destinations
 
 fn change_schedules(edit db: State, part: Part) {
