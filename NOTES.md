@@ -60,7 +60,9 @@ Special departures:
 - A renaming means the same place, and gets no warning. It counts as one unpublished change, however many classes it touches, and so does each line that's added or removed.
 - The staff's screens name a line's class unless its destination has only Standard. A removed line also has its class named if the published poster has another for that destination. The history keeps the names that a change's lines had once it was made.
 - If a class is dropped and added again with another date, the correction has that as a move, and the adding as a cause.
-- The poster's lines go by name, and then cheapest first. Each names its class, unless the whole edition is Standard.
+- Under each date, names go alphabetically, ignoring case, accents, spacing and invisible characters, with runs of digits in order of their value. Names that then tie go by their characters' codes, still ignoring case. A destination's classes stay together, cheapest first. The staff's lists of destinations and legs go the same way.
+- An edition keeps the order that it was published in. If only that differs from the proposal, it doesn't count as an unpublished change, but the postmaster can publish.
+- Each line of the poster names its class, unless the whole edition is Standard.
 - A line is usable if it has a date, has no warning, and that date hasn't passed on the reader's device. Today hasn't passed. Any other line points to the cheapest usable line of its destination in that edition, if there is one. A pointer goes beside a warning or a mark, stays during a search, and is printed. Only the visitors' poster has them.
 - Publish says that a destination is out of order if a class has an earlier date than a cheaper one, or has none when a cheaper one has. It gives just those classes, dearest first. That changes no date or count, and doesn't stop publishing.
 - A published date also gets a warning if its destination has been removed or no longer has its class, or if it's still in time but the counter is now closed that day. That one says "Closed that day" if a later day would do, and otherwise "Now too late". A line with no date never gets a warning.

@@ -1,5 +1,6 @@
 // What the server saves, and the rules that it follows. Rows are held in memory, and each change is
 // synced to a log on disk before the reply is sent.
+import extra/text_order
 import server/members
 import server/private_rows { Private }
 import server/saved_state
@@ -148,7 +149,8 @@ pub spec fn State.has_just_legs(self, listed: [Leg]) -> Bool {
 fn State.legs_by_name(self) -> List<Leg> {
   claim @has_just_legs(result)
 
-  @legs.all_by(it => it.name).to_list().map(((id, saved)) => saved.with_id(id))
+  by_id = @legs.all().to_list().map(((id, saved)) => saved.with_id(id))
+  by_id.sorted_by(it => alphabetical(it.service.name))
 }
 
 pub spec fn State.has_just_destinations(self, listed: [Destination]) -> Bool {
@@ -162,12 +164,17 @@ pub spec fn State.has_just_destinations(self, listed: [Destination]) -> Bool {
   }
 }
 
-// This sorts them itself, since a proof can't tell that a walk of the index gives each one once.
 fn State.destinations_by_name(self) -> List<Destination> {
   claim @has_just_destinations(result)
 
   by_id = @destinations.all().to_list().map(((id, saved)) => Destination { id, plan: saved.plan })
-  by_id.sorted_by(it => labels.key_of(it.plan.name))
+  by_id.sorted_by(it => alphabetical(it.plan.name))
+}
+
+// Where a reader would look for a name. Accents and leading zeros only break a tie.
+fn alphabetical(name: Str) -> (Text, Text) {
+  as_read = labels.key_of(name)
+  (text_order.sort_key(as_read), as_read)
 }
 
 // The mutations and the invariants that check them both call this and `routes_with`.
