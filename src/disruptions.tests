@@ -1,12 +1,13 @@
 import tasks
 import test_tabs { BrowserTab, css }
 import time { Date }
-import server/scenarios
+import server/scenarios { wait }
 import ../share/calendar { december }
 import ../share/deadlines { DayOfMonth, Small, disrupted, model_arrival, model_arrives, relief }
+import ../share/schedules { Season }
 import ../share/transport { Leg }
 import ./destinations { TestOffice, small_office }
-import ./editions { public_lines, visitor_tab }
+import ./editions { public_lines, publish_draft, visitor_tab }
 import ./legs { leg_of }
 import ./main { play }
 import ./office
@@ -109,8 +110,10 @@ test "a disruption is a repeat if it has the same dates and effect, whatever its
 
 // ## Holding mail back
 
-// Each line under "Hold mail back", as its leg, its departures and its destinations.
-pub fn held(tab: BrowserTab, within: Str = "main > section") -> List<(Text, Text, Text)> {
+// A row under "Hold mail back", as its leg, its departures and its destinations.
+pub type Row = (Text, Text, Text)
+
+pub fn held(tab: BrowserTab, within: Str = "main > section") -> List<Row> {
   legs = tab.texts(css("{within} .holds strong"))
   departures = tab.texts(css("{within} .holds .departures"))
   destinations = tab.texts(css("{within} .holds small"))
@@ -225,7 +228,7 @@ test "a delay's preview says what to hold back, and then all of the staff see it
     expect tab.is_visible("This moves no dates.") and not tab.is_visible("Hold mail back")
 
     tab.type("Extra days", "6")
-    expected: List<(Text, Text, Text)> = [("Island ferry", "Fri, Dec 17", islands)]
+    expected: List<Row> = [("Island ferry", "Fri, Dec 17", islands)]
     expect tab.is_visible("Hold mail back") and held(tab, within: ".preview") == expected
     tab.click("Record")
     expect held(tab) == expected and held(tim.open_tab("/transport/ferry")) == expected
@@ -259,6 +262,60 @@ test "a schedule's preview has the holds that it would add, on any leg" with sce
     // Tuesday's ferry would be too late, and that van misses the Friday's before it.
     tab.type("Days it takes", "4")
     expect held(tab, within: ".preview") == [("Van", "Wed, Dec 15", "For Holm and Skerry")]
+  })
+}
+
+// Each list under "Hold mail back", as the due date that it names and its rows.
+fn held_by_due_date(tab: BrowserTab, within: Str = "main > section") -> List<(Text, List<Row>)> {
+  due_dates = tab.texts(css("{within} .hold-list .due-date"))
+  List.filled_by(
+    due_dates.size,
+    i => (copy due_dates[i], held(tab, within: "{within} .hold-list:nth-of-type({i + 1})")),
+  )
+}
+
+const by_the_24th = "To arrive by Fri, Dec 24, 2027"
+const easter = Date { year: 2028, month: 4, day: 14 }
+
+test "holds stay while their poster is up, though the holiday is set to Easter"
+    with scenarios, test_tabs {
+  play(() => {
+    pat = published_sample()
+    set_season(pat, Season { ..christmas(easter), holiday: "Easter" })
+    tab = pat.open_tab("/transport/ferry")
+    draft_delay(tab, 14, 20)
+    rows: List<Row> = [("Island ferry", "Tue, Dec 14", islands)]
+    expect held(tab, within: ".preview") == rows
+    expect held_by_due_date(tab, within: ".preview") == [(by_the_24th, rows)]
+    tab.click("Record")
+    desk = pat.open_tab("/publish")
+    for screen in [copy tab, copy desk] { expect held_by_due_date(screen) == [(by_the_24th, rows)] }
+
+    publish_draft(pat)
+    wait(5s)
+    expect not tab.is_visible("Hold mail back") and not desk.is_visible("Hold mail back")
+  })
+}
+
+test "the published due date and the one that's set each have a list" with scenarios, test_tabs {
+  play(() => {
+    pat = published_sample()
+    pat.send(Server.disruptions.add("ferry", disrupted(14, 14, :delayed(20))))
+    pat.send(Server.disruptions.add("ferry", disrupted(17, 17, :delayed(5))))
+    set_season(pat, christmas(december(23)))
+    published: (Text, List<Row>) = (by_the_24th, [("Island ferry", "Tue, Dec 14", islands)])
+    for address in ["/publish", "/transport/ferry"] {
+      expect held_by_due_date(pat.open_tab(address)) == [
+        copy published,
+        (
+          "To arrive by Thu, Dec 23, 2027",
+          [("Island ferry", "Tue, Dec 14 · Fri, Dec 17", islands)],
+        ),
+      ]
+    }
+
+    set_season(pat, christmas())
+    expect held_by_due_date(pat.open_tab("/publish")) == [published]
   })
 }
 
@@ -304,7 +361,7 @@ test "staff who do as the screen says get all timely mail there, and hold none b
 }
 
 // Puts a letter on each leg's first departure that isn't shown as held back for its destination.
-fn follow_orders(shown: [(Text, Text, Text)], name: Str, route: [Leg], posted: Date) {
+fn follow_orders(shown: [Row], name: Str, route: [Leg], posted: Date) {
   var ready = posted
   for at, leg in route {
     var arrival: Date? = none
