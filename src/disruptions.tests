@@ -1,13 +1,14 @@
 import tasks
 import test_tabs { BrowserTab, css }
 import time { Date }
-import server/scenarios { wait }
+import server/scenarios { anonymous, wait }
 import ../share/calendar { december }
 import ../share/deadlines { DayOfMonth, Small, disrupted, model_arrival, model_arrives, relief }
+import ../share/poster { Poster }
 import ../share/schedules { Season }
 import ../share/transport { Leg }
 import ./destinations { TestOffice, small_office }
-import ./editions { public_lines, publish_draft, visitor_tab }
+import ./editions { public_lines, publish_draft, published_office, visitor_tab }
 import ./legs { leg_of }
 import ./main { play }
 import ./office
@@ -328,10 +329,12 @@ type Extras = List<Extra> where it.size <= 4
 test "staff who do as the screen says get all timely mail there, and hold none back for nothing" (
   troubles: Troubles,
   extras: Extras,
+  new_due: DayOfMonth?,
 ) with scenarios, test_tabs {
   set_time_limit(5m)
   play(() => {
-    TestOffice { ann, van, ferry, .. } = small_office()
+    TestOffice { pat, ann, van, ferry, .. } = published_office()
+    if new_due is some(day) { set_season(pat, christmas(december(day))) }
     for Trouble { is_ferry, first_day, more_days, half_delay } in troubles {
       disruption = disrupted(
         first_day,
@@ -348,24 +351,37 @@ test "staff who do as the screen says get all timely mail there, and hold none b
       _ = ann.post_call(Server.specials.add(if is_ferry { ferry } else { van }, special))
     }
 
-    shown = held(ann.open_tab("/publish"))
+    desk = ann.open_tab("/publish")
     overview = ann.send(Server.office.overview())
-    for line in (overview.proposal else never).poster.lines {
-      destination = overview.schedules.destination(line.id) else never
-      route = overview.schedules.legs_of(destination.plan.route(line.class) else never) else never
-      for posted in Date { year: 2027, month: 11, day: 25 }.through(line.date else never) {
-        follow_orders(shown, line.name, route, posted)
+    on_display = anonymous().send(Server.editions.current()) else never
+    trusted = on_display.groups.flat_map(group => group.entries).filter(it => it.warning is none)
+    for Poster { season, lines } in [
+      Poster { season: on_display.season, lines: trusted.map(entry => entry.line) },
+      (overview.proposal else never).poster,
+    ] {
+      shown = held_for(desk, season.arrive_by)
+      for line in lines {
+        route = overview.schedules.legs_of(overview.schedules.route_for(line) else never) else never
+        for posted in Date { year: 2027, month: 11, day: 20 }.through(line.date else never) {
+          follow_orders(shown, line.name, route, posted, season.arrive_by)
+        }
       }
     }
   })
 }
 
+fn held_for(tab: BrowserTab, due: Date) -> List<Row> {
+  lists = held_by_due_date(tab)
+  if lists.is_empty() { return held(tab) }
+  lists.filter(it => it.0.ends_with(words.date_with_year(due))).flat_map(it => it.1)
+}
+
 // Puts a letter on each leg's first departure that isn't shown as held back for its destination.
-fn follow_orders(shown: [Row], name: Str, route: [Leg], posted: Date) {
+fn follow_orders(shown: [Row], name: Str, route: [Leg], posted: Date, due: Date) {
   var ready = posted
   for at, leg in route {
     var arrival: Date? = none
-    for date in ready.through(december(24)) {
+    for date in ready.through(due) {
       arrives = model_arrival(leg, date) else continue
       is_held = shown.any(((leg_name, departures, destinations)) => {
         leg_name == leg.service.name
@@ -373,7 +389,7 @@ fn follow_orders(shown: [Row], name: Str, route: [Leg], posted: Date) {
           and destinations.contains(name)
       })
 
-      expect is_held != model_arrives(route[at + 1..], arrives, december(24))
+      expect is_held != model_arrives(route[at + 1..], arrives, due)
       if not is_held {
         arrival = arrives
         break
@@ -383,7 +399,7 @@ fn follow_orders(shown: [Row], name: Str, route: [Leg], posted: Date) {
     ready = arrival else panic("every departure is held back")
   }
 
-  expect ready <= december(24)
+  expect ready <= due
 }
 
 test "a delay that has been recorded isn't counted again in a preview" with scenarios, test_tabs {
