@@ -15,7 +15,7 @@ Who may see and do what:
 
 The dates, where a *line* is one class of mail to one destination:
 1. Each line's deadline is the latest open day from which mail arrives in time under the recorded schedules, by that line's own route. Changing one class's route never moves another's date.
-2. Mail posted by its deadline arrives in time if, on each leg, it takes the first departure that isn't held back for it. No departure that would get it there in time is held back.
+2. Mail posted by its deadline arrives in time if, on each leg, it takes the first departure that isn't held back for it. No departure that would get it there in time is held back. Likewise, mail posted by a published date that has no warning arrives by that poster's due date, if on each leg it takes the first departure that isn't held back for that due date.
 3. Every line is on the poster once, beside the others that share its date.
 4. Every destination has at least one class, and no route has a leg that doesn't exist.
 
@@ -54,8 +54,8 @@ Special departures:
 - Disruptions cancel or delay a special departure like any other, whichever was recorded first. So a relief boat can't run on a day that a cancellation covers. It doesn't open the counter on a closed day.
 - A leg's special departures keep their dates and days when its usual schedule changes, and go when it's removed. Its screen lists them all, earliest first, and says which are canceled or delayed. One that's both is just canceled.
 - A deadline is at most 365 days before the due date. A line that has none goes last on the poster, under "Ask at the counter".
-- A departure is held back for a line if it runs, mail on it can't arrive by the due date, and mail on a later departure of the same leg can. That goes by the holiday that's set now, and by departures up to 365 days before its due date. It needs no disruption, since a special departure can overtake a usual one, or be overtaken. It changes no deadline, warning or count of unpublished changes.
-- "Hold mail back" lists those departures on Publish, and a leg's own on its screen, unless there are none. The preview of a disruption, a special departure or a schedule lists what saving it would add, on any leg. A leg's departures that are held for the same lines share a row, and rows go by their first departure.
+- A departure is held back for a line if it runs, mail on it can't arrive by the due date, and mail on a later departure of the same leg can. That's worked out for the published due date, and for the one that's set if it differs, each by departures up to 365 days before it. It needs no disruption, since a special departure can overtake a usual one, or be overtaken. It changes no deadline, warning or count of unpublished changes.
+- "Hold mail back" lists those departures on Publish, and a leg's own on its screen, unless there are none. The preview of a disruption, a special departure or a schedule lists what saving it would add, on any leg. Each due date has a list of its own, which names it, with the published one first. An empty list isn't shown. A leg's departures that are held for the same lines share a row, and rows go by their first departure.
 - A published line stands for the destination that has its name now. If none has, it follows its own destination through a renaming. It then stands for its own class there, and no other. Warnings, moved dates and marks all go by that.
 - A renaming means the same place, and gets no warning. It counts as one unpublished change, however many classes it touches, and so does each line that's added or removed.
 - The staff's screens name a line's class unless its destination has only Standard. A removed line also has its class named if the published poster has another for that destination. The history keeps the names that a change's lines had once it was made.
@@ -71,7 +71,7 @@ Special departures:
 - A "Changed from" mark lasts through later editions, until that date moves again. Marks start afresh when both the holiday's name and its due date differ from the last edition's, or when the due date moves by more than 60 days. Holidays' names are compared as destinations' are.
 - Marks compare editions, so a date that moves and moves back between two of them gets no new mark. A line that had no date is marked "New date". A warning is shown in place of a mark.
 - A holiday can't be set or published once its due date has passed in every time zone. A deadline that has passed can be published, and the postmaster is told of it. Countdowns go by the date on the reader's device.
-- A date is shown with no year only if it's in the due date's year. The history always gives the year.
+- A date is shown with no year only if it's in the due date's year, which for a hold is its own list's. The history always gives the year.
 - On paper, a date whose names run on to another sheet is repeated at the top of it. Each sheet has its own border, which crosses no text, and a name stays with its warning, mark and pointer.
 - A search finds the names that have each of its words. The poster says when one has left any out, on paper too. Where the poster names classes, a search matches those as well, and what's shown is counted in lines.
 - An edition needs a destination, and has to differ from the last, if only in its notice. Spaces and line breaks at a notice's ends don't count as a difference, though it's saved as it was typed.

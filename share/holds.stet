@@ -2,11 +2,35 @@
 // wouldn't on a later one. The days here are day numbers.
 import ./calendar { Calendar, Day }
 import ./deadlines { arrives_in_time, horizon, last_posting_date, ready_by }
-import ./schedules { LineId, Offer, Schedules }
+import ./schedules { Line, LineId, Offer, Schedules, Season }
 import ./transport { Leg, arrival_of }
+import ./warnings
 
 // One departure, and the lines that it's held back for.
 pub data Hold { leg_id: Text, day: Int, lines: List<LineId> }
+
+// What's held back so that mail arrives by one due date.
+pub data DueHolds { key arrive_by: Day, holds: List<Hold> }
+
+// Visitors go by the published due date until the next edition, whatever has been set since. So
+// mail is held back for that one, and also for the one that's set.
+pub fn due_dates(published: Season?, set: Season?) -> List<Day> {
+  claim every day: Day {
+    result.count(it => it == day) == Int(published?.arrive_by == day or set?.arrive_by == day)
+  }
+
+  var dates = List<Day>()
+  if published is some(season) { dates.push(season.arrive_by) }
+  if set is some(season) and not dates.has(season.arrive_by) { dates.push(season.arrive_by) }
+  dates
+}
+
+// Leaves out a due date that has no holds.
+pub fn by_due_date(dates: [Day], find: fn(Day) -> List<Hold>) -> List<DueHolds> {
+  dates
+    .map(arrive_by => DueHolds { arrive_by, holds: find(arrive_by) })
+    .filter(it => not it.holds.is_empty())
+}
 
 // Whether the first leg departs on this day, and mail on that departure arrives in time.
 spec fn gets_there(route: [Leg], day: Int, due: Int) -> Bool {
@@ -25,18 +49,23 @@ spec fn is_held_back(route: [Leg], day: Int, due: Int) -> Bool {
     and any later in day + 1..=due { gets_there(route, later, due) }
 }
 
-spec fn is_held_for(schedules: Schedules, leg_ids: [Text], leg_id: Str, day: Int) -> Bool {
-  schedules.season is some(season)
-    and leg_ids.find(leg_id) is some(at)
+spec fn is_held_for(
+  schedules: Schedules,
+  leg_ids: [Text],
+  leg_id: Str,
+  day: Int,
+  due: Int,
+) -> Bool {
+  leg_ids.find(leg_id) is some(at)
     and schedules.legs_of(leg_ids) is some(route)
-    and is_held_back(route[at..], day, season.arrive_by.day_number())
+    and is_held_back(route[at..], day, due)
 }
 
-spec fn is_held(schedules: Schedules, leg_id: Str, day: Int, line: LineId) -> Bool {
+spec fn is_held(schedules: Schedules, leg_id: Str, day: Int, line: LineId, due: Int) -> Bool {
   any it in schedules.destinations {
     it.id == line.id
       and it.plan.route(line.class) is some(route)
-      and is_held_for(schedules, route, leg_id, day)
+      and is_held_for(schedules, route, leg_id, day, due)
   }
 }
 
@@ -47,23 +76,25 @@ spec fn lists(holds: [Hold], leg_id: Str, day: Int, line: LineId) -> Bool {
 }
 
 // Gives every leg's holds, earliest first.
-pub fn all(schedules: Schedules) -> List<Hold> {
+pub fn all(schedules: Schedules, arrive_by: Day) -> List<Hold> {
   claim every leg_id: Text, day: Int, line: LineId {
-    lists(result, leg_id, day, line) == is_held(schedules, leg_id, day, line)
+    lists(result, leg_id, day, line)
+      == is_held(schedules, leg_id, day, line, arrive_by.day_number())
   }
 
-  holds = schedules.legs.flat_map(leg => on_leg(schedules, leg.id))
+  holds = schedules.legs.flat_map(leg => on_leg(schedules, leg.id, arrive_by))
   prove every leg_id: Text, day: Int, line: LineId {
-    lists(holds, leg_id, day, line) == lists(on_leg(schedules, leg_id), leg_id, day, line)
+    lists(holds, leg_id, day, line)
+      == lists(on_leg(schedules, leg_id, arrive_by), leg_id, day, line)
   }
 
   holds.sorted_by(hold => hold.day)
 }
 
 // What a change to the schedules would hold back that isn't held back yet, earliest first.
-pub fn added(before: Schedules, after: Schedules) -> List<Hold> {
+pub fn added(before: Schedules, after: Schedules, arrive_by: Day) -> List<Hold> {
   after.legs
-    .flat_map(leg => without(on_leg(after, leg.id), on_leg(before, leg.id)))
+    .flat_map(leg => without(on_leg(after, leg.id, arrive_by), on_leg(before, leg.id, arrive_by)))
     .sorted_by(hold => hold.day)
 }
 
@@ -78,28 +109,28 @@ fn without(holds: [Hold], known: [Hold]) -> List<Hold> {
 }
 
 // Gives the earliest first.
-pub fn on_leg(schedules: Schedules, leg_id: Str) -> List<Hold> {
+pub fn on_leg(schedules: Schedules, leg_id: Str, arrive_by: Day) -> List<Hold> {
   claim every hold in result { hold.leg_id == leg_id }
   claim if schedules.leg(leg_id) is none { result.is_empty() }
   claim every day: Int, line: LineId {
-    lists(result, leg_id, day, line) == is_held(schedules, leg_id, day, line)
+    lists(result, leg_id, day, line)
+      == is_held(schedules, leg_id, day, line, arrive_by.day_number())
   }
 
-  season = schedules.season else return []
   leg = schedules.leg(leg_id) else return []
 
   // Most legs just run as usual, and then no departure overtakes another.
   if leg.disruptions.is_empty() and leg.specials.is_empty() { return [] }
 
-  due: Int = season.arrive_by.day_number()
+  due: Int = arrive_by.day_number()
   offers = schedules.offers()
-  cutoffs = offers.filter_map(it => cutoff_for(schedules, it, leg_id))
+  cutoffs = offers.filter_map(it => cutoff_for(schedules, it, leg_id, arrive_by))
   var holds = List<Hold>()
   for day in due - horizon..=due {
     invariant every hold in holds { hold.leg_id == leg_id and hold.day < day }
     invariant every earlier: Int, line: LineId {
       lists(holds, leg_id, earlier, line)
-        == (earlier < day and is_held(schedules, leg_id, earlier, line))
+        == (earlier < day and is_held(schedules, leg_id, earlier, line, due))
     }
 
     if not leg.departs_on(day) { continue }
@@ -107,10 +138,12 @@ pub fn on_leg(schedules: Schedules, leg_id: Str) -> List<Hold> {
     lines =
       cutoffs.filter(it => day < it.last_departure and arrival > it.last_arrival).map(it => it.line)
     prove every offer in offers {
-      if is_held_for(schedules, offer.route, leg_id, day) { lines.has(offer.line) }
+      if is_held_for(schedules, offer.route, leg_id, day, due) { lines.has(offer.line) }
     }
 
-    prove every line: LineId { lines.has(line) == is_held(schedules, leg_id, day, line) }
+    prove every line: LineId {
+      lines.has(line) == is_held(schedules, leg_id, day, line, due)
+    }
 
     if not lines.is_empty() { holds.push(Hold { leg_id, day, lines }) }
   }
@@ -122,25 +155,23 @@ pub fn on_leg(schedules: Schedules, leg_id: Str) -> List<Hold> {
 data Cutoff { line: LineId, last_departure: Int, last_arrival: Int }
 
 // Gives none if the line doesn't use the leg, or if no departure of it would do.
-fn cutoff_for(schedules: Schedules, offer: Offer, leg_id: Str) -> Cutoff? {
+fn cutoff_for(schedules: Schedules, offer: Offer, leg_id: Str, arrive_by: Day) -> Cutoff? {
   claim if result is some(cutoff) { cutoff.line == offer.line }
   claim every day: Int {
-    is_held_for(schedules, offer.route, leg_id, day)
+    is_held_for(schedules, offer.route, leg_id, day, arrive_by.day_number())
       == (result is some(cutoff)
         and schedules.leg(leg_id) is some(leg)
-        and schedules.season is some(season)
-        and season.arrive_by.day_number() - 365 <= day < cutoff.last_departure
+        and arrive_by.day_number() - 365 <= day < cutoff.last_departure
         and leg.departs_on(day)
         and arrival_of(leg, day) > cutoff.last_arrival)
   }
 
   claim if result is some(cutoff) and schedules.leg(leg_id) is some(leg) {
-    schedules.season is some(season)
-      and cutoff.last_departure <= season.arrive_by.day_number()
+    cutoff.last_departure <= arrive_by.day_number()
       and arrival_of(leg, cutoff.last_departure) <= cutoff.last_arrival
   }
 
-  due: Int = try schedules.season?.arrive_by.day_number()
+  due: Int = arrive_by.day_number()
   at = try offer.route.find(leg_id)
   route = try schedules.legs_of(offer.route)
   Cutoff {
@@ -175,6 +206,24 @@ pub proof fn timely_mail_arrives(calendar: Calendar, route: [Leg], arrive_by: Da
   claim arrives_when_held(route, posted, due)
 
   holding_back_is_enough(route, posted, due)
+}
+
+// Nor does anyone who posts by a published date that has no warning. That goes by the poster's own
+// due date, whatever has become of the holiday and the schedules since.
+pub proof fn unwarned_mail_arrives(schedules: Schedules, line: Line, arrive_by: Day, posted: Int) {
+  spec due = arrive_by.day_number()
+
+  require warnings.for_line(schedules, line, arrive_by) is none
+    and line.date is some(date)
+    and due - 365 <= posted <= date.day_number()
+
+  claim schedules.route_for(line) is some(leg_ids)
+    and schedules.legs_of(leg_ids) is some(route)
+    and arrives_when_held(route, posted, due)
+
+  leg_ids = schedules.route_for(line) else return
+  route = schedules.legs_of(leg_ids) else return
+  timely_mail_arrives(schedules.calendar, route, arrive_by, posted)
 }
 
 proof fn holding_back_is_enough(route: [Leg], day: Int, due: Int) {

@@ -1,17 +1,17 @@
 import time { Date }
-import ./calendar { Day, december, monday_to_saturday }
+import ./calendar { december, monday_to_saturday }
 import ./classes { Class }
 import ./deadlines {
   DayOfMonth, DrawnLeg, closed_on, disrupted, leg, model_arrival, model_arrives, relief,
 }
-import ./schedules { Destination, Plan, Route, Season }
+import ./schedules { Destination, Plan, Route }
 import ./transport { Disruption }
 
 // The legs' ids are their positions. A destination is named after its Standard route's legs, as
 // "02" is, or after all three of its routes, as "1//02" is for Economy and Express.
-fn office(legs: [Leg], routes: [Str], arrive_by: Day = december(24)) -> Schedules {
+fn office(legs: [Leg], routes: [Str]) -> Schedules {
   Schedules {
-    season: Season { office: "Here", holiday: "Christmas", arrive_by },
+    season: none,
     calendar: closed_on([]),
     legs: List.filled_by(legs.size, at => Leg { ..legs[at], id: "{at}" }),
     destinations: routes.map(name => Destination { id: name, plan: plan_named(name) }),
@@ -33,15 +33,16 @@ test "a departure is held back only if it runs, is too late, and a later one isn
     ([disrupted(14, 14, :delayed(10)), disrupted(14, 14, :canceled)], 0),
     ([disrupted(14, 14, :delayed(10)), disrupted(21, 21, :canceled)], 0),
   ] {
-    expect all(office([leg([:tuesday], 1, disruptions.map(it => it))], ["0"])).size == expected
+    expect all(office([leg([:tuesday], 1, disruptions.map(it => it))], ["0"]), december(24)).size
+      == expected
   }
 }
 
 test "a special departure can overtake or be overtaken, with no disruption" {
   slow_special = leg([:tuesday], 1).with_special(relief(15, 10))
-  expect dates(all(office([slow_special], ["0"]))) == ["2027-12-15"]
+  expect dates(all(office([slow_special], ["0"]), december(24))) == ["2027-12-15"]
   quick_special = leg([:tuesday], 4).with_special(relief(22, 1))
-  expect dates(all(office([quick_special], ["0"]))) == ["2027-12-21"]
+  expect dates(all(office([quick_special], ["0"]), december(24))) == ["2027-12-21"]
 }
 
 test "departures count from 365 days before the due date, and there are none with no holiday" {
@@ -49,8 +50,8 @@ test "departures count from 365 days before the due date, and there are none wit
   last_day = Date { year: 2026, month: 12, day: 25 }
   stuck = Disruption { first_day, last_day, effect: :delayed(365), reason: "Ice" }
   schedules = office([leg(monday_to_saturday, 1, [stuck])], ["0"])
-  expect dates(all(schedules)) == ["2026-12-24", "2026-12-25"]
-  expect all(Schedules { ..schedules, season: none }).is_empty()
+  expect dates(all(schedules, december(24))) == ["2026-12-24", "2026-12-25"]
+  expect due_dates(none, none).is_empty()
 }
 
 // ## Against a plain model
@@ -99,9 +100,8 @@ test "the holds agree with trying each departure for each destination" (
   drawn: (DrawnLeg, DrawnLeg, DrawnLeg),
   due_day: DayOfMonth,
 ) {
-  schedules =
-    office([drawn.0.leg(), drawn.1.leg(), drawn.2.leg()], shared_routes, december(due_day))
-  expect spelled_out(all(schedules)) == model_holds(schedules, december(due_day))
+  schedules = office([drawn.0.leg(), drawn.1.leg(), drawn.2.leg()], shared_routes)
+  expect spelled_out(all(schedules, december(due_day))) == model_holds(schedules, december(due_day))
 }
 
 test "a change to a leg adds just the holds that the model has after it, and not before" (
@@ -111,7 +111,7 @@ test "a change to a leg adds just the holds that the model has after it, and not
   before = office([drawn.0.leg(), drawn.1.leg(), drawn.2.leg()], shared_routes)
   after = before.with_leg(Leg { ..changed.leg(), id: "1" })
   known = model_holds(before, december(24))
-  expect spelled_out(added(before, after))
+  expect spelled_out(added(before, after, december(24)))
     == model_holds(after, december(24)).filter(it => not known.has(it))
-  expect added(before, after).all(hold => not hold.lines.is_empty())
+  expect added(before, after, december(24)).all(hold => not hold.lines.is_empty())
 }

@@ -35,6 +35,7 @@ main { overflow-wrap: anywhere }
 .date-change ins { font-weight: 600; text-decoration: none; background: none }
 
 .preview h3 { margin: .75rem 0 0; font: 600 1em var(--font-sans) }
+.due-date { margin-block: .5rem .25rem; font-weight: 600; color: var(--airmail) }
 .departures span { white-space: nowrap }
 .list small { white-space: normal }
 .correction > li { flex-wrap: wrap; row-gap: .25rem }

@@ -199,13 +199,16 @@ test "Publish has every leg's holds, earliest first, and a leg's screen has its 
   })
 }
 
-test "holds go by the holiday that's set now, and have their year if it isn't the due date's"
+test "a held departure has its year if that isn't its own list's due date's"
     with scenarios, test_tabs {
   play(() => {
     pat = published_sample()
     pat.send(Server.disruptions.add("ferry", disrupted(14, 17, :delayed(20))))
     set_season(pat, christmas(Date { year: 2028, month: 1, day: 5 }))
-    expect held(pat.open_tab("/publish")) == [("Island ferry", "Fri, Dec 17, 2027", islands)]
+    expect held_by_due_date(pat.open_tab("/publish")) == [
+      (by_the_24th, [("Island ferry", "Tue, Dec 14 · Fri, Dec 17", islands)]),
+      ("To arrive by Wed, Jan 5, 2028", [("Island ferry", "Fri, Dec 17, 2027", islands)]),
+    ]
   })
 }
 
@@ -298,6 +301,33 @@ test "holds stay while their poster is up, though the holiday is set to Easter"
   })
 }
 
+test "each preview lists what it would add for each due date" with scenarios, test_tabs {
+  play(() => {
+    pat = published_sample()
+    set_season(pat, christmas(december(23)))
+    pat.send(Server.disruptions.add("ferry", disrupted(17, 17, :delayed(5))))  // for the 23rd alone
+    tab = pat.open_tab("/transport/ferry")
+    draft_delay(tab, 17, 1)
+    expect held_by_due_date(tab, within: ".preview")
+      == [(by_the_24th, [("Island ferry", "Fri, Dec 17", islands)])]
+    tab.click("Cancel")
+
+    tab.click("Add a special departure")
+    tab.type("Reason", "Relief boat")
+    tab.type("Date", "2027-12-15")
+    tab.type("Days it takes", "20")
+    rows: List<Row> = [("Island ferry", "Wed, Dec 15", islands)]
+    expect held_by_due_date(tab, within: ".preview")
+      == [(by_the_24th, rows), ("To arrive by Thu, Dec 23, 2027", rows)]
+    tab.click("Cancel")
+
+    // With Tuesday's ferry too late for the 23rd, there's none to wait for.
+    tab.type("Days it takes", "2")
+    expect held_by_due_date(tab, within: ".preview")
+      == [(by_the_24th, [("Island ferry", "Fri, Dec 17", islands)])]
+  })
+}
+
 test "the published due date and the one that's set each have a list" with scenarios, test_tabs {
   play(() => {
     pat = published_sample()
@@ -371,9 +401,7 @@ test "staff who do as the screen says get all timely mail there, and hold none b
 }
 
 fn held_for(tab: BrowserTab, due: Date) -> List<Row> {
-  lists = held_by_due_date(tab)
-  if lists.is_empty() { return held(tab) }
-  lists.filter(it => it.0.ends_with(words.date_with_year(due))).flat_map(it => it.1)
+  held_by_due_date(tab).filter(it => it.0.ends_with(words.date_with_year(due))).flat_map(it => it.1)
 }
 
 // Puts a letter on each leg's first departure that isn't shown as held back for its destination.

@@ -1,7 +1,9 @@
 // What the staff's screens are drawn from.
 import server/backend { User }
+import ../share/calendar { Day }
 import ../share/classes { Class }
 import ../share/corrections
+import ../share/holds
 import ../share/poster { Poster, Proposal }
 import ../share/schedules { Schedules }
 import ../share/warnings
@@ -14,6 +16,7 @@ pub data Overview {
   schedules: Schedules,
   published: Published?,
   proposal: Proposal?,
+  due_dates: List<Day>,  // the ones that mail is held back for
   may_edit: Bool,
   may_publish: Bool,
 }
@@ -25,6 +28,13 @@ export query overview(user: User, db: State) -> Overview {
     and result.published?.poster == on_display?.poster
     and result.proposal?.poster == poster.draft(db.schedules())
 
+  // Staff aren't left without the holds for the poster that visitors see, or for the next one.
+  claim if succeeds and on_display is some(edition) {
+    result.due_dates.has(edition.poster.season.arrive_by)
+  }
+
+  claim if succeeds and db.season is some(season) { result.due_dates.has(season.arrive_by) }
+
   schedules = access.schedules(db, user)
   latest = access.public_edition(db)
   number = (latest?.number else 0) + 1
@@ -32,6 +42,7 @@ export query overview(user: User, db: State) -> Overview {
     schedules,
     published: latest.map(edition => Published { poster: edition.poster, notice: edition.notice }),
     proposal: poster.draft(schedules).map(draft => Proposal { number, poster: draft }),
+    due_dates: holds.due_dates(latest?.poster.season, schedules.season),
     may_edit: access.is_clerk(user.role),
     may_publish: access.is_postmaster(user.role),
   }

@@ -1,6 +1,7 @@
 // A leg's disruptions, and the form that records one.
 import editing { Draft }
 import widgets/dialog
+import ../../share/calendar { Day }
 import ../../share/schedules { Schedules }
 import ../../share/transport { Disruption, Leg }
 import ../../share/words
@@ -8,7 +9,7 @@ import ../../src/disruptions
 import ./layout { Field }
 import ./move_list { MovePreview }
 
-pub view DisruptionList(leg: Leg, schedules: Schedules, may_edit: Bool) {
+pub view DisruptionList(leg: Leg, schedules: Schedules, due_dates: List<Day>, may_edit: Bool) {
   var is_adding = false
 
   <section>
@@ -44,12 +45,17 @@ pub view DisruptionList(leg: Leg, schedules: Schedules, may_edit: Bool) {
       }
     </ul>
     if @is_adding {
-      <NewDisruptionDialog leg={leg} schedules={schedules} on.close={@is_adding = false}/>
+      <NewDisruptionDialog
+        leg={leg}
+        schedules={schedules}
+        due_dates={due_dates}
+        on.close={@is_adding = false}
+      />
     }
   </section>
 }
 
-view NewDisruptionDialog(leg: Leg, schedules: Schedules, on.close) {
+view NewDisruptionDialog(leg: Leg, schedules: Schedules, due_dates: List<Day>, on.close) {
   var draft = Draft<Disruption>.blank().preset((edit new) => new.effect.set(:canceled))
 
   <dialog.Dialog aria-label="New disruption" on.close={on.close()}>
@@ -64,7 +70,11 @@ view NewDisruptionDialog(leg: Leg, schedules: Schedules, on.close) {
       <h2>"Disruption to {leg.service.name}"</h2>
       <DisruptionFields disruption={edit @draft}/>
       if @draft.value() is some(disruption) {
-        <MovePreview schedules={schedules} leg={leg.with_disruption(disruption)}/>
+        <MovePreview
+          schedules={schedules}
+          due_dates={due_dates}
+          leg={leg.with_disruption(disruption)}
+        />
       }
       <footer>
         <button type="button" on.click={on.close()}>"Cancel"</button>

@@ -1,7 +1,7 @@
 // Tells the staff which departures to keep mail off.
 import locale
 import time { Date }
-import ../../share/holds { Hold }
+import ../../share/holds { DueHolds, Hold }
 import ../../share/schedules { LineId, Schedules }
 import ../../share/words
 
@@ -18,7 +18,7 @@ fn rows_for(held: [Hold]) -> List<Row> {
   days.map(((leg_id, lines), shared) => Row { leg_id, lines, days: shared })
 }
 
-pub view HoldSection(held: List<Hold>, schedules: Schedules) {
+pub view HoldSection(held: List<DueHolds>, schedules: Schedules) {
   if not held.is_empty() {
     <section>
       <hgroup>
@@ -27,28 +27,31 @@ pub view HoldSection(held: List<Hold>, schedules: Schedules) {
           "Mail for these places would miss the holiday on these departures. Keep it for a later one."
         </p>
       </hgroup>
-      <HoldList held={held} schedules={schedules}/>
+      for due in held { <HoldList due={due} schedules={schedules}/> }
     </section>
   }
 }
 
-pub view HoldList(held: List<Hold>, schedules: Schedules) {
+pub view HoldList(due: DueHolds, schedules: Schedules) {
   live titles = Map.of(schedules.offers(), it => (copy it.line, copy it.title))
 
-  <ul class="list holds">
-    for at, row in rows_for(held) key at {
-      <li>
-        <div>
-          <strong>{schedules.leg_name(row.leg_id)}</strong>
-          <div class="departures">
-            for day in row.days {
-              if day != row.days[0] { " · " }
-              <span>{words.date_in(Date.from_day_number(day), schedules.due_year())}</span>
-            }
+  <div class="hold-list">
+    <p class="due-date">"To arrive by {words.date_with_year(due.arrive_by)}"</p>
+    <ul class="list holds">
+      for at, row in rows_for(due.holds) key at {
+        <li>
+          <div>
+            <strong>{schedules.leg_name(row.leg_id)}</strong>
+            <div class="departures">
+              for day in row.days {
+                if day != row.days[0] { " · " }
+                <span>{words.date_in(Date.from_day_number(day), due.arrive_by.year)}</span>
+              }
+            </div>
+            <small>"For {locale.list(row.lines.filter_map(line => @titles.get(line)))}"</small>
           </div>
-          <small>"For {locale.list(row.lines.filter_map(line => @titles.get(line)))}"</small>
-        </div>
-      </li>
-    }
-  </ul>
+        </li>
+      }
+    </ul>
+  </div>
 }

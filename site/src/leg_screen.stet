@@ -5,6 +5,7 @@ import icons { Icon }
 import router
 import widgets/dialog
 import widgets/toasts
+import ../../share/calendar { Day }
 import ../../share/holds
 import ../../share/schedules { Offer, Schedules }
 import ../../share/transport { Leg }
@@ -22,16 +23,30 @@ import ./weekdays { Week }
 view LegScreen(id: Text) at "/transport/{id}" in Shell {
   live overview = await Server.office.overview()
   live schedules = @overview.schedules
+  live due_dates = @overview.due_dates
+  live held = holds.by_due_date(@due_dates, due => holds.on_leg(@schedules, id, due))
 
   if @schedules.leg(id) is some(leg) {
     <title>{leg.service.name}</title>
     <LegHeader leg={leg} may_edit={@overview.may_edit}/>
-    <HoldSection held={holds.on_leg(@schedules, id)} schedules={@schedules}/>
+    <HoldSection held={@held} schedules={@schedules}/>
     <div class="columns">
-      <DisruptionList leg={leg} schedules={@schedules} may_edit={@overview.may_edit}/>
-      if @overview.may_edit { <ScheduleForm leg={leg} schedules={@schedules}/> }
+      <DisruptionList
+        leg={leg}
+        schedules={@schedules}
+        due_dates={@due_dates}
+        may_edit={@overview.may_edit}
+      />
+      if @overview.may_edit {
+        <ScheduleForm leg={leg} schedules={@schedules} due_dates={@due_dates}/>
+      }
     </div>
-    <SpecialList leg={leg} schedules={@schedules} may_edit={@overview.may_edit}/>
+    <SpecialList
+      leg={leg}
+      schedules={@schedules}
+      due_dates={@due_dates}
+      may_edit={@overview.may_edit}
+    />
     <Served offers={@schedules.served_by(id)}/>
   } else {
     <Missing thing="leg"/>
@@ -70,7 +85,7 @@ view LegHeader(leg: Leg, may_edit: Bool) {
   </header>
 }
 
-view ScheduleForm(leg: Leg, schedules: Schedules) {
+view ScheduleForm(leg: Leg, schedules: Schedules, due_dates: List<Day>) {
   var draft = Draft.of(leg.service)
 
   <section>
@@ -85,7 +100,7 @@ view ScheduleForm(leg: Leg, schedules: Schedules) {
     >
       <ServiceFields service={edit @draft}/>
       if @draft.value() is some(service) and service != leg.service {
-        <MovePreview schedules={schedules} leg={Leg { ..leg, service }}/>
+        <MovePreview schedules={schedules} due_dates={due_dates} leg={Leg { ..leg, service }}/>
       }
       <footer><button>"Save the schedule"</button></footer>
     </form>

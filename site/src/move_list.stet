@@ -1,5 +1,6 @@
 // Shows dates that have moved, or that would.
 import time { Date }
+import ../../share/calendar { Day }
 import ../../share/holds
 import ../../share/moves { Move }
 import ../../share/schedules { Schedules }
@@ -8,10 +9,10 @@ import ../../share/words
 import ./hold_list { HoldList }
 
 // Says what would happen if this leg were saved.
-pub view MovePreview(schedules: Schedules, leg: Leg) {
+pub view MovePreview(schedules: Schedules, due_dates: List<Day>, leg: Leg) {
   live after = schedules.with_leg(leg)
   live moved = moves.between(schedules, @after)
-  live held = holds.added(schedules, @after)
+  live held = holds.by_due_date(due_dates, due => holds.added(schedules, @after, due))
 
   <div class="preview" role="status">
     if @moved.is_empty() {
@@ -22,7 +23,7 @@ pub view MovePreview(schedules: Schedules, leg: Leg) {
     }
     if not @held.is_empty() {
       <h3>"Hold mail back"</h3>
-      <HoldList held={@held} schedules={@after}/>
+      for due in @held { <HoldList due={due} schedules={@after}/> }
     }
   </div>
 }

@@ -22,6 +22,7 @@ import ./today
 view PublishScreen() at "/publish" in Shell {
   live overview = await Server.office.overview()
   live causes = await Server.history.causes()
+  live held = holds.by_due_date(@overview.due_dates, due => holds.all(@overview.schedules, due))
 
   <title>"Publish"</title>
   <hgroup>
@@ -37,7 +38,7 @@ view PublishScreen() at "/publish" in Shell {
   } else {
     <p class="alert">"A poster needs a holiday and at least one destination."</p>
   }
-  <HoldSection held={holds.all(@overview.schedules)} schedules={@overview.schedules}/>
+  <HoldSection held={@held} schedules={@overview.schedules}/>
   if @overview.may_publish {
     <div class="columns">
       if @overview.proposal is some(proposal) {

@@ -2,6 +2,7 @@
 import calls
 import editing { Draft }
 import widgets/dialog
+import ../../share/calendar { Day }
 import ../../share/schedules { Schedules }
 import ../../share/transport { Leg, Special }
 import ../../share/words
@@ -9,7 +10,7 @@ import ../../src/specials
 import ./layout { Field }
 import ./move_list { MovePreview }
 
-pub view SpecialList(leg: Leg, schedules: Schedules, may_edit: Bool) {
+pub view SpecialList(leg: Leg, schedules: Schedules, due_dates: List<Day>, may_edit: Bool) {
   var is_adding = false
 
   <section>
@@ -26,7 +27,12 @@ pub view SpecialList(leg: Leg, schedules: Schedules, may_edit: Bool) {
       }
     </ul>
     if @is_adding {
-      <NewSpecialDialog leg={leg} schedules={schedules} on.close={@is_adding = false}/>
+      <NewSpecialDialog
+        leg={leg}
+        schedules={schedules}
+        due_dates={due_dates}
+        on.close={@is_adding = false}
+      />
     }
   </section>
 }
@@ -55,7 +61,7 @@ view SpecialRow(leg: Leg, special: Special, may_edit: Bool) {
   </li>
 }
 
-view NewSpecialDialog(leg: Leg, schedules: Schedules, on.close) {
+view NewSpecialDialog(leg: Leg, schedules: Schedules, due_dates: List<Day>, on.close) {
   var draft = Draft<Special>.blank().preset((edit new) => new.days.set(leg.service.days))
 
   <dialog.Dialog aria-label="New special departure" on.close={on.close()}>
@@ -74,7 +80,7 @@ view NewSpecialDialog(leg: Leg, schedules: Schedules, on.close) {
         <Field label="Days it takes" type="number" value={edit @draft.days} required/>
       </div>
       if @draft.value() is some(special) {
-        <MovePreview schedules={schedules} leg={leg.with_special(special)}/>
+        <MovePreview schedules={schedules} due_dates={due_dates} leg={leg.with_special(special)}/>
       }
       <footer>
         <button type="button" on.click={on.close()}>"Cancel"</button>
