@@ -1,6 +1,7 @@
 // Takes generated steps on both the server and a plain model of the office, and compares what
 // visitors and staff are sent after each one.
 import calls { Edit, Seen }
+import test_tabs
 import time { Date }
 import server/scenarios { anonymous, kill, start }
 import ../share/calendar { ClosedDay, Weekday, Weekdays, december, monday_to_saturday }
@@ -10,6 +11,7 @@ import ../share/schedules { Season }
 import ../share/transport { Effect, Leg }
 import ./destinations { TestOffice, add_destination, destination_of, rename, set_route }
 import ./editions { proposal, public_lines, publish_draft, published_office }
+import ./history { moved_dates }
 import ./legs { set_days }
 import ./main { play }
 import ./season { christmas, set_season }
@@ -341,4 +343,110 @@ fn compare_with_model(steps: [Step]) {
       expect newest.number == changes
     }
   })
+}
+
+// ## Causes
+
+// A step that changed something since the last edition. `shown` is what the history says of it.
+data Made { step: Step, before: Model, after: Model, shown: Text }
+
+fn Model.name_and_route(self, line: Printed) -> (Text, List<WhichLeg>)? {
+  place = try @places.first_where(it => it.id == line.id)
+  (copy place.name, copy try place.routes.get(line.class))
+}
+
+fn Model.date_of(self, line: Printed) -> Date? {
+  @last_good_day((try @name_and_route(line)).1, @due)
+}
+
+fn Model.count_of_exceptions(self) -> Int {
+  @legs.sum(it => Int(it.disruptions.size) + it.specials.size)
+}
+
+// Whether these record or take away the same disruption, or the same day's special departure.
+fn are_about_the_same(one: Step, other: Step) -> Bool {
+  match (one, other) {
+    (:disrupt_or_lift(_, _, _), _) => one == other
+    (:add_or_remove_special(a, day_a, _), :add_or_remove_special(b, day_b, _)) =>
+      a == b and day_a == day_b
+    else => false
+  }
+}
+
+fn is_cause(all_made: [Made], at: Int, line: Printed, was: Date) -> Bool {
+  Made { step, before, after, .. } = all_made[at]
+  is_recording = after.count_of_exceptions() > before.count_of_exceptions()
+  others = if is_recording { all_made[at + 1..] } else { all_made[..at] }
+  if others.any(it => are_about_the_same(step, it.step)) { return false }
+  if before.date_of(line) is some(from) and after.date_of(line) is some(to) and from != to {
+    return true
+  }
+
+  (_, route) = all_made.last()?.after.name_and_route(line) else never
+  match step {
+    :set_transit(which, _) | :disrupt_or_lift(which, _, _) | :add_or_remove_special(which, _, _) =>
+      route.has(which)
+    :open_on_all_but(_) | :set_due(_) => true
+    :close_or_reopen(day) => min(was, line.date) <= december(day) <= max(was, line.date)
+    else => after.name_and_route(line) is some(now) and before.name_and_route(line) != now
+  }
+}
+
+fn compare_causes(steps: [Step]) {
+  play(() => {
+    staff = published_office()
+    var model = model_of(staff), all_made = List<Made>()
+    for step in steps {
+      before = copy model
+      take_step(staff, edit model, step)
+      if step is :publish and model != before {
+        all_made.clear()
+      } else if model != before {
+        newest = staff.pat.send(Server.history.page(none)).changes[0]
+        all_made.push(Made {
+          step,
+          before,
+          after: model,
+          shown: "{newest.summary} · {newest.author}",
+        })
+      }
+    }
+
+    listed = moved_dates(staff.pat.open_tab("/publish")).map(it => it.1)
+    expect listed.all(causes => not causes.is_empty())
+    expect listed == model.draft().filter_map(line => {
+      was = try model.as_printed(line)
+      if was.date == line.date { return none }
+      var causes = List<Text>()
+      for at, made in all_made {
+        if is_cause(all_made, at, line, was.date) { causes.push(made.shown) }
+      }
+
+      causes
+    })
+  })
+}
+
+// Many steps undo themselves when they're taken again, so some of them are.
+test "every moved date has a cause, and just the ones that a plain model gives" (
+  steps: Steps,
+  again: List<u8>,
+) with scenarios, test_tabs {
+  set_time_limit(5m)
+  repeats = again[..min(6, again.size)].map(it => steps[Int(it) % steps.size])
+  compare_causes(copy steps + repeats.filter(step => step is not :publish))
+}
+
+test "so it does when names are swapped, and a cancellation comes and goes around an edition"
+    with scenarios, test_tabs {
+  storm = Step.disrupt_or_lift(:ferry, 21, false)
+  swap: List<Step> = [:give_spare_name(0), :give_spare_name(1), :give_spare_name(0)]
+  compare_causes(
+    each(
+      swap,
+      [storm, storm, storm],
+      [storm, :publish, storm, storm, storm],
+      [storm, :publish, storm, :set_due(18), storm],
+    )
+  )
 }
