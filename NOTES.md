@@ -25,7 +25,7 @@ The poster:
 6. A poster's dates are right for the schedules at the moment that it's published.
 7. A published poster is never rewritten or removed, by a clerk or by anyone. A correction is a new edition.
 8. Visitors see a warning beside every published date that has become too late, and no date is called too late that isn't.
-9. Whenever a change moves a date, the postmaster sees it in the proposed correction.
+9. Whenever a change moves a date, the postmaster sees it in the proposed correction. Every moved date there has at least one cause beside it.
 10. Every change to the schedules goes in the history under its maker's name, and stays there.
 11. A pointer gives only a published date for the same place, which hasn't passed and from which that class still arrives in time. A line that isn't usable has one whenever its destination has a usable line.
 
@@ -59,7 +59,13 @@ Special departures:
 - A published line stands for the destination that has its name now. If none has, it follows its own destination through a renaming. It then stands for its own class there, and no other. Warnings, moved dates and marks all go by that.
 - A renaming means the same place, and gets no warning. It counts as one unpublished change, however many classes it touches, and so does each line that's added or removed.
 - The staff's screens name a line's class unless its destination has only Standard. A removed line also has its class named if the published poster has another for that destination. The history keeps the names that a change's lines had once it was made.
-- If a class is dropped and added again with another date, the correction has that as a move, and the adding as a cause.
+- If a class or a destination is dropped and added again with another date, the correction has that as a move.
+- A moved date's causes are these changes since the last edition, oldest first, each once, with its maker:
+  - each that moved it
+  - each that added that line, or changed its name, its route, a leg now on that route, the counter's usual week or the due date. A leg's disruptions and special departures count. Adding the leg doesn't, and nor does ticking the same weekdays again.
+  - each that closed or reopened a day from one of its two dates through the other, or any day if it lacks a date.
+- A disruption or special departure that was both recorded and taken away since the last edition is no cause. Removing its leg takes it away. One that was there at that edition, and has been taken away and recorded again, is listed for both.
+- A change from before the history said what each one touched is a cause if it moved that date or added that class. If that leaves a date with none, it gets those older changes that name its destination, or failing that, all of them.
 - Under each date, names go alphabetically, ignoring case, accents, spacing and invisible characters, with runs of digits in order of their value. Names that then tie go by their characters' codes, still ignoring case. A destination's classes stay together, cheapest first. The staff's lists of destinations and legs go the same way.
 - An edition keeps the order that it was published in. If only that differs from the proposal, it doesn't count as an unpublished change, but the postmaster can publish.
 - Each line of the poster names its class, unless the whole edition is Standard.

@@ -1,19 +1,13 @@
 // The record of who changed what, and which dates each change moved.
 import server/backend { Tx, User }
+import ../share/causes { Cause, lasting, touched_between }
 import ../share/moves { Move }
 import ../share/schedules { LineId, Schedules }
 import ./access
 import ./account
 import ./state { Change, State }
 
-pub data ShownChange {
-  key number: Int,
-  at: Moment,
-  author: Text,
-  summary: Text,
-  moved: List<Move>,
-  added: List<LineId>,
-}
+pub data ShownChange { key number: Int, at: Moment, author: Text, summary: Text, moved: List<Move> }
 
 // `older` is what to pass as `through` for the next page, if there is one.
 pub data HistoryPage { changes: List<ShownChange>, older: Int? }
@@ -27,15 +21,8 @@ pub fn record(edit db: State, tx: Tx, before: Schedules, summary: Text) {
     at: tx.now,
     summary,
     moved: moves.between(before, after),
-    added: added_classes(before, after),
+    touched: touched_between(before, after),
   })
-}
-
-fn added_classes(before: Schedules, after: Schedules) -> List<LineId> {
-  known = Set.of(before.offers().map(offer => offer.line))
-  after.offers()
-    .map(offer => offer.line)
-    .filter(line => not known.has(line) and before.destination(line.id) is not none)
 }
 
 // Gives the newest first.
@@ -48,25 +35,26 @@ export query page(user: User, db: State, through: Int?) -> HistoryPage {
   }
 }
 
-// The changes that have moved a date since the poster was published, oldest first. A class that's
-// dropped and added again can come back with another date, so adding one counts too.
-export query causes(user: User, db: State) -> List<ShownChange> {
+// The changes since the last edition that could be behind a moved date, oldest first.
+export query causes(user: User, db: State) -> List<Cause> {
   latest = access.public_edition(db) else return []
-  shown(db, user, latest.last_change, db.history.size())
-    .filter(change => not change.moved.is_empty() or not change.added.is_empty())
+  lasting(db.history.all().after(latest.last_change).map(row => {
+    stored = row.value()
+    Change { summary, moved, touched, added, .. } = access.change(user, stored)
+    Cause {
+      number: row.key(),
+      summary,
+      author: account.name_of(db, stored.owner),
+      moved: Set.of(moved.map(it => LineId { id: it.id, class: it.class }) + added),
+      touched,
+    }
+  }))
 }
 
 fn shown(db: State, user: User, after: Int, through: Int) -> List<ShownChange> {
   db.history.all().after(after).through(through).map(row => {
     stored = row.value()
-    Change { at, summary, moved, added } = access.change(user, stored)
-    ShownChange {
-      number: row.key(),
-      at,
-      author: account.name_of(db, stored.owner),
-      summary,
-      moved,
-      added,
-    }
+    Change { at, summary, moved, .. } = access.change(user, stored)
+    ShownChange { number: row.key(), at, author: account.name_of(db, stored.owner), summary, moved }
   })
 }

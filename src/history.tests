@@ -1,14 +1,15 @@
-import calls { Seen }
+import calls { Edit, Seen }
 import test_tabs { BrowserTab, css }
 import server/scenarios { anonymous }
-import ../share/calendar { december }
+import ../share/calendar { Weekdays, december, monday_to_saturday }
 import ../share/deadlines { disrupted, relief }
-import ../share/transport { Disruption }
+import ../share/transport { Disruption, Service }
+import ../share/words
 import ./closed_days
-import ./destinations { TestOffice, add_destination, destination_of }
+import ./destinations { TestOffice, add_destination, destination_of, set_route }
 import ./disruptions
 import ./editions { publish_draft, published_office }
-import ./legs { set_days }
+import ./legs { add_leg, leg_of, set_days }
 import ./main { play }
 import ./people { clerk, trainee }
 import ./sample { published_sample }
@@ -133,5 +134,54 @@ test "a destination that's entered again has the adding as its cause" with scena
     route = "Collection van → Night mail train → Island ferry → Local delivery"
     expect moved_dates(pat.open_tab("/publish"))
       == [("Great Holm: Tue, Dec 21 → Mon, Dec 20", ["Added Great Holm ({route}) · ann"])]
+  })
+}
+
+test "a closed day is a cause from one date through the other, or on any day if one is missing"
+    with scenarios, test_tabs {
+  play(() => {
+    TestOffice { pat, ann, ferry, .. } = published_office()
+    for day in [15, 17, 21] { ann.send(Server.closed_days.add(december(day), "Snow")) }
+    closed = [15, 17, 21].map(day => {
+      Text("Closed {words.date_with_year(december(day))} (Snow) · ann")
+    })
+
+    set_days(ann, ferry, 4)
+    desk = pat.open_tab("/publish")
+    (dates, listed) = moved_dates(desk)[0]
+    expect dates == "Holm: Mon, Dec 20 → Thu, Dec 16" and listed[..listed.size - 1] == closed[1..2]
+
+    set_days(ann, ferry, 365)
+    desk.reload()
+    expect moved_dates(desk)[0].0 == "Holm: Mon, Dec 20 → No date"
+    expect moved_dates(desk)[0].1[..3] == closed
+  })
+}
+
+test "a removed leg's disruption, a new leg and weekdays that are ticked again aren't causes"
+    with scenarios, test_tabs {
+  play(() => {
+    TestOffice { pat, ann, van, skerry, .. } = published_office()
+    (service, ticked_again) = (leg_of(ann, van).service, Weekdays(monday_to_saturday.reversed()))
+    _ = ann.send(Server.closed_days.set_open_weekdays(Edit.of(monday_to_saturday, ticked_again)))
+    _ = ann.send(Server.legs.update(van, Edit.of(service, Service {
+      ..service,
+      departs: ticked_again,
+    })))
+
+    sled = add_leg(ann, "Sled", [:monday], 1)
+    set_route(ann, skerry, :standard, [sled])
+    ann.send(Server.disruptions.add(sled, disrupted(20, 20, :canceled)))
+    set_route(ann, skerry, :standard, [van, add_leg(ann, "Rowboat", [:wednesday], 3)])
+    ann.send(Server.legs.remove(Seen.of(leg_of(ann, sled))))
+    expect moved_dates(pat.open_tab("/publish")) == [
+      (
+        "Skerry: Mon, Dec 20 → Tue, Dec 14",
+        [
+          "Changed Skerry (Van → Ferry) to Skerry (Sled) · ann",
+          "Changed Skerry (Sled) to Skerry (Van → Rowboat) · ann",
+        ],
+      ),
+    ]
   })
 }

@@ -1,9 +1,10 @@
 // Scenes run the real main on a simulated network, disk and clock.
 import test_tabs { css }
-import server/scenarios { anonymous, checkpoint }
+import server/scenarios { TestClient, anonymous, checkpoint }
 import ../share/deadlines { relief }
 import ./account { mailed_code }
 import ./editions { publish_draft, visitor_tab }
+import ./history { moved_dates }
 import ./reset
 import ./specials
 import ./people { clerk, postmaster, trainee }  // so that stet eval has them
@@ -22,6 +23,14 @@ pub fn play_from(files: [(Str, [u8])], scene: fn()) {
   ]
 
   scenarios.run(main, settings: settings, files: files, scene)
+}
+
+// A scene can't check a password that was saved outside it.
+fn old_postmaster() -> TestClient {
+  since = checkpoint()
+  anonymous().send(Server.reset.send_link("admin@example.com"))
+  anonymous().send(Server.reset.set_password(mailed_code("admin", since), "a-password"))
+  postmaster()
 }
 
 // The last build before there were classes saved these. Its postmaster loaded the sample, published
@@ -45,11 +54,7 @@ test "data from before there were classes reads as it did" with scenarios, test_
     ]
     expect lobby.texts(css(".group:has(.changed) h3")) == ["Friday December 17"]
 
-    // A scene can't check a password that was saved outside it.
-    since = checkpoint()
-    anonymous().send(Server.reset.send_link("admin@example.com"))
-    anonymous().send(Server.reset.set_password(mailed_code("admin", since), "a-password"))
-    pat = postmaster()
+    pat = old_postmaster()
     desk = pat.open_tab("/publish")
     expect desk.is_visible("The poster matches the schedules.") and desk.count(css(".waiting")) == 0
     expect publish_draft(pat) fails e and e.message.contains("already says")
@@ -64,5 +69,38 @@ test "data from before there were classes reads as it did" with scenarios, test_
     pat.send(Server.specials.add("ferry", relief(22, 1)))
     desk.visit("/publish")
     expect desk.texts(css(".correction ins")) == ["Wed, Dec 22", "Wed, Dec 22"]
+  })
+}
+
+// The last build before a change said what it touched saved these. Its postmaster published the
+// sample with three more places, canceled a flight, and entered Great Holm again by the train.
+const before_causes = embed "before_causes/"
+
+test "an older edition keeps its order, and older changes still explain each moved date"
+    with scenarios, test_tabs {
+  files = before_causes.map(((name, bytes)) => (Text("data/{name}"), bytes))
+  play_from(files.map(it => (it.0[..], it.1)), () => {
+    old_order: List<Text> = ["Town and county", "Zone 10", "Zone 2", "Éire"]
+    expect visitor_tab().texts(css(".group:last-child .name")) == old_order
+
+    pat = old_postmaster()
+    desk = pat.open_tab("/publish")
+    fog: List<Text> = ["Europe flight: Canceled on Wed, Dec 15, 2027 (Fog) · Postmaster"]
+    expect moved_dates(desk) == [
+      ("France: Tue, Dec 14 → Fri, Dec 10", fog),
+      ("Germany: Tue, Dec 14 → Fri, Dec 10", fog),
+      (
+        "Great Holm: Tue, Dec 21 → Mon, Dec 20",
+        [
+          "Removed Great Holm (Collection van → Island ferry → Local delivery) · Postmaster",
+          "Added Great Holm (Collection van → Night mail train → Island ferry → Local delivery) · Postmaster",
+        ],
+      ),
+    ]
+
+    publish_draft(pat)
+    expect visitor_tab().texts(css(".group:last-child .name"))
+      == ["Éire", "Town and county", "Zone 2", "Zone 10"]
+    expect pat.open_tab("/history/editions/1").texts(css(".group:last-child .name")) == old_order
   })
 }

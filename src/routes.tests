@@ -347,7 +347,7 @@ fn compare_with_model(steps: [Step]) {
 
 // ## Causes
 
-// A step that changed something since the last edition. `shown` is what the history says of it.
+// A step that changed something since the last edition. `shown` is its summary as a page draws it.
 data Made { step: Step, before: Model, after: Model, shown: Text }
 
 fn Model.name_and_route(self, line: Printed) -> (Text, List<WhichLeg>)? {
@@ -407,7 +407,7 @@ fn compare_causes(steps: [Step]) {
           step,
           before,
           after: model,
-          shown: "{newest.summary} · {newest.author}",
+          shown: "{newest.summary.words().list().join(" ")} · {newest.author}",
         })
       }
     }

@@ -6,6 +6,7 @@ import server/private_rows { Private }
 import server/saved_state
 import server/store
 import ../share/calendar { Calendar, ClosedDay, Day, Label, Weekdays, monday_to_saturday }
+import ../share/causes { Subject }
 import ../share/classes { Class }
 import ../share/display { Entry }
 import ../share/labels
@@ -79,8 +80,16 @@ pub fn Edition.entries(self) -> List<Entry> {
   @poster.lines.map(line => Entry { line, change: @marks.first_where(mark => mark.is_of(line)) })
 }
 
-// `added` has the classes that it gave to a destination that was already there.
-pub data Change { at: Moment, summary: Text, moved: List<Move>, added: List<LineId> = [] }
+pub data Change {
+  at: Moment,
+  summary: Text,
+  moved: List<Move>,
+  touched: List<Subject>? = none,
+
+  // A change from before `touched` has this in its place: the classes that it gave to a destination
+  // that was already there.
+  added: List<LineId> = [],
+}
 
 pub type State {
   // By user id. Show these to others, and not email addresses.

@@ -1,12 +1,18 @@
 // What publishing would change on the poster.
+import ../../share/causes { Cause }
 import ../../share/corrections
 import ../../share/moves { Move }
 import ../../share/poster { Poster }
+import ../../share/schedules { Schedules }
 import ../../share/words
-import ../../src/history { ShownChange }
 import ./move_list { DateChange }
 
-pub view CorrectionList(published: Poster, draft: Poster, causes: List<ShownChange>) {
+pub view CorrectionList(
+  published: Poster,
+  draft: Poster,
+  changes: List<Cause>,
+  schedules: Schedules,
+) {
   live correction = corrections.between(published, draft)
   live both = copy published.lines + draft.lines
   live year = draft.season.arrive_by.year
@@ -27,7 +33,7 @@ pub view CorrectionList(published: Poster, draft: Poster, causes: List<ShownChan
           </li>
         }
         for move in @correction.moved key (move.id, move.class) {
-          <MovedRow move={move} causes={causes} year={@year}/>
+          <MovedRow move={move} behind={causes.of(move, changes, schedules)} year={@year}/>
         }
         for line in @correction.added key line.line_id() {
           <li>
@@ -53,19 +59,14 @@ pub view CorrectionList(published: Poster, draft: Poster, causes: List<ShownChan
   }
 }
 
-view MovedRow(move: Move, causes: List<ShownChange>, year: Int) {
+view MovedRow(move: Move, behind: List<Cause>, year: Int) {
   <li>
     <div>
       <strong>{move.name}</strong>
-      for cause in causes if is_behind(cause, move) {
+      for cause in behind {
         <small>"{cause.summary} · {cause.author}"</small>
       }
     </div>
     <DateChange from={move.from} to={move.to} year={year}/>
   </li>
-}
-
-fn is_behind(cause: ShownChange, move: Move) -> Bool {
-  cause.moved.any(other => other.id == move.id and other.class == move.class)
-    or cause.added.any(line => line.id == move.id and line.class == move.class)
 }

@@ -31,7 +31,12 @@ view PublishScreen() at "/publish" in Shell {
   </hgroup>
   if @overview.proposal is some(proposal) and not proposal.poster.lines.is_empty() {
     if @overview.published is some(published) {
-      <CorrectionList published={published.poster} draft={proposal.poster} causes={@causes}/>
+      <CorrectionList
+        published={published.poster}
+        draft={proposal.poster}
+        changes={@causes}
+        schedules={@overview.schedules}
+      />
     }
     <Cautions lines={proposal.poster.lines}/>
     <OutOfOrder poster={proposal.poster}/>
