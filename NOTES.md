@@ -40,6 +40,7 @@ Special departures:
 
 ## Other rules
 - Nobody joins by themselves. Staff are invited.
+- When a staff session ends, a sign-in form covers the screen, even the poster, until someone signs in or continues as a visitor.
 - A clerk may enable any trainee, even one whom the postmaster disabled, since a clerk could invite them anyway.
 - An invitation belongs to whoever last sent it or changed its role. Disabling them, or lowering their role, ends it unless it's been accepted: the link stops working, the invitee leaves People, and the address can be invited again. Enabling or promoting them brings none back.
 - An invitation from before senders were recorded belongs to nobody, and just runs out, unless someone sends it again or changes its role. It's then theirs.
@@ -83,5 +84,5 @@ Special departures:
 - An edition needs a destination, and has to differ from the last, if only in its notice. Spaces and line breaks at a notice's ends don't count as a difference, though it's saved as it was typed.
 - No leg or destination is given a name that reads like another's. Case, invisible characters and the kind or number of spaces don't count. If saved rows already have such names, editing either means renaming it.
 - A route has 1 to 20 legs, each used once.
-- The journey chart shows a departure that the mail doesn't take as on time, delayed or canceled. It draws a special departure like any other, and only calls the days beyond its own a delay.
+- The journey chart shows a departure that the mail doesn't take as on time, delayed or canceled. It draws a special departure like any other, and only calls the days beyond its own a delay. The mail takes whichever departure arrives soonest, even if it passes up one that isn't held back.
 - The postmaster can load the sample only while there are no legs.
