@@ -125,6 +125,20 @@ pub proof fn pointers_let_nobody_down(db: State, entries: [Entry], entry: Entry,
   prove every it in entries {
     if it.line.id == entry.line.id { it.line.name == entry.line.name }
   }
+
+  // The pointer repeats one of these entries, so that entry's lack of a warning vouches for it.
+  pointer = pointers.for_entry(entries, entry, today) else return
+  prove any it in entries {
+    it.warning is none
+      and it.line == Line { ..entry.line, class: pointer.class, date: pointer.date }
+  }
+
+  prove every it in entries {
+    due = edition.poster.season.arrive_by.day_number()
+    if it.warning is none and it.line.date is some(date) and date.day_number() >= due - 365 {
+      warnings.is_good_day(db.schedules(), it.line, date.day_number(), due)
+    }
+  }
 }
 
 pub data EditionSummary { key number: Int, holiday: Text, published_at: Moment, publisher: Text }
