@@ -1,7 +1,4 @@
-// In 2027, December 1 is a Wednesday, and so the 24th is a Friday.
-pub fn december(day: Int) -> Day {
-  Date.of(2027, 12, day) else panic("December has no such day")
-}
+import ./testing/examples { december }
 
 test "a day number has the weekday of its date" (date: Date) {
   expect Int(weekday_of(date.day_number())) + 1 == date.weekday()

@@ -1,5 +1,5 @@
-import ./calendar { december }
 import ./classes { Class }
+import ./testing/examples { december }
 
 // The days are Economy's, Standard's and Express's, and 0 is no date.
 fn named(days: [Int]) -> Text {

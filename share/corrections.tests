@@ -1,7 +1,8 @@
 import time { Date }
-import ./calendar { Day, december }
+import ./calendar { Day }
 import ./classes { Class }
 import ./schedules { Season }
+import ./testing/examples { december }
 
 fn line(id: Str, day: Int, name: Str? = none, class: Class = :standard) -> Line {
   Line { id, name: name else id, class, date: december(day) }

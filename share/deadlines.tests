@@ -1,22 +1,7 @@
-import ./calendar { ClosedDay, Weekday, Weekdays, december, monday_to_saturday }
+import ./calendar { ClosedDay, Weekday, Weekdays, monday_to_saturday }
+import ./testing/examples { closed_on, december, disrupted, leg, relief }
+import ./testing/letter_model { DayOfMonth, DrawnLeg, model_arrives }
 import ./transport { Disruption, Effect, Service, Special, Specials }
-
-pub fn leg(departs: Weekdays, days: Int, disruptions: List<Disruption> = []) -> Leg {
-  Leg { id: "leg", service: Service { name: "Leg", mode: :road, departs, days }, disruptions }
-}
-
-pub fn disrupted(first: Int, last: Int, effect: Effect) -> Disruption {
-  Disruption { first_day: december(first), last_day: december(last), effect, reason: "Gales" }
-}
-
-pub fn relief(day: Int, days: Int) -> Special {
-  Special { date: december(day), days, reason: "Relief boat" }
-}
-
-pub fn closed_on(days: [Int]) -> Calendar {
-  closed_days = days.map(day => ClosedDay { date: december(day), reason: "Closed" })
-  Calendar { open_weekdays: monday_to_saturday, closed_days }
-}
 
 // The deadline for Friday, December 24.
 fn deadline(route: [Leg], closed: [Int] = []) -> Date? {
@@ -79,57 +64,6 @@ test "a leg's special departures go earliest first, with one a day at most" {
 }
 
 // ## Against a plain model
-
-pub type Small = Int where 0 <= it <= 6
-pub type DayOfMonth = Int where 1 <= it <= 31
-
-pub data DrawnLeg {
-  departs: Weekdays,
-  days: Small,
-  disruptions: List<(DayOfMonth, Small, Small)>,
-  specials: List<(DayOfMonth, Small)>,
-}
-
-pub fn DrawnLeg.leg(self) -> Leg {
-  disruptions = @disruptions.map(((first, length, delay)) => {
-    disrupted(
-      first,
-      min(31, Int(first) + length),
-      if delay < 3 { :canceled } else { :delayed(delay - 2) },
-    )
-  })
-
-  var drawn = leg(@departs, @days, disruptions)
-  for (day, days) in @specials { drawn = drawn.with_special(relief(day, days)) }
-  drawn
-}
-
-// Follows a letter forward by calendar dates. It shares no sums with the code that it checks.
-pub fn model_arrives(route: [Leg], posted: Date, due: Date) -> Bool {
-  var ready = posted
-  for stage in route {
-    ready =
-      ready.through(due).filter_map(date => model_arrival(stage, date)).min() else return false
-  }
-
-  ready <= due
-}
-
-pub fn model_arrival(stage: Leg, date: Date) -> Date? {
-  var days: Int = stage.service.days
-  if stage.specials.last_where(it => it.date == date) is some(special) {
-    days = special.days
-  } else if not stage.service.departs.has(Weekday.all[date.weekday() - 1]) {
-    return none
-  }
-
-  for disruption in stage.disruptions.filter(it => it.first_day <= date <= it.last_day) {
-    :delayed(more) = disruption.effect else return none
-    days += more
-  }
-
-  date.plus_days(days)
-}
 
 test "working backward agrees with trying each open day forward" (
   drawn: List<DrawnLeg>,

@@ -1,4 +1,4 @@
-import ./calendar { december }
+import ./testing/examples { december }
 
 fn entry(name: Str, date: Date?) -> Entry { Entry { line: Line { id: name, name, date } } }
 

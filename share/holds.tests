@@ -1,10 +1,9 @@
 import time { Date }
-import ./calendar { december, monday_to_saturday }
+import ./calendar { monday_to_saturday }
 import ./classes { Class }
-import ./deadlines {
-  DayOfMonth, DrawnLeg, closed_on, disrupted, leg, model_arrival, model_arrives, relief,
-}
 import ./schedules { Destination, Plan, Route }
+import ./testing/examples { closed_on, december, disrupted, leg, relief }
+import ./testing/letter_model { DayOfMonth, DrawnLeg, model_arrival, model_arrives }
 import ./transport { Disruption }
 
 // The legs' ids are their positions. A destination is named after its Standard route's legs, as

@@ -1,5 +1,6 @@
-import ./calendar { december }
-import ./deadlines { DayOfMonth, DrawnLeg, disrupted, leg, ready_by }
+import ./deadlines { ready_by }
+import ./testing/examples { december, disrupted, leg }
+import ./testing/letter_model { DayOfMonth, DrawnLeg }
 
 fn day(of_december: Int) -> Int { december(of_december).day_number() }
 

@@ -1,5 +1,5 @@
-import ./calendar { december }
 import ./schedules { Line }
+import ./testing/examples { december }
 import ./warnings { Warning }
 
 fn entry(id: Str, class: Class, date: Date?, warning: Warning? = none) -> Entry {

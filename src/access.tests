@@ -2,23 +2,23 @@ import calls { Edit, Seen }
 import server/access_test { Customer }
 import server/scenarios { Reply, TestClient, anonymous }
 import server/two_worlds
-import ../share/calendar { ClosedDay, Weekday, december, monday_to_saturday }
+import ../share/calendar { ClosedDay, Weekday, monday_to_saturday }
 import ../share/classes { Class }
-import ../share/deadlines { disrupted, relief }
 import ../share/schedules { Destination, Plan, Season }
+import ../share/testing/examples { christmas, december, disrupted, relief }
 import ../share/transport { Disruption, Leg, Mode, Service }
 import ./account { joined, signed_in }
 import ./closed_days
 import ./destinations { TestOffice, add_destination, destination_of, set_route, small_office }
 import ./disruptions
 import ./editions { proposal, published_office }
+import ./history
 import ./legs { add_leg, leg_of, set_days }
 import ./main { play }
 import ./office
 import ./people { invited, trainee }
-import ./history
 import ./sample
-import ./season { christmas, set_season }
+import ./season { set_season }
 import ./specials
 
 // This fails if a user can see or change what's another's, or use what's only for staff. It finds

@@ -3,10 +3,10 @@ import calls { Edit, Seen }
 import tasks
 import test_tabs { BrowserTab, css, open_blank_tab, role }
 import server/scenarios { TestClient, wait }
-import ../share/calendar { Weekdays, december }
+import ../share/calendar { Weekdays }
 import ../share/classes { Class }
-import ../share/deadlines { disrupted }
 import ../share/schedules { Plan }
+import ../share/testing/examples { december, disrupted }
 import ./destinations { add_destination, destination_of, rename, set_route }
 import ./disruptions
 import ./editions { proposal, public_lines, publish_draft, visitor_tab }

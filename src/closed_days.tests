@@ -1,9 +1,9 @@
 import test_tabs { css }
 import server/scenarios
-import ../share/calendar { december }
+import ../share/testing/examples { december }
 import ./main { play }
-import ./people { clerk, trainee }
 import ./office
+import ./people { clerk, trainee }
 
 test "a clerk closes days, which are listed in order, and reopens one" with scenarios, test_tabs {
   play(() => {

@@ -1,9 +1,9 @@
 import test_tabs { BrowserTab, css, role }
 import time { Date }
 import server/scenarios { TestClient }
-import ../share/calendar { december, monday_to_saturday }
-import ../share/deadlines { disrupted }
+import ../share/calendar { monday_to_saturday }
 import ../share/schedules { Route }
+import ../share/testing/examples { christmas, december, disrupted }
 import ../share/transport { Service }
 import ./closed_days
 import ./disruptions { too_late }
@@ -14,7 +14,7 @@ import ./main { play }
 import ./office
 import ./people { clerk, postmaster }
 import ./sample { published_sample }
-import ./season { christmas, set_season }
+import ./season { set_season }
 
 pub fn add_destination(client: TestClient, name: Str, route: List<Text>) -> Text {
   client.send(Server.destinations.add(Plan { name, standard: route }))

@@ -2,10 +2,10 @@ import tasks
 import test_tabs { BrowserTab, css }
 import time { Date }
 import server/scenarios { anonymous, wait }
-import ../share/calendar { december }
-import ../share/deadlines { DayOfMonth, Small, disrupted, model_arrival, model_arrives, relief }
 import ../share/poster { Poster }
 import ../share/schedules { Season }
+import ../share/testing/examples { christmas, december, disrupted, relief }
+import ../share/testing/letter_model { DayOfMonth, Small, model_arrival, model_arrives }
 import ../share/transport { Leg }
 import ./destinations { TestOffice, small_office }
 import ./editions { public_lines, publish_draft, published_office, visitor_tab }
@@ -14,7 +14,7 @@ import ./main { play }
 import ./office
 import ./people { trainee }
 import ./sample { published_sample }
-import ./season { christmas, set_season }
+import ./season { set_season }
 import ./specials
 
 test "a clerk sees which dates a disruption would move, records it, and lifts it"

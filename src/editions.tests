@@ -2,9 +2,9 @@ import calls { Edit }
 import test_tabs { BrowserTab, css }
 import time { Date }
 import server/scenarios { TestClient, anonymous, wait }
-import ../share/calendar { Day, Weekday, december }
-import ../share/deadlines { disrupted }
+import ../share/calendar { Day, Weekday }
 import ../share/schedules { Destination, Line, Plan, Season }
+import ../share/testing/examples { christmas, december, disrupted }
 import ../share/transport { Disruption }
 import ./closed_days
 import ./destinations { Gap, TestOffice, add_destination, destination_of, rename, small_office }
@@ -14,7 +14,7 @@ import ./main { play }
 import ./office
 import ./people { postmaster }
 import ./sample { published_sample }
-import ./season { christmas, set_season }
+import ./season { set_season }
 
 pub fn proposal(client: TestClient) -> Proposal {
   client.send(Server.office.overview()).proposal else panic("there's no holiday")

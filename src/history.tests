@@ -1,8 +1,8 @@
 import calls { Edit, Seen }
 import test_tabs { BrowserTab, css }
 import server/scenarios { anonymous }
-import ../share/calendar { Weekdays, december, monday_to_saturday }
-import ../share/deadlines { disrupted, relief }
+import ../share/calendar { Weekdays, monday_to_saturday }
+import ../share/testing/examples { december, disrupted, relief }
 import ../share/transport { Disruption, Service }
 import ../share/words
 import ./closed_days

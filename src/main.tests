@@ -1,13 +1,13 @@
 // Scenes run the real main on a simulated network, disk and clock.
 import test_tabs { css }
 import server/scenarios { TestClient, anonymous, checkpoint }
-import ../share/deadlines { relief }
+import ../share/testing/examples { relief }
 import ./account { mailed_code }
 import ./editions { publish_draft, visitor_tab }
 import ./history { moved_dates }
+import ./people { clerk, postmaster, trainee }
 import ./reset
 import ./specials
-import ./people { clerk, postmaster, trainee }  // so that stet eval has them
 
 // Starts the server and runs a scene. Put any settings that the server needs here, as in "LIMIT=5".
 pub fn play(scene: fn()) { play_from([], scene) }

@@ -3,8 +3,8 @@ import calls { Seen }
 import tasks
 import test_tabs { css }
 import server/scenarios { becomes_true, kill, start, wait }
-import ../share/deadlines { disrupted }
 import ../share/schedules { Plan }
+import ../share/testing/examples { disrupted }
 import ./destinations { TestOffice, small_office }
 import ./disruptions
 import ./editions { proposal, public_lines, published_office, visitor_tab }

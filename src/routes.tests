@@ -4,17 +4,18 @@ import calls { Edit, Seen }
 import test_tabs
 import time { Date }
 import server/scenarios { anonymous, kill, start }
-import ../share/calendar { ClosedDay, Weekday, Weekdays, december, monday_to_saturday }
+import ../share/calendar { ClosedDay, Weekday, Weekdays, monday_to_saturday }
 import ../share/classes { Class }
-import ../share/deadlines { Small, disrupted, leg, model_arrives, relief }
 import ../share/schedules { Season }
+import ../share/testing/examples { christmas, december, disrupted, leg, relief }
+import ../share/testing/letter_model { Small, model_arrives }
 import ../share/transport { Effect, Leg }
 import ./destinations { TestOffice, add_destination, destination_of, rename, set_route }
 import ./editions { proposal, public_lines, publish_draft, published_office }
 import ./history { moved_dates }
 import ./legs { set_days }
 import ./main { play }
-import ./season { christmas, set_season }
+import ./season { set_season }
 import ./specials
 
 // These days are near enough to the due date for a change on one of them to matter.

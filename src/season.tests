@@ -1,13 +1,9 @@
 import test_tabs
 import server/scenarios { TestClient }
-import ../share/calendar { Day, december }
+import ../share/testing/examples { christmas, december }
 import ./main { play }
 import ./office
 import ./people { clerk, postmaster }
-
-pub fn christmas(arrive_by: Day = december(24)) -> Season {
-  Season { office: "Harbor Street Post Office", holiday: "Christmas", arrive_by }
-}
 
 pub fn set_season(client: TestClient, season: Season) {
   _ = client.send(

@@ -1,8 +1,7 @@
 import tasks
 import test_tabs { BrowserTab, css }
 import server/scenarios { TestClient, wait }
-import ../share/calendar { december }
-import ../share/deadlines { disrupted, relief }
+import ../share/testing/examples { december, disrupted, relief }
 import ./closed_days
 import ./disruptions { held, islands, too_late }
 import ./editions { proposal, public_lines, visitor_tab }

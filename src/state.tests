@@ -1,7 +1,6 @@
 // These tests break each rule in `State.rules` on purpose. The mutations never do, so nothing else
 // would notice if a rule were weakened or removed.
-import ../share/calendar { december }
-import ./season { christmas }
+import ../share/testing/examples { christmas, december }
 
 // Returns the rule that Ann would break by making this edit, or "" if it's allowed.
 fn broken_rule(role: Role, recorded_as: Str? = "ann", make_edit: fn(edit State)) -> Text {
