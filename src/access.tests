@@ -7,19 +7,22 @@ import ../share/classes { Class }
 import ../share/schedules { Destination, Plan, Season }
 import ../share/testing/examples { christmas, december, disrupted, relief }
 import ../share/transport { Disruption, Leg, Mode, Service }
-import ./account { joined, signed_in }
+import ./account { joined }
 import ./closed_days
-import ./destinations { TestOffice, add_destination, destination_of, set_route, small_office }
+import ./destinations
 import ./disruptions
-import ./editions { proposal, published_office }
+import ./editions
 import ./history
-import ./legs { add_leg, leg_of, set_days }
+import ./legs
 import ./main { play }
 import ./office
-import ./people { invited, trainee }
+import ./people
 import ./sample
-import ./season { set_season }
 import ./specials
+import ./testing/changes { add_destination, add_leg, set_days, set_route, set_season }
+import ./testing/offices { TestOffice, published_office, small_office }
+import ./testing/replies { destination_of, leg_of, proposal }
+import ./testing/staff { invited, signed_in, trainee }
 
 // This fails if a user can see or change what's another's, or use what's only for staff. It finds
 // each export by itself, so only what's meant to be shared is listed here.

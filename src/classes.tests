@@ -7,14 +7,16 @@ import ../share/calendar { Weekdays }
 import ../share/classes { Class }
 import ../share/schedules { Plan }
 import ../share/testing/examples { december, disrupted }
-import ./destinations { add_destination, destination_of, rename, set_route }
+import ./destinations
 import ./disruptions
-import ./editions { proposal, public_lines, publish_draft, visitor_tab }
-import ./legs { add_leg, leg_of }
+import ./legs
 import ./main { play }
 import ./office
-import ./people { clerk, trainee }
-import ./sample { published_sample }
+import ./testing/changes { add_destination, add_leg, publish_draft, rename, set_route }
+import ./testing/offices { published_sample }
+import ./testing/replies { destination_of, leg_of, proposal, public_lines }
+import ./testing/screens { visitor_tab }
+import ./testing/staff { clerk, trainee }
 
 // Pat is the postmaster. The other fields are ids, and the sample's own are words such as "van".
 data ClassOffice { pat: TestClient, courier: Text, truck: Text }

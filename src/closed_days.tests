@@ -3,7 +3,7 @@ import server/scenarios
 import ../share/testing/examples { december }
 import ./main { play }
 import ./office
-import ./people { clerk, trainee }
+import ./testing/staff { clerk, trainee }
 
 test "a clerk closes days, which are listed in order, and reopens one" with scenarios, test_tabs {
   play(() => {

@@ -1,60 +1,17 @@
 import test_tabs { BrowserTab, css, role }
 import time { Date }
 import server/scenarios { TestClient }
-import ../share/calendar { monday_to_saturday }
 import ../share/schedules { Route }
-import ../share/testing/examples { christmas, december, disrupted }
+import ../share/testing/examples { Gap, december, disrupted }
 import ../share/transport { Service }
 import ./closed_days
-import ./disruptions { too_late }
-import ./editions { proposal }
+import ./disruptions
 import ./history
-import ./legs { add_leg, leg_of }
+import ./legs
 import ./main { play }
-import ./office
-import ./people { clerk, postmaster }
-import ./sample { published_sample }
-import ./season { set_season }
-
-pub fn add_destination(client: TestClient, name: Str, route: List<Text>) -> Text {
-  client.send(Server.destinations.add(Plan { name, standard: route }))
-}
-
-pub fn destination_of(client: TestClient, id: Str) -> Destination {
-  client.send(Server.office.overview()).schedules.destination(id)
-    else panic("there's no such destination")
-}
-
-pub fn rename(client: TestClient, id: Str, name: Str) {
-  plan = destination_of(client, id).plan
-  _ = client.send(Server.destinations.update(id, Edit.of(plan, Plan { ..plan, name })))
-}
-
-// Adds, changes or drops a class.
-pub fn set_route(client: TestClient, id: Str, class: Class, route: Route?) {
-  plan = destination_of(client, id).plan
-  _ = client.send(Server.destinations.update(id, Edit.of(plan, match class {
-    :economy => Plan { ..plan, economy: route }
-    :standard => Plan { ..plan, standard: route }
-    :express => Plan { ..plan, express: route }
-  })))
-}
-
-// Pat is the postmaster and Ann is a clerk. The other fields are ids.
-pub data TestOffice { pat: TestClient, ann: TestClient, van: Text, ferry: Text, skerry: Text }
-
-// For Friday, December 24, the deadlines are Thursday the 23rd for the mainland, and Monday the
-// 20th for both islands, whose last ferry is on Tuesday.
-pub fn small_office() -> TestOffice {
-  (pat, ann) = (postmaster(), clerk("ann"))
-  set_season(pat, christmas())
-  van = add_leg(ann, "Van", monday_to_saturday, 1)
-  ferry = add_leg(ann, "Ferry", [:tuesday, :friday], 1)
-  skerry = add_destination(ann, "Skerry", [van, ferry])
-  _ = add_destination(ann, "Mainland", [van])
-  _ = add_destination(ann, "Holm", [van, ferry])
-  TestOffice { pat, ann, van, ferry, skerry }
-}
+import ./testing/changes { add_destination, add_leg }
+import ./testing/offices { TestOffice, published_sample, small_office }
+import ./testing/replies { destination_of, leg_of, proposal, too_late }
 
 test "each destination is listed with its route and its deadline" with scenarios, test_tabs {
   play(() => {
@@ -127,15 +84,6 @@ test "a second space doesn't put a destination on the poster twice" with scenari
     expect add_destination(ann, "Great  Holm", [van]) fails e
       and e.message.contains("has that name")
   })
-}
-
-pub table Gap | text: Str {
-  space       | " "
-  spaces      | "   "
-  tab         | "\t"
-  line_break  | "\r\n"
-  no_break    | "\u{a0}"
-  narrow      | "\u{202f}"
 }
 
 table Unseen      | text: Str {

@@ -7,15 +7,15 @@ import ../share/schedules { Season }
 import ../share/testing/examples { christmas, december, disrupted, relief }
 import ../share/testing/letter_model { DayOfMonth, Small, model_arrival, model_arrives }
 import ../share/transport { Leg }
-import ./destinations { TestOffice, small_office }
-import ./editions { public_lines, publish_draft, published_office, visitor_tab }
-import ./legs { leg_of }
+import ./editions
 import ./main { play }
 import ./office
-import ./people { trainee }
-import ./sample { published_sample }
-import ./season { set_season }
 import ./specials
+import ./testing/changes { publish_draft, set_season }
+import ./testing/offices { TestOffice, published_office, published_sample, small_office }
+import ./testing/replies { leg_of, public_lines, too_late }
+import ./testing/screens { HoldRow, for_the_islands, held, visitor_tab }
+import ./testing/staff { trainee }
 
 test "a clerk sees which dates a disruption would move, records it, and lifts it"
     with scenarios, test_tabs {
@@ -111,18 +111,6 @@ test "a disruption is a repeat if it has the same dates and effect, whatever its
 
 // ## Holding mail back
 
-// A row under "Hold mail back", as its leg, its departures and its destinations.
-pub type Row = (Text, Text, Text)
-
-pub fn held(tab: BrowserTab, within: Str = "main > section") -> List<Row> {
-  legs = tab.texts(css("{within} .holds strong"))
-  departures = tab.texts(css("{within} .holds .departures"))
-  destinations = tab.texts(css("{within} .holds small"))
-  List.filled_by(legs.size, i => (copy legs[i], copy departures[i], copy destinations[i]))
-}
-
-pub const islands = "For Great Holm and Outer Skerries"
-
 test "staff are told to hold mail back from a delayed ferry, though no date moves"
     with scenarios, test_tabs {
   play(() => {
@@ -132,11 +120,9 @@ test "staff are told to hold mail back from a delayed ferry, though no date move
     desk = pat.open_tab("/publish")
     expect public_lines() == before and desk.is_visible("The poster matches the schedules.")
     expect desk.is_visible("Hold mail back")
-    expect held(desk) == [("Island ferry", "Fri, Dec 17", islands)]
+    expect held(desk) == [("Island ferry", "Fri, Dec 17", for_the_islands)]
   })
 }
-
-pub fn too_late() -> List<Text> { public_lines().filter(line => line.ends_with("too_late")) }
 
 test "nothing is held back once there's no later ferry to wait for" with scenarios, test_tabs {
   play(() => {
@@ -172,7 +158,7 @@ test "weeks of delayed ferries are held back until the disruption is lifted"
     pat.send(Server.disruptions.add("ferry", disrupted(1, 20, :delayed(30))))
     tab = pat.open_tab("/transport/ferry")
     ferries = "Fri, Dec 3 · Tue, Dec 7 · Fri, Dec 10 · Tue, Dec 14 · Fri, Dec 17"
-    expect held(tab) == [("Island ferry", ferries, islands)]
+    expect held(tab) == [("Island ferry", ferries, for_the_islands)]
     expect public_lines() == before and before.has("Great Holm 21")
     tab.click("Lift: Delayed 30 days from Wed, Dec 1 through Mon, Dec 20, 2027")
     expect not tab.is_visible("Hold mail back")
@@ -189,7 +175,7 @@ test "Publish has every leg's holds, earliest first, and a leg's screen has its 
     tab = pat.open_tab("/publish")
     expect held(tab) == [
       ("Night mail train", "Mon, Dec 13", "For France and Germany"),
-      ("Island ferry", "Fri, Dec 17", islands),
+      ("Island ferry", "Fri, Dec 17", for_the_islands),
       ("Night mail train", "Mon, Dec 20", "For Rest of the mainland"),
     ]
     tab.visit("/transport/train")
@@ -206,8 +192,8 @@ test "a held departure has its year if that isn't its own list's due date's"
     pat.send(Server.disruptions.add("ferry", disrupted(14, 17, :delayed(20))))
     set_season(pat, christmas(Date { year: 2028, month: 1, day: 5 }))
     expect held_by_due_date(pat.open_tab("/publish")) == [
-      (by_the_24th, [("Island ferry", "Tue, Dec 14 · Fri, Dec 17", islands)]),
-      ("To arrive by Wed, Jan 5, 2028", [("Island ferry", "Fri, Dec 17, 2027", islands)]),
+      (by_the_24th, [("Island ferry", "Tue, Dec 14 · Fri, Dec 17", for_the_islands)]),
+      ("To arrive by Wed, Jan 5, 2028", [("Island ferry", "Fri, Dec 17, 2027", for_the_islands)]),
     ]
   })
 }
@@ -232,7 +218,7 @@ test "a delay's preview says what to hold back, and then all of the staff see it
     expect tab.is_visible("This moves no dates.") and not tab.is_visible("Hold mail back")
 
     tab.type("Extra days", "6")
-    expected: List<Row> = [("Island ferry", "Fri, Dec 17", islands)]
+    expected: List<HoldRow> = [("Island ferry", "Fri, Dec 17", for_the_islands)]
     expect tab.is_visible("Hold mail back") and held(tab, within: ".preview") == expected
     tab.click("Record")
     expect held(tab) == expected and held(tim.open_tab("/transport/ferry")) == expected
@@ -270,7 +256,10 @@ test "a schedule's preview has the holds that it would add, on any leg" with sce
 }
 
 // Each list under "Hold mail back", as the due date that it names and its rows.
-fn held_by_due_date(tab: BrowserTab, within: Str = "main > section") -> List<(Text, List<Row>)> {
+fn held_by_due_date(
+  tab: BrowserTab,
+  within: Str = "main > section",
+) -> List<(Text, List<HoldRow>)> {
   due_dates = tab.texts(css("{within} .hold-list .due-date"))
   List.filled_by(
     due_dates.size,
@@ -288,7 +277,7 @@ test "holds stay while their poster is up, though the holiday is set to Easter"
     set_season(pat, Season { ..christmas(easter), holiday: "Easter" })
     tab = pat.open_tab("/transport/ferry")
     draft_delay(tab, 14, 20)
-    rows: List<Row> = [("Island ferry", "Tue, Dec 14", islands)]
+    rows: List<HoldRow> = [("Island ferry", "Tue, Dec 14", for_the_islands)]
     expect held(tab, within: ".preview") == rows
     expect held_by_due_date(tab, within: ".preview") == [(by_the_24th, rows)]
     tab.click("Record")
@@ -309,14 +298,14 @@ test "each preview lists what it would add for each due date" with scenarios, te
     tab = pat.open_tab("/transport/ferry")
     draft_delay(tab, 17, 1)
     expect held_by_due_date(tab, within: ".preview")
-      == [(by_the_24th, [("Island ferry", "Fri, Dec 17", islands)])]
+      == [(by_the_24th, [("Island ferry", "Fri, Dec 17", for_the_islands)])]
     tab.click("Cancel")
 
     tab.click("Add a special departure")
     tab.type("Reason", "Relief boat")
     tab.type("Date", "2027-12-15")
     tab.type("Days it takes", "20")
-    rows: List<Row> = [("Island ferry", "Wed, Dec 15", islands)]
+    rows: List<HoldRow> = [("Island ferry", "Wed, Dec 15", for_the_islands)]
     expect held_by_due_date(tab, within: ".preview")
       == [(by_the_24th, rows), ("To arrive by Thu, Dec 23, 2027", rows)]
     tab.click("Cancel")
@@ -324,7 +313,7 @@ test "each preview lists what it would add for each due date" with scenarios, te
     // With Tuesday's ferry too late for the 23rd, there's none to wait for.
     tab.type("Days it takes", "2")
     expect held_by_due_date(tab, within: ".preview")
-      == [(by_the_24th, [("Island ferry", "Fri, Dec 17", islands)])]
+      == [(by_the_24th, [("Island ferry", "Fri, Dec 17", for_the_islands)])]
   })
 }
 
@@ -334,13 +323,14 @@ test "the published due date and the one that's set each have a list" with scena
     pat.send(Server.disruptions.add("ferry", disrupted(14, 14, :delayed(20))))
     pat.send(Server.disruptions.add("ferry", disrupted(17, 17, :delayed(5))))
     set_season(pat, christmas(december(23)))
-    published: (Text, List<Row>) = (by_the_24th, [("Island ferry", "Tue, Dec 14", islands)])
+    published: (Text, List<HoldRow>) =
+      (by_the_24th, [("Island ferry", "Tue, Dec 14", for_the_islands)])
     for address in ["/publish", "/transport/ferry"] {
       expect held_by_due_date(pat.open_tab(address)) == [
         copy published,
         (
           "To arrive by Thu, Dec 23, 2027",
-          [("Island ferry", "Tue, Dec 14 · Fri, Dec 17", islands)],
+          [("Island ferry", "Tue, Dec 14 · Fri, Dec 17", for_the_islands)],
         ),
       ]
     }
@@ -400,12 +390,12 @@ test "staff who do as the screen says get all timely mail there, and hold none b
   })
 }
 
-fn held_for(tab: BrowserTab, due: Date) -> List<Row> {
+fn held_for(tab: BrowserTab, due: Date) -> List<HoldRow> {
   held_by_due_date(tab).filter(it => it.0.ends_with(words.date_with_year(due))).flat_map(it => it.1)
 }
 
 // Puts a letter on each leg's first departure that isn't shown as held back for its destination.
-fn follow_orders(shown: [Row], name: Str, route: [Leg], posted: Date, due: Date) {
+fn follow_orders(shown: [HoldRow], name: Str, route: [Leg], posted: Date, due: Date) {
   var ready = posted
   for at, leg in route {
     var arrival: Date? = none

@@ -4,27 +4,18 @@ import time { Date }
 import server/scenarios { TestClient, anonymous, wait }
 import ../share/calendar { Day, Weekday }
 import ../share/schedules { Destination, Line, Plan, Season }
-import ../share/testing/examples { christmas, december, disrupted }
+import ../share/testing/examples { Gap, christmas, december, disrupted }
 import ../share/transport { Disruption }
 import ./closed_days
-import ./destinations { Gap, TestOffice, add_destination, destination_of, rename, small_office }
+import ./destinations
 import ./disruptions
-import ./legs { add_leg, set_days }
 import ./main { play }
 import ./office
-import ./people { postmaster }
-import ./sample { published_sample }
-import ./season { set_season }
-
-pub fn proposal(client: TestClient) -> Proposal {
-  client.send(Server.office.overview()).proposal else panic("there's no holiday")
-}
-
-pub fn publish_draft(client: TestClient, notice: Str = "") {
-  client.send(Server.editions.publish(Seen.of(proposal(client)), notice))
-}
-
-pub fn visitor_tab() -> BrowserTab { anonymous().open_tab("/") }
+import ./testing/changes { add_destination, add_leg, publish_draft, rename, set_days, set_season }
+import ./testing/offices { TestOffice, published_office, published_sample, small_office }
+import ./testing/replies { destination_of, proposal, public_lines }
+import ./testing/screens { visitor_tab }
+import ./testing/staff { postmaster }
 
 test "visitors see the poster once the postmaster publishes it" with scenarios, test_tabs {
   play(() => {
@@ -216,23 +207,6 @@ test "a notice makes a new edition just if it differs apart from its ends" (
 }
 
 // ## Warnings
-
-pub fn published_office() -> TestOffice {
-  small = small_office()
-  publish_draft(small.pat)
-  small
-}
-
-// Each line of the poster as a visitor is sent it, as in "Holm 20 too_late", or "Holm express 22"
-// if it isn't Standard.
-pub fn public_lines() -> List<Text> {
-  shown = anonymous().send(Server.editions.current()) else panic("nothing is published")
-  shown.groups.flat_map(group => group.entries).map(entry => {
-    Line { name, class, date, .. } = entry.line
-    title: Text = if class == :standard { name } else { "{name} {class.name}" }
-    Text("{title} {date?.day else 0} {entry.warning?.name else ""}".trim())
-  })
-}
 
 test "a disruption puts warnings on the lobby's poster, and leaves its dates alone"
     with scenarios, test_tabs {

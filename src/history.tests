@@ -6,14 +6,17 @@ import ../share/testing/examples { december, disrupted, relief }
 import ../share/transport { Disruption, Service }
 import ../share/words
 import ./closed_days
-import ./destinations { TestOffice, add_destination, destination_of, set_route }
+import ./destinations
 import ./disruptions
-import ./editions { publish_draft, published_office }
-import ./legs { add_leg, leg_of, set_days }
+import ./editions
+import ./legs
 import ./main { play }
-import ./people { clerk, trainee }
-import ./sample { published_sample }
 import ./specials
+import ./testing/changes { add_destination, add_leg, publish_draft, set_days, set_route }
+import ./testing/offices { TestOffice, published_office, published_sample }
+import ./testing/replies { destination_of, leg_of }
+import ./testing/screens { moved_dates }
+import ./testing/staff { clerk, trainee }
 
 test "the history says who changed what, and which dates it moved" with scenarios, test_tabs {
   play(() => {
@@ -69,18 +72,6 @@ test "staff can read an earlier edition as it was, and visitors can't" with scen
 }
 
 // ## Causes
-
-// Each moved date in the correction, as in "Holm: Mon, Dec 20 → Thu, Dec 16", with its causes.
-pub fn moved_dates(desk: BrowserTab) -> List<(Text, List<Text>)> {
-  var listed = List<(Text, List<Text>)>()
-  for at in 1..=desk.count(css(".correction > li")) {
-    row: Text = ".correction > li:nth-child({at})"
-    [name, from, to] = desk.texts(css("{row} :is(strong, del, ins)")) else continue
-    listed.push(("{name}: {from} → {to}", desk.texts(css("{row} small"))))
-  }
-
-  listed
-}
 
 fn islands_moved_to(date: Str, causes: List<Text>) -> List<(Text, List<Text>)> {
   ["Great Holm", "Outer Skerries"].map(name => (Text("{name}: Tue, Dec 21 → {date}"), copy causes))

@@ -1,22 +1,9 @@
 import test_tabs { css }
 import server/scenarios { TestClient }
-import ../share/calendar { Weekdays }
 import ./main { play }
-import ./office
-import ./people { clerk }
-
-pub fn add_leg(client: TestClient, name: Str, departs: Weekdays, days: Int) -> Text {
-  client.send(Server.legs.add(Service { name, mode: :road, departs, days }))
-}
-
-pub fn leg_of(client: TestClient, id: Str) -> Leg {
-  client.send(Server.office.overview()).schedules.leg(id) else panic("there's no such leg")
-}
-
-pub fn set_days(client: TestClient, id: Str, days: Int) {
-  service = leg_of(client, id).service
-  _ = client.send(Server.legs.update(id, Edit.of(service, Service { ..service, days })))
-}
+import ./testing/changes { add_leg, set_days }
+import ./testing/replies { leg_of }
+import ./testing/staff { clerk }
 
 test "a clerk adds a leg, changes it and removes it" with scenarios, test_tabs {
   play(() => {

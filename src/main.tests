@@ -2,12 +2,11 @@
 import test_tabs { css }
 import server/scenarios { TestClient, anonymous, checkpoint }
 import ../share/testing/examples { relief }
-import ./account { mailed_code }
-import ./editions { publish_draft, visitor_tab }
-import ./history { moved_dates }
-import ./people { clerk, postmaster, trainee }
 import ./reset
 import ./specials
+import ./testing/changes { publish_draft }
+import ./testing/screens { moved_dates, visitor_tab }
+import ./testing/staff { clerk, mailed_code, postmaster, trainee }  // so that stet eval has them
 
 // Starts the server and runs a scene. Put any settings that the server needs here, as in "LIMIT=5".
 pub fn play(scene: fn()) { play_from([], scene) }

@@ -5,12 +5,16 @@ import test_tabs { css }
 import server/scenarios { becomes_true, kill, start, wait }
 import ../share/schedules { Plan }
 import ../share/testing/examples { disrupted }
-import ./destinations { TestOffice, small_office }
+import ./destinations
 import ./disruptions
-import ./editions { proposal, public_lines, published_office, visitor_tab }
-import ./legs { add_leg, leg_of }
+import ./editions
+import ./legs
 import ./main { play }
-import ./people { invited }
+import ./testing/changes { add_leg }
+import ./testing/offices { TestOffice, published_office, small_office }
+import ./testing/replies { leg_of, proposal, public_lines }
+import ./testing/screens { visitor_tab }
+import ./testing/staff { invited }
 
 test "when two postmasters publish at once, there's one edition" with scenarios {
   play(() => {

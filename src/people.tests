@@ -1,37 +1,13 @@
 import tasks
 import test_tabs { open_tab }
 import server/scenarios { TestClient, anonymous, checkpoint, kill, start }
-import ./account { mailed_code, signed_in }
+import ./account
 import ./main { play }
 import ./people
 import ./reset
 import ./roles { Role }
-
-// Returns someone whom the admin has invited, and their account's id.
-pub fn invited(name: Str, role: Role = :trainee) -> (TestClient, Text) {
-  admin = signed_in("admin")
-  accept(send_invitation(admin, name, role))
-  (signed_in(name), id_of(admin, name))
-}
-
-// Returns the code in the link.
-fn send_invitation(sender: TestClient, name: Str, role: Role) -> Text {
-  since = checkpoint()
-  sender.send(Server.people.invite(name, "{name}@example.com", role))
-  mailed_code(name, since)
-}
-
-fn accept(code: Str) {
-  anonymous().send(Server.reset.set_password(code, "a-password"))
-}
-
-pub fn trainee(name: Str) -> TestClient { invited(name, :trainee).0 }
-pub fn clerk(name: Str) -> TestClient { invited(name, :clerk).0 }
-pub fn postmaster() -> TestClient { signed_in("admin") }
-
-fn id_of(staff: TestClient, name: Str) -> Text {
-  everyone = staff.send(Server.people.list())
-  copy (everyone.first_where(it => it.email == "{name}@example.com") else panic("not listed")).id
+import ./testing/staff {
+  accept, clerk, id_of, invited, mailed_code, postmaster, send_invitation, signed_in,
 }
 
 test "the postmaster invites a clerk, demotes them, and disables them" with scenarios, test_tabs {

@@ -10,13 +10,15 @@ import ../share/schedules { Season }
 import ../share/testing/examples { christmas, december, disrupted, leg, relief }
 import ../share/testing/letter_model { Small, model_arrives }
 import ../share/transport { Effect, Leg }
-import ./destinations { TestOffice, add_destination, destination_of, rename, set_route }
-import ./editions { proposal, public_lines, publish_draft, published_office }
-import ./history { moved_dates }
-import ./legs { set_days }
+import ./destinations
+import ./editions
+import ./history
 import ./main { play }
-import ./season { set_season }
 import ./specials
+import ./testing/changes { add_destination, publish_draft, rename, set_days, set_route, set_season }
+import ./testing/offices { TestOffice, published_office }
+import ./testing/replies { destination_of, proposal, public_lines }
+import ./testing/screens { moved_dates }
 
 // These days are near enough to the due date for a change on one of them to matter.
 type BusyDay = Int where 16 <= it <= 24

@@ -1,16 +1,7 @@
 import test_tabs { css }
 import server/scenarios { TestClient }
-import ./editions { publish_draft }
 import ./main { play }
-import ./people { clerk, postmaster }
-
-// Loads the sample and publishes it, for Friday, December 24. Returns the postmaster.
-pub fn published_sample() -> TestClient {
-  pat = postmaster()
-  pat.send(Server.sample.load())
-  publish_draft(pat)
-  pat
-}
+import ./testing/staff { clerk, postmaster }
 
 test "only the postmaster loads the sample, and only into an empty office"
     with scenarios, test_tabs {

@@ -3,13 +3,8 @@ import server/scenarios { TestClient }
 import ../share/testing/examples { christmas, december }
 import ./main { play }
 import ./office
-import ./people { clerk, postmaster }
-
-pub fn set_season(client: TestClient, season: Season) {
-  _ = client.send(
-    Server.season.set(Edit.of(client.send(Server.office.overview()).schedules.season, some(season)))
-  )
-}
+import ./testing/changes { set_season }
+import ./testing/staff { clerk, postmaster }
 
 test "the postmaster sets the holiday, but not to a day that has passed" with scenarios, test_tabs {
   play(() => {

@@ -3,13 +3,15 @@ import test_tabs { BrowserTab, css }
 import server/scenarios { TestClient, wait }
 import ../share/testing/examples { december, disrupted, relief }
 import ./closed_days
-import ./disruptions { held, islands, too_late }
-import ./editions { proposal, public_lines, visitor_tab }
-import ./legs { add_leg, leg_of, set_days }
+import ./disruptions
+import ./legs
 import ./main { play }
 import ./office
-import ./people { clerk, trainee }
-import ./sample { published_sample }
+import ./testing/changes { add_leg, set_days }
+import ./testing/offices { published_sample }
+import ./testing/replies { leg_of, proposal, public_lines, too_late }
+import ./testing/screens { for_the_islands, held, visitor_tab }
+import ./testing/staff { clerk, trainee }
 
 // The day in December that the schedules now give for both islands.
 fn islands_deadline(staff: TestClient) -> Int {
@@ -272,7 +274,7 @@ test "a slow one's preview says to hold mail back from it, and then the screens 
     pat = published_sample()
     tab = pat.open_tab("/transport/ferry")
     draft_special(tab, 18, 6)
-    expected: List<(Text, Text, Text)> = [("Island ferry", "Sat, Dec 18", islands)]
+    expected: List<(Text, Text, Text)> = [("Island ferry", "Sat, Dec 18", for_the_islands)]
     expect tab.is_visible("This moves no dates.") and held(tab, within: ".preview") == expected
     tab.click("Add")
     expect held(tab) == expected and held(pat.open_tab("/publish")) == expected

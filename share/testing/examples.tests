@@ -1,4 +1,4 @@
-// Short ways to write the dates, legs and holidays that tests use.
+// Short ways to write the dates, legs, holidays and spaces that tests use.
 import time { Date }
 import ../calendar { Calendar, ClosedDay, Day, Weekdays, monday_to_saturday }
 import ../schedules { Season }
@@ -28,4 +28,13 @@ pub fn relief(day: Int, days: Int) -> Special {
 pub fn closed_on(days: [Int]) -> Calendar {
   closed_days = days.map(day => ClosedDay { date: december(day), reason: "Closed" })
   Calendar { open_weekdays: monday_to_saturday, closed_days }
+}
+
+pub table Gap | text: Str {
+  space       | " "
+  spaces      | "   "
+  tab         | "\t"
+  line_break  | "\r\n"
+  no_break    | "\u{a0}"
+  narrow      | "\u{202f}"
 }
