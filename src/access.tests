@@ -21,7 +21,7 @@ import ./sample
 import ./specials
 import ./testing/changes { add_destination, add_leg, set_days, set_route, set_season }
 import ./testing/offices { TestOffice, published_office, small_office }
-import ./testing/replies { destination_of, leg_of, proposal }
+import ./testing/replies { destination_of, leg_of, proposal, unpublished }
 import ./testing/staff { invited, signed_in, trainee }
 
 // This fails if a user can see or change what's another's, or use what's only for staff. It finds
@@ -102,7 +102,7 @@ test "a visitor can't tell that anything has changed, if every published date st
 test "a visitor can't read the back office" with scenarios {
   play(() => {
     expect anonymous().send(Server.office.overview()) fails e and e.kind is :signed_out
-    expect anonymous().send(Server.office.unpublished_count()) fails e and e.kind is :signed_out
+    expect unpublished(anonymous()) fails e and e.kind is :signed_out
     expect anonymous().send(Server.history.page(none)) fails e and e.kind is :signed_out
     expect anonymous().send(Server.history.causes()) fails e and e.kind is :signed_out
     expect anonymous().send(Server.editions.list()) fails e and e.kind is :signed_out

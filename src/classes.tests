@@ -11,11 +11,10 @@ import ./destinations
 import ./disruptions
 import ./legs
 import ./main { play }
-import ./office
 import ./testing/changes { add_destination, add_leg, publish_draft, rename, set_route }
 import ./testing/offices { published_sample }
-import ./testing/replies { destination_of, leg_of, proposal, public_lines }
-import ./testing/screens { visitor_tab }
+import ./testing/replies { destination_of, leg_of, proposal, public_lines, unpublished, warned }
+import ./testing/screens { pick, visitor_tab }
 import ./testing/staff { clerk, trainee }
 
 // Pat is the postmaster. The other fields are ids, and the sample's own are words such as "van".
@@ -40,12 +39,6 @@ fn published_classes() -> ClassOffice {
   drafted
 }
 
-fn count(staff: TestClient) -> Int { staff.send(Server.office.unpublished_count()) }
-
-fn warned() -> List<Text> {
-  public_lines().filter(line => ["too_late", "closed", "withdrawn"].any(it => line.ends_with(it)))
-}
-
 test "each class is a line of its own, once it's published" with scenarios, test_tabs {
   play(() => {
     ClassOffice { pat, .. } = drafted_classes()
@@ -59,7 +52,7 @@ test "each class is a line of its own, once it's published" with scenarios, test
       "Germany 14", "Great Holm 21", "Outer Skerries 21", "France express 22",
       "Great Holm express 22", "Rest of the mainland 22", "Town and county 23",
     ]
-    expect desk.count(css(".changed")) == 0 and count(pat) == 0
+    expect desk.count(css(".changed")) == 0 and unpublished(pat) == 0
   })
 }
 
@@ -87,14 +80,14 @@ test "a line finds its destination by name, and then its own class there" with s
   play(() => {
     ClassOffice { pat, .. } = published_classes()
     set_route(pat, "france", :standard, none)
-    expect warned() == ["France 14 withdrawn"] and count(pat) == 1
+    expect warned() == ["France 14 withdrawn"] and unpublished(pat) == 1
     set_route(pat, "france", :standard, to_europe)
-    expect warned().is_empty() and count(pat) == 0
+    expect warned().is_empty() and unpublished(pat) == 0
     rename(pat, "france", "French Republic")
-    expect warned().is_empty() and count(pat) == 1
+    expect warned().is_empty() and unpublished(pat) == 1
     _ = add_destination(pat, "France", to_europe)
     expect warned() == ["France economy 8 withdrawn", "France express 22 withdrawn"]
-    expect count(pat) == 2
+    expect unpublished(pat) == 2
   })
 }
 
@@ -151,7 +144,7 @@ test "a departure is held back for one class alone" with scenarios, test_tabs {
     desk = pat.open_tab("/publish")
     expect desk.texts(css(".holds .departures")) == ["Tue, Dec 7"]
     expect desk.texts(css(".holds small")) == ["For France Economy"]
-    expect warned().is_empty() and count(pat) == 0
+    expect warned().is_empty() and unpublished(pat) == 0
   })
 }
 
@@ -392,11 +385,6 @@ test "a date has passed when it has on the reader's device" with scenarios, test
 
 // ## The form
 
-fn pick(tab: BrowserTab, field: Str, search: Str) {
-  tab.type(field, search)
-  tab.press("enter")
-}
-
 test "a clerk adds a class by copying a route, changes it, and drops another"
     with scenarios, test_tabs {
   play(() => {
@@ -428,7 +416,7 @@ test "the form refuses to drop a destination's only class" with scenarios, test_
     tab = pat.open_tab("/destinations/germany")
     tab.click(role(:checkbox, "Standard"))
     tab.click("Save the destination")
-    expect tab.is_visible("A destination needs at least one class.") and count(pat) == 0
+    expect tab.is_visible("A destination needs at least one class.") and unpublished(pat) == 0
   })
 }
 
@@ -529,7 +517,7 @@ test "Publish says which classes are out of order, and still publishes" with sce
     }
 
     desk.click("Publish the poster")
-    expect public_lines().has("France express 13") and count(pat) == 0
+    expect public_lines().has("France express 13") and unpublished(pat) == 0
   })
 }
 

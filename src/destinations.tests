@@ -11,7 +11,8 @@ import ./legs
 import ./main { play }
 import ./testing/changes { add_destination, add_leg }
 import ./testing/offices { TestOffice, published_sample, small_office }
-import ./testing/replies { destination_of, leg_of, proposal, too_late }
+import ./testing/replies { destination_of, leg_of, proposal, warned }
+import ./testing/screens { pick }
 
 test "each destination is listed with its route and its deadline" with scenarios, test_tabs {
   play(() => {
@@ -31,10 +32,7 @@ test "a clerk builds a route for a new destination" with scenarios, test_tabs {
     tab.type("Name", "Upland")
     tab.click("Add")
     expect tab.is_visible("A route needs 1 to 20 legs.")
-    for name in ["fer", "van"] {
-      tab.type("Add a leg to the route", name)
-      tab.press("enter")
-    }
+    for name in ["fer", "van"] { pick(tab, "Add a leg to the route", name) }
 
     tab.click("Add")
     expect tab.texts(css("td .route"))[2] == "Ferry → Van"
@@ -230,19 +228,16 @@ test "a misspelled leg doesn't save half a route, or take a warning off the post
     (saved, changes) = (destination_of(pat, "holm"), pat.send(Server.history.page(none)))
     tab = pat.open_tab("/destinations/holm")
     tab.click("Take off Island ferry")
-    tab.type(leg_box, "suply")
-    tab.press("enter")
+    pick(tab, leg_box, "suply")
     expect destination_of(pat, "holm") == saved
     tab.click("Save the destination")
     expect has_message(tab, leg_box) and tab.value(leg_box) == "suply"
     expect tab.texts(css(".route-leg")) == ["Collection van", "Local delivery"]
 
-    tab.type(leg_box, "")
-    tab.press("enter")
-    tab.type(copy_box, "zzz")
-    tab.press("enter")
+    pick(tab, leg_box, "")
+    pick(tab, copy_box, "zzz")
     expect destination_of(pat, "holm") == saved and pat.send(Server.history.page(none)) == changes
-    expect too_late().has("Great Holm 21 too_late")
+    expect warned().has("Great Holm 21 too_late")
   })
 }
 
@@ -252,8 +247,7 @@ test "a leg that's typed in full but not picked isn't dropped" with scenarios, t
     tab = pat.open_tab("/destinations")
     tab.click("Add a destination")
     tab.type("Name", "Chile")
-    tab.type(leg_box, "van")
-    tab.press("enter")
+    pick(tab, leg_box, "van")
     tab.type(leg_box, "Supply ship")
     tab.press("tab")
     tab.click("Add")
@@ -290,8 +284,7 @@ test "only the button saves a route, and only once no ticked class's box holds t
     tab.type("Name", "Reef")
     for other in [Class.economy, Class.express] { tab.click(role(:checkbox, other.title)) }
     for it in Class.all {
-      tab.type("Start the {it.title} route as a copy", "mainland")
-      tab.press("enter")
+      pick(tab, "Start the {it.title} route as a copy", "mainland")
     }
 
     boxes: List<Text> = [

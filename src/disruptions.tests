@@ -7,14 +7,13 @@ import ../share/schedules { Season }
 import ../share/testing/examples { christmas, december, disrupted, relief }
 import ../share/testing/letter_model { DayOfMonth, Small, model_arrival, model_arrives }
 import ../share/transport { Leg }
-import ./editions
 import ./main { play }
 import ./office
 import ./specials
 import ./testing/changes { publish_draft, set_season }
 import ./testing/offices { TestOffice, published_office, published_sample, small_office }
-import ./testing/replies { leg_of, public_lines, too_late }
-import ./testing/screens { HoldRow, for_the_islands, held, visitor_tab }
+import ./testing/replies { entries_of, leg_of, public_lines, public_poster, warned }
+import ./testing/screens { HoldRow, draft_delay, draft_special, for_the_islands, held, visitor_tab }
 import ./testing/staff { trainee }
 
 test "a clerk sees which dates a disruption would move, records it, and lifts it"
@@ -131,7 +130,7 @@ test "nothing is held back once there's no later ferry to wait for" with scenari
     pat.send(Server.disruptions.add("ferry", disrupted(21, 21, :canceled)))
     desk = pat.open_tab("/publish")
     expect not desk.is_visible("Hold mail back")
-    expect too_late() == ["Great Holm 21 too_late", "Outer Skerries 21 too_late"]
+    expect warned() == ["Great Holm 21 too_late", "Outer Skerries 21 too_late"]
     expect desk.texts(css(".correction ins")) == ["Tue, Dec 14", "Tue, Dec 14"]
   })
 }
@@ -144,7 +143,7 @@ test "a departure is held back just for the destinations that a later one would 
     desk = pat.open_tab("/publish")
     expect held(desk) == [("Night mail train", "Mon, Dec 13", "For France and Germany")]
     expect public_lines().has("France 14") and public_lines().has("Germany 14")
-    expect too_late() == ["Australia 13 too_late", "Japan 13 too_late"]
+    expect warned() == ["Australia 13 too_late", "Japan 13 too_late"]
     expect desk.texts(css(".correction strong")) == ["Australia", "Japan"]
     expect desk.texts(css(".correction ins")) == ["Fri, Dec 10", "Fri, Dec 10"]
   })
@@ -196,16 +195,6 @@ test "a held departure has its year if that isn't its own list's due date's"
       ("To arrive by Wed, Jan 5, 2028", [("Island ferry", "Fri, Dec 17, 2027", for_the_islands)]),
     ]
   })
-}
-
-// Fills in the form for a delay to one day's departure, and doesn't send it.
-fn draft_delay(tab: BrowserTab, day: Int, extra_days: Int) {
-  tab.click("Record a disruption")
-  tab.type("Reason", "Gales")
-  tab.type("Departures are", "Delayed")
-  tab.type("Extra days", "{extra_days}")
-  tab.type("First day", "{december(day)}")
-  tab.type("Last day", "{december(day)}")
 }
 
 test "a delay's preview says what to hold back, and then all of the staff see it, but no visitor"
@@ -301,10 +290,7 @@ test "each preview lists what it would add for each due date" with scenarios, te
       == [(by_the_24th, [("Island ferry", "Fri, Dec 17", for_the_islands)])]
     tab.click("Cancel")
 
-    tab.click("Add a special departure")
-    tab.type("Reason", "Relief boat")
-    tab.type("Date", "2027-12-15")
-    tab.type("Days it takes", "20")
+    draft_special(tab, 15, 20)
     rows: List<HoldRow> = [("Island ferry", "Wed, Dec 15", for_the_islands)]
     expect held_by_due_date(tab, within: ".preview")
       == [(by_the_24th, rows), ("To arrive by Thu, Dec 23, 2027", rows)]
@@ -373,8 +359,8 @@ test "staff who do as the screen says get all timely mail there, and hold none b
 
     desk = ann.open_tab("/publish")
     overview = ann.send(Server.office.overview())
-    on_display = anonymous().send(Server.editions.current()) else never
-    trusted = on_display.groups.flat_map(group => group.entries).filter(it => it.warning is none)
+    on_display = public_poster()
+    trusted = entries_of(on_display).filter(it => it.warning is none)
     for Poster { season, lines } in [
       Poster { season: on_display.season, lines: trusted.map(entry => entry.line) },
       (overview.proposal else never).poster,

@@ -13,8 +13,8 @@ import ./main { play }
 import ./office
 import ./testing/changes { add_destination, add_leg, publish_draft, rename, set_days, set_season }
 import ./testing/offices { TestOffice, published_office, published_sample, small_office }
-import ./testing/replies { destination_of, proposal, public_lines }
-import ./testing/screens { visitor_tab }
+import ./testing/replies { destination_of, marked, proposal, public_lines, public_poster }
+import ./testing/screens { pick, visitor_tab }
 import ./testing/staff { postmaster }
 
 test "visitors see the poster once the postmaster publishes it" with scenarios, test_tabs {
@@ -104,8 +104,7 @@ test "a name is found however it, or the search, is spaced" (saved: Gap, typed: 
     expect lobby.texts(css(".name")).map(text => text.starts_with("Great")) == [true]
 
     desk = ann.open_tab("/destinations/{skerry}")
-    desk.type("Add a leg to the route", search)
-    desk.press("enter")
+    pick(desk, "Add a leg to the route", search)
     expect desk.count(css(".route-leg")) == 3
   })
 }
@@ -470,16 +469,6 @@ test "a destination that's entered again with another date is marked as changed"
   })
 }
 
-// Each line that has a mark, as in "Holm 16 from 20".
-fn marked(shown: Display?) -> List<Text> {
-  (shown else panic("nothing is published")).groups.flat_map(it => it.entries).filter_map(entry => {
-    change = try entry.change
-    Text("{entry.line.name} {entry.line.date?.day else 0} from {change.from?.day else 0}")
-  })
-}
-
-fn public_marks() -> List<Text> { marked(anonymous().send(Server.editions.current())) }
-
 test "a new holiday's poster has no marks, and the earlier editions keep theirs"
     with scenarios, test_tabs {
   play(() => {
@@ -487,11 +476,11 @@ test "a new holiday's poster has no marks, and the earlier editions keep theirs"
     pat.send(Server.disruptions.add("ferry", disrupted(21, 21, :canceled)))
     publish_draft(pat)
     islands: List<Text> = ["Great Holm 17 from 21", "Outer Skerries 17 from 21"]
-    expect public_marks() == islands
+    expect marked(public_poster()) == islands
 
     set_season(pat, Season { ..christmas(), holiday: "Christmas Day" })
     publish_draft(pat)
-    expect public_marks() == islands
+    expect marked(public_poster()) == islands
 
     arrive_by = Date { year: 2028, month: 1, day: 25 }
     set_season(pat, Season { ..christmas(), holiday: "Lunar New Year", arrive_by })
@@ -509,7 +498,8 @@ test "a holiday's name in capitals is the same holiday, so its moved dates are m
     pat = published_sample()
     set_season(pat, Season { ..christmas(december(23)), holiday: "CHRISTMAS" })
     publish_draft(pat)
-    expect public_marks() == ["Rest of the mainland 21 from 22", "Town and county 22 from 23"]
+    expect marked(public_poster())
+      == ["Rest of the mainland 21 from 22", "Town and county 22 from 23"]
   })
 }
 

@@ -6,13 +6,14 @@ import ./reset
 import ./specials
 import ./testing/changes { publish_draft }
 import ./testing/screens { moved_dates, visitor_tab }
-import ./testing/staff { clerk, mailed_code, postmaster, trainee }  // so that stet eval has them
+import ./testing/staff { accept, mailed_code, postmaster }
 
 // Starts the server and runs a scene. Put any settings that the server needs here, as in "LIMIT=5".
 pub fn play(scene: fn()) { play_from([], scene) }
 
-// The same, on a disk that starts with these files.
-pub fn play_from(files: [(Str, [u8])], scene: fn()) {
+// The same, with a data folder that starts with these files.
+pub fn play_from(saved: [(Str, [u8])], scene: fn()) {
+  files = saved.map(((name, bytes)) => (Text("data/{name}"), bytes))
   settings: [Str] = [
     "ADMIN_EMAIL=admin@example.com",
     "ADMIN_PASSWORD=a-password",
@@ -21,30 +22,23 @@ pub fn play_from(files: [(Str, [u8])], scene: fn()) {
     "SITE_URL=https://app.example",
   ]
 
-  scenarios.run(main, settings: settings, files: files, scene)
+  scenarios.run(main, settings: settings, files: files.map(it => (it.0[..], it.1)), scene)
 }
 
 // A scene can't check a password that was saved outside it.
 fn old_postmaster() -> TestClient {
   since = checkpoint()
   anonymous().send(Server.reset.send_link("admin@example.com"))
-  anonymous().send(Server.reset.set_password(mailed_code("admin", since), "a-password"))
+  accept(mailed_code("admin", since))
   postmaster()
 }
 
 // The last build before there were classes saved these. Its postmaster loaded the sample, published
 // it, canceled the ferry of December 21, and published again.
-const old_start: [u8] = embed "before_classes/state.0"
-const old_log: [u8] = embed "before_classes/state.1"
-const old_end: [u8] = embed "before_classes/state.end"
+const before_classes = embed "before_classes/"
 
 test "data from before there were classes reads as it did" with scenarios, test_tabs {
-  files: [(Str, [u8])] = [
-    ("data/state.0", old_start),
-    ("data/state.1", old_log),
-    ("data/state.end", old_end),
-  ]
-  play_from(files, () => {
+  play_from(before_classes, () => {
     lobby = visitor_tab()
     expect lobby.texts(css(".group li")) == [
       "Antarctic stations", "Australia", "Japan", "France", "Germany",
@@ -77,8 +71,7 @@ const before_causes = embed "before_causes/"
 
 test "an older edition keeps its order, and older changes still explain each moved date"
     with scenarios, test_tabs {
-  files = before_causes.map(((name, bytes)) => (Text("data/{name}"), bytes))
-  play_from(files.map(it => (it.0[..], it.1)), () => {
+  play_from(before_causes, () => {
     old_order: List<Text> = ["Town and county", "Zone 10", "Zone 2", "Éire"]
     expect visitor_tab().texts(css(".group:last-child .name")) == old_order
 

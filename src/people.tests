@@ -19,7 +19,7 @@ test "the postmaster invites a clerk, demotes them, and disables them" with scen
     office.type("Their email", "ann@example.com")
     office.type("Their role", "clerk")
     office.click("Invite")
-    anonymous().send(Server.reset.set_password(mailed_code("ann", since), "a-password"))
+    accept(mailed_code("ann", since))
 
     ann = signed_in("ann")
     expect ann.send(Server.people.list()).size == 2
@@ -32,9 +32,8 @@ test "the postmaster invites a clerk, demotes them, and disables them" with scen
 
 test "a clerk invites a trainee, and disables them" with scenarios {
   play(() => {
-    (ann, since) = (clerk("ann"), checkpoint())
-    ann.send(Server.people.invite("tim", "tim@example.com", :trainee))
-    anonymous().send(Server.reset.set_password(mailed_code("tim", since), "a-password"))
+    ann = clerk("ann")
+    accept(send_invitation(ann, "tim", :trainee))
     tim = signed_in("tim")
     expect tim.send(Server.account.my_role()) == :trainee
     ann.send(Server.people.set_disabled(id_of(ann, "tim"), true))

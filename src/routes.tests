@@ -11,13 +11,14 @@ import ../share/testing/examples { christmas, december, disrupted, leg, relief }
 import ../share/testing/letter_model { Small, model_arrives }
 import ../share/transport { Effect, Leg }
 import ./destinations
-import ./editions
 import ./history
 import ./main { play }
 import ./specials
 import ./testing/changes { add_destination, publish_draft, rename, set_days, set_route, set_season }
 import ./testing/offices { TestOffice, published_office }
-import ./testing/replies { destination_of, proposal, public_lines }
+import ./testing/replies {
+  destination_of, entries_of, proposal, public_lines, public_poster, unpublished,
+}
 import ./testing/screens { moved_dates }
 
 // These days are near enough to the due date for a change on one of them to matter.
@@ -310,11 +311,6 @@ test "they also agree when places with different classes change them, and swap n
   ])
 }
 
-fn public_marks() -> List<Date?> {
-  shown = anonymous().send(Server.editions.current()) else panic("nothing is published")
-  shown.groups.flat_map(group => group.entries).map(entry => entry.change?.from)
-}
-
 fn compare_with_model(steps: [Step]) {
   play(() => {
     staff = published_office()
@@ -324,10 +320,11 @@ fn compare_with_model(steps: [Step]) {
       take_step(staff, edit model, step)
       lines = model.printed.sorted_by(line => line.date)
       expect public_lines() == lines.map(it => "{it.text()}{model.warning(it)}")
-      expect public_marks() == lines.map(it => model.changed_from.get((it.name, it.class)))
+      expect entries_of(public_poster()).map(entry => entry.change?.from)
+        == lines.map(it => model.changed_from.get((it.name, it.class)))
       expect proposal(staff.pat).poster.lines.map(it => it.date)
         == model.draft().map(it => some(it.date))
-      expect staff.pat.send(Server.office.unpublished_count()) == model.differences()
+      expect unpublished(staff.pat) == model.differences()
 
       newest = staff.pat.send(Server.history.page(none)).changes[0]
       if step is not :publish and model != before {

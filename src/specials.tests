@@ -9,8 +9,8 @@ import ./main { play }
 import ./office
 import ./testing/changes { add_leg, set_days }
 import ./testing/offices { published_sample }
-import ./testing/replies { leg_of, proposal, public_lines, too_late }
-import ./testing/screens { for_the_islands, held, visitor_tab }
+import ./testing/replies { leg_of, proposal, public_lines, unpublished, warned }
+import ./testing/screens { HoldRow, days_field, draft_special, for_the_islands, held, visitor_tab }
 import ./testing/staff { clerk, trainee }
 
 // The day in December that the schedules now give for both islands.
@@ -40,10 +40,10 @@ test "a slow special departure takes the usual one's place, until it's removed" 
     pat = published_sample()
     before = pat.send(Server.office.overview())
     pat.send(Server.specials.add("ferry", relief(21, 3)))
-    expect too_late() == ["Great Holm 21 too_late", "Outer Skerries 21 too_late"]
+    expect warned() == ["Great Holm 21 too_late", "Outer Skerries 21 too_late"]
     expect islands_deadline(pat) == 17
     pat.send(Server.specials.remove("ferry", Seen.of(relief(21, 3))))
-    expect too_late().is_empty() and pat.send(Server.office.unpublished_count()) == 0
+    expect warned().is_empty() and unpublished(pat) == 0
     expect pat.send(Server.office.overview()) == before
   })
 }
@@ -146,16 +146,6 @@ test "a leg's special departures go with it, once whoever removes it has seen th
 
 // ## On the leg's screen
 
-const days_field = "dialog [type=number]"
-
-// Fills in the form, and doesn't send it.
-fn draft_special(tab: BrowserTab, day: Int, days: Int) {
-  tab.click("Add a special departure")
-  tab.type("Reason", "Relief boat")
-  tab.type("Date", "{december(day)}")
-  tab.type(css(days_field), "{days}")
-}
-
 test "a relief boat saves the islands' date after a storm, until it's removed"
     with scenarios, test_tabs {
   set_time_limit(2m)
@@ -163,7 +153,7 @@ test "a relief boat saves the islands' date after a storm, until it's removed"
     (pat, ann, bo) = (published_sample(), clerk("ann"), clerk("bo"))
     (before, poster) = (public_lines(), visitor_tab().screen())
     pat.send(Server.disruptions.add("ferry", disrupted(21, 21, :canceled)))
-    expect too_late() == ["Great Holm 21 too_late", "Outer Skerries 21 too_late"]
+    expect warned() == ["Great Holm 21 too_late", "Outer Skerries 21 too_late"]
 
     tab = ann.open_tab("/transport/ferry")
     draft_special(tab, 22, 1)
@@ -188,7 +178,7 @@ test "a relief boat saves the islands' date after a storm, until it's removed"
     expect not lobby.screen().contains("Relief boat")
 
     bo.open_tab("/transport/ferry").click("Remove the special departure on Wed, Dec 22, 2027")
-    expect too_late() == ["Great Holm 22 too_late", "Outer Skerries 22 too_late"]
+    expect warned() == ["Great Holm 22 too_late", "Outer Skerries 22 too_late"]
     desk.visit("/publish")
     expect desk.texts(css(".correction ins")) == ["Fri, Dec 17", "Fri, Dec 17"]
     expect desk.texts(css(".correction small")) == ["Removed {boat} · bo", "Removed {boat} · bo"]
@@ -208,7 +198,7 @@ test "one that's delayed or canceled says so" with scenarios, test_tabs {
     pat.send(Server.disruptions.add("ferry", disrupted(22, 22, :delayed(1))))
     tab.reload()
     expect tab.texts(css(".specials .badge")) == ["Delayed 1 day"]
-    expect islands_deadline(pat) == 21 and pat.send(Server.office.unpublished_count()) == 0
+    expect islands_deadline(pat) == 21 and unpublished(pat) == 0
 
     tab.click("Lift: Delayed 1 day on Wed, Dec 22, 2027")
     expect tab.count(css(".specials .badge")) == 0
@@ -274,7 +264,7 @@ test "a slow one's preview says to hold mail back from it, and then the screens 
     pat = published_sample()
     tab = pat.open_tab("/transport/ferry")
     draft_special(tab, 18, 6)
-    expected: List<(Text, Text, Text)> = [("Island ferry", "Sat, Dec 18", for_the_islands)]
+    expected: List<HoldRow> = [("Island ferry", "Sat, Dec 18", for_the_islands)]
     expect tab.is_visible("This moves no dates.") and held(tab, within: ".preview") == expected
     tab.click("Add")
     expect held(tab) == expected and held(pat.open_tab("/publish")) == expected
