@@ -90,7 +90,7 @@ Warnings, moved dates and marks all go by whether two names are the same, and th
 - Accounts, who may read the back office, and that visitors learn nothing from any other route.
 - Everything on the page, including the words of each warning and mark, how holds are put in rows, which dates are given a year, which special departures are shown as canceled or delayed, the search and the journey chart.
 
-The tests also compare deadlines with two models that follow a letter forward, one of them against the built server with 250 destinations of three classes each. Holds are compared with a model that tries each departure, and letters are followed by what Publish says to hold back, for the published poster and for the proposal. src/routes.tests takes generated steps on the server and on a plain model of the office, and compares the poster, its marks, the proposal and the history after each. It compares a correction's causes in the same way.
+The tests also compare deadlines with two models that follow a letter forward, one of them against the built server with 250 destinations of three classes each. Holds are compared with a model that tries each departure, and letters are followed by what Publish says to hold back, for the published poster and for the proposal. src/office_model.tests takes generated steps on the server and on a plain model of the office, and compares the poster, its marks, the proposal and the history after each. It compares a correction's causes in the same way.
 
 ## Parts of the page
 It uses Stet's look, data table, sortable list, combobox, dialogs, tabs, menus, toasts, tooltips and icons. It leaves out diff_view, which compares text where a correction compares dates, and MultiSelect, since a route's legs have to be put in order. The poster and the journey chart are drawings with a fixed order, so they aren't data tables.

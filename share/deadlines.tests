@@ -1,7 +1,7 @@
-import ./calendar { ClosedDay, Weekday, Weekdays, monday_to_saturday }
+import ./calendar { monday_to_saturday }
 import ./testing/examples { closed_on, december, disrupted, leg, relief }
 import ./testing/letter_model { DayOfMonth, DrawnLeg, model_arrives }
-import ./transport { Disruption, Effect, Service, Special, Specials }
+import ./transport { Disruption, Specials }
 
 // The deadline for Friday, December 24.
 fn deadline(route: [Leg], closed: [Int] = []) -> Date? {

@@ -1,5 +1,5 @@
 import test_tabs { css }
-import server/scenarios { TestClient }
+import server/scenarios
 import ./main { play }
 import ./testing/changes { add_leg, set_days }
 import ./testing/replies { leg_of }

@@ -1,5 +1,5 @@
 import test_tabs
-import server/scenarios { TestClient }
+import server/scenarios
 import ../share/testing/examples { christmas, december }
 import ./main { play }
 import ./office

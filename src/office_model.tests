@@ -3,14 +3,16 @@
 import calls { Edit, Seen }
 import test_tabs
 import time { Date }
-import server/scenarios { anonymous, kill, start }
+import server/scenarios { kill, start }
 import ../share/calendar { ClosedDay, Weekday, Weekdays, monday_to_saturday }
 import ../share/classes { Class }
 import ../share/schedules { Season }
 import ../share/testing/examples { christmas, december, disrupted, leg, relief }
 import ../share/testing/letter_model { Small, model_arrives }
 import ../share/transport { Effect, Leg }
+import ./closed_days
 import ./destinations
+import ./disruptions
 import ./history
 import ./main { play }
 import ./specials
