@@ -1,6 +1,8 @@
-import test_tabs { open_tab }
-import server/scenarios { Reply, TestClient, anonymous, as_user, checkpoint }
+import test_tabs { css, open_tab }
+import server/scenarios { Reply, TestClient, anonymous, as_user, becomes_true, checkpoint, wait }
 import ./main { play }
+import ./people
+import ./testing/offices { published_sample }
 import ./testing/screens { sign_in_by_form }
 import ./testing/staff { invited, mailed_code }
 
@@ -25,6 +27,24 @@ test "signing in takes the right password, which its owner can change" with scen
     tab.type("New password", "another-password")
     tab.click("Change password")
     expect tab.is_visible("Your password has been changed.")
+  })
+}
+
+test "when a session ends, a sign-in form covers the poster until they go on as a visitor"
+    with scenarios, test_tabs {
+  play(() => {
+    (pat, (ann, ann_id)) = (published_sample(), invited("ann", :clerk))
+    tab = ann.open_tab("/")
+    wait(10s)
+    pat.send(Server.people.set_disabled(ann_id, true))
+    expect becomes_true(1m, () => tab.is_visible("Your session has ended."))
+    expect tab.count(css(".signed-out .poster")) == 1
+    expect tab.texts(css("dialog :is(a, button)"))
+      == ["Sign in", "Forgot your password?", "Continue as a visitor"]
+
+    tab.click("Continue as a visitor")
+    expect tab.count(css(".poster .name")) == 9 and tab.count(css(".signed-out")) == 0
+    expect tab.texts(css(".shell > header a")) == ["Last Posting Dates", "Staff sign-in"]
   })
 }
 

@@ -3,7 +3,8 @@ import calls { Edit, Seen }
 import test_tabs { css }
 import server/scenarios
 import ../share/calendar { Weekdays, monday_to_saturday }
-import ../share/testing/examples { december, disrupted, relief }
+import ../share/schedules { Season }
+import ../share/testing/examples { christmas, december, disrupted, relief }
 import ../share/transport { Disruption, Service }
 import ../share/words
 import ./closed_days
@@ -12,10 +13,12 @@ import ./disruptions
 import ./legs
 import ./main { play }
 import ./specials
-import ./testing/changes { add_destination, add_leg, publish_draft, set_days, set_route }
+import ./testing/changes {
+  add_destination, add_leg, publish_draft, rename, set_days, set_route, set_season,
+}
 import ./testing/offices { TestOffice, published_office, published_sample }
 import ./testing/replies { destination_of, leg_of }
-import ./testing/screens { moved_dates }
+import ./testing/screens { moved_dates, visitor_tab }
 import ./testing/staff { clerk }
 
 test "a correction gives each date's causes since the last edition" with scenarios, test_tabs {
@@ -132,5 +135,48 @@ test "a removed leg's disruption, a new leg and weekdays that are ticked again a
         ],
       ),
     ]
+  })
+}
+
+test "renaming a leg is a cause, and renaming the post office isn't" with scenarios, test_tabs {
+  play(() => {
+    pat = published_sample()
+    ferry = leg_of(pat, "ferry").service
+    _ = pat.send(Server.legs.update("ferry", Edit.of(ferry, Service {
+      ..ferry,
+      name: "Isles boat",
+    })))
+
+    set_season(pat, Season { ..christmas(), office: "Quay Office" })
+    pat.send(Server.disruptions.add("ferry", disrupted(21, 21, :canceled)))
+    desk = pat.open_tab("/publish")
+    expect moved_dates(desk) == islands_moved_to("Fri, Dec 17", [
+      "Changed Island ferry (sea, Tue/Fri, 1 day) to Isles boat (sea, Tue/Fri, 1 day) · Postmaster",
+      "Isles boat: Canceled on Tue, Dec 21, 2027 (Gales) · Postmaster",
+    ])
+    expect desk.texts(css(".waiting")) == ["3"]
+  })
+}
+
+test "renaming a destination is a cause for its own line, which visitors see under its old name"
+    with scenarios, test_tabs {
+  play(() => {
+    pat = published_sample()
+    set_route(pat, "holm", :express, ["van", "local"])
+    publish_draft(pat)
+    rename(pat, "holm", "Holm")
+    pat.send(Server.disruptions.add("ferry", disrupted(21, 21, :canceled)))
+    renaming = "Renamed Great Holm to Holm · Postmaster"
+    expect moved_dates(pat.open_tab("/publish")) == [
+      ("Holm Standard: Tue, Dec 21 → Fri, Dec 17", [renaming, ferry_gales]),
+      ("Outer Skerries: Tue, Dec 21 → Fri, Dec 17", [ferry_gales]),
+    ]
+
+    lobby = visitor_tab()
+    lobby.type("Find a destination", "holm")
+    expect lobby.texts(css(".poster h3")) == ["Tuesday December 21", "Thursday December 23"]
+    expect lobby.texts(css(".name")) == ["Great Holm Standard", "Great Holm Express"]
+    expect lobby.texts(css(".warned .name")) == ["Great Holm Standard"]
+    expect lobby.texts(css(".caution")) == ["Now too late"]
   })
 }

@@ -262,6 +262,23 @@ test "a leg that's typed in full but not picked isn't dropped" with scenarios, t
   })
 }
 
+test "spaces alone in a route's boxes don't stop it from being saved" with scenarios, test_tabs {
+  play(() => {
+    pat = published_sample()
+    tab = pat.open_tab("/destinations/holm")
+    tab.click("Take off Local delivery")
+    for box in [leg_box, copy_box] {
+      tab.type(box, "  ")
+      tab.press("tab")
+    }
+
+    tab.click("Save the destination")
+    expect tab.is_visible("The destination has been saved.")
+    expect destination_of(pat, "holm").plan
+      == Plan { name: "Great Holm", standard: ["van", "ferry"] }
+  })
+}
+
 // Both boxes have a match for "r", and none for "zzz". Escape closes the list of matches, but
 // without one it would close the dialog.
 const box_entries: [(Str, [Str])] = [

@@ -101,6 +101,31 @@ test "a disruption is a repeat if it has the same dates and effect, whatever its
   })
 }
 
+test "a leg's disruptions are listed by their first days, and then as they were recorded"
+    with scenarios, test_tabs {
+  play(() => {
+    pat = published_sample()
+    for disruption in [
+      disrupted(17, 17, :canceled),
+      disrupted(3, 3, :delayed(2)),
+      disrupted(10, 10, :canceled),
+      disrupted(3, 3, :canceled),
+    ] {
+      pat.send(Server.disruptions.add("ferry", disruption))
+    }
+
+    tab = pat.open_tab("/transport/ferry")
+    expect tab.texts(css(".columns .list span")) == [
+      "Delayed 2 days on Fri, Dec 3, 2027",
+      "Canceled on Fri, Dec 3, 2027",
+      "Canceled on Fri, Dec 10, 2027",
+      "Canceled on Fri, Dec 17, 2027",
+    ]
+    tab.visit("/publish")
+    expect tab.is_visible("The poster matches the schedules.")
+  })
+}
+
 test "a delay that has been recorded isn't counted again in a preview" with scenarios, test_tabs {
   play(() => {
     pat = published_sample()

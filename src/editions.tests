@@ -57,6 +57,23 @@ test "a poster isn't published if it's empty, or says nothing new" with scenario
   })
 }
 
+test "the notice starts as the last edition's, and publishing uses the saved holiday"
+    with scenarios, test_tabs {
+  play(() => {
+    pat = published_sample()
+    publish_draft(pat, "Open late")
+    desk = pat.open_tab("/publish")
+    expect desk.value("Notice to visitors") == "Open late"
+      and desk.count(css(".poster .notice")) == 0
+    desk.type("Mail arrives by", "2027-12-23")
+    desk.type("Notice to visitors", "Open early")
+    desk.click("Publish the poster")
+    lobby = visitor_tab()
+    expect lobby.texts(css(".poster .notice")) == ["Open early"]
+    expect lobby.is_visible("To arrive by Friday, December 24, 2027")
+  })
+}
+
 test "a notice of one space says nothing new" with scenarios {
   play(() => {
     expect publish_draft(published_sample(), " ") fails e

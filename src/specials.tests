@@ -258,6 +258,29 @@ test "the form starts with the leg's usual days, and says why it refuses"
   })
 }
 
+test "a disruption's form and a special departure's start afresh after Cancel"
+    with scenarios, test_tabs {
+  play(() => {
+    pat = published_sample()
+    tab = pat.open_tab("/transport/long_haul")
+    tab.click("Record a disruption")
+    tab.type("Reason", "Fog")
+    tab.type("Departures are", "Delayed")
+    tab.click("Cancel")
+    tab.click("Record a disruption")
+    wait(1s)
+    expect tab.value("Reason") == "" and tab.value("Departures are") == "canceled"
+    tab.click("Cancel")
+
+    tab.click("Add a special departure")
+    tab.type(css(days_field), "9")
+    tab.click("Cancel")
+    tab.click("Add a special departure")
+    wait(1s)
+    expect tab.value(css(days_field)) == "2" and changes_made(pat) == 1
+  })
+}
+
 test "a slow one's preview says to hold mail back from it, and then the screens do"
     with scenarios, test_tabs {
   play(() => {
