@@ -7,7 +7,6 @@ import ../share/classes { Class }
 import ../share/schedules { Destination, Plan, Season }
 import ../share/testing/examples { christmas, december, disrupted, relief }
 import ../share/transport { Disruption, Leg, Mode, Service }
-import ./account { joined }
 import ./closed_days
 import ./destinations
 import ./disruptions
@@ -156,7 +155,7 @@ const only_for_postmasters = """
 // This is called for each of two users, on one server. If the test can't make an export work, it
 // prints a line to add here, and a release waits for that.
 fn set_up_users(name: Str) -> Customer {
-  (user, signed_out, admin) = (joined(name), joined("old-{name}"), signed_in("admin"))
+  (user, signed_out, admin) = (trainee(name), trainee("old-{name}"), signed_in("admin"))
   expect signed_out.post("/_calls/sign_out", "").status() == 204
   ((a_clerk, _), (leaver, leaver_id)) =
     (invited("clerk-{name}", :clerk), invited("left-{name}", :clerk))

@@ -1,25 +1,14 @@
 import test_tabs { css, open_tab }
-import server/scenarios { Reply, TestClient, anonymous, as_user, becomes_true, checkpoint, wait }
+import server/scenarios { anonymous, becomes_true, wait }
 import ./main { play }
 import ./people
 import ./testing/offices { published_sample }
 import ./testing/screens { sign_in_by_form }
-import ./testing/staff { invited, mailed_code }
-
-pub fn joined(name: Str) -> TestClient {
-  if not anyone_may_join { return invited(name).0 }
-  since = checkpoint()
-  _ = post_join(name, none)
-  as_user(name).with_login(post_join(name, mailed_code(name, since)))
-}
-
-fn post_join(name: Str, code: Text?) -> Reply {
-  anonymous().post_call(Server.account.join(name, "{name}@example.com", "a-password", code))
-}
+import ./testing/staff { invited, trainee }
 
 test "signing in takes the right password, which its owner can change" with scenarios, test_tabs {
   play(() => {
-    (_, tab) = (joined("ann"), open_tab("/account"))
+    (_, tab) = (trainee("ann"), open_tab("/account"))
     sign_in_by_form(tab, "ann", "a-wrong-one")
     expect tab.is_visible("Those details don't match an account.")
     sign_in_by_form(tab, "ann", "a-password")
@@ -48,13 +37,15 @@ test "when a session ends, a sign-in form covers the poster until they go on as 
   })
 }
 
-test "nobody joins without the code that was mailed to their address" with scenarios {
+test "nobody joins without an invitation" with scenarios {
   play(() => {
-    since = checkpoint()
-    _ = post_join("ann", none)
-    code = if anyone_may_join { mailed_code("ann", since) } else { "" }
-    refusal = if anyone_may_join { "That code is wrong" } else { "You need an invitation" }
-    expect post_join("bo", code).contains(refusal)
+    for code in [none, some(Text(""))] {
+      joining = Server.account.join("bo", "bo@example.com", "a-password", code)
+      expect anonymous().send(joining) fails e
+        and e.kind is :forbidden
+        and e.message == "You need an invitation to join."
+    }
+
     expect anonymous().send(Server.account.sign_in("bo@example.com", "a-password")) fails _
   })
 }
