@@ -146,7 +146,7 @@ fn try_each_change(caller: TestClient, leg: Leg, destination: Destination) -> Li
   ]
 }
 
-// List what a lower role may use after `except`, so that a route that's added later is refused too.
+// What a clerk may use comes after `except`, so a route that's added later has to refuse them too.
 const only_for_postmasters = """
   /_calls/people/* except /_calls/people/list /_calls/people/invite /_calls/people/withdraw
   /_calls/people/set_disabled
