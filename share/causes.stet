@@ -99,7 +99,7 @@ pub fn lasting(changes: [Cause]) -> List<Cause> {
 
 // `changes` are the lasting ones since the last edition, and `schedules` are what they led to.
 pub fn of(move: Move, changes: [Cause], schedules: Schedules) -> List<Cause> {
-  line = LineId { id: move.id, class: move.class }
+  line = move.line_id()
   plan = schedules.destination(move.id)?.plan else panic("a moved line is in the proposal")
   route = plan.route(move.class) else panic("a moved line is in the proposal")
   found = changes.filter(change => {

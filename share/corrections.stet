@@ -17,15 +17,15 @@ pub data Correction {
 
 pub fn between(published: Poster, draft: Poster) -> Correction {
   claim result.moved == moves.between_lines(published.lines, draft.lines)
-  claim result.added == draft.lines.filter(line => published.line(line.id, line.class) is none)
-  claim result.removed == published.lines.filter(was => draft.line(was.id, was.class) is none)
+  claim result.added == draft.lines.filter(line => published.line(line.line_id()) is none)
+  claim result.removed == published.lines.filter(was => draft.line(was.line_id()) is none)
   claim result.renamed == renamings(published, draft)
   claim result.has_new_heading == (published.season != draft.season)
 
   Correction {
     moved: moves.between_lines(published.lines, draft.lines),
-    added: draft.lines.filter(line => published.line(line.id, line.class) is none),
-    removed: published.lines.filter(line => draft.line(line.id, line.class) is none),
+    added: draft.lines.filter(line => published.line(line.line_id()) is none),
+    removed: published.lines.filter(line => draft.line(line.line_id()) is none),
     renamed: renamings(published, draft),
     has_new_heading: published.season != draft.season,
   }
@@ -72,16 +72,14 @@ pub proof fn count_is_zero_just_if_nothing_differs(published: Poster, draft: Pos
   spec is_zero = between(published, draft).count() == 0
   spec is_the_same = published.season == draft.season
     and draft.lines.all(line => published.lines.has(line))
-    and published.lines.all(was => draft.line(was.id, was.class) is not none)
+    and published.lines.all(was => draft.line(was.line_id()) is not none)
 
   claim if is_zero { is_the_same }
   claim if is_the_same and published.lists_each_once() { is_zero }
 
   if is_the_same and published.lists_each_once() {
-    prove every line in draft.lines { published.line(line.id, line.class) == line }
-    prove every line in draft.lines {
-      moves.earlier_line(published.lines, line.id, line.name, line.class) == line
-    }
+    prove every line in draft.lines { published.line(line.line_id()) == line }
+    prove every line in draft.lines { moves.earlier_line(published.lines, line) == line }
 
     prove between(published, draft).moved.first() is none
     prove every line in draft.lines {
@@ -114,7 +112,7 @@ pub fn marks(published: Poster, old_marks: [Move], draft: Poster) -> List<Move> 
   claim if is_same_holiday and draft.lists_each_once() {
     every line in draft.lines {
       result.first_where(mark => mark.is_of(line))
-        == match moves.earlier_line(published.lines, line.id, line.name, line.class) {
+        == match moves.earlier_line(published.lines, line) {
           none => none
           some(was) if was.date != line.date => some(moves.of(line, was.date, draft.lines))
           some(was) =>
@@ -139,7 +137,7 @@ pub fn marks(published: Poster, old_marks: [Move], draft: Poster) -> List<Move> 
 
   if is_new_holiday(published.season, draft.season) { return [] }
   draft.lines.filter_map(line => {
-    was = try moves.earlier_line(published.lines, line.id, line.name, line.class)
+    was = try moves.earlier_line(published.lines, line)
     if was.date != line.date { return moves.of(line, was.date, draft.lines) }
 
     old_mark = try old_marks.first_where(mark => mark.is_of(was))
@@ -149,8 +147,6 @@ pub fn marks(published: Poster, old_marks: [Move], draft: Poster) -> List<Move> 
 
 pub spec fn marks_fit(marked: [Move], poster: Poster) -> Bool {
   every mark in marked {
-    poster.line(mark.id, mark.class) is some(line)
-      and mark.to == line.date
-      and mark.from != line.date
+    poster.line(mark.line_id()) is some(line) and mark.to == line.date and mark.from != line.date
   }
 }

@@ -20,7 +20,7 @@ test "a correction has each kind of difference, and nothing that's the same" {
   )
   correction = between(published, draft)
   expect correction.moved
-    == [Move { id: "moved", name: "moved", from: december(2), to: december(6) }]
+    == [Move { id: "moved", title: "moved", from: december(2), to: december(6) }]
   expect correction.added == [line("added", 5)] and correction.removed == [line("removed", 3)]
   expect correction.renamed == [Rename { id: "renamed", from: "renamed", to: "New" }]
   expect correction.count() == 5 and between(draft, draft).count() == 0
@@ -49,7 +49,7 @@ test "marks last if the due date moves by 60 days, either way, and not if it mov
 test "a date that moves back is marked as changed from the date in between" {
   (first, second) = (poster_of([line("a", 20)]), poster_of([line("a", 16)]))
   expect marks(second, marks(first, [], second), first)
-    == [Move { id: "a", name: "a", from: december(16), to: december(20) }]
+    == [Move { id: "a", title: "a", from: december(16), to: december(20) }]
 }
 
 test "a mark stays with its name, or else follows a renaming" {
@@ -69,7 +69,7 @@ test "dates of different classes are never compared" {
   published = poster_of([line("a", 8, class: :economy), line("a", 14)])
   draft = poster_of([line("a", 10), line("a", 22, class: :express)])
   correction = between(published, draft)
-  moved = Move { id: "a", name: "a Standard", from: december(14), to: december(10) }
+  moved = Move { id: "a", title: "a Standard", from: december(14), to: december(10) }
   expect correction.moved == [copy moved] and marks(published, [], draft) == [moved]
   expect correction.added == draft.lines[1..] and correction.removed == published.lines[..1]
   expect correction.count() == 3

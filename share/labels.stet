@@ -14,10 +14,21 @@ pub fn is_found_by(name: Str, search: Str) -> Bool {
   unicode.words(search).all(word => text_search.contains(name, word))
 }
 
-// Picks what a poster's line has become, or what it was. A visitor only sees names, so whatever has
-// the name comes first, and the id only follows a renaming. It also tells namesakes apart.
-pub fn counterpart<T: Copy>(items: [T], has_name: fn(T) -> Bool, has_id: fn(T) -> Bool) -> T? {
-  items.first_where(it => has_id(it) and has_name(it))
-    else items.first_where(has_name)
-    else items.first_where(has_id)
+// Finds what a poster's line has become, or what it was. A visitor only sees names, so whatever has
+// the name comes first, and the id only follows a renaming. It also tells namesakes apart. Only an
+// item that `fits` is picked, but one that doesn't can still have the name.
+pub fn counterpart<T: Copy>(
+  items: [T],
+  name: Str,
+  name_of: fn(T) -> Str,
+  has_id: fn(T) -> Bool,
+  fits: fn(T) -> Bool,
+) -> T? {
+  by_id = items.first_where(it => has_id(it) and fits(it))
+    else return items.first_where(it => fits(it) and are_alike(name_of(it), name))
+  if are_alike(name_of(by_id), name) { return by_id }
+
+  name_key = key_of(name)
+  namesakes = items.filter(it => key_of(name_of(it)) == name_key)
+  if namesakes.is_empty() { by_id } else { namesakes.first_where(fits) }
 }

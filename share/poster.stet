@@ -1,15 +1,15 @@
 // What a poster says.
 import unicode
 import ./classes { Class }
-import ./schedules { Line, Schedules, Season }
+import ./schedules { Line, LineId, Schedules, Season }
 
 pub data Poster { season: Season, lines: List<Line> }
 
-pub fn Poster.line(self, id: Str, class: Class) -> Line? {
-  claim (result is none) == @lines.all(line => line.id != id or line.class != class)
-  claim if result is some(line) { line.id == id and line.class == class and @lines.has(line) }
+pub fn Poster.line(self, wanted: LineId) -> Line? {
+  claim (result is none) == @lines.all(line => line.line_id() != wanted)
+  claim if result is some(line) { line.line_id() == wanted and @lines.has(line) }
 
-  @lines.first_where(line => line.id == id and line.class == class)
+  @lines.first_where(line => wanted.is_of(line))
 }
 
 // Whether each destination has one name, and no class twice.
@@ -60,7 +60,7 @@ pub fn draft(schedules: Schedules) -> Poster? {
   claim if result is some(poster) {
     every it in schedules.destinations {
       every class: Class {
-        if it.plan.route(class) is not none { poster.line(it.id, class) is not none }
+        if it.plan.route(class) is not none { poster.line(LineId { id: it.id, class }) is not none }
       }
     }
   }
@@ -70,16 +70,16 @@ pub fn draft(schedules: Schedules) -> Poster? {
 }
 
 // Whatever is done to the other classes and destinations, a line whose route stays keeps its date.
-pub proof fn other_routes_move_no_date(before: Schedules, after: Schedules, id: Str, class: Class) {
+pub proof fn other_routes_move_no_date(before: Schedules, after: Schedules, line: LineId) {
   require after.season == before.season
     and after.calendar == before.calendar
     and after.legs == before.legs
   require before.has_distinct_ids() and after.has_distinct_ids()
-  require before.destination(id) is some(was)
-    and after.destination(id) is some(now)
-    and was.plan.route(class) == now.plan.route(class)
+  require before.destination(line.id) is some(was)
+    and after.destination(line.id) is some(now)
+    and was.plan.route(line.class) == now.plan.route(line.class)
 
   claim if draft(before) is some(first) and draft(after) is some(second) {
-    first.line(id, class)?.date == second.line(id, class)?.date
+    first.line(line)?.date == second.line(line)?.date
   }
 }

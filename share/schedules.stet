@@ -63,11 +63,21 @@ pub fn Plan.title(self, class: Class) -> Text { classes.title(@name, class, @has
 
 pub data Destination { key id: Text, plan: Plan }
 
-// The id is the destination's.
+// Which line is meant. The id is the destination's.
 pub data LineId { id: Text, class: Class }
+
+pub fn LineId.is_of(self, line: Line) -> Bool {
+  claim result == (line.line_id() == self)
+
+  @id == line.id and @class == line.class
+}
 
 // One class that a destination offers. Each is a line on the poster.
 pub data Offer { key line: LineId, name: Text, title: Text, route: Route }
+
+pub fn Offer.with_date(self, date: Date?) -> Line {
+  Line { id: @line.id, name: @name, class: @line.class, date }
+}
 
 pub spec fn Offer.is_from(self, destination: Destination) -> Bool {
   @line.id == destination.id
@@ -230,8 +240,10 @@ pub fn Schedules.destination_for(self, line: Line) -> Destination? {
 
   labels.counterpart(
     @destinations,
-    it => labels.are_alike(it.plan.name, line.name),
-    it => it.id == line.id,
+    line.name,
+    name_of: it => it.plan.name,
+    has_id: it => it.id == line.id,
+    fits: _ => true,
   )
 }
 
@@ -247,12 +259,7 @@ pub fn Schedules.route_for(self, line: Line) -> Route? {
 }
 
 pub fn Schedules.lines(self, arrive_by: Day) -> List<Line> {
-  @offers().map(it => Line {
-    id: it.line.id,
-    name: it.name,
-    class: it.line.class,
-    date: @deadline(it.route, arrive_by),
-  })
+  @offers().map(it => it.with_date(@deadline(it.route, arrive_by)))
 }
 
 pub fn Schedules.with_leg(self, changed: Leg) -> Schedules {

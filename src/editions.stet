@@ -7,7 +7,7 @@ import ../share/corrections
 import ../share/display { Display, Entry }
 import ../share/pointers
 import ../share/poster { Notice, Proposal }
-import ../share/schedules { Line, Schedules }
+import ../share/schedules { Line, LineId, Schedules }
 import ../share/warnings
 import ./access
 import ./account
@@ -224,9 +224,9 @@ export mutation publish(edit db: State, edit tx: Tx, seen: Seen<Proposal>, notic
   claim if succeeds {
     agreed.poster.lists_each_once() and every id: Text, class: Class {
       if db.destinations.row(id)?.plan is some(plan) and plan.route(class) is not none {
-        agreed.poster.line(id, class)?.name == plan.name
+        agreed.poster.line(LineId { id, class })?.name == plan.name
       } else {
-        agreed.poster.line(id, class) is none
+        agreed.poster.line(LineId { id, class }) is none
       }
     }
   }

@@ -2,7 +2,7 @@
 import server/backend { Tx, User }
 import ../share/causes { Cause, lasting, touched_between }
 import ../share/moves { Move }
-import ../share/schedules { LineId, Schedules }
+import ../share/schedules { Schedules }
 import ./access
 import ./account
 import ./state { Change, State }
@@ -45,7 +45,7 @@ export query causes(user: User, db: State) -> List<Cause> {
       number: row.key(),
       summary,
       author: account.name_of(db, stored.owner),
-      moved: Set.of(moved.map(it => LineId { id: it.id, class: it.class }) + added),
+      moved: Set.of(moved.map(it => it.line_id()) + added),
       touched,
     }
   }))

@@ -1,11 +1,10 @@
 // What the staff's screens are drawn from.
 import server/backend { User }
 import ../share/calendar { Day }
-import ../share/classes { Class }
 import ../share/corrections
 import ../share/holds
 import ../share/poster { Poster, Proposal }
-import ../share/schedules { Schedules }
+import ../share/schedules { LineId, Schedules }
 import ../share/warnings
 import ./access
 import ./state { State }
@@ -61,8 +60,8 @@ export query unpublished_count(user: User, db: State) -> Int {
 
   // No warning is left up for visitors while the postmaster is told that nothing needs correcting.
   claim if succeeds and result == 0 and db.season is not none and published is some(shown) {
-    every id: Text, class: Class {
-      if shown.line(id, class) is some(line) {
+    every id: LineId {
+      if shown.line(id) is some(line) {
         warnings.for_line(db.schedules(), line, shown.season.arrive_by) is none
       }
     }
@@ -72,8 +71,8 @@ export query unpublished_count(user: User, db: State) -> Int {
   draft = poster.draft(access.schedules(db, user)) else return 0
   count = corrections.between(latest.poster, draft).count()
   proof corrections.count_is_zero_just_if_nothing_differs(latest.poster, draft)
-  prove every id: Text, class: Class {
-    if count == 0 and latest.poster.line(id, class) is some(line) { draft.lines.has(line) }
+  prove every id: LineId {
+    if count == 0 and latest.poster.line(id) is some(line) { draft.lines.has(line) }
   }
 
   prove every line in draft.lines {

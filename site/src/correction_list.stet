@@ -32,7 +32,7 @@ pub view CorrectionList(
             <span class="badge">"New heading"</span>
           </li>
         }
-        for move in @correction.moved key (move.id, move.class) {
+        for move in @correction.moved key move.line_id() {
           <MovedRow move={move} behind={causes.of(move, changes, schedules)} year={@year}/>
         }
         for line in @correction.added key line.line_id() {
@@ -62,7 +62,7 @@ pub view CorrectionList(
 view MovedRow(move: Move, behind: List<Cause>, year: Int) {
   <li>
     <div>
-      <strong>{move.name}</strong>
+      <strong>{move.title}</strong>
       for cause in behind {
         <small>"{cause.summary} · {cause.author}"</small>
       }

@@ -29,25 +29,27 @@ data LineRow {
 LineRow is fields.Fields
 
 // Gives none if the destination's old name, and so its line, now belongs to another.
-fn published_line(offer: Offer, overview: Overview) -> Line? {
+fn published_line(line: Line, overview: Overview) -> Line? {
   latest = try overview.published
-  line = try moves.earlier_line(latest.poster.lines, offer.line.id, offer.name, offer.line.class)
-  if overview.schedules.destination_for(line)?.id == offer.line.id { line } else { none }
+  was = try moves.earlier_line(latest.poster.lines, line)
+  if overview.schedules.destination_for(was)?.id == line.id { was } else { none }
 }
 
 fn row_for(offer: Offer, overview: Overview) -> LineRow {
   schedules = overview.schedules
-  line = published_line(offer, overview)
+  deadline = if schedules.season is some(season) {
+    schedules.deadline(offer.route, season.arrive_by)
+  } else {
+    none
+  }
+
+  line = published_line(offer.with_date(deadline), overview)
   LineRow {
     id: offer.line.id,
     class: offer.line.class,
     name: offer.title,
     route: schedules.route_text(offer.route),
-    deadline: if schedules.season is some(season) {
-      schedules.deadline(offer.route, season.arrive_by)
-    } else {
-      none
-    },
+    deadline,
     published: line?.date,
     warning: if overview.published is some(latest) and line is some(printed) {
       warnings.for_line(schedules, printed, latest.poster.season.arrive_by)

@@ -30,9 +30,9 @@ pub view MovePreview(schedules: Schedules, due_dates: List<Day>, leg: Leg) {
 
 pub view MoveList(moved: List<Move>, year: Int?) {
   <ul class="moves">
-    for move in moved key (move.id, move.class) {
+    for move in moved key move.line_id() {
       <li>
-        <span class="name">{move.name}</span> <DateChange
+        <span class="name">{move.title}</span> <DateChange
           from={move.from}
           to={move.to}
           year={year}
