@@ -1,9 +1,12 @@
 // Which changes a correction lists beside a moved date. A change can matter without moving a date
 // when it's made, so this goes by what each one touched, and may list one that had no effect.
-import ./calendar { Day, Weekday }
+import ./calendar { Calendar, Day, Weekday }
 import ./moves { Move }
+import ./older_changes
 import ./schedules { LineId, Schedules }
 import ./transport { Disruption, Leg, Service, Special }
+
+// ## What a change touched
 
 // Something that keeps a leg from running as usual.
 pub type Exception = disruption(Disruption) | special(Special)
@@ -17,46 +20,48 @@ pub type Subject =
   | recorded(leg_id: Text, exception: Exception)
   | taken_away(leg_id: Text, exception: Exception)
 
-// `touched` is none for a change that was saved by a release that didn't record it.
-pub data Cause {
-  key number: Int,
-  summary: Text,
-  author: Text,
-  moved: Set<LineId>,
-  touched: List<Subject>?,
+pub fn touched_between(before: Schedules, after: Schedules) -> List<Subject> {
+  touched_week_or_due_date(before, after)
+    + touched_lines(before, after)
+    + touched_days(before.calendar, after.calendar)
+    + before.legs.flat_map(leg => touched_on_leg(leg, after))
 }
 
-pub fn touched_between(before: Schedules, after: Schedules) -> List<Subject> {
-  var touched = List<Subject>()
-  if before.season?.arrive_by != after.season?.arrive_by
-      or not are_same_days(before.calendar.open_weekdays, after.calendar.open_weekdays) {
-    touched.push(:every_line)
-  }
+fn touched_week_or_due_date(before: Schedules, after: Schedules) -> List<Subject> {
+  is_as_before = before.season?.arrive_by == after.season?.arrive_by
+    and are_same_days(before.calendar.open_weekdays, after.calendar.open_weekdays)
+  if is_as_before { [] } else { [:every_line] }
+}
 
+fn touched_lines(before: Schedules, after: Schedules) -> List<Subject> {
   known = Set.of(before.offers().map(it => (it.line, it.name, it.route)))
+  var touched = List<Subject>()
   for it in after.offers() {
     if not known.has((it.line, it.name, it.route)) { touched.push(:line(it.line)) }
   }
 
-  was_closed = before.calendar.closed_days.map(it => it.date)
-  is_closed = after.calendar.closed_days.map(it => it.date)
-  for date in only_in(was_closed, is_closed) + only_in(is_closed, was_closed) {
-    touched.push(:day(date))
+  touched
+}
+
+fn touched_days(before: Calendar, after: Calendar) -> List<Subject> {
+  was_closed = before.closed_days.map(it => it.date)
+  is_closed = after.closed_days.map(it => it.date)
+  (only_in(was_closed, is_closed) + only_in(is_closed, was_closed)).map(date => Subject.day(date))
+}
+
+fn touched_on_leg(was: Leg, after: Schedules) -> List<Subject> {
+  now: read Leg? = after.legs.first_where(it => it.id == was.id)
+  if now == was { return [] }
+
+  var touched = List<Subject>()
+  if now is some(leg) and not is_same_service(was.service, leg.service) {
+    touched.push(:service(was.id))
   }
 
-  for was in before.legs {
-    now: read Leg? = after.legs.first_where(it => it.id == was.id)
-    if now == was { continue }
-    if now is some(leg) and not is_same_service(was.service, leg.service) {
-      touched.push(:service(was.id))
-    }
-
-    // A leg that's removed takes its exceptions with it.
-    (had, has) = (exceptions(was), now.map(leg => exceptions(leg)) else [])
-    for it in only_in(has, had) { touched.push(:recorded(was.id, it)) }
-    for it in only_in(had, has) { touched.push(:taken_away(was.id, it)) }
-  }
-
+  // A leg that's removed takes its exceptions with it.
+  (had, has) = (exceptions(was), now.map(leg => exceptions(leg)) else [])
+  for it in only_in(has, had) { touched.push(:recorded(was.id, it)) }
+  for it in only_in(had, has) { touched.push(:taken_away(was.id, it)) }
   touched
 }
 
@@ -78,8 +83,20 @@ fn only_in<T: Copy + Equal + Owned>(these: [T], others: [T]) -> List<T> {
   these.filter(it => not others.has(it))
 }
 
+// ## Which changes are causes
+
+// A change since the last edition, which may be a cause of some moved dates, or of none. `touched`
+// is none for one of the older changes that older_changes.stet deals with.
+pub data Candidate {
+  key number: Int,
+  summary: Text,
+  author: Text,
+  moved: Set<LineId>,
+  touched: List<Subject>?,
+}
+
 // Leaves out both halves of each exception that was recorded, and then taken away.
-pub fn lasting(changes: [Cause]) -> List<Cause> {
+pub fn lasting(changes: [Candidate]) -> List<Candidate> {
   var recorded_by = Map<(Text, Exception), Int>(), undone = Set<Int>()
   for change in changes {
     for subject in (change.touched else continue) {
@@ -98,7 +115,7 @@ pub fn lasting(changes: [Cause]) -> List<Cause> {
 }
 
 // `changes` are the lasting ones since the last edition, and `schedules` are what they led to.
-pub fn of(move: Move, changes: [Cause], schedules: Schedules) -> List<Cause> {
+pub fn of(move: Move, changes: [Candidate], schedules: Schedules) -> List<Candidate> {
   line = move.line_id()
   plan = schedules.destination(move.id)?.plan else panic("a moved line is in the proposal")
   route = plan.route(move.class) else panic("a moved line is in the proposal")
@@ -107,13 +124,7 @@ pub fn of(move: Move, changes: [Cause], schedules: Schedules) -> List<Cause> {
       or (change.touched is some(subjects) and subjects.any(it => bears_on(it, move, route)))
   })
 
-  if not found.is_empty() { return found }
-
-  // Then the line was added or renamed by a change that doesn't say what it touched. Unless that
-  // loaded the sample, its summary has the line's name.
-  unknown = changes.filter(change => change.touched is none)
-  named = unknown.filter(change => change.summary.contains(plan.name))
-  if named.is_empty() { unknown } else { named }
+  if found.is_empty() { older_changes.likely_causes(plan.name, changes) } else { found }
 }
 
 fn bears_on(subject: Subject, move: Move, route: [Text]) -> Bool {

@@ -1,7 +1,8 @@
 // The record of who changed what, and which dates each change moved.
 import server/backend { Tx, User }
-import ../share/causes { Cause, lasting, touched_between }
+import ../share/causes { Candidate, lasting, touched_between }
 import ../share/moves { Move }
+import ../share/older_changes
 import ../share/schedules { Schedules }
 import ./access
 import ./account
@@ -36,18 +37,20 @@ export query page(user: User, db: State, through: Int?) -> HistoryPage {
 }
 
 // The changes since the last edition that could be behind a moved date, oldest first.
-export query causes(user: User, db: State) -> List<Cause> {
+export query causes(user: User, db: State) -> List<Candidate> {
   latest = access.public_edition(db) else return []
   lasting(db.history.all().after(latest.last_change).map(row => {
     stored = row.value()
     Change { summary, moved, touched, added, .. } = access.change(user, stored)
-    Cause {
+    candidate = Candidate {
       number: row.key(),
       summary,
       author: account.name_of(db, stored.owner),
-      moved: Set.of(moved.map(it => it.line_id()) + added),
+      moved: Set.of(moved.map(it => it.line_id())),
       touched,
     }
+
+    older_changes.counting_added(candidate, added)
   }))
 }
 

@@ -87,7 +87,7 @@ pub data Change {
   touched: List<Subject>? = none,
 
   // A change from before `touched` has this in its place: the classes that it gave to a destination
-  // that was already there.
+  // that was already there. Only share/older_changes.stet uses it.
   added: List<LineId> = [],
 }
 

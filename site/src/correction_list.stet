@@ -1,5 +1,5 @@
 // What publishing would change on the poster.
-import ../../share/causes { Cause }
+import ../../share/causes { Candidate }
 import ../../share/corrections
 import ../../share/moves { Move }
 import ../../share/poster { Poster }
@@ -10,7 +10,7 @@ import ./move_list { DateChange }
 pub view CorrectionList(
   published: Poster,
   draft: Poster,
-  changes: List<Cause>,
+  changes: List<Candidate>,
   schedules: Schedules,
 ) {
   live correction = corrections.between(published, draft)
@@ -59,7 +59,7 @@ pub view CorrectionList(
   }
 }
 
-view MovedRow(move: Move, behind: List<Cause>, year: Int) {
+view MovedRow(move: Move, behind: List<Candidate>, year: Int) {
   <li>
     <div>
       <strong>{move.title}</strong>

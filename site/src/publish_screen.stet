@@ -21,7 +21,7 @@ import ./today
 
 view PublishScreen() at "/publish" in Shell {
   live overview = await Server.office.overview()
-  live causes = await Server.history.causes()
+  live candidates = await Server.history.causes()
   live held = holds.by_due_date(@overview.due_dates, due => holds.all(@overview.schedules, due))
 
   <title>"Publish"</title>
@@ -34,7 +34,7 @@ view PublishScreen() at "/publish" in Shell {
       <CorrectionList
         published={published.poster}
         draft={proposal.poster}
-        changes={@causes}
+        changes={@candidates}
         schedules={@overview.schedules}
       />
     }
