@@ -1,6 +1,7 @@
-// Compares names as someone reading the page would.
+// Compares, orders and finds names as someone reading the page would.
 import text_search
 import unicode
+import extra/text_order
 
 // A page draws any run of spaces as one, and doesn't draw a character such as a soft hyphen at all.
 pub fn key_of(name: Str) -> Text {
@@ -9,6 +10,12 @@ pub fn key_of(name: Str) -> Text {
 }
 
 pub fn are_alike(one: Str, other: Str) -> Bool { one == other or key_of(one) == key_of(other) }
+
+// Where a reader would look for a name. Accents and leading zeros only break a tie.
+pub fn alphabetical(name: Str) -> (Text, Text) {
+  as_read = key_of(name)
+  (text_order.sort_key(as_read), as_read)
+}
 
 pub fn is_found_by(name: Str, search: Str) -> Bool {
   unicode.words(search).all(word => text_search.contains(name, word))

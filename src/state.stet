@@ -1,6 +1,5 @@
-// What the server saves, and the rules that it follows. Rows are held in memory, and each change is
-// synced to a log on disk before the reply is sent.
-import extra/text_order
+// What the server saves. Rows are held in memory, and each change is synced to a log on disk before
+// the reply is sent.
 import server/members
 import server/private_rows { Private }
 import server/saved_state
@@ -15,6 +14,8 @@ import ../share/poster { Notice, Poster }
 import ../share/schedules { Destination, LineId, Plan, Route, Schedules, Season }
 import ../share/transport { Disruption, Leg, Service, Specials }
 import ./roles { Role }
+
+part state_rules, state_upgrades
 
 // A form shows the message that follows each `where`.
 pub type UserName = Text
@@ -33,20 +34,6 @@ pub LegIndexes is store.Indexes<Text, SavedLeg> {
 }
 
 pub data SavedDestination { plan: Plan }
-
-pub SavedDestination is store.Row {
-  version = 2
-
-  fn upgrade(take old: SavedDestinationV1) -> SavedDestination {
-    SavedDestination { plan: Plan { name: old.plan.name, standard: old.plan.route } }
-  }
-}
-
-// A destination from before there were classes.
-data PlanV1 { name: Label, route: Route }
-data SavedDestinationV1 { plan: PlanV1 }
-
-pub SavedDestinationV1 is store.Row
 
 pub data DestinationIndexes { name: store.Index<Text> }
 
@@ -159,7 +146,7 @@ fn State.legs_by_name(self) -> List<Leg> {
   claim @has_just_legs(result)
 
   by_id = @legs.all().to_list().map(((id, saved)) => saved.with_id(id))
-  by_id.sorted_by(it => alphabetical(it.service.name))
+  by_id.sorted_by(it => labels.alphabetical(it.service.name))
 }
 
 pub spec fn State.has_just_destinations(self, listed: [Destination]) -> Bool {
@@ -177,13 +164,7 @@ fn State.destinations_by_name(self) -> List<Destination> {
   claim @has_just_destinations(result)
 
   by_id = @destinations.all().to_list().map(((id, saved)) => Destination { id, plan: saved.plan })
-  by_id.sorted_by(it => alphabetical(it.plan.name))
-}
-
-// Where a reader would look for a name. Accents and leading zeros only break a tie.
-fn alphabetical(name: Str) -> (Text, Text) {
-  as_read = labels.key_of(name)
-  (text_order.sort_key(as_read), as_read)
+  by_id.sorted_by(it => labels.alphabetical(it.plan.name))
 }
 
 // The mutations and the invariants that check them both call this and `routes_with`.
@@ -220,140 +201,4 @@ pub const store_options: saved_state.Options = saved_state.Options {
     // Postmasters can demote or disable each other, so that one who leaves can be removed.
     top_role: Role.postmaster.rank(),
   },
-}
-
-pub State is saved_state.Stored {
-  keeps_members = true
-  keeps_jobs = true
-  staff_role = Role.clerk.rank()  // The lowest rank for an export that takes `Staff`.
-
-  // This runs after every change, whichever mutation or job made it. If a rule is broken,
-  // nothing is saved.
-  fn rules(before: State, after: State, edit tx: saved_state.Tx) {
-    // A new table won't compile until it's listed here. Give it a rule, or write `name: _`.
-    State {
-      names,
-      inviters,
-      season,
-      open_weekdays,
-      closed_days,
-      legs,
-      destinations,
-      editions,
-      history,
-    } = after
-
-    only_own_name = names.all_changes(before.names, (member_id, _, _) => member_id == tx.user_id)
-    tx.guard_rule(
-      "a trainee can't set someone else's name",
-      only_own_name or tx.role >= Role.clerk.rank(),
-    )
-
-    only_own_invitations = inviters.all_changes(before.inviters, (_, _, inviter_id) => {
-      inviter_id is none or inviter_id == tx.user_id
-    })
-
-    tx.guard_rule("nobody puts an invitation in someone else's name", only_own_invitations)
-
-    // Unique indexes would keep the server from starting on rows that already have such names.
-    legs_differ = legs.all_new_values(
-      before.legs,
-      leg => leg.service.name,
-      name => legs.count_by(it => it.name, labels.key_of(name)) == 1,
-    )
-    destinations_differ = destinations.all_new_values(
-      before.destinations,
-      saved => saved.plan.name,
-      name => destinations.count_by(it => it.name, labels.key_of(name)) == 1,
-    )
-    tx.guard_rule(
-      "no leg or destination is given a name that reads like another's",
-      legs_differ and destinations_differ,
-    )
-
-    same_schedules = open_weekdays == before.open_weekdays
-      and closed_days.all_changes(before.closed_days, (_, _, _) => false)
-      and legs.all_changes(before.legs, (_, _, _) => false)
-      and destinations.all_changes(before.destinations, (_, _, _) => false)
-    kept_clerks = tx.keeps_rule(
-      "only a clerk or the postmaster can change the schedules",
-      same_schedules or tx.role >= Role.clerk.rank(),
-    )
-    proved require kept_clerks
-
-    is_postmaster = tx.role >= Role.postmaster.rank()
-    kept_season = tx.keeps_rule(
-      "only the postmaster can set the holiday",
-      season == before.season or is_postmaster,
-    )
-    proved require kept_season
-
-    by_postmaster = editions.all_changes(before.editions, (_, _, _) => is_postmaster)
-    kept_publisher = tx.keeps_rule("only the postmaster can publish", by_postmaster)
-    proved require kept_publisher
-
-    editions_stay = editions.all_old_rows(before.editions, _ => false)
-    kept_editions = tx.keeps_rule("a published poster is never rewritten", editions_stay)
-    proved require kept_editions
-
-    follows_schedules = editions.all_changes(before.editions, (number, _, edition) => {
-      number == before.editions.size() + 1 and edition?.poster == poster.draft(before.schedules())
-    })
-
-    kept_dates = tx.keeps_rule(
-      "a new edition comes next, and has the dates that the schedules give",
-      follows_schedules,
-    )
-    proved require kept_dates
-
-    same_dates = same_schedules and season == before.season
-    kept_fresh = tx.keeps_rule(
-      "a change that publishes leaves the schedules alone",
-      editions.all_changes(before.editions, (_, _, _) => same_dates),
-    )
-    proved require kept_fresh
-
-    is_labeled = editions.all_changes(before.editions, (number, _, edition) => {
-      edition?.number == number and edition?.publisher_id == tx.user_id
-    })
-
-    kept_label =
-      tx.keeps_rule("an edition has its own number, and says who published it", is_labeled)
-    proved require kept_label
-
-    is_recorded = same_dates or history.size() > before.history.size()
-    kept_record = tx.keeps_rule("every change to the schedules goes in the history", is_recorded)
-    proved require kept_record
-
-    history_is_honest = history.all_old_rows(before.history, _ => false)
-      and history.all_new_values(before.history, row => row.owner, id => id == tx.user_id)
-    kept_history =
-      tx.keeps_rule("the history is only added to, in one's own name", history_is_honest)
-    proved require kept_history
-
-    is_numbered = history.all_changes(before.history, (number, _, _) => {
-      before.history.size() < number <= history.size()
-    })
-
-    kept_numbers = tx.keeps_rule("the history is numbered with no gaps", is_numbered)
-    proved require kept_numbers
-  }
-
-  // A reference takes two rules, since it can be broken by saving a route or by removing a leg.
-  fn invariants(before: State, after: State, edit checks: saved_state.Checks) {
-    legs_exist = after.destinations.all_new_values(
-      before.destinations,
-      saved => saved.plan,
-      plan => after.has_legs(plan),
-    )
-    kept_routes = checks.keeps_rule("a route's legs exist", legs_exist)
-    proved require kept_routes
-
-    used_legs_stay = after.legs.all_changes(
-      before.legs,
-      (id, _, leg) => leg is not none or after.routes_with(id) == 0,
-    )
-    kept_legs = checks.keeps_rule("a leg that's on a route isn't removed", used_legs_stay)
-    proved require kept_legs
-  }
 }
