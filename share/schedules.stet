@@ -134,22 +134,6 @@ pub fn Schedules.leg(self, id: Str) -> Leg? {
   @legs.first_where(leg => leg.id == id)
 }
 
-// A form can still hold a leg that someone else has removed.
-pub fn Schedules.leg_name(self, id: Str) -> Text { @leg(id)?.service.name else "A removed leg" }
-
-pub fn Schedules.route_text(self, route: [Text]) -> Text {
-  route.map(id => @leg_name(id)).join(" → ")
-}
-
-// Gives none if the plan doesn't offer that class.
-pub fn Schedules.line_text(self, plan: Plan, class: Class) -> Text? {
-  Text("{plan.title(class)} ({@route_text(try plan.route(class))})")
-}
-
-pub fn Schedules.plan_text(self, plan: Plan) -> Text {
-  Class.all.filter_map(class => @line_text(plan, class)).join(", ")
-}
-
 pub fn Schedules.destination(self, id: Str) -> Destination? {
   claim (result is none) == @destinations.all(destination => destination.id != id)
   claim if result is some(destination) { destination.id == id and @destinations.has(destination) }

@@ -2,7 +2,8 @@
 // language.
 import time { Date }
 import ./calendar { Weekday, weekday_of }
-import ./schedules { Season }
+import ./classes { Class }
+import ./schedules { Plan, Schedules, Season }
 import ./transport { Disruption, Service, Special }
 
 pub fn weekday(date: Date) -> Weekday { weekday_of(date.day_number()) }
@@ -52,6 +53,24 @@ pub fn weekdays(days: [Weekday]) -> Text {
 
 pub fn service(usual: Service) -> Text {
   "{usual.name} ({usual.mode.name}, {weekdays(usual.departs)}, {transit(usual.days).lower_ascii()})"
+}
+
+// A form can still hold a leg that someone else has removed.
+pub fn leg_name(schedules: Schedules, id: Str) -> Text {
+  schedules.leg(id)?.service.name else "A removed leg"
+}
+
+pub fn route(schedules: Schedules, leg_ids: [Text]) -> Text {
+  leg_ids.map(id => leg_name(schedules, id)).join(" → ")
+}
+
+// Gives none if the destination doesn't offer that class.
+pub fn line(schedules: Schedules, destination: Plan, class: Class) -> Text? {
+  Text("{destination.title(class)} ({route(schedules, try destination.route(class))})")
+}
+
+pub fn plan(schedules: Schedules, destination: Plan) -> Text {
+  Class.all.filter_map(class => line(schedules, destination, class)).join(", ")
 }
 
 pub fn season(heading: Season) -> Text {

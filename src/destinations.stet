@@ -4,6 +4,7 @@ import server/backend { Tx }
 import ../share/classes { Class }
 import ../share/labels
 import ../share/schedules { Destination, Plan, Schedules }
+import ../share/words
 import ./access
 import ./history
 import ./state { SavedDestination, State }
@@ -19,7 +20,7 @@ export mutation add(edit db: State, edit tx: Tx, plan: Plan) -> Text {
   check_plan(db, id, plan)
   before = db.schedules()
   db.destinations.insert(id, SavedDestination { plan })
-  history.record(edit db, tx, before, "Added {before.plan_text(plan)}")
+  history.record(edit db, tx, before, "Added {words.plan(before, plan)}")
   id
 }
 
@@ -44,14 +45,14 @@ export mutation update(edit db: State, edit tx: Tx, id: Text, change: Edit<Plan>
 // Says what has happened to each line, and leaves out the ones that are as they were.
 fn summary(schedules: Schedules, was: Plan, now: Plan) -> Text {
   if was.has_only_standard() and now.has_only_standard() {
-    return "Changed {schedules.plan_text(was)} to {schedules.plan_text(now)}"
+    return "Changed {words.plan(schedules, was)} to {words.plan(schedules, now)}"
   }
 
   var parts = List<Text>()
   if was.name != now.name { parts.push("Renamed {was.name} to {now.name}") }
   for class in Class.all {
     if was.route(class) == now.route(class) { continue }
-    parts.push(match (schedules.line_text(was, class), schedules.line_text(now, class)) {
+    parts.push(match (words.line(schedules, was, class), words.line(schedules, now, class)) {
       (some(old_text), some(new_text)) => "Changed {old_text} to {new_text}"
       (some(old_text), none) => "Dropped {old_text}"
       (none, some(new_text)) => "Added {new_text}"
@@ -71,7 +72,7 @@ export mutation remove(edit db: State, edit tx: Tx, seen: Seen<Destination>) {
   seen.check_unchanged(Destination { id, plan: saved.plan })
   before = db.schedules()
   db.destinations.remove(id)
-  history.record(edit db, tx, before, "Removed {before.plan_text(saved.plan)}")
+  history.record(edit db, tx, before, "Removed {words.plan(before, saved.plan)}")
 }
 
 fn check_plan(db: State, id: Str, plan: Plan) {

@@ -8,6 +8,7 @@ import widgets/tabs
 import widgets/toasts
 import ../../share/classes { Class }
 import ../../share/schedules { Destination, Plan, Schedules }
+import ../../share/words
 import ../../src/destinations
 import ../../src/office
 import ./journey { Journey }
@@ -60,7 +61,7 @@ view RouteJourney(leg_ids: List<Text>, schedules: Schedules) {
   if schedules.season is some(season) and schedules.legs_of(leg_ids) is some(route) {
     <Journey calendar={schedules.calendar} route={route} arrive_by={season.arrive_by}/>
   } else {
-    <p class="muted">{schedules.route_text(leg_ids)}</p>
+    <p class="muted">{words.route(schedules, leg_ids)}</p>
   }
 }
 

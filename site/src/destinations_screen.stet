@@ -48,7 +48,7 @@ fn row_for(offer: Offer, overview: Overview) -> LineRow {
     id: offer.line.id,
     class: offer.line.class,
     name: offer.title,
-    route: schedules.route_text(offer.route),
+    route: words.route(schedules, offer.route),
     deadline,
     published: line?.date,
     warning: if overview.published is some(latest) and line is some(printed) {

@@ -41,7 +41,7 @@ pub view HoldList(due: DueHolds, schedules: Schedules) {
       for at, row in rows_for(due.holds) key at {
         <li>
           <div>
-            <strong>{schedules.leg_name(row.leg_id)}</strong>
+            <strong>{words.leg_name(schedules, row.leg_id)}</strong>
             <div class="departures">
               for day in row.days {
                 if day != row.days[0] { " · " }

@@ -60,7 +60,7 @@ view RouteFields(edit legs: Draft<Route?>, named: Class?, schedules: Schedules) 
     <Sortable
       items={@route}
       id={leg_id => leg_id}
-      name={leg_id => schedules.leg_name(leg_id)}
+      name={leg_id => words.leg_name(schedules, leg_id)}
       label={@title}
       on.move={
         moved = @legs.remove(value.from.index)
@@ -70,7 +70,7 @@ view RouteFields(edit legs: Draft<Route?>, named: Class?, schedules: Schedules) 
       view row(leg_id) {
         <RouteLeg
           leg={schedules.leg(leg_id)}
-          name={schedules.leg_name(leg_id)}
+          name={words.leg_name(schedules, leg_id)}
           on.remove={@legs.retain(other => other.value() != leg_id)}
         />
       }
@@ -166,7 +166,7 @@ view RoutePicker(label: Str, schedules: Schedules, on.pick: Route) {
   >
     view row(offer) {
       <span class="two-lines">
-        {offer.title}<small class="muted">{schedules.route_text(offer.route)}</small>
+        {offer.title}<small class="muted">{words.route(schedules, offer.route)}</small>
       </span>
     }
   </Combobox>
