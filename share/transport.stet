@@ -49,14 +49,29 @@ pub data Leg {
   specials: Specials = [],
 }
 
-pub fn Disruption.has_same_effect(self, other: Disruption) -> Bool {
-  @first_day == other.first_day and @last_day == other.last_day and @effect == other.effect
+// Whether the leg has a disruption with the same dates and effect, whatever its reason.
+pub fn Leg.has_recorded(self, disruption: Disruption) -> Bool {
+  Disruption { first_day, last_day, effect, .. } = disruption
+  @disruptions.any(
+    it => it.first_day == first_day and it.last_day == last_day and it.effect == effect
+  )
 }
 
 // The leg as it would be if this were recorded. A repeat is refused, so it changes nothing.
+// Disruptions go by their first days, and then in the order that they were recorded.
 pub fn Leg.with_disruption(self, disruption: Disruption) -> Leg {
-  if @disruptions.any(other => other.has_same_effect(disruption)) { return self }
-  Leg { ..self, disruptions: copy @disruptions + [disruption] }
+  claim result == Leg { ..self, disruptions: result.disruptions }
+  claim if @has_recorded(disruption) {
+    result == self
+  } else {
+    is_permutation(result.disruptions, @disruptions + [disruption])
+  }
+
+  if @has_recorded(disruption) { return self }
+  var leg = copy self
+  leg.disruptions.push(disruption)
+  leg.disruptions.sort_by(it => it.first_day)
+  leg
 }
 
 pub fn Leg.special_on(self, day: Int) -> read Special? {
