@@ -13,7 +13,8 @@ import ../../src/destinations
 import ../../src/office
 import ./journey { Journey }
 import ./layout { Missing, Shell }
-import ./plan_fields { PlanFields, check_pickers }
+import ./picker { stop_if_unpicked }
+import ./plan_fields { PlanFields }
 
 view DestinationScreen(id: Text, edit mail: Class = :standard) at "/destinations/{id}" in Shell {
   live overview = await Server.office.overview()
@@ -94,7 +95,7 @@ view RouteForm(destination: Destination, schedules: Schedules) {
       key={destination.id}
       on.submit={
         // allow(unchecked-edit): this saves nothing.
-        check_pickers(form)
+        stop_if_unpicked(form)
         await Server.destinations.update(destination.id, form)
         toasts.show("The destination has been saved.", kind: :success)
       }

@@ -14,7 +14,8 @@ import ../../src/destinations
 import ../../src/office { Overview }
 import ./first_steps { FirstSteps }
 import ./layout { Shell }
-import ./plan_fields { PlanFields, check_pickers }
+import ./picker { stop_if_unpicked }
+import ./plan_fields { PlanFields }
 
 data LineRow {
   id: Text,
@@ -133,7 +134,7 @@ view NewDestinationDialog(schedules: Schedules, on.close) {
       edits={edit @draft}
       key={1}
       on.submit={
-        check_pickers(form)
+        stop_if_unpicked(form)
         _ = await Server.destinations.add(form)
         on.close()
       }

@@ -2,7 +2,6 @@
 import editing { Draft }
 import icons { Icon }
 import extra/sortable { Sortable }
-import widgets/combobox { Combobox }
 import ../../share/classes { Class }
 import ../../share/labels
 import ../../share/schedules { Plan, Route, Schedules }
@@ -10,12 +9,7 @@ import ../../share/transport { Leg }
 import ../../share/words
 import ./layout { Field }
 import ./leg_parts { ModeIcon }
-
-pub type Cleared = Text where it.is_blank(), "Pick from the list, or clear this box."
-
-// A picker's text isn't in the draft, so saving would drop it. A form that has PlanFields passes
-// itself to this first, and is stopped if any field named "unpicked" doesn't fit its type.
-pub fn check_pickers(_plan: Plan, unpicked: List<Cleared>) { _ = unpicked }
+import ./picker { Picker }
 
 pub view PlanFields(edit plan: Draft<Plan>, schedules: Schedules) {
   live has_only_standard = not @plan.economy.is_on() and not @plan.express.is_on()
@@ -75,17 +69,33 @@ view RouteFields(edit legs: Draft<Route?>, named: Class?, schedules: Schedules) 
         />
       }
     </Sortable>
-    <LegPicker
+    <Picker
       label="Add a leg to {@the_route}"
-      legs={schedules.legs.filter(leg => not @route.has(leg.id))}
-      on.pick={@legs.push(Draft.of(value))}
-    />
+      placeholder="Add a leg…"
+      no_match="No other leg matches. Add legs under Transport."
+      choices={schedules.legs.filter(leg => not @route.has(leg.id))}
+      is_found={(leg, typed) => labels.is_found_by(leg.service.name, typed)}
+      on.pick={@legs.push(Draft.of(value.id))}
+    >
+      view row(leg) {
+        <span class="with-icon"><ModeIcon mode={leg.service.mode}/>{leg.service.name}</span>
+      }
+    </Picker>
     if not schedules.destinations.is_empty() {
-      <RoutePicker
+      <Picker
         label="Start {@the_route} as a copy"
-        schedules={schedules}
-        on.pick={@legs.set(value)}
-      />
+        placeholder="Or start from a copy of a saved route…"
+        no_match="No saved route matches."
+        choices={schedules.offers()}
+        is_found={(it, typed) => labels.is_found_by("{it.name} {it.line.class.title}", typed)}
+        on.pick={@legs.set(value.route)}
+      >
+        view row(offer) {
+          <span class="two-lines">
+            {offer.title}<small class="muted">{words.route(schedules, offer.route)}</small>
+          </span>
+        }
+      </Picker>
     }
     if schedules.season is some(season) and not @route.is_empty() {
       <p role="status" class="preview">
@@ -117,62 +127,4 @@ view RouteLeg(leg: Leg?, name: Str, on.remove) {
       <Icon name={icons.x}/>
     </button>
   </div>
-}
-
-view LegPicker(label: Str, legs: List<Leg>, on.pick: Text) {
-  var typed = ""
-  live matches = legs.filter(leg => labels.is_found_by(leg.service.name, @typed))
-
-  <Combobox
-    aria-label={label}
-    name="unpicked"
-    placeholder="Add a leg…"
-    mode={:auto_highlight}
-    text={@typed}
-    options={@matches}
-    no_options="No other leg matches. Add legs under Transport."
-    on.keydown={keep_enter_from_form(event)}
-    on.input={@typed = value}
-    on.pick={
-      on.pick(value.id)
-      @typed = ""
-    }
-  >
-    view row(leg) {
-      <span class="with-icon"><ModeIcon mode={leg.service.mode}/>{leg.service.name}</span>
-    }
-  </Combobox>
-}
-
-view RoutePicker(label: Str, schedules: Schedules, on.pick: Route) {
-  var typed = ""
-  live matches =
-    schedules.offers().filter(it => labels.is_found_by("{it.name} {it.line.class.title}", @typed))
-
-  <Combobox
-    aria-label={label}
-    name="unpicked"
-    placeholder="Or start from a copy of a saved route…"
-    mode={:auto_highlight}
-    text={@typed}
-    options={@matches}
-    no_options="No saved route matches."
-    on.keydown={keep_enter_from_form(event)}
-    on.input={@typed = value}
-    on.pick={
-      @typed = ""
-      on.pick(value.route)
-    }
-  >
-    view row(offer) {
-      <span class="two-lines">
-        {offer.title}<small class="muted">{words.route(schedules, offer.route)}</small>
-      </span>
-    }
-  </Combobox>
-}
-
-// With nothing to pick, Enter would send the form. `on.keydown.enter` misses it if Shift is held.
-fn keep_enter_from_form(event: KeyEvent) {
-  if event.key == "Enter" { event.prevent_default() }
 }
