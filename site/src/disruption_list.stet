@@ -1,15 +1,13 @@
 // A leg's disruptions, and the form that records one.
 import editing { Draft }
 import widgets/dialog
-import ../../share/calendar { Day }
-import ../../share/schedules { Schedules }
 import ../../share/transport { Disruption, Leg }
 import ../../share/words
 import ../../src/disruptions
 import ./layout { Field }
-import ./move_list { MovePreview }
 
-pub view DisruptionList(leg: Leg, schedules: Schedules, due_dates: List<Day>, may_edit: Bool) {
+// `preview` shows what would follow if the leg that it's given were saved.
+pub view DisruptionList(leg: Leg, may_edit: Bool, preview: view(Leg)) {
   var is_adding = false
 
   <section>
@@ -45,17 +43,12 @@ pub view DisruptionList(leg: Leg, schedules: Schedules, due_dates: List<Day>, ma
       }
     </ul>
     if @is_adding {
-      <NewDisruptionDialog
-        leg={leg}
-        schedules={schedules}
-        due_dates={due_dates}
-        on.close={@is_adding = false}
-      />
+      <NewDisruptionDialog leg={leg} preview={preview} on.close={@is_adding = false}/>
     }
   </section>
 }
 
-view NewDisruptionDialog(leg: Leg, schedules: Schedules, due_dates: List<Day>, on.close) {
+view NewDisruptionDialog(leg: Leg, preview: view(Leg), on.close) {
   var draft = Draft<Disruption>.blank().preset((edit new) => new.effect.set(:canceled))
 
   <dialog.Dialog aria-label="New disruption" on.close={on.close()}>
@@ -69,13 +62,7 @@ view NewDisruptionDialog(leg: Leg, schedules: Schedules, due_dates: List<Day>, o
     >
       <h2>"Disruption to {leg.service.name}"</h2>
       <DisruptionFields disruption={edit @draft}/>
-      if @draft.value() is some(disruption) {
-        <MovePreview
-          schedules={schedules}
-          due_dates={due_dates}
-          leg={leg.with_disruption(disruption)}
-        />
-      }
+      if @draft.value() is some(disruption) { preview(leg.with_disruption(disruption)) }
       <footer>
         <button type="button" on.click={on.close()}>"Cancel"</button>
         <button class="primary">"Record"</button>

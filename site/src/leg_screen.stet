@@ -5,9 +5,8 @@ import icons { Icon }
 import router
 import widgets/dialog
 import widgets/toasts
-import ../../share/calendar { Day }
 import ../../share/holds
-import ../../share/schedules { Offer, Schedules }
+import ../../share/schedules { Offer }
 import ../../share/transport { Leg }
 import ../../share/words
 import ../../src/legs
@@ -23,30 +22,25 @@ import ./weekdays { Week }
 view LegScreen(id: Text) at "/transport/{id}" in Shell {
   live overview = await Server.office.overview()
   live schedules = @overview.schedules
-  live due_dates = @overview.due_dates
-  live held = holds.by_due_date(@due_dates, due => holds.on_leg(@schedules, id, due))
+  live held = holds.by_due_date(@overview.due_dates, due => holds.on_leg(@schedules, id, due))
 
   if @schedules.leg(id) is some(leg) {
     <title>{leg.service.name}</title>
     <LegHeader leg={leg} may_edit={@overview.may_edit}/>
     <HoldSection held={@held} schedules={@schedules}/>
     <div class="columns">
-      <DisruptionList
-        leg={leg}
-        schedules={@schedules}
-        due_dates={@due_dates}
-        may_edit={@overview.may_edit}
-      />
+      <DisruptionList leg={leg} may_edit={@overview.may_edit}>
+        view preview(changed) { <MovePreview overview={@overview} leg={changed}/> }
+      </DisruptionList>
       if @overview.may_edit {
-        <ScheduleForm leg={leg} schedules={@schedules} due_dates={@due_dates}/>
+        <ScheduleForm leg={leg}>
+          view preview(changed) { <MovePreview overview={@overview} leg={changed}/> }
+        </ScheduleForm>
       }
     </div>
-    <SpecialList
-      leg={leg}
-      schedules={@schedules}
-      due_dates={@due_dates}
-      may_edit={@overview.may_edit}
-    />
+    <SpecialList leg={leg} may_edit={@overview.may_edit}>
+      view preview(changed) { <MovePreview overview={@overview} leg={changed}/> }
+    </SpecialList>
     <Served offers={@schedules.served_by(id)}/>
   } else {
     <Missing thing="leg"/>
@@ -85,7 +79,7 @@ view LegHeader(leg: Leg, may_edit: Bool) {
   </header>
 }
 
-view ScheduleForm(leg: Leg, schedules: Schedules, due_dates: List<Day>) {
+view ScheduleForm(leg: Leg, preview: view(Leg)) {
   var draft = Draft.of(leg.service)
 
   <section>
@@ -100,7 +94,7 @@ view ScheduleForm(leg: Leg, schedules: Schedules, due_dates: List<Day>) {
     >
       <ServiceFields service={edit @draft}/>
       if @draft.value() is some(service) and service != leg.service {
-        <MovePreview schedules={schedules} due_dates={due_dates} leg={Leg { ..leg, service }}/>
+        preview(Leg { ..leg, service })
       }
       <footer><button>"Save the schedule"</button></footer>
     </form>

@@ -1,25 +1,26 @@
 // Shows dates that have moved, or that would.
 import time { Date }
-import ../../share/calendar { Day }
 import ../../share/holds
 import ../../share/moves { Move }
-import ../../share/schedules { Schedules }
+import ../../share/schedules
 import ../../share/transport { Leg }
 import ../../share/words
+import ../../src/office { Overview }
 import ./hold_list { HoldList }
 
 // Says what would happen if this leg were saved.
-pub view MovePreview(schedules: Schedules, due_dates: List<Day>, leg: Leg) {
-  live after = schedules.with_leg(leg)
-  live moved = moves.between(schedules, @after)
-  live held = holds.by_due_date(due_dates, due => holds.added(schedules, @after, due))
+pub view MovePreview(overview: Overview, leg: Leg) {
+  live before = overview.schedules
+  live after = @before.with_leg(leg)
+  live moved = moves.between(@before, @after)
+  live held = holds.by_due_date(overview.due_dates, due => holds.added(@before, @after, due))
 
   <div class="preview" role="status">
     if @moved.is_empty() {
       <p>"This moves no dates."</p>
     } else {
       <p><strong>"This moves {@moved.size.with_noun("date", "dates")}."</strong></p>
-      <MoveList moved={@moved} year={schedules.due_year()}/>
+      <MoveList moved={@moved} year={@before.due_year()}/>
     }
     if not @held.is_empty() {
       <h3>"Hold mail back"</h3>

@@ -2,15 +2,13 @@
 import calls
 import editing { Draft }
 import widgets/dialog
-import ../../share/calendar { Day }
-import ../../share/schedules { Schedules }
 import ../../share/transport { Leg, Special }
 import ../../share/words
 import ../../src/specials
 import ./layout { Field }
-import ./move_list { MovePreview }
 
-pub view SpecialList(leg: Leg, schedules: Schedules, due_dates: List<Day>, may_edit: Bool) {
+// `preview` shows what would follow if the leg that it's given were saved.
+pub view SpecialList(leg: Leg, may_edit: Bool, preview: view(Leg)) {
   var is_adding = false
 
   <section>
@@ -27,12 +25,7 @@ pub view SpecialList(leg: Leg, schedules: Schedules, due_dates: List<Day>, may_e
       }
     </ul>
     if @is_adding {
-      <NewSpecialDialog
-        leg={leg}
-        schedules={schedules}
-        due_dates={due_dates}
-        on.close={@is_adding = false}
-      />
+      <NewSpecialDialog leg={leg} preview={preview} on.close={@is_adding = false}/>
     }
   </section>
 }
@@ -61,7 +54,7 @@ view SpecialRow(leg: Leg, special: Special, may_edit: Bool) {
   </li>
 }
 
-view NewSpecialDialog(leg: Leg, schedules: Schedules, due_dates: List<Day>, on.close) {
+view NewSpecialDialog(leg: Leg, preview: view(Leg), on.close) {
   var draft = Draft<Special>.blank().preset((edit new) => new.days.set(leg.service.days))
 
   <dialog.Dialog aria-label="New special departure" on.close={on.close()}>
@@ -79,9 +72,7 @@ view NewSpecialDialog(leg: Leg, schedules: Schedules, due_dates: List<Day>, on.c
         <Field label="Date" type="date" value={edit @draft.date} required/>
         <Field label="Days it takes" type="number" value={edit @draft.days} required/>
       </div>
-      if @draft.value() is some(special) {
-        <MovePreview schedules={schedules} due_dates={due_dates} leg={leg.with_special(special)}/>
-      }
+      if @draft.value() is some(special) { preview(leg.with_special(special)) }
       <footer>
         <button type="button" on.click={on.close()}>"Cancel"</button>
         <button class="primary">"Add"</button>
