@@ -4,7 +4,6 @@ import fields
 import icons { Icon }
 import time { Date }
 import extra/data_table
-import widgets/dialog
 import ../../share/classes { Class }
 import ../../share/moves
 import ../../share/schedules { Line, Offer, Plan, Schedules }
@@ -13,6 +12,7 @@ import ../../share/words
 import ../../src/destinations
 import ../../src/office { Overview }
 import ./first_steps { FirstSteps }
+import ./form_dialog { FormDialog }
 import ./layout { Shell }
 import ./picker { stop_if_unpicked }
 import ./plan_fields { PlanFields }
@@ -129,22 +129,17 @@ view DestinationCell(row: LineRow, field: Str, year: Int?) {
 view NewDestinationDialog(schedules: Schedules, on.close) {
   var draft = Draft<Plan>.blank().preset((edit new) => new.standard.switch(true))
 
-  <dialog.Dialog aria-label="New destination" on.close={on.close()}>
-    <form
-      edits={edit @draft}
-      key={1}
-      on.submit={
-        stop_if_unpicked(form)
-        _ = await Server.destinations.add(form)
-        on.close()
-      }
-    >
-      <h2>"New destination"</h2>
-      <PlanFields plan={edit @draft} schedules={schedules}/>
-      <footer>
-        <button type="button" on.click={on.close()}>"Cancel"</button>
-        <button class="primary">"Add"</button>
-      </footer>
-    </form>
-  </dialog.Dialog>
+  <FormDialog
+    label="New destination"
+    edits={edit @draft}
+    key={1}
+    on.submit={
+      stop_if_unpicked(form)
+      _ = await Server.destinations.add(form)
+      on.close()
+    }
+    on.close={on.close()}
+  >
+    <PlanFields plan={edit @draft} schedules={schedules}/>
+  </FormDialog>
 }

@@ -1,9 +1,9 @@
 // A leg's disruptions, and the form that records one.
 import editing { Draft }
-import widgets/dialog
 import ../../share/transport { Disruption, Leg }
 import ../../share/words
 import ../../src/disruptions
+import ./form_dialog { FormDialog }
 import ./layout { Field }
 
 // `preview` shows what would follow if the leg that it's given were saved.
@@ -51,24 +51,21 @@ pub view DisruptionList(leg: Leg, may_edit: Bool, preview: view(Leg)) {
 view NewDisruptionDialog(leg: Leg, preview: view(Leg), on.close) {
   var draft = Draft<Disruption>.blank().preset((edit new) => new.effect.set(:canceled))
 
-  <dialog.Dialog aria-label="New disruption" on.close={on.close()}>
-    <form
-      edits={edit @draft}
-      key={leg.id}
-      on.submit={
-        await Server.disruptions.add(leg.id, form)
-        on.close()
-      }
-    >
-      <h2>"Disruption to {leg.service.name}"</h2>
-      <DisruptionFields disruption={edit @draft}/>
-      if @draft.value() is some(disruption) { preview(leg.with_disruption(disruption)) }
-      <footer>
-        <button type="button" on.click={on.close()}>"Cancel"</button>
-        <button class="primary">"Record"</button>
-      </footer>
-    </form>
-  </dialog.Dialog>
+  <FormDialog
+    label="New disruption"
+    heading="Disruption to {leg.service.name}"
+    verb="Record"
+    edits={edit @draft}
+    key={leg.id}
+    on.submit={
+      await Server.disruptions.add(leg.id, form)
+      on.close()
+    }
+    on.close={on.close()}
+  >
+    <DisruptionFields disruption={edit @draft}/>
+    if @draft.value() is some(disruption) { preview(leg.with_disruption(disruption)) }
+  </FormDialog>
 }
 
 view DisruptionFields(edit disruption: Draft<Disruption>) {

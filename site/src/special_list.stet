@@ -1,10 +1,10 @@
 // A leg's special departures, and the form that adds one.
 import calls
 import editing { Draft }
-import widgets/dialog
 import ../../share/transport { Leg, Special }
 import ../../share/words
 import ../../src/specials
+import ./form_dialog { FormDialog }
 import ./layout { Field }
 
 // `preview` shows what would follow if the leg that it's given were saved.
@@ -57,26 +57,22 @@ view SpecialRow(leg: Leg, special: Special, may_edit: Bool) {
 view NewSpecialDialog(leg: Leg, preview: view(Leg), on.close) {
   var draft = Draft<Special>.blank().preset((edit new) => new.days.set(leg.service.days))
 
-  <dialog.Dialog aria-label="New special departure" on.close={on.close()}>
-    <form
-      edits={edit @draft}
-      key={leg.id}
-      on.submit={
-        await Server.specials.add(leg.id, form)
-        on.close()
-      }
-    >
-      <h2>"Special departure of {leg.service.name}"</h2>
-      <Field label="Reason" value={edit @draft.reason} placeholder="Only staff see this" required/>
-      <div class="pair">
-        <Field label="Date" type="date" value={edit @draft.date} required/>
-        <Field label="Days it takes" type="number" value={edit @draft.days} required/>
-      </div>
-      if @draft.value() is some(special) { preview(leg.with_special(special)) }
-      <footer>
-        <button type="button" on.click={on.close()}>"Cancel"</button>
-        <button class="primary">"Add"</button>
-      </footer>
-    </form>
-  </dialog.Dialog>
+  <FormDialog
+    label="New special departure"
+    heading="Special departure of {leg.service.name}"
+    edits={edit @draft}
+    key={leg.id}
+    on.submit={
+      await Server.specials.add(leg.id, form)
+      on.close()
+    }
+    on.close={on.close()}
+  >
+    <Field label="Reason" value={edit @draft.reason} placeholder="Only staff see this" required/>
+    <div class="pair">
+      <Field label="Date" type="date" value={edit @draft.date} required/>
+      <Field label="Days it takes" type="number" value={edit @draft.days} required/>
+    </div>
+    if @draft.value() is some(special) { preview(leg.with_special(special)) }
+  </FormDialog>
 }

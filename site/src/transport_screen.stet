@@ -3,13 +3,13 @@ import editing { Draft }
 import fields
 import icons { Icon }
 import extra/data_table
-import widgets/dialog
 import ../../share/calendar { Weekday }
 import ../../share/schedules { Offer }
 import ../../share/transport { Leg, Mode, Service }
 import ../../share/words
 import ../../src/legs
 import ../../src/office
+import ./form_dialog { FormDialog }
 import ./layout { Shell }
 import ./leg_parts { ModeIcon, ServiceFields }
 import ./weekdays { Week }
@@ -95,21 +95,16 @@ view LegCell(row: LegRow, field: Str) {
 view NewLegDialog(on.close) {
   var draft = Draft<Service>.blank().preset((edit new) => new.mode.set(:road))
 
-  <dialog.Dialog aria-label="New leg" on.close={on.close()}>
-    <form
-      edits={edit @draft}
-      key={1}
-      on.submit={
-        _ = await Server.legs.add(form)
-        on.close()
-      }
-    >
-      <h2>"New leg"</h2>
-      <ServiceFields service={edit @draft}/>
-      <footer>
-        <button type="button" on.click={on.close()}>"Cancel"</button>
-        <button class="primary">"Add"</button>
-      </footer>
-    </form>
-  </dialog.Dialog>
+  <FormDialog
+    label="New leg"
+    edits={edit @draft}
+    key={1}
+    on.submit={
+      _ = await Server.legs.add(form)
+      on.close()
+    }
+    on.close={on.close()}
+  >
+    <ServiceFields service={edit @draft}/>
+  </FormDialog>
 }
