@@ -17,7 +17,8 @@ pub fn follow(route: [Leg], posted: Int) -> List<Hop> {
   hops
 }
 
-// The first departure isn't always the quickest, since it may be delayed.
+// The first departure isn't always the quickest. It may be delayed, or be a slow special departure,
+// or be overtaken by a quick one.
 fn quickest_hop(leg: Leg, ready: Int, limit: Int) -> Hop? {
   var best: Hop? = none, to_beat = limit + 1
   for day in ready..=limit {

@@ -174,7 +174,7 @@ test "the journey is drawn for the deadline, or for any other day" with scenario
     expect tab.texts(css(".label small"))
       == ["Wed, Dec 15", "Wed, Dec 15 → Thu, Dec 16", "Fri, Dec 17 → Sun, Dec 19"]
     expect tab.attribute(css(".journey .posted"), "data-tip") == "Wed, Dec 15: Posted"
-    expect tab.attribute(css(".journey .held"), "data-tip") == "Thu, Dec 16: Waiting"
+    expect tab.attribute(css(".journey .idle"), "data-tip") == "Thu, Dec 16: Waiting"
     expect tab.attribute(css(".journey .delayed"), "data-tip") == "Sun, Dec 19: Delay"
     expect tab.attribute(css(".journey .canceled"), "data-tip") == "Tue, Dec 21: Canceled"
     expect tab.count(css(".journey .traveling")) == 4 and tab.count(css(".journey .closed")) == 2

@@ -1,4 +1,4 @@
-// One destination, with each class's journey and the form that changes its routes.
+// One destination, with each class's journey and the form that edits it.
 import calls
 import editing { Draft }
 import icons { Icon }
@@ -28,7 +28,7 @@ view DestinationScreen(id: Text, edit mail: Class = :standard) at "/destinations
     </header>
     <Journeys plan={destination.plan} schedules={@schedules} chosen={edit @mail}/>
     if @overview.may_edit {
-      <RouteForm destination={destination} schedules={@schedules}/>
+      <DestinationForm destination={destination} schedules={@schedules}/>
     }
   } else {
     <Missing thing="destination"/>
@@ -84,7 +84,7 @@ view RemoveButton(destination: Destination) {
   </button>
 }
 
-view RouteForm(destination: Destination, schedules: Schedules) {
+view DestinationForm(destination: Destination, schedules: Schedules) {
   var draft = Draft.of(destination.plan)
 
   <section>

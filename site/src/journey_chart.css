@@ -11,7 +11,7 @@
 
 .traveling::before, .delayed::before { content: ""; width: 100%; height: 1rem; background: var(--airmail) }
 .delayed::before { background: repeating-linear-gradient(-45deg, #e09b00 0 4px, #f8d27a 4px 8px) }
-.held::before { content: ""; width: 100%; border-top: 2px dotted var(--airmail) }
+.idle::before { content: ""; width: 100%; border-top: 2px dotted var(--airmail) }
 .departure::before { content: ""; width: .5rem; height: .5rem; border: 1.5px solid var(--muted-foreground); border-radius: 50% }
 .late::before { content: ""; width: .625rem; height: .625rem; border: 1.5px solid light-dark(#8a5a00, #f8d27a); background: #e09b00; rotate: 45deg }
 .posted::before { content: ""; width: 1rem; height: 1rem; border-radius: 50%; background: var(--primary) }

@@ -13,7 +13,7 @@ table Mark  | title: Str {
   closed    | "Counter closed"
   traveling | "On its way"
   delayed   | "Delay"
-  held      | "Waiting"
+  idle      | "Waiting"
   departure | "Another departure"
   late      | "Delayed departure"
   canceled  | "Canceled"
@@ -33,7 +33,7 @@ fn hop_mark(hop: Hop, day: Int) -> Mark {
   }
 
   if hop.leg.is_scheduled_on(day) { return :canceled }
-  if hop.ready <= day < hop.departs { :held } else { :blank }
+  if hop.ready <= day < hop.departs { :idle } else { :blank }
 }
 
 // The chart runs a day past each end of the journey, and on to the due date if that's near.

@@ -91,7 +91,7 @@ view DateGroup(
   pointing: Map<LineId, Pointer>,
 ) {
   live is_past = group.date is some(date) and today is some(now) and date < now
-  live holds_for_some = group.entries.any(entry => entry.warning is none)
+  live is_good_for_some = group.entries.any(entry => entry.warning is none)
 
   <li class="group" class.past={@is_past}>
     <div class="date">
@@ -115,8 +115,8 @@ view DateGroup(
         />
       }
     </ul>
-    // Counting down to a date that holds for nobody would invite people to wait.
-    if @holds_for_some and group.date is some(date) and today is some(now) {
+    // Counting down to a date that's good for nobody would invite people to wait.
+    if @is_good_for_some and group.date is some(date) and today is some(now) {
       <p class="countdown screen-only">{words.countdown(now, date)}</p>
     }
   </li>
