@@ -1,8 +1,5 @@
 # Notes
 
-## Open questions for the owner
-There are none.
-
 ## Rules that must always hold
 Who may see and do what:
 
@@ -39,50 +36,47 @@ Special departures:
 14. Adding one and then removing it leaves every deadline as it was.
 
 ## Other rules
-- Nobody joins by themselves. Staff are invited.
+These are the ones that neither SPEC.md nor README.md gives.
+
+Staff:
 - When a staff session ends, a sign-in form covers the screen, even the poster, until someone signs in or continues as a visitor.
 - A clerk may enable any trainee, even one whom the postmaster disabled, since a clerk could invite them anyway.
-- An invitation belongs to whoever last sent it or changed its role. Disabling them, or lowering their role, ends it unless it's been accepted: the link stops working, the invitee leaves People, and the address can be invited again. Enabling or promoting them brings none back.
-- An invitation from before senders were recorded belongs to nobody, and just runs out, unless someone sends it again or changes its role. It's then theirs.
-- From cheapest to dearest, the classes are Economy, Standard and Express. Whatever was saved before there were classes is Standard, and so is the sample.
-- A route can start as a copy of any saved one. The copy doesn't follow later changes to it.
-- Enter in "Add a leg…" or the copy box only picks, and never saves. While either has text for a ticked class, saving is refused, with a message beside that box. Spaces alone don't count, and unticking a class clears its boxes.
-- A leg's days are calendar days. Mail that arrives on the due date is in time.
-- Mail can connect on the day that it arrives, and can leave on the day that it's posted. Time for a handover belongs in a leg's days, or in a sorting leg.
+- An invitation belongs to whoever last sent it or changed its role, or to nobody if that was before senders were recorded. When it ends with its owner's disabling or demotion, the link stops working, the invitee leaves People, and the address can be invited again. Enabling or promoting its owner doesn't bring it back.
+
+Schedules:
+- A leg's days are calendar days. Mail can leave on the day that it's posted, can connect on the day that it arrives, and is in time on the due date. Time for a handover belongs in a leg's days, or in a sorting leg.
 - A closed day only shuts the counter. If the van doesn't call either, a clerk cancels that departure.
-- A disruption cancels or delays the departures from its first day through its last. Delays that overlap add up. The same effect on the same dates can't be recorded twice, so a repeat's preview shows no change.
-- A special departure has a date, takes 0 to 365 days, and has a reason that only staff see. Its days start as the leg's usual number. A second one for the same leg and date is refused, so its preview shows no change. To change one, remove it and add another.
-- Disruptions cancel or delay a special departure like any other, whichever was recorded first. So a relief boat can't run on a day that a cancellation covers. It doesn't open the counter on a closed day.
-- A leg's special departures keep their dates and days when its usual schedule changes, and go when it's removed. Its screen lists them all, earliest first, and says which are canceled or delayed. One that's both is just canceled.
-- A deadline is at most 365 days before the due date. A line that has none goes last on the poster, under "Ask at the counter".
-- A departure is held back for a line if it runs, mail on it can't arrive by the due date, and mail on a later departure of the same leg can. That's worked out for the published due date, and for the one that's set if it differs, each by departures up to 365 days before it. It needs no disruption, since a special departure can overtake a usual one, or be overtaken. It changes no deadline, warning or count of unpublished changes.
-- "Hold mail back" lists those departures on Publish, and a leg's own on its screen, unless there are none. The preview of a disruption, a special departure or a schedule lists what saving it would add, on any leg. Each due date has a list of its own, which names it, with the published one first. An empty list isn't shown. A leg's departures that are held for the same lines share a row, and rows go by their first departure.
-- A published line stands for the destination that has its name now. If none has, it follows its own destination through a renaming. It then stands for its own class there, and no other. Warnings, moved dates and marks all go by that.
-- A renaming means the same place, and gets no warning. It counts as one unpublished change, however many classes it touches, and so does each line that's added or removed.
-- The staff's screens name a line's class unless its destination has only Standard. A removed line also has its class named if the published poster has another for that destination. The history keeps the names that a change's lines had once it was made.
-- If a class or a destination is dropped and added again with another date, the correction has that as a move.
-- A moved date's causes are these changes since the last edition, oldest first, each once, with its maker:
-  - each that moved it
-  - each that added that line, or changed its name, its route, a leg now on that route, the counter's usual week or the due date. A leg's disruptions and special departures count. Adding the leg doesn't, and nor does ticking the same weekdays again.
-  - each that closed or reopened a day from one of its two dates through the other, or any day if it lacks a date.
-- A disruption or special departure that was both recorded and taken away since the last edition is no cause. Removing its leg takes it away. One that was there at that edition, and has been taken away and recorded again, is listed for both.
-- A change from before the history said what each one touched is a cause if it moved that date or added that class. If that leaves a date with none, it gets those older changes that name its destination, or failing that, all of them.
-- Under each date, names go alphabetically, ignoring case, accents, spacing and invisible characters, with runs of digits in order of their value. Names that then tie go by their characters' codes, still ignoring case. A destination's classes stay together, cheapest first. The staff's lists of destinations and legs go the same way.
-- An edition keeps the order that it was published in. If only that differs from the proposal, it doesn't count as an unpublished change, but the postmaster can publish.
-- Each line of the poster names its class, unless the whole edition is Standard.
-- A line is usable if it has a date, has no warning, and that date hasn't passed on the reader's device. Today hasn't passed. Any other line points to the cheapest usable line of its destination in that edition, if there is one. A pointer goes beside a warning or a mark, stays during a search, and is printed. Only the visitors' poster has them.
-- Publish says that a destination is out of order if a class has an earlier date than a cheaper one, or has none when a cheaper one has. It gives just those classes, dearest first. That changes no date or count, and doesn't stop publishing.
-- A published date also gets a warning if its destination has been removed or no longer has its class, or if it's still in time but the counter is now closed that day. That one says "Closed that day" if a later day would do, and otherwise "Now too late". A line with no date never gets a warning.
-- A warning gives visitors no new date, since that would let a clerk publish one. A pointer only repeats a date that's already published.
-- Warnings go by the due date on the published poster, even if the holiday has since been changed.
-- A "Changed from" mark lasts through later editions, until that date moves again. Marks start afresh when both the holiday's name and its due date differ from the last edition's, or when the due date moves by more than 60 days. Holidays' names are compared as destinations' are.
-- Marks compare editions, so a date that moves and moves back between two of them gets no new mark. A line that had no date is marked "New date". A warning is shown in place of a mark.
-- A holiday can't be set or published once its due date has passed in every time zone. A deadline that has passed can be published, and the postmaster is told of it. Countdowns go by the date on the reader's device.
-- A date is shown with no year only if it's in the due date's year, which for a hold is its own list's. The history always gives the year.
-- On paper, a date whose names run on to another sheet is repeated at the top of it. Each sheet has its own border, which crosses no text, and a name stays with its warning, mark and pointer.
+- A disruption cancels or delays the departures from its first day through its last, and delays that overlap add up. The same effect on the same dates can't be recorded twice, so a repeat's preview shows no change. A leg's screen lists them by their first days, and then in the order that they were recorded.
+- A special departure takes 0 to 365 days, starting as the leg's usual number, and has a reason that only staff see. It doesn't open the counter, and disruptions apply to it whichever was recorded first. It can't be edited, and goes when its leg is removed. A second for the same date shows no change in its preview. The leg's screen lists them earliest first, and says which are canceled or else delayed.
+- A route has 1 to 20 legs, each used once. It can start as a copy of any saved one, and doesn't follow later changes to that.
+- Enter in "Add a leg…" or the copy box only picks, and never saves. While either has text for a ticked class, saving is refused, with a message beside that box. Spaces alone don't count, and unticking a class clears its boxes.
+- If saved legs or destinations already have names that read alike, editing either means renaming it.
+- A holiday can't be set once its due date has passed in every time zone.
+- The postmaster can load the sample only while there are no legs, and it keeps a holiday that's already set. Its mail is all Standard, as is whatever was saved before there were classes.
+
+The staff's screens:
+- They name a line's class unless its destination has only Standard. A removed line also has its class named if the published poster has another for that destination. The history keeps the names that a change's lines had once it was made.
+- "Hold mail back" has a list for each due date, which names it, with the published one first. Each goes back 365 days from its due date, and an empty list isn't shown. Publish has every leg's holds, a leg's screen has its own, and a preview has those that saving would add on any leg. A leg's departures that are held for the same lines share a row, and rows go by their first departure.
+- The journey chart shows a departure that the mail doesn't take as on time, delayed or canceled. Only the days beyond a departure's own are a delay. The mail takes whichever departure arrives soonest, even if it passes up one that isn't held back.
+- Publish tells of a deadline that has passed, a line that has no date, and classes that are out of order, which it gives dearest first. None of those stops publishing.
+
+Corrections:
+- Moved dates and marks pair lines as warnings do: by the destination's name, or else through a renaming, and then by the same class.
+- Each row of the correction is one unpublished change. A class that's dropped and added again with another date has moved.
+- A moved date's causes are changes since the last edition, oldest first, each once, with its maker. A change is a cause if it:
+  - moved that date.
+  - added that line, or changed its name, its route, a leg now on that route, the counter's usual week or the due date. A leg's name, disruptions and special departures count. Adding the leg doesn't, and nor does ticking the same weekdays again.
+  - closed or reopened a day from one of the line's two dates through the other, or any day if it lacks a date.
+
+  A disruption or special departure that was both recorded and taken away since the last edition is no cause, and removing its leg takes it away. One that was there at that edition, and was taken away and recorded again, is listed for both. A change from before the history said what each one touched is a cause if it moved that date or added that class. If that leaves a date with none, it gets those older changes that name its destination, or failing that, all of them.
+- A "Changed from" mark compares editions, so a date that moves and moves back between two of them gets no new one. A line that had no date is marked "New date", and a warning is shown in place of a mark. In deciding whether marks start afresh, holidays' names are compared as destinations' are.
+- A new notice alone is enough for a new edition, and it's saved as it was typed. So is a new order of names, though neither counts as an unpublished change.
+
+The poster:
+- Under each date, names go alphabetically, ignoring case, accents, spacing and invisible characters, with runs of digits in order of their value. Names that then tie go by their characters' codes, still ignoring case. A destination's classes stay together, cheapest first. The staff's lists of destinations and legs go the same way, and an edition keeps the order that it was published in.
+- Each line names its class, unless the whole edition is Standard. Lines with no date go under "Ask at the counter".
+- A warning gives visitors no new date, since that would let a clerk publish one.
+- Countdowns and pointers go by the date on the reader's device, and today hasn't passed. A pointer goes beside a warning or a mark, stays during a search, and is printed. Only the visitors' poster has them.
+- On every screen, a date is shown with no year only if it's in the due date's year, which for a hold is its own list's. The history always gives the year.
 - A search finds the names that have each of its words. The poster says when one has left any out, on paper too. Where the poster names classes, a search matches those as well, and what's shown is counted in lines.
-- An edition needs a destination, and has to differ from the last, if only in its notice. Spaces and line breaks at a notice's ends don't count as a difference, though it's saved as it was typed.
-- No leg or destination is given a name that reads like another's. Case, invisible characters and the kind or number of spaces don't count. If saved rows already have such names, editing either means renaming it.
-- A route has 1 to 20 legs, each used once.
-- The journey chart shows a departure that the mail doesn't take as on time, delayed or canceled. It draws a special departure like any other, and only calls the days beyond its own a delay. The mail takes whichever departure arrives soonest, even if it passes up one that isn't held back.
-- The postmaster can load the sample only while there are no legs.
+- On paper, each sheet has its own border, which crosses no text, and a name stays with its warning, mark and pointer.

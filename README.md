@@ -1,33 +1,46 @@
 # Last Posting Dates
 
-A post office's holiday deadline poster. Clerks record closed days, legs of transport, disruptions and special departures, and chain the legs into each destination's route. The app works backward to each deadline and draws the journey. The postmaster publishes the poster, which anyone can read, search and print.
+This is a web app that makes a post office's poster of the last days to mail things in time for a holiday.
 
-A destination offers one to three classes of mail: Economy, Standard and Express. Each has its own route, which can start as a copy of any saved one, and each is a *line* of the poster with its own date. Tick or untick them on the destination's screen. If a line's date has passed, has a warning or is missing, visitors are pointed to the cheapest class that will still do. Publish tells the staff if a dearer class has an earlier date than a cheaper one, or has none.
+Clerks record the days when the counter is closed, and the *legs* of transport that carry the mail, such as a van or a ferry. They chain the legs into a route for each destination, and the app works backward from the holiday's *due date* to each deadline. A destination can offer Economy, Standard and Express mail, from cheapest to dearest. Each class that's ticked on its screen has its own route, and is a *line* of the poster with its own date.
 
-Renaming a destination means that it's the same place, so its lines on the poster get no warning for that. Another place needs a new destination.
+The postmaster publishes the poster as an *edition*, which anyone can read, search and print. Later on, a clerk may record a *disruption*, which cancels or delays some departures, or a *special departure*, such as a relief boat. The poster keeps its dates, but any that has become too late gets a warning, with a *pointer* to another class if one will still do. The postmaster is offered a correction, and the next edition puts a *mark* beside each date that changed.
 
-When a change moves a date, the poster keeps it, with a warning if it's now too late. The postmaster gets a proposed correction, and the next edition marks the dates that changed. Beside each moved date, the correction lists the changes since the last edition that could be behind it. **A listed change may have had no effect.** A disruption or special departure that has come and gone isn't listed.
-
-A relief sailing or an extra flight is a **special departure**, which a clerk adds on the leg's screen. It runs on one date, takes its own number of days, and replaces any usual departure that day. Disruptions cancel or delay it too, so a cancellation mustn't cover a relief boat's date.
-
-A delay or a slow special departure may move no date, because a later departure overtakes it. Staff then find it under **Hold mail back**, on Publish, on the leg's screen and in the change's preview. If the due date has been changed and not yet published, there's a list for the published one and another for the new one. Visitors still go by the published one, so staff have to follow its list until the next edition.
-
-A new holiday needs both its name and its due date changed in one edition. Its poster then starts with no marks, as it also does if the due date moves by more than 60 days.
-
-**Publishing uses the saved holiday,** so press **Save the holiday** first if you've edited it. **The notice starts as the last edition's,** even for a new holiday, and the draft poster doesn't show it. Change or clear it before you publish.
-
-A long poster prints on several sheets, and each repeats the date of the names that run on to it. That's only been tried in Chromium. It relies on the browser repeating a table's header, so if you print from another, check the top of each sheet.
+## Try it
+You need Stet, and Node 22.15 or later. Start the app from this folder:
 
     ADMIN_EMAIL=you@example.com ADMIN_PASSWORD=a-long-password stet run --watch
 
-That needs Node 22.15 or later. Open http://127.0.0.1:8081, choose **Staff sign-in**, and you're the postmaster. Follow the first steps there, or choose **Load a sample office**. Invite clerks and trainees from **People**, in the menu under your name. `stet run` prints their invitations. Postmasters can demote or disable each other. Demoting or disabling someone ends their invitations that haven't been accepted.
+1. Open http://127.0.0.1:8081, choose **Staff sign-in**, and sign in with that address and password. You're the postmaster.
+2. Press **Load a sample office**. Its mail is due on the next December 24 after today, so its deadlines depend on the year.
+3. Go to **Publish**, and press **Publish the poster**. Note the date beside Great Holm, which is the day of the last ferry that will do. In 2027, that's Tuesday, December 21.
+4. Go to **Transport**, choose **Island ferry**, and press **Record a disruption**. Type "Gales" as the reason, enter Great Holm's date as both the first day and the last, and press **Record**.
+5. Choose **Last Posting Dates**, at the top, to see the poster. Great Holm and Outer Skerries have the same date as before, but now say "Now too late".
+6. Go to **Publish**. The proposed correction moves both islands to the ferry before, and gives the cancellation as the cause. In 2027, that ferry is on Friday, December 17.
+7. Press **Publish the poster**. Both islands are now under the earlier date, with a mark such as "Changed from Tue, Dec 21".
 
-NOTES.md has the rules and the open questions. Start reading the code at share/deadlines.stet and src/state.stet. share/ has the sums that both sides use, src/ is the server, and site/ is the page.
+The app saves all of this in data/, so delete that folder to start again. For a real office, follow the first steps under **Destinations** in place of step 2. Nobody can create their own account, so invite clerks and trainees from **People**, in the menu under your name. `stet run` prints their invitations in place of mailing them.
+
+## Take care
+- **Do as "Hold mail back" says.** A delay or a slow special departure may move no date, because a later departure overtakes it. The dates are then right only if staff keep mail off the slow one, which is listed on Publish, on the leg's screen and in the change's preview.
+- **A due date that isn't published yet has its own list of mail to hold back.** Visitors still go by the published one, so follow that one's list until the next edition.
+- **A cancellation stops a special departure too,** so it mustn't cover a relief boat's date.
+- **Renaming a destination means that it's the same place,** so its lines get no warning for that. Another place needs a new destination.
+- **A change that's listed beside a moved date may have had no effect.** The correction lists the changes that could be behind it.
+- **Publishing uses the saved holiday,** so press **Save the holiday** first if you've edited it.
+- **The notice starts as the last edition's,** even for a new holiday, and the draft poster doesn't show it. Change or clear it before you publish.
+- **A new holiday needs both its name and its due date changed in one edition.** Its poster then starts with no marks, as it also does if the due date moves by more than 60 days.
+- **Postmasters can demote or disable each other.** Demoting or disabling anyone ends their invitations that haven't been accepted.
+
+## Known limits
+- A straight apostrophe and a curly one make different names, so "St John's" can be on the poster twice, under two dates.
+- If you untick a weekday, tick it again and save, the history can get a change that changed nothing.
+- Printing has only been tried in Chromium. Each sheet repeats the date of the names that run on to it, which relies on the browser repeating a table's header. If you print from another browser, check the top of each sheet.
+- Publish is slow when there are hundreds of lines and hundreds of unpublished changes. With about 750 lines, it took 26 seconds to open after 200 changes that each moved every date.
+- The **Poster** link in the staff's menu does nothing. Use **Last Posting Dates**, just above it.
 
 ## What's proved
-`stet prove --thorough` proves these.
-
-"Arrives in time" always takes it that staff keep mail off the departures under **Hold mail back**. Each due date has its own list there.
+`stet prove --thorough` proves the statements below. Wherever they say that mail arrives in time, they assume that staff keep it off the departures under **Hold mail back** for that due date.
 
 **The dates**
 - A deadline is an open day from which mail arrives in time, and no later day up to the due date is. A line is left without a deadline only if no day will do. Each date is given its true day of the week.
@@ -68,41 +81,37 @@ NOTES.md has the rules and the open questions. Start reading the code at share/d
 
 **Where the proofs stop.** They cover calls that return, and days up to 365 before the due date, which is as early as a deadline can be. They take Stet's store and other libraries at their word. They begin at a query's or mutation's arguments and end at its result, so sign-in, the network and the page are outside them. The rules for mutations say nothing of rows that another release saved.
 
-Warnings, moved dates and marks all go by whether two names are the same, and that's only tested. Case, spacing and invisible characters are ignored, but accents and punctuation aren't. So "St John's" with a straight apostrophe and with a curly one count as two places.
+Warnings, moved dates and marks all go by whether two names are the same, and that's only tested. Case, spacing and invisible characters are ignored, but accents and punctuation aren't.
 
 ## What's checked as it runs
+These aren't proved, but the server checks them and refuses whatever would break one.
 - A trainee can't set someone else's name, and nobody puts an invitation in someone else's.
 - No leg or destination is given a name that reads like another's.
 - Dates, names, numbers of days and the length of a route are within their limits, and a destination has at least one class.
 - A leg's special departures are in date order, with one a day at most.
-- A server that starts on another release's rows first checks that their routes' legs exist.
+- When a server starts on another release's rows, their routes' legs exist.
 
 ## What's only tested
-`stet test --thorough --scripts` covers the rest, and needs Python 3 and Chromium:
-- That valid changes are accepted, and the reasons for refusing others, such as a repeated disruption, a leg used twice or an edit that's out of date.
-- What the history says, a correction's causes, and finding an earlier edition.
-- When staff and visitors are told a line's class, and the alphabetical order of names.
-- That Enter in a route's boxes never saves, and that text left in one stops the form.
-- That each printed sheet has its names' dates, clear of the border. test/printed_sheets.py prints to PDF on many sizes of paper, and reads each sheet.
-- That data from before there were classes opens as Standard, and reads as it did, with no special departures. src/before_classes has some that the earlier build saved. src/before_causes has an edition in the old order of names, and changes that don't say what they touched.
-- What happens in races, lost replies and crashes.
-- That disabling or demoting someone ends their invitations. src/people.tests compares generated steps with a plain model.
-- Accounts, who may read the back office, and that visitors learn nothing from any other route.
-- Everything on the page, including the words of each warning and mark, how holds are put in rows, which dates are given a year, which special departures are shown as canceled or delayed, the search and the journey chart.
+`stet test --thorough --scripts` covers the rest, and needs Python 3 and Chromium.
+- Valid changes are accepted, and others are refused with a reason, such as a repeated disruption, a leg used twice or an edit that's out of date.
+- The history says who changed what, a correction lists the right causes, and staff can find an earlier edition.
+- Names are in alphabetical order, and a line's class is named where it's needed.
+- Accounts and invitations work, only staff can read the back office, and visitors learn nothing from any other route.
+- Races, lost replies and crashes don't save a change twice, or leave a late date without its warning.
+- Data that two earlier builds saved still opens and reads as it did. It's in src/before_classes and src/before_causes.
+- The page draws the right things, including the words of each warning and mark, the rows of mail to hold back, the years of dates, the search and the journey chart.
+- Enter in a route's boxes never saves, and text that's left in one stops the form.
+- Each printed sheet has the dates for its names, clear of the border. test/printed_sheets.py prints to PDF on many sizes of paper, and reads each sheet.
 
-The tests also compare deadlines with two models that follow a letter forward, one of them against the built server with 250 destinations of three classes each. Holds are compared with a model that tries each departure, and letters are followed by what Publish says to hold back, for the published poster and for the proposal. src/office_model.tests takes generated steps on the server and on a plain model of the office, and compares the poster, its marks, the proposal and the history after each. It compares a correction's causes in the same way.
+The tests also compare the app with plain models. Two models follow a letter forward to check the deadlines, one of them against the built server with 250 destinations of three classes each. Another tries each departure to check what's held back. src/office_model.tests and src/people.tests take generated steps on both the server and a model, and compare the poster, its marks, the proposal, the causes, the history and the invitations.
 
-## Parts of the page
-It uses Stet's look, data table, sortable list, combobox, dialogs, tabs, menus, toasts, tooltips and icons. It leaves out diff_view, which compares text where a correction compares dates, and MultiSelect, since a route's legs have to be put in order. The poster and the journey chart are drawings with a fixed order, so they aren't data tables.
+## The code
+The server is in src/, the page is in site/, and the sums that both use are in share/. Start reading at share/deadlines.stet and src/state.stet. NOTES.md has the rules that must always hold and the smaller ones that aren't given here, and AGENTS.md has advice on changing the code.
+
+The page uses Stet's look, data table, sortable list, combobox, dialogs, tabs, menus, toasts, tooltips and icons. It leaves out diff_view, which compares text where a correction compares dates, and MultiSelect, since a route's legs have to be put in order. The poster and the journey chart are drawings with a fixed order, so they aren't data tables.
 
 ## Putting it online
 Stet's pages are experimental, and `stet doc KNOWN.pages` lists their known bugs.
-
-When you first deploy a release that has classes, take a backup, since an earlier one refuses the data afterward. Then reload any screen that's left open on the poster before you publish a class. Until it's reloaded, it would show each line without its class.
-
-Take one before the first release that has special departures too, for the same reason. Have the staff reload their screens afterward, since a page from before would leave special departures out of the dates and holds that it works out.
-
-Do both again for the first release whose history records what each change touched, which is the one that gives holds their due dates. Its new order of names reaches the poster with the next edition.
 
 For a hosting service, run `stet release --verify --target x86_64-linux-gnu` and then `stet deploy docker`, which adds a Dockerfile and out/backup. Ship everything in out/, and give it these settings. `stet doc DEPLOY BACKUPS` has the rest.
 - HOST=0.0.0.0 serves other machines, and PORT is 8080 by default. HOSTS lists the names that people call it by, separated by commas, such as notes.example.com or a router's nas.lan or nas.fritz.box. The server refuses any other, apart from an address or a local name such as localhost.
@@ -110,3 +119,5 @@ For a hosting service, run `stet release --verify --target x86_64-linux-gnu` and
 - DATA is the folder that it saves in, which has to be on a disk that lasts. After the first start, set DATA_THERE=1, so that it won't start empty if that disk is missing. Back it up with `out/backup --from FOLDER --to NEW_FOLDER`, and never with cp.
 - ADMIN_EMAIL and ADMIN_PASSWORD add a postmaster. Use an address that's yours, since its mail can reset the password. If no postmaster can sign in, a new address adds another.
 - SMTP is the mail relay's HOST:PORT, and SMTP_LOGIN is user:password@HOST if it needs a login. MAIL_FROM is the sender's address, and SITE_URL is where a mail's links lead.
+
+**Take a backup before you deploy a new release,** since an earlier one may refuse the data afterward. Then reload every screen that was left open, both the staff's and any that shows the poster, before you publish again. A page from an earlier release may leave out classes or special departures, and so show wrong dates or the wrong mail to hold back.

@@ -1,9 +1,10 @@
-import test_tabs { css }
-import server/scenarios
+import test_tabs { css, open_tab }
+import server/scenarios { wait }
 import ./main { play }
 import ./testing/changes { set_season }
 import ./testing/offices { published_sample }
 import ./testing/replies { entries_of, public_poster }
+import ./testing/screens { sign_in_by_form }
 import ./testing/staff { clerk, postmaster }
 
 test "only the postmaster loads the sample, and only into an empty office"
@@ -22,6 +23,36 @@ test "only the postmaster loads the sample, and only into an empty office"
       "Thursday December 23",
     ]
     expect postmaster().send(Server.sample.load()) fails e and e.kind is :invalid
+  })
+}
+
+test "the README's example works, whatever the year" with scenarios, test_tabs {
+  set_time_limit(2m)
+  (years, last_ferry, was, now) = each(
+    (0, "2027-12-21", "Tue, Dec 21", "Friday December 17"),
+    (1, "2028-12-22", "Fri, Dec 22", "Tuesday December 19"),
+  )
+  play(() => {
+    wait(8760h * years)
+    tab = open_tab("/")
+    tab.click("Staff sign-in")
+    sign_in_by_form(tab, "admin", "a-password")
+    for control in ["Load a sample office", "Publish", "Publish the poster"] { tab.click(control) }
+    expect entries_of(public_poster()).first_where(it => it.line.name == "Great Holm")?.line.date
+      == Date.parse(last_ferry)
+
+    for control in ["Transport", "Island ferry", "Record a disruption"] { tab.click(control) }
+    tab.type("Reason", "Gales")
+    for field in ["First day", "Last day"] { tab.type(field, last_ferry) }
+    for control in ["Record", "Last Posting Dates"] { tab.click(control) }
+    expect tab.texts(css(".warned .name")) == ["Great Holm", "Outer Skerries"]
+    expect tab.texts(css(".caution")) == ["Now too late", "Now too late"]
+
+    tab.click(css("nav a[href='/publish']"))
+    expect tab.texts(css(".correction small")).map(it => it.contains("(Gales)")) == [true, true]
+    tab.click("Publish the poster")
+    expect tab.texts(css(".group:has(.changed) h3")) == [now]
+    expect tab.texts(css(".changed")) == ["Changed from {was}", "Changed from {was}"]
   })
 }
 
